@@ -1,0 +1,106 @@
+// Works out all that follows from limits of the form "this point in time is at most so long after
+// that one". Points are numbered from 0, and nothing here knows about logs or clocks.
+
+// The point `to` is at most `most` after the point `from`. A negative `most` puts it before.
+pub data Limit { from: Size, to: Size, most: Int }
+
+pub spec fn obeys(times: [Int], limit: Limit) -> Bool {
+  limit.from < times.size
+    and limit.to < times.size
+    and times[limit.to] - times[limit.from] <= limit.most
+}
+
+pub spec fn obeys_all(times: [Int], limits: [Limit]) -> Bool {
+  every limit in limits { obeys(times, limit) }
+}
+
+// Throughout this file, a gap of none means that nothing limits it.
+pub spec fn is_within(gap: Int, most: Int?) -> Bool {
+  if most is some(limit) { gap <= limit } else { true }
+}
+
+pub spec fn is_at_most(gap: Int?, most: Int) -> Bool { gap is some(known) and known <= most }
+
+spec fn is_no_detour(direct: Int?, first: Int?, second: Int?) -> Bool {
+  if first is some(a) and second is some(b) { is_at_most(direct, a + b) } else { true }
+}
+
+// Some limits that can all be obeyed. `gaps[a][b]` is the longest that b can be after a.
+pub type Bounds {
+  pub readonly size: Size,
+  pub readonly limits: List<Limit>,
+  pub readonly gaps: List<List<Int?>>,
+}
+  claim @gaps.size == @size and every a in 0..@size { @gaps[a].size == @size }
+  // The table says no more than the limits do.
+  claim every times: List<Int> {
+    if times.size == @size and obeys_all(times, @limits) {
+      every a in 0..@size {
+        every b in 0..@size { is_within(times[b] - times[a], @gaps[a][b]) }
+      }
+    }
+  }
+  // Nor does it say less, since it has every limit, and no detour would shorten a gap.
+  claim every limit in @limits {
+    limit.from < @size and limit.to < @size and is_at_most(@gaps[limit.from][limit.to], limit.most)
+  }
+  claim every a in 0..@size { @gaps[a][a] == 0 }
+  claim every a in 0..@size {
+    every b in 0..@size {
+      every c in 0..@size { is_no_detour(@gaps[a][c], @gaps[a][b], @gaps[b][c]) }
+    }
+  }
+
+pub fn Bounds.new(size: Size) -> Bounds {
+  claim result.size == size and result.limits.is_empty()
+
+  gaps = List.filled_by(size, a => List.filled_by(size, b => if a == b { some(0) } else { none }))
+  Bounds { size, limits: [], gaps }
+}
+
+// Returns false, and changes nothing, if no times could obey this limit along with the others.
+pub fn Bounds.add(edit self, limit: Limit) -> Bool {
+  require limit.from < @size and limit.to < @size
+  claim @size == old @size
+  claim if result { @limits == old @limits + [limit] } else { identical(self, old self) }
+  claim result == not is_at_most((old @gaps)[limit.to][limit.from], -limit.most - 1)
+  claim result or every times: List<Int> {
+    not (times.size == @size and obeys_all(times, @limits) and obeys(times, limit))
+  }
+
+  if @gaps[limit.to][limit.from] is some(back) and back + limit.most < 0 { return false }
+  @gaps = List.filled_by(@size, a => List.filled_by(@size, b => {
+    shortened(@gaps[a][b], @gaps[a][limit.from], limit.most, @gaps[limit.to][b])
+  }))
+
+  @limits.push(limit)
+  true
+}
+
+// The shorter of a gap and a new way across it, which has three legs.
+fn shortened(gap: Int?, before: Int?, step: Int, after: Int?) -> Int? {
+  (some(first), some(last)) = (before, after) else return gap
+  through = first + step + last
+  if gap is some(known) and known <= through { known } else { through }
+}
+
+// Gives each point the latest time that obeys every limit, and isn't after the one wished for.
+pub fn Bounds.settle(self, wishes: [Int]) -> List<Int> {
+  require wishes.size == @size
+  claim result.size == @size and obeys_all(result, @limits)
+
+  List.filled_by(@size, point => @latest(point, wishes))
+}
+
+fn Bounds.latest(self, point: Size, wishes: [Int]) -> Int {
+  require point < @size and wishes.size == @size
+  claim every other in 0..@size { is_within(result - wishes[other], @gaps[other][point]) }
+  claim any other in 0..@size { is_at_most(@gaps[other][point], result - wishes[other]) }
+
+  var time = wishes[point]
+  for other in 0..@size {
+    if @gaps[other][point] is some(gap) { time = min(time, wishes[other] + gap) }
+  }
+
+  time
+}

@@ -1,0 +1,195 @@
+// What links between events reveal about the clocks that stamped them.
+//
+// A *scenario* is one way that things could have happened. It's a list of true times: first the
+// time at which each clock read zero, which fixes that clock's offset, and then each event's time.
+import ./bounds { Bounds, Limit, obeys_all }
+import ./range { Range, is_in }
+
+// `reading` is what the clock showed. It's a range, since a stamp such as 02:14:07 lasts a second.
+pub data Event { clock: Size, reading: Range }
+
+// The cause came strictly before the effect. Each is a position in the list of events.
+pub data Link { cause: Size, effect: Size }
+
+pub spec fn fits_readings(scenario: [Int], count: Int, events: [Event]) -> Bool {
+  count >= 0 and scenario.size >= count + events.size and every i, event in events {
+    event.clock < count and is_in(scenario[count + i] - scenario[event.clock], event.reading)
+  }
+}
+
+pub spec fn keeps_links(scenario: [Int], count: Int, links: [Link]) -> Bool {
+  every link in links {
+    0 <= count + link.cause < scenario.size
+      and 0 <= count + link.effect < scenario.size
+      and scenario[count + link.cause] < scenario[count + link.effect]
+  }
+}
+
+// Some clocks, the events that they stamped, and links that don't contradict each other.
+pub type Clocks {
+  pub readonly count: Size,
+  pub readonly events: List<Event>,
+  pub readonly links: List<Link>,
+  bounds: Bounds,
+}
+  claim @bounds.size == @count + @events.size
+  claim every link in @links { link.cause < @events.size and link.effect < @events.size }
+  claim every scenario: List<Int> {
+    if scenario.size == @bounds.size {
+      obeys_all(scenario, @bounds.limits)
+        == (fits_readings(scenario, @count, @events) and keeps_links(scenario, @count, @links))
+    }
+  }
+
+// Whether the logs and the links allow this scenario. The other claims rest on this definition.
+pub spec fn Clocks.allows(self, scenario: [Int]) -> Bool {
+  scenario.size == @count + @events.size
+    and fits_readings(scenario, @count, @events)
+    and keeps_links(scenario, @count, @links)
+}
+
+pub fn Clocks.new(count: Size, events: [Event]) -> Clocks {
+  require events.all(event => event.clock < count)
+  claim result.count == count and result.events == events and result.links.is_empty()
+
+  var known = Bounds(count + events.size)
+  for i, event in events {
+    invariant known.size == count + events.size
+    invariant every scenario: List<Int> {
+      if scenario.size == known.size {
+        obeys_all(scenario, known.limits) == fits_readings(scenario, count, events[..i])
+      }
+    }
+
+    confine(edit known, event.clock, count + i, event.reading)
+  }
+
+  Clocks { count, events: events.list(), links: [], bounds: known }
+}
+
+// Keeps the time from one point to another within a range, which has to be possible.
+fn confine(edit known: Bounds, from: Size, to: Size, gap: Range) {
+  require from < known.size and to < known.size
+  claim known.size == old known.size
+  claim every times: List<Int> {
+    if times.size == known.size {
+      obeys_all(times, known.limits)
+        == (obeys_all(times, old known.limits) and is_in(times[to] - times[from], gap))
+    }
+  }
+
+  if gap.high is some(high) and not known.add(Limit { from, to, most: high }) {
+    panic("the gap can't be that short")
+  }
+
+  if gap.low is some(low) and not known.add(Limit { from: to, to: from, most: -low }) {
+    panic("the gap can't be that long")
+  }
+}
+
+// Returns false, and changes nothing, if no scenario keeps this link along with the others.
+pub fn Clocks.add(edit self, link: Link) -> Bool {
+  require link.cause < @events.size and link.effect < @events.size
+  claim @count == old @count and @events == old @events
+  claim if result { @links == old @links + [link] } else { identical(self, old self) }
+  claim result or every scenario: List<Int> {
+    not (@allows(scenario) and keeps_links(scenario, @count, [link]))
+  }
+
+  limit = Limit { from: @count + link.effect, to: @count + link.cause, most: -1 }
+  if not @bounds.add(limit) { return false }
+  @links.push(link)
+  true
+}
+
+fn gap_between(known: Bounds, from: Size, to: Size) -> Range {
+  require from < known.size and to < known.size
+
+  Range { low: known.gaps[to][from].map(back => -back), high: known.gaps[from][to] }
+}
+
+// How far one clock was ahead of another.
+pub fn Clocks.offset(self, clock: Size, reference: Size) -> Range {
+  require clock < @count and reference < @count
+  claim every scenario: List<Int> {
+    if @allows(scenario) { is_in(scenario[reference] - scenario[clock], result) }
+  }
+
+  gap_between(@bounds, clock, reference)
+}
+
+// What the reference clock showed when an event happened.
+pub fn Clocks.time_of(self, event: Size, reference: Size) -> Range {
+  require event < @events.size and reference < @count
+  claim every scenario: List<Int> {
+    if @allows(scenario) {
+      is_in(scenario[@count + event] - scenario[reference], result)
+    }
+  }
+
+  gap_between(@bounds, reference, @count + event)
+}
+
+// How long after one event another happened.
+pub fn Clocks.delay(self, from: Size, to: Size) -> Range {
+  require from < @events.size and to < @events.size
+  claim every scenario: List<Int> {
+    if @allows(scenario) {
+      is_in(scenario[@count + to] - scenario[@count + from], result)
+    }
+  }
+
+  gap_between(@bounds, @count + from, @count + to)
+}
+
+// Two events are called ordered only if every scenario agrees.
+pub fn Clocks.is_before(self, first: Size, then: Size) -> Bool {
+  require first < @events.size and then < @events.size
+  claim every scenario: List<Int> {
+    if result and @allows(scenario) { scenario[@count + first] < scenario[@count + then] }
+  }
+
+  @bounds.gaps[@count + then][@count + first] is some(gap) and gap < 0
+}
+
+// Nor is the page needlessly unsure. If an event isn't called earlier than another, this gives a
+// scenario in which it isn't.
+pub fn Clocks.counterexample(self, first: Size, then: Size) -> List<Int> {
+  require first < @events.size and then < @events.size and not @is_before(first, then)
+  claim @allows(result) and result[@count + then] <= result[@count + first]
+
+  var supposed = copy @bounds
+  is_possible = supposed.add(Limit { from: @count + first, to: @count + then, most: 0 })
+  prove is_possible
+  supposed.settle(List.filled(supposed.size, 0))
+}
+
+// Supposes that a clock was this far ahead of the reference.
+pub data Guess { clock: Size, offset: Int }
+
+// A scenario that follows each guess as nearly as the links and the earlier guesses allow. Whatever
+// they leave open goes in the middle of its range.
+pub fn Clocks.scenario(self, reference: Size, guesses: [Guess]) -> List<Int> {
+  require reference < @count and guesses.all(guess => guess.clock < @count)
+  claim @allows(result)
+
+  var supposed = copy @bounds
+  for guess in guesses { pin(edit supposed, guess.clock, reference, guess.offset) }
+  for clock in 0..@count {
+    middle = gap_between(supposed, clock, reference).typical(0)
+    pin(edit supposed, clock, reference, middle)
+  }
+
+  supposed.settle(List.filled_by(supposed.size, point => {
+    time = gap_between(supposed, reference, point)
+    time.typical(time.low else time.high else 0)
+  }))
+}
+
+// Fixes the time from one point to another, as near to the wish as it can be.
+fn pin(edit known: Bounds, from: Size, to: Size, wish: Int) {
+  require from < known.size and to < known.size
+
+  gap = gap_between(known, from, to).nearest(wish)
+  confine(edit known, from, to, Range { low: gap, high: gap })
+}

@@ -1,0 +1,50 @@
+import ./small_worlds { World, clock_count, event_count }
+
+fn at(clock: Size, tick: Int) -> Event { Event { clock, reading: Range { low: tick, high: tick } } }
+
+// Clock 0 sends at 100 and hears back at 120. Clock 1 hears at 150 and answers at 155.
+fn round_trip() -> Clocks {
+  var clocks = Clocks(2, [at(0, 100), at(1, 150), at(1, 155), at(0, 120), at(0, 110)])
+  expect clocks.add(Link { cause: 0, effect: 1 })
+  expect clocks.offset(1, 0) == Range { low: none, high: 49 }
+  expect clocks.add(Link { cause: 2, effect: 3 })
+  clocks
+}
+
+test "a request and its reply limit an offset from both sides" {
+  clocks = round_trip()
+  expect clocks.offset(1, 0) == Range { low: 36, high: 49 }
+  expect clocks.offset(0, 1) == Range { low: -49, high: -36 }
+  expect clocks.time_of(1, 0) == Range { low: 101, high: 114 }
+  expect clocks.delay(4, 1) == Range { low: -9, high: 4 }
+}
+
+test "events on one clock stay in order, although their ranges on another overlap" {
+  expect round_trip().time_of(2, 0) == Range { low: 106, high: 119 }
+  expect round_trip().is_before(1, 2)
+}
+
+test "a scenario follows a guess as far as the links allow" {
+  (wish, offset) = each((40, 40), (0, 36), (99, 49))
+  scenario = round_trip().scenario(0, [Guess { clock: 1, offset: wish }])
+  expect scenario[0] - scenario[1] == offset
+}
+
+test "every answer agrees with trying every scenario" (world: World) {
+  var clocks = Clocks(clock_count, world.events())
+  for link in world.links() {
+    is_possible = not world.happenings(clocks.links + [link]).is_empty()
+    expect clocks.add(link) == is_possible
+  }
+
+  ways = world.happenings(clocks.links)
+  for a in 0..event_count {
+    for b in 0..event_count {
+      expect clocks.is_before(a, b) == ways.all(way => way.times[a] < way.times[b])
+    }
+  }
+
+  offsets = ways.map(way => way.offsets[1])
+  if clocks.offset(1, 0).low is some(low) { expect offsets.min() == low }
+  if clocks.offset(1, 0).high is some(high) { expect offsets.max() == high }
+}

@@ -1,0 +1,75 @@
+// Puts events in a row, and splits the row into steps whose order is certain.
+import ./clocks { Clocks, Link }
+
+// Steps count from 1. The events of one step can't all be put in order.
+pub data Place { event: Size, step: Int }
+
+pub fn arrange(known: Clocks) -> List<Place> {
+  // Every event appears once.
+  claim result.size == known.events.size
+  claim every place in result { place.event < known.events.size }
+  claim every event in 0..known.events.size {
+    any place in result { place.event == event }
+  }
+
+  // An effect never appears before its cause.
+  claim every later in 0..result.size {
+    every earlier in 0..=later {
+      not known.links.has(Link { cause: result[later].event, effect: result[earlier].event })
+    }
+  }
+
+  // Nor does any event appear before one that's known to have come first.
+  claim every later in 0..result.size {
+    every earlier in 0..later {
+      not known.is_before(result[later].event, result[earlier].event)
+    }
+  }
+
+  // Whatever the offsets really were, the steps happened in the order of their numbers.
+  claim every scenario: List<Int> {
+    every a in result {
+      every b in result {
+        if known.allows(scenario) and a.step < b.step {
+          scenario[known.count + a.event] < scenario[known.count + b.event]
+        }
+      }
+    }
+  }
+
+  if known.events.is_empty() { return [] }
+  likely = known.scenario(0, [])
+  var row: List<Size> = List.filled_by(known.events.size, event => event)
+  row.sort_by(event => likely[known.count + event])
+  steps = number_steps(known, row)
+  List.filled_by(row.size, i => Place { event: row[i], step: steps[i] })
+}
+
+// A step begins wherever all the events so far are certainly before all the rest.
+fn number_steps(known: Clocks, row: [Size]) -> List<Int> {
+  require row.all(event => event < known.events.size)
+  claim result.size == row.size
+  claim every i in 0..row.size {
+    every j in 0..row.size {
+      if result[i] < result[j] { known.is_before(row[i], row[j]) }
+    }
+  }
+
+  var steps = List<Int>(), step = 0, last_in_doubt = -1
+  for at, event in row {
+    invariant steps.size == at and every i in 0..at {
+      steps[i] <= step and every j in 0..row.size {
+        known.is_before(row[i], row[j])
+          or if j < at { steps[j] <= steps[i] } else { steps[i] == step and j <= last_in_doubt }
+      }
+    }
+
+    if last_in_doubt < at { step += 1 }
+    steps.push(step)
+    for later in at + 1..row.size {
+      if not known.is_before(event, row[later]) { last_in_doubt = max(last_in_doubt, later) }
+    }
+  }
+
+  steps
+}

@@ -1,0 +1,31 @@
+import ./clocks { Event }
+import ./range { Range }
+import ./small_worlds { World, clock_count }
+
+fn at(clock: Size, tick: Int) -> Event { Event { clock, reading: Range { low: tick, high: tick } } }
+
+test "an effect follows its cause even if its stamp is earlier" {
+  var known = Clocks(2, [at(1, 5), at(0, 100)])
+  expect arrange(known) == [Place { event: 0, step: 1 }, Place { event: 1, step: 1 }]
+  expect known.add(Link { cause: 1, effect: 0 })
+  expect arrange(known) == [Place { event: 1, step: 1 }, Place { event: 0, step: 2 }]
+}
+
+expect arrange(Clocks(0, [])).is_empty()
+
+test "a step begins just where every scenario agrees that it can" (world: World) {
+  var known = Clocks(clock_count, world.events())
+  for link in world.links() { _ = known.add(link) }
+
+  ways = world.happenings(known.links)
+  row = arrange(known)
+  for cut in 1..row.size {
+    is_certain = every way in ways {
+      every a in row[..cut] {
+        every b in row[cut..] { way.times[a.event] < way.times[b.event] }
+      }
+    }
+
+    expect row[cut].step - row[cut - 1].step == if is_certain { 1 } else { 0 }
+  }
+}

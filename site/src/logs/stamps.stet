@@ -1,0 +1,192 @@
+// Finds the timestamp in a line of a log, in any of the usual formats.
+import time
+import ../rules/range { day, hour, minute, second }
+import ./reader { Reader, is_word_byte }
+
+// Many formats leave out the year, and some the whole date.
+pub type Dating = full(time.Date) | yearless(month: Int, day: Int) | undated
+
+pub data Stamp {
+  dating: Dating,
+  since_midnight: Int,
+  // How far its time zone is ahead of UTC, or 0 if it doesn't say.
+  zone: Int,
+  // What its last digit is worth.
+  tick: Int,
+  // Where it is in the line, in bytes.
+  start: Int,
+  end: Int,
+}
+
+const json_keys = [`"@timestamp":`, `"timestamp":`, `"time":`, `"ts":`]
+const epoch_labels = ["ts=", "time=", "timestamp=", "audit("]
+
+pub fn find(line: Str) -> Stamp? {
+  if line.starts_with("\{") and find_in_json(line) is some(stamp) { return stamp }
+
+  for at, byte in line.bytes {
+    if not is_word_byte(byte) or (at > 0 and is_word_byte(line[at - 1])) { continue }
+    here = Reader { text: line.bytes, at }
+    if read_written(here) is some(stamp) { return stamp }
+    if read_epoch(here) is some(stamp) and introduces_epoch(line.bytes[..at]) { return stamp }
+
+    // An indented line continues a message, so a time in the middle of it is only being quoted.
+    if line[0].is_space() { return none }
+  }
+
+  none
+}
+
+// A JSON message may quote another time before the field that has its own.
+fn find_in_json(line: Str) -> Stamp? {
+  for key in json_keys {
+    var here = Reader { text: line.bytes, at: (line.find_bytes(key) else continue) + key.size }
+    here.skip(" ")
+    here.skip("\"")
+    if (read_written(here) else read_epoch(here)) is some(stamp) { return stamp }
+  }
+
+  none
+}
+
+// A long number anywhere else is more likely to be an id.
+fn introduces_epoch(before: [u8]) -> Bool {
+  before.is_empty() or before == "[" or epoch_labels.any(label => before.ends_with(label))
+}
+
+// Reads the seconds, milliseconds, microseconds or nanoseconds since 1970.
+fn read_epoch(take here: Reader) -> Stamp? {
+  start = here.at
+  count = here.digits_ahead()
+  if count is not 10 | 13 | 16 | 19 { return none }
+  seconds = try here.rest()[..10].utf8()?.to_int()
+  here.at += 10
+  (part, tick) = if count > 10 or here.skip(".") { read_fraction(edit here) } else { (0, second) }
+  total = seconds * second + part
+  dating = Dating.full(time.Date.from_day_number(total / day))
+  Stamp { dating, since_midnight: total % day, zone: 0, tick, start, end: here.at }
+}
+
+fn read_written(take here: Reader) -> Stamp? {
+  start = here.at
+  dating = read_dating(edit here) else :undated
+  if dating is :undated { here.at = start }
+
+  var since_midnight = try read_time_of_day(edit here)
+  if dating is :undated and is_in_address(here, start) { return none }
+  (part, tick) = if skip_decimal_mark(edit here) { read_fraction(edit here) } else { (0, second) }
+  if here.skip_word(" AM") { since_midnight %= 12 * hour }
+  if here.skip_word(" PM") { since_midnight = since_midnight % (12 * hour) + 12 * hour }
+
+  before_zone = here.at
+  zone = read_zone(edit here)
+  end = if zone is none { before_zone } else { here.at }
+  Stamp { dating, since_midnight: since_midnight + part, zone: zone else 0, tick, start, end }
+}
+
+// Parts of a MAC or an IPv6 address look like a time of day.
+fn is_in_address(after: Reader, start: Int) -> Bool {
+  after.text[..start].ends_with(":") or (after.rest() is [':', next, ..] and is_word_byte(next))
+}
+
+// Reads a date, and whatever separates it from the time.
+fn read_dating(edit here: Reader) -> Dating? {
+  match here.digits_ahead() {
+    0 => if here.month() is some(month) {
+      read_month_first(edit here, month)
+    } else {
+      read_glog(edit here)
+    }
+    4 => read_year_first(edit here)
+    else => read_day_first(edit here)
+  }
+}
+
+// As in "2027-01-07T" or "2027/01/07 ".
+fn read_year_first(edit here: Reader) -> Dating? {
+  year = try here.number(4, 4)
+  if not skip_date_mark(edit here) { return none }
+  month = try here.number(1, 2)
+  if not skip_date_mark(edit here) { return none }
+  date = try time.Date.of(year, month, try here.number(1, 2))
+  if here.skip("T") or here.skip("  ") or here.skip(" ") { :full(date) } else { none }
+}
+
+// As in "07/Jan/2027:" or "07 Jan 2027 ".
+fn read_day_first(edit here: Reader) -> Dating? {
+  day_of_month = try here.number(1, 2)
+  if not skip_date_mark(edit here) { return none }
+  month = try here.month()
+  if not skip_date_mark(edit here) { return none }
+  date = try time.Date.of(try here.number(4, 4), month, day_of_month)
+  if here.skip(":") or here.skip(" ") { :full(date) } else { none }
+}
+
+// As in the rest of "Jan  7 " or "Jan 07, 2027 ".
+fn read_month_first(edit here: Reader, month: Int) -> Dating? {
+  while here.skip(" ") {}
+  day_of_month = try here.number(1, 2)
+  if not (here.skip(", ") or here.skip(" ")) { return none }
+  year = here.number(4, 4) else return :yearless(month, day_of_month)
+  if here.skip(" ") { :full(try time.Date.of(year, month, day_of_month)) } else { none }
+}
+
+// As in Kubernetes' "E0107 ", which is a severity, a month and a day.
+fn read_glog(edit here: Reader) -> Dating? {
+  if here.rest().first() is not some('I' | 'W' | 'E' | 'F') { return none }
+  here.at += 1
+  digits = try here.number(4, 4)
+  if here.skip(" ") { :yearless(digits / 100, digits % 100) } else { none }
+}
+
+fn skip_date_mark(edit here: Reader) -> Bool { here.skip("-") or here.skip("/") or here.skip(" ") }
+
+fn read_time_of_day(edit here: Reader) -> Int? {
+  hours = try here.number(1, 2)
+  if not here.skip(":") { return none }
+  minutes = try here.number(2, 2)
+  if not here.skip(":") { return none }
+  seconds = try here.number(2, 2)
+  if hours > 23 or minutes > 59 or seconds > 60 { return none }
+  hours * hour + minutes * minute + seconds * second
+}
+
+// Python and Java put a comma before their milliseconds, but in CSV a comma begins the next field.
+fn skip_decimal_mark(edit here: Reader) -> Bool {
+  if here.rest().is_empty() { return false }
+  count = Reader { text: here.text, at: here.at + 1 }.digits_ahead()
+  (count > 0 and here.skip(".")) or (count == 3 and here.rest().get(4) != ',' and here.skip(","))
+}
+
+// Returns a fraction of a second, and what its last digit is worth. Digits past six are dropped.
+fn read_fraction(edit here: Reader) -> (Int, Int) {
+  count = here.digits_ahead()
+  var part = 0, tick = second
+  for digit in here.rest()[..min(count, 6)] {
+    tick /= 10
+    part += Int(digit - '0') * tick
+  }
+
+  here.at += count
+  (part, tick)
+}
+
+// Reads "Z", "+01:00", " -0500" or "+01".
+fn read_zone(edit here: Reader) -> Int? {
+  if here.skip_word("Z") { return 0 }
+  is_apart = here.skip(" ")
+  sign = if here.skip("+") { 1 } else if here.skip("-") { -1 } else { return none }
+  digits = here.number(4, 4) else {
+    hours = try here.number(2, 2)
+    if here.skip(":") {
+      hours * 100 + (try here.number(2, 2))
+    } else if is_apart {
+      return none
+    } else {
+      hours * 100
+    }
+  }
+
+  if digits > 1400 or digits % 100 is not 0 | 30 | 45 { return none }
+  sign * (digits / 100 * hour + digits % 100 * minute)
+}

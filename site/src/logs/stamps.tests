@@ -1,0 +1,42 @@
+// The text of the stamp, and then its date, its seconds since midnight in UTC, and its tick.
+fn reading(line: Str) -> Text {
+  stamp = find(line) else return "none"
+  date = match stamp.dating {
+    :full(known) => "{known}"
+    :yearless(month, number) => "{month}/{number}"
+    :undated => "undated"
+  }
+
+  utc = stamp.since_midnight - stamp.zone
+  "{line[stamp.start..stamp.end]} = {date} {utc / second}.{(utc % second).zero_pad(6)} {stamp.tick}"
+}
+
+test reading {
+  "2027-01-07T01:00:07.25Z up"           => "2027-01-07T01:00:07.25Z = 2027-01-07 3607.250000 10000"
+  "2027-01-07T06:30:07+05:30 up"         => "2027-01-07T06:30:07+05:30 = 2027-01-07 3607.000000 1000000"
+  "2027-01-07 02:00:07+01 LOG"           => "2027-01-07 02:00:07+01 = 2027-01-07 3607.000000 1000000"
+  "2027-01-07 01:00:07,123 INFO"         => "2027-01-07 01:00:07,123 = 2027-01-07 3607.123000 1000"
+  "2027-01-07 01:00:07,200,GET"          => "2027-01-07 01:00:07 = 2027-01-07 3607.000000 1000000"
+  "2027/01/07 01:00:07 -12 left"         => "2027/01/07 01:00:07 = 2027-01-07 3607.000000 1000000"
+  "::1 - [07/Jan/2027:00:00:07 -0100]"   => "07/Jan/2027:00:00:07 -0100 = 2027-01-07 3607.000000 1000000"
+  "1:M 07 Jan 2027 01:00:07.123 * ok"    => "07 Jan 2027 01:00:07.123 = 2027-01-07 3607.123000 1000"
+  "Jan  7 01:00:07 db kernel:"           => "Jan  7 01:00:07 = 1/7 3607.000000 1000000"
+  "Dec 07, 2027 12:00:07 AM x"           => "Dec 07, 2027 12:00:07 AM = 2027-12-07 7.000000 1000000"
+  "E0107 01:00:07.123456 1 pod.go"       => "E0107 01:00:07.123456 = 1/7 3607.123456 1"
+  "é [1:00:07 PM] go"                    => "1:00:07 PM = undated 46807.000000 1000000"
+  "01:00:07.123456789: go"               => "01:00:07.123456789 = undated 3607.123456 1"
+  "1799283607.5 GET"                     => "1799283607.5 = 2027-01-07 3607.500000 100000"
+  "level=info ts=1799283607"             => "1799283607 = 2027-01-07 3607.000000 1000000"
+  `{"msg":"due 09:00:00","time":1799283607123}` => "1799283607123 = 2027-01-07 3607.123000 1000"
+  "order 1799283607 failed"              => "none"
+  "link 00:11:22:33:44:55 is up"         => "none"
+  "\tWHERE made > '2026-01-01 00:00:00'" => "none"
+  "24:00:00 or 10:61:00"                 => "none"
+  ""                                     => "none"
+}
+
+test "a stamp that's cut short and followed by anything is never a panic" (cut: u8, tail: Text) {
+  whole = each("2027-01-07T06:30:07.123+05:30", "Jan  7 01:00:07,123", `{"ts":1799283607.12`)
+  line = "{whole.first_bytes(Int(cut) % 32)}{tail}"
+  if find(line) is some(stamp) { expect not line[stamp.start..stamp.end].is_empty() }
+}

@@ -9,8 +9,8 @@ pub type Dating = full(time.Date) | yearless(month: Int, day: Int) | undated
 pub data Stamp {
   dating: Dating,
   since_midnight: Int,
-  // How far its time zone is ahead of UTC, or 0 if it doesn't say.
-  zone: Int,
+  // How far its time zone is ahead of UTC, if it says.
+  zone: Int?,
   // What its last digit is worth.
   tick: Int,
   // Where it is in the line, in bytes.
@@ -81,7 +81,7 @@ fn read_written(take here: Reader) -> Stamp? {
   before_zone = here.at
   zone = read_zone(edit here)
   end = if zone is none { before_zone } else { here.at }
-  Stamp { dating, since_midnight: since_midnight + part, zone: zone else 0, tick, start, end }
+  Stamp { dating, since_midnight: since_midnight + part, zone, tick, start, end }
 }
 
 // Parts of a MAC or an IPv6 address look like a time of day.
@@ -171,9 +171,9 @@ fn read_fraction(edit here: Reader) -> (Int, Int) {
   (part, tick)
 }
 
-// Reads "Z", "+01:00", " -0500" or "+01".
+// Reads "Z", " UTC", "+01:00", " -0500" or "+01".
 fn read_zone(edit here: Reader) -> Int? {
-  if here.skip_word("Z") { return 0 }
+  if here.skip_word("Z") or here.skip_word(" UTC") { return 0 }
   is_apart = here.skip(" ")
   sign = if here.skip("+") { 1 } else if here.skip("-") { -1 } else { return none }
   digits = here.number(4, 4) else {

@@ -7,7 +7,7 @@ fn reading(line: Str) -> Text {
     :undated => "undated"
   }
 
-  utc = stamp.since_midnight - stamp.zone
+  utc = stamp.since_midnight - (stamp.zone else 0)
   "{line[stamp.start..stamp.end]} = {date} {utc / second}.{(utc % second).zero_pad(6)} {stamp.tick}"
 }
 

@@ -1,0 +1,112 @@
+// Works out what a machine's clock showed as each line of its log was written.
+import time
+import ../rules/range { Range, day }
+import ./stamps { Stamp }
+
+const color_parameters = ascii_set("0123456789;")
+
+pub data Line {
+  text: Text,
+  // Where its timestamp begins and ends, if it has one.
+  stamp: (Int, Int)?,
+  // In microseconds since 1970.
+  reading: Range,
+}
+
+// `zone` is the first time zone that the log names, or else UTC.
+pub data TimedLog { lines: List<Line>, zone: Int, has_dates: Bool }
+
+// Splits pasted text into lines. Blank ones are kept, except at the end, so that the line numbers
+// match the file's.
+pub fn split(pasted: Str) -> List<Text> {
+  var found: List<Text> = pasted.lines().map(line => without_colors(line))
+  while found.last() is some(last) and last.is_blank() { _ = found.pop() }
+  found
+}
+
+fn without_colors(line: Str) -> Text {
+  var plain = "", rest = line
+  while rest.cut_text("\u{1b}[") is (before, some(code)) {
+    plain.add(before)
+    rest = code[code.bytes.skip(0, color_parameters)..]
+    rest = rest.strip_prefix("m") else rest.strip_prefix("K") else rest
+  }
+
+  plain + rest
+}
+
+pub fn has_stamp(texts: [Text]) -> Bool { texts.any(text => stamps.find(text) is not none) }
+
+// The time of the first stamp that has a whole date.
+pub fn first_dated(texts: [Text]) -> Int? {
+  for text in texts {
+    if stamps.find(text) is some(stamp) and stamp.dating is :full(_) { return local_time(stamp, 0) }
+  }
+
+  none
+}
+
+// A stamp that has no year or no date gets the one that puts it nearest to the stamp before it. For
+// the first stamp, that's `near`.
+pub fn read_times(texts: [Text], near: Int) -> TimedLog {
+  found = texts.map(text => stamps.find(text))
+  has_dates = found.any(it => it is some(stamp) and stamp.dating is not :undated)
+  first_zone = found.filter_map(it => it?.zone).first() else 0
+
+  var timed =
+    texts.map(text => Line { text, stamp: none, reading: Range { low: none, high: none } })
+  var previous = near, zone = first_zone
+  for i, candidate in found {
+    stamp = candidate else continue
+
+    // Among stamps that have dates, a bare time is something else, such as a duration.
+    if has_dates and stamp.dating is :undated { continue }
+    previous = local_time(stamp, previous) else continue
+    zone = stamp.zone else zone
+    timed[i].stamp = (stamp.start, stamp.end)
+    timed[i].reading = lasting(previous - zone, stamp.tick)
+  }
+
+  fill_between_stamps(edit timed)
+  TimedLog { lines: timed, zone: first_zone, has_dates }
+}
+
+// A stamp covers the whole of its last digit. The finest ones get a spare microsecond, so that a
+// cause and its effect can share one.
+fn lasting(start: Int, tick: Int) -> Range { Range { low: start, high: start + max(tick - 1, 1) } }
+
+fn local_time(stamp: Stamp, near: Int) -> Int? {
+  near_day = near.floor_div(day)
+  days: List<Int> = match stamp.dating {
+    :full(date) => [date.day_number()]
+    :undated => [near_day - 1, near_day, near_day + 1]
+    :yearless(month, number) => {
+      year = time.Date.from_day_number(try time.DayNumber.of(near_day)).year
+      [year - 1, year, year + 1].filter_map(it => time.Date.of(it, month, number)?.day_number())
+    }
+  }
+
+  days.map(it => it * day + stamp.since_midnight).min_by(it => (it - near).abs())
+}
+
+// A line with no stamp, as in a stack trace, was written after the stamp above it and before the
+// one below. If the one below is earlier, another file was pasted there, and it says nothing.
+fn fill_between_stamps(edit timed: List<Line>) {
+  var above: Int? = none, below: Int? = none
+  for edit line in timed {
+    if line.stamp is none {
+      line.reading = Range { low: above, high: none }
+    } else {
+      above = line.reading.low
+    }
+  }
+
+  for i in reverse 0..timed.size {
+    edit line = timed[i]
+    if line.stamp is not none {
+      below = line.reading.high
+    } else if below is some(high) and (line.reading.low else high) <= high {
+      line.reading = Range { low: line.reading.low, high }
+    }
+  }
+}

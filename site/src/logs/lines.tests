@@ -1,0 +1,44 @@
+import ../rules/range { hour, second }
+
+fn readings(text: Str) -> List<Range> { read_times(split(text), 0).lines.map(line => line.reading) }
+
+fn seconds_apart(text: Str) -> Int? {
+  found = readings(text)
+  ((try found.last()?.low) - (try found[0].low)) / second
+}
+
+expect split("a\r\n\r\n\u{1b}[1;31mb\u{1b}[0m c\n \n") == ["a", "", "b c"]
+
+test "a stamp covers the whole of its last digit" {
+  expect readings("00:00:07 a\n00:00:07.250 b\n00:00:07.250001 c") == [
+    Range { low: 7_000_000, high: 7_999_999 },
+    Range { low: 7_250_000, high: 7_250_999 },
+    Range { low: 7_250_001, high: 7_250_002 },
+  ]
+}
+
+test seconds_apart {
+  "23:59:58 a\n00:00:01 b"                                      => 3
+  "00:00:01 a\n23:59:59 written late"                           => -2
+  "Dec 31 23:59:58 a\nJan  1 00:00:01 b"                        => 3
+  "2026-10-25T02:59:59+02:00 a\n2026-10-25T02:00:01+01:00 b"    => 2
+  "2027/01/07 03:00:00 no zone\n[07/Jan/2027:03:00:04 +0100] b" => 4
+}
+
+test "a line with no stamp is somewhere between its neighbors" {
+  found = readings("top\n00:00:07 a\n  at main\n00:00:09 b\n  at main\n00:00:02 another file\nend")
+  expect found[0] == Range { low: none, high: 7_999_999 }
+  expect found[2] == Range { low: 7 * second, high: 9_999_999 }
+  expect found[4] == Range { low: 9 * second, high: none }
+  expect found[6] == Range { low: 2 * second, high: none }
+}
+
+test "a duration or a day that doesn't exist isn't taken for a stamp" {
+  log = read_times(["Jan 7 02:00:00 a", "took 00:00:30", "Feb 31 02:00:00 b"], 0)
+  expect log.lines.map(line => line.stamp is none) == [false, true, true]
+}
+
+test "a log with no dates borrows the nearest day" {
+  near = try first_dated(["10:00:00 no", "1970-01-03 23:00:00 yes"])
+  expect read_times(["01:00:00 a"], near).lines[0].reading.low == 3 * day + hour
+}

@@ -1,0 +1,114 @@
+// All that a person has entered about one outage. This is what's saved, and the rest is derived.
+import json { Json }
+
+pub type Id = Int where it >= 1
+
+// One machine's log.
+pub data MachineLog { name: Text, lines: Frozen<List<Text>> }
+
+// A highlighted line, counted from 0.
+pub data Mark { log: Id, line: Size, note: Text = "" }
+
+// One mark must have come before another. A link that's withdrawn stays on record, and that's all.
+pub data MarkLink { cause: Id, effect: Id, is_withdrawn: Bool = false }
+
+pub type Incident {
+  pub title: Text = "",
+  pub readonly created: Moment,
+  pub readonly logs: Map<Id, MachineLog> = Map(),
+  pub readonly marks: Map<Id, Mark> = Map(),
+  pub readonly links: List<MarkLink> = [],
+  // The log whose clock the others are compared with. If it has gone, that's the first log.
+  pub reference: Id = 1,
+  // An id is never used again, since a note may mention one, as in "see E3".
+  next_log: Id = 1,
+  next_mark: Id = 1,
+}
+  claim every id, _ in @logs { id < @next_log }
+  claim every id, _ in @marks { id < @next_mark }
+  // Every mark is on a line that's there, and every link joins two marks that are.
+  claim every _, mark in @marks {
+    @logs.get(mark.log) is some(log) and mark.line < log.lines.size
+  }
+  claim every link in @links {
+    link.cause != link.effect and @marks.has(link.cause) and @marks.has(link.effect)
+  }
+
+pub Incident is Json
+
+pub fn Incident.new(created: Moment) -> Incident { Incident { created } }
+
+pub fn Incident.heading(self) -> Text {
+  if @title.is_blank() { "Untitled incident" } else { @title.trim() }
+}
+
+pub fn Incident.add_log(edit self, name: Str, take lines: List<Text>) -> ignorable Id {
+  id = @next_log
+  @next_log += 1
+  @logs[id] = MachineLog { name, lines: Frozen.of(lines) }
+  id
+}
+
+// Lines are only ever added at the end, so that marks stay on theirs.
+pub fn Incident.extend_log(edit self, id: Id, name: Str, more: [Text]) {
+  log = @logs.get(id) else return
+  @logs[id] = MachineLog { name, lines: Frozen.of(log.lines.list() + more) }
+}
+
+pub fn Incident.remove_log(edit self, id: Id) {
+  claim every other, mark in old @marks { mark.log == id or @marks.get(other) == mark }
+
+  @logs.retain((other, _) => other != id)
+  @marks.retain((_, mark) => mark.log != id)
+  @links = @links.filter(link => @marks.has(link.cause) and @marks.has(link.effect))
+}
+
+pub fn Incident.mark_at(self, log: Id, line: Int) -> Id? {
+  for id, mark in @marks {
+    if mark.log == log and mark.line == line { return id }
+  }
+
+  none
+}
+
+// Returns the line's mark, which is new unless it had one. It's none if there's no such line.
+pub fn Incident.highlight(edit self, log: Id, line: Size) -> Id? {
+  if @mark_at(log, line) is some(existing) { return existing }
+  if line >= (try @logs.get(log)).lines.size { return none }
+  id = @next_mark
+  @next_mark += 1
+  @marks[id] = Mark { log, line }
+  id
+}
+
+pub fn Incident.set_note(edit self, id: Id, note: Str) {
+  if edit @marks.get(id) is some(mark) { mark.note = note }
+}
+
+pub fn Incident.remove_mark(edit self, id: Id) {
+  claim every link in old @links { link.cause == id or link.effect == id or @links.has(link) }
+
+  @links.retain(link => link.cause != id and link.effect != id)
+  @marks.retain((other, _) => other != id)
+}
+
+fn MarkLink.joins(self, cause: Id, effect: Id) -> Bool { @cause == cause and @effect == effect }
+
+// Making a link again only restores it. A link that contradicts others is accepted, since it may be
+// one of those that's wrong.
+pub fn Incident.link(edit self, cause: Id, effect: Id) {
+  if cause == effect or not @marks.has(cause) or not @marks.has(effect) { return }
+  match @links.find_where(link => link.joins(cause, effect)) {
+    some(at) => @links[at].is_withdrawn = false
+    none => @links.push(MarkLink { cause, effect })
+  }
+}
+
+pub fn Incident.withdraw(edit self, cause: Id, effect: Id) {
+  at = @links.find_where(link => link.joins(cause, effect)) else return
+  @links[at].is_withdrawn = true
+}
+
+pub fn Incident.unlink(edit self, cause: Id, effect: Id) {
+  @links.retain(link => not link.joins(cause, effect))
+}

@@ -1,5 +1,6 @@
 // Works out what a machine's clock showed as each line of its log was written.
 import time
+import unicode
 import ../rules/range { Range, day }
 import ./stamps { Stamp }
 
@@ -109,4 +110,16 @@ fn fill_between_stamps(edit timed: List<Line>) {
       line.reading = Range { low: line.reading.low, high }
     }
   }
+}
+
+// The positions of the lines that have every word of the filter, in either case.
+pub fn TimedLog.matching(self, filter: Str) -> List<Size> {
+  wanted = unicode.lower(filter)
+  words = wanted.words().list()
+  var found = List<Size>()
+  for i, line in @lines {
+    if words.all(word => unicode.lower(line.text).contains(word)) { found.push(i) }
+  }
+
+  found
 }

@@ -1,0 +1,31 @@
+// An incident's machines, each with its log read.
+import ./incident { Id, MachineLog }
+import ./logs/lines { TimedLog }
+import ./rules/range { millisecond }
+
+// `clock` is its position among the machines, which is how the rules know it.
+pub data Machine { key id: Id, clock: Size, name: Text, log: Frozen<TimedLog> }
+
+// A log that leaves out its year or its date borrows another log's, or else today's.
+pub fn read_all(logs: Map<Id, MachineLog>, today: Moment) -> List<Machine> {
+  dated = logs.values().filter_map(log => lines.first_dated(log.lines))
+  near = dated.first() else (today.ms() * millisecond)
+
+  var found = List<Machine>()
+  for id, log in logs {
+    timed = Frozen.of(lines.read_times(log.lines, near))
+    found.push(Machine { id, clock: found.size, name: log.name, log: timed })
+  }
+
+  found
+}
+
+// Says why a log can't have this name, if it can't. `own` is the log's id, unless it's new.
+pub fn name_problem(logs: Map<Id, MachineLog>, name: Str, own: Id?) -> Text? {
+  if name.is_blank() { return "Give the machine a name." }
+  if logs.any((id, log) => id != own and log.name == name) {
+    return "There's already a machine called {name}. To add lines to its log, edit that."
+  }
+
+  none
+}

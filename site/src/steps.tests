@@ -1,0 +1,32 @@
+// The steps that page tests share.
+import test_tabs { BrowserTab, css, open_tab }
+
+pub const web_log = """
+  2027-01-07 10:00:00.000 send request 7
+  2027-01-07 10:00:01.000 cache miss
+  2027-01-07 10:00:02.000 got reply 7
+  2027-01-07 10:00:09.000 give up
+  """
+
+// This clock is about half a minute behind the other.
+pub const db_log = """
+  2027-01-07 09:59:30.000 got request 7
+  2027-01-07 09:59:30.500 send reply 7
+  2027-01-07 09:59:35.000 PANIC
+      at checkpoint
+  """
+
+pub fn fill_log(tab: BrowserTab, name: Str, text: Str) {
+  tab.type("Machine", name)
+  tab.type("Log lines", text)
+  tab.click("Add log")
+}
+
+pub fn open_two_logs() -> BrowserTab {
+  tab = open_tab("/")
+  tab.click("Paste your first log")
+  fill_log(tab, "web", web_log)
+  tab.click("Add a log")
+  fill_log(tab, "db", db_log)
+  tab
+}

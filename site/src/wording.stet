@@ -1,0 +1,76 @@
+// Puts times and ranges into words. Ranges are rounded outward to milliseconds, so that the words
+// never claim more than is known.
+import time
+import ./rules/range { Range, day, hour, millisecond, minute, second }
+
+// A length of time, without its sign or any part of a millisecond.
+pub fn length(amount: Int) -> Text {
+  var rest = amount.abs(), parts = List<Text>()
+  if rest < second { return "{rest / millisecond} ms" }
+  for (unit, name) in [(day, "d"), (hour, "h"), (minute, "min")] {
+    if rest >= unit { parts.push("{rest / unit} {name}") }
+    rest %= unit
+  }
+
+  fraction = rest % second / millisecond
+  if fraction > 0 {
+    parts.push("{rest / second}.{fraction.zero_pad(3)} s")
+  } else if rest >= second {
+    parts.push("{rest / second} s")
+  }
+
+  parts.join(" ")
+}
+
+// How a clock compares with the reference, as in "2 s to 3.250 s behind".
+pub fn offset(known: Range) -> Text { signed_range(known, "behind", "ahead") }
+
+// How an event compares with another, as in "at least 2 s after".
+pub fn delay(known: Range) -> Text { signed_range(known, "before", "after") }
+
+fn signed_range(known: Range, minus: Str, plus: Str) -> Text {
+  least = known.low.map(it => it.floor_div(millisecond) * millisecond)
+  most = known.high.map(it => -(-it).floor_div(millisecond) * millisecond)
+  match (least, most) {
+    (some(low), some(high)) if low >= 0 => "{length(low)} to {length(high)} {plus}"
+    (some(low), some(high)) if high <= 0 => "{length(high)} to {length(low)} {minus}"
+    (some(low), some(high)) => "from {length(low)} {minus} to {length(high)} {plus}"
+    (some(low), none) if low >= 0 => "at least {length(low)} {plus}"
+    (some(low), none) => "at most {length(low)} {minus}, or any amount {plus}"
+    (none, some(high)) if high <= 0 => "at least {length(high)} {minus}"
+    (none, some(high)) => "at most {length(high)} {plus}, or any amount {minus}"
+    (none, none) => "any amount {minus} or {plus}"
+  }
+}
+
+// Shows times as one machine's log would. Those that aren't on the usual day say so.
+pub data Dial { zone: Int, usual_day: Int }
+
+pub fn Dial.around(moment: Int, zone: Int) -> Dial {
+  Dial { zone, usual_day: (moment + zone).floor_div(day) }
+}
+
+// Like a stamp, the text covers the whole of its last digit.
+pub fn Dial.time(self, moment: Int) -> Text {
+  local = moment + @zone
+  rest = local.floor_mod(day)
+  fields = [rest / hour, rest % hour / minute, rest % minute / second].map(it => it.zero_pad(2))
+  text = "{fields.join(":")}.{(rest % second / millisecond).zero_pad(3)}"
+  days = local.floor_div(day) - @usual_day
+  if days == 0 { text } else if days > 0 { "{text} (+{days} d)" } else { "{text} ({days} d)" }
+}
+
+pub fn Dial.span(self, known: Range) -> Text {
+  match (known.low.map(it => @time(it)), known.high.map(it => @time(it))) {
+    (some(low), some(high)) => if low == high { low } else { "{low} to {high}" }
+    (some(low), none) => "{low} or later"
+    (none, some(high)) => "{high} or earlier"
+    (none, none) => "time unknown"
+  }
+}
+
+// The year is left out, since many logs don't have one.
+pub fn Dial.date(self) -> Text? {
+  date = time.Date.from_day_number(try time.DayNumber.of(@usual_day))
+  "{date.day} {time.month_names[date.month - 1]}"
+}

@@ -15,3 +15,15 @@
 .clock-3 { --clock: light-dark(#9c4606, #f7b070); }
 .clock-4 { --clock: light-dark(#ad1f68, #f99cc8); }
 .clock-5 { --clock: light-dark(#4d5c70, #b4c2d4); }
+
+.tag {
+  display: inline-block;
+  flex: none;
+  min-width: 1.9rem;
+  padding: 0 0.3rem;
+  border-radius: 0.3rem;
+  background: var(--clock);
+  color: var(--background);
+  font: 700 0.7rem/1.125rem var(--mono);
+  text-align: center;
+}

@@ -30,3 +30,6 @@ pub fn open_two_logs() -> BrowserTab {
   fill_log(tab, "db", db_log)
   tab
 }
+
+// Logs and lines both count from 1.
+pub fn line(log: Int, number: Int) -> Text { css("#line-{log}-{number}") }

@@ -30,9 +30,25 @@ header > :global(.end) { margin-inline-start: auto; }
 
 .nothing { margin: 0; padding: 0.75rem 1rem; }
 .lines { flex: 1; min-height: 0; overflow: auto; font: 0.75rem/1.125rem var(--mono); }
-.line { display: flex; align-items: start; gap: 0.7rem; padding: 2px 0.6rem 2px 0; }
-.gutter { flex: none; width: 2.6rem; text-align: end; color: var(--muted-foreground); user-select: none; }
-.text { flex: 1; min-width: 0; white-space: pre-wrap; overflow-wrap: anywhere; }
+.lines:focus-visible { outline-offset: -2px; }
+
+.line {
+  display: grid;
+  grid-template-columns: minmax(2.1rem, auto) minmax(0, 1fr) minmax(1.9rem, auto);
+  align-items: start;
+  gap: 0.6rem;
+  padding: 2px 0.6rem 2px 0;
+  cursor: pointer;
+}
+
+.line:hover { background: var(--secondary); }
+.line.marked { background: var(--marker); }
+.line[aria-selected="true"] { background: var(--marker-strong); box-shadow: inset 3px 0 var(--foreground); }
+.lines:focus-visible .cursor { outline: 2px solid var(--ring); outline-offset: -2px; }
+.note { font: italic 500 0.8rem/1.125rem var(--font-sans); overflow-wrap: anywhere; }
+.note::before { content: "↳ "; }
+.gutter { text-align: end; color: var(--muted-foreground); user-select: none; }
+.text { white-space: pre-wrap; overflow-wrap: anywhere; }
 .stamp { color: var(--clock); }
 
 @media (width < 60rem) {

@@ -1,9 +1,13 @@
 // One machine's log.
 import icons { Icon }
+import widgets/list_keys
 import widgets/menus
 import ../logs/lines { Line }
 import ../machines { Machine }
+import ../state/findings
+import ../state/selection
 import ../state/store
+import ./evidence { Tag }
 import ./log_dialog { LogDialog }
 
 pub view LogPane(machine: Machine, filter: Str) {
@@ -53,21 +57,68 @@ pub view LogPane(machine: Machine, filter: Str) {
   }
 }
 
+// The whole list is one stop for the Tab key, and the arrows move a cursor through it.
 view Lines(machine: Machine, shown: [Size]) {
+  var cursor: Size? = none
+  live marked = Map.of(findings.evidence.filter(it => it.log == machine.id), it => (it.line, it))
+
+  fn pick(index: Size) {
+    @cursor = index
+    selection.pick_line(machine.id, index)
+  }
+
+  fn press(key: KeyEvent) {
+    at: Size? = shown.find_where(it => it == @cursor)
+    if list_keys.move_for(key.key, :column) is some(move) {
+      index = shown[list_keys.item_after(move, at, shown.size, :stop, _ => true) else return]
+      @cursor = index
+      Window.reveal_row("log-{machine.id}", "{index}")
+    } else if key.key is "Enter" | " " and at is some(position) {
+      pick(shown[position])
+    } else {
+      return
+    }
+
+    key.prevent_default()
+  }
+
   if shown.is_empty() {
     <p class="muted nothing">"No lines match."</p>
     return
   }
 
-  <div class="lines" id="log-{machine.id}">
+  <div
+    class="lines"
+    id="log-{machine.id}"
+    role="listbox"
+    tabindex="0"
+    aria-label="Lines of {machine.name}"
+    aria-activedescendant={@cursor.map(index => line_id(machine, index))}
+    on.keydown={press(event)}
+  >
     for index in shown key index row_height 22 {
-      <div class="line" id="line-{machine.id}-{index + 1}">
+      exhibit = @marked.get(index)
+      <div
+        class="line"
+        class.marked={exhibit is not none}
+        class.cursor={index == @cursor}
+        id={line_id(machine, index)}
+        role="option"
+        aria-selected={exhibit is some(it) and it.id == selection.selected?.id}
+        on.click={pick(index)}
+      >
         <span class="gutter">"{index + 1}"</span>
-        <LineText line={machine.log.lines[index]}/>
+        <div class="body">
+          <LineText line={machine.log.lines[index]}/>
+          if exhibit is some(it) and not it.note.is_blank() { <div class="note">{it.note}</div> }
+        </div>
+        if exhibit is some(it) { <Tag exhibit={it}/> }
       </div>
     }
   </div>
 }
+
+fn line_id(machine: Machine, index: Size) -> HtmlName { "line-{machine.id}-{index + 1}" }
 
 // The stamp is picked out, so that a person can see which part of the line was taken for its time.
 view LineText(line: Line) {

@@ -1,6 +1,7 @@
 // All the logs, under one filter, so that a request's id can be followed from machine to machine.
 import icons { Icon }
 import ../state/findings
+import ./inspector { Inspector }
 import ./log_dialog { LogDialog }
 import ./log_pane { LogPane }
 
@@ -25,6 +26,7 @@ pub view Logs() {
         <p class="empty">"Add a log from each machine that took part, to compare their clocks."</p>
       }
     </div>
+    <Inspector/>
   </section>
   if @is_adding { <LogDialog on.close={@is_adding = false}/> }
 }

@@ -1,0 +1,44 @@
+// Highlighted lines as evidence. People and files know one by its id, and the rules know it by its
+// position, so this is also where one is turned into the other.
+import ./incident { Id, Mark }
+import ./machines { Machine }
+import ./rules/range { Range }
+
+pub data Exhibit {
+  key id: Id,
+  position: Size,
+  log: Id,
+  clock: Size,
+  machine: Text,
+  line: Size,
+  quote: Text,
+  reading: Range,
+  has_stamp: Bool,
+  note: Text,
+}
+
+pub fn label(id: Id) -> Text { "E{id}" }
+
+pub fn Exhibit.source(self) -> Text { "{@machine}, line {@line + 1}" }
+
+pub fn gather(all_machines: [Machine], marks: Map<Id, Mark>) -> List<Exhibit> {
+  var found = List<Exhibit>()
+  for id, mark in marks {
+    machine = all_machines.first_where(it => it.id == mark.log) else panic("a mark has no log")
+    line = machine.log.lines[mark.line]
+    found.push(Exhibit {
+      id,
+      position: found.size,
+      log: mark.log,
+      clock: machine.clock,
+      machine: machine.name,
+      line: mark.line,
+      quote: line.text,
+      reading: line.reading,
+      has_stamp: line.stamp is not none,
+      note: mark.note,
+    })
+  }
+
+  found
+}

@@ -1,0 +1,55 @@
+// The panel under the logs, for working on the selected line.
+import icons { Icon }
+import ../exhibits { Exhibit, label }
+import ../state/findings
+import ../state/selection
+import ../state/store
+import ../wording { Dial }
+import ./evidence { Tag }
+
+pub view Inspector() {
+  <aside
+    class="inspector"
+    class.idle={selection.selected is none}
+    aria-label="Selected line"
+    tabindex="-1"
+  >
+    if selection.selected is some(exhibit) {
+      <Editor key={exhibit.id} exhibit={exhibit}/>
+    } else {
+      <p class="muted hint">
+        <Icon name={icons.highlighter}/>"Click a telling line to highlight it."
+      </p>
+    }
+  </aside>
+}
+
+view Editor(exhibit: Exhibit) {
+  zone = findings.all_machines.get(exhibit.clock)?.log.zone else 0
+  dial = Dial.around(exhibit.reading.low else exhibit.reading.high else 0, zone)
+
+  <div class="heading">
+    <Tag exhibit={exhibit}/>
+    <strong>{exhibit.source()}</strong>
+    <small class="muted reading">
+      "{dial.span(exhibit.reading)} by its own clock"
+      if not exhibit.has_stamp { ", going by the lines around it" }
+    </small>
+    <button class="ghost icon small" aria-label="Deselect" on.click={selection.clear()}>
+      <Icon name={icons.x}/>
+    </button>
+  </div>
+  <textarea
+    id="note"
+    rows="1"
+    aria-label="Note on {label(exhibit.id)}"
+    placeholder="What does this line tell you?"
+    value={exhibit.note}
+    on.input={store.change(it => it.set_note(exhibit.id, value))}
+  ></textarea>
+  <div class="actions">
+    <button class="ghost small remove" on.click={store.change(it => it.remove_mark(exhibit.id))}>
+      <Icon name={icons.eraser}/>"Remove highlight"
+    </button>
+  </div>
+}

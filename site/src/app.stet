@@ -1,11 +1,11 @@
 import widgets/tooltips
 import ./state/store
-import ./views/logs { Logs }
 import ./views/welcome { Welcome }
+import ./views/workspace { Workspace }
 
 view Page() {
   if store.is_open {
-    <Logs key={store.open_key}/>
+    <Workspace key={store.open_key}/>
   } else if not store.is_loading {
     <Welcome/>
   }

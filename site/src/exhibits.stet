@@ -42,3 +42,9 @@ pub fn gather(all_machines: [Machine], marks: Map<Id, Mark>) -> List<Exhibit> {
 
   found
 }
+
+pub fn position_of(evidence: [Exhibit], id: Id) -> Size {
+  claim result < evidence.size and evidence[result].id == id
+
+  evidence.find_where(it => it.id == id) else panic("a link has no mark")
+}

@@ -33,3 +33,17 @@ pub fn open_two_logs() -> BrowserTab {
 
 // Logs and lines both count from 1.
 pub fn line(log: Int, number: Int) -> Text { css("#line-{log}-{number}") }
+
+pub fn link(tab: BrowserTab, cause: Str, effect: Str) {
+  tab.click(cause)
+  tab.click("Led to…")
+  tab.click(effect)
+}
+
+// Links the request, E1 → E2, and the reply, E3 → E4.
+pub fn open_round_trip() -> BrowserTab {
+  tab = open_two_logs()
+  link(tab, line(1, 1), line(2, 1))
+  link(tab, line(2, 2), line(1, 3))
+  tab
+}

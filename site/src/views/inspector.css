@@ -19,6 +19,17 @@ p { margin: 0; }
 .remove { margin-inline-start: auto; }
 textarea { width: 100%; min-height: 0; max-height: 8rem; resize: none; }
 
+.prompt {
+  display: grid;
+  flex: 1;
+  place-content: center;
+  justify-items: center;
+  gap: 0.6rem;
+  border: 2px dashed var(--ring);
+  border-radius: 0.6rem;
+  background: var(--marker);
+}
+
 @media (width < 60rem) {
   .inspector { position: sticky; bottom: 0; border-bottom: 1px solid var(--border); }
   .inspector.idle { min-height: 0; }

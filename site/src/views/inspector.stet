@@ -14,7 +14,9 @@ pub view Inspector() {
     aria-label="Selected line"
     tabindex="-1"
   >
-    if selection.selected is some(exhibit) {
+    if selection.selected is some(exhibit) and selection.sought is some(end) {
+      <LinkPrompt exhibit={exhibit} sought={end}/>
+    } else if selection.selected is some(exhibit) {
       <Editor key={exhibit.id} exhibit={exhibit}/>
     } else {
       <p class="muted hint">
@@ -22,6 +24,19 @@ pub view Inspector() {
       </p>
     }
   </aside>
+}
+
+view LinkPrompt(exhibit: Exhibit, sought: selection.LinkEnd) {
+  <div class="prompt">
+    <p role="status">
+      "Click a line that must have come "
+      <strong>
+        if sought is :cause { "before " } else { "after " }
+      </strong>
+      <Tag exhibit={exhibit}/>
+    </p>
+    <button class="small" autofocus on.click={selection.seek(none)}>"Cancel link"</button>
+  </div>
 }
 
 view Editor(exhibit: Exhibit) {
@@ -48,6 +63,12 @@ view Editor(exhibit: Exhibit) {
     on.input={store.change(it => it.set_note(exhibit.id, value))}
   ></textarea>
   <div class="actions">
+    <button class="small" on.click={selection.seek(:cause)}>
+      <Icon name={icons.arrow_left}/>"Caused by…"
+    </button>
+    <button class="small" on.click={selection.seek(:effect)}>
+      "Led to…"<Icon name={icons.arrow_right}/>
+    </button>
     <button class="ghost small remove" on.click={store.change(it => it.remove_mark(exhibit.id))}>
       <Icon name={icons.eraser}/>"Remove highlight"
     </button>

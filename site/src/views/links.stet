@@ -1,0 +1,64 @@
+// The links that have been made, each with both of its lines.
+import icons { Icon }
+import ../exhibits { Exhibit, label, position_of }
+import ../state/findings
+import ../state/store
+import ./evidence { Quote }
+
+pub view Links() {
+  if store.current.links.is_empty() {
+    <p class="empty">
+      "There are no links yet. Select a line, choose “Led to…”, and click a line that must have "
+      "come after it."
+    </p>
+  }
+  <ul class="links" tabindex="-1">
+    for i, link in store.current.links key i {
+      <LinkCard
+        cause={findings.evidence[position_of(findings.evidence, link.cause)]}
+        effect={findings.evidence[position_of(findings.evidence, link.effect)]}
+        is_withdrawn={link.is_withdrawn}
+      />
+    }
+  </ul>
+}
+
+view LinkCard(cause: Exhibit, effect: Exhibit, is_withdrawn: Bool = false) {
+  name = "{label(cause.id)} → {label(effect.id)}"
+
+  <li class="link-card" class.withdrawn={is_withdrawn}>
+    <Quote exhibit={cause}/>
+    <div class="joint">
+      <Icon name={icons.arrow_down}/>
+      <span>
+        if is_withdrawn { "withdrawn, and not counted" } else { "led to" }
+      </span>
+      if is_withdrawn {
+        <button
+          class="small"
+          aria-label="Restore {name}"
+          on.click={store.change(it => it.link(cause.id, effect.id))}
+        >
+          "Restore"
+        </button>
+      } else {
+        <button
+          class="small"
+          aria-label="Withdraw {name}"
+          data-tip="Stop counting this link, but keep it on record"
+          on.click={store.change(it => it.withdraw(cause.id, effect.id))}
+        >
+          "Withdraw"
+        </button>
+      }
+      <button
+        class="ghost icon small"
+        aria-label="Delete {name}"
+        on.click={store.change(it => it.unlink(cause.id, effect.id))}
+      >
+        <Icon name={icons.trash_2}/>
+      </button>
+    </div>
+    <Quote exhibit={effect}/>
+  </li>
+}

@@ -1,0 +1,39 @@
+import test_tabs { BrowserTab, css }
+import ../steps { line, link, open_round_trip, open_two_logs }
+
+with test_tabs
+
+fn link_ends(tab: BrowserTab) -> Text { tab.texts(css(".link-card .tag")).join(" ") }
+
+test "a link can be made from either end, and only once" {
+  tab = open_two_logs()
+  link(tab, line(1, 1), line(2, 1))
+  link(tab, line(1, 1), line(2, 1))
+  tab.click(line(1, 3))
+  tab.click("Caused by…")
+  tab.click(line(2, 2))
+  expect link_ends(tab) == "E1 E2 E4 E3"
+}
+
+test "a link that's abandoned is never completed" {
+  tab = open_two_logs()
+  link(tab, line(1, 1), line(1, 1))
+  tab.click("Cancel link")
+  tab.click(line(2, 1))
+  tab.click("Led to…")
+  tab.click("Options for db")
+  tab.click("Remove this log")
+  tab.click(line(1, 2))
+  expect link_ends(tab) == "" and tab.texts(css(".line .tag")) == ["E1", "E3"]
+}
+
+test "a link can be withdrawn, restored and deleted" {
+  tab = open_round_trip()
+  expect link_ends(tab) == "E1 E2 E3 E4"
+  tab.click("Withdraw E3 → E4")
+  expect tab.texts(css(".withdrawn .tag")) == ["E3", "E4"]
+  tab.click("Restore E3 → E4")
+  expect tab.count(css(".withdrawn")) == 0
+  tab.click("Delete E1 → E2")
+  expect link_ends(tab) == "E3 E4"
+}

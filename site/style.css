@@ -8,6 +8,8 @@
   --marker-strong: light-dark(#ffe266, #574a10);
 }
 
+h2 { font-size: 1.05rem; }
+
 /* Each machine keeps one color throughout the page. Red is left for contradictions. */
 .clock-0 { --clock: light-dark(#1d56c4, #8ab4ff); }
 .clock-1 { --clock: light-dark(#8a32b8, #d8a4f7); }

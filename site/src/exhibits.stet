@@ -1,7 +1,8 @@
 // Highlighted lines as evidence. People and files know one by its id, and the rules know it by its
 // position, so this is also where one is turned into the other.
-import ./incident { Id, Mark }
+import ./incident { Id, Mark, MarkLink }
 import ./machines { Machine }
+import ./rules/clocks { Event, Link }
 import ./rules/range { Range }
 
 pub data Exhibit {
@@ -47,4 +48,34 @@ pub fn position_of(evidence: [Exhibit], id: Id) -> Size {
   claim result < evidence.size and evidence[result].id == id
 
   evidence.find_where(it => it.id == id) else panic("a link has no mark")
+}
+
+pub fn events_of(evidence: [Exhibit]) -> List<Event> {
+  evidence.map(it => Event { clock: it.clock, reading: it.reading })
+}
+
+// The rules get every link that stands, the right way round, and no others.
+pub fn links_of(evidence: [Exhibit], marked: [MarkLink]) -> List<Link> {
+  claim every it in marked {
+    it.is_withdrawn or any link in result { is_same(evidence, link, it) }
+  }
+
+  claim every link in result {
+    any it in marked { not it.is_withdrawn and is_same(evidence, link, it) }
+  }
+
+  var found = List<Link>()
+  for it in marked {
+    if it.is_withdrawn { continue }
+    found.push(Link {
+      cause: position_of(evidence, it.cause),
+      effect: position_of(evidence, it.effect),
+    })
+  }
+
+  found
+}
+
+spec fn is_same(evidence: [Exhibit], link: Link, marked: MarkLink) -> Bool {
+  evidence.get(link.cause)?.id == marked.cause and evidence.get(link.effect)?.id == marked.effect
 }

@@ -73,3 +73,20 @@ fn number_steps(known: Clocks, row: [Size]) -> List<Int> {
 
   steps
 }
+
+// The events that can't be put in order with this one.
+pub fn unordered_with(known: Clocks, event: Size) -> List<Size> {
+  require event < known.events.size
+  claim every other in 0..known.events.size {
+    result.has(other)
+      != (other == event or known.is_before(event, other) or known.is_before(other, event))
+  }
+
+  var found = List<Size>()
+  for other in 0..known.events.size {
+    is_ordered = known.is_before(event, other) or known.is_before(other, event)
+    if other != event and not is_ordered { found.push(other) }
+  }
+
+  found
+}

@@ -3,7 +3,10 @@ import ../steps { line, link, open_round_trip, open_two_logs }
 
 with test_tabs
 
-fn link_ends(tab: BrowserTab) -> Text { tab.texts(css(".link-card .tag")).join(" ") }
+fn link_ends(tab: BrowserTab) -> Text {
+  tab.click(css("[role=tab]:last-child"))
+  tab.texts(css(".link-card .tag")).join(" ")
+}
 
 test "a link can be made from either end, and only once" {
   tab = open_two_logs()

@@ -1,6 +1,48 @@
 // The side of the page that says what follows from the evidence.
+import widgets/tabs
+import ../report { Report }
+import ../rules/clocks { Clocks }
+import ../state/findings
+import ../state/store
 import ./links { Links }
+import ./steps { Steps }
+
+type Tab = timeline | links
 
 pub view Results() {
-  <section class="results" aria-label="Findings"><Links/></section>
+  var open = Tab.timeline
+
+  <section class="results" aria-label="Findings">
+    <tabs.Tabs
+      id="findings"
+      class="tabs"
+      aria-label="Findings"
+      items={Tab.all}
+      selected={@open}
+      on.select={@open = value}
+    >
+      view label(tab) {
+        if tab is :timeline { "Timeline" } else { "Links ({store.current.links.size})" }
+      }
+    </tabs.Tabs>
+    <tabs.Panel id="findings" class="panel" key={@open}>
+      if @open is :links {
+        <Links/>
+      } else if findings.verdict is :consistent(known) and findings.compiled is some(shown) {
+        <Timeline shown={shown} known={known}/>
+      }
+    </tabs.Panel>
+  </section>
+}
+
+view Timeline(shown: Report, known: Clocks) {
+  <section>
+    <h2>"What happened"</h2>
+    if shown.entries.is_empty() {
+      <p class="empty">"The lines that you highlight will be put in order here."</p>
+    } else {
+      <p class="muted summary">"{shown.summary()} {shown.time_note()}"</p>
+      <Steps shown={shown} known={known}/>
+    }
+  </section>
 }

@@ -1,0 +1,48 @@
+// The timeline, as a list of steps.
+import icons { Icon }
+import ../report { Entry, Report, labels }
+import ../rules/clocks { Clocks }
+import ../state/selection
+import ../wording { Dial }
+import ./evidence { Quote, Tag }
+
+pub view Steps(shown: Report, known: Clocks) {
+  <ol class="steps">
+    for i, step in shown.steps() key i {
+      <li class="step" class.uncertain={step.size > 1}>
+        <span class="count" aria-hidden="true">"{i + 1}"</span>
+        <div class="entries">
+          if step.size > 1 {
+            <p class="doubt">
+              <Icon name={icons.shuffle}/>"These {step.size} events can't all be put in order"
+            </p>
+          }
+          for entry in step key entry.exhibit.id {
+            <EntryRow entry={entry} dial={shown.dial} known={known}/>
+          }
+        </div>
+      </li>
+    }
+  </ol>
+}
+
+view EntryRow(entry: Entry, dial: Dial, known: Clocks) {
+  <div class="entry">
+    <p class="facts">
+      <span class="when">{dial.span(entry.time)}</span>
+      if not entry.causes.is_empty() {
+        <span class="causes">"caused by {labels(entry.causes)}"</span>
+      }
+      if selection.selected is some(other) and other.id != entry.exhibit.id {
+        <span class="relative">
+          "{wording.delay(known.delay(other.position, entry.exhibit.position))} "
+          <Tag exhibit={other}/>
+        </span>
+      }
+    </p>
+    <Quote exhibit={entry.exhibit}/>
+    if not entry.unordered.is_empty() {
+      <p class="unordered">"Can't be put in order with {labels(entry.unordered)}"</p>
+    }
+  </div>
+}

@@ -2,7 +2,7 @@
 import ./exhibits { Exhibit }
 import ./incident { Id }
 import ./machines { Machine }
-import ./rules/clocks { Clocks }
+import ./rules/clocks { Clocks, Link }
 import ./rules/range { Range }
 import ./rules/timeline { Place }
 import ./wording { Dial }
@@ -79,3 +79,26 @@ pub fn Report.time_note(self) -> Text {
 }
 
 pub fn labels(ids: [Id]) -> Text { ids.map(id => exhibits.label(id)).join(", ") }
+
+// What one link says about the clocks, whatever the other links say.
+pub fn meaning(cause: Exhibit, effect: Exhibit) -> Text {
+  var alone = Clocks(max(cause.clock, effect.clock) + 1, exhibits.events_of([cause, effect]))
+  if not alone.add(Link { cause: 0, effect: 1 }) {
+    return "The clock of {cause.machine} puts these the other way round."
+  }
+
+  if cause.clock == effect.clock { return "Both are on the clock of {cause.machine}." }
+
+  (base, other) = if cause.clock < effect.clock { (cause, effect) } else { (effect, cause) }
+  offset = wording.offset(alone.offset(other.clock, base.clock))
+  "Against {base.machine}, this puts {other.machine} {offset}."
+}
+
+pub fn diagnosis(link_count: Int) -> Text {
+  if link_count == 1 {
+    return "No fixed clock offsets satisfy this link. Either it's wrong, or the clock was set back."
+  }
+
+  "No fixed clock offsets satisfy these {link_count} links together. "
+    + "Either one of them is wrong, or a clock jumped or drifted."
+}

@@ -1,6 +1,8 @@
 // The links that have been made, each with both of its lines.
 import icons { Icon }
 import ../exhibits { Exhibit, label, position_of }
+import ../report
+import ../rules/clocks { Link }
 import ../state/findings
 import ../state/store
 import ./evidence { Quote }
@@ -30,9 +32,12 @@ view LinkCard(cause: Exhibit, effect: Exhibit, is_withdrawn: Bool = false) {
     <Quote exhibit={cause}/>
     <div class="joint">
       <Icon name={icons.arrow_down}/>
-      <span>
-        if is_withdrawn { "withdrawn, and not counted" } else { "led to" }
-      </span>
+      if is_withdrawn {
+        <span>"Withdrawn, and not counted."</span>
+      } else {
+        <strong>"led to"</strong>
+        <span class="meaning">{report.meaning(cause, effect)}</span>
+      }
       if is_withdrawn {
         <button
           class="small"
@@ -61,4 +66,27 @@ view LinkCard(cause: Exhibit, effect: Exhibit, is_withdrawn: Bool = false) {
     </div>
     <Quote exhibit={effect}/>
   </li>
+}
+
+pub view Contradictions(groups: [List<Link>]) {
+  for i, group in groups key i {
+    <section class="contradiction">
+      <div role="alert">
+        <h2>
+          <Icon name={icons.triangle_alert}/>
+          if groups.size == 1 { "Contradiction" } else { "Contradiction {i + 1} of {groups.size}" }
+        </h2>
+        <p>{report.diagnosis(group.size)}</p>
+      </div>
+      <ul class="links">
+        for link in group.reversed() key (link.cause, link.effect) {
+          <LinkCard cause={findings.evidence[link.cause]} effect={findings.evidence[link.effect]}/>
+        }
+      </ul>
+    </section>
+  }
+  <p class="muted advice">
+    "Any timeline would break one of your links, so none is shown. Withdraw the link that you trust "
+    "least. The export will say that you did."
+  </p>
 }

@@ -40,3 +40,27 @@ test "a link can be withdrawn, restored and deleted" {
   tab.click("Delete E1 → E2")
   expect link_ends(tab) == "E3 E4"
 }
+
+test "links that can't all hold are shown together, and there's no timeline until one goes" {
+  tab = open_round_trip()
+  link(tab, line(2, 3), line(1, 2))
+  expect tab.texts(css(".contradiction .tag")) == ["E1", "E2", "E5", "E6"]
+  expect tab.texts(css(".meaning")) == [
+    "Against web, this puts db at least 29.999 s behind.",
+    "Against web, this puts db at most 26.001 s behind, or any amount ahead.",
+  ]
+  expect tab.count(css(".step")) == 0
+
+  tab.click("Withdraw E1 → E2")
+  expect tab.count(css(".contradiction")) == 0 and tab.count(css(".entry")) == 6
+}
+
+test "a circle of causes is a contradiction, and so is a link against one clock" {
+  tab = open_two_logs()
+  link(tab, line(1, 1), line(2, 1))
+  link(tab, line(2, 1), line(1, 1))
+  link(tab, line(1, 4), line(1, 1))
+  expect tab.texts(css(".contradiction h2")) == ["Contradiction 1 of 2", "Contradiction 2 of 2"]
+  expect tab.texts(css(".contradiction .tag")) == ["E1", "E2", "E2", "E1", "E3", "E1"]
+  expect tab.texts(css(".meaning"))[2] == "The clock of web puts these the other way round."
+}

@@ -4,7 +4,7 @@ import ../report { Report }
 import ../rules/clocks { Clocks }
 import ../state/findings
 import ../state/store
-import ./links { Links }
+import ./links { Contradictions, Links }
 import ./steps { Steps }
 
 type Tab = timeline | links
@@ -23,11 +23,18 @@ pub view Results() {
     >
       view label(tab) {
         if tab is :timeline { "Timeline" } else { "Links ({store.current.links.size})" }
+        if tab is :timeline and findings.verdict is :contradictory(groups) {
+          <span class="badge danger">
+            {groups.size.with_noun("contradiction", "contradictions")}
+          </span>
+        }
       }
     </tabs.Tabs>
     <tabs.Panel id="findings" class="panel" key={@open}>
       if @open is :links {
         <Links/>
+      } else if findings.verdict is :contradictory(groups) {
+        <Contradictions groups={groups}/>
       } else if findings.verdict is :consistent(known) and findings.compiled is some(shown) {
         <Timeline shown={shown} known={known}/>
       }

@@ -1,3 +1,4 @@
+import widgets/dialog
 import widgets/tooltips
 import ./state/store
 import ./views/welcome { Welcome }
@@ -9,5 +10,6 @@ view Page() {
   } else if not store.is_loading {
     <Welcome/>
   }
+  <dialog.ConfirmDialog/>
   <tooltips.Tooltips/>
 }

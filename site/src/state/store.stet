@@ -11,7 +11,12 @@ pub live open_key = @chosen.value
 pub live is_open = @saved.all.has(@open_key)
 pub live current: Incident = @saved.all.get(@open_key) else Incident(Moment.epoch())
 
+pub live newest_first: List<(Text, Incident)> =
+  @saved.all.map((key, it) => (Text(key), it)).sorted_by(((_, it)) => -it.created.ms())
+
 pub fn open(key: Str) { @chosen.set(key) }
+pub fn close() { @chosen.set("") }
+pub fn delete(key: Str) { @saved.remove(key) }
 
 pub fn create(take first: Incident) {
   key = page.uuid()

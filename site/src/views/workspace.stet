@@ -1,4 +1,5 @@
 // The screen for an open incident.
+import icons { Icon }
 import extra/panes { Pane, Panes }
 import ../state/store
 import ./logs { Logs }
@@ -19,6 +20,14 @@ pub view Workspace() {
 
   <div class="workspace">
     <header>
+      <button
+        class="ghost icon"
+        aria-label="All incidents"
+        data-tip="All incidents"
+        on.click={store.close()}
+      >
+        <Icon name={icons.house}/>
+      </button>
       <input
         class="title"
         aria-label="Incident title"

@@ -1,0 +1,29 @@
+import test_tabs { css, open_tab }
+import ../steps { open_two_logs }
+
+with test_tabs
+
+test "the example is in order, apart from two stretches" {
+  tab = open_tab("/")
+  tab.click("Explore an example")
+  expect tab.texts(css(".uncertain .quote .tag")) == ["E1", "E3", "E2", "E5", "E7", "E6"]
+  expect tab.texts(css(".step:not(.uncertain) .quote .tag")) == ["E4", "E8", "E9", "E10"]
+}
+
+test "opening the example loses no work, and deleting an incident asks first" {
+  tab = open_two_logs()
+  tab.type("Incident title", "Friday")
+  tab.click("All incidents")
+  tab.click("Explore an example")
+  tab.click("All incidents")
+  tab.click("Friday")
+  expect tab.texts(css(".log .name")) == ["web", "db"]
+
+  tab.click("All incidents")
+  tab.click("Delete Friday")
+  tab.click("Cancel")
+  expect tab.count(css(".list .link")) == 2
+  tab.click("Delete Friday")
+  tab.click("Delete")
+  expect tab.texts(css(".list .link")) == ["Example: checkout down at 02:14"]
+}

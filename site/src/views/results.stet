@@ -4,6 +4,7 @@ import ../report { Report }
 import ../rules/clocks { Clocks }
 import ../state/findings
 import ../state/store
+import ./clock_panel { ClockPanel }
 import ./links { Contradictions, Links }
 import ./steps { Steps }
 
@@ -43,6 +44,7 @@ pub view Results() {
 }
 
 view Timeline(shown: Report, known: Clocks) {
+  if not shown.offsets.is_empty() { <ClockPanel shown={shown}/> }
   <section>
     <h2>"What happened"</h2>
     if shown.entries.is_empty() {

@@ -14,13 +14,20 @@ pub data Exhibit {
   line: Size,
   quote: Text,
   reading: Range,
-  has_stamp: Bool,
+  stamp: (Int, Int)?,
   note: Text,
 }
 
 pub fn label(id: Id) -> Text { "E{id}" }
 
 pub fn Exhibit.source(self) -> Text { "{@machine}, line {@line + 1}" }
+
+// What to call it where there's little room: its note, or else the line without its stamp.
+pub fn Exhibit.caption(self) -> Text {
+  if not @note.is_blank() { return @note }
+  (start, end) = @stamp else (0, 0)
+  "{@quote[..start]}{@quote[end..]}".trim()
+}
 
 pub fn gather(all_machines: [Machine], marks: Map<Id, Mark>) -> List<Exhibit> {
   var found = List<Exhibit>()
@@ -36,7 +43,7 @@ pub fn gather(all_machines: [Machine], marks: Map<Id, Mark>) -> List<Exhibit> {
       line: mark.line,
       quote: line.text,
       reading: line.reading,
-      has_stamp: line.stamp is not none,
+      stamp: line.stamp,
       note: mark.note,
     })
   }

@@ -186,6 +186,24 @@ pub fn Clocks.scenario(self, reference: Size, guesses: [Guess]) -> List<Int> {
   }))
 }
 
+// A scenario as the reference sees it: how far ahead each clock is, and when each event happens.
+pub data Possibility { offsets: List<Int>, times: List<Int> }
+
+pub fn Clocks.suppose(self, reference: Size, guesses: [Guess]) -> Possibility {
+  require reference < @count and guesses.all(guess => guess.clock < @count)
+  claim result.times.size == @events.size
+
+  // No guess can put an effect before its cause.
+  claim every link in @links { result.times[link.cause] < result.times[link.effect] }
+
+  times = @scenario(reference, guesses)
+  zero = times[reference]
+  Possibility {
+    offsets: times[..@count].map(it => zero - it),
+    times: times[@count..].map(it => it - zero),
+  }
+}
+
 // Fixes the time from one point to another, as near to the wish as it can be.
 fn pin(edit known: Bounds, from: Size, to: Size, wish: Int) {
   require from < known.size and to < known.size

@@ -1,4 +1,4 @@
-import test_tabs { css }
+import test_tabs { BrowserTab, css }
 import ../steps { line, link, open_round_trip, open_two_logs }
 
 with test_tabs
@@ -25,4 +25,27 @@ test "another machine can be the reference, until its log is removed" {
   tab.click("Options for db")
   tab.click("Remove this log")
   expect tab.texts(css(".when")) == ["10:00:00.000", "10:00:02.000"]
+}
+
+fn centers(tab: BrowserTab, selector: Str) -> List<F64> {
+  tab.bounding_boxes(css(selector)).map(box => box.x + box.width / 2.0)
+}
+
+fn is_near(a: F64, b: F64) -> Bool { (a - b).abs() < 1.5 }
+
+test "the chart draws bars between the events that limit them, and arrows between dots" {
+  tab = open_round_trip()
+  tab.click(line(1, 2))
+  expect tab.texts(css(".chart .words"))
+    == ["send request 7", "got request 7", "cache miss", "send reply 7", "got reply 7"]
+  expect tab.texts(css(".band .tag")) == ["E2", "E5", "E3"]
+
+  (dots, bars) = (centers(tab, ".dot"), tab.bounding_boxes(css(".bar")))
+  expect is_near(bars[1].x, dots[0]) and is_near(bars[3].x + bars[3].width, dots[4])
+  expect bars[3].x < dots[2] < bars[1].x + bars[1].width
+
+  arrows = centers(tab, ".across")
+  expect is_near(arrows[0], (dots[0] + dots[1]) / 2.0)
+    and is_near(arrows[1], (dots[3] + dots[4]) / 2.0)
+  expect tab.count(css(`.down[y1="12"][y2="36"], .down[y1="84"][y2="108"]`)) == 2
 }

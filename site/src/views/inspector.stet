@@ -48,7 +48,7 @@ view Editor(exhibit: Exhibit) {
     <strong>{exhibit.source()}</strong>
     <small class="muted reading">
       "{dial.span(exhibit.reading)} by its own clock"
-      if not exhibit.has_stamp { ", going by the lines around it" }
+      if exhibit.stamp is none { ", going by the lines around it" }
     </small>
     <button class="ghost icon small" aria-label="Deselect" on.click={selection.clear()}>
       <Icon name={icons.x}/>

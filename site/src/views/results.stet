@@ -44,7 +44,7 @@ pub view Results() {
 }
 
 view Timeline(shown: Report, known: Clocks) {
-  if not shown.offsets.is_empty() { <ClockPanel shown={shown}/> }
+  if not shown.offsets.is_empty() { <ClockPanel shown={shown} known={known}/> }
   <section>
     <h2>"What happened"</h2>
     if shown.entries.is_empty() {

@@ -1,27 +1,43 @@
 // What's known about the clocks, and a chart of what that leaves open.
 import ../report { Report }
-import ../rules/clocks { Clocks }
+import ../rules/clocks { Clocks, Guess }
 import ../scale { Scale }
 import ./chart { Chart }
-import ./offsets { OffsetCard, ReferencePicker }
+import ./offsets { OffsetCard, OffsetSlider, ReferencePicker }
 
 pub view ClockPanel(shown: Report, known: Clocks) {
+  var guesses = List<Guess>()
   live likely = known.suppose(shown.reference, [])
+  live tried = known.suppose(shown.reference, @guesses)
   live ends = shown.entries.flat_map(it => [it.time.low, it.time.high]).filter_map(it => it)
   live axis = Scale(@ends + @likely.times)
+
+  // The newest guess goes first, so that it wins and the other clocks give way.
+  fn guess(clock: Size, offset: Int) {
+    @guesses = [Guess { clock, offset }] + @guesses.filter(it => it.clock != clock)
+  }
 
   <section>
     <header><h2>"How far apart the clocks were"</h2><ReferencePicker/></header>
     <ul>
       for offset in shown.offsets {
-        <OffsetCard offset={offset} reference={shown.reference_name}/>
+        <OffsetCard offset={offset} reference={shown.reference_name}>
+          if known.events.any(it => it.clock == offset.clock) {
+            <OffsetSlider
+              offset={offset}
+              likely={@likely.offsets[offset.clock]}
+              tried={@tried.offsets[offset.clock]}
+              on.guess={guess(offset.clock, value)}
+            />
+          }
+        </OffsetCard>
       }
     </ul>
     if not shown.entries.is_empty() {
-      <Chart shown={shown} links={known.links} axis={@axis} times={@likely.times}/>
+      <Chart shown={shown} links={known.links} axis={@axis} times={@tried.times}/>
       <small class="muted">
-        "A bar covers every time that your links allow, and the dots show one possibility. "
-        "Long gaps are squeezed."
+        "A bar covers every time that your links allow. The dots show one possibility, and the "
+        "sliders try others. Long gaps are squeezed."
       </small>
     }
   </section>

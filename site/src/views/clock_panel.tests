@@ -1,4 +1,4 @@
-import test_tabs { BrowserTab, css }
+import test_tabs { BrowserTab, css, open_tab }
 import ../steps { line, link, open_round_trip, open_two_logs }
 
 with test_tabs
@@ -48,4 +48,35 @@ test "the chart draws bars between the events that limit them, and arrows betwee
   expect is_near(arrows[0], (dots[0] + dots[1]) / 2.0)
     and is_near(arrows[1], (dots[3] + dots[4]) / 2.0)
   expect tab.count(css(`.down[y1="12"][y2="36"], .down[y1="84"][y2="108"]`)) == 2
+}
+
+test "a slider swaps unordered events, but never a cause and its effect" {
+  tab = open_round_trip()
+  tab.click(line(1, 2))
+  expect tab.texts(css(".tried")) == ["if 30.750 s behind"]
+
+  tab.type("Try an offset for db", "0")
+  expect tab.texts(css(".tried")) == ["if 31.500 s behind"]
+  late = centers(tab, ".dot")
+  expect late[2] < late[1] < late[3] <= late[4]
+
+  tab.type("Try an offset for db", "100")
+  early = centers(tab, ".dot")
+  expect early[0] <= early[1] < early[3] < early[2]
+
+  // The guess was about the old reference, and means nothing for the new one.
+  tab.type(css(".picker select"), "db")
+  expect tab.texts(css(".tried")) == ["if 30.750 s ahead"]
+}
+
+test "one slider pushes another as far as the links between them demand" {
+  tab = open_tab("/")
+  tab.click("Explore an example")
+  tab.type("Try an offset for queue", "0")
+  expect tab.texts(css(".tried"))[0] == "if 39.659 s ahead"
+
+  // The job now starts a microsecond after 02.118 by web's clock, and at 45.204 by its own.
+  tab.type("Try an offset for database", "100")
+  expect tab.texts(css(".tried")) == ["if 43.085 s ahead", "if 20.710 s behind"]
+  expect tab.value("Try an offset for queue") == "100"
 }

@@ -1,9 +1,12 @@
 // How far each machine's clock was from the reference.
 import ../incident { Id }
 import ../report { Offset }
+import ../rules/range { minute }
 import ../state/findings
 import ../state/store
 import ../wording
+
+const notches = 100
 
 pub view ReferencePicker() {
   current: Id = findings.reference?.id else return
@@ -16,11 +19,12 @@ pub view ReferencePicker() {
   </label>
 }
 
-pub view OffsetCard(offset: Offset, reference: Str) {
+pub view OffsetCard(offset: Offset, reference: Str, children: view()) {
   <li class="offset clock-{offset.clock % 6}">
     <span class="machine">{offset.machine}</span>
     <strong>{wording.offset(offset.range)}</strong>
     if advice(offset, reference) is some(text) { <small class="muted advice">{text}</small> }
+    children()
   </li>
 }
 
@@ -35,4 +39,27 @@ fn advice(offset: Offset, reference: Str) -> Text? {
   }
 
   none
+}
+
+// Tries the offsets that the links allow. Where they set no limit, it reaches a minute past
+// `likely`.
+pub view OffsetSlider(offset: Offset, likely: Int, tried: Int, on.guess: Int) {
+  live low = offset.range.low else (likely - minute)
+  live width = (offset.range.high else (likely + minute)) - @low
+
+  notch = ((tried - @low) * notches + @width / 2) / max(@width, 1)
+  text = "{wording.length(tried)} {if tried < 0 { "behind" } else { "ahead" }}"
+
+  <div class="slider">
+    <input
+      type="range"
+      min="0"
+      max={notches}
+      aria-label="Try an offset for {offset.machine}"
+      aria-valuetext={text}
+      value={notch}
+      on.input={on.guess(@low + @width * value / notches)}
+    />
+    <small class="muted tried">"if {text}"</small>
+  </div>
 }

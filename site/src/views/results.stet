@@ -44,7 +44,10 @@ pub view Results() {
 }
 
 view Timeline(shown: Report, known: Clocks) {
-  if not shown.offsets.is_empty() { <ClockPanel shown={shown} known={known}/> }
+  // The key resets the sliders whenever the ranges that they cover have changed.
+  if not shown.offsets.is_empty() {
+    <ClockPanel key={shown.offsets} shown={shown} known={known}/>
+  }
   <section>
     <h2>"What happened"</h2>
     if shown.entries.is_empty() {

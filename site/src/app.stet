@@ -1,4 +1,5 @@
 import widgets/dialog
+import widgets/toasts
 import widgets/tooltips
 import ./state/store
 import ./views/welcome { Welcome }
@@ -11,5 +12,6 @@ view Page() {
     <Welcome/>
   }
   <dialog.ConfirmDialog/>
+  <toasts.ToastList/>
   <tooltips.Tooltips/>
 }

@@ -1,5 +1,6 @@
 // All that a person has entered about one outage. This is what's saved, and the rest is derived.
 import json { Json }
+import unicode
 
 pub type Id = Int where it >= 1
 
@@ -40,6 +41,16 @@ pub fn Incident.new(created: Moment) -> Incident { Incident { created } }
 
 pub fn Incident.heading(self) -> Text {
   if @title.is_blank() { "Untitled incident" } else { @title.trim() }
+}
+
+// The heading as the start of a file's name, as in "checkout-down".
+pub fn Incident.file_stem(self) -> Text {
+  var spaced = ""
+  for c in unicode.lower(@heading()).chars {
+    spaced.push_char(if unicode.is_word_char(c) { c } else { ' ' })
+  }
+
+  if spaced.is_blank() { "incident" } else { spaced.words().list().join("-") }
 }
 
 pub fn Incident.add_log(edit self, name: Str, take lines: List<Text>) -> ignorable Id {

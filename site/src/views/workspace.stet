@@ -2,6 +2,7 @@
 import icons { Icon }
 import extra/panes { Pane, Panes }
 import ../state/store
+import ./export_dialog { ExportDialog }
 import ./logs { Logs }
 import ./results { Results }
 
@@ -9,6 +10,7 @@ const narrow_screen = "(width < 60rem)"
 const sides = [Pane { label: "Logs", least: 380 }, Pane { label: "Findings", least: 420 }]
 
 pub view Workspace() {
+  var is_exporting = false
   var is_narrow = Window.matches_media(narrow_screen)
 
   task follow_width {
@@ -35,6 +37,13 @@ pub view Workspace() {
         value={store.current.title}
         on.input={store.change(it => it.title = copy value)}
       />
+      <button
+        class="primary"
+        disabled={store.current.marks.is_empty()}
+        on.click={@is_exporting = true}
+      >
+        <Icon name={icons.file_output}/>"Export"
+      </button>
     </header>
     <main>
       if @is_narrow {
@@ -48,5 +57,6 @@ pub view Workspace() {
         </Panes>
       }
     </main>
+    if @is_exporting { <ExportDialog on.close={@is_exporting = false}/> }
   </div>
 }

@@ -1,0 +1,82 @@
+import test_tabs { css }
+import ../steps { line, link, open_round_trip, open_two_logs }
+
+with test_tabs
+
+const expected = """
+  # DB down: 7/1
+
+  ## Clocks
+
+  Compared with the clock of web:
+
+  - **db**: at least 29.999 s behind
+
+  ## Timeline
+
+  3 events. 1 of 3 pairs can't be put in order. Times are by the clock of web, on 7 January.
+
+  The steps happened in this order for every clock offset that the links allow. Each clock is assumed to have been off by a fixed amount throughout.
+
+  ### Step 1
+
+  **E1** (web, line 1)
+
+  ```
+  2027-01-07 10:00:00.000 send request 7
+  ```
+
+  - When: 10:00:00.000
+
+  ### Step 2: these 2 events can't all be put in order
+
+  **E2** (db, line 1): It arrived
+
+  ```
+  2027-01-07 09:59:30.000 got request 7
+  ```
+
+  - When: 10:00:00.000 or later
+  - Caused by E1
+  - Can't be put in order with E3
+
+  **E3** (web, line 2)
+
+  ```
+  2027-01-07 10:00:01.000 cache miss
+  ```
+
+  - When: 10:00:01.000
+  - Can't be put in order with E2
+
+  """
+
+test "the timeline that's copied and downloaded quotes the evidence and admits its doubts" {
+  tab = open_two_logs()
+  expect tab.is_disabled("Export")
+  tab.type("Incident title", "DB down: 7/1")
+  link(tab, line(1, 1), line(2, 1))
+  tab.type("Note on E2", "It arrived")
+  tab.click(line(1, 2))
+  tab.click("Export")
+  tab.click("Copy Markdown")
+  expect tab.copied() == expected
+  tab.click("Download")
+  expect tab.downloads().map(file => (file.name, file.text())) == [("db-down-7-1.md", expected)]
+}
+
+test "a contradiction is exported in place of a timeline, and a withdrawn link is owned up to" {
+  tab = open_round_trip()
+  link(tab, line(2, 3), line(1, 2))
+  tab.click("Export")
+  tab.click("Copy Markdown")
+  expect (try tab.copied()).lines().filter(it => it.starts_with("##"))
+    == ["## Contradiction 1", "### E1 → E2", "### E5 → E6"]
+
+  tab.click("Close")
+  tab.click("Withdraw E5 → E6")
+  tab.click("Export")
+  expect tab.has_text(css("dialog.export"), "## Timeline")
+  tab.click("Copy Markdown")
+  expect (try tab.copied()).ends_with("counted\n\n- **E5** (db, line 3) → **E6** (web, line 2)\n")
+}

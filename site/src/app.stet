@@ -1,17 +1,25 @@
 import widgets/dialog
+import widgets/shortcuts
 import widgets/toasts
 import widgets/tooltips
+import ./state/commands
 import ./state/store
 import ./views/welcome { Welcome }
 import ./views/workspace { Workspace }
 
 view Page() {
-  if store.is_open {
-    <Workspace key={store.open_key}/>
-  } else if not store.is_loading {
-    <Welcome/>
-  }
-  <dialog.ConfirmDialog/>
-  <toasts.ToastList/>
-  <tooltips.Tooltips/>
+  var keys = shortcuts.Listener()
+
+  <div
+    on.keydown={if @keys.press(event, commands.available) is some(action) { commands.run(action) }}
+  >
+    if store.is_open {
+      <Workspace key={store.open_key}/>
+    } else if not store.is_loading {
+      <Welcome/>
+    }
+    <dialog.ConfirmDialog/>
+    <toasts.ToastList/>
+    <tooltips.Tooltips/>
+  </div>
 }

@@ -1,21 +1,34 @@
-// The incidents that this browser keeps, and the one that this tab has open.
+// The incidents that this browser keeps, the one that this tab has open, and its history.
 import page
 import storage
-import ../incident { Incident }
+import extra/undo { History }
+import ../incident { Id, Incident }
 
-live saved = storage.records<Incident>("incidents")
+pub type Field = title | note(Id)
+
+var history = History<Incident>.new()
+var typing_in: Field? = none
+
+// Undoing past another tab's change would erase that tab's work.
+live saved = storage.records<Incident>("incidents", on.outside_change: forget_history())
 live chosen = storage.slot("open-incident", "", area: :session)
 
 pub live is_loading = @saved.is_loading
 pub live open_key = @chosen.value
 pub live is_open = @saved.all.has(@open_key)
 pub live current: Incident = @saved.all.get(@open_key) else Incident(Moment.epoch())
+pub live can_undo = @history.can_undo()
+pub live can_redo = @history.can_redo()
 
-pub live newest_first: List<(Text, Incident)> =
-  @saved.all.map((key, it) => (Text(key), it)).sorted_by(((_, it)) => -it.created.ms())
+live listed = @saved.all.map((key, it) => (Text(key), copy it))
+pub live newest_first = @listed.sorted_by(((_, it)) => -it.created.ms())
 
-pub fn open(key: Str) { @chosen.set(key) }
-pub fn close() { @chosen.set("") }
+pub fn open(key: Str) {
+  @chosen.set(key)
+  forget_history()
+}
+
+pub fn close() { open("") }
 pub fn delete(key: Str) { @saved.remove(key) }
 
 pub fn create(take first: Incident) {
@@ -24,9 +37,32 @@ pub fn create(take first: Incident) {
   open(key)
 }
 
-pub fn change(make_change: fn(edit Incident)) {
+// Each change is a step to undo, except that a run of typing in one field is a single step.
+pub fn change(make_change: fn(edit Incident), typed_in: Field? = none) {
   var next = copy @current
   make_change(edit next)
   if not @is_open or next == @current { return }
+  if typed_in is none or typed_in != @typing_in { @history.record(@current) }
+  @typing_in = typed_in
   @saved.set(@open_key, next)
+}
+
+pub fn step_back() {
+  var version = copy @current
+  if @history.undo(edit version) { return_to(version) }
+}
+
+pub fn step_forward() {
+  var version = copy @current
+  if @history.redo(edit version) { return_to(version) }
+}
+
+fn return_to(take version: Incident) {
+  @typing_in = none
+  @saved.set(@open_key, version)
+}
+
+fn forget_history() {
+  @history.clear()
+  @typing_in = none
 }

@@ -60,7 +60,7 @@ view Editor(exhibit: Exhibit) {
     aria-label="Note on {label(exhibit.id)}"
     placeholder="What does this line tell you?"
     value={exhibit.note}
-    on.input={store.change(it => it.set_note(exhibit.id, value))}
+    on.input={store.change(it => it.set_note(exhibit.id, value), typed_in: :note(exhibit.id))}
   ></textarea>
   <div class="actions">
     <button class="small" on.click={selection.seek(:cause)}>

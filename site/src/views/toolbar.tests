@@ -1,0 +1,53 @@
+import test_tabs { css, open_tab }
+import ../steps { line, link, open_round_trip, open_two_logs }
+
+with test_tabs
+
+test "undo takes back a whole note, and then a link with the highlight that it made" {
+  tab = open_two_logs()
+  link(tab, line(1, 1), line(2, 1))
+  tab.type("Note on E2", "It")
+  tab.type("Note on E2", "It arrived")
+  tab.click("Undo")
+  expect tab.value("Note on E2") == ""
+  tab.click("Undo")
+  expect tab.texts(css(".line .tag")) == ["E1"] and tab.is_visible("Links (0)")
+  tab.click("Redo")
+  tab.click("Redo")
+  expect tab.texts(css(".note")) == ["It arrived"] and tab.is_disabled("Redo")
+}
+
+test "undo brings back a log with its evidence, but doesn't reach into another incident" {
+  tab = open_round_trip()
+  tab.click("Options for db")
+  tab.click("Remove this log")
+  tab.press("ctrl+z")
+  expect tab.texts(css(".offset strong")) == ["29.999 s to 31.501 s behind"]
+  tab.click("All incidents")
+  tab.click("Explore an example")
+  expect tab.is_disabled("Undo") and tab.is_visible("Click a telling line to highlight it.")
+}
+
+test "a note and a link can be made from the keyboard" {
+  tab = open_two_logs()
+  tab.press_in("Lines of web", "down")
+  for key in ["enter", "c", "escape", "l"] { tab.press(key) }
+  tab.press_in("Lines of db", "down")
+  for key in ["enter", "n"] { tab.press(key) }
+  expect tab.is_focused("Note on E2")
+  expect tab.texts(css(".causes")) == ["caused by E1"]
+}
+
+test "two tabs share an incident, and neither can undo the other's work" {
+  first = open_two_logs()
+  second = open_tab("/")
+  second.click("Untitled incident")
+  first.click(line(1, 1))
+  first.click("Led to…")
+  second.click(line(2, 3))
+  expect first.is_disabled("Undo")
+  first.click(line(2, 1))
+  for tab in [first, second] {
+    expect tab.texts(css(".line .tag")) == ["E1", "E3", "E2"] and tab.is_visible("Links (1)")
+  }
+}

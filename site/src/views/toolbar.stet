@@ -4,6 +4,7 @@ import widgets/dialog
 import widgets/menus
 import widgets/shortcuts
 import ../state/commands { Action }
+import ../state/incident_files
 import ../state/store
 import ./export_dialog { ExportDialog }
 
@@ -28,6 +29,9 @@ pub view Toolbar() {
     <IconButton action={:redo}><Icon name={icons.redo_2}/></IconButton>
     <menus.Menu class="ghost icon" aria-label="More">
       view label() { <Icon name={icons.ellipsis}/> }
+      <menus.MenuItem on.click={incident_files.download()}>
+        "Save the incident as a file"
+      </menus.MenuItem>
       <menus.MenuItem on.click={commands.run(:show_keys)}>"Keyboard shortcuts"</menus.MenuItem>
     </menus.Menu>
     <button

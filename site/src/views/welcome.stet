@@ -1,9 +1,11 @@
 // The first screen, which explains the page and lists earlier incidents.
 import icons { Icon }
+import uploads
 import widgets/dialog
 import widgets/relative_time { RelativeTime }
 import ../example/example
 import ../incident { Incident }
+import ../state/incident_files
 import ../state/store
 import ./log_dialog { LogDialog }
 
@@ -24,6 +26,14 @@ pub view Welcome() {
             <Icon name={icons.clipboard_paste}/>"Paste your first log"
           </button>
           <button on.click={store.create(example.build(Clock.now()))}>"Explore an example"</button>
+          <uploads.FileButton
+            class="ghost"
+            accept=".json"
+            multiple={false}
+            on.files={for file in value { incident_files.open(file) }}
+          >
+            "Open a saved file"
+          </uploads.FileButton>
         </div>
         <p class="muted private"><Icon name={icons.lock}/>"Your logs never leave this browser."</p>
       </div>

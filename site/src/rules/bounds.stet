@@ -69,19 +69,30 @@ pub fn Bounds.add(edit self, limit: Limit) -> Bool {
   }
 
   if @gaps[limit.to][limit.from] is some(back) and back + limit.most < 0 { return false }
-  @gaps = List.filled_by(@size, a => List.filled_by(@size, b => {
-    shortened(@gaps[a][b], @gaps[a][limit.from], limit.most, @gaps[limit.to][b])
-  }))
+  onward = copy @gaps[limit.to]
+  for edit row in @gaps { shorten_row(edit row, limit, onward) }
 
   @limits.push(limit)
   true
 }
 
-// The shorter of a gap and a new way across it, which has three legs.
-fn shortened(gap: Int?, before: Int?, step: Int, after: Int?) -> Int? {
-  (some(first), some(last)) = (before, after) else return gap
-  through = first + step + last
-  if gap is some(known) and known <= through { known } else { through }
+// Updates the gaps from one point, given the gaps that lead on from the end of a new limit.
+fn shorten_row(edit row: List<Int?>, limit: Limit, onward: [Int?]) {
+  require row.size == onward.size and limit.from < row.size
+  claim row.size == onward.size and every b in 0..row.size {
+    if (old row)[limit.from] is some(before) and onward[b] is some(after) {
+      through = before + limit.most + after
+      row[b] is some(gap) and gap == min((old row)[b] else through, through)
+    } else {
+      row[b] == (old row)[b]
+    }
+  }
+
+  before = row[limit.from] else return
+  for b, after in onward {
+    through = before + limit.most + (after else continue)
+    row[b] = min(row[b] else through, through)
+  }
 }
 
 // Gives each point the latest time that obeys every limit, and isn't after the one wished for.

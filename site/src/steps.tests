@@ -18,7 +18,7 @@ pub const db_log = """
 
 pub fn fill_log(tab: BrowserTab, name: Str, text: Str) {
   tab.type("Machine", name)
-  tab.type("Log lines", text)
+  tab.paste("Log lines", text)
   tab.click("Add log")
 }
 

@@ -1,6 +1,7 @@
 // The evidence that the person is working on, and the link that they're in the middle of making.
 import ../exhibits { Exhibit }
 import ../incident { Id, Incident }
+import ./browsing
 import ./findings
 import ./store
 
@@ -50,5 +51,5 @@ pub fn pick_line(log: Id, line: Size) {
 // Picks evidence from outside the logs, and scrolls its log to it.
 pub fn pick(exhibit: Exhibit) {
   pick_line(exhibit.log, exhibit.line)
-  Window.reveal_row("log-{exhibit.log}", "{exhibit.line}")
+  browsing.uncover(exhibit)
 }

@@ -9,10 +9,11 @@ import ../state/selection
 import ../state/store
 import ./evidence { Tag }
 import ./log_dialog { LogDialog }
+import ../state/browsing
 
 pub view LogPane(machine: Machine, filter: Str) {
-  var is_folded = false
   var is_editing = false
+  live is_folded = browsing.folded.has(machine.id)
   live shown = machine.log.matching(filter)
 
   <section
@@ -24,7 +25,7 @@ pub view LogPane(machine: Machine, filter: Str) {
       <button
         class="plain name"
         aria-expanded={not @is_folded}
-        on.click={@is_folded = not @is_folded}
+        on.click={browsing.toggle_fold(machine.id)}
       >
         <Icon name={if @is_folded { icons.chevron_right } else { icons.chevron_down }}/>
         {machine.name}

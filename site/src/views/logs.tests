@@ -1,5 +1,5 @@
 import test_tabs { css, open_tab, role }
-import ../steps { fill_log, open_two_logs, web_log }
+import ../steps { fill_log, line, open_two_logs, web_log }
 
 with test_tabs
 
@@ -57,4 +57,23 @@ test "a log can be renamed, extended, folded and removed" {
   tab.click("Options for edge")
   tab.click("Remove this log")
   expect tab.texts(css(".log .name")) == ["db"]
+}
+
+test "clearing the filter shows a found line among its neighbors in a long log" {
+  tab = open_tab("/")
+  tab.click("Paste your first log")
+  fill_log(tab, "web", List.filled_by(5000, i => "10:00:00 request {i + 1}.").join("\n"))
+  tab.type("Filter the logs", "4321.")
+  tab.click(line(1, 4321))
+  tab.type("Filter the logs", "")
+  expect tab.bounding_box(line(1, 4320)).overlaps(tab.bounding_box(css("#log-1")))
+}
+
+test "picking evidence in the timeline uncovers its line" {
+  tab = open_two_logs()
+  tab.click(line(2, 3))
+  tab.click(css(".log .name", text: "db"))
+  tab.type("Filter the logs", "reply")
+  tab.click(css(".entry .quote"))
+  expect tab.is_visible(line(2, 3)) and tab.value("Filter the logs") == ""
 }

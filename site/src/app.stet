@@ -4,6 +4,7 @@ import widgets/toasts
 import widgets/tooltips
 import ./state/commands
 import ./state/store
+import ./views/overlays { Overlays }
 import ./views/welcome { Welcome }
 import ./views/workspace { Workspace }
 
@@ -18,6 +19,7 @@ view Page() {
     } else if not store.is_loading {
       <Welcome/>
     }
+    <Overlays/>
     <dialog.ConfirmDialog/>
     <toasts.ToastList/>
     <tooltips.Tooltips/>

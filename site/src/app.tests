@@ -17,3 +17,16 @@ test "an incident goes to another browser as a file, and a damaged file is refus
   other.type(css("input[type=file]"), "untitled-incident.incident.json")
   expect other.texts(css(".offset strong")) == ["29.999 s to 31.501 s behind"]
 }
+
+test "turning to a phone's width keeps a half-pasted log, and everything fits" {
+  tab = open_round_trip()
+  tab.click("Add a log")
+  tab.paste("Log lines", "10:00:00 {"long".repeat(60)}")
+  tab.resize(360, 740)
+  tab.type("Machine", "queue-worker-eu-west-1.internal.example")
+  tab.click("Add log")
+  tab.click(line(3, 1))
+  expect not tab.overflows_horizontally(css("html"))
+  link(tab, line(1, 3), line(1, 1))
+  expect tab.count(css(".contradiction")) == 1 and not tab.overflows_horizontally(css("html"))
+}

@@ -1,5 +1,6 @@
 // What the toolbar and the keyboard can do, and the dialogs that they open.
 import widgets/shortcuts { Command, Keys }
+import ../incident { Id }
 import ./selection
 import ./store
 
@@ -15,10 +16,11 @@ pub table Action | label: Str                          | keys: Keys {
   show_keys      | "Keyboard shortcuts"                | "?"
 }
 
-pub type Overlay = exporting | keys
+pub type Overlay = adding_log | editing_log(Id) | exporting | keys
 
 pub var overlay: Overlay? = none
 
+pub fn open_overlay(overlay: Overlay) { @overlay = overlay }
 pub fn close_overlay() { @overlay = none }
 
 pub fn all() -> List<Command<Action>> {

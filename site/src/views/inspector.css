@@ -15,6 +15,7 @@ p { margin: 0; }
 .hint { display: flex; justify-content: center; align-items: center; gap: 0.5rem; }
 .heading, .actions { display: flex; align-items: center; gap: 0.5rem; }
 .actions { flex-wrap: wrap; }
+.heading strong { max-width: 45%; overflow-wrap: anywhere; }
 .reading { flex: 1; }
 .remove { margin-inline-start: auto; }
 textarea { width: 100%; min-height: 0; max-height: 8rem; resize: none; }

@@ -8,11 +8,10 @@ import ../state/findings
 import ../state/selection
 import ../state/store
 import ./evidence { Tag }
-import ./log_dialog { LogDialog }
+import ../state/commands
 import ../state/browsing
 
 pub view LogPane(machine: Machine, filter: Str) {
-  var is_editing = false
   live is_folded = browsing.folded.has(machine.id)
   live shown = machine.log.matching(filter)
 
@@ -45,7 +44,9 @@ pub view LogPane(machine: Machine, filter: Str) {
       }
       <menus.Menu class="ghost icon small end" aria-label="Options for {machine.name}">
         view label() { <Icon name={icons.ellipsis}/> }
-        <menus.MenuItem on.click={@is_editing = true}>"Rename or add lines"</menus.MenuItem>
+        <menus.MenuItem on.click={commands.open_overlay(:editing_log(machine.id))}>
+          "Rename or add lines"
+        </menus.MenuItem>
         <menus.MenuItem on.click={store.change(it => it.remove_log(machine.id))}>
           "Remove this log"
         </menus.MenuItem>
@@ -53,9 +54,6 @@ pub view LogPane(machine: Machine, filter: Str) {
     </header>
     if not @is_folded { <Lines machine={machine} shown={@shown}/> }
   </section>
-  if @is_editing {
-    <LogDialog editing={machine.id} on.close={@is_editing = false}/>
-  }
 }
 
 // The whole list is one stop for the Tab key, and the arrows move a cursor through it.

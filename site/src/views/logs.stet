@@ -4,12 +4,10 @@ import ../state/browsing
 import ../state/findings
 import ../state/selection
 import ./inspector { Inspector }
-import ./log_dialog { LogDialog }
+import ../state/commands
 import ./log_pane { LogPane }
 
 pub view Logs() {
-  var is_adding = false
-
   // The selected line stays in view, so that clearing a filter shows what was logged around it.
   fn filter_by(text: Str) {
     browsing.set_filter(text)
@@ -26,7 +24,9 @@ pub view Logs() {
         value={browsing.filter}
         on.input={filter_by(value)}
       />
-      <button on.click={@is_adding = true}><Icon name={icons.plus}/>"Add a log"</button>
+      <button on.click={commands.open_overlay(:adding_log)}>
+        <Icon name={icons.plus}/>"Add a log"
+      </button>
     </div>
     <div class="stacked">
       for machine in findings.all_machines { <LogPane machine={machine} filter={browsing.filter}/> }
@@ -36,5 +36,4 @@ pub view Logs() {
     </div>
     <Inspector/>
   </section>
-  if @is_adding { <LogDialog on.close={@is_adding = false}/> }
 }

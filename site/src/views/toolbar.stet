@@ -1,12 +1,9 @@
 // The bar along the top of an open incident.
 import icons { Icon }
-import widgets/dialog
 import widgets/menus
-import widgets/shortcuts
 import ../state/commands { Action }
 import ../state/incident_files
 import ../state/store
-import ./export_dialog { ExportDialog }
 
 pub view Toolbar() {
   <header>
@@ -43,8 +40,6 @@ pub view Toolbar() {
       <Icon name={icons.file_output}/><span class="wide-only">"Export"</span>
     </button>
   </header>
-  if commands.overlay is some(:exporting) { <ExportDialog on.close={commands.close_overlay()}/> }
-  if commands.overlay is some(:keys) { <KeysDialog/> }
 }
 
 view IconButton(action: Action, children: view()) {
@@ -57,13 +52,4 @@ view IconButton(action: Action, children: view()) {
   >
     children()
   </button>
-}
-
-view KeysDialog() {
-  <dialog.Dialog aria-label="Keyboard shortcuts" on.close={commands.close_overlay()}>
-    <h2>"Keyboard shortcuts"</h2>
-    <p class="muted">"In a log, the arrows move from line to line, and Enter picks one."</p>
-    <shortcuts.Sheet commands={commands.all()}/>
-    <footer><button on.click={commands.close_overlay()}>"Close"</button></footer>
-  </dialog.Dialog>
 }

@@ -7,11 +7,9 @@ import ../example/example
 import ../incident { Incident }
 import ../state/incident_files
 import ../state/store
-import ./log_dialog { LogDialog }
+import ../state/commands
 
 pub view Welcome() {
-  var is_adding = false
-
   <main class="welcome">
     <p class="name"><Icon name={icons.highlighter}/>"Outage Evidence Marker"</p>
     <div class="hero">
@@ -22,7 +20,7 @@ pub view Welcome() {
           "incident timeline that allows for the clocks, and admits what can't be put in order."
         </p>
         <div class="row">
-          <button class="primary" on.click={@is_adding = true}>
+          <button class="primary" on.click={commands.open_overlay(:adding_log)}>
             <Icon name={icons.clipboard_paste}/>"Paste your first log"
           </button>
           <button on.click={store.create(example.build(Clock.now()))}>"Explore an example"</button>
@@ -48,7 +46,6 @@ pub view Welcome() {
       </section>
     }
   </main>
-  if @is_adding { <LogDialog on.close={@is_adding = false}/> }
 }
 
 view Illustration() {

@@ -30,3 +30,11 @@ test "turning to a phone's width keeps a half-pasted log, and everything fits" {
   link(tab, line(1, 3), line(1, 1))
   expect tab.count(css(".contradiction")) == 1 and not tab.overflows_horizontally(css("html"))
 }
+
+test "clicking and typing at random never breaks the page" {
+  set_time_limit(120s)
+  tab = open_tab("/")
+  tab.click("Explore an example")
+  if each(false, true) { link(tab, line(1, 5), line(2, 2)) }
+  tab.run_random_steps(60)
+}

@@ -109,7 +109,8 @@ fn read_year_first(edit here: Reader) -> Dating? {
   month = try here.number(1, 2)
   if not skip_date_mark(edit here) { return none }
   date = try time.Date.of(year, month, try here.number(1, 2))
-  if here.skip("T") or here.skip("  ") or here.skip(" ") { :full(date) } else { none }
+  is_separated = here.skip("T") or here.skip("\t") or here.skip("  ") or here.skip(" ")
+  if is_separated { :full(date) } else { none }
 }
 
 // As in "07/Jan/2027:" or "07 Jan 2027 ".

@@ -12,6 +12,7 @@ fn reading(line: Str) -> Text {
 }
 
 test reading {
+  "2027-01-07\t01:00:07\tGET"            => "2027-01-07\t01:00:07 = 2027-01-07 3607.000000 1000000"
   "2027-01-07T01:00:07.25Z up"           => "2027-01-07T01:00:07.25Z = 2027-01-07 3607.250000 10000"
   "2027-01-07T06:30:07+05:30 up"         => "2027-01-07T06:30:07+05:30 = 2027-01-07 3607.000000 1000000"
   "2027-01-07 02:00:07+01 LOG"           => "2027-01-07 02:00:07+01 = 2027-01-07 3607.000000 1000000"

@@ -5,6 +5,8 @@ import ./machines { Machine }
 import ./rules/clocks { Event, Link }
 import ./rules/range { Range }
 
+const after_stamp = ascii_set("]: \t")
+
 pub data Exhibit {
   key id: Id,
   position: Size,
@@ -22,11 +24,14 @@ pub fn label(id: Id) -> Text { "E{id}" }
 
 pub fn Exhibit.source(self) -> Text { "{@machine}, line {@line + 1}" }
 
-// What to call it where there's little room: its note, or else the line without its stamp.
+// What to call it where there's little room: its note, or else the message after its stamp.
 pub fn Exhibit.caption(self) -> Text {
   if not @note.is_blank() { return @note }
-  (start, end) = @stamp else (0, 0)
-  "{@quote[..start]}{@quote[end..]}".trim()
+  (start, end) = @stamp else return @quote.trim()
+  message = @quote[@quote.bytes.skip(end, after_stamp)..]
+
+  // In JSON, the stamp may be the last field.
+  if message.size > start / 2 { message } else { @quote }
 }
 
 pub fn gather(all_machines: [Machine], marks: Map<Id, Mark>) -> List<Exhibit> {

@@ -91,7 +91,7 @@ pub fn meaning(cause: Exhibit, effect: Exhibit) -> Text {
 
   (base, other) = if cause.clock < effect.clock { (cause, effect) } else { (effect, cause) }
   offset = wording.offset(alone.offset(other.clock, base.clock))
-  "Against {base.machine}, this puts {other.machine} {offset}."
+  "Against {base.machine}, this puts {other.machine}'s clock {offset}."
 }
 
 pub fn diagnosis(link_count: Int) -> Text {

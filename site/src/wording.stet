@@ -35,6 +35,8 @@ fn signed_range(known: Range, minus: Str, plus: Str) -> Text {
     (some(low), some(high)) if low >= 0 => "{length(low)} to {length(high)} {plus}"
     (some(low), some(high)) if high <= 0 => "{length(high)} to {length(low)} {minus}"
     (some(low), some(high)) => "from {length(low)} {minus} to {length(high)} {plus}"
+    (some(0), none) if known.low != 0 => "some way {plus}"
+    (none, some(0)) if known.high != 0 => "some way {minus}"
     (some(low), none) if low >= 0 => "at least {length(low)} {plus}"
     (some(low), none) => "at most {length(low)} {minus}, or any amount {plus}"
     (none, some(high)) if high <= 0 => "at least {length(high)} {minus}"

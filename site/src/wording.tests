@@ -8,6 +8,9 @@ test length {
 fn between(low: Int?, high: Int?) -> Text { offset(Range { low, high }) }
 
 test between {
+  1, none        => "some way ahead"
+  none, -1       => "some way behind"
+  0, none        => "at least 0 ms ahead"
   1_999, 2_001   => "1 ms to 3 ms ahead"
   -2_001, -1_999 => "1 ms to 3 ms behind"
   -1, 2_000      => "from 1 ms behind to 2 ms ahead"

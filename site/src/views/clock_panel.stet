@@ -37,7 +37,7 @@ pub view ClockPanel(shown: Report, known: Clocks) {
       <Chart shown={shown} links={known.links} axis={@axis} times={@tried.times}/>
       <small class="muted">
         "A bar covers every time that your links allow. The dots show one possibility, and the "
-        "sliders try others. Long gaps are squeezed."
+        "sliders try others. Long gaps are squeezed. Each clock is taken to be off by a fixed amount."
       </small>
     }
   </section>

@@ -46,8 +46,8 @@ test "links that can't all hold are shown together, and there's no timeline unti
   link(tab, line(2, 3), line(1, 2))
   expect tab.texts(css(".contradiction .tag")) == ["E1", "E2", "E5", "E6"]
   expect tab.texts(css(".meaning")) == [
-    "Against web, this puts db at least 29.999 s behind.",
-    "Against web, this puts db at most 26.001 s behind, or any amount ahead.",
+    "Against web, this puts db's clock at least 29.999 s behind.",
+    "Against web, this puts db's clock at most 26.001 s behind, or any amount ahead.",
   ]
   expect tab.count(css(".step")) == 0
 

@@ -15,5 +15,5 @@
 .machine { color: var(--clock); font-weight: 650; }
 strong { font-size: 1.05rem; }
 .slider { display: flex; align-items: center; gap: 0.5rem; margin-top: auto; }
-.slider input { flex: 1; min-width: 0; accent-color: var(--clock); }
-.tried { flex: none; width: 7.2rem; text-align: end; font-variant-numeric: tabular-nums; }
+.slider input { flex: 1; min-width: 0; --ring: var(--clock); }
+.tried { flex: none; width: min(45%, 9.5rem); text-align: end; font-variant-numeric: tabular-nums; }

@@ -51,10 +51,23 @@ view Timeline(shown: Report, known: Clocks) {
   <section>
     <h2>"What happened"</h2>
     if shown.entries.is_empty() {
-      <p class="empty">"The lines that you highlight will be put in order here."</p>
+      <p class="muted summary">"The lines that you highlight will be put in order here."</p>
+      <Guide/>
     } else {
       <p class="muted summary">"{shown.summary()} {shown.time_note()}"</p>
       <Steps shown={shown} known={known}/>
     }
   </section>
+}
+
+view Guide() {
+  <ol class="guide">
+    <li><strong>"Highlight"</strong>" each telling line, and note what it tells you."</li>
+    <li>
+      <strong>"Link"</strong>
+      " pairs where one must have come first, such as a request being sent and its arrival. "
+      "A link in each direction limits a clock from both sides."
+    </li>
+    <li><strong>"Export"</strong>" the timeline for your postmortem."</li>
+  </ol>
 }

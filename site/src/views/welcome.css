@@ -13,6 +13,7 @@
 h1 { margin: 0; font-size: clamp(2rem, 4.4vw, 3.1rem); line-height: 1.15; letter-spacing: -0.03em; }
 
 mark {
+  display: inline-block;
   padding: 0;
   background: linear-gradient(transparent 50%, var(--marker-strong) 50% 92%, transparent 92%);
   color: inherit;

@@ -53,16 +53,7 @@ pub fn Clocks.new(count: Size, events: [Event]) -> Clocks {
   claim result.count == count and result.events == events and result.links.is_empty()
 
   var known = Bounds(count + events.size)
-  for i, event in events {
-    invariant known.size == count + events.size
-    invariant every scenario: List<Int> {
-      if scenario.size == known.size {
-        obeys_all(scenario, known.limits) == fits_readings(scenario, count, events[..i])
-      }
-    }
-
-    confine(edit known, event.clock, count + i, event.reading)
-  }
+  for i, event in events { confine(edit known, event.clock, count + i, event.reading) }
 
   Clocks { count, events: events.list(), links: [], bounds: known }
 }

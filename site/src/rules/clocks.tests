@@ -41,10 +41,15 @@ test "every answer agrees with trying every scenario" (world: World) {
   for a in 0..event_count {
     for b in 0..event_count {
       expect clocks.is_before(a, b) == ways.all(way => way.times[a] < way.times[b])
+      if not clocks.is_before(a, b) {
+        expect clocks.counterexample(a, b).size == clock_count + event_count
+      }
     }
   }
 
+  // Stamps here are so close that no limit on an offset allows five ticks or more.
   offsets = ways.map(way => way.offsets[1])
-  if clocks.offset(1, 0).low is some(low) { expect offsets.min() == low }
-  if clocks.offset(1, 0).high is some(high) { expect offsets.max() == high }
+  (least, most) = (try offsets.min(), try offsets.max())
+  expect clocks.offset(1, 0).low == if least > -5 { some(least) } else { none }
+  expect clocks.offset(1, 0).high == if most < 5 { some(most) } else { none }
 }

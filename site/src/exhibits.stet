@@ -34,9 +34,10 @@ pub fn Exhibit.caption(self) -> Text {
   if message.size > start / 2 { message } else { @quote }
 }
 
+// The evidence is in the order of the logs, which the timeline falls back on for a tie.
 pub fn gather(all_machines: [Machine], marks: Map<Id, Mark>) -> List<Exhibit> {
   var found = List<Exhibit>()
-  for id, mark in marks {
+  for (id, mark) in marks.map((id, it) => (id, copy it)).sorted_by(((_, it)) => (it.log, it.line)) {
     machine = all_machines.first_where(it => it.id == mark.log) else panic("a mark has no log")
     line = machine.log.lines[mark.line]
     found.push(Exhibit {

@@ -69,6 +69,7 @@ pub fn Report.summary(self) -> Text {
   open = @entries.sum(it => it.unordered.size) / 2
   events = @entries.size.with_noun("event", "events")
   if pairs == 0 { return "{events}." }
+  if open == pairs { return "{events}, in no known order." }
   if open == 0 { return "{events}, all in a known order." }
   "{events}. {open.with_commas()} of {pairs.with_noun("pair", "pairs")} can't be put in order."
 }
@@ -78,7 +79,7 @@ pub fn Report.time_note(self) -> Text {
   "Times are by the clock of {@reference_name}{on_date}."
 }
 
-pub fn labels(ids: [Id]) -> Text { ids.map(id => exhibits.label(id)).join(", ") }
+pub fn labels(ids: [Id]) -> Text { ids.sorted().map(id => exhibits.label(id)).join(", ") }
 
 // What one link says about the clocks, whatever the other links say.
 pub fn meaning(cause: Exhibit, effect: Exhibit) -> Text {

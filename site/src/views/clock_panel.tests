@@ -44,6 +44,9 @@ test "the chart draws bars between the events that limit them, and arrows betwee
   expect is_near(bars[1].x, dots[0]) and is_near(bars[3].x + bars[3].width, dots[4])
   expect bars[3].x < dots[2] < bars[1].x + bars[1].width
 
+  expect tab.texts(css(".axis span"))[0] == "10:00:00.000"
+  expect is_near(centers(tab, ".axis span")[0], dots[0])
+
   arrows = centers(tab, ".across")
   expect is_near(arrows[0], (dots[0] + dots[1]) / 2.0)
     and is_near(arrows[1], (dots[3] + dots[4]) / 2.0)

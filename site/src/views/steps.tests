@@ -1,5 +1,5 @@
-import test_tabs { css }
-import ../steps { line, link, open_round_trip, open_two_logs }
+import test_tabs { css, open_tab }
+import ../steps { fill_log, line, link, open_round_trip, open_two_logs }
 
 with test_tabs
 
@@ -42,4 +42,16 @@ test "an event during a round trip can't be ordered against the far end" {
   relative = tab.texts(css(".relative"))
   expect relative[0] == "4.999 s to 6.502 s before E6"
   expect relative[1] == "4.999 s to 5.001 s before E6"
+}
+
+test "lines that share a whole-second stamp aren't ordered, and keep their log's time zone" {
+  tab = open_tab("/")
+  tab.click("Paste your first log")
+  fill_log(tab, "nginx", "[08/Jan/2027:00:30:07 +0100] a\n[08/Jan/2027:00:30:07 +0100] b")
+  tab.click(line(1, 2))
+  tab.click(line(1, 1))
+  expect tab.texts(css(".when"))[0] == "00:30:07.000 to 00:30:07.999"
+  expect tab.texts(css(".summary"))
+    == ["2 events, in no known order. Times are by the clock of nginx, on 8 January."]
+  expect tab.texts(css(".uncertain .source")) == ["nginx, line 1", "nginx, line 2"]
 }

@@ -8,6 +8,8 @@ test "the example is in order, apart from two stretches" {
   tab.click("Explore an example")
   expect tab.texts(css(".uncertain .quote .tag")) == ["E1", "E3", "E2", "E5", "E7", "E6"]
   expect tab.texts(css(".step:not(.uncertain) .quote .tag")) == ["E4", "E8", "E9", "E10"]
+  tab.click("All incidents")
+  expect tab.texts(css(".list small"))[0].starts_with("3 logs, 10 highlights,")
 }
 
 test "opening the example loses no work, and deleting an incident asks first" {

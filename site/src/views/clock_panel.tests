@@ -58,12 +58,12 @@ test "a slider swaps unordered events, but never a cause and its effect" {
   tab.click(line(1, 2))
   expect tab.texts(css(".tried")) == ["if 30.750 s behind"]
 
-  tab.type("Try an offset for db", "0")
+  tab.type("Try an offset for db", "100")
   expect tab.texts(css(".tried")) == ["if 31.500 s behind"]
   late = centers(tab, ".dot")
   expect late[2] < late[1] < late[3] <= late[4]
 
-  tab.type("Try an offset for db", "100")
+  tab.type("Try an offset for db", "0")
   early = centers(tab, ".dot")
   expect early[0] <= early[1] < early[3] < early[2]
 
@@ -75,11 +75,11 @@ test "a slider swaps unordered events, but never a cause and its effect" {
 test "one slider pushes another as far as the links between them demand" {
   tab = open_tab("/")
   tab.click("Explore an example")
-  tab.type("Try an offset for queue", "0")
+  tab.type("Try an offset for queue", "100")
   expect tab.texts(css(".tried"))[0] == "if 39.659 s ahead"
 
   // The job now starts a microsecond after 02.118 by web's clock, and at 45.204 by its own.
-  tab.type("Try an offset for database", "100")
+  tab.type("Try an offset for database", "0")
   expect tab.texts(css(".tried")) == ["if 43.085 s ahead", "if 20.710 s behind"]
-  expect tab.value("Try an offset for queue") == "100"
+  expect tab.value("Try an offset for queue") == "0"
 }

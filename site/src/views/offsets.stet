@@ -44,10 +44,11 @@ fn advice(offset: Offset, reference: Str) -> Text? {
 // Tries the offsets that the links allow. Where they set no limit, it reaches a minute past
 // `likely`.
 pub view OffsetSlider(offset: Offset, likely: Int, tried: Int, on.guess: Int) {
-  live low = offset.range.low else (likely - minute)
-  live width = (offset.range.high else (likely + minute)) - @low
+  // It runs from high to low, so that the machine's events move the way that it's dragged.
+  live high = offset.range.high else (likely + minute)
+  live width = @high - (offset.range.low else (likely - minute))
 
-  notch = ((tried - @low) * notches + @width / 2) / max(@width, 1)
+  notch = ((@high - tried) * notches + @width / 2) / max(@width, 1)
   text = "{wording.length(tried)} {if tried < 0 { "behind" } else { "ahead" }}"
 
   <div class="slider">
@@ -58,7 +59,7 @@ pub view OffsetSlider(offset: Offset, likely: Int, tried: Int, on.guess: Int) {
       aria-label="Try an offset for {offset.machine}"
       aria-valuetext={text}
       value={notch}
-      on.input={on.guess(@low + @width * value / notches)}
+      on.input={on.guess(@high - @width * value / notches)}
     />
     <small class="muted tried">"if {text}"</small>
   </div>

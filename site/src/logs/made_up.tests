@@ -1,0 +1,120 @@
+// These tests write known times into made-up lines, among times that are only quoted, and check
+// that the right ones are read back.
+import json
+import time
+import ../rules/range { millisecond }
+import ./lines
+
+// In milliseconds. `start` is 02:14:00 on 7 January 2027, and `quoted` is some hours earlier.
+const start = 1_799_288_040_000
+const quoted = 1_799_276_400_000
+
+type Notation = epoch | iso | bare | month_and_day | with_weekday
+
+fn written(notation: Notation, ms: Int) -> Text {
+  iso = time.format_ms(Moment.from_ms(ms))
+  match notation {
+    :epoch => "{ms}"
+    :iso => iso
+    :bare => iso[11..23]
+    :month_and_day => "01/{iso[8..10]}/2027 {iso[11..23]}"
+    :with_weekday => "Thu, {iso[8..10]} Jan 2027 {iso[11..23]} GMT"
+  }
+}
+
+// The milliseconds that a line's stamp gives, when the line above it has a whole date.
+fn stamped_time(text: Str) -> Int? {
+  line = lines.read_times([written(:iso, start), text], 0).lines[1]
+  if line.stamp is none { none } else { (try line.reading.low) / millisecond }
+}
+
+table TimeName | text: Str {
+  elastic      | `"@timestamp"`
+  timestamp    | `"timestamp"`
+  time         | `"time"`
+  ts           | `"ts"`
+}
+
+table Spacing | text: Str {
+  tight       | ""
+  spaced      | " "
+  wide        | " \t "
+}
+
+// The pieces of a message that could be taken for the structure around it.
+table Scrap  | text: Str {
+  quote      | `"`
+  backslash  | "\\"
+  opening    | `{[`
+  closing    | `]}`
+  bar        | " | "
+  time_field | `,"time":1799276400000`
+  dated      | "2027-01-06T23:00:00Z"
+  undated    | " 23:00:00 "
+}
+
+// A field that says nothing about when its line was written.
+type Payload =
+  | message(List<Scrap>)
+  | in_object(TimeName, Notation)
+  | in_list(TimeName, Notation)
+  | under_time_name(TimeName, Notation)
+  | name_as_value(TimeName)
+  | duration(TimeName)
+
+fn field(name: Str, value: Str, spacing: Spacing) -> Text { [name, ":", value].join(spacing.text) }
+
+fn time_field(name: TimeName, notation: Notation, ms: Int, spacing: Spacing) -> Text {
+  value = written(notation, ms)
+  field(name.text, if notation is :epoch { value } else { json.quote(value) }, spacing)
+}
+
+fn object(fields: [Text], spacing: Spacing) -> Text {
+  ["\{", fields.join(",{spacing.text}"), "}"].join(spacing.text)
+}
+
+fn Payload.write(self, spacing: Spacing) -> Text {
+  match self {
+    :message(scraps) => field(`"msg"`, json.quote(scraps.map(it => it.text).join("")), spacing)
+    :in_object(name, notation) => field(`"job"`, job(name, notation, spacing), spacing)
+    :in_list(name, notation) => field(`"jobs"`, "[[],{job(name, notation, spacing)}]", spacing)
+    :under_time_name(name, notation) => field(name.text, job(name, notation, spacing), spacing)
+    :name_as_value(name) => field(`"sort"`, name.text, spacing)
+    :duration(name) => field(name.text, "31", spacing)
+  }
+}
+
+fn job(name: TimeName, notation: Notation, spacing: Spacing) -> Text {
+  object([time_field(name, notation, quoted, spacing)], spacing)
+}
+
+test "a JSON line's payload never changes the time that its own field gives" (
+  before: List<Payload>,
+  name: TimeName,
+  notation: Notation,
+  after: List<Payload>,
+  later_name: TimeName?,
+  spacing: Spacing,
+  elapsed: u16,
+) {
+  var fields = before.map(it => it.write(spacing))
+  fields.push(time_field(name, notation, start + Int(elapsed), spacing))
+  fields.append(after.map(it => it.write(spacing)))
+  if later_name is some(other) { fields.push(time_field(other, :iso, quoted, spacing)) }
+  expect stamped_time(object(fields, spacing)) == start + Int(elapsed)
+}
+
+test "with no time field of its own, a JSON line gets its first time" (
+  name: TimeName,
+  after: List<Payload>,
+  spacing: Spacing,
+  elapsed: u16,
+) {
+  first = time_field(name, each(Notation.epoch, :iso, :with_weekday), start + Int(elapsed), spacing)
+  var fields: List<Text> = [
+    `"id":1799276400000`,
+    field(`"meta"`, object([first], spacing), spacing),
+  ]
+  fields.append(after.map(it => it.write(spacing)))
+  expect stamped_time(object(fields, spacing)) == start + Int(elapsed)
+}

@@ -45,8 +45,26 @@ The brief left these open:
   such as 01/07/2027 is ambiguous, and is treated as missing.
 - **A missing time zone** is the last one that the log named, or else its first, or else UTC. Only
   numeric zones, Z and UTC are read. Any other zone shows up as part of that clock's offset.
-- **A line's stamp is the first time in it,** or a JSON line's time field. It's drawn in color, so
-  that you can see when a time that's only quoted has been taken for one.
+
+## Which time is a line's stamp
+
+**A line's stamp is the first time in it.** So a plain, unindented line that only quotes a time may
+have that taken for its stamp, since the text can't settle it. The stamp is drawn in color, so that
+you can see when this happens. There are two exceptions, and each leaves the line with no stamp:
+
+- **An indented line** continues a message, so a time counts only if no word comes before it.
+- **A bare time in mid-line,** among stamps that have dates, is taken for something else, such as a
+  duration. A time is bare if it has no date, and in mid-line if more than a bracket is before it.
+
+These kinds of line have rules of their own:
+
+- **A JSON line's stamp is its own time field,** at the outer level, wherever in the line that
+  stands. Nothing in its payload or its message changes that time. The fields are `@timestamp`,
+  `timestamp`, `time` and `ts`, and the first in the line that holds a readable time wins, even a
+  bare one. If no outer field holds a time, the stamp is the first time in the line, nested or not.
+
+Times aren't saved, but read from the lines whenever an incident is opened. So a saved incident
+follows these rules too, and keeps its highlights, notes and links.
 
 ## What's proved
 

@@ -61,7 +61,7 @@ pub fn read_times(texts: [Text], near: Int) -> TimedLog {
     stamp = candidate else continue
 
     // Among stamps that have dates, a bare time in mid-line is something else, such as a duration.
-    if has_dates and stamp.dating is :undated and stamp.start > 1 { continue }
+    if has_dates and stamp.is_doubtful { continue }
     previous = local_time(stamp, previous) else continue
     zone = stamp.zone else zone
     timed[i].stamp = (stamp.start, stamp.end)

@@ -1,6 +1,7 @@
 // Finds the timestamp in a line of a log, in any of the usual formats.
 import time
 import ../rules/range { day, hour, minute, second }
+import ./json_fields
 import ./reader { Reader, is_word_byte }
 
 // Many formats leave out the year, and some the whole date.
@@ -16,41 +17,50 @@ pub data Stamp {
   // Where it is in the line, in bytes.
   start: Int,
   end: Int,
+  // It's a bare time in mid-line, which may be something else, such as a duration.
+  is_doubtful: Bool = false,
 }
 
-const json_keys = [`"@timestamp":`, `"timestamp":`, `"time":`, `"ts":`]
 const epoch_labels = ["ts=", "time=", "timestamp=", "audit("]
 
 pub fn find(line: Str) -> Stamp? {
-  if line.starts_with("\{") and find_in_json(line) is some(stamp) { return stamp }
+  if is_json(line) { own_time(line) else first_time(line) } else { first_time(line) }
+}
 
-  for at, byte in line.bytes {
-    if not is_word_byte(byte) or (at > 0 and is_word_byte(line[at - 1])) { continue }
-    here = Reader { text: line.bytes, at }
-    if read_written(here) is some(stamp) { return stamp }
-    if read_epoch(here) is some(stamp) and introduces_epoch(line.bytes[..at]) { return stamp }
+fn is_json(line: [u8]) -> Bool { line.starts_with("\{") }
 
-    // An indented line continues a message, so a time in the middle of it is only being quoted.
-    if line[0].is_space() { return none }
+// The first time in a JSON line's own time fields. Their names leave no doubt, even of a bare one.
+fn own_time(line: Str) -> Stamp? {
+  for (start, end) in json_fields.outer_time_values(line) {
+    stamp = first_time(line[start..end]) else continue
+    return Stamp { ..stamp.moved(start), is_doubtful: false }
   }
 
   none
 }
 
-// A JSON message may quote another time before the field that has its own.
-fn find_in_json(line: Str) -> Stamp? {
-  for key in json_keys {
-    var here = Reader { text: line.bytes, at: (line.find_bytes(key) else continue) + key.size }
-    here.skip(" ")
-    here.skip("\"")
-    if (read_written(here) else read_epoch(here)) is some(stamp) { return stamp }
+fn first_time(text: Str) -> Stamp? {
+  for at, byte in text.bytes {
+    if not is_word_byte(byte) or (at > 0 and is_word_byte(text[at - 1])) { continue }
+    here = Reader { text: text.bytes, at }
+    if read_written(here) is some(stamp) { return stamp }
+    if read_epoch(here) is some(stamp) and introduces_epoch(text.bytes[..at]) { return stamp }
+
+    // An indented line continues a message, so a time in the middle of it is only being quoted.
+    if text[0].is_space() { return none }
   }
 
   none
+}
+
+// Places a stamp in its whole line, given where the part that it was found in begins.
+fn Stamp.moved(self, part_start: Int) -> Stamp {
+  Stamp { ..self, start: part_start + @start, end: part_start + @end }
 }
 
 // A long number anywhere else is more likely to be an id.
 fn introduces_epoch(before: [u8]) -> Bool {
+  if is_json(before) and json_fields.introduces_time(before) { return true }
   before.is_empty() or before == "[" or epoch_labels.any(label => before.ends_with(label))
 }
 
@@ -81,7 +91,8 @@ fn read_written(take here: Reader) -> Stamp? {
   before_zone = here.at
   zone = read_zone(edit here)
   end = if zone is none { before_zone } else { here.at }
-  Stamp { dating, since_midnight: since_midnight + part, zone, tick, start, end }
+  is_doubtful = dating is :undated and start > 1
+  Stamp { dating, since_midnight: since_midnight + part, zone, tick, start, end, is_doubtful }
 }
 
 // Parts of a MAC or an IPv6 address look like a time of day.

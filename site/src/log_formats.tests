@@ -65,3 +65,28 @@ test "a saved incident keeps its highlights, notes and links, and its lines are 
   expect tab.texts(css("#line-1-2 .note")) == ["It failed"]
   expect tab.texts(css(".causes")) == ["caused by E1"]
 }
+
+test "a container's JSON lines keep their times, and are shown and quoted whole" {
+  texts = [
+    `web-1  | {"level":30,"time":1799288045000,"msg":"started"}`,
+    `web-1  | {"level":50,"time":1799288047123,"msg":"token expired at 2027-01-06T23:00:00Z"}`,
+  ]
+  tab = open_highlighted(texts)
+  expect tab.texts(css(".when")) == ["02:14:05.000", "02:14:07.123"]
+  expect tab.texts(css(".summary")) == [all_ordered(2)]
+  expect tab.texts(css(".line .stamp")) == ["1799288045000", "1799288047123"]
+  expect tab.texts(css(".line .text")).map(it => it.starts_with("web-1 ")) == [true, true]
+  tab.click("Export")
+  tab.click("Copy Markdown")
+  for text in texts { expect (try tab.copied()).contains("```\n{text}\n```") }
+}
+
+test "a container's indented line has no stamp, and a time before the bar is one" {
+  tab = open_highlighted([
+    "db-1  | 2027-01-07 02:14:07.123 UTC [77] LOG:  statement: SELECT *",
+    "db-1  |     WHERE made > '2026-01-01 00:00:00'",
+    "2027-01-07T02:14:09.000Z | retry at 2027-01-07 03:00:00",
+  ])
+  expect tab.count(css("#line-1-2 .stamp")) == 0
+  expect tab.texts(css(".when")) == ["02:14:07.123", "02:14:07.123 to 02:14:09.000", "02:14:09.000"]
+}

@@ -118,3 +118,60 @@ test "with no time field of its own, a JSON line gets its first time" (
   fields.append(after.map(it => it.write(spacing)))
   expect stamped_time(object(fields, spacing)) == start + Int(elapsed)
 }
+
+table Piece | text: Str {
+  space     | " "
+  tab       | "\t"
+  bracket   | "["
+  word      | "née "
+  level     | "WARN "
+  label     | "ts="
+  bar       | " | "
+}
+
+type Part = piece(Piece) | time(Notation, u16) | json(List<Payload>, Notation?)
+type Parts = List<Part> where it.size <= 6
+
+fn line_of(parts: [Part]) -> Text {
+  var text = ""
+  for part in parts {
+    match part {
+      :piece(piece) => text.add(piece.text)
+      :time(notation, elapsed) => text.add("{written(notation, start + Int(elapsed))} ")
+      :json(payload, own) => {
+        var fields = payload.map(it => it.write(:tight))
+        if own is some(notation) { fields.push(time_field(:time, notation, start, :tight)) }
+        text.add(object(fields, :tight))
+      }
+    }
+  }
+
+  text
+}
+
+// The stamps have to move along by the prefix, and all else has to stay as it was.
+fn expect_same_behind(prefix: Str, texts: [Text]) {
+  prefixed = texts.map(text => "{prefix}{text}")
+  expect lines.has_stamp(prefixed) == lines.has_stamp(texts)
+  expect lines.first_dated(prefixed) == lines.first_dated(texts)
+
+  var expected = lines.read_times(texts, 0)
+  for edit line in expected.lines {
+    line.text = "{prefix}{line.text}"
+    line.stamp = line.stamp.map(((from, to)) => (prefix.size + from, prefix.size + to))
+  }
+
+  expect lines.read_times(prefixed, 0) == expected
+}
+
+type Padding = Int where 1 <= it <= 4
+
+test "a container's name and a bar change no line's time" (log: List<Parts>, padding: Padding) {
+  name = each("web-1", "shop_db.2", "é", `{x}`)
+  expect_same_behind("{name}{" ".repeat(padding)}| ", log.map(parts => line_of(parts)))
+}
+
+test "a time before the bar is the stamp, whatever follows" (parts: Parts, padding: Padding) {
+  word = written(each(Notation.epoch, :iso, :bare), start - 1)
+  expect stamped_time("{word}{" ".repeat(padding)}| {line_of(parts)}") == start - 1
+}

@@ -62,6 +62,10 @@ These kinds of line have rules of their own:
   stands. Nothing in its payload or its message changes that time. The fields are `@timestamp`,
   `timestamp`, `time` and `ts`, and the first in the line that holds a readable time wins, even a
   bare one. If no outer field holds a time, the stamp is the first time in the line, nested or not.
+- **A container's name and a bar change no line's time.** A line that begins with one word, one or
+  more spaces, a bar and one space, as in `web-1  | `, gets the stamp that it would get without them,
+  or none if it would get none. It's still shown and quoted whole. If that word holds a time, that
+  time is the stamp. A word that begins with `{"` is the start of a JSON line, and not a name.
 
 Times aren't saved, but read from the lines whenever an incident is opened. So a saved incident
 follows these rules too, and keeps its highlights, notes and links.

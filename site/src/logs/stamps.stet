@@ -22,9 +22,24 @@ pub data Stamp {
 }
 
 const epoch_labels = ["ts=", "time=", "timestamp=", "audit("]
+const spaces = ascii_set(" ")
+const blank = ascii_set(" \t")
 
 pub fn find(line: Str) -> Stamp? {
-  if is_json(line) { own_time(line) else first_time(line) } else { first_time(line) }
+  var body = line
+  while after_container_name(body) is some(rest) { body = rest }
+  stamp = if is_json(body) { own_time(body) else first_time(body) } else { first_time(body) }
+  stamp?.moved(line.size - body.size)
+}
+
+// What follows a prefix such as "web-1  | ".
+fn after_container_name(line: Str) -> Str? {
+  word = line[..line.bytes.find_in_or_end(blank)]
+  rest = try line[word.size..].trim_start_chars(spaces).strip_prefix("| ")
+
+  // A JSON line may be all one word as far as a bar in its message.
+  if word.is_empty() or word.starts_with(`{"`) or first_time(word) is not none { return none }
+  rest
 }
 
 fn is_json(line: [u8]) -> Bool { line.starts_with("\{") }

@@ -39,17 +39,32 @@ test reading {
 fn stamp_text(line: Str) -> Text? { find(line).map(stamp => Text(line[stamp.start..stamp.end])) }
 
 test stamp_text {
-  `{"é":{"ts":1799280000},"ts":1799283607,"msg":"cut sho`     => "1799283607"
-  `{"job":{"ts":1799280000},"time":"01:00:07`                 => "01:00:07"
+  `{"é":{"ts":1799280000},"ts":1799283607,"msg":"cut sho` => "1799283607"
+  `{"job":{"ts":1799280000},"time":"01:00:07`             => "01:00:07"
   `{"a\"time":1799280000,"timer":1799280000,"ts":1799283607}` => "1799283607"
-  `{"time":"yesterday","ts":1799283607}`                      => "1799283607"
-  `{"msg":"up at 01:00:07"} {"ts":1799280000}`                => "01:00:07"
-  `{"time":null,"id":1799280000}`                             => none
-  `sent {"ts":1799280000}`                                    => none
+  `{"time":"yesterday","ts":1799283607}`                  => "1799283607"
+  `{"msg":"up at 01:00:07"} {"ts":1799280000}`            => "01:00:07"
+  `{"time":null,"id":1799280000}`                         => none
+  `{"msg":"a | 09:00:00","ts":1799283607}`                => "1799283607"
+  `{"job":{"ts":1799283607},"msg":"a | 09:00:00"}`        => "1799283607"
+  "host | web-1 | 1799283607 up"                          => "1799283607"
+  "[01:00:07] | 09:00:00"                                 => "01:00:07"
+  "two words | 1799280000"                                => none
+  " web-1 | 1799280000"                                   => none
+  "web-1| 1799280000"                                     => none
+  "web-1\t| 1799280000"                                   => none
+  "web-1 |1799280000"                                     => none
+  " | 1799280000"                                         => none
+  `sent {"ts":1799280000}`                                => none
 }
 
 test "a stamp that's cut short and followed by anything is never a panic" (cut: u8, tail: Text) {
-  whole = each("2027-01-07T06:30:07.123+05:30", "Jan  7 01:00:07,123", `{"ts":1799283607.12`)
+  whole = each(
+    "2027-01-07T06:30:07.123+05:30",
+    "Jan  7 01:00:07,123",
+    `{"ts":1799283607.12`,
+    `é  | {"a":["\""],"ts" : "`,
+  )
   line = "{whole.first_bytes(Int(cut) % 32)}{tail}"
   if find(line) is some(stamp) { expect not line[stamp.start..stamp.end].is_empty() }
 }

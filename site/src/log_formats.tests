@@ -90,3 +90,12 @@ test "a container's indented line has no stamp, and a time before the bar is one
   expect tab.count(css("#line-1-2 .stamp")) == 0
   expect tab.texts(css(".when")) == ["02:14:07.123", "02:14:07.123 to 02:14:09.000", "02:14:09.000"]
 }
+
+test "a log that pads its levels is accepted" {
+  tab = open_highlighted([
+    " INFO 2027-01-07 02:14:07.123 pool is full",
+    " WARN 2027-01-07 02:14:09.500 retrying",
+  ])
+  expect tab.texts(css(".when")) == ["02:14:07.123", "02:14:09.500"]
+  expect tab.texts(css(".summary")) == [all_ordered(2)]
+}

@@ -1,6 +1,7 @@
 // These tests write known times into made-up lines, among times that are only quoted, and check
 // that the right ones are read back.
 import json
+import sim
 import time
 import ../rules/range { millisecond }
 import ./lines
@@ -174,4 +175,15 @@ test "a container's name and a bar change no line's time" (log: List<Parts>, pad
 test "a time before the bar is the stamp, whatever follows" (parts: Parts, padding: Padding) {
   word = written(each(Notation.epoch, :iso, :bare), start - 1)
   expect stamped_time("{word}{" ".repeat(padding)}| {line_of(parts)}") == start - 1
+}
+
+test "spaces before a level change no line's time" (log: List<Parts>, padding: Padding) {
+  level = sim.one_of(["TRACE", "DEBUG", "INFO", "NOTICE", "WARN", "WARNING", "ERROR", "FATAL"])
+  separator = sim.one_of([" ", "\t", ": ", "[", "|", " | "])
+  expect_same_behind(" ".repeat(padding), log.map(parts => "{level}{separator}{line_of(parts)}"))
+}
+
+test "any other indented word leaves its line with no stamp" (parts: Parts) {
+  opening = each("  at", " info", " [INFO]", " ERRORS", " ERROR_AT", " WARN2", "\tINFO", " \tINFO")
+  expect stamped_time("{opening} {line_of(parts)}") is none
 }

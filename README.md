@@ -66,6 +66,9 @@ These kinds of line have rules of their own:
   more spaces, a bar and one space, as in `web-1  | `, gets the stamp that it would get without them,
   or none if it would get none. It's still shown and quoted whole. If that word holds a time, that
   time is the stamp. A word that begins with `{"` is the start of a JSON line, and not a name.
+- **A padded level isn't an indent.** A line whose first word is TRACE, DEBUG, INFO, NOTICE, WARN,
+  WARNING, ERROR or FATAL is read the same with or without spaces before that word. Punctuation may
+  follow it, as in `INFO:`, but `ERROR_AT` is another word.
 
 Times aren't saved, but read from the lines whenever an incident is opened. So a saved incident
 follows these rules too, and keeps its highlights, notes and links.

@@ -22,12 +22,15 @@ pub data Stamp {
 }
 
 const epoch_labels = ["ts=", "time=", "timestamp=", "audit("]
+const levels = ["TRACE", "DEBUG", "INFO", "NOTICE", "WARN", "WARNING", "ERROR", "FATAL"]
+const name_bytes = ascii_set_where(byte => is_word_byte(byte) or byte == '_')
 const spaces = ascii_set(" ")
 const blank = ascii_set(" \t")
 
 pub fn find(line: Str) -> Stamp? {
+  // Several rules go by how a line begins, so what only leads up to it comes off first.
   var body = line
-  while after_container_name(body) is some(rest) { body = rest }
+  while (after_container_name(body) else after_level_padding(body)) is some(rest) { body = rest }
   stamp = if is_json(body) { own_time(body) else first_time(body) } else { first_time(body) }
   stamp?.moved(line.size - body.size)
 }
@@ -40,6 +43,13 @@ fn after_container_name(line: Str) -> Str? {
   // A JSON line may be all one word as far as a bar in its message.
   if word.is_empty() or word.starts_with(`{"`) or first_time(word) is not none { return none }
   rest
+}
+
+// The spaces in " INFO" line it up with "ERROR", and aren't an indent.
+fn after_level_padding(line: Str) -> Str? {
+  rest = (try line.strip_prefix(" ")).trim_start_chars(spaces)
+  word = rest[..rest.bytes.skip(0, name_bytes)]
+  if levels.any(level => level == word) { rest } else { none }
 }
 
 fn is_json(line: [u8]) -> Bool { line.starts_with("\{") }

@@ -99,3 +99,26 @@ test "a log that pads its levels is accepted" {
   expect tab.texts(css(".when")) == ["02:14:07.123", "02:14:09.500"]
   expect tab.texts(css(".summary")) == [all_ordered(2)]
 }
+
+const gin_log: [Str] = [
+  "2027/01/07 02:10:00 listening on :8080",
+  `[GIN] 2027/01/07 - 02:14:07 | 500 | 30.0s | 10.0.0.1 | POST "/pay"`,
+  `[GIN] 2027/01/07 - 02:20:00 | 200 | 12ms | 10.0.0.1 | POST "/pay"`,
+]
+
+test "requests with a dash between the date and the time are put in order" {
+  tab = open_highlighted(gin_log)
+  expect tab.texts(css(".when")) == [
+    "02:10:00.000 to 02:10:00.999",
+    "02:14:07.000 to 02:14:07.999",
+    "02:20:00.000 to 02:20:00.999",
+  ]
+  expect tab.texts(css(".summary")) == [all_ordered(3)]
+}
+
+test "a log has dates even if a dash follows each one" {
+  tab = open_highlighted(gin_log[1..])
+  expect not tab.is_visible("No dates")
+  expect tab.texts(css(".line .stamp")) == ["2027/01/07 - 02:14:07", "2027/01/07 - 02:20:00"]
+  expect tab.texts(css(".summary")) == [all_ordered(2)]
+}

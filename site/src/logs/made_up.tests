@@ -187,3 +187,14 @@ test "any other indented word leaves its line with no stamp" (parts: Parts) {
   opening = each("  at", " info", " [INFO]", " ERRORS", " ERROR_AT", " WARN2", "\tINFO", " \tINFO")
   expect stamped_time("{opening} {line_of(parts)}") is none
 }
+
+test "a date that begins with its year is one stamp with its time" (days: u16, elapsed: u32) {
+  ms = Int(days) * 86_400_000 + Int(elapsed)
+  iso = written(:iso, ms)
+  date = iso[..10].replace("-", sim.one_of(["-", "/", " "]))
+  stamp = "{date}{each("T", " ", "  ", "\t", " - ")}{iso[11..23]}"
+  before = sim.one_of(["", "[GIN] ", "web-1  |  INFO "])
+  text = "{before}{stamp} - 500 | 00:00:30"
+  expect stamped_time(text) == ms
+  expect lines.read_times([text], 0).lines[0].stamp == (before.size, before.size + stamp.size)
+}

@@ -69,6 +69,8 @@ These kinds of line have rules of their own:
 - **A padded level isn't an indent.** A line whose first word is TRACE, DEBUG, INFO, NOTICE, WARN,
   WARNING, ERROR or FATAL is read the same with or without spaces before that word. Punctuation may
   follow it, as in `INFO:`, but `ERROR_AT` is another word.
+- **A dash may join a date to its time.** A date that begins with its year, then " - ", then a time,
+  is one stamp, as in `2027/01/07 - 02:14:07`.
 
 Times aren't saved, but read from the lines whenever an incident is opened. So a saved incident
 follows these rules too, and keeps its highlights, notes and links.

@@ -138,14 +138,15 @@ fn read_dating(edit here: Reader) -> Dating? {
   }
 }
 
-// As in "2027-01-07T" or "2027/01/07 ".
+// As in "2027-01-07T", "2027/01/07 " or "2027/01/07 - ".
 fn read_year_first(edit here: Reader) -> Dating? {
   year = try here.number(4, 4)
   if not skip_date_mark(edit here) { return none }
   month = try here.number(1, 2)
   if not skip_date_mark(edit here) { return none }
   date = try time.Date.of(year, month, try here.number(1, 2))
-  is_separated = here.skip("T") or here.skip("\t") or here.skip("  ") or here.skip(" ")
+  is_separated =
+    here.skip("T") or here.skip("\t") or here.skip(" - ") or here.skip("  ") or here.skip(" ")
   if is_separated { :full(date) } else { none }
 }
 

@@ -5,9 +5,9 @@ const time_names = [`"@timestamp"`, `"timestamp"`, `"time"`, `"ts"`]
 const blank = ascii_set(" \t")
 const punctuation = ascii_set(`{}[]",`)
 
-// Where the value of each time field at the outer level begins and ends.
-pub fn outer_time_values(line: [u8]) -> List<(Int, Int)> {
-  var found = List<(Int, Int)>(), depth = 0, at = 0
+// Gives `read_value` the start and the end of each outer time field's value, until it can read one.
+pub fn read_outer_time<T>(line: [u8], read_value: fn(Int, Int) -> T?) -> T? {
+  var depth = 0, at = 0
   while at < line.size {
     match line[at] {
       '{' | '[' => depth += 1
@@ -15,9 +15,10 @@ pub fn outer_time_values(line: [u8]) -> List<(Int, Int)> {
       '"' => {
         opening = at
         at = closing_quote(line, opening) else break
-        if depth == 1 and time_names.any(name => line[opening..].starts_with(name)) {
-          colon = line.skip(at + 1, blank)
-          if line.get(colon) == ':' { found.push(value_at(line, line.skip(colon + 1, blank))) }
+        if depth == 1 and is_time_name(line[opening..at + 1]) {
+          if value_after(line, at + 1) is some((start, end)) {
+            if read_value(start, end) is some(found) { return found }
+          }
         }
       }
       else => {}
@@ -27,11 +28,16 @@ pub fn outer_time_values(line: [u8]) -> List<(Int, Int)> {
     at += 1
   }
 
-  found
+  none
 }
 
+fn is_time_name(quoted: [u8]) -> Bool { time_names.any(name => name.bytes == quoted) }
+
 // A string's quotes are left out, and so is all of an object or a list.
-fn value_at(line: [u8], start: Int) -> (Int, Int) {
+fn value_after(line: [u8], name_end: Int) -> (Int, Int)? {
+  colon = line.skip(name_end, blank)
+  if line.get(colon) != ':' { return none }
+  start = line.skip(colon + 1, blank)
   if line.get(start) == '"' { return (start + 1, closing_quote(line, start) else line.size) }
   (start, start + line[start..].find_in_or_end(punctuation))
 }
@@ -39,8 +45,11 @@ fn value_at(line: [u8], start: Int) -> (Int, Int) {
 fn closing_quote(line: [u8], opening: Int) -> Int? {
   var at = opening + 1
   while at < line.size {
-    if line[at] == '"' { return at }
-    at += if line[at] == '\\' { 2 } else { 1 }
+    match line[at] {
+      '"' => return at
+      '\\' => at += 2
+      else => at += 1
+    }
   }
 
   none

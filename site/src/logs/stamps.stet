@@ -37,12 +37,12 @@ pub fn find(line: Str) -> Stamp? {
 
 // What follows a prefix such as "web-1  | ".
 fn after_container_name(line: Str) -> Str? {
+  // A JSON line may be all one word as far as a bar in its message.
+  if line.starts_with(`{"`) { return none }
+
   word = line[..line.bytes.find_in_or_end(blank)]
   rest = try line[word.size..].trim_start_chars(spaces).strip_prefix("| ")
-
-  // A JSON line may be all one word as far as a bar in its message.
-  if word.is_empty() or word.starts_with(`{"`) or first_time(word) is not none { return none }
-  rest
+  if word.is_empty() or first_time(word) is not none { none } else { rest }
 }
 
 // The spaces in " INFO" line it up with "ERROR", and aren't an indent.
@@ -56,12 +56,8 @@ fn is_json(line: [u8]) -> Bool { line.starts_with("\{") }
 
 // The first time in a JSON line's own time fields. Their names leave no doubt, even of a bare one.
 fn own_time(line: Str) -> Stamp? {
-  for (start, end) in json_fields.outer_time_values(line) {
-    stamp = first_time(line[start..end]) else continue
-    return Stamp { ..stamp.moved(start), is_doubtful: false }
-  }
-
-  none
+  found = json_fields.read_outer_time(line, (from, to) => first_time(line[from..to])?.moved(from))
+  found.map(stamp => Stamp { ..stamp, is_doubtful: false })
 }
 
 fn first_time(text: Str) -> Stamp? {

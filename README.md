@@ -28,6 +28,9 @@ Work is saved as you go, changes to an open incident can be undone, and `?` list
 - An effect never appears before its marked cause in the timeline, the chart or the export.
 - Two events are called ordered only if every clock offset allowed by the links agrees.
 - Links that no fixed offsets could satisfy are shown together as a contradiction.
+- What a JSON line carries in its payload or its message never changes a time that its own time
+  field gives.
+- Putting a container's name and a bar before each line of a log changes no line's time.
 
 The brief left these open:
 
@@ -54,15 +57,16 @@ you can see when this happens. There are two exceptions, and each leaves the lin
 
 - **An indented line** continues a message, so a time counts only if no word comes before it.
 - **A bare time in mid-line,** among stamps that have dates, is taken for something else, such as a
-  duration. A time is bare if it has no date, and in mid-line if more than a bracket is before it.
+  duration. A time is bare if it has no date, and in mid-line if more than one character, such as
+  a bracket, is before it.
 
 These kinds of line have rules of their own:
 
 - **A JSON line's stamp is its own time field,** at the outer level, wherever in the line that
-  stands. Nothing in its payload or its message changes that time. The fields are `@timestamp`,
-  `timestamp`, `time` and `ts`, and the first in the line that holds a readable time wins, even a
-  bare one. If no outer field holds a time, the stamp is the first time in the line, nested or not.
-- **A container's name and a bar change no line's time.** A line that begins with one word, one or
+  stands. The fields are `@timestamp`, `timestamp`, `time` and `ts`, and the first in the line that
+  holds a readable time wins, even a bare one. If no outer field holds a time, the stamp is the
+  first time in the line, nested or not.
+- **A container's name is passed over.** A line that begins with one word, one or
   more spaces, a bar and one space, as in `web-1  | `, gets the stamp that it would get without them,
   or none if it would get none. It's still shown and quoted whole. If that word holds a time, that
   time is the stamp. A word that begins with `{"` is the start of a JSON line, and not a name.
@@ -97,6 +101,8 @@ clock could have shown. They're about calls that return: that nothing panics is 
   worlds.
 - Reading timestamps, rounding ranges outward, and writing the report and its Markdown. Besides
   examples, outages with known true times are written into skewed logs and followed to the export.
+- Which time is a line's stamp, including the rules for JSON and for containers. Made-up JSON lines
+  have known times among payloads, and made-up logs are read with and without a name or padding.
 - All that the page draws and does, including the chart, undo, files, two tabs and a phone's width.
 
 With 3,000 lines and 20 highlights, a click or a key took under 60 ms when measured by hand. With

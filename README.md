@@ -66,10 +66,10 @@ These kinds of line have rules of their own:
   stands. The fields are `@timestamp`, `timestamp`, `time` and `ts`, and the first in the line that
   holds a readable time wins, even a bare one. If no outer field holds a time, the stamp is the
   first time in the line, nested or not.
-- **A container's name is passed over.** A line that begins with one word, one or
-  more spaces, a bar and one space, as in `web-1  | `, gets the stamp that it would get without them,
-  or none if it would get none. It's still shown and quoted whole. If that word holds a time, that
-  time is the stamp. A word that begins with `{"` is the start of a JSON line, and not a name.
+- **A container's name is passed over.** A line that begins with one word, one or more spaces, a bar
+  and one space, as in `web-1  | `, gets the stamp that it would get without them, or none if it
+  would get none. It's still shown and quoted whole. If that word holds a time, that time is the
+  stamp. A word that begins with `{"` is the start of a JSON line, and not a name.
 - **A padded level isn't an indent.** A line whose first word is TRACE, DEBUG, INFO, NOTICE, WARN,
   WARNING, ERROR or FATAL is read the same with or without spaces before that word. Punctuation may
   follow it, as in `INFO:`, but `ERROR_AT` is another word.

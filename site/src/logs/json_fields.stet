@@ -38,7 +38,10 @@ fn value_after(line: [u8], name_end: Int) -> (Int, Int)? {
   colon = line.skip(name_end, blank)
   if line.get(colon) != ':' { return none }
   start = line.skip(colon + 1, blank)
-  if line.get(start) == '"' { return (start + 1, closing_quote(line, start) else line.size) }
+  if line.get(start) == '"' {
+    return (start + 1, closing_quote(line, start) else line.size)
+  }
+
   (start, start + line[start..].find_in_or_end(punctuation))
 }
 

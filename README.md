@@ -37,6 +37,8 @@ The brief left these open:
 - **While there's a contradiction, there's no timeline,** since any would break a link. The export
   then describes the contradiction. A link that's *withdrawn* no longer marks a cause, and the export
   lists it as withdrawn. Removing one contradiction may bring another to light.
+- **A link is there only once.** If a file repeats one, it's read as one link, which stands unless
+  every copy is withdrawn.
 - **A cause is strictly earlier than its effect,** by a microsecond or more. So a circle of links is
   a contradiction.
 - **A stamp covers the whole of its last digit.** 02:14:07 is any time in that second. So lines that

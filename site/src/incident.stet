@@ -13,12 +13,47 @@ pub data Mark { log: Id, line: Size, note: Text = "" }
 // One mark must have come before another. A link that's withdrawn stays on record, and that's all.
 pub data MarkLink { cause: Id, effect: Id, is_withdrawn: Bool = false }
 
+pub type MarkLinks { pub readonly all: List<MarkLink> = [] }
+  // No link is there twice, so its two ends are enough to name it.
+  claim every later in 0..@all.size {
+    every earlier in 0..later {
+      not @all[earlier].joins(@all[later].cause, @all[later].effect)
+    }
+  }
+
+// They're saved as a plain list, in which a file may repeat a link. That's read as one link, which
+// stands if any of its copies does, so that no cause is lost.
+pub MarkLinks is StandIn {
+  fn stand_in(self) -> List<MarkLink> { copy @all }
+
+  fn from_stand_in(take saved: List<MarkLink>) -> MarkLinks? {
+    claim result is not none
+
+    // No link is made up or lost, and one that stands in the file still stands.
+    claim if result is some(found) {
+      found.all.all(link => saved.has(link)) and every link in saved {
+        found.all.has(link) or found.all.has(MarkLink { ..link, is_withdrawn: false })
+      }
+    }
+
+    var merged = MarkLinks {}
+    for link in saved {
+      match merged.find(link.cause, link.effect) {
+        some(at) => if not link.is_withdrawn { merged.all[at].is_withdrawn = false }
+        none => merged.all.push(link)
+      }
+    }
+
+    merged
+  }
+}
+
 pub type Incident {
   pub title: Text = "",
   pub readonly created: Moment,
   pub readonly logs: Map<Id, MachineLog> = Map(),
   pub readonly marks: Map<Id, Mark> = Map(),
-  pub readonly links: List<MarkLink> = [],
+  pub readonly links: MarkLinks = MarkLinks {},
   // The log whose clock the others are compared with. If it has gone, that's the first log.
   pub reference: Id = 1,
   // An id is never used again, since a note may mention one, as in "see E3".
@@ -31,7 +66,7 @@ pub type Incident {
   claim every _, mark in @marks {
     @logs.get(mark.log) is some(log) and mark.line < log.lines.size
   }
-  claim every link in @links {
+  claim every link in @links.all {
     link.cause != link.effect and @marks.has(link.cause) and @marks.has(link.effect)
   }
 
@@ -71,7 +106,7 @@ pub fn Incident.remove_log(edit self, id: Id) {
 
   @logs.retain((other, _) => other != id)
   @marks.retain((_, mark) => mark.log != id)
-  @links = @links.filter(link => @marks.has(link.cause) and @marks.has(link.effect))
+  @links.all = @links.all.filter(link => @marks.has(link.cause) and @marks.has(link.effect))
 }
 
 pub fn Incident.mark_at(self, log: Id, line: Int) -> Id? {
@@ -97,29 +132,35 @@ pub fn Incident.set_note(edit self, id: Id, note: Str) {
 }
 
 pub fn Incident.remove_mark(edit self, id: Id) {
-  claim every link in old @links { link.cause == id or link.effect == id or @links.has(link) }
+  claim every link in old @links.all {
+    link.cause == id or link.effect == id or @links.all.has(link)
+  }
 
-  @links.retain(link => link.cause != id and link.effect != id)
+  @links.all.retain(link => link.cause != id and link.effect != id)
   @marks.retain((other, _) => other != id)
 }
 
 fn MarkLink.joins(self, cause: Id, effect: Id) -> Bool { @cause == cause and @effect == effect }
 
+fn MarkLinks.find(self, cause: Id, effect: Id) -> Size? {
+  @all.find_where(link => link.joins(cause, effect))
+}
+
 // Making a link again only restores it. A link that contradicts others is accepted, since it may be
 // one of those that's wrong.
 pub fn Incident.link(edit self, cause: Id, effect: Id) {
   if cause == effect or not @marks.has(cause) or not @marks.has(effect) { return }
-  match @links.find_where(link => link.joins(cause, effect)) {
-    some(at) => @links[at].is_withdrawn = false
-    none => @links.push(MarkLink { cause, effect })
+  match @links.find(cause, effect) {
+    some(at) => @links.all[at].is_withdrawn = false
+    none => @links.all.push(MarkLink { cause, effect })
   }
 }
 
 pub fn Incident.withdraw(edit self, cause: Id, effect: Id) {
-  at = @links.find_where(link => link.joins(cause, effect)) else return
-  @links[at].is_withdrawn = true
+  at = @links.find(cause, effect) else return
+  @links.all[at].is_withdrawn = true
 }
 
 pub fn Incident.unlink(edit self, cause: Id, effect: Id) {
-  @links.retain(link => not link.joins(cause, effect))
+  @links.all.retain(link => not link.joins(cause, effect))
 }

@@ -41,7 +41,7 @@ pub fn contradictions(outage: Incident, evidence: [Exhibit], groups: [List<Link>
 
 fn document(outage: Incident, evidence: [Exhibit], body: [Text]) -> Text {
   var text = "# {plain(outage.heading())}\n\n{body.join("\n\n")}\n"
-  withdrawn = outage.links.filter(link => link.is_withdrawn)
+  withdrawn = outage.links.all.filter(link => link.is_withdrawn)
   if not withdrawn.is_empty() {
     text.add("\n## Links that were withdrawn, and not counted\n\n")
   }

@@ -64,7 +64,7 @@ test "true links never lead to a false conclusion" (story: List<Happening>, a: i
   (outage, truth) = play(story.first_items(12), skews)
   all = machines.read_all(outage.logs, outage.created)
   evidence = exhibits.gather(all, outage.marks)
-  links = exhibits.links_of(evidence, outage.links)
+  links = exhibits.links_of(evidence, outage.links.all)
   verdict = contradictions.reconcile(3, exhibits.events_of(evidence), links)
   :consistent(known) = verdict else panic("true links were called a contradiction")
   found = report.compile(known, evidence, all, all[0])

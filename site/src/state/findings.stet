@@ -12,7 +12,7 @@ pub live all_machines = machines.read_all(@logs, @created)
 pub live evidence = exhibits.gather(@all_machines, store.current.marks)
 
 live events = exhibits.events_of(@evidence)
-live links = exhibits.links_of(@evidence, store.current.links)
+live links = exhibits.links_of(@evidence, store.current.links.all)
 pub live verdict = contradictions.reconcile(@all_machines.size, @events, @links)
 
 pub live reference: Machine? =

@@ -8,14 +8,14 @@ import ../state/store
 import ./evidence { Quote }
 
 pub view Links() {
-  if store.current.links.is_empty() {
+  if store.current.links.all.is_empty() {
     <p class="empty">
       "There are no links yet. Select a line, choose “Led to…”, and click a line that must have "
       "come after it."
     </p>
   }
   <ul class="links" tabindex="-1">
-    for i, link in store.current.links key i {
+    for i, link in store.current.links.all key i {
       <LinkCard
         cause={findings.evidence[position_of(findings.evidence, link.cause)]}
         effect={findings.evidence[position_of(findings.evidence, link.effect)]}

@@ -1,4 +1,4 @@
-import test_tabs { BrowserTab, css }
+import test_tabs { BrowserTab, css, open_tab }
 import ../steps { line, link, open_round_trip, open_two_logs }
 
 with test_tabs
@@ -63,4 +63,19 @@ test "a circle of causes is a contradiction, and so is a link against one clock"
   expect tab.texts(css(".contradiction h2")) == ["Contradiction 1 of 2", "Contradiction 2 of 2"]
   expect tab.texts(css(".contradiction .tag")) == ["E1", "E2", "E2", "E1", "E3", "E1"]
   expect tab.texts(css(".meaning"))[2] == "The clock of web puts these the other way round."
+}
+
+const link_twice = `{"created":"2027-03-01T09:00:00Z","logs":[[1,{"name":"app","lines":["10:00:00 a","10:00:00 b"]}]],`
+  + `"marks":[[1,{"log":1,"line":0}],[2,{"log":1,"line":1}]],`
+  + `"links":[{"cause":1,"effect":2},{"cause":1,"effect":2}],"next_log":2,"next_mark":3}`
+
+test "a link that a file holds twice is shown once, and withdrawn at one click" {
+  tab = open_tab("/")
+  tab.add_file("twice.json", "application/json", link_twice.bytes)
+  tab.type(css("input[type=file]"), "twice.json")
+  expect tab.texts(css(".causes")) == ["caused by E1"]
+  expect link_ends(tab) == "E1 E2"
+  tab.click("Withdraw E1 → E2")
+  tab.click("Timeline")
+  expect tab.count(css(".causes")) == 0 and tab.count(css(".uncertain .entry")) == 2
 }

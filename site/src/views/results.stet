@@ -23,7 +23,7 @@ pub view Results() {
       on.select={@open = value}
     >
       view label(tab) {
-        if tab is :timeline { "Timeline" } else { "Links ({store.current.links.size})" }
+        if tab is :timeline { "Timeline" } else { "Links ({store.current.links.all.size})" }
         if tab is :timeline and findings.verdict is :contradictory(groups) {
           <span class="badge danger">
             {groups.size.with_noun("contradiction", "contradictions")}

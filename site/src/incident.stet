@@ -89,6 +89,14 @@ pub fn Incident.file_stem(self) -> Text {
 }
 
 pub fn Incident.add_log(edit self, name: Str, take lines: List<Text>) -> ignorable Id {
+  claim result >= old @next_log
+  claim @logs.get(result) is some(log) and log.name == name and log.lines[..] == old lines
+  claim every other: Id {
+    other == result or @logs.get(other) == (old @logs).get(other)
+  }
+
+  claim identical(self, Incident { ..old self, logs: @logs, next_log: @next_log })
+
   id = @next_log
   @next_log += 1
   @logs[id] = MachineLog { name, lines: Frozen.of(lines) }
@@ -97,12 +105,26 @@ pub fn Incident.add_log(edit self, name: Str, take lines: List<Text>) -> ignorab
 
 // Lines are only ever added at the end, so that marks stay on theirs.
 pub fn Incident.extend_log(edit self, id: Id, name: Str, more: [Text]) {
+  claim if (old @logs).get(id) is some(before) {
+    @logs.get(id) is some(log) and log.name == name and log.lines[..] == before.lines[..] + more
+  }
+
+  claim every other: Id { other == id or @logs.get(other) == (old @logs).get(other) }
+  claim identical(self, Incident { ..old self, logs: @logs })
+
   log = @logs.get(id) else return
   @logs[id] = MachineLog { name, lines: Frozen.of(log.lines.list() + more) }
 }
 
 pub fn Incident.remove_log(edit self, id: Id) {
+  claim every other: Id {
+    @logs.get(other) == if other == id { none } else { (old @logs).get(other) }
+  }
+
   claim every other, mark in old @marks { mark.log == id or @marks.get(other) == mark }
+  claim every other, mark in @marks { (old @marks).get(other) == mark }
+  claim @links.all == (old @links.all).filter(it => @marks.has(it.cause) and @marks.has(it.effect))
+  claim identical(self, Incident { ..old self, logs: @logs, marks: @marks, links: @links })
 
   @logs.retain((other, _) => other != id)
   @marks.retain((_, mark) => mark.log != id)
@@ -119,6 +141,23 @@ pub fn Incident.mark_at(self, log: Id, line: Int) -> Id? {
 
 // Returns the line's mark, which is new unless it had one. It's none if there's no such line.
 pub fn Incident.highlight(edit self, log: Id, line: Size) -> Id? {
+  claim (result is not none) == (@logs.get(log) is some(found) and line < found.lines.size)
+  claim if result is some(id) {
+    @marks.get(id) is some(mark) and mark.log == log and mark.line == line
+  }
+
+  claim every other, mark in old @marks { @marks.get(other) == mark }
+  claim every id, _ in @marks {
+    (old @marks).has(id) or (id == result and id >= old @next_mark)
+  }
+
+  claim if (old @marks).any((_, it) => it.log == log and it.line == line) {
+    identical(self, old self)
+  }
+
+  claim @next_mark >= old @next_mark
+  claim identical(self, Incident { ..old self, marks: @marks, next_mark: @next_mark })
+
   if @mark_at(log, line) is some(existing) { return existing }
   if line >= (try @logs.get(log)).lines.size { return none }
   id = @next_mark
@@ -128,6 +167,13 @@ pub fn Incident.highlight(edit self, log: Id, line: Size) -> Id? {
 }
 
 pub fn Incident.set_note(edit self, id: Id, note: Str) {
+  claim every other: Id {
+    @marks.get(other)
+      == (old @marks).get(other).map(it => if other == id { Mark { ..it, note } } else { it })
+  }
+
+  claim identical(self, Incident { ..old self, marks: @marks })
+
   if edit @marks.get(id) is some(mark) { mark.note = note }
 }
 
@@ -135,6 +181,13 @@ pub fn Incident.remove_mark(edit self, id: Id) {
   claim every link in old @links.all {
     link.cause == id or link.effect == id or @links.all.has(link)
   }
+
+  claim every link in @links.all { (old @links.all).has(link) }
+  claim every other: Id {
+    @marks.get(other) == if other == id { none } else { (old @marks).get(other) }
+  }
+
+  claim identical(self, Incident { ..old self, marks: @marks, links: @links })
 
   @links.all.retain(link => link.cause != id and link.effect != id)
   @marks.retain((other, _) => other != id)
@@ -146,9 +199,19 @@ fn MarkLinks.find(self, cause: Id, effect: Id) -> Size? {
   @all.find_where(link => link.joins(cause, effect))
 }
 
+// All but one link, in their order.
+spec fn MarkLinks.besides(self, cause: Id, effect: Id) -> [MarkLink] {
+  @all.filter(it => it.cause != cause or it.effect != effect)
+}
+
 // Making a link again only restores it. A link that contradicts others is accepted, since it may be
 // one of those that's wrong.
 pub fn Incident.link(edit self, cause: Id, effect: Id) {
+  claim @links.all.has(MarkLink { cause, effect })
+    == (cause != effect and @marks.has(cause) and @marks.has(effect))
+  claim @links.besides(cause, effect) == (old @links).besides(cause, effect)
+  claim identical(self, Incident { ..old self, links: @links })
+
   if cause == effect or not @marks.has(cause) or not @marks.has(effect) { return }
   match @links.find(cause, effect) {
     some(at) => @links.all[at].is_withdrawn = false
@@ -157,10 +220,19 @@ pub fn Incident.link(edit self, cause: Id, effect: Id) {
 }
 
 pub fn Incident.withdraw(edit self, cause: Id, effect: Id) {
+  claim not @links.all.has(MarkLink { cause, effect })
+  claim @links.all.has(MarkLink { cause, effect, is_withdrawn: true })
+    == (old @links.all).any(it => it.cause == cause and it.effect == effect)
+  claim @links.besides(cause, effect) == (old @links).besides(cause, effect)
+  claim identical(self, Incident { ..old self, links: @links })
+
   at = @links.find(cause, effect) else return
   @links.all[at].is_withdrawn = true
 }
 
 pub fn Incident.unlink(edit self, cause: Id, effect: Id) {
+  claim @links.all == (old @links).besides(cause, effect)
+  claim identical(self, Incident { ..old self, links: @links })
+
   @links.all.retain(link => not link.joins(cause, effect))
 }

@@ -12,6 +12,10 @@ pub fn arrange(known: Clocks) -> List<Place> {
     any place in result { place.event == event }
   }
 
+  claim every later in 0..result.size {
+    every earlier in 0..later { result[earlier].event != result[later].event }
+  }
+
   // An effect never appears before its cause.
   claim every later in 0..result.size {
     every earlier in 0..=later {
@@ -37,6 +41,20 @@ pub fn arrange(known: Clocks) -> List<Place> {
     }
   }
 
+  // Steps are as small as they can be, since a new one begins wherever the order is certain.
+  claim every cut in 0..result.size {
+    is_certain = every a in 0..cut {
+      every b in cut..result.size { known.is_before(result[a].event, result[b].event) }
+    }
+
+    result[cut].step
+      == if cut == 0 {
+        1
+      } else {
+        result[cut - 1].step + if is_certain { 1 } else { 0 }
+      }
+  }
+
   if known.events.is_empty() { return [] }
   likely = known.scenario(0, [])
   var row: List<Size> = List.filled_by(known.events.size, event => event)
@@ -55,6 +73,8 @@ fn number_steps(known: Clocks, row: [Size]) -> List<Int> {
     }
   }
 
+  claim every cut in 0..row.size { is_numbered(known, row, result, cut) }
+
   var steps = List<Int>(), step = 0, last_in_doubt = -1
   for at, event in row {
     invariant steps.size == at and every i in 0..at {
@@ -63,6 +83,12 @@ fn number_steps(known: Clocks, row: [Size]) -> List<Int> {
           or if j < at { steps[j] <= steps[i] } else { steps[i] == step and j <= last_in_doubt }
       }
     }
+
+    invariant step == if at == 0 { 0 } else { steps[at - 1] }
+    invariant every cut in 0..at { is_numbered(known, row, steps, cut) }
+    invariant last_in_doubt < row.size
+    invariant last_in_doubt < at
+      or any i in 0..at { not known.is_before(row[i], row[last_in_doubt]) }
 
     if last_in_doubt < at { step += 1 }
     steps.push(step)
@@ -74,12 +100,29 @@ fn number_steps(known: Clocks, row: [Size]) -> List<Int> {
   steps
 }
 
+spec fn is_numbered(known: Clocks, row: [Size], steps: [Int], cut: Int) -> Bool {
+  is_certain = every a in 0..cut {
+    every b in cut..row.size { known.is_before(row[a], row[b]) }
+  }
+
+  steps[cut]
+    == if cut == 0 {
+      1
+    } else {
+      steps[cut - 1] + if is_certain { 1 } else { 0 }
+    }
+}
+
 // The events that can't be put in order with this one.
 pub fn unordered_with(known: Clocks, event: Size) -> List<Size> {
   require event < known.events.size
   claim every other in 0..known.events.size {
     result.has(other)
       != (other == event or known.is_before(event, other) or known.is_before(other, event))
+  }
+
+  claim every i, other in result {
+    other < known.events.size and (i == 0 or result[i - 1] < other)
   }
 
   var found = List<Size>()

@@ -4,6 +4,9 @@
 // The point `to` is at most `most` after the point `from`. A negative `most` puts it before.
 pub data Limit { from: Size, to: Size, most: Int }
 
+// A time for each point. Only proofs use it, and its numbers can be of any size.
+pub spec data Scenario { times: List<Int> }
+
 pub spec fn obeys(times: [Int], limit: Limit) -> Bool {
   limit.from < times.size
     and limit.to < times.size
@@ -33,7 +36,8 @@ pub type Bounds {
 }
   claim @gaps.size == @size and every a in 0..@size { @gaps[a].size == @size }
   // The table says no more than the limits do.
-  claim every times: List<Int> {
+  claim every scenario: Scenario {
+    times = scenario.times
     if times.size == @size and obeys_all(times, @limits) {
       every a in 0..@size {
         every b in 0..@size { is_within(times[b] - times[a], @gaps[a][b]) }
@@ -64,7 +68,8 @@ pub fn Bounds.add(edit self, limit: Limit) -> Bool {
   claim @size == old @size
   claim if result { @limits == old @limits + [limit] } else { identical(self, old self) }
   claim result == not is_at_most((old @gaps)[limit.to][limit.from], -limit.most - 1)
-  claim result or every times: List<Int> {
+  claim result or every scenario: Scenario {
+    times = scenario.times
     not (times.size == @size and obeys_all(times, @limits) and obeys(times, limit))
   }
 
@@ -114,4 +119,36 @@ fn Bounds.latest(self, point: Size, wishes: [Int]) -> Int {
   }
 
   time
+}
+
+// No gap could be narrower, since each value within it is the true one in some scenario.
+pub proof fn gap_is_reached(known: Bounds, from: Size, to: Size, gap: Int) {
+  require from < known.size and to < known.size
+  require is_within(gap, known.gaps[from][to]) and is_within(-gap, known.gaps[to][from])
+  claim any scenario: Scenario {
+    times = scenario.times
+    times.size == known.size and obeys_all(times, known.limits) and times[to] - times[from] == gap
+  }
+
+  // The other points wish to be so late that no gap from them can hold these two back.
+  far = max(gap, 0) + (1 << 64)
+  wishes = range_list(0, known.size).map(point => {
+    if point == from { 0 } else if point == to { gap } else { far }
+  })
+
+  times = range_list(0, known.size).map(point => held_back(known, point, wishes, known.size))
+  scenario = Scenario { times }
+  prove times[from] == 0 and times[to] == gap
+  prove obeys_all(scenario.times, known.limits)
+}
+
+// What `latest` would give if no number could overflow, going by the first `count` points.
+spec fn held_back(known: Bounds, point: Int, wishes: [Int], count: Int) -> Int {
+  require 0 <= point < known.size and wishes.size == known.size and 0 <= count <= known.size
+  claim every other in 0..count { is_within(result - wishes[other], known.gaps[other][point]) }
+  claim any other in 0..known.size { is_at_most(known.gaps[other][point], result - wishes[other]) }
+
+  if count == 0 { return wishes[point] }
+  time = held_back(known, point, wishes, count - 1)
+  if known.gaps[count - 1][point] is some(gap) { min(time, wishes[count - 1] + gap) } else { time }
 }

@@ -2,7 +2,7 @@
 //
 // A *scenario* is one way that things could have happened. It's a list of true times: first the
 // time at which each clock read zero, which fixes that clock's offset, and then each event's time.
-import ./bounds { Bounds, Limit, obeys_all }
+import ./bounds { Bounds, Limit, Scenario, obeys_all }
 import ./range { Range, is_in }
 
 // `reading` is what the clock showed. It's a range, since a stamp such as 02:14:07 lasts a second.
@@ -11,17 +11,18 @@ pub data Event { clock: Size, reading: Range }
 // The cause came strictly before the effect. Each is a position in the list of events.
 pub data Link { cause: Size, effect: Size }
 
-pub spec fn fits_readings(scenario: [Int], count: Int, events: [Event]) -> Bool {
-  count >= 0 and scenario.size >= count + events.size and every i, event in events {
-    event.clock < count and is_in(scenario[count + i] - scenario[event.clock], event.reading)
+pub spec fn fits_readings(scenario: Scenario, count: Int, events: [Event]) -> Bool {
+  count >= 0 and scenario.times.size >= count + events.size and every i, event in events {
+    event.clock < count
+      and is_in(scenario.times[count + i] - scenario.times[event.clock], event.reading)
   }
 }
 
-pub spec fn keeps_links(scenario: [Int], count: Int, links: [Link]) -> Bool {
+pub spec fn keeps_links(scenario: Scenario, count: Int, links: [Link]) -> Bool {
   every link in links {
-    0 <= count + link.cause < scenario.size
-      and 0 <= count + link.effect < scenario.size
-      and scenario[count + link.cause] < scenario[count + link.effect]
+    0 <= count + link.cause < scenario.times.size
+      and 0 <= count + link.effect < scenario.times.size
+      and scenario.times[count + link.cause] < scenario.times[count + link.effect]
   }
 }
 
@@ -34,16 +35,16 @@ pub type Clocks {
 }
   claim @bounds.size == @count + @events.size
   claim every link in @links { link.cause < @events.size and link.effect < @events.size }
-  claim every scenario: List<Int> {
-    if scenario.size == @bounds.size {
-      obeys_all(scenario, @bounds.limits)
+  claim every scenario: Scenario {
+    if scenario.times.size == @bounds.size {
+      obeys_all(scenario.times, @bounds.limits)
         == (fits_readings(scenario, @count, @events) and keeps_links(scenario, @count, @links))
     }
   }
 
 // Whether the logs and the links allow this scenario. The other claims rest on this definition.
-pub spec fn Clocks.allows(self, scenario: [Int]) -> Bool {
-  scenario.size == @count + @events.size
+pub spec fn Clocks.allows(self, scenario: Scenario) -> Bool {
+  scenario.times.size == @count + @events.size
     and fits_readings(scenario, @count, @events)
     and keeps_links(scenario, @count, @links)
 }
@@ -62,7 +63,8 @@ pub fn Clocks.new(count: Size, events: [Event]) -> Clocks {
 fn confine(edit known: Bounds, from: Size, to: Size, gap: Range) {
   require from < known.size and to < known.size
   claim known.size == old known.size
-  claim every times: List<Int> {
+  claim every scenario: Scenario {
+    times = scenario.times
     if times.size == known.size {
       obeys_all(times, known.limits)
         == (obeys_all(times, old known.limits) and is_in(times[to] - times[from], gap))
@@ -83,7 +85,7 @@ pub fn Clocks.add(edit self, link: Link) -> Bool {
   require link.cause < @events.size and link.effect < @events.size
   claim @count == old @count and @events == old @events
   claim if result { @links == old @links + [link] } else { identical(self, old self) }
-  claim result or every scenario: List<Int> {
+  claim result or every scenario: Scenario {
     not (@allows(scenario) and keeps_links(scenario, @count, [link]))
   }
 
@@ -95,6 +97,14 @@ pub fn Clocks.add(edit self, link: Link) -> Bool {
 
 fn gap_between(known: Bounds, from: Size, to: Size) -> Range {
   require from < known.size and to < known.size
+  claim every gap: Int {
+    not is_in(gap, result) or any scenario: Scenario {
+      times = scenario.times
+      times.size == known.size and obeys_all(times, known.limits) and times[to] - times[from] == gap
+    }
+  } by {
+    if is_in(gap, result) { bounds.gap_is_reached(known, from, to, gap) }
+  }
 
   Range { low: known.gaps[to][from].map(back => -back), high: known.gaps[from][to] }
 }
@@ -102,8 +112,16 @@ fn gap_between(known: Bounds, from: Size, to: Size) -> Range {
 // How far one clock was ahead of another.
 pub fn Clocks.offset(self, clock: Size, reference: Size) -> Range {
   require clock < @count and reference < @count
-  claim every scenario: List<Int> {
-    if @allows(scenario) { is_in(scenario[reference] - scenario[clock], result) }
+  claim every scenario: Scenario {
+    if @allows(scenario) {
+      is_in(scenario.times[reference] - scenario.times[clock], result)
+    }
+  }
+
+  claim every value: Int {
+    not is_in(value, result) or any scenario: Scenario {
+      @allows(scenario) and scenario.times[reference] - scenario.times[clock] == value
+    }
   }
 
   gap_between(@bounds, clock, reference)
@@ -112,9 +130,15 @@ pub fn Clocks.offset(self, clock: Size, reference: Size) -> Range {
 // What the reference clock showed when an event happened.
 pub fn Clocks.time_of(self, event: Size, reference: Size) -> Range {
   require event < @events.size and reference < @count
-  claim every scenario: List<Int> {
+  claim every scenario: Scenario {
     if @allows(scenario) {
-      is_in(scenario[@count + event] - scenario[reference], result)
+      is_in(scenario.times[@count + event] - scenario.times[reference], result)
+    }
+  }
+
+  claim every value: Int {
+    not is_in(value, result) or any scenario: Scenario {
+      @allows(scenario) and scenario.times[@count + event] - scenario.times[reference] == value
     }
   }
 
@@ -124,9 +148,15 @@ pub fn Clocks.time_of(self, event: Size, reference: Size) -> Range {
 // How long after one event another happened.
 pub fn Clocks.delay(self, from: Size, to: Size) -> Range {
   require from < @events.size and to < @events.size
-  claim every scenario: List<Int> {
+  claim every scenario: Scenario {
     if @allows(scenario) {
-      is_in(scenario[@count + to] - scenario[@count + from], result)
+      is_in(scenario.times[@count + to] - scenario.times[@count + from], result)
+    }
+  }
+
+  claim every value: Int {
+    not is_in(value, result) or any scenario: Scenario {
+      @allows(scenario) and scenario.times[@count + to] - scenario.times[@count + from] == value
     }
   }
 
@@ -136,23 +166,22 @@ pub fn Clocks.delay(self, from: Size, to: Size) -> Range {
 // Two events are called ordered only if every scenario agrees.
 pub fn Clocks.is_before(self, first: Size, then: Size) -> Bool {
   require first < @events.size and then < @events.size
-  claim every scenario: List<Int> {
-    if result and @allows(scenario) { scenario[@count + first] < scenario[@count + then] }
+  claim every scenario: Scenario {
+    if result and @allows(scenario) {
+      scenario.times[@count + first] < scenario.times[@count + then]
+    }
   }
 
+  // Nor is the page needlessly unsure.
+  claim result or any scenario: Scenario {
+    @allows(scenario) and scenario.times[@count + then] <= scenario.times[@count + first]
+  }
+
+  // If the events aren't ordered, this gap puts `first` no earlier than `then`.
+  spec back = @bounds.gaps[@count + then][@count + first]
+    else max(0, -(@bounds.gaps[@count + first][@count + then] else 0))
+  proof bounds.gap_is_reached(@bounds, @count + then, @count + first, back)
   @bounds.gaps[@count + then][@count + first] is some(gap) and gap < 0
-}
-
-// Nor is the page needlessly unsure. If an event isn't called earlier than another, this gives a
-// scenario in which it isn't.
-pub fn Clocks.counterexample(self, first: Size, then: Size) -> List<Int> {
-  require first < @events.size and then < @events.size and not @is_before(first, then)
-  claim @allows(result) and result[@count + then] <= result[@count + first]
-
-  var supposed = copy @bounds
-  is_possible = supposed.add(Limit { from: @count + first, to: @count + then, most: 0 })
-  prove is_possible
-  supposed.settle(List.filled(supposed.size, 0))
 }
 
 // Supposes that a clock was this far ahead of the reference.
@@ -162,7 +191,7 @@ pub data Guess { clock: Size, offset: Int }
 // they leave open goes in the middle of its range.
 pub fn Clocks.scenario(self, reference: Size, guesses: [Guess]) -> List<Int> {
   require reference < @count and guesses.all(guess => guess.clock < @count)
-  claim @allows(result)
+  claim @allows(Scenario { times: result })
 
   var supposed = copy @bounds
   for guess in guesses { pin(edit supposed, guess.clock, reference, guess.offset) }

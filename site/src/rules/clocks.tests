@@ -41,9 +41,6 @@ test "every answer agrees with trying every scenario" (world: World) {
   for a in 0..event_count {
     for b in 0..event_count {
       expect clocks.is_before(a, b) == ways.all(way => way.times[a] < way.times[b])
-      if not clocks.is_before(a, b) {
-        expect clocks.counterexample(a, b).size == clock_count + event_count
-      }
     }
   }
 

@@ -1,11 +1,12 @@
 // Finds the links that no fixed offsets could satisfy together.
+import ./bounds { Scenario }
 import ./clocks { Clocks, Event, Link, fits_readings, keeps_links }
 
 pub type Verdict = consistent(Clocks) | contradictory(List<List<Link>>)
 
 pub spec fn is_impossible(count: Int, events: [Event], links: [Link]) -> Bool {
-  every scenario: List<Int> {
-    not (scenario.size == count + events.size
+  every scenario: Scenario {
+    not (scenario.times.size == count + events.size
       and fits_readings(scenario, count, events)
       and keeps_links(scenario, count, links))
   }

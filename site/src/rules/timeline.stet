@@ -1,4 +1,5 @@
 // Puts events in a row, and splits the row into steps whose order is certain.
+import ./bounds { Scenario }
 import ./clocks { Clocks, Link }
 
 // Steps count from 1. The events of one step can't all be put in order.
@@ -31,11 +32,11 @@ pub fn arrange(known: Clocks) -> List<Place> {
   }
 
   // Whatever the offsets really were, the steps happened in the order of their numbers.
-  claim every scenario: List<Int> {
+  claim every scenario: Scenario {
     every a in result {
       every b in result {
         if known.allows(scenario) and a.step < b.step {
-          scenario[known.count + a.event] < scenario[known.count + b.event]
+          scenario.times[known.count + a.event] < scenario.times[known.count + b.event]
         }
       }
     }

@@ -49,6 +49,17 @@ pub spec fn Clocks.allows(self, scenario: Scenario) -> Bool {
     and keeps_links(scenario, @count, @links)
 }
 
+// So a claim about every scenario that's allowed is never about nothing.
+pub proof fn some_scenario_is_allowed(known: Clocks) {
+  claim any scenario: Scenario { known.allows(scenario) }
+
+  if known.bounds.size == 0 {
+    prove known.allows(Scenario { times: [] })
+  } else {
+    bounds.gap_is_reached(known.bounds, 0, 0, 0)
+  }
+}
+
 pub fn Clocks.new(count: Size, events: [Event]) -> Clocks {
   require events.all(event => event.clock < count)
   claim result.count == count and result.events == events and result.links.is_empty()

@@ -36,13 +36,32 @@ pub fn Exhibit.caption(self) -> Text {
 
 // The evidence is in the order of the logs, which the timeline falls back on for a tie.
 pub fn gather(all_machines: [Machine], marks: Map<Id, Mark>) -> List<Exhibit> {
+  // Every highlight is there once, and nothing else is.
+  claim result.size == marks.size and every id, _ in marks { result.any(it => it.id == id) }
+  claim every later in 0..result.size {
+    every earlier in 0..later { result[earlier].id != result[later].id }
+  }
+
+  claim every position, exhibit in result {
+    exhibit.position == position
+      and marks.get(exhibit.id) is some(mark)
+      and any machine in all_machines { is_drawn_from(exhibit, mark, machine) }
+  }
+
+  in_order = marks.map((id, it) => (id, copy it)).sorted_by(((_, it)) => (it.log, it.line))
+  prove every later in 0..in_order.size {
+    every earlier in 0..later { in_order[earlier].0 != in_order[later].0 }
+  }
+
   var found = List<Exhibit>()
-  for (id, mark) in marks.map((id, it) => (id, copy it)).sorted_by(((_, it)) => (it.log, it.line)) {
+  for position, (id, mark) in in_order {
+    invariant found.size == position and every i in 0..position { found[i].id == in_order[i].0 }
+
     machine = all_machines.first_where(it => it.id == mark.log) else panic("a mark has no log")
     line = machine.log.lines[mark.line]
     found.push(Exhibit {
       id,
-      position: found.size,
+      position,
       log: mark.log,
       clock: machine.clock,
       machine: machine.name,
@@ -57,6 +76,14 @@ pub fn gather(all_machines: [Machine], marks: Map<Id, Mark>) -> List<Exhibit> {
   found
 }
 
+// An exhibit has its mark's note, its own machine's clock, and its own line's text and reading.
+pub spec fn is_drawn_from(exhibit: Exhibit, mark: Mark, machine: Machine) -> Bool {
+  (exhibit.log, exhibit.line, exhibit.note) == (mark.log, mark.line, mark.note)
+    and (machine.id, machine.clock, machine.name) == (mark.log, exhibit.clock, exhibit.machine)
+    and machine.log.lines.get(mark.line) is some(line)
+    and (line.text, line.reading, line.stamp) == (exhibit.quote, exhibit.reading, exhibit.stamp)
+}
+
 pub fn position_of(evidence: [Exhibit], id: Id) -> Size {
   claim result < evidence.size and evidence[result].id == id
 
@@ -64,6 +91,10 @@ pub fn position_of(evidence: [Exhibit], id: Id) -> Size {
 }
 
 pub fn events_of(evidence: [Exhibit]) -> List<Event> {
+  claim result.size == evidence.size and every i, event in result {
+    event.clock == evidence[i].clock and event.reading == evidence[i].reading
+  }
+
   evidence.map(it => Event { clock: it.clock, reading: it.reading })
 }
 

@@ -6,10 +6,17 @@ import ./rules/range { millisecond }
 // `clock` is its position among the machines, which is how the rules know it.
 pub data Machine { key id: Id, clock: Size, name: Text, log: Frozen<TimedLog> }
 
-// A log that leaves out its year or its date borrows another log's, or else today's.
 pub fn read_all(logs: Map<Id, MachineLog>, today: Moment) -> List<Machine> {
-  dated = logs.values().filter_map(log => lines.first_dated(log.lines))
-  near = dated.first() else (today.ms() * millisecond)
+  // Each log has a machine and a clock of its own, and is timed by its own lines.
+  claim result.size == logs.size and every clock, machine in result {
+    MapEntry { key: id, value: log } = logs.entry_list()[clock]
+    machine.id == id
+      and machine.clock == clock
+      and machine.name == log.name
+      and machine.log == Frozen.of(lines.read_times(log.lines, starting_time(logs, today)))
+  }
+
+  near = starting_time(logs, today)
 
   var found = List<Machine>()
   for id, log in logs {
@@ -18,6 +25,12 @@ pub fn read_all(logs: Map<Id, MachineLog>, today: Moment) -> List<Machine> {
   }
 
   found
+}
+
+// A log that leaves out its year or its date borrows another log's, or else today's.
+fn starting_time(logs: Map<Id, MachineLog>, today: Moment) -> Int {
+  dated = logs.values().filter_map(log => lines.first_dated(log.lines))
+  dated.first() else (today.ms() * millisecond)
 }
 
 // Says why a log can't have this name, if it can't. `own` is the log's id, unless it's new.

@@ -50,6 +50,8 @@ pub fn first_dated(texts: [Text]) -> Int? {
 // A stamp that has no year or no date gets the one that puts it nearest to the stamp before it. For
 // the first stamp, that's `near`.
 pub fn read_times(texts: [Text], near: Int) -> TimedLog {
+  claim result.lines.size == texts.size and every i, line in result.lines { line.text == texts[i] }
+
   found = texts.map(text => stamps.find(text))
   has_dates = found.any(it => it is some(stamp) and stamp.dating is not :undated)
   first_zone = found.filter_map(it => it?.zone).first() else 0

@@ -223,6 +223,8 @@ pub data Possibility { offsets: List<Int>, times: List<Int> }
 pub fn Clocks.suppose(self, reference: Size, guesses: [Guess]) -> Possibility {
   require reference < @count and guesses.all(guess => guess.clock < @count)
   claim result.times.size == @events.size
+  claim result.offsets.size == @count and result.offsets[reference] == 0
+  claim @allows(Scenario { times: result.offsets.map(ahead => -ahead) + result.times })
 
   // No guess can put an effect before its cause.
   claim every link in @links { result.times[link.cause] < result.times[link.effect] }

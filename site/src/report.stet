@@ -20,16 +20,39 @@ pub data Entry {
 // How far a machine's clock was ahead of the reference.
 pub data Offset { key clock: Size, machine: Text, range: Range }
 
-pub data Report {
-  reference: Size,
-  reference_name: Text,
-  dial: Dial,
-  date: Text?,
-  offsets: List<Offset>,
-  entries: List<Entry>,
+pub type Report {
+  pub readonly reference: Size,
+  pub readonly reference_name: Text,
+  pub readonly dial: Dial,
+  pub readonly date: Text?,
+  pub readonly offsets: List<Offset>,
+  pub readonly entries: List<Entry>,
+}
+  claim counts_up_from(1, @entries)
+
+// Each entry is in the step of the one before it, or else in the next.
+pub spec fn counts_up_from(first: Int, entries: [Entry]) -> Bool {
+  every i, entry in entries {
+    if i == 0 { entry.step == first } else { 0 <= entry.step - entries[i - 1].step <= 1 }
+  }
 }
 
 pub fn compile(known: Clocks, evidence: [Exhibit], all: [Machine], reference: Machine) -> Report {
+  require known.count == all.size and known.events == exhibits.events_of(evidence)
+
+  // The order and the steps are the rules', and each entry has its own event's facts.
+  spec row = timeline.arrange(known)
+  claim result.entries.size == row.size and every i, entry in result.entries {
+    entry.step == row[i].step and describes(entry, row[i].event, known, evidence, reference.clock)
+  }
+
+  claim result.reference == reference.clock and result.reference_name == reference.name
+  spec others = all.filter(it => it.id != reference.id)
+  claim result.offsets.size == others.size and every i, offset in result.offsets {
+    (offset.clock, offset.machine) == (others[i].clock, others[i].name)
+      and offset.range == known.offset(offset.clock, reference.clock)
+  }
+
   entries = timeline.arrange(known).map(place => entry_at(place, known, evidence, reference.clock))
   offsets = all.filter(it => it.id != reference.id).map(it => Offset {
     clock: it.clock,
@@ -50,6 +73,29 @@ pub fn compile(known: Clocks, evidence: [Exhibit], all: [Machine], reference: Ma
   }
 }
 
+pub spec fn describes(
+  entry: Entry,
+  event: Size,
+  known: Clocks,
+  evidence: [Exhibit],
+  reference: Size,
+) -> Bool {
+  event < evidence.size == known.events.size
+    and reference < known.count
+    and entry.exhibit == evidence[event]
+    and entry.time == known.time_of(event, reference)
+    and names(
+      entry.causes,
+      evidence,
+      known.links.filter(it => it.effect == event).map(it => it.cause),
+    )
+    and names(entry.unordered, evidence, timeline.unordered_with(known, event))
+}
+
+pub spec fn names(ids: [Id], evidence: [Exhibit], events: [Int]) -> Bool {
+  ids.size == events.size and every i, id in ids { evidence.get(events[i])?.id == id }
+}
+
 fn entry_at(place: Place, known: Clocks, evidence: [Exhibit], reference: Size) -> Entry {
   event = place.event
   Entry {
@@ -61,7 +107,25 @@ fn entry_at(place: Place, known: Clocks, evidence: [Exhibit], reference: Size) -
   }
 }
 
-pub fn Report.steps(self) -> List<[Entry]> { @entries.chunks_by(it => it.step) }
+pub fn Report.steps(self) -> List<[Entry]> {
+  // The screen and the export number the steps by their places in this list.
+  claim result.flat_map(step => step) == @entries
+  claim every i, step in result { step.size > 0 and step.all(entry => entry.step == i + 1) }
+
+  proof runs_are_steps(@entries, 1)
+  @entries.chunks_by(it => it.step)
+}
+
+proof fn runs_are_steps(entries: [Entry], first: Int) {
+  require counts_up_from(first, entries)
+  decreases entries.size
+
+  runs = entries.chunks_by(it => it.step)
+  claim runs.flat_map(run => run) == entries
+  claim every i, run in runs { run.all(entry => entry.step == first + i) }
+
+  if runs.size > 0 { runs_are_steps(entries[runs[0].size..], first + 1) }
+}
 
 // Says how much of the order is known.
 pub fn Report.summary(self) -> Text {

@@ -1,11 +1,23 @@
 // Writes the findings as Markdown, to paste into a postmortem.
 import ./exhibits { Exhibit, label, position_of }
-import ./incident { Incident }
+import ./incident { Id, Incident, MarkLink }
 import ./report { Entry, Report, labels }
 import ./rules/clocks { Link }
 import ./wording { Dial }
 
+const no_timeline = "There's no timeline, since any would break one of the links below."
+
 pub fn timeline(outage: Incident, evidence: [Exhibit], found: Report) -> Text {
+  claim result
+    == "# {plain(outage.heading())}\n\n{introduction(found)}\n\n"
+      + step_sections(found).join("\n\n")
+      + "\n"
+      + withdrawals(outage, evidence)
+
+  document(outage, evidence, introduction(found), step_sections(found))
+}
+
+fn introduction(found: Report) -> Text {
   var blocks = offset_blocks(found)
   blocks.push("## Timeline")
   blocks.push(plain("{found.summary()} {found.time_note()}"))
@@ -14,44 +26,85 @@ pub fn timeline(outage: Incident, evidence: [Exhibit], found: Report) -> Text {
       + "Each clock is assumed to have been off by a fixed amount throughout."
   )
 
-  for i, step in found.steps() {
-    doubt = if step.size > 1 { ": these {step.size} events can't all be put in order" } else { "" }
-    blocks.push("### Step {i + 1}{doubt}")
-    for entry in step { blocks.append(entry_blocks(entry, found.dial)) }
+  blocks.join("\n\n")
+}
+
+// Each step has its own number and its own entries, in order, and admits it if there are several.
+fn step_sections(found: Report) -> List<Text> {
+  spec steps = found.steps()
+  claim result.size == steps.size and every i, step in steps {
+    doubt = if step.size == 1 { "" } else { ": these {step.size} events can't all be put in order" }
+    result[i]
+      == "### Step {step[0].step}{doubt}\n\n" + step.map(it => passage(it, found.dial)).join("\n\n")
   }
 
-  document(outage, evidence, blocks)
+  var sections = List<Text>()
+  for i, step in found.steps() {
+    doubt = if step.size > 1 { ": these {step.size} events can't all be put in order" } else { "" }
+    passages = step.map(it => passage(it, found.dial))
+    sections.push("### Step {i + 1}{doubt}\n\n{passages.join("\n\n")}")
+  }
+
+  sections
 }
 
 pub fn contradictions(outage: Incident, evidence: [Exhibit], groups: [List<Link>]) -> Text {
-  var blocks: List<Text> = ["There's no timeline, since any would break one of the links below."]
-  for i, group in groups {
-    blocks.push("## Contradiction {i + 1}")
-    blocks.push(report.diagnosis(group.size))
-    for link in group.reversed() {
-      (cause, effect) = (evidence[link.cause], evidence[link.effect])
-      blocks.push("### {label(cause.id)} → {label(effect.id)}")
-      blocks.push(plain(report.meaning(cause, effect)))
-      for exhibit in [cause, effect] { blocks.append([title(exhibit), quoted(exhibit.quote)]) }
-    }
-  }
+  claim result
+    == "# {plain(outage.heading())}\n\n{no_timeline}\n\n"
+      + contradiction_sections(evidence, groups).join("\n\n")
+      + "\n"
+      + withdrawals(outage, evidence)
 
-  document(outage, evidence, blocks)
+  document(outage, evidence, no_timeline, contradiction_sections(evidence, groups))
 }
 
-fn document(outage: Incident, evidence: [Exhibit], body: [Text]) -> Text {
-  var text = "# {plain(outage.heading())}\n\n{body.join("\n\n")}\n"
-  withdrawn = outage.links.all.filter(link => link.is_withdrawn)
-  if not withdrawn.is_empty() {
-    text.add("\n## Links that were withdrawn, and not counted\n\n")
+// Each contradiction has all of its links, and no others, together under one heading.
+fn contradiction_sections(evidence: [Exhibit], groups: [List<Link>]) -> List<Text> {
+  claim result.size == groups.size and every i, group in groups {
+    result[i]
+      == "## Contradiction {i + 1}\n\n{report.diagnosis(group.size)}\n\n"
+        + group.reversed()
+          .map(it => link_passage(evidence[it.cause], evidence[it.effect]))
+          .join("\n\n")
   }
 
-  for link in withdrawn {
-    ends = [link.cause, link.effect].map(id => name(evidence[position_of(evidence, id)]))
-    text.add("- {ends.join(" → ")}\n")
+  var sections = List<Text>()
+  for i, group in groups {
+    passages = group.reversed().map(it => link_passage(evidence[it.cause], evidence[it.effect]))
+    heading = "## Contradiction {i + 1}\n\n{report.diagnosis(group.size)}"
+    sections.push("{heading}\n\n{passages.join("\n\n")}")
   }
 
-  text
+  sections
+}
+
+fn link_passage(cause: Exhibit, effect: Exhibit) -> Text {
+  claim result.starts_with("### E{cause.id} → E{effect.id}\n\n")
+  claim result.ends_with("{cited(cause)}\n\n{cited(effect)}")
+
+  heading = "### {label(cause.id)} → {label(effect.id)}"
+  "{heading}\n\n{plain(report.meaning(cause, effect))}\n\n{cited(cause)}\n\n{cited(effect)}"
+}
+
+fn document(outage: Incident, evidence: [Exhibit], opening: Str, sections: [Text]) -> Text {
+  body = "{opening}\n\n{sections.join("\n\n")}"
+  "# {plain(outage.heading())}\n\n{body}\n{withdrawals(outage, evidence)}"
+}
+
+fn withdrawals(outage: Incident, evidence: [Exhibit]) -> Text {
+  claim result.is_empty() == outage.links.all.all(link => not link.is_withdrawn)
+  claim result.ends_with(
+    outage.links.all.filter(it => it.is_withdrawn).map(it => withdrawal(evidence, it)).join("")
+  )
+
+  rows = outage.links.all.filter(it => it.is_withdrawn).map(it => withdrawal(evidence, it))
+  if rows.is_empty() { return "" }
+  "\n## Links that were withdrawn, and not counted\n\n{rows.join("")}"
+}
+
+fn withdrawal(evidence: [Exhibit], link: MarkLink) -> Text {
+  ends = [link.cause, link.effect].map(id => name(evidence[position_of(evidence, id)]))
+  "- {ends.join(" → ")}\n"
 }
 
 fn offset_blocks(found: Report) -> List<Text> {
@@ -60,14 +113,31 @@ fn offset_blocks(found: Report) -> List<Text> {
   ["## Clocks", "Compared with the clock of {plain(found.reference_name)}:", rows.join("\n")]
 }
 
-fn entry_blocks(entry: Entry, dial: Dial) -> List<Text> {
+fn passage(entry: Entry, dial: Dial) -> Text {
+  claim result
+    == "{cited(entry.exhibit)}\n\n- When: {dial.span(entry.time)}"
+      + listed("Caused by", entry.causes)
+      + listed("Can't be put in order with", entry.unordered)
+
   var facts = "- When: {dial.span(entry.time)}"
   if not entry.causes.is_empty() { facts.add("\n- Caused by {labels(entry.causes)}") }
   if not entry.unordered.is_empty() {
     facts.add("\n- Can't be put in order with {labels(entry.unordered)}")
   }
 
-  [title(entry.exhibit), quoted(entry.exhibit.quote), facts]
+  "{cited(entry.exhibit)}\n\n{facts}"
+}
+
+spec fn listed(lead: [u8], ids: [Id]) -> [u8] {
+  if ids.is_empty() { "" } else { "\n- " + lead + " " + labels(ids) }
+}
+
+// Its own label, and then its whole line.
+fn cited(exhibit: Exhibit) -> Text {
+  claim result.starts_with("**E{exhibit.id}** (")
+    and result.ends_with("\n\n" + quoted(exhibit.quote))
+
+  "{title(exhibit)}\n\n{quoted(exhibit.quote)}"
 }
 
 fn name(exhibit: Exhibit) -> Text { "**{label(exhibit.id)}** ({plain(exhibit.source())})" }
@@ -78,17 +148,37 @@ fn title(exhibit: Exhibit) -> Text {
 
 // Strangers can put text in a log, so the fence is longer than any that's in the line.
 fn quoted(line: Str) -> Text {
+  claim any fence: Text {
+    result == "{fence}\n{line}\n{fence}"
+      and fence.size >= 3
+      and fence.bytes.all(it => it == '`')
+      and not line.contains(fence)
+  }
+
   var fence = "```"
-  while line.contains(fence) { fence = fence.repeat(2) }
+  while line.contains(fence) {
+    invariant fence.size >= 3 and fence.bytes.all(it => it == '`')
+
+    fence = fence + fence
+  }
+
   "{fence}\n{line}\n{fence}"
 }
 
 // Puts text on one line, and keeps it from being read as markup.
 fn plain(text: Str) -> Text {
+  claim not result.has('\n') and not result.has('\r')
+
   var escaped = ""
   for word in text.words() {
+    invariant not escaped.has('\n') and not escaped.has('\r')
+
+    prove not word.has('\n') and not word.has('\r')
     if not escaped.is_empty() { escaped.add(" ") }
     for c in word.chars {
+      invariant not escaped.has('\n') and not escaped.has('\r')
+      invariant not _rest.has('\n') and not _rest.has('\r')
+
       if c is '\\' | '`' | '*' | '_' | '[' | ']' | '<' | '&' | '~' | '#' { escaped.add("\\") }
       escaped.push_char(c)
     }

@@ -143,7 +143,11 @@ pub fn Report.time_note(self) -> Text {
   "Times are by the clock of {@reference_name}{on_date}."
 }
 
-pub fn labels(ids: [Id]) -> Text { ids.sorted().map(id => exhibits.label(id)).join(", ") }
+pub fn labels(ids: [Id]) -> Text {
+  claim result == ids.sorted().map(id => "E" + signed_decimal(id)).join(", ")
+
+  ids.sorted().map(id => exhibits.label(id)).join(", ")
+}
 
 // What one link says about the clocks, whatever the other links say.
 pub fn meaning(cause: Exhibit, effect: Exhibit) -> Text {

@@ -38,13 +38,9 @@ pub fn Exhibit.caption(self) -> Text {
 pub fn gather(all_machines: [Machine], marks: Map<Id, Mark>) -> List<Exhibit> {
   // Every highlight is there once, and nothing else is.
   claim result.size == marks.size and every id, _ in marks { result.any(it => it.id == id) }
-  claim every later in 0..result.size {
-    every earlier in 0..later { result[earlier].id != result[later].id }
-  }
-
-  claim every position, exhibit in result {
-    exhibit.position == position
-      and marks.get(exhibit.id) is some(mark)
+  claim is_numbered(result)
+  claim every exhibit in result {
+    marks.get(exhibit.id) is some(mark)
       and any machine in all_machines { is_drawn_from(exhibit, mark, machine) }
   }
 
@@ -74,6 +70,13 @@ pub fn gather(all_machines: [Machine], marks: Map<Id, Mark>) -> List<Exhibit> {
   }
 
   found
+}
+
+// Each exhibit knows its position, and has an id of its own.
+pub spec fn is_numbered(evidence: [Exhibit]) -> Bool {
+  every i, exhibit in evidence {
+    exhibit.position == i and every earlier in 0..i { evidence[earlier].id != exhibit.id }
+  }
 }
 
 // An exhibit has its mark's note, its own machine's clock, and its own line's text and reading.

@@ -13,6 +13,7 @@ pub fn read_all(logs: Map<Id, MachineLog>, today: Moment) -> List<Machine> {
     machine.id == id
       and machine.clock == clock
       and machine.name == log.name
+      and machine.log.lines.map(it => it.text) == log.lines[..]
       and machine.log == Frozen.of(lines.read_times(log.lines, starting_time(logs, today)))
   }
 
@@ -31,6 +32,11 @@ pub fn read_all(logs: Map<Id, MachineLog>, today: Moment) -> List<Machine> {
 fn starting_time(logs: Map<Id, MachineLog>, today: Moment) -> Int {
   dated = logs.values().filter_map(log => lines.first_dated(log.lines))
   dated.first() else (today.ms() * millisecond)
+}
+
+// The machine that was chosen as the reference, or else the first.
+pub fn reference(all: [Machine], chosen: Id) -> Machine? {
+  all.first_where(it => it.id == chosen) else all.first()
 }
 
 // Says why a log can't have this name, if it can't. `own` is the log's id, unless it's new.

@@ -3,6 +3,7 @@ import ./exhibits { Exhibit }
 import ./incident { Id }
 import ./machines { Machine }
 import ./rules/clocks { Clocks, Link }
+import ./rules/contradictions { Verdict }
 import ./rules/range { Range }
 import ./rules/timeline { Place }
 import ./wording { Dial }
@@ -30,36 +31,22 @@ pub type Report {
 }
   claim counts_up_from(1, @entries)
 
-// Each entry is in the step of the one before it, or else in the next.
-pub spec fn counts_up_from(first: Int, entries: [Entry]) -> Bool {
-  every i, entry in entries {
-    if i == 0 { entry.step == first } else { 0 <= entry.step - entries[i - 1].step <= 1 }
-  }
+// There's none while links contradict each other, since any timeline would break one of them.
+pub fn of(verdict: Verdict, evidence: [Exhibit], all: [Machine], reference: Machine?) -> Report? {
+  :consistent(known) = verdict else return none
+  compile(known, evidence, all, try reference)
 }
 
 pub fn compile(known: Clocks, evidence: [Exhibit], all: [Machine], reference: Machine) -> Report {
   require known.count == all.size and known.events == exhibits.events_of(evidence)
-
-  // The order and the steps are the rules', and each entry has its own event's facts.
-  spec row = timeline.arrange(known)
-  claim result.entries.size == row.size and every i, entry in result.entries {
-    entry.step == row[i].step and describes(entry, row[i].event, known, evidence, reference.clock)
-  }
-
   claim result.reference == reference.clock and result.reference_name == reference.name
-  spec others = all.filter(it => it.id != reference.id)
-  claim result.offsets.size == others.size and every i, offset in result.offsets {
-    (offset.clock, offset.machine) == (others[i].clock, others[i].name)
-      and offset.range == known.offset(offset.clock, reference.clock)
-  }
+  claim lists_each(result.entries, evidence)
+  claim is_timeline(result.entries, known, evidence, reference.clock)
+  claim if exhibits.is_numbered(evidence) { agrees_with(result.entries, known, evidence) }
+  claim are_offsets(result.offsets, known, all.filter(it => it.id != reference.id), reference.clock)
 
-  entries = timeline.arrange(known).map(place => entry_at(place, known, evidence, reference.clock))
-  offsets = all.filter(it => it.id != reference.id).map(it => Offset {
-    clock: it.clock,
-    machine: it.name,
-    range: known.offset(it.clock, reference.clock),
-  })
-
+  entries = entries_of(known, evidence, reference.clock)
+  offsets = offsets_of(known, all.filter(it => it.id != reference.id), reference.clock)
   start = entries.filter_map(it => it.time.low else it.time.high).first()
   dial = Dial.around(start else 0, reference.log.zone)
   date = if reference.log.has_dates and start is not none { dial.date() } else { none }
@@ -73,30 +60,44 @@ pub fn compile(known: Clocks, evidence: [Exhibit], all: [Machine], reference: Ma
   }
 }
 
-pub spec fn describes(
-  entry: Entry,
-  event: Size,
-  known: Clocks,
-  evidence: [Exhibit],
-  reference: Size,
-) -> Bool {
-  event < evidence.size == known.events.size
-    and reference < known.count
-    and entry.exhibit == evidence[event]
-    and entry.time == known.time_of(event, reference)
-    and names(
-      entry.causes,
-      evidence,
-      known.links.filter(it => it.effect == event).map(it => it.cause),
-    )
-    and names(entry.unordered, evidence, timeline.unordered_with(known, event))
+fn offsets_of(known: Clocks, others: [Machine], reference: Size) -> List<Offset> {
+  claim are_offsets(result, known, others, reference)
+
+  others.map(it => Offset {
+    clock: it.clock,
+    machine: it.name,
+    range: known.offset(it.clock, reference),
+  })
 }
 
-pub spec fn names(ids: [Id], evidence: [Exhibit], events: [Int]) -> Bool {
-  ids.size == events.size and every i, id in ids { evidence.get(events[i])?.id == id }
+fn entries_of(known: Clocks, evidence: [Exhibit], reference: Size) -> List<Entry> {
+  proved require evidence.size == known.events.size
+  claim lists_each(result, evidence)
+  claim counts_up_from(1, result) and is_timeline(result, known, evidence, reference)
+  claim if exhibits.is_numbered(evidence) { agrees_with(result, known, evidence) }
+
+  timeline.arrange(known).map(place => entry_at(place, known, evidence, reference))
 }
 
 fn entry_at(place: Place, known: Clocks, evidence: [Exhibit], reference: Size) -> Entry {
+  proved require place.event < evidence.size == known.events.size
+  claim result.step == place.step and describes(result, place.event, known, evidence, reference)
+  claim if exhibits.is_numbered(evidence) {
+    every other in 0..evidence.size {
+      result.causes.has(evidence[other].id)
+        == known.links.has(Link { cause: other, effect: place.event })
+    }
+  }
+
+  claim if exhibits.is_numbered(evidence) {
+    every other in 0..evidence.size {
+      result.unordered.has(evidence[other].id)
+        != (other == place.event
+          or known.is_before(place.event, other)
+          or known.is_before(other, place.event))
+    }
+  }
+
   event = place.event
   Entry {
     exhibit: evidence[event],
@@ -114,17 +115,6 @@ pub fn Report.steps(self) -> List<[Entry]> {
 
   proof runs_are_steps(@entries, 1)
   @entries.chunks_by(it => it.step)
-}
-
-proof fn runs_are_steps(entries: [Entry], first: Int) {
-  require counts_up_from(first, entries)
-  decreases entries.size
-
-  runs = entries.chunks_by(it => it.step)
-  claim runs.flat_map(run => run) == entries
-  claim every i, run in runs { run.all(entry => entry.step == first + i) }
-
-  if runs.size > 0 { runs_are_steps(entries[runs[0].size..], first + 1) }
 }
 
 // Says how much of the order is known.
@@ -170,4 +160,95 @@ pub fn diagnosis(link_count: Int) -> Text {
 
   "No fixed clock offsets satisfy these {link_count} links together. "
     + "Either one of them is wrong, or a clock jumped or drifted."
+}
+
+// The rest of this file is only for the claims above.
+
+// Each entry is in the step of the one before it, or else in the next.
+pub spec fn counts_up_from(first: Int, entries: [Entry]) -> Bool {
+  every i, entry in entries {
+    if i == 0 { entry.step == first } else { 0 <= entry.step - entries[i - 1].step <= 1 }
+  }
+}
+
+pub spec fn lists_each(entries: [Entry], evidence: [Exhibit]) -> Bool {
+  entries.size == evidence.size
+    and every exhibit in evidence { entries.any(it => it.exhibit == exhibit) }
+}
+
+// The order and the steps are the rules', and each entry has its own event's facts.
+pub spec fn is_timeline(
+  entries: [Entry],
+  known: Clocks,
+  evidence: [Exhibit],
+  reference: Size,
+) -> Bool {
+  row = timeline.arrange(known)
+  entries.size == row.size and every i, entry in entries {
+    entry.step == row[i].step and describes(entry, row[i].event, known, evidence, reference)
+  }
+}
+
+pub spec fn describes(
+  entry: Entry,
+  event: Size,
+  known: Clocks,
+  evidence: [Exhibit],
+  reference: Size,
+) -> Bool {
+  event < evidence.size == known.events.size
+    and entry.exhibit == evidence[event]
+    and known.spans(entry.time, reference, known.count + event)
+    and names(
+      entry.causes,
+      evidence,
+      known.links.filter(it => it.effect == event).map(it => it.cause),
+    )
+    and names(entry.unordered, evidence, timeline.unordered_with(known, event))
+}
+
+// What the rules claim of events and positions, for a reader who has entries and ids.
+pub spec fn agrees_with(entries: [Entry], known: Clocks, evidence: [Exhibit]) -> Bool {
+  evidence.size == known.events.size and every i, first in entries {
+    a = first.exhibit.position
+    evidence.get(a) == first.exhibit and every j, then in entries {
+      b = then.exhibit.position
+      is_linked = known.links.has(Link { cause: a, effect: b })
+      b < evidence.size
+        and then.causes.has(first.exhibit.id) == is_linked
+        and (i < j or not is_linked)
+        and if i < j {
+          first.unordered.has(then.exhibit.id) != known.is_before(a, b)
+            and then.unordered.has(first.exhibit.id) != known.is_before(a, b)
+            and (first.step == then.step or known.is_before(a, b))
+        }
+    }
+  }
+}
+
+pub spec fn names(ids: [Id], evidence: [Exhibit], events: [Int]) -> Bool {
+  ids.size == events.size and every i, id in ids { evidence.get(events[i])?.id == id }
+}
+
+pub spec fn are_offsets(
+  offsets: [Offset],
+  known: Clocks,
+  others: [Machine],
+  reference: Size,
+) -> Bool {
+  offsets.size == others.size and every i, offset in offsets {
+    (offset.clock, offset.machine) == (others[i].clock, others[i].name)
+      and known.spans(offset.range, offset.clock, reference)
+  }
+}
+
+proof fn runs_are_steps(entries: [Entry], first: Int) {
+  require counts_up_from(first, entries)
+  decreases entries.size
+
+  runs = entries.chunks_by(it => it.step)
+  claim runs.flat_map(run => run) == entries
+  claim every i, run in runs { run.all(entry => entry.step == first + i) }
+
+  if runs.size > 0 { runs_are_steps(entries[runs[0].size..], first + 1) }
 }

@@ -120,20 +120,25 @@ fn gap_between(known: Bounds, from: Size, to: Size) -> Range {
   Range { low: known.gaps[to][from].map(back => -back), high: known.gaps[from][to] }
 }
 
+// The range has every value that the gap between two of a scenario's times can take, and no other.
+pub spec fn Clocks.spans(self, range: Range, from: Int, to: Int) -> Bool {
+  opaque
+  is_there = 0 <= from < @count + @events.size and 0 <= to < @count + @events.size
+  is_there
+    and (every scenario: Scenario {
+      if @allows(scenario) { is_in(scenario.times[to] - scenario.times[from], range) }
+    })
+    and every gap: Int {
+      not is_in(gap, range) or any scenario: Scenario {
+        @allows(scenario) and scenario.times[to] - scenario.times[from] == gap
+      }
+    }
+}
+
 // How far one clock was ahead of another.
 pub fn Clocks.offset(self, clock: Size, reference: Size) -> Range {
   require clock < @count and reference < @count
-  claim every scenario: Scenario {
-    if @allows(scenario) {
-      is_in(scenario.times[reference] - scenario.times[clock], result)
-    }
-  }
-
-  claim every value: Int {
-    not is_in(value, result) or any scenario: Scenario {
-      @allows(scenario) and scenario.times[reference] - scenario.times[clock] == value
-    }
-  }
+  claim @spans(result, clock, reference)
 
   gap_between(@bounds, clock, reference)
 }
@@ -141,17 +146,7 @@ pub fn Clocks.offset(self, clock: Size, reference: Size) -> Range {
 // What the reference clock showed when an event happened.
 pub fn Clocks.time_of(self, event: Size, reference: Size) -> Range {
   require event < @events.size and reference < @count
-  claim every scenario: Scenario {
-    if @allows(scenario) {
-      is_in(scenario.times[@count + event] - scenario.times[reference], result)
-    }
-  }
-
-  claim every value: Int {
-    not is_in(value, result) or any scenario: Scenario {
-      @allows(scenario) and scenario.times[@count + event] - scenario.times[reference] == value
-    }
-  }
+  claim @spans(result, reference, @count + event)
 
   gap_between(@bounds, reference, @count + event)
 }
@@ -159,17 +154,7 @@ pub fn Clocks.time_of(self, event: Size, reference: Size) -> Range {
 // How long after one event another happened.
 pub fn Clocks.delay(self, from: Size, to: Size) -> Range {
   require from < @events.size and to < @events.size
-  claim every scenario: Scenario {
-    if @allows(scenario) {
-      is_in(scenario.times[@count + to] - scenario.times[@count + from], result)
-    }
-  }
-
-  claim every value: Int {
-    not is_in(value, result) or any scenario: Scenario {
-      @allows(scenario) and scenario.times[@count + to] - scenario.times[@count + from] == value
-    }
-  }
+  claim @spans(result, @count + from, @count + to)
 
   gap_between(@bounds, @count + from, @count + to)
 }

@@ -42,6 +42,14 @@ pub fn arrange(known: Clocks) -> List<Place> {
     }
   }
 
+  claim every a in result {
+    every b in result { a.step >= b.step or known.is_before(a.event, b.event) }
+  }
+
+  claim every later in 0..result.size {
+    every earlier in 0..later { result[earlier].step <= result[later].step }
+  }
+
   // Steps are as small as they can be, since a new one begins wherever the order is certain.
   claim every cut in 0..result.size {
     is_certain = every a in 0..cut {
@@ -68,6 +76,10 @@ pub fn arrange(known: Clocks) -> List<Place> {
 fn number_steps(known: Clocks, row: [Size]) -> List<Int> {
   require row.all(event => event < known.events.size)
   claim result.size == row.size
+  claim every later in 0..row.size {
+    every earlier in 0..later { result[earlier] <= result[later] }
+  }
+
   claim every i in 0..row.size {
     every j in 0..row.size {
       if result[i] < result[j] { known.is_before(row[i], row[j]) }

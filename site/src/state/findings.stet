@@ -1,5 +1,6 @@
 // What follows from the open incident. Each stage is a live value of its own, so that typing a note
 // neither reads the logs again nor works out the clocks.
+import ../conclusions { Conclusions }
 import ../exhibits
 import ../machines { Machine }
 import ../report { Report }
@@ -15,12 +16,13 @@ live events = exhibits.events_of(@evidence)
 live links = exhibits.links_of(@evidence, store.current.links.all)
 pub live verdict = contradictions.reconcile(@all_machines.size, @events, @links)
 
-pub live reference: Machine? =
-  @all_machines.first_where(it => it.id == store.current.reference) else @all_machines.first()
+pub live reference: Machine? = machines.reference(@all_machines, store.current.reference)
+pub live compiled: Report? = report.of(@verdict, @evidence, @all_machines, @reference)
 
-// There's none while links contradict each other, since any timeline would break one of them.
-pub live compiled: Report? = if @verdict is :consistent(known) and @reference is some(reference) {
-  report.compile(known, @evidence, @all_machines, reference)
-} else {
-  none
+// No proof can follow live values. So after each event, tests compare them with the proved ones.
+tested claim conclusions.draw(store.current) == Conclusions {
+  all_machines: @all_machines,
+  evidence: @evidence,
+  verdict: @verdict,
+  compiled: @compiled,
 }

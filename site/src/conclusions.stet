@@ -1,0 +1,200 @@
+// Goes from an incident to all that's shown of it in one call, so that the page's rules can be
+// claimed from end to end, in terms of highlights and links. The page takes the same steps one at a
+// time, and state/findings.stet tests that it gets the same answers.
+import ./exhibits { Exhibit }
+import ./incident { Id, Incident, MarkLink }
+import ./machines { Machine }
+import ./report { Entry, Report }
+import ./rules/bounds { Scenario }
+import ./rules/clocks { Clocks, Link }
+import ./rules/contradictions { Verdict }
+import ./rules/range { is_in }
+
+pub data Conclusions {
+  all_machines: List<Machine>,
+  evidence: List<Exhibit>,
+  verdict: Verdict,
+  compiled: Report?,
+}
+
+pub fn draw(outage: Incident) -> Conclusions {
+  spec count = outage.logs.size
+  spec evidence = result.evidence
+
+  // Each highlight is evidence, with its own line and its own log's clock.
+  claim evidence.size == outage.marks.size and every id, mark in outage.marks {
+    any exhibit in evidence {
+      exhibit.id == id
+        and outage.logs.keys().get(exhibit.clock) == mark.log
+        and outage.logs[mark.log].lines.get(mark.line) == exhibit.quote
+        and result.all_machines.get(exhibit.clock)?.log.lines.get(mark.line)?.reading
+          == exhibit.reading
+    }
+  }
+
+  // There's a timeline exactly when some offsets satisfy all the links that stand.
+  claim (result.verdict is :consistent(_))
+    == any scenario: Scenario { allows(outage, evidence, scenario) }
+  claim (result.compiled is not none) == (result.verdict is :consistent(_) and count > 0)
+
+  claim if result.compiled is some(found) { report.lists_each(found.entries, evidence) }
+  claim if result.compiled is some(found) { keeps_causes(outage, found.entries) }
+  claim if result.compiled is some(found) { admits_doubts(outage, evidence, found.entries) }
+  claim if result.compiled is some(found) { covers_all(outage, evidence, found) }
+
+  // Times are by the clock that was chosen, or else by the first.
+  claim if result.compiled is some(found) {
+    if outage.logs.has(outage.reference) {
+      outage.logs.keys().get(found.reference) == outage.reference
+    } else {
+      found.reference == 0
+    }
+  }
+
+  // A contradiction is made of links that stand.
+  claim if result.verdict is :contradictory(groups) {
+    every group in groups {
+      every link in group {
+        is_marked(outage, evidence[link.cause], evidence[link.effect])
+      }
+    }
+  }
+
+  all_machines = machines.read_all(outage.logs, outage.created)
+  gathered = exhibits.gather(all_machines, outage.marks)
+  links = exhibits.links_of(gathered, outage.links.all)
+  verdict = contradictions.reconcile(all_machines.size, exhibits.events_of(gathered), links)
+  reference = machines.reference(all_machines, outage.reference)
+  compiled = report.of(verdict, gathered, all_machines, reference)
+  proof if verdict is :consistent(known) and compiled is some(found) {
+    same_scenarios(outage, gathered, known)
+    report_is_faithful(outage, gathered, known, found.entries)
+    ranges_are_faithful(outage, gathered, known, found)
+  }
+
+  Conclusions { all_machines, evidence: gathered, verdict, compiled }
+}
+
+// An effect never appears before its marked cause, and it names just the causes that it has.
+pub spec fn keeps_causes(outage: Incident, entries: [Entry]) -> Bool {
+  every i, first in entries {
+    every j, then in entries {
+      is_cause = is_marked(outage, first.exhibit, then.exhibit)
+      then.causes.has(first.exhibit.id) == is_cause and (i < j or not is_cause)
+    }
+  }
+}
+
+// Two events are said to be unordered, and share a step, unless every scenario has them as listed.
+pub spec fn admits_doubts(outage: Incident, evidence: [Exhibit], entries: [Entry]) -> Bool {
+  every i, first in entries {
+    every j, then in entries {
+      is_certain = is_always_before(outage, evidence, first.exhibit, then.exhibit)
+      if i < j {
+        first.unordered.has(then.exhibit.id) != is_certain
+          and then.unordered.has(first.exhibit.id) != is_certain
+          and (first.step == then.step or is_certain)
+      }
+    }
+  }
+}
+
+// Whichever scenario is the true one, its times and offsets are in the ranges that are given.
+pub spec fn covers_all(outage: Incident, evidence: [Exhibit], found: Report) -> Bool {
+  every scenario: Scenario {
+    if allows(outage, evidence, scenario) {
+      scenario.times.get(found.reference) is some(zero)
+        and found.entries.all(it => is_in(time(outage, scenario, it.exhibit) - zero, it.time))
+        and found.offsets.all(
+          it => scenario.times.get(it.clock) is some(own) and is_in(zero - own, it.range)
+        )
+    }
+  }
+}
+
+pub spec fn is_always_before(
+  outage: Incident,
+  evidence: [Exhibit],
+  first: Exhibit,
+  then: Exhibit,
+) -> Bool {
+  every scenario: Scenario {
+    if allows(outage, evidence, scenario) {
+      time(outage, scenario, first) < time(outage, scenario, then)
+    }
+  }
+}
+
+pub spec fn is_marked(outage: Incident, cause: Exhibit, effect: Exhibit) -> Bool {
+  outage.links.all.has(MarkLink { cause: cause.id, effect: effect.id, is_withdrawn: false })
+}
+
+// When a highlighted line was really written, in one scenario.
+pub spec fn time(outage: Incident, scenario: Scenario, exhibit: Exhibit) -> Int {
+  scenario.times.get(outage.logs.size + exhibit.position) else 0
+}
+
+// Whether things could have happened this way: with one offset for each clock, every line was
+// written when its stamp says, and every cause that isn't withdrawn came before its effect.
+pub spec fn allows(outage: Incident, evidence: [Exhibit], scenario: Scenario) -> Bool {
+  scenario.times.size == outage.logs.size + evidence.size and every cause in evidence {
+    cause.clock < outage.logs.size
+      and is_in(time(outage, scenario, cause) - scenario.times[cause.clock], cause.reading)
+      and every effect in evidence {
+        if is_marked(outage, cause, effect) {
+          time(outage, scenario, cause) < time(outage, scenario, effect)
+        }
+      }
+  }
+}
+
+// The rest of this file carries the rules' claims over from positions to ids.
+
+// The rules were given this incident's clocks, evidence and links.
+spec fn is_given(known: Clocks, outage: Incident, evidence: [Exhibit]) -> Bool {
+  exhibits.is_numbered(evidence)
+    and known.count == outage.logs.size
+    and known.events.size == evidence.size
+    and every i, cause in evidence {
+      known.events[i].clock == cause.clock
+        and known.events[i].reading == cause.reading
+        and every j, effect in evidence {
+          known.links.has(Link { cause: i, effect: j }) == is_marked(outage, cause, effect)
+        }
+    }
+}
+
+proof fn same_scenarios(outage: Incident, evidence: [Exhibit], known: Clocks) {
+  require is_given(known, outage, evidence)
+  claim every scenario: Scenario { allows(outage, evidence, scenario) == known.allows(scenario) }
+}
+
+proof fn report_is_faithful(
+  outage: Incident,
+  evidence: [Exhibit],
+  known: Clocks,
+  entries: [Entry],
+) {
+  require is_given(known, outage, evidence) and report.agrees_with(entries, known, evidence)
+  claim keeps_causes(outage, entries)
+  claim admits_doubts(outage, evidence, entries)
+
+  same_scenarios(outage, evidence, known)
+  prove every a, first in evidence {
+    every b, then in evidence {
+      known.is_before(a, b) == is_always_before(outage, evidence, first, then)
+    }
+  }
+}
+
+proof fn ranges_are_faithful(outage: Incident, evidence: [Exhibit], known: Clocks, found: Report) {
+  require is_given(known, outage, evidence) and found.reference < known.count
+  require every entry in found.entries {
+    known.spans(entry.time, found.reference, known.count + entry.exhibit.position)
+  }
+
+  require every offset in found.offsets { known.spans(offset.range, offset.clock, found.reference) }
+  claim covers_all(outage, evidence, found)
+
+  same_scenarios(outage, evidence, known)
+}

@@ -1,0 +1,164 @@
+// Follows made-up outages to the export, reads that back, and compares it with a slow model.
+import time
+import ./conclusions
+import ./incident { Id, MarkLink }
+import ./markdown
+import ./read_back { Chapter, Citation, Section, link_in }
+import ./rules/range { Range, day, millisecond }
+import ./stories { Outage, Story }
+import ./wording
+
+pub fn exported(outage: Outage) -> Text {
+  found = conclusions.draw(outage.incident)
+  if found.verdict is :contradictory(groups) {
+    return markdown.contradictions(outage.incident, found.evidence, groups)
+  }
+
+  markdown.timeline(outage.incident, found.evidence, found.compiled else panic("there's no report"))
+}
+
+test "the export says what the model does, whatever the links, zones and reference" (story: Story) {
+  outage = story.play()
+  var chapters = read_back.chapters(exported(outage))[1..].list()
+
+  withdrawn = outage.links.filter(it => it.is_withdrawn)
+  if not withdrawn.is_empty() {
+    last = try chapters.pop()
+    listed = last.paragraphs.map(it => link_in(it, is_withdrawn: true))
+    expect last.heading == "Links that were withdrawn, and not counted"
+    expect listed.size == withdrawn.size and withdrawn.all(it => listed.has(it))
+  }
+
+  if outage.is_possible(outage.standing()) {
+    expect chapters.map(it => it.heading) == ["Clocks", "Timeline"]
+    check_clocks(outage, chapters[0])
+    check_steps(outage, chapters[1].sections)
+    check_entries(outage, chapters[1])
+  } else {
+    expect not chapters.is_empty()
+    for i, chapter in chapters {
+      expect chapter.heading == "Contradiction {i + 1}"
+      check_contradiction(outage, chapter.sections)
+    }
+  }
+}
+
+// This doesn't go by the model, but by what really happened.
+test "if no false link stands, the export reads forward in time, or admits a doubt" (story: Story) {
+  var outage = story.play()
+  for link in outage.standing() {
+    if outage.fact(link.cause).truth > outage.fact(link.effect).truth {
+      outage.incident.withdraw(link.cause, link.effect)
+    }
+  }
+
+  timeline = try read_back.chapters(exported(outage)).first_where(it => it.heading == "Timeline")
+  cited = timeline.sections.flat_map(it => it.citations)
+  expect cited.size == outage.facts.size
+  for i, first in cited {
+    for then in cited[i + 1..] {
+      expect first.unordered.has(then.id)
+        or outage.fact(first.id).truth < outage.fact(then.id).truth
+    }
+  }
+}
+
+fn check_clocks(outage: Outage, clocks: Chapter) {
+  var expected: List<Text> = ["Compared with the clock of host {outage.reference}:"]
+  for host in 0..3 {
+    ahead = outage.gap(:clock(host), :clock(outage.reference), outage.standing())
+    if host != outage.reference { expected.push("- **host {host}**: {wording.offset(ahead)}") }
+  }
+
+  expect clocks.paragraphs == expected
+}
+
+fn check_steps(outage: Outage, steps: [Section]) {
+  row = steps.flat_map(step => step.citations.map(it => it.id))
+  expect row.sorted() == outage.facts.map(it => it.id)
+  for link in outage.standing() {
+    expect (try row.find(link.cause)) < (try row.find(link.effect))
+  }
+
+  var at = 0
+  for i, step in steps {
+    size = step.citations.size
+    doubt = if size > 1 { ": these {size} events can't all be put in order" } else { "" }
+    expect step.heading == "Step {i + 1}{doubt}"
+    for place in 0..size {
+      is_certain = row[..at].all(a => row[at..].all(b => outage.is_before(a, b)))
+      expect is_certain == (place == 0)
+      at += 1
+    }
+  }
+}
+
+fn check_entries(outage: Outage, timeline: Chapter) {
+  cited = timeline.sections.flat_map(it => it.citations)
+  times = cited.map(it => outage.gap(:clock(outage.reference), :event(it.id), outage.standing()))
+  start = times.filter_map(it => it.low else it.high).first() else 0
+  for i, citation in cited {
+    id = citation.id
+    check_quote(outage, citation)
+    expect citation.when == span(times[i], outage.zone, start)
+    expect citation.causes
+      == outage.standing().filter(it => it.effect == id).map(it => it.cause).sorted()
+    expect citation.unordered == outage.facts.map(it => it.id).filter(other => {
+      other != id and not outage.is_before(id, other) and not outage.is_before(other, id)
+    })
+  }
+
+  (open, pairs) = (cited.sum(it => it.unordered.size) / 2, cited.size * (cited.size - 1) / 2)
+  summary = timeline.paragraphs[0]
+  expect summary.contains("all in a known order") == (open == 0 and pairs > 0)
+  expect summary.contains("in no known order") == (open == pairs and pairs > 0)
+  expect summary.contains(". {open} of {pairs} pairs can't") == (0 < open < pairs)
+  expect summary.contains("Times are by the clock of host {outage.reference}")
+}
+
+// Times are in the reference's zone, and say so if they aren't on the day that the timeline starts.
+fn shown(moment: Int, zone: Int, start: Int) -> Text {
+  days = (moment + zone) / day - (start + zone) / day
+  text = Text(time.format_ms(Moment.from_ms((moment + zone) / millisecond))[11..23])
+  if days == 0 { text } else if days > 0 { "{text} (+{days} d)" } else { "{text} ({days} d)" }
+}
+
+fn span(range: Range, zone: Int, start: Int) -> Text {
+  match (
+    range.low.map(it => shown(it, zone, start)),
+    range.high.map(it => shown(it, zone, start)),
+  ) {
+    (some(low), some(high)) => if low == high { low } else { "{low} to {high}" }
+    (some(low), none) => "{low} or later"
+    (none, some(high)) => "{high} or earlier"
+    (none, none) => "time unknown"
+  }
+}
+
+fn check_quote(outage: Outage, citation: Citation) {
+  fact = outage.fact(citation.id)
+  expect citation.quote == fact.text and citation.source == "host {fact.host}, line {fact.line + 1}"
+}
+
+fn check_contradiction(outage: Outage, sections: [Section]) {
+  group = sections.map(it => link_in(it.heading))
+  expect group.all(it => outage.standing().has(it)) and not outage.is_possible(group)
+  for i, link in group {
+    expect outage.is_possible(group[..i] + group[i + 1..])
+    expect sections[i].remark == meaning(outage, link)
+    expect sections[i].citations.map(it => it.id) == [link.cause, link.effect]
+    for citation in sections[i].citations { check_quote(outage, citation) }
+  }
+}
+
+fn meaning(outage: Outage, link: MarkLink) -> Text {
+  hosts = [link.cause, link.effect].map(id => outage.fact(id).host)
+  (base, other) = (min(hosts[0], hosts[1]), max(hosts[0], hosts[1]))
+  if not outage.is_possible([link]) {
+    return "The clock of host {base} puts these the other way round."
+  }
+
+  if base == other { return "Both are on the clock of host {base}." }
+  ahead = outage.gap(:clock(other), :clock(base), [link])
+  "Against host {base}, this puts host {other}'s clock {wording.offset(ahead)}."
+}

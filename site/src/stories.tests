@@ -1,0 +1,207 @@
+// Made-up outages with all that a person might do to one: false links, withdrawn ones, any
+// reference, and logs in several formats and time zones. What each line's clock showed is worked
+// out here from the story, and never by reading the line.
+import time
+import ./incident { Id, Incident, MarkLink }
+import ./rules/range { Range, millisecond, minute }
+
+// `tick` is what the last digit is worth, in milliseconds.
+pub table Format | tick: Int | names_zone: Bool {
+  iso            | 1         | true
+  apache         | 1000      | true
+  syslog         | 1000      | false
+  time_only      | 100       | false
+  json           | 1         | true
+}
+
+pub table Zone | minutes: Int | sign: Str {
+  utc          | 0            | "+"
+  paris        | 60           | "+"
+  new_york     | -300         | "-"
+  kathmandu    | 345          | "+"
+  st_johns     | -210         | "-"
+}
+
+// Some of these would be read as part of the export, if it didn't guard against that.
+pub table Words | text: Str {
+  plain         | "request failed"
+  fence         | "```"
+  step          | "### Step 9"
+  doubt         | "- Can't be put in order with E1"
+  label         | "**E1** (host 0, line 1)"
+}
+
+pub type Host = Int where 0 <= it <= 2
+pub type Pause = Int where 1 <= it <= 3000
+pub type Fate = kept | backward | withdrawn | withdrawn_backward | restored | deleted
+
+// `skew` is in milliseconds.
+pub data Server { format: Format, zone: Zone, skew: i16 }
+
+// `back` picks an earlier event as the cause. A summer stamp has a zone that's an hour further on.
+pub data Happening {
+  host: Host,
+  pause: Pause,
+  links: [(u8, Fate)?; 2],
+  words: Words,
+  has_stamp: Bool,
+  is_summer: Bool,
+}
+
+// A reference of none is a log that has been removed.
+pub data Story { servers: [Server; 3], first: Happening, more: List<Happening>, reference: Host? }
+
+// `truth` is when a highlighted line was really written.
+pub data Fact { id: Id, host: Host, line: Size, text: Text, truth: Int, reading: Range }
+
+// `zone` is the one that the reference's first line names, if any.
+pub data Outage {
+  incident: Incident,
+  facts: List<Fact>,
+  links: List<MarkLink>,
+  reference: Host,
+  zone: Int,
+}
+
+// Two seconds before a new year, in milliseconds, so that stamps have to roll over.
+const start = 1_798_761_598_000
+
+fn Server.zone_minutes(self, is_summer: Bool) -> Int {
+  if @format is :json { return 0 }
+  @zone.minutes + if is_summer and @format.names_zone { 60 } else { 0 }
+}
+
+fn Server.stamp(self, now: Int, is_summer: Bool) -> Text {
+  minutes = @zone_minutes(is_summer)
+  iso = time.format_ms(Moment.from_ms(now + @skew + minutes * 60_000))
+  zone = [minutes.abs() / 60, minutes.abs() % 60].map(it => it.zero_pad(2))
+  month = if iso[5..7] == "12" { "Dec" } else { "Jan" }
+  match @format {
+    :iso => "{iso[..23]}{@zone.sign}{zone.join(":")}"
+    :apache => "[{iso[8..10]}/{month}/{iso[..4]}:{iso[11..19]} {@zone.sign}{zone.join("")}]"
+    :syslog => "{month} {iso[8..10]} {iso[11..19]}"
+    :time_only => iso[11..21]
+    :json => "\{\"time\":{now + @skew}}"
+  }
+}
+
+// A zone that the log doesn't name shows up as part of its clock's offset.
+fn Server.reading(self, now: Int) -> Range {
+  shown = now + @skew + if @format.names_zone { 0 } else { @zone.minutes * 60_000 }
+  low = (shown - shown % @format.tick) * millisecond
+  Range { low, high: low + @format.tick * millisecond - 1 }
+}
+
+pub fn Story.play(self) -> Outage {
+  // A log and a mark that have gone keep ids from matching positions.
+  var incident = Incident(Moment.from_ms(start))
+  gone = incident.add_log("gone", ["10:00:00 gone"])
+  _ = incident.highlight(gone, 0)
+  incident.remove_log(gone)
+  logs = List.filled_by(3, host => {
+    incident.add_log("host {host}", ["{@servers[host].stamp(start, false)} boot"])
+  })
+
+  var facts = List<Fact>(), links = List<MarkLink>(), now = start
+  var last_stamped = @servers.map(server => server.reading(start))
+  for event in [@first] + @more.first_items(8) {
+    now += event.pause
+    server = @servers[event.host]
+    if event.has_stamp { last_stamped[event.host] = server.reading(now) }
+    Range { low, high } = copy last_stamped[event.host]
+    for edit fact in facts {
+      if event.has_stamp and fact.host == event.host and fact.reading.high is none {
+        fact.reading = Range { low: fact.reading.low, high }
+      }
+    }
+
+    lead = if event.has_stamp { "{server.stamp(now, event.is_summer)} " } else { "" }
+    text = "{lead}{event.words.text}"
+    line = 1 + facts.count(it => it.host == event.host)
+    incident.extend_log(logs[event.host], "host {event.host}", [text])
+    id = incident.highlight(logs[event.host], line) else panic("the line wasn't added")
+    incident.set_note(id, "see\n{event.words.text}")
+    for (back, fate) in event.links.filter_map(it => it) {
+      cause = facts.get(Int(back) % max(facts.size, 1)) else continue
+      make_link(edit incident, edit links, cause.id, id, fate)
+    }
+
+    reading = Range { low, high: if event.has_stamp { high } else { none } }
+    facts.push(Fact { id, host: event.host, line, text, truth: now * millisecond, reading })
+  }
+
+  incident.reference = if @reference is some(host) { logs[host] } else { gone }
+  reference = @reference else 0
+  server = @servers[reference]
+  zone = if server.format.names_zone { server.zone_minutes(false) * minute } else { 0 }
+  Outage { incident, facts, links, reference, zone }
+}
+
+// Does to the incident what a person would, and records in `links` what should come of it.
+fn make_link(edit incident: Incident, edit links: List<MarkLink>, early: Id, late: Id, fate: Fate) {
+  (cause, effect) = if fate is :backward | :withdrawn_backward {
+    (late, early)
+  } else {
+    (early, late)
+  }
+
+  is_withdrawn = fate is :withdrawn | :withdrawn_backward
+  incident.link(cause, effect)
+  if is_withdrawn or fate is :restored { incident.withdraw(cause, effect) }
+  if fate is :restored { incident.link(cause, effect) }
+  if fate is :deleted { incident.unlink(cause, effect) }
+
+  links.retain(it => (it.cause, it.effect) != (cause, effect))
+  if fate is not :deleted { links.push(MarkLink { cause, effect, is_withdrawn }) }
+}
+
+pub fn Outage.standing(self) -> List<MarkLink> { @links.filter(it => not it.is_withdrawn) }
+
+pub fn Outage.fact(self, id: Id) -> Fact {
+  @facts.first_where(it => it.id == id) else panic("there's no such event")
+}
+
+// A slow model of the rules. A point is the moment at which a clock read zero, or an event.
+pub type Point = clock(Int) | event(Id)
+
+// The longest that each point can be after `from`, going by these links and by the stamps. A point
+// that's missing has no limit. It's none if limits that lead on from `from` contradict each other.
+fn Outage.longest_after(self, from: Point, links: [MarkLink]) -> Map<Point, Int>? {
+  var limits: List<(Point, Point, Int)> =
+    links.map(it => (Point.event(it.effect), Point.event(it.cause), -1))
+  for fact in @facts {
+    if fact.reading.high is some(high) { limits.push((:clock(fact.host), :event(fact.id), high)) }
+    if fact.reading.low is some(low) { limits.push((:event(fact.id), :clock(fact.host), -low)) }
+  }
+
+  var longest = Map<Point, Int>()
+  longest[from] = 0
+  for _ in 0..=3 + @facts.size {
+    var is_settled = true
+    for (a, b, most) in limits {
+      through = (longest.get(a) else continue) + most
+      if longest.get(b) is some(known) and known <= through { continue }
+      longest[b] = through
+      is_settled = false
+    }
+
+    if is_settled { return longest }
+  }
+
+  none
+}
+
+pub fn Outage.is_possible(self, links: [MarkLink]) -> Bool {
+  @facts.all(it => @longest_after(:event(it.id), links) is not none)
+}
+
+// How long after one point another can be.
+pub fn Outage.gap(self, from: Point, to: Point, links: [MarkLink]) -> Range {
+  forward = @longest_after(from, links) else panic("the links contradict each other")
+  backward = @longest_after(to, links) else panic("the links contradict each other")
+  Range { low: backward.get(from).map(it => -it), high: forward.get(to).map(it => it) }
+}
+
+pub fn Outage.is_before(self, first: Id, then: Id) -> Bool {
+  @gap(:event(first), :event(then), @standing()).low is some(least) and least > 0
+}

@@ -1,0 +1,86 @@
+// No claim can say what a view draws. So this opens made-up outages in the page, and compares the
+// screen with the export, which exports.tests compares with a model.
+import json
+import test_tabs { BrowserTab, css, open_tab }
+import ./exports { exported }
+import ./read_back { Chapter, ids_in }
+import ./stories { Outage, Story }
+import ./wording
+
+with test_tabs
+
+test "the screen shows what the export says" (story: Story) {
+  set_time_limit(120s)
+  outage = story.play()
+  tab = open_tab("/")
+  tab.add_file("outage.json", "application/json", json.encode(outage.incident).bytes)
+  tab.type(css("input[type=file]"), "outage.json")
+
+  chapters = read_back.chapters(exported(outage))
+  contradictions = chapters.filter(it => it.heading.starts_with("Contradiction"))
+  expect tab.count(css(".contradiction")) == contradictions.size
+  for i, chapter in contradictions { check_contradiction(tab, chapter, i + 1) }
+  if chapters.first_where(it => it.heading == "Timeline") is some(timeline) {
+    check_offsets(tab, chapters[1])
+    check_timeline(tab, timeline)
+    check_delays(tab, outage, timeline)
+  } else {
+    expect tab.count(css(".step, .chart, .offset")) == 0
+  }
+
+  tab.click("Export")
+  tab.click("Copy Markdown")
+  expect tab.copied() == exported(outage)
+}
+
+fn tags(tab: BrowserTab, within: Str) -> List<Int> {
+  tab.texts(css("{within} .tag")).map(it => ids_in(it)[0])
+}
+
+fn check_contradiction(tab: BrowserTab, chapter: Chapter, number: Int) {
+  within = ".contradiction:nth-of-type({number})"
+  cited = chapter.sections.flat_map(it => it.citations)
+  expect tags(tab, within) == cited.map(it => it.id)
+  expect tab.texts(css("{within} code")) == cited.map(it => it.quote)
+  expect tab.texts(css("{within} .meaning")) == chapter.sections.map(it => it.remark)
+}
+
+fn check_offsets(tab: BrowserTab, clocks: Chapter) {
+  (names, ranges) = (tab.texts(css(".offset .machine")), tab.texts(css(".offset strong")))
+  expect List.filled_by(names.size, i => "- **{names[i]}**: {ranges[i]}") == clocks.paragraphs[1..]
+}
+
+fn check_timeline(tab: BrowserTab, timeline: Chapter) {
+  expect tab.texts(css(".summary")) == timeline.paragraphs[..1]
+  expect tab.count(css(".step")) == timeline.sections.size
+  for i, step in timeline.sections {
+    within = ".step:nth-child({i + 1})"
+    expect tags(tab, "{within} .quote") == step.citations.map(it => it.id)
+    expect tab.count(css("{within} .doubt")) == if step.citations.size > 1 { 1 } else { 0 }
+  }
+
+  cited = timeline.sections.flat_map(it => it.citations)
+  expect tab.texts(css(".entry code")) == cited.map(it => it.quote)
+  expect tab.texts(css(".when")) == cited.map(it => it.when)
+  expect tab.texts(css(".causes")).map(it => ids_in(it))
+    == cited.map(it => it.causes).filter(it => not it.is_empty())
+  expect tab.texts(css(".unordered")).map(it => ids_in(it))
+    == cited.map(it => it.unordered).filter(it => not it.is_empty())
+
+  expect tags(tab, ".chart") == cited.map(it => it.id)
+  expect tags(tab, ".band") == cited.filter(it => not it.unordered.is_empty()).map(it => it.id)
+  dots = tab.bounding_boxes(css(".dot")).map(box => box.x)
+  for i, effect in cited {
+    for j, cause in cited { expect dots[j] <= dots[i] or not effect.causes.has(cause.id) }
+  }
+}
+
+// The export has no delays, so these are compared with the model.
+fn check_delays(tab: BrowserTab, outage: Outage, timeline: Chapter) {
+  chosen = outage.facts[0]
+  tab.click(css(".chart-row[aria-label^='E{chosen.id},']"))
+  others = timeline.sections.flat_map(it => it.citations).filter(it => it.id != chosen.id)
+  expect tab.texts(css(".relative")) == others.map(it => {
+    "{wording.delay(outage.gap(:event(chosen.id), :event(it.id), outage.standing()))} E{chosen.id}"
+  })
+}

@@ -1,5 +1,5 @@
 import test_tabs { BrowserTab, css, open_tab }
-import ../steps { line, link, open_round_trip, open_two_logs }
+import ../steps { fill_log, line, link, open_round_trip, open_two_logs }
 
 with test_tabs
 
@@ -82,4 +82,17 @@ test "one slider pushes another as far as the links between them demand" {
   tab.type("Try an offset for database", "0")
   expect tab.texts(css(".tried")) == ["if 43.085 s ahead", "if 20.710 s behind"]
   expect tab.value("Try an offset for queue") == "0"
+}
+
+test "a slider still works if a stamp is thousands of years off" {
+  tab = open_tab("/")
+  tab.click("Paste your first log")
+  fill_log(tab, "web", "2027-01-07 10:00:00 ask\nlease runs until 9999-12-31 23:59:59")
+  tab.click("Add a log")
+  fill_log(tab, "db", "2027-01-07 10:00:00 answer")
+  link(tab, line(1, 1), line(2, 1))
+  link(tab, line(2, 1), line(1, 2))
+  expect tab.value("Try an offset for db") == "50"
+  tab.type("Try an offset for db", "100")
+  expect tab.texts(css(".tried")) == ["if 2912071 d 13 h 59 min 59.999 s behind"]
 }

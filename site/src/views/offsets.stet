@@ -46,9 +46,11 @@ fn advice(offset: Offset, reference: Str) -> Text? {
 pub view OffsetSlider(offset: Offset, likely: Int, tried: Int, on.guess: Int) {
   // It runs from high to low, so that the machine's events move the way that it's dragged.
   live high = offset.range.high else (likely + minute)
-  live width = @high - (offset.range.low else (likely - minute))
 
-  notch = ((@high - tried) * notches + @width / 2) / max(@width, 1)
+  // A stamp can be thousands of years off, and that many microseconds times `notches` is no Int.
+  live width = i128(@high - (offset.range.low else (likely - minute)))
+
+  notch = Int((i128(@high - tried) * notches + @width / 2) / max(@width, 1))
   text = "{wording.length(tried)} {if tried < 0 { "behind" } else { "ahead" }}"
 
   <div class="slider">
@@ -59,7 +61,7 @@ pub view OffsetSlider(offset: Offset, likely: Int, tried: Int, on.guess: Int) {
       aria-label="Try an offset for {offset.machine}"
       aria-valuetext={text}
       value={notch}
-      on.input={on.guess(@high - @width * value / notches)}
+      on.input={on.guess(@high - Int(@width * value / notches))}
     />
     <small class="muted tried">"if {text}"</small>
   </div>

@@ -51,6 +51,7 @@ pub fn first_dated(texts: [Text]) -> Int? {
 // the first stamp, that's `near`.
 pub fn read_times(texts: [Text], near: Int) -> TimedLog {
   claim result.lines.size == texts.size and every i, line in result.lines { line.text == texts[i] }
+  claim every i in 0..result.lines.size { is_between_stamps(result.lines, i) }
 
   found = texts.map(text => stamps.find(text))
   has_dates = found.any(it => it is some(stamp) and stamp.dating is not :undated)
@@ -95,8 +96,26 @@ fn local_time(stamp: Stamp, near: Int) -> Int? {
 // A line with no stamp, as in a stack trace, was written after the stamp above it and before the
 // one below. If the one below is earlier, another file was pasted there, and it says nothing.
 fn fill_between_stamps(edit timed: List<Line>) {
+  claim timed.size == (old timed).size and every i, line in timed {
+    (old timed)[i]
+      == if line.stamp is none { Line { ..line, reading: (old timed)[i].reading } } else { line }
+  }
+
+  claim every i in 0..timed.size { is_between_stamps(timed, i) }
+
+  spec given = timed
   var above: Int? = none, below: Int? = none
-  for edit line in timed {
+  for at, edit line in timed {
+    invariant above == start_above(given, at)
+    invariant timed.size == given.size and every i in 0..given.size {
+      timed[i]
+        == if i < at and given[i].stamp is none {
+          Line { ..given[i], reading: Range { low: start_above(given, i), high: none } }
+        } else {
+          given[i]
+        }
+    }
+
     if line.stamp is none {
       line.reading = Range { low: above, high: none }
     } else {
@@ -104,7 +123,18 @@ fn fill_between_stamps(edit timed: List<Line>) {
     }
   }
 
+  spec half_done = timed
   for i in reverse 0..timed.size {
+    invariant below == end_below(given, i)
+    invariant timed.size == given.size and every j in 0..given.size {
+      if j < i or given[j].stamp is not none {
+        timed[j] == half_done[j]
+      } else {
+        timed[j] == Line { ..given[j], reading: timed[j].reading }
+          and is_filled(timed[j].reading, start_above(given, j), end_below(given, j))
+      }
+    }
+
     edit line = timed[i]
     if line.stamp is not none {
       below = line.reading.high
@@ -112,6 +142,34 @@ fn fill_between_stamps(edit timed: List<Line>) {
       line.reading = Range { low: line.reading.low, high }
     }
   }
+
+  prove every i in 0..=given.size { start_above(timed, i) == start_above(given, i) }
+  prove every i in 0..=given.size { end_below(timed, i) == end_below(given, i) }
+}
+
+pub spec fn is_between_stamps(timed: [Line], at: Int) -> Bool {
+  0 <= at < timed.size
+    and (timed[at].stamp is not none
+      or is_filled(timed[at].reading, start_above(timed, at), end_below(timed, at)))
+}
+
+spec fn is_filled(reading: Range, above: Int?, below: Int?) -> Bool {
+  is_backward = above is some(low) and below is some(high) and high < low
+  reading.low == above and reading.high == if is_backward { none } else { below }
+}
+
+// Where the nearest stamp above a line starts.
+spec fn start_above(timed: [Line], at: Int) -> Int? {
+  line = timed.get(at - 1) else return none
+  if line.stamp is none { start_above(timed, at - 1) } else { line.reading.low }
+}
+
+// Where the nearest stamp at or below a line ends.
+spec fn end_below(timed: [Line], at: Int) -> Int? {
+  decreases timed.size - at
+
+  line = timed.get(at) else return none
+  if line.stamp is none { end_below(timed, at + 1) } else { line.reading.high }
 }
 
 // The positions of the lines that have every word of the filter, in either case.

@@ -180,11 +180,6 @@ proof fn report_is_faithful(
   claim admits_doubts(outage, evidence, entries)
 
   same_scenarios(outage, evidence, known)
-  prove every a, first in evidence {
-    every b, then in evidence {
-      known.is_before(a, b) == is_always_before(outage, evidence, first, then)
-    }
-  }
 }
 
 proof fn ranges_are_faithful(outage: Incident, evidence: [Exhibit], known: Clocks, found: Report) {

@@ -171,9 +171,6 @@ fn plain(text: Str) -> Text {
 
   var escaped = ""
   for word in text.words() {
-    invariant not escaped.has('\n') and not escaped.has('\r')
-
-    prove not word.has('\n') and not word.has('\r')
     if not escaped.is_empty() { escaped.add(" ") }
     for c in word.chars {
       invariant not escaped.has('\n') and not escaped.has('\r')

@@ -53,11 +53,7 @@ pub spec fn Clocks.allows(self, scenario: Scenario) -> Bool {
 pub proof fn some_scenario_is_allowed(known: Clocks) {
   claim any scenario: Scenario { known.allows(scenario) }
 
-  if known.bounds.size == 0 {
-    prove known.allows(Scenario { times: [] })
-  } else {
-    bounds.gap_is_reached(known.bounds, 0, 0, 0)
-  }
+  if known.bounds.size > 0 { bounds.gap_is_reached(known.bounds, 0, 0, 0) }
 }
 
 pub fn Clocks.new(count: Size, events: [Event]) -> Clocks {

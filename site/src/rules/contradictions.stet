@@ -61,8 +61,9 @@ fn explain(unlinked: Clocks, refused: Link, accepted: Clocks) -> List<Link> {
   proof clocks.some_scenario_is_allowed(accepted)
   var guilty = copy unlinked, next = refused, suspects = accepted.links[..]
   while guilty.add(next) {
-    invariant guilty.count == count and guilty.events == events
     invariant every link in suspects { accepted.links.has(link) }
+
+    // The links that are still in play conflict, but not without any one that's been gathered.
     invariant is_impossible(count, events, guilty.links + [next] + suspects)
     invariant not is_impossible(count, events, guilty.links + suspects)
     invariant every i in 0..guilty.links.size {

@@ -98,7 +98,6 @@ fn number_steps(known: Clocks, row: [Size]) -> List<Int> {
     }
 
     invariant step == if at == 0 { 0 } else { steps[at - 1] }
-    invariant every cut in 0..at { is_numbered(known, row, steps, cut) }
     invariant last_in_doubt < row.size
     invariant last_in_doubt < at
       or any i in 0..at { not known.is_before(row[i], row[last_in_doubt]) }

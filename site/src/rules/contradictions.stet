@@ -70,8 +70,9 @@ fn explain(unlinked: Clocks, refused: Link, accepted: Clocks) -> List<Link> {
       not is_impossible(count, events, guilty.links.without(i) + [next] + suspects)
     }
 
-    at = first_refused(copy guilty, suspects)
-      else panic("the suspects don't conflict with the link")
+    found = first_refused(copy guilty, suspects)
+    prove found is not none  // So the search never gives up.
+    at = found else never
     next = suspects[at]
     suspects = suspects[..at]
   }

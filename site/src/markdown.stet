@@ -103,8 +103,15 @@ fn withdrawals(outage: Incident, evidence: [Exhibit]) -> Text {
 }
 
 fn withdrawal(evidence: [Exhibit], link: MarkLink) -> Text {
-  ends = [link.cause, link.effect].map(id => name(evidence[position_of(evidence, id)]))
-  "- {ends.join(" → ")}\n"
+  claim any cause in evidence {
+    any effect in evidence {
+      (cause.id, effect.id) == (link.cause, link.effect) and result == "- {name(cause)} → {name(effect)}\n"
+    }
+  }
+
+  cause = evidence[position_of(evidence, link.cause)]
+  effect = evidence[position_of(evidence, link.effect)]
+  "- {name(cause)} → {name(effect)}\n"
 }
 
 fn offset_blocks(found: Report) -> List<Text> {
@@ -140,7 +147,11 @@ fn cited(exhibit: Exhibit) -> Text {
   "{title(exhibit)}\n\n{quoted(exhibit.quote)}"
 }
 
-fn name(exhibit: Exhibit) -> Text { "**{label(exhibit.id)}** ({plain(exhibit.source())})" }
+fn name(exhibit: Exhibit) -> Text {
+  claim result.starts_with("**E{exhibit.id}** (")
+
+  "**{label(exhibit.id)}** ({plain(exhibit.source())})"
+}
 
 fn title(exhibit: Exhibit) -> Text {
   if exhibit.note.is_blank() { name(exhibit) } else { "{name(exhibit)}: {plain(exhibit.note)}" }

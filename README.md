@@ -44,6 +44,7 @@ The brief left these open:
 - **A stamp covers the whole of its last digit.** 02:14:07 is any time in that second. So lines that
   share a stamp aren't ordered, even in one log, unless links order them.
 - **A line with no stamp,** as in a stack trace, is somewhere between the stamps above and below it.
+  If the one below is earlier, it's any time from the one above.
 - **Nothing but links limits an offset.** Clocks that no links join could be any distance apart.
 - **A missing year or date** is the one that puts a stamp nearest to the one above it. The first
   stamp goes by the first whole date in any log, or else by the day the incident was begun. A date
@@ -83,29 +84,60 @@ follows these rules too, and keeps its highlights, notes and links.
 
 ## What's proved
 
-These hold for any number of clocks, events and links, given the range of times that each line's
-clock could have shown. They're about calls that return: that nothing panics is only tested.
+These hold for any incident, given the range of times that's read from each stamp. They're about
+calls that return: that nothing panics or overflows is only tested.
 
-- The timeline has each event once, and no effect comes before its cause. Nor can the sliders give
-  an effect a time that isn't after its cause's.
-- Two events are called ordered exactly when every way that the stamps and links allow agrees. Each
-  numbered step is wholly before the later ones.
-- A range that's worked out for an offset, a time or a delay includes every value that's allowed.
-- Links are accepted only if some offsets satisfy them all. Otherwise there's at least one
-  contradiction, and each is made of your links and can't be satisfied by any offsets.
-- The rules are given every link that isn't withdrawn, the right way round, and no others.
-- Every highlight is on a line that exists, and every link joins two different highlights.
+**From a saved incident to its report** (start with conclusions.stet):
+
+- Each highlight reaches the rules once, with its own line's text and reading, and its own log's
+  clock. So does every link that isn't withdrawn, the right way round, and no other.
+- A line with no stamp is timed by the nearest stamps above and below it.
+- There's a timeline exactly when there's a log, and some offsets satisfy all the links that stand.
+- If no offsets do, there's at least one contradiction. Each is made of links that stand, and no
+  offsets satisfy it. None of its links is innocent: without any one, the rest could be satisfied.
+- The timeline has each highlight once. No effect comes before its cause, and each lists its causes.
+- Two events are called ordered exactly when every way that the stamps and links allow agrees.
+  Otherwise each is in the other's "can't be put in order" list. Each numbered step is wholly before
+  the later ones, and no step could be split.
+- A range for an offset, a time or a delay has every value that's allowed, and no other. Times and
+  offsets are by the clock that you chose, or by the first if its log has gone.
+- The offsets and times that are worked out for any setting of the sliders are ones that the stamps
+  and links allow, so no effect's time is at or before its cause's.
+
+**From the report to the Markdown:**
+
+- It has the report's steps and events in order, each with its step's number, its whole line, its
+  causes and its "can't be put in order" list. A step of several events says so.
+- A contradiction has all of its links under one heading, each with both of its lines. Each
+  withdrawn link is named in a row at the end.
+- A quoted line never holds the fence that's around it.
+
+**Changes to an incident:**
+
+- Every highlight is on a line that exists, every link joins two different highlights, and no link
+  is there twice. Merging a file's repeated links loses none, and one that stood still stands.
+- Linking two highlights leaves that link standing, withdrawing it keeps it as withdrawn, and
+  deleting it removes it. Each leaves the other links, and the rest of the incident, as they were.
+- Removing a highlight takes only its links with it, and removing a log only its highlights and
+  theirs. Adding a log, lines, a highlight or a note changes nothing else.
 
 ## What's only tested
 
-- That offsets' ranges are as narrow as they can be, that steps are as small as they can be, and
-  that a contradiction has no innocent link. These are compared with trying every offset in small
-  worlds.
-- Reading timestamps, rounding ranges outward, and writing the report and its Markdown. Besides
-  examples, outages with known true times are written into skewed logs and followed to the export.
-- Which time is a line's stamp, including the rules for JSON and for containers. Made-up JSON lines
-  have known times among payloads, and made-up logs are read with and without a name or padding.
-- All that the page draws and does, including the chart, undo, files, two tabs and a phone's width.
+- **That the page shows the proved answers.** It takes the steps of conclusions.stet one at a time,
+  for speed, and no proof can follow that. So after each event, tests and development builds compare
+  its answers with that file's, which makes `stet run` slower than a release on long logs. And
+  wherever a report is made, it's checked on every call that the rules were given that evidence.
+- **All that the page draws and does,** including the chart, which change each button makes, which
+  export is offered, undo, files, two tabs and a phone's width. Made-up outages are opened in
+  Chromium, and their steps, lists, times, chart and contradictions are compared with the export.
+- **The words,** in both places: times, dates, ranges and their rounding outward, the list of
+  offsets, the count of pairs, what one link says about the clocks, and escaping notes and names.
+  Made-up outages have false and withdrawn links, five formats, five time zones and any reference.
+  Their export is read back, and compared with a slow model and with their true times.
+- **Reading timestamps,** and which time is a line's stamp, including the rules for JSON and for
+  containers. Made-up JSON lines have known times among payloads, and made-up logs are read with and
+  without a name or padding.
+- **That an incident reads back from its file,** as it was saved by this version or an earlier one.
 
 With 3,000 lines and 20 highlights, a click or a key took under 60 ms when measured by hand. With
 90,000 lines it took about 150 ms, and with 200 highlights a new one took about a third of a second.
@@ -118,6 +150,7 @@ With 3,000 lines and 20 highlights, a click or a key took under 60 ms when measu
 | logs/ | Finding timestamps, and timing each line |
 | incident.stet | What's saved |
 | machines, exhibits, report, markdown, wording, scale | Plain functions from an incident to what's shown |
+| conclusions.stet | Those steps in one call, with the claims from end to end |
 | state/, views/ | The page's vars and its markup |
 
 The page uses Stet's look, panes, code_view (for the export), undo, uploads, icons, dialog, toasts,

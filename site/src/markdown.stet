@@ -105,7 +105,8 @@ fn withdrawals(outage: Incident, evidence: [Exhibit]) -> Text {
 fn withdrawal(evidence: [Exhibit], link: MarkLink) -> Text {
   claim any cause in evidence {
     any effect in evidence {
-      (cause.id, effect.id) == (link.cause, link.effect) and result == "- {name(cause)} → {name(effect)}\n"
+      (cause.id, effect.id) == (link.cause, link.effect)
+        and result == "- {name(cause)} → {name(effect)}\n"
     }
   }
 

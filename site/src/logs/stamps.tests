@@ -68,3 +68,14 @@ test "a stamp that's cut short and followed by anything is never a panic" (cut: 
   line = "{whole.first_bytes(Int(cut) % 32)}{tail}"
   if find(line) is some(stamp) { expect not line[stamp.start..stamp.end].is_empty() }
 }
+
+test "a number that's part of a longer word is no time, and no zone" {
+  (line, stamp) = each(
+    ("[4815162342f00dfe] 2027-01-07 02:14:07 charged", "2027-01-07 02:14:07"),
+    ("1234567890ab | 2027-01-07 02:14:07 up", "2027-01-07 02:14:07"),
+    ("level=info packets=1234567890 ts=1799288047", "1799288047"),
+    ("uptime=1234567890 ts=1799288047", "1799288047"),
+    ("2027-01-07 02:14:07 +1000ms slow", "2027-01-07 02:14:07"),
+  )
+  expect stamp_text(line) == stamp
+}

@@ -198,3 +198,28 @@ test "a date that begins with its year is one stamp with its time" (days: u16, e
   expect stamped_time(text) == ms
   expect lines.read_times([text], 0).lines[0].stamp == (before.size, before.size + stamp.size)
 }
+
+type DigitCount = Int where 1 <= it <= 20
+
+// As in a hash or a trace id, which may begin with any number of digits.
+fn hex_id(count: DigitCount) -> Text { "{"48151623421799276400"[..count]}f00d" }
+
+test "an id before a line's stamp never changes its time" (count: DigitCount, elapsed: u16) {
+  (opening, closing) = each(("", " "), ("[", "] "), ("", " | "), ("ts=", " "), (`{"ts":"`, `",`))
+  text = "{opening}{hex_id(count)}{closing}{written(:iso, start + Int(elapsed))}"
+  expect stamped_time(text) == start + Int(elapsed)
+}
+
+test "a label that only ends like a time's never changes a line's time" (elapsed: u16) {
+  lead = sim.one_of(["packe", "hi", "up", "run", "s3"])
+  label = each("ts=", "time=", "timestamp=", "audit(")
+  own = "{sim.one_of(["", "event_", "log."])}{label}{written(:epoch, start + Int(elapsed))}"
+  expect stamped_time("level=info {lead}{label}{quoted} {own}") == start + Int(elapsed)
+}
+
+test "a signed amount after a stamp never changes its time" (amount: u16, elapsed: u16) {
+  stamp = Text(written(:iso, start + Int(elapsed))[..23])
+  digits = sim.one_of(["{amount}", "{Int(amount) % 15}00", "{Int(amount) % 15}"])
+  text = "{stamp}{each(" +", " -", "+", "-")}{digits}{sim.one_of(["ms", "s", "KB"])} slow"
+  expect stamped_time(text) == start + Int(elapsed)
+}

@@ -7,6 +7,8 @@ pub fn is_word_byte(byte: u8) -> Bool { byte is 'a'..='z' | 'A'..='Z' | '0'..='9
 
 pub fn Reader.rest(self) -> [u8] { @text[@at..] }
 
+pub fn Reader.has_word_ahead(self) -> Bool { @rest().first() is some(next) and is_word_byte(next) }
+
 pub fn Reader.skip(edit self, expected: Str) -> ignorable Bool {
   if not @rest().starts_with(expected) { return false }
   @at += expected.size

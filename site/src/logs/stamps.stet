@@ -82,7 +82,13 @@ fn Stamp.moved(self, part_start: Int) -> Stamp {
 // A long number anywhere else is more likely to be an id.
 fn introduces_epoch(before: [u8]) -> Bool {
   if is_json(before) and json_fields.introduces_time(before) { return true }
-  before.is_empty() or before == "[" or epoch_labels.any(label => before.ends_with(label))
+  before.is_empty() or before == "[" or epoch_labels.any(label => ends_with_word(before, label))
+}
+
+// So "event_ts=" ends with "ts=", and "packets=" doesn't.
+fn ends_with_word(text: [u8], word: Str) -> Bool {
+  rest = text.strip_suffix(word) else return false
+  not (rest.last() is some(last) and is_word_byte(last))
 }
 
 // Reads the seconds, milliseconds, microseconds or nanoseconds since 1970.
@@ -93,6 +99,7 @@ fn read_epoch(take here: Reader) -> Stamp? {
   seconds = try here.rest()[..10].utf8()?.to_int()
   here.at += 10
   (part, tick) = if count > 10 or here.skip(".") { read_fraction(edit here) } else { (0, second) }
+  if here.has_word_ahead() { return none }  // It's only the start of an id.
   total = seconds * second + part
   dating = Dating.full(time.Date.from_day_number(total / day))
   Stamp { dating, since_midnight: total % day, zone: 0, tick, start, end: here.at }
@@ -210,6 +217,7 @@ fn read_zone(edit here: Reader) -> Int? {
   if here.skip_word("Z") or here.skip_word(" UTC") { return 0 }
   is_apart = here.skip(" ")
   sign = if here.skip("+") { 1 } else if here.skip("-") { -1 } else { return none }
+  start = here.at
   digits = here.number(4, 4) else {
     hours = try here.number(2, 2)
     if here.skip(":") {
@@ -221,6 +229,8 @@ fn read_zone(edit here: Reader) -> Int? {
     }
   }
 
+  // "+1000ms" is an amount.
+  if here.has_word_ahead() and not here.text[start..here.at].has(':') { return none }
   if digits > 1400 or digits % 100 is not 0 | 30 | 45 { return none }
   sign * (digits / 100 * hour + digits % 100 * minute)
 }

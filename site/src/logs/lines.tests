@@ -43,3 +43,10 @@ test "a log with no dates borrows the nearest day" {
   near = try first_dated(["10:00:00 no", "1970-01-03 23:00:00 yes"])
   expect read_times(["01:00:00 a"], near).lines[0].reading.low == 3 * day + hour
 }
+
+test "one o'clock comes after noon, however PM is written" {
+  pm = each("\u{202f}PM", " pm", "PM", " p.m.")
+  expect seconds_apart("Jan 07, 2027 12:59:59{pm} a\nJan 07, 2027 1:00:01{pm} b") == 2
+}
+
+expect seconds_apart("2027-01-07 13:59:58 a\n2027-01-07 14:00:00 AM radio is down") == 2

@@ -223,3 +223,21 @@ test "a signed amount after a stamp never changes its time" (amount: u16, elapse
   text = "{stamp}{each(" +", " -", "+", "-")}{digits}{sim.one_of(["ms", "s", "KB"])} slow"
   expect stamped_time(text) == start + Int(elapsed)
 }
+
+type Hour = Int where 0 <= it <= 23
+
+const midnight = 1_799_280_000_000
+
+test "a twelve-hour stamp is read as its hour of the day, however it's written" (hour: Hour) {
+  gap = each(" ", "", "\u{202f}", "\u{a0}")
+  (am, pm) = each(("AM", "PM"), ("am", "pm"), ("a.m.", "p.m."))
+  stamp = "Jan 07, 2027 {(hour + 11) % 12 + 1}:00:00{gap}{if hour < 12 { am } else { pm }}"
+  rest = sim.one_of(["", " up", ": up", "] up", " - up", ". Up"])
+  expect stamped_time("{stamp}{rest}") == midnight + hour * 3_600_000
+}
+
+test "the word after a 24-hour stamp never changes its hour" (hour: Hour) {
+  word = each("pm-db", "am.example.com", "pm_worker", "amqp", "PM2", "AM", "am")
+  if word is "AM" | "am" and hour == 12 { return }  // That one is a twelve-hour stamp.
+  expect stamped_time("Jan  7 {hour.zero_pad(2)}:00:00 {word} up") == midnight + hour * 3_600_000
+}

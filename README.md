@@ -78,6 +78,7 @@ These kinds of line have rules of their own:
   follow it, as in `INFO:`, but `ERROR_AT` is another word.
 - **A dash may join a date to its time.** A date that begins with its year, then " - ", then a time,
   is one stamp, as in `2027/01/07 - 02:14:07`.
+- **AM and PM** may be written as `PM`, `pm` or `p.m.`, after a space, a no-break one or none.
 - **Part of a word is no time.** A Unix time is a whole number that begins its line or follows a
   label such as `ts=` or `event_time=`. `4815162342f00d` and `packets=1234567890` hold none, and
   `+1000ms` is no zone.

@@ -113,8 +113,11 @@ fn read_written(take here: Reader) -> Stamp? {
   var since_midnight = try read_time_of_day(edit here)
   if dating is :undated and is_in_address(here, start) { return none }
   (part, tick) = if skip_decimal_mark(edit here) { read_fraction(edit here) } else { (0, second) }
-  if here.skip_word(" AM") { since_midnight %= 12 * hour }
-  if here.skip_word(" PM") { since_midnight = since_midnight % (12 * hour) + 12 * hour }
+  if since_midnight < 13 * hour and skip_half_day(edit here, "AM", "am", "a.m.") {
+    since_midnight %= 12 * hour
+  } else if skip_half_day(edit here, "PM", "pm", "p.m.") {
+    since_midnight = since_midnight % (12 * hour) + 12 * hour
+  }
 
   before_zone = here.at
   zone = read_zone(edit here)
@@ -190,6 +193,22 @@ fn read_time_of_day(edit here: Reader) -> Int? {
   seconds = try here.number(2, 2)
   if hours > 23 or minutes > 59 or seconds > 60 { return none }
   hours * hour + minutes * minute + seconds * second
+}
+
+// Skips AM or PM in any of its spellings, and the space before it if there's one.
+fn skip_half_day(edit here: Reader, upper: Str, lower: Str, dotted: Str) -> Bool {
+  var ahead = copy here
+  _ = ahead.skip(" ") or ahead.skip("\u{202f}") or ahead.skip("\u{a0}")
+  is_there = ahead.skip_word(upper)
+    or ahead.skip_word(dotted)
+    or (ahead.skip_word(lower) and not is_in_host_name(ahead))
+  if is_there { here.at = ahead.at }
+  is_there
+}
+
+// Syslog puts a name such as "pm-db" right after the time.
+fn is_in_host_name(after: Reader) -> Bool {
+  after.rest() is ['-' | '.' | '_', next, ..] and is_word_byte(next)
 }
 
 // Python and Java put a comma before their milliseconds, but in CSV a comma begins the next field.

@@ -23,6 +23,8 @@ test seconds_apart {
   "00:00:01 a\n23:59:59 written late"                           => -2
   "Dec 31 23:59:58 a\nJan  1 00:00:01 b"                        => 3
   "2026-10-25T02:59:59+02:00 a\n2026-10-25T02:00:01+01:00 b"    => 2
+  "Oct 25 2026 02:59:59 GMT+0200 a\nOct 25 2026 02:00:01 GMT+0100 b" => 2
+  "2026-10-25 02:59:59 UTC+02:00 a\n2026-10-25 02:00:01 UTC+01:00 b" => 2
   "2027/01/07 03:00:00 no zone\n[07/Jan/2027:03:00:04 +0100] b" => 4
 }
 

@@ -241,3 +241,24 @@ test "the word after a 24-hour stamp never changes its hour" (hour: Hour) {
   if word is "AM" | "am" and hour == 12 { return }  // That one is a twelve-hour stamp.
   expect stamped_time("Jan  7 {hour.zero_pad(2)}:00:00 {word} up") == midnight + hour * 3_600_000
 }
+
+type Quarters = Int where -48 <= it <= 56
+
+// Minutes ahead of UTC. No zone is a quarter past the hour.
+fn zone_minutes(quarters: Quarters) -> Int {
+  if quarters.abs() % 4 == 1 { 0 } else { quarters * 15 }
+}
+
+fn zone_text(minutes: Int, colon: Str) -> Text {
+  fields = [minutes.abs() / 60, minutes.abs() % 60].map(it => it.zero_pad(2))
+  "{if minutes < 0 { "-" } else { "+" }}{fields.join(colon)}"
+}
+
+// The date and the time that a clock in that zone shows.
+fn local(ms: Int, minutes: Int) -> Text { written(:iso, ms + minutes * 60_000)[..23] }
+
+test "a numeric zone gives the same moment, however it's written" (quarters: Quarters) {
+  minutes = zone_minutes(quarters)
+  zone = "{each("", " ", " UTC", " GMT")}{zone_text(minutes, each("", ":"))}"
+  expect stamped_time("{local(start, minutes)}{zone} up") == start
+}

@@ -231,17 +231,28 @@ fn read_fraction(edit here: Reader) -> (Int, Int) {
   (part, tick)
 }
 
-// Reads "Z", " UTC", "+01:00", " -0500" or "+01".
+// Reads "Z", " UTC", "+01:00", " -0500", "+01" or " GMT+0100".
 fn read_zone(edit here: Reader) -> Int? {
-  if here.skip_word("Z") or here.skip_word(" UTC") { return 0 }
-  is_apart = here.skip(" ")
+  var ahead = copy here
+  _ = ahead.skip(" UTC") or ahead.skip(" GMT") or ahead.skip(" ")
+  needs_minutes = ahead.at > here.at
+  if read_offset(edit ahead, needs_minutes) is some(zone) {
+    here.at = ahead.at
+    return zone
+  }
+
+  if here.skip_word("Z") or here.skip_word(" UTC") { 0 } else { none }
+}
+
+// Reads a sign, the hours and the minutes. Two digits alone could be anything, as in " -12 left".
+fn read_offset(edit here: Reader, needs_minutes: Bool) -> Int? {
   sign = if here.skip("+") { 1 } else if here.skip("-") { -1 } else { return none }
   start = here.at
   digits = here.number(4, 4) else {
     hours = try here.number(2, 2)
     if here.skip(":") {
       hours * 100 + (try here.number(2, 2))
-    } else if is_apart {
+    } else if needs_minutes {
       return none
     } else {
       hours * 100

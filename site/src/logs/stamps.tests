@@ -19,6 +19,7 @@ test reading {
   "2027-01-07 01:00:07,123 INFO"         => "2027-01-07 01:00:07,123 = 2027-01-07 3607.123000 1000"
   "2027-01-07 01:00:07,200,GET"          => "2027-01-07 01:00:07 = 2027-01-07 3607.000000 1000000"
   "2027/01/07 01:00:07 -12 left"         => "2027/01/07 01:00:07 = 2027-01-07 3607.000000 1000000"
+  "2027-01-07 01:00:07 UTC-10.0.0.1-LOG" => "2027-01-07 01:00:07 UTC = 2027-01-07 3607.000000 1000000"
   "::1 - [07/Jan/2027:00:00:07 -0100]"   => "07/Jan/2027:00:00:07 -0100 = 2027-01-07 3607.000000 1000000"
   "1:M 07 Jan 2027 01:00:07.123 * ok"    => "07 Jan 2027 01:00:07.123 = 2027-01-07 3607.123000 1000"
   "Jan  7 01:00:07 db kernel:"           => "Jan  7 01:00:07 = 1/7 3607.000000 1000000"

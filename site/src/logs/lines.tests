@@ -52,3 +52,16 @@ test "one o'clock comes after noon, however PM is written" {
 }
 
 expect seconds_apart("2027-01-07 13:59:58 a\n2027-01-07 14:00:00 AM radio is down") == 2
+
+test "a Unix time names no zone for the lines below it" {
+  expect seconds_apart("2027-01-07T03:14:07+01:00 a\n1799288048 b\n2027/01/07 03:14:09 c") == 2
+}
+
+test "a missing date is the nearest one, even if the zone has changed" {
+  expect seconds_apart("2027-01-07T02:00:00Z a\n15:00:01+13:00 b") == 1
+}
+
+test "a time that isn't taken for a stamp gives its log no zone and no dates" {
+  expect read_times(["window 01:00:00-02:00:00", "2027-01-07T02:14:07Z a"], 0).zone == 0
+  expect seconds_apart("INFO 02:14:07 a\nE1234 02:14:08 b\nINFO 02:14:09 c") == 2
+}

@@ -262,3 +262,50 @@ test "a numeric zone gives the same moment, however it's written" (quarters: Qua
   zone = "{each("", " ", " UTC", " GMT")}{zone_text(minutes, each("", ":"))}"
   expect stamped_time("{local(start, minutes)}{zone} up") == start
 }
+
+type Style = zoned | utc_time_only | zoned_time_only | unix | zoneless | time_only
+
+// Several programs write to one log, on a machine whose zone is that many minutes ahead of UTC.
+fn Style.write(self, ms: Int, minutes: Int) -> Text {
+  match self {
+    :zoned => "{local(ms, minutes)}{zone_text(minutes, ":")}"
+    :utc_time_only => "{local(ms, 0)[11..]}Z"
+    :zoned_time_only => "{local(ms, minutes)[11..]}{zone_text(minutes, ":")}"
+    :unix => "{ms}"
+    :zoneless => local(ms, minutes)
+    :time_only => local(ms, minutes)[11..]
+  }
+}
+
+test "a log that has named its zone gives every line's true time, in any mix of styles" (
+  quarters: Quarters,
+  styles: List<(Style, u16)>,
+) {
+  minutes = zone_minutes(quarters)
+  var texts = [Style.zoned.write(start, minutes)].list(), truth = [start].list(), named = minutes
+  for (style, pause) in styles {
+    if style is :utc_time_only { named = 0 }
+    if style is :zoned | :zoned_time_only { named = minutes }
+    now = (try truth.last()) + Int(pause) * 100
+    texts.push(style.write(now, named))
+    truth.push(now)
+  }
+
+  read = lines.read_times(texts, 0).lines.filter_map(it => it.reading.low)
+  expect read == truth.map(it => it * millisecond)
+}
+
+test "lines that get no stamp change nothing about the rest of their log" (
+  quarters: Quarters,
+  styles: List<(Style, Bool)>,
+) {
+  minutes = zone_minutes(quarters)
+  texts = styles.map(((style, is_quoted)) => {
+    "{if is_quoted { sim.one_of(["until ", "E1234 ", "Feb 31 "]) } else { "" }}"
+      + style.write(start, if is_quoted { minutes } else { 60 })
+  })
+
+  var whole = lines.read_times(texts, start * millisecond)
+  whole.lines.retain(it => it.stamp is not none)
+  expect lines.read_times(whole.lines.map(it => it.text), start * millisecond) == whole
+}

@@ -49,9 +49,10 @@ The brief left these open:
 - **A missing year or date** is the one that puts a stamp nearest to the one above it. The first
   stamp goes by the first whole date in any log, or else by the day the incident was begun. A date
   such as 01/07/2027 is ambiguous, and is treated as missing.
-- **A missing time zone** is the last one that the log named, or else its first, or else UTC. The
-  zones that are read are `Z`, `UTC` and numbers such as `+01:00`, `-0500` or `GMT+0100`. Any other
-  counts as missing, so in a log that names none it shows up as part of that clock's offset.
+- **A missing time zone** is the last one that the log named, or else its first, or else UTC. A Unix
+  time names none. The zones that are read are `Z`, `UTC` and numbers such as `+01:00`, `-0500` or
+  `GMT+0100`. Any other counts as missing, so in a log that names none it shows up as part of that
+  clock's offset.
 
 ## Which time is a line's stamp
 

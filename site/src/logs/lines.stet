@@ -53,22 +53,26 @@ pub fn read_times(texts: [Text], near: Int) -> TimedLog {
   claim result.lines.size == texts.size and every i, line in result.lines { line.text == texts[i] }
   claim every i in 0..result.lines.size { is_between_stamps(result.lines, i) }
 
-  found = texts.map(text => stamps.find(text))
+  var found = texts.map(text => stamps.find(text))
   has_dates = found.any(it => it is some(stamp) and stamp.dating is not :undated)
+
+  // Among stamps that have dates, a bare time in mid-line is something else, such as a duration.
+  for edit candidate in found {
+    if has_dates and candidate?.is_doubtful == true { candidate = none }
+  }
+
   first_zone = found.filter_map(it => it?.zone).first() else 0
 
   var timed =
     texts.map(text => Line { text, stamp: none, reading: Range { low: none, high: none } })
-  var previous = near, zone = first_zone
+  var previous = near - first_zone, named_zone = first_zone
   for i, candidate in found {
     stamp = candidate else continue
-
-    // Among stamps that have dates, a bare time in mid-line is something else, such as a duration.
-    if has_dates and stamp.is_doubtful { continue }
-    previous = local_time(stamp, previous) else continue
-    zone = stamp.zone else zone
+    zone = if stamp.is_epoch { 0 } else { stamp.zone else named_zone }
+    previous = (local_time(stamp, previous + zone) else continue) - zone
+    named_zone = stamp.zone else named_zone
     timed[i].stamp = (stamp.start, stamp.end)
-    timed[i].reading = lasting(previous - zone, stamp.tick)
+    timed[i].reading = lasting(previous, stamp.tick)
   }
 
   fill_between_stamps(edit timed)

@@ -19,6 +19,8 @@ pub data Stamp {
   end: Int,
   // It's a bare time in mid-line, which may be something else, such as a duration.
   is_doubtful: Bool = false,
+  // It counts from 1970 in UTC, and so says nothing about its machine's zone.
+  is_epoch: Bool = false,
 }
 
 const epoch_labels = ["ts=", "time=", "timestamp=", "audit("]
@@ -102,7 +104,15 @@ fn read_epoch(take here: Reader) -> Stamp? {
   if here.has_word_ahead() { return none }  // It's only the start of an id.
   total = seconds * second + part
   dating = Dating.full(time.Date.from_day_number(total / day))
-  Stamp { dating, since_midnight: total % day, zone: 0, tick, start, end: here.at }
+  Stamp {
+    dating,
+    since_midnight: total % day,
+    zone: none,
+    tick,
+    start,
+    end: here.at,
+    is_epoch: true,
+  }
 }
 
 fn read_written(take here: Reader) -> Stamp? {
@@ -171,7 +181,7 @@ fn read_month_first(edit here: Reader, month: Int) -> Dating? {
   while here.skip(" ") {}
   day_of_month = try here.number(1, 2)
   if not (here.skip(", ") or here.skip(" ")) { return none }
-  year = here.number(4, 4) else return :yearless(month, day_of_month)
+  year = here.number(4, 4) else return yearless(month, day_of_month)
   if here.skip(" ") { :full(try time.Date.of(year, month, day_of_month)) } else { none }
 }
 
@@ -180,7 +190,12 @@ fn read_glog(edit here: Reader) -> Dating? {
   if here.rest().first() is not some('I' | 'W' | 'E' | 'F') { return none }
   here.at += 1
   digits = try here.number(4, 4)
-  if here.skip(" ") { :yearless(digits / 100, digits % 100) } else { none }
+  if here.skip(" ") { yearless(digits / 100, digits % 100) } else { none }
+}
+
+// It's none if not even a leap year has that day.
+fn yearless(month: Int, day_of_month: Int) -> Dating? {
+  time.Date.of(2000, month, day_of_month).map(_ => Dating.yearless(month, day_of_month))
 }
 
 fn skip_date_mark(edit here: Reader) -> Bool { here.skip("-") or here.skip("/") or here.skip(" ") }

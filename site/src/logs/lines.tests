@@ -19,6 +19,7 @@ test "a stamp covers the whole of its last digit" {
 
 test seconds_apart {
   "Opened 2027-01-07 02:00:00\n[02:00:05] a"                    => 5
+  "Opened 2027-01-07 02:00:00\n【02:00:05】 a"                  => 5
   "23:59:58 a\n00:00:01 b"                                      => 3
   "00:00:01 a\n23:59:59 written late"                           => -2
   "Dec 31 23:59:58 a\nJan  1 00:00:01 b"                        => 3

@@ -33,6 +33,7 @@ test reading {
   "order 1799283607 failed"              => "none"
   "link 00:11:22:33:44:55 is up"         => "none"
   "\tWHERE made > '2026-01-01 00:00:00'" => "none"
+  "\tсрок 2026-01-01 00:00:00"           => "none"
   "24:00:00 or 10:61:00"                 => "none"
   ""                                     => "none"
 }

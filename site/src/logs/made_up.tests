@@ -309,3 +309,15 @@ test "lines that get no stamp change nothing about the rest of their log" (
   whole.lines.retain(it => it.stamp is not none)
   expect lines.read_times(whole.lines.map(it => it.text), start * millisecond) == whole
 }
+
+test "a time that an indented line quotes is never its stamp, in any script" (notation: Notation) {
+  word = each("due", "срок", "λήξη", "期限", "תוקף", "é")
+  expect stamped_time("{sim.one_of(["  ", "\t"])}{word}: {written(notation, quoted)}") is none
+}
+
+test "a bare time is a stamp after one character of any size, and not after two" (elapsed: u16) {
+  bracket = each("[", "«", "【", "🕑")
+  bare = written(:bare, start + Int(elapsed))
+  expect stamped_time("{bracket}{bare} up") == start + Int(elapsed)
+  expect stamped_time("{bracket}{bracket}{bare} up") is none
+}

@@ -1,5 +1,6 @@
 // Finds the timestamp in a line of a log, in any of the usual formats.
 import time
+import unicode
 import ../rules/range { day, hour, minute, second }
 import ./json_fields
 import ./reader { Reader, is_word_byte }
@@ -65,12 +66,17 @@ fn own_time(line: Str) -> Stamp? {
 fn first_time(text: Str) -> Stamp? {
   for at, byte in text.bytes {
     if not is_word_byte(byte) or (at > 0 and is_word_byte(text[at - 1])) { continue }
-    here = Reader { text: text.bytes, at }
-    if read_written(here) is some(stamp) { return stamp }
-    if read_epoch(here) is some(stamp) and introduces_epoch(text.bytes[..at]) { return stamp }
+    before = text[..at]
 
     // An indented line continues a message, so a time in the middle of it is only being quoted.
-    if text[0].is_space() { return none }
+    if text[0].is_space() and before.chars.any(c => unicode.is_word_char(c)) { return none }
+
+    here = Reader { text: text.bytes, at }
+    if read_written(here) is some(stamp) {
+      return Stamp { ..stamp, is_doubtful: stamp.dating is :undated and before.char_count() > 1 }
+    }
+
+    if read_epoch(here) is some(stamp) and introduces_epoch(before) { return stamp }
   }
 
   none
@@ -132,8 +138,7 @@ fn read_written(take here: Reader) -> Stamp? {
   before_zone = here.at
   zone = read_zone(edit here)
   end = if zone is none { before_zone } else { here.at }
-  is_doubtful = dating is :undated and start > 1
-  Stamp { dating, since_midnight: since_midnight + part, zone, tick, start, end, is_doubtful }
+  Stamp { dating, since_midnight: since_midnight + part, zone, tick, start, end }
 }
 
 // Parts of a MAC or an IPv6 address look like a time of day.

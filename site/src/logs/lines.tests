@@ -9,6 +9,16 @@ fn seconds_apart(text: Str) -> Int? {
 
 expect split("a\r\n\r\n\u{1b}[1;31mb\u{1b}[0m c\n \n") == ["a", "", "b c"]
 
+test "a terminal's other codes leave nothing behind in a line" {
+  expect split("\u{1b}[2K\u{1b}[1G02:14:07 a") == ["02:14:07 a"]
+  expect split("\u{1b}(B\u{1b}[m2027-01-07 02:14:09 b") == ["2027-01-07 02:14:09 b"]
+}
+
+test "a second file's byte order mark doesn't let a JSON line's payload give its time" {
+  file = "\u{feff}" + `{"job":{"at":"2026-01-01T00:00:00Z"},"time":1799288047123}`
+  expect seconds_apart("{file}\n{file}") == 0
+}
+
 test "a stamp covers the whole of its last digit" {
   expect readings("00:00:07 a\n00:00:07.250 b\n00:00:07.250001 c") == [
     Range { low: 7_000_000, high: 7_999_999 },

@@ -321,3 +321,27 @@ test "a bare time is a stamp after one character of any size, and not after two"
   expect stamped_time("{bracket}{bare} up") == start + Int(elapsed)
   expect stamped_time("{bracket}{bracket}{bare} up") is none
 }
+
+table Code          | text: Str {
+  color             | "\u{1b}[1;31m"
+  color_with_colons | "\u{1b}[38:5:196m"
+  reset             | "\u{1b}(B\u{1b}[m"
+  erase_line        | "\u{1b}[2K"
+  erase_screen      | "\u{1b}[2J"
+  column            | "\u{1b}[1G"
+  hide_cursor       | "\u{1b}[?25l"
+  cursor_shape      | "\u{1b}[2 q"
+}
+
+test "a pasted log is what a terminal would show, whatever codes and marks it holds" (
+  log: List<(Bool, List<(Code?, Part)>)>,
+) {
+  var pasted = "", shown = List<Text>()
+  for (begins_file, pieces) in log {
+    coded = pieces.map(((code, part)) => "{code?.text else ""}{line_of([part])}")
+    pasted.add("{if begins_file { "\u{feff}" } else { "" }}{coded.join("")}.\r\n")
+    shown.push("{line_of(pieces.map(((_, part)) => copy part))}.")
+  }
+
+  expect lines.split(pasted) == shown
+}

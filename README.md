@@ -8,7 +8,7 @@ browser. It's written in Stet, whose pages are experimental, and has only been t
 
 Choose **Explore an example** to see a finished incident. For your own:
 
-1. Paste or drop a log for each machine.
+1. Paste or drop a log for each machine. A terminal's codes, such as colors, are left out.
 2. Click a line to highlight it, and write a note. The filter searches all the logs at once.
 3. Choose **Led to…** or **Caused by…**, and click the other line. A link in each direction between
    two machines limits their offset from both sides.

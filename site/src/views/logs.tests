@@ -77,3 +77,17 @@ test "picking evidence in the timeline uncovers its line" {
   tab.click(css(".entry .quote"))
   expect tab.is_visible(line(2, 3)) and tab.value("Filter the logs") == ""
 }
+
+test "lines aren't lost if another tab removes the log that they're being added to" {
+  first = open_two_logs()
+  second = open_tab("/")
+  second.click("Untitled incident")
+  first.click("Options for db")
+  first.click("Rename or add lines")
+  first.paste("Lines to add at the end", "2027-01-07 10:01:00.000 restart")
+  second.click("Options for db")
+  second.click("Remove this log")
+  first.click(css("dialog button.primary"))
+  expect first.texts(css(".log .name")) == ["web", "db"]
+  expect first.texts(css("#log-3 .text")) == ["2027-01-07 10:01:00.000 restart"]
+}

@@ -105,15 +105,15 @@ pub fn Incident.add_log(edit self, name: Str, take lines: List<Text>) -> ignorab
 
 // Lines are only ever added at the end, so that marks stay on theirs.
 pub fn Incident.extend_log(edit self, id: Id, name: Str, more: [Text]) {
-  claim if (old @logs).get(id) is some(before) {
-    @logs.get(id) is some(log) and log.name == name and log.lines[..] == before.lines[..] + more
-  }
+  require @logs.has(id)
+  claim @logs.get(id) is some(log)
+    and log.name == name
+    and log.lines[..] == (old @logs)[id].lines[..] + more
 
   claim every other: Id { other == id or @logs.get(other) == (old @logs).get(other) }
   claim identical(self, Incident { ..old self, logs: @logs })
 
-  log = @logs.get(id) else return
-  @logs[id] = MachineLog { name, lines: Frozen.of(log.lines.list() + more) }
+  @logs[id] = MachineLog { name, lines: Frozen.of(@logs[id].lines.list() + more) }
 }
 
 pub fn Incident.remove_log(edit self, id: Id) {

@@ -91,3 +91,26 @@ test "lines aren't lost if another tab removes the log that they're being added 
   expect first.texts(css(".log .name")) == ["web", "db"]
   expect first.texts(css("#log-3 .text")) == ["2027-01-07 10:01:00.000 restart"]
 }
+
+test "pasted lines are saved, whatever another tab does while the dialog is open" {
+  set_time_limit(120s)
+  first = open_two_logs()
+  second = open_tab("/")
+  second.click("Untitled incident")
+  for target in each(["Add a log"].list(), ["Options for db", "Rename or add lines"].list()) {
+    first.click(target)
+  }
+
+  first.type("Machine", "replica")
+  first.paste(css("dialog textarea"), "2027-01-07 10:01:00.000 restart")
+  meanwhile: List<Text> = each(
+    [line(2, 1)],
+    ["Options for db", "Remove this log"],
+    ["All incidents", "Delete Untitled incident", "Delete"],
+  )
+  for target in meanwhile { second.click(target) }
+
+  first.click(css("dialog button.primary"))
+  first.reload()
+  expect first.texts(css("[aria-label=replica] .text")).last() == "2027-01-07 10:01:00.000 restart"
+}

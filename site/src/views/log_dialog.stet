@@ -13,17 +13,20 @@ pub view LogDialog(editing: Id? = none, on.close) {
   var pasted = ""
   var problem: Text? = none
 
+  // If another tab removes the log, what's been pasted becomes a new one.
+  live target: Id? = if editing is some(id) and store.current.logs.has(id) { id } else { none }
+
   fn save() {
     (trimmed, texts) = (Text(@name.trim()), lines.split(@pasted))
-    @problem = machines.name_problem(store.current.logs, trimmed, editing)
-    if @problem is none and editing is none and not lines.has_stamp(texts) {
+    @problem = machines.name_problem(store.current.logs, trimmed, @target)
+    if @problem is none and @target is none and not lines.has_stamp(texts) {
       @problem = "No timestamps were found. At least one line needs a time such as 02:14:07."
     }
 
     if @problem is not none { return }
 
     if not store.is_open { store.create(Incident(Clock.now())) }
-    match editing {
+    match @target {
       some(id) => store.change(it => it.extend_log(id, trimmed, texts))
       none => store.change(it => { it.add_log(trimmed, texts) })
     }
@@ -47,18 +50,21 @@ pub view LogDialog(editing: Id? = none, on.close) {
     }
   }
 
-  heading = if editing is none { "Add a machine's log" } else { "Edit this log" }
+  heading = if @target is none { "Add a machine's log" } else { "Edit this log" }
 
   // A stray click outside an AlertDialog doesn't close it, and so can't lose what was pasted.
   <dialog.AlertDialog class="log-dialog" aria-label={heading} on.close={on.close()}>
     <form on.submit={save()} on.input={@problem = none}>
       <h2>{heading}</h2>
+      if @target != editing {
+        <p class="alert" role="status">"Another tab removed this log, so this will be a new one."</p>
+      }
       <label>
         "Machine" <input autofocus autocomplete="off" placeholder="web-1" value={edit @name}/>
       </label>
       <uploads.DropZone on.files={read_files(value)}>
         <label>
-          if editing is none { "Log lines" } else { "Lines to add at the end" }
+          if @target is none { "Log lines" } else { "Lines to add at the end" }
           <textarea
             wrap="off"
             spellcheck="false"
@@ -78,7 +84,7 @@ pub view LogDialog(editing: Id? = none, on.close) {
         </uploads.FileButton>
         <button type="button" on.click={on.close()}>"Cancel"</button>
         <button class="primary" disabled={read_files.running}>
-          if editing is none { "Add log" } else { "Save" }
+          if @target is none { "Add log" } else { "Save" }
         </button>
       </footer>
     </form>

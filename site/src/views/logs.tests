@@ -87,6 +87,7 @@ test "lines aren't lost if another tab removes the log that they're being added 
   first.paste("Lines to add at the end", "2027-01-07 10:01:00.000 restart")
   second.click("Options for db")
   second.click("Remove this log")
+  expect first.is_visible("Another tab removed this log, so this will be a new one.")
   first.click(css("dialog button.primary"))
   expect first.texts(css(".log .name")) == ["web", "db"]
   expect first.texts(css("#log-3 .text")) == ["2027-01-07 10:01:00.000 restart"]

@@ -51,3 +51,13 @@ test "two tabs share an incident, and neither can undo the other's work" {
     expect tab.texts(css(".line .tag")) == ["E1", "E3", "E2"] and tab.is_visible("Links (1)")
   }
 }
+
+test "a note that's erased on a later visit can be brought back" {
+  tab = open_round_trip()
+  tab.type("Note on E4", "The reply came late")
+  tab.click(line(1, 1))
+  tab.click(line(1, 3))
+  tab.type("Note on E4", "")
+  tab.click("Undo")
+  expect tab.value("Note on E4") == "The reply came late"
+}

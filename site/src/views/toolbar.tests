@@ -61,3 +61,26 @@ test "a note that's erased on a later visit can be brought back" {
   tab.click("Undo")
   expect tab.value("Note on E4") == "The reply came late"
 }
+
+test "undo and redo pass through each text that a field was left with" {
+  set_time_limit(120s)
+  tab = open_round_trip()
+  field = each("Note on E4", "Incident title")
+  elsewhere: List<Text> =
+    each(["Filter the logs"], [line(1, 1), line(1, 3)], ["Led to…", "Cancel link"])
+  versions = ["", "first", "second", ""]
+  for text in versions[1..] {
+    tab.type(field, text)
+    for target in elsewhere { tab.click(target) }
+  }
+
+  for text in reverse versions[..3] {
+    tab.click("Undo")
+    expect tab.value(field) == text
+  }
+
+  for text in versions[1..] {
+    tab.click("Redo")
+    expect tab.value(field) == text
+  }
+}

@@ -47,6 +47,9 @@ pub fn change(make_change: fn(edit Incident), typed_in: Field? = none) {
   @saved.set(@open_key, next)
 }
 
+// Each visit to a field is a run of its own, so that Undo can bring back what the last one left.
+pub fn enter_field() { @typing_in = none }
+
 pub fn step_back() {
   var version = copy @current
   if @history.undo(edit version) { return_to(version) }

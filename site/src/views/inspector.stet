@@ -60,6 +60,7 @@ view Editor(exhibit: Exhibit) {
     aria-label="Note on {label(exhibit.id)}"
     placeholder="What does this line tell you?"
     value={exhibit.note}
+    on.focus={store.enter_field()}
     on.input={store.change(it => it.set_note(exhibit.id, value), typed_in: :note(exhibit.id))}
   ></textarea>
   <div class="actions">

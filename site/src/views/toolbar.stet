@@ -20,6 +20,7 @@ pub view Toolbar() {
       aria-label="Incident title"
       placeholder="Untitled incident"
       value={store.current.title}
+      on.focus={store.enter_field()}
       on.input={store.change(it => it.title = copy value, typed_in: :title)}
     />
     <IconButton action={:undo}><Icon name={icons.undo_2}/></IconButton>

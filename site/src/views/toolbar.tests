@@ -84,3 +84,14 @@ test "undo and redo pass through each text that a field was left with" {
     expect tab.value(field) == text
   }
 }
+
+test "a log that's removed by mistake can be brought back after work on another incident" {
+  first = open_round_trip()
+  second = open_tab("/")
+  first.click("Options for db")
+  first.click("Remove this log")
+  second.click("Explore an example")
+  expect first.is_enabled("Undo")
+  first.click("Undo")
+  expect first.texts(css(".offset strong")) == ["29.999 s to 31.501 s behind"]
+}

@@ -95,3 +95,23 @@ test "a log that's removed by mistake can be brought back after work on another 
   first.click("Undo")
   expect first.texts(css(".offset strong")) == ["29.999 s to 31.501 s behind"]
 }
+
+test "another tab ends this one's undo and redo exactly when it changes the same incident" {
+  set_time_limit(120s)
+  first = open_two_logs()
+  first.type("Incident title", "Friday")
+  second = open_tab("/")
+  second.click("Explore an example")
+  second.click("All incidents")
+  for target in [line(1, 1), line(1, 2), "Undo"] { first.click(target) }
+
+  (targets, has_changed_it): (List<Text>, Bool) = each(
+    (["Explore an example"], false),
+    (["Example: checkout down at 02:14", line(1, 1)], false),
+    (["Delete Example: checkout down at 02:14", "Delete"], false),
+    (["Friday"], false),
+    (["Friday", line(2, 1)], true),
+  )
+  for target in targets { second.click(target) }
+  for button in ["Undo", "Redo"] { expect first.is_disabled(button) == has_changed_it }
+}

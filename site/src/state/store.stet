@@ -8,9 +8,10 @@ pub type Field = title | note(Id)
 
 var history = History<Incident>.new()
 var typing_in: Field? = none
+// What this tab last saved, which is where its history leads.
+var own_version: Incident? = none
 
-// Undoing past another tab's change would erase that tab's work.
-live saved = storage.records<Incident>("incidents", on.outside_change: forget_history())
+live saved = storage.records<Incident>("incidents", on.outside_change: check_history())
 live chosen = storage.slot("open-incident", "", area: :session)
 
 pub live is_loading = @saved.is_loading
@@ -44,7 +45,7 @@ pub fn change(make_change: fn(edit Incident), typed_in: Field? = none) {
   if not @is_open or next == @current { return }
   if typed_in is none or typed_in != @typing_in { @history.record(@current) }
   @typing_in = typed_in
-  @saved.set(@open_key, next)
+  save(next)
 }
 
 // Each visit to a field is a run of its own, so that Undo can bring back what the last one left.
@@ -62,7 +63,17 @@ pub fn step_forward() {
 
 fn return_to(take version: Incident) {
   @typing_in = none
+  save(version)
+}
+
+fn save(take version: Incident) {
+  @own_version = copy version
   @saved.set(@open_key, version)
+}
+
+// Undoing past another tab's change to the open incident would erase that tab's work.
+fn check_history() {
+  if @own_version != @current { forget_history() }
 }
 
 fn forget_history() {

@@ -69,13 +69,30 @@ const link_twice = `{"created":"2027-03-01T09:00:00Z","logs":[[1,{"name":"app","
   + `"marks":[[1,{"log":1,"line":0}],[2,{"log":1,"line":1}]],`
   + `"links":[{"cause":1,"effect":2},{"cause":1,"effect":2}],"next_log":2,"next_mark":3}`
 
-test "a link that a file holds twice is shown once, and withdrawn at one click" {
+fn open_file(text: Str) -> BrowserTab {
   tab = open_tab("/")
-  tab.add_file("twice.json", "application/json", link_twice.bytes)
+  tab.add_file("twice.json", "application/json", text.bytes)
   tab.type(css("input[type=file]"), "twice.json")
+  tab
+}
+
+test "a link that a file holds twice is shown once, and withdrawn at one click" {
+  tab = open_file(link_twice)
   expect tab.texts(css(".causes")) == ["caused by E1"]
   expect link_ends(tab) == "E1 E2"
   tab.click("Withdraw E1 → E2")
   tab.click("Timeline")
   expect tab.count(css(".causes")) == 0 and tab.count(css(".uncertain .entry")) == 2
+}
+
+const line_marked_twice = `{"created":"2027-03-01T09:00:00Z","logs":[[1,{"name":"app","lines":["10:00:00 a","10:00:05 b"]}],`
+  + `[2,{"name":"db","lines":["10:00:00 c"]}]],"marks":[[1,{"log":1,"line":0,"note":"one"}],`
+  + `[2,{"log":1,"line":0,"note":"two"}],[3,{"log":1,"line":1}]],"next_log":3,"next_mark":4}`
+
+test "a link goes to the highlight that was picked, though a file put another on its line" {
+  tab = open_file(line_marked_twice)
+  tab.click(line(1, 2))
+  tab.click("Caused by…")
+  tab.click(css(".entry .quote", showing: "two"))
+  expect tab.texts(css(".causes")) == ["caused by E2"]
 }

@@ -96,3 +96,18 @@ test "a link goes to the highlight that was picked, though a file put another on
   tab.click(css(".entry .quote", showing: "two"))
   expect tab.texts(css(".causes")) == ["caused by E2"]
 }
+
+test "wherever a highlight is shown, picking it selects that one, and its line shows it" {
+  tab = open_file(line_marked_twice)
+  for place in [".chart-row", ".entry .quote"] {
+    for id in [2, 1, 3, 2] {
+      tab.click(css("{place} .tag", text: "E{id}"))
+      expect tab.texts(css(".inspector .tag")) == ["E{id}"]
+      expect tab.texts(css(".line[aria-selected=true] .tag")).has("E{id}")
+    }
+  }
+
+  tab.click("Deselect")
+  expect tab.texts(css("#log-1 .tag")) == ["E1", "E2", "E3"]
+  expect tab.texts(css("#log-1 .note")) == ["one", "two"]
+}

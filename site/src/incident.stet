@@ -131,7 +131,7 @@ pub fn Incident.remove_log(edit self, id: Id) {
   @links.all = @links.all.filter(link => @marks.has(link.cause) and @marks.has(link.effect))
 }
 
-pub fn Incident.mark_at(self, log: Id, line: Int) -> Id? {
+fn Incident.mark_at(self, log: Id, line: Int) -> Id? {
   for id, mark in @marks {
     if mark.log == log and mark.line == line { return id }
   }

@@ -31,25 +31,28 @@ fn select(id: Id?) {
 
 pub fn seek(end: LinkEnd?) { @asked_for = end }
 
-// Highlights a line and selects it. If a link is being made, that line completes it.
-pub fn pick_line(log: Id, line: Size) {
-  (from, end) = (@selected?.id, @sought)
-  if from is not none and store.current.mark_at(log, line) == from { return }
+// Highlights a line and selects it.
+pub fn pick_line(log: Id, line: Size) { pick_mark(it => it.highlight(log, line)) }
 
+// Picks evidence from outside the logs, and scrolls its log to it. This goes by its id, since a
+// file may have put another highlight on its line.
+pub fn pick(exhibit: Exhibit) {
+  pick_mark(_ => exhibit.id)
+  browsing.uncover(exhibit)
+}
+
+// If a link is being made, the mark completes it, in the same step to undo.
+fn pick_mark(find: fn(edit Incident) -> Id?) {
+  (from, end) = (@selected?.id, @sought)
+  var found: Id? = none
   store.change(it => {
-    picked = it.highlight(log, line) else return
-    match (from, end) {
-      (some(effect), some(:cause)) => it.link(picked, effect)
-      (some(cause), some(:effect)) => it.link(cause, picked)
+    found = find(edit it)
+    match (found, from, end) {
+      (some(cause), some(effect), some(:cause)) => it.link(cause, effect)
+      (some(effect), some(cause), some(:effect)) => it.link(cause, effect)
       else => {}
     }
   })
 
-  select(store.current.mark_at(log, line))
-}
-
-// Picks evidence from outside the logs, and scrolls its log to it.
-pub fn pick(exhibit: Exhibit) {
-  pick_line(exhibit.log, exhibit.line)
-  browsing.uncover(exhibit)
+  if found != from { select(found) }
 }

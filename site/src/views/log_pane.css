@@ -47,6 +47,7 @@ header > :global(.end) { margin-inline-start: auto; }
 .lines:focus-visible .cursor { outline: 2px solid var(--ring); outline-offset: -2px; }
 .note { font: italic 500 0.8rem/1.125rem var(--font-sans); overflow-wrap: anywhere; }
 .note::before { content: "↳ "; }
+.tags { display: grid; gap: 2px; }
 .gutter { text-align: end; color: var(--muted-foreground); user-select: none; }
 .text { white-space: pre-wrap; overflow-wrap: anywhere; }
 .stamp { color: var(--clock); }

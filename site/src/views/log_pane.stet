@@ -59,7 +59,7 @@ pub view LogPane(machine: Machine, filter: Str) {
 // The whole list is one stop for the Tab key, and the arrows move a cursor through it.
 view Lines(machine: Machine, shown: [Size]) {
   var cursor: Size? = none
-  live marked = Map.of(findings.evidence.filter(it => it.log == machine.id), it => (it.line, it))
+  live marked = findings.evidence.filter(it => it.log == machine.id)
 
   fn pick(index: Size) {
     @cursor = index
@@ -96,22 +96,26 @@ view Lines(machine: Machine, shown: [Size]) {
     on.keydown={press(event)}
   >
     for index in shown key index row_height 22 {
-      exhibit = @marked.get(index)
+      marks = @marked.filter(it => it.line == index)
       <div
         class="line"
-        class.marked={exhibit is not none}
+        class.marked={not marks.is_empty()}
         class.cursor={index == @cursor}
         id={line_id(machine, index)}
         role="option"
-        aria-selected={exhibit is some(it) and it.id == selection.selected?.id}
+        aria-selected={marks.any(it => it.id == selection.selected?.id)}
         on.click={pick(index)}
       >
         <span class="gutter">"{index + 1}"</span>
         <div class="body">
           <LineText line={machine.log.lines[index]}/>
-          if exhibit is some(it) and not it.note.is_blank() { <div class="note">{it.note}</div> }
+          for mark in marks {
+            if not mark.note.is_blank() { <div class="note">{mark.note}</div> }
+          }
         </div>
-        if exhibit is some(it) { <Tag exhibit={it}/> }
+        <div class="tags">
+          for mark in marks { <Tag exhibit={mark}/> }
+        </div>
       </div>
     }
   </div>

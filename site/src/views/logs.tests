@@ -24,6 +24,8 @@ test "a log is refused with a reason, and what was pasted stays" {
   (name, text, reason) = each(
     (" ", "10:00:00 up", "Give the machine a name."),
     ("db ", "10:00:00 up", "already a machine called db"),
+    ("db\u{a0}", "10:00:00 up", "already a machine called db"),
+    ("\u{a0}", "10:00:00 up", "Give the machine a name."),
     ("queue", "hello", "No timestamps were found."),
   )
   tab = open_two_logs()

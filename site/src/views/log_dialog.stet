@@ -1,5 +1,6 @@
 // The form for adding a machine's log, or for changing one.
 import icons { Icon }
+import unicode
 import uploads
 import widgets/dialog
 import ../incident { Id, Incident }
@@ -17,7 +18,7 @@ pub view LogDialog(editing: Id? = none, on.close) {
   live target: Id? = if editing is some(id) and store.current.logs.has(id) { id } else { none }
 
   fn save() {
-    (trimmed, texts) = (Text(@name.trim()), lines.split(@pasted))
+    (trimmed, texts) = (Text(unicode.trim(@name)), lines.split(@pasted))
     @problem = machines.name_problem(store.current.logs, trimmed, @target)
     if @problem is none and @target is none and not lines.has_stamp(texts) {
       @problem = "No timestamps were found. At least one line needs a time such as 02:14:07."

@@ -29,3 +29,13 @@ test "opening the example loses no work, and deleting an incident asks first" {
   tab.click("Delete")
   expect tab.texts(css(".list .link")) == ["Example: checkout down at 02:14"]
 }
+
+const damaged_notice = "1 saved incident couldn't be read. Nothing has been erased."
+
+test "a saved incident that can't be read is owned up to" {
+  tab = open_tab("/")
+  expect not tab.is_visible(damaged_notice)
+  tab.store_file("incidents/damaged", `{"title":"Friday"`.bytes)
+  tab.reload()
+  expect tab.is_visible(damaged_notice)
+}

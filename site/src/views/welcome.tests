@@ -1,3 +1,4 @@
+import json
 import test_tabs { css, open_tab }
 import ../steps { open_two_logs }
 
@@ -38,4 +39,22 @@ test "a saved incident that can't be read is owned up to" {
   tab.store_file("incidents/damaged", `{"title":"Friday"`.bytes)
   tab.reload()
   expect tab.is_visible(damaged_notice)
+}
+
+test "every saved incident is either listed or counted as unreadable, and none is erased" {
+  whole = json.encode(example.build(Moment.epoch()))
+  damaged = each(
+    Text(""),
+    Text(whole[..100]),
+    whole.replace(`"line":6`, `"line":60`),
+    whole.replace(`"created"`, `"begun"`),
+  )
+  tab = open_tab("/")
+  for i, text in [whole, damaged, damaged] { tab.store_file("incidents/{i}", text.bytes) }
+  tab.reload()
+  tab.click("Explore an example")
+  tab.click("All incidents")
+  expect tab.count(css(".list .link")) == 2
+  expect tab.is_visible("2 saved incidents couldn't be read. Nothing has been erased.")
+  expect tab.stored_file("incidents/1")?.text() == damaged
 }

@@ -15,6 +15,8 @@ live saved = storage.records<Incident>("incidents", on.outside_change: check_his
 live chosen = storage.slot("open-incident", "", area: :session)
 
 pub live is_loading = @saved.is_loading
+pub live is_unavailable = @saved.is_unavailable
+pub live unreadable_count = @saved.unreadable.size
 pub live open_key = @chosen.value
 pub live is_open = @saved.all.has(@open_key)
 pub live current: Incident = @saved.all.get(@open_key) else Incident(Moment.epoch())

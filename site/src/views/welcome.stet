@@ -37,6 +37,7 @@ pub view Welcome() {
       </div>
       <Illustration/>
     </div>
+    <StorageProblem/>
     if not store.newest_first.is_empty() {
       <section>
         <h2>"Your incidents"</h2>
@@ -46,6 +47,19 @@ pub view Welcome() {
       </section>
     }
   </main>
+}
+
+// Without this, an incident that can't be read would seem never to have been saved.
+view StorageProblem() {
+  if not store.is_unavailable and store.unreadable_count == 0 { return }
+
+  what = if store.is_unavailable {
+    "This browser's storage"
+  } else {
+    store.unreadable_count.with_noun("saved incident", "saved incidents")
+  }
+
+  <p class="alert warning" role="status">"{what} couldn't be read. Nothing has been erased."</p>
 }
 
 view Illustration() {

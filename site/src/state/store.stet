@@ -8,6 +8,7 @@ pub type Field = title | note(Id)
 
 var history = History<Incident>.new()
 var typing_in: Field? = none
+
 // What this tab last saved, which is where its history leads.
 var own_version: Incident? = none
 

@@ -58,7 +58,9 @@ pub view LogDialog(editing: Id? = none, on.close) {
     <form on.submit={save()} on.input={@problem = none}>
       <h2>{heading}</h2>
       if @target != editing {
-        <p class="alert" role="status">"Another tab removed this log, so this will be a new one."</p>
+        <p class="alert" role="status">
+          "Another tab removed this log, so this will be a new one."
+        </p>
       }
       <label>
         "Machine" <input autofocus autocomplete="off" placeholder="web-1" value={edit @name}/>

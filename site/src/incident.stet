@@ -56,7 +56,8 @@ pub type Incident {
   pub readonly links: MarkLinks = MarkLinks {},
   // The log whose clock the others are compared with. If it has gone, that's the first log.
   pub reference: Id = 1,
-  // An id is never used again, since a note may mention one, as in "see E3".
+  // A removed id isn't used again, since a note may mention one, as in "see E3". Only Undo frees
+  // one, and it takes back any such note first.
   next_log: Id = 1,
   next_mark: Id = 1,
 }

@@ -60,6 +60,31 @@ pub fn draw(outage: Incident) -> Conclusions {
     }
   }
 
+  // There's at least one. No offsets satisfy it, and some would without any one of its links.
+  claim if result.verdict is :contradictory(groups) {
+    groups.size > 0 and every group in groups {
+      contradictions.is_impossible(count, exhibits.events_of(evidence), group)
+        and contradictions.needs_each_link(count, exhibits.events_of(evidence), group)
+    }
+  }
+
+  // Nor does the report say less than is known: its steps are the smallest, and its times exact.
+  claim if result.verdict is :consistent(known) and result.compiled is some(found) {
+    is_given(known, outage, evidence)
+      and report.is_timeline(found.entries, known, evidence, found.reference)
+  }
+
+  // Every other machine has its offset, and that's exact too.
+  claim if result.verdict is :consistent(known) and result.compiled is some(found) {
+    machines.reference(result.all_machines, outage.reference) is some(base)
+      and report.are_offsets(
+        found.offsets,
+        known,
+        result.all_machines.filter(it => it.id != base.id),
+        found.reference,
+      )
+  }
+
   all_machines = machines.read_all(outage.logs, outage.created)
   gathered = exhibits.gather(all_machines, outage.marks)
   links = exhibits.links_of(gathered, outage.links.all)

@@ -4,6 +4,34 @@ Highlight lines in logs from several machines, link causes to effects, and get a
 that allows for their disagreeing clocks. It's a web page with no server, and logs stay in your
 browser. It's written in Stet, whose pages are experimental, and has only been tried in Chromium.
 
+## Open questions for the owner
+
+In the first five, the page can state a wrong order as known, or call a true link a contradiction.
+The proofs don't prevent that, since they take each line's time and clock as given.
+
+1. **Should a quoted time affect other lines?** An unindented
+   `Error: expired at 2026-12-01T00:00:00Z` is taken for a stamp. The `[02:14:08]` lines below it
+   then move to 1 December, before those above it, and stamps such as `01/07/2027 02:14:08` are all
+   lost. A quoted zone carries on in the same way. Only stamps that begin their line could lend a
+   date or a zone, but then a heading such as `Opened 2027-01-07 02:00:00` would lend none.
+2. **Should a log with no dates be taken to run forward?** `08:00:00 boot` and then `22:00:00 crash`
+   puts the crash on the day before. The "No dates" badge warns of this, and the export doesn't.
+   Going forward instead would misread a log that has its newest line first.
+3. **Should files that are dropped together be separate machines?** They're joined into one log,
+   which suits rotated files. But web.log and db.log then share a clock, and are ordered with no
+   links.
+4. **Should a clock that's set back be noticed?** A change from CEST to CET, whose names aren't
+   read, or a leap second puts later lines first, unless a link contradicts that. The page could
+   warn wherever a log's stamps run backward, which would also show up 1 and 2.
+5. **Do nanoseconds matter?** Digits past the sixth are dropped. So a chain of three lines within
+   one microsecond is called a contradiction, and a backward link between two of them isn't.
+   Counting in nanoseconds would take wider numbers throughout the rules.
+6. **Should the page ask before it discards?** Escape closes the log dialog with what was pasted.
+   Removing a log or a highlight can only be undone until the incident is closed or reloaded.
+7. **Should a hand-edited file be refused more often?** It can give two logs one name, which the
+   export doesn't tell apart until one is renamed. It can also set the next id to the largest
+   number, and then adding a log or a highlight fails. Refusing it would lock away its notes.
+
 ## Using it
 
 Choose **Explore an example** to see a finished incident. For your own:
@@ -16,7 +44,8 @@ Choose **Explore an example** to see a finished incident. For your own:
    a clock's slider to see which events can change places.
 5. **Export** it as Markdown. The **⋯** menu saves the whole incident as a file.
 
-Work is saved as you go, changes to an open incident can be undone, and `?` lists the shortcuts.
+Work is saved as you go, and `?` lists the shortcuts. Changes to an open incident can be undone,
+until another tab changes that incident. The first screen says so if a saved incident can't be read.
 
     stet run --watch    # serves the page, and needs Node 22.15 or later
     stet prove          # proves the claims
@@ -35,10 +64,10 @@ Work is saved as you go, changes to an open incident can be undone, and `?` list
 The brief left these open:
 
 - **While there's a contradiction, there's no timeline,** since any would break a link. The export
-  then describes the contradiction. A link that's *withdrawn* no longer marks a cause, and the export
-  lists it as withdrawn. Removing one contradiction may bring another to light.
+  then describes the contradiction. A link that's *withdrawn* no longer marks a cause, and the
+  export lists it as withdrawn. Removing one contradiction may bring another to light.
 - **A link is there only once.** If a file repeats one, it's read as one link, which stands unless
-  every copy is withdrawn.
+  every copy is withdrawn. If a file puts two highlights on one line, both are kept.
 - **A cause is strictly earlier than its effect,** by a microsecond or more. So a circle of links is
   a contradiction.
 - **A stamp covers the whole of its last digit.** 02:14:07 is any time in that second. So lines that
@@ -90,8 +119,8 @@ follows these rules too, and keeps its highlights, notes and links.
 
 ## What's proved
 
-These hold for any incident, given the range of times that's read from each stamp. They're about
-calls that return: that nothing panics or overflows is only tested.
+These hold for any incident, given the range of times that's read from each stamp, in whole
+microseconds. They're about calls that return: that nothing panics or overflows is only tested.
 
 **From a saved incident to its report** (start with conclusions.stet):
 
@@ -131,7 +160,7 @@ calls that return: that nothing panics or overflows is only tested.
 
 - **That the page shows the proved answers.** It takes the steps of conclusions.stet one at a time,
   for speed, and no proof can follow that. So after each event, tests and development builds compare
-  its answers with that file's, which makes `stet run` slower than a release on long logs. And
+  its answers with that file's. With 30,000 lines, clicks in a test still averaged under 100 ms. And
   wherever a report is made, it's checked on every call that the rules were given that evidence.
 - **All that the page draws and does,** including the chart, which change each button makes, which
   export is offered, undo, files, two tabs and a phone's width. Made-up outages are opened in
@@ -142,7 +171,8 @@ calls that return: that nothing panics or overflows is only tested.
   Their export is read back, and compared with a slow model and with their true times.
 - **Reading timestamps,** and which time is a line's stamp, including the rules for JSON and for
   containers. Made-up JSON lines have known times among payloads, and made-up logs are read with and
-  without a name or padding.
+  without a name, padding or a terminal's codes. Others have known times among ids and amounts, on a
+  twelve-hour clock, or in a mix of styles and zones.
 - **That an incident reads back from its file,** as it was saved by this version or an earlier one.
 
 With 3,000 lines and 20 highlights, a click or a key took under 60 ms when measured by hand. With
@@ -165,4 +195,5 @@ tabs, menus, tooltips, shortcuts, list_keys and relative_time. It leaves out the
 - **code_view, for the logs.** It marks only one range, and has no way to pick or annotate a line.
 - **data_table.** Nothing here is a table. A log and a timeline each have one order, which is their
   meaning, and one filter has to cover several logs.
-- **zoomable, for the chart.** It would enlarge the captions too. The chart squeezes long gaps instead.
+- **zoomable, for the chart.** It would enlarge the captions too. The chart squeezes long gaps
+  instead.

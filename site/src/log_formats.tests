@@ -1,13 +1,11 @@
 // Everyday kinds of log, followed from the paste to the timeline.
 import test_tabs { BrowserTab, css, open_tab }
-import ./steps { fill_log, line, link }
+import ./steps { line, link, open_log }
 
 with test_tabs
 
 fn open_highlighted(texts: [Str]) -> BrowserTab {
-  tab = open_tab("/")
-  tab.click("Paste your first log")
-  fill_log(tab, "app", texts.join("\n"))
+  tab = open_log("app", texts)
   for number in 1..=texts.size { tab.click(line(1, number)) }
   tab
 }

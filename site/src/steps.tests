@@ -22,10 +22,15 @@ pub fn fill_log(tab: BrowserTab, name: Str, text: Str) {
   tab.click("Add log")
 }
 
-pub fn open_two_logs() -> BrowserTab {
+pub fn open_log(name: Str, texts: [Str]) -> BrowserTab {
   tab = open_tab("/")
   tab.click("Paste your first log")
-  fill_log(tab, "web", web_log)
+  fill_log(tab, name, texts.join("\n"))
+  tab
+}
+
+pub fn open_two_logs() -> BrowserTab {
+  tab = open_log("web", [web_log])
   tab.click("Add a log")
   fill_log(tab, "db", db_log)
   tab

@@ -76,3 +76,12 @@ test "a time that isn't taken for a stamp gives its log no zone and no dates" {
   expect read_times(["window 01:00:00-02:00:00", "2027-01-07T02:14:07Z a"], 0).zone == 0
   expect seconds_apart("INFO 02:14:07 a\nE1234 02:14:08 b\nINFO 02:14:09 c") == 2
 }
+
+test "a heading still lends its date, and a labeled time its zone" {
+  heading = read_times(["Opened 2027-01-05 02:00:00", "[02:14:07] a"], 0).lines[1]
+  expect heading.reading.low == readings("2027-01-05 02:14:07")[0].low
+
+  labeled = "level=info ts=2027-01-07T02:14:07+01:00 msg=a"
+  expect seconds_apart("{labeled}\n2027/01/07 02:14:09 b") == 2
+  expect read_times([labeled, "took 00:00:30"], 0).lines[1].stamp is none
+}

@@ -9,11 +9,6 @@ browser. It's written in Stet, whose pages are experimental, and has only been t
 In the first five, the page can state a wrong order as known, or call a true link a contradiction.
 The proofs don't prevent that, since they take each line's time and clock as given.
 
-1. **Should a quoted time affect other lines?** An unindented
-   `Error: expired at 2026-12-01T00:00:00Z` is taken for a stamp. The `[02:14:08]` lines below it
-   then move to 1 December, before those above it, and stamps such as `01/07/2027 02:14:08` are all
-   lost. A quoted zone carries on in the same way. Only stamps that begin their line could lend a
-   date or a zone, but then a heading such as `Opened 2027-01-07 02:00:00` would lend none.
 2. **Should a log with no dates be taken to run forward?** `08:00:00 boot` and then `22:00:00 crash`
    puts the crash on the day before. The "No dates" badge warns of this, and the export doesn't.
    Going forward instead would misread a log that has its newest line first.
@@ -60,6 +55,8 @@ until another tab changes that incident. The first screen says so if a saved inc
 - What a JSON line carries in its payload or its message never changes a time that its own time
   field gives.
 - Putting a container's name and a bar before each line of a log changes no line's time.
+- In a log that has a leading stamp, adding a line whose stamp doesn't lead changes no other line's
+  stamp.
 
 The brief left these open:
 
@@ -75,10 +72,11 @@ The brief left these open:
 - **A line with no stamp,** as in a stack trace, is somewhere between the stamps above and below it.
   If the one below is earlier, it's any time from the one above.
 - **Nothing but links limits an offset.** Clocks that no links join could be any distance apart.
-- **A missing year or date** is the one that puts a stamp nearest to the one above it. The first
-  stamp goes by the first whole date in any log, or else by the day the incident was begun. A date
-  such as 01/07/2027 is ambiguous, and is treated as missing.
-- **A missing time zone** is the last one that the log named, or else its first, or else UTC. A Unix
+- **A missing year or date** is the one that puts a stamp nearest to the last one above it that may
+  lend (see below). Until there's one, it goes by the first whole date that any log lends, or else
+  by the day the incident was begun. A date such as 01/07/2027 is ambiguous, and is treated as
+  missing.
+- **A missing time zone** is the last one that its log lent, or else the first, or else UTC. A Unix
   time names none. The zones that are read are `Z`, `UTC` and numbers such as `+01:00`, `-0500` or
   `GMT+0100`. Any other counts as missing, so in a log that names none it shows up as part of that
   clock's offset.
@@ -90,7 +88,7 @@ have that taken for its stamp, since the text can't settle it. The stamp is draw
 you can see when this happens. There are two exceptions, and each leaves the line with no stamp:
 
 - **An indented line** continues a message, so a time counts only if no word comes before it.
-- **A bare time in mid-line,** among stamps that have dates, is taken for something else, such as a
+- **A bare time in mid-line,** in a log that has dates, is taken for something else, such as a
   duration. A time is bare if it has no date, and in mid-line if more than one character, such as
   a bracket, is before it.
 
@@ -116,6 +114,24 @@ These kinds of line have rules of their own:
 
 Times aren't saved, but read from the lines whenever an incident is opened. So a saved incident
 follows these rules too, and keeps its highlights, notes and links.
+
+## Which stamps may lend
+
+A stamp **leads** if at most one word comes before it, not counting a container's name. A word is a
+run of letters in any script, with their accents. A JSON line's own time field leads too, and so
+does a time right after the label `ts=`, `time=` or `timestamp=`, with or without a `"`.
+
+**In a log that has a leading stamp, only those may lend** a date, a year or a zone, to that log or
+to another, and only those count as the log having dates. Any other is still its own line's stamp,
+and still times the lines beside it that have none. In a log with no leading stamp, any may lend.
+
+That's a guess, and these are its limits:
+
+- **A quoted time can lead,** as in `Expired: 2026-12-01T00:00:00Z`, after `time=` in a message, or
+  after a sentence in a script that has no spaces. It then lends, as a heading does.
+- **A log's own stamps may not lead,** as in `app worker 2027-01-07 02:14:07`, or after a longer
+  label such as `event_time=` or `log.time=`. Then a quoted time lends as much as they do. And if
+  one line does lead, even `took 00:00:30`, they lend nothing, and the log may have no dates.
 
 ## What's proved
 
@@ -173,6 +189,8 @@ microseconds. They're about calls that return: that nothing panics or overflows 
   containers. Made-up JSON lines have known times among payloads, and made-up logs are read with and
   without a name, padding or a terminal's codes. Others have known times among ids and amounts, on a
   twelve-hour clock, or in a mix of styles and zones.
+- **Which stamps lead and lend.** A quoted time is added anywhere among made-up logs, and every
+  other stamp has to stay as it was.
 - **That an incident reads back from its file,** as it was saved by this version or an earlier one.
 
 With 3,000 lines and 20 highlights, a click or a key took under 60 ms when measured by hand. With

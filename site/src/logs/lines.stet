@@ -16,7 +16,7 @@ pub data Line {
   reading: Range,
 }
 
-// `zone` is the first time zone that the log names, or else UTC.
+// `zone` is the first time zone that a stamp lends, or else UTC.
 pub data TimedLog { lines: List<Line>, zone: Int, has_dates: Bool }
 
 // Splits pasted text into lines. Blank ones are kept, except at the end, so that the line numbers
@@ -41,30 +41,41 @@ fn as_shown(line: Str) -> Text {
 
 pub fn has_stamp(texts: [Text]) -> Bool { texts.any(text => stamps.find(text) is not none) }
 
-// The time of the first stamp that has a whole date.
+// Whether other lines may go by a stamp's date and zone. If none in its log leads, any may be the
+// log's own.
+fn may_lend(stamp: Stamp, has_leader: Bool) -> Bool { stamp.leads or not has_leader }
+
+fn lenders(found: [Stamp?], has_leader: Bool) -> List<Stamp> {
+  found.filter_map(it => it).filter(it => may_lend(it, has_leader))
+}
+
+// The time of the first stamp that has a whole date to lend.
 pub fn first_dated(texts: [Text]) -> Int? {
+  has_leader = texts.any(text => stamps.find(text)?.leads == true)
   for text in texts {
-    if stamps.find(text) is some(stamp) and stamp.dating is :full(_) { return local_time(stamp, 0) }
+    stamp = stamps.find(text) else continue
+    if may_lend(stamp, has_leader) and stamp.dating is :full(_) { return local_time(stamp, 0) }
   }
 
   none
 }
 
-// A stamp that has no year or no date gets the one that puts it nearest to the stamp before it. For
-// the first stamp, that's `near`.
+// A stamp that has no year or no date gets the one that puts it nearest to the last stamp that may
+// lend one. Until there's such a stamp, it goes by `near`.
 pub fn read_times(texts: [Text], near: Int) -> TimedLog {
   claim result.lines.size == texts.size and every i, line in result.lines { line.text == texts[i] }
   claim every i in 0..result.lines.size { is_between_stamps(result.lines, i) }
 
   var found = texts.map(text => stamps.find(text))
-  has_dates = found.any(it => it is some(stamp) and stamp.dating is not :undated)
+  has_leader = found.any(it => it?.leads == true)
+  has_dates = lenders(found, has_leader).any(it => it.dating is not :undated)
 
   // Among stamps that have dates, a bare time in mid-line is something else, such as a duration.
   for edit candidate in found {
     if has_dates and candidate?.is_doubtful == true { candidate = none }
   }
 
-  first_zone = found.filter_map(it => it?.zone).first() else 0
+  first_zone = lenders(found, has_leader).filter_map(it => it.zone).first() else 0
 
   var timed =
     texts.map(text => Line { text, stamp: none, reading: Range { low: none, high: none } })
@@ -72,10 +83,13 @@ pub fn read_times(texts: [Text], near: Int) -> TimedLog {
   for i, candidate in found {
     stamp = candidate else continue
     zone = if stamp.is_epoch { 0 } else { stamp.zone else named_zone }
-    previous = (local_time(stamp, previous + zone) else continue) - zone
-    named_zone = stamp.zone else named_zone
+    start = (local_time(stamp, previous + zone) else continue) - zone
     timed[i].stamp = (stamp.start, stamp.end)
-    timed[i].reading = lasting(previous, stamp.tick)
+    timed[i].reading = lasting(start, stamp.tick)
+    if may_lend(stamp, has_leader) {
+      previous = start
+      named_zone = stamp.zone else named_zone
+    }
   }
 
   fill_between_stamps(edit timed)

@@ -22,6 +22,8 @@ pub data Stamp {
   is_doubtful: Bool = false,
   // It counts from 1970 in UTC, and so says nothing about its machine's zone.
   is_epoch: Bool = false,
+  // Its place in the line marks it as the line's own time, and not one that a message quotes.
+  leads: Bool = false,
 }
 
 const epoch_labels = ["ts=", "time=", "timestamp=", "audit("]
@@ -34,7 +36,7 @@ pub fn find(line: Str) -> Stamp? {
   // Several rules go by how a line begins, so what only leads up to it comes off first.
   var body = line
   while (after_container_name(body) else after_level_padding(body)) is some(rest) { body = rest }
-  stamp = if is_json(body) { own_time(body) else first_time(body) } else { first_time(body) }
+  stamp = if is_json(body) { own_time(body) else plain_time(body) } else { plain_time(body) }
   stamp?.moved(line.size - body.size)
 }
 
@@ -60,7 +62,36 @@ fn is_json(line: [u8]) -> Bool { line.starts_with("\{") }
 // The first time in a JSON line's own time fields. Their names leave no doubt, even of a bare one.
 fn own_time(line: Str) -> Stamp? {
   found = json_fields.read_outer_time(line, (from, to) => first_time(line[from..to])?.moved(from))
-  found.map(stamp => Stamp { ..stamp, is_doubtful: false })
+  found.map(stamp => Stamp { ..stamp, is_doubtful: false, leads: true })
+}
+
+// The first time in a line that has no time field of its own.
+fn plain_time(line: Str) -> Stamp? {
+  stamp = try first_time(line)
+  before = line[..stamp.start]
+  Stamp { ..stamp, leads: word_count(before) <= 1 or ends_with_leading_label(before) }
+}
+
+// A word is a run of letters, with any accents on them.
+fn word_count(text: Str) -> Int {
+  var count = 0, is_in_word = false
+  for c in text.chars {
+    if unicode.mark_category(c) is not none { continue }
+    is_letter = unicode.is_letter(c)
+    if is_letter and not is_in_word { count += 1 }
+    is_in_word = is_letter
+  }
+
+  count
+}
+
+// It has to be the whole label, since one such as "expiry_time=" only quotes a time.
+fn ends_with_leading_label(before: Str) -> Bool {
+  unquoted = before.strip_suffix("\"") else before
+  named = unquoted.strip_suffix("=") else return false
+  (_, name) =
+    unicode.split_suffix_where(named, c => unicode.is_word_char(c) or c is '_' | '.' | '-')
+  name is "ts" | "time" | "timestamp"
 }
 
 fn first_time(text: Str) -> Stamp? {

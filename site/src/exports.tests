@@ -1,25 +1,25 @@
 // Follows made-up outages to the export, reads that back, and compares it with a slow model.
 import time
 import ./conclusions
-import ./incident { Id, MarkLink }
+import ./incident { Id, Incident, MarkLink }
 import ./markdown
 import ./read_back { Chapter, Citation, Section, link_in }
 import ./rules/range { Range, day, millisecond }
 import ./stories { Outage, Story }
 import ./wording
 
-pub fn exported(outage: Outage) -> Text {
-  found = conclusions.draw(outage.incident)
+pub fn exported(incident: Incident) -> Text {
+  found = conclusions.draw(incident)
   if found.verdict is :contradictory(groups) {
-    return markdown.contradictions(outage.incident, found.evidence, groups)
+    return markdown.contradictions(incident, found.evidence, groups)
   }
 
-  markdown.timeline(outage.incident, found.evidence, found.compiled else panic("there's no report"))
+  markdown.timeline(incident, found.evidence, found.compiled else panic("there's no report"))
 }
 
 test "the export says what the model does, whatever the links, zones and reference" (story: Story) {
   outage = story.play()
-  var chapters = read_back.chapters(exported(outage))[1..].list()
+  var chapters = read_back.chapters(exported(outage.incident))[1..].list()
 
   withdrawn = outage.links.filter(it => it.is_withdrawn)
   if not withdrawn.is_empty() {
@@ -52,7 +52,8 @@ test "if no false link stands, the export reads forward in time, or admits a dou
     }
   }
 
-  timeline = try read_back.chapters(exported(outage)).first_where(it => it.heading == "Timeline")
+  timeline =
+    try read_back.chapters(exported(outage.incident)).first_where(it => it.heading == "Timeline")
   cited = timeline.sections.flat_map(it => it.citations)
   expect cited.size == outage.facts.size
   for i, first in cited {

@@ -16,7 +16,7 @@ test "the screen shows what the export says" (story: Story) {
   tab.add_file("outage.json", "application/json", json.encode(outage.incident).bytes)
   tab.type(css("input[type=file]"), "outage.json")
 
-  chapters = read_back.chapters(exported(outage))
+  chapters = read_back.chapters(exported(outage.incident))
   contradictions = chapters.filter(it => it.heading.starts_with("Contradiction"))
   expect tab.count(css(".contradiction")) == contradictions.size
   for i, chapter in contradictions { check_contradiction(tab, chapter, i + 1) }
@@ -30,7 +30,7 @@ test "the screen shows what the export says" (story: Story) {
 
   tab.click("Export")
   tab.click("Copy Markdown")
-  expect tab.copied() == exported(outage)
+  expect tab.copied() == exported(outage.incident)
 }
 
 fn tags(tab: BrowserTab, within: Str) -> List<Int> {

@@ -9,15 +9,9 @@ browser. It's written in Stet, whose pages are experimental, and has only been t
 In the first five, the page can state a wrong order as known, or call a true link a contradiction.
 The proofs don't prevent that, since they take each line's time and clock as given.
 
-2. **Should a log with no dates be taken to run forward?** `08:00:00 boot` and then `22:00:00 crash`
-   puts the crash on the day before. The "No dates" badge warns of this, and the export doesn't.
-   Going forward instead would misread a log that has its newest line first.
 3. **Should files that are dropped together be separate machines?** They're joined into one log,
    which suits rotated files. But web.log and db.log then share a clock, and are ordered with no
    links.
-4. **Should a clock that's set back be noticed?** A change from CEST to CET, whose names aren't
-   read, or a leap second puts later lines first, unless a link contradicts that. The page could
-   warn wherever a log's stamps run backward, which would also show up 1 and 2.
 5. **Do nanoseconds matter?** Digits past the sixth are dropped. So a chain of three lines within
    one microsecond is called a contradiction, and a backward link between two of them isn't.
    Counting in nanoseconds would take wider numbers throughout the rules.
@@ -57,6 +51,7 @@ until another tab changes that incident. The first screen says so if a saved inc
 - Putting a container's name and a bar before each line of a log changes no line's time.
 - In a log that has a leading stamp, adding a line whose stamp doesn't lead changes no other line's
   stamp.
+- Every log that runs backward is named in the export, and no other is said to.
 
 The brief left these open:
 
@@ -133,6 +128,18 @@ That's a guess, and these are its limits:
   label such as `event_time=` or `log.time=`. Then a quoted time lends as much as they do. And if
   one line does lead, even `took 00:00:30`, they lend nothing, and the log may have no dates.
 
+## Warnings
+
+A log **runs backward** at a line whose stamp, as read, begins more than a second before the nearest
+stamp above it begins. Its pane then says at how many lines, marks their numbers, and has a button
+that goes to the first. The export begins with the same warning, and also names each log that has no
+dates. A warning changes no time and no order.
+
+That shows up a clock that was set back, as from CEST to CET, many quoted times, and a gap of 12 to
+24 hours in a log with no dates. It misses a jump forward, one back that's no more than a second
+beyond the pause between two lines, and any whole days of a gap in a log with no dates. A log with
+its newest line first is warned of, though its times are right.
+
 ## What's proved
 
 These hold for any incident, given the range of times that's read from each stamp, in whole
@@ -161,6 +168,8 @@ microseconds. They're about calls that return: that nothing panics or overflows 
   causes and its "can't be put in order" list. A step of several events says so.
 - A contradiction has all of its links under one heading, each with both of its lines. Each
   withdrawn link is named in a row at the end.
+- It begins with one warning for each log that runs backward, one for each that has no dates, and no
+  others. The lines that are found to run backward are exactly those that do, in order.
 - A quoted line never holds the fence that's around it.
 
 **Changes to an incident:**
@@ -182,9 +191,10 @@ microseconds. They're about calls that return: that nothing panics or overflows 
   export is offered, undo, files, two tabs and a phone's width. Made-up outages are opened in
   Chromium, and their steps, lists, times, chart and contradictions are compared with the export.
 - **The words,** in both places: times, dates, ranges and their rounding outward, the list of
-  offsets, the count of pairs, what one link says about the clocks, and escaping notes and names.
-  Made-up outages have false and withdrawn links, five formats, five time zones and any reference.
-  Their export is read back, and compared with a slow model and with their true times.
+  offsets, the count of pairs, a warning's count and line number, what one link says about the
+  clocks, and escaping notes and names. Made-up outages have false and withdrawn links, five
+  formats, five time zones and any reference. Their export is read back, and compared with a slow
+  model and with their true times. Other made-up logs have clocks that jump either way.
 - **Reading timestamps,** and which time is a line's stamp, including the rules for JSON and for
   containers. Made-up JSON lines have known times among payloads, and made-up logs are read with and
   without a name, padding or a terminal's codes. Others have known times among ids and amounts, on a

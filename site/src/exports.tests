@@ -11,10 +11,10 @@ import ./wording
 pub fn exported(incident: Incident) -> Text {
   found = conclusions.draw(incident)
   if found.verdict is :contradictory(groups) {
-    return markdown.contradictions(incident, found.evidence, groups)
+    return markdown.contradictions(incident, found.all_machines, found.evidence, groups)
   }
 
-  markdown.timeline(incident, found.evidence, found.compiled else panic("there's no report"))
+  markdown.timeline(incident, found.all_machines, found.evidence, found.compiled else panic("there's no report"))
 }
 
 test "the export says what the model does, whatever the links, zones and reference" (story: Story) {

@@ -1,20 +1,22 @@
 // Writes the findings as Markdown, to paste into a postmortem.
 import ./exhibits { Exhibit, label, position_of }
 import ./incident { Id, Incident, MarkLink }
+import ./logs/lines
+import ./machines { Machine }
 import ./report { Entry, Report, labels }
 import ./rules/clocks { Link }
 import ./wording { Dial }
 
 const no_timeline = "There's no timeline, since any would break one of the links below."
 
-pub fn timeline(outage: Incident, evidence: [Exhibit], found: Report) -> Text {
+pub fn timeline(outage: Incident, all: [Machine], evidence: [Exhibit], found: Report) -> Text {
   claim result
-    == "# {plain(outage.heading())}\n\n{introduction(found)}\n\n"
+    == "# {plain(outage.heading())}\n\n{warnings(all)}{introduction(found)}\n\n"
       + step_sections(found).join("\n\n")
       + "\n"
       + withdrawals(outage, evidence)
 
-  document(outage, evidence, introduction(found), step_sections(found))
+  document(outage, all, evidence, introduction(found), step_sections(found))
 }
 
 fn introduction(found: Report) -> Text {
@@ -48,14 +50,14 @@ fn step_sections(found: Report) -> List<Text> {
   sections
 }
 
-pub fn contradictions(outage: Incident, evidence: [Exhibit], groups: [List<Link>]) -> Text {
+pub fn contradictions(outage: Incident, all: [Machine], evidence: [Exhibit], groups: [List<Link>]) -> Text {
   claim result
-    == "# {plain(outage.heading())}\n\n{no_timeline}\n\n"
+    == "# {plain(outage.heading())}\n\n{warnings(all)}{no_timeline}\n\n"
       + contradiction_sections(evidence, groups).join("\n\n")
       + "\n"
       + withdrawals(outage, evidence)
 
-  document(outage, evidence, no_timeline, contradiction_sections(evidence, groups))
+  document(outage, all, evidence, no_timeline, contradiction_sections(evidence, groups))
 }
 
 // Each contradiction has all of its links, and no others, together under one heading.
@@ -86,9 +88,42 @@ fn link_passage(cause: Exhibit, effect: Exhibit) -> Text {
   "{heading}\n\n{plain(report.meaning(cause, effect))}\n\n{cited(cause)}\n\n{cited(effect)}"
 }
 
-fn document(outage: Incident, evidence: [Exhibit], opening: Str, sections: [Text]) -> Text {
-  body = "{opening}\n\n{sections.join("\n\n")}"
+fn document(outage: Incident, all: [Machine], evidence: [Exhibit], opening: Str, sections: [Text]) -> Text {
+  body = "{warnings(all)}{opening}\n\n{sections.join("\n\n")}"
   "# {plain(outage.heading())}\n\n{body}\n{withdrawals(outage, evidence)}"
+}
+
+// A paragraph for each log that runs backward, then one for each that has no dates, and no others.
+fn warnings(all: [Machine]) -> Text {
+  claim result
+    == all.filter(it => ever_runs_backward(it)).map(it => backward_warning(it)).join("")
+      + all.filter(it => not it.log.has_dates).map(it => dates_warning(it)).join("")
+
+  backward = all.filter(it => not it.log.backward_lines().is_empty())
+  prove backward == all.filter(it => ever_runs_backward(it))
+  undated = all.filter(it => not it.log.has_dates)
+  backward.map(it => backward_warning(it)).join("") + undated.map(it => dates_warning(it)).join("")
+}
+
+spec fn ever_runs_backward(machine: Machine) -> Bool {
+  any at in 0..machine.log.lines.size { lines.runs_backward(machine.log.lines, at) }
+}
+
+fn backward_warning(machine: Machine) -> Text {
+  claim result.starts_with("**Warning:** The log of **{plain(machine.name)}** runs backward at ")
+
+  finding = wording.backward(machine.log.backward_lines())
+  warning(machine, "{finding}. This log's order and times may be wrong.")
+}
+
+fn dates_warning(machine: Machine) -> Text {
+  claim result.starts_with("**Warning:** The log of **{plain(machine.name)}** has no dates")
+
+  warning(machine, "has no dates, so the day of each line is a guess.")
+}
+
+fn warning(machine: Machine, finding: Str) -> Text {
+  "**Warning:** The log of **{plain(machine.name)}** {finding}\n\n"
 }
 
 fn withdrawals(outage: Incident, evidence: [Exhibit]) -> Text {

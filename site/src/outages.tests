@@ -79,7 +79,7 @@ test "true links never lead to a false conclusion" (story: List<Happening>, a: i
   }
 
   // Reading down the export is reading forward in time, except where it admits a doubt.
-  exported = markdown.timeline(outage, evidence, found)
+  exported = markdown.timeline(outage, all, evidence, found)
   for entry in found.entries {
     place = try exported.find_bytes("**E{entry.exhibit.id}**")
     for later in outage.marks.keys().filter(id => id > entry.exhibit.id) {

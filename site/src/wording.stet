@@ -45,6 +45,19 @@ fn signed_range(known: Range, minus: Str, plus: Str) -> Text {
   }
 }
 
+// Where a log runs backward, given the positions of those lines.
+pub fn backward(positions: [Size]) -> Text {
+  require not positions.is_empty()
+
+  count = if positions.size == 1 {
+    "1 line,"
+  } else {
+    "{positions.size.with_commas()} lines, starting with"
+  }
+
+  "runs backward at {count} line {positions[0] + 1}"
+}
+
 // Shows times as one machine's log would. Those that aren't on the usual day say so.
 pub data Dial { zone: Int, usual_day: Int }
 

@@ -1,7 +1,7 @@
 // Works out what a machine's clock showed as each line of its log was written.
 import time
 import unicode
-import ../rules/range { Range, day }
+import ../rules/range { Range, day, second }
 import ./stamps { Stamp }
 
 // After its escape and its bracket, a terminal's code has parameters, modifiers and one last byte.
@@ -191,6 +191,38 @@ spec fn end_below(timed: [Line], at: Int) -> Int? {
 
   line = timed.get(at) else return none
   if line.stamp is none { end_below(timed, at + 1) } else { line.reading.high }
+}
+
+// A line's stamp begins more than a second before the nearest stamp above it begins.
+pub spec fn runs_backward(timed: [Line], at: Int) -> Bool {
+  timed.get(at) is some(line)
+    and line.stamp is not none
+    and line.reading.low is some(start)
+    and start_above(timed, at) is some(above)
+    and above - start > 1_000_000
+}
+
+// The positions of the lines at which the log runs backward. Up to a second is let off, since
+// threads write a little out of turn.
+pub fn TimedLog.backward_lines(self) -> List<Size> {
+  claim every at: Size { result.has(at) == runs_backward(@lines, at) }
+  claim every i in 1..result.size { result[i - 1] < result[i] }
+  claim result.is_empty() != any at in 0..@lines.size { runs_backward(@lines, at) }
+
+  var found = List<Size>(), above: Int? = none
+  for at, line in @lines {
+    invariant above == start_above(@lines, at)
+    invariant every i: Size { found.has(i) == (i < at and runs_backward(@lines, i)) }
+
+    if line.stamp is none { continue }
+    if above is some(earlier) and line.reading.low is some(start) and start < earlier - second {
+      found.push(at)
+    }
+
+    above = line.reading.low
+  }
+
+  found
 }
 
 // The positions of the lines that have every word of the filter, in either case.

@@ -1,7 +1,6 @@
 // Which lines of the logs are on show.
-import ../exhibits { Exhibit }
 import ../incident { Id }
-import ./findings
+import ../machines { Machine }
 import ./store
 
 pub var filter = ""
@@ -20,12 +19,11 @@ pub fn toggle_fold(log: Id) {
   if @folded.has(log) { @folded.swap_remove(log) } else { @folded.add(log) }
 }
 
-pub fn scroll_to(exhibit: Exhibit) { Window.reveal_row("log-{exhibit.log}", "{exhibit.line}") }
+pub fn scroll_to(log: Id, line: Size) { Window.reveal_row("log-{log}", "{line}") }
 
 // Scrolls to a line, even if it's folded or filtered away.
-pub fn uncover(exhibit: Exhibit) {
-  @folded.swap_remove(exhibit.log)
-  log = findings.all_machines[exhibit.clock].log
-  if not log.matching(@filter).has(exhibit.line) { @filter = "" }
-  scroll_to(exhibit)
+pub fn uncover(machine: Machine, line: Size) {
+  @folded.swap_remove(machine.id)
+  if not machine.log.matching(@filter).has(line) { @filter = "" }
+  scroll_to(machine.id, line)
 }

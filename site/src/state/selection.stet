@@ -38,7 +38,7 @@ pub fn pick_line(log: Id, line: Size) { pick_mark(it => it.highlight(log, line))
 // file may have put another highlight on its line.
 pub fn pick(exhibit: Exhibit) {
   pick_mark(_ => exhibit.id)
-  browsing.uncover(exhibit)
+  browsing.uncover(findings.all_machines[exhibit.clock], exhibit.line)
 }
 
 // If a link is being made, the mark completes it, in the same step to undo.

@@ -9,8 +9,10 @@ import ../state/findings
 import ../state/store
 
 live document: Text = match (findings.verdict, findings.compiled) {
-  (:contradictory(groups), _) => markdown.contradictions(store.current, findings.evidence, groups)
-  (_, some(found)) => markdown.timeline(store.current, findings.evidence, found)
+  (:contradictory(groups), _) =>
+    markdown.contradictions(store.current, findings.all_machines, findings.evidence, groups)
+  (_, some(found)) =>
+    markdown.timeline(store.current, findings.all_machines, findings.evidence, found)
   (_, none) => ""
 }
 

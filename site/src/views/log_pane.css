@@ -28,6 +28,17 @@ header > :global(.end) { margin-inline-start: auto; }
   overflow-wrap: anywhere;
 }
 
+.alert {
+  display: flex;
+  flex-wrap: wrap;
+  gap: 0 0.6rem;
+  margin: 0;
+  padding: 0.2rem 0.75rem;
+  border-radius: 0;
+  font-size: 0.8rem;
+}
+
+.alert button { font-size: inherit; }
 .nothing { margin: 0; padding: 0.75rem 1rem; }
 .lines { flex: 1; min-height: 0; overflow: auto; font: 0.75rem/1.125rem var(--mono); }
 .lines:focus-visible { outline-offset: -2px; }
@@ -49,6 +60,7 @@ header > :global(.end) { margin-inline-start: auto; }
 .note::before { content: "↳ "; }
 .tags { display: grid; gap: 2px; }
 .gutter { text-align: end; color: var(--muted-foreground); user-select: none; }
+.backward .gutter { color: var(--warning); font-weight: 700; text-decoration: underline wavy; }
 .text { white-space: pre-wrap; overflow-wrap: anywhere; }
 .stamp { color: var(--clock); }
 

@@ -7,13 +7,23 @@ import ../machines { Machine }
 import ../state/findings
 import ../state/selection
 import ../state/store
+import ../wording
 import ./evidence { Tag }
 import ../state/commands
 import ../state/browsing
 
 pub view LogPane(machine: Machine, filter: Str) {
+  var cursor: Size? = none
   live is_folded = browsing.folded.has(machine.id)
   live shown = machine.log.matching(filter)
+  live backward = machine.log.backward_lines()
+
+  // This doesn't highlight the line, since it's seldom evidence.
+  fn go_to(index: Size) {
+    browsing.uncover(machine, index)
+    @cursor = index
+    Window.focus("log-{machine.id}")
+  }
 
   <section
     class="log clock-{machine.clock % 6}"
@@ -52,13 +62,22 @@ pub view LogPane(machine: Machine, filter: Str) {
         </menus.MenuItem>
       </menus.Menu>
     </header>
-    if not @is_folded { <Lines machine={machine} shown={@shown}/> }
+    if @backward.first() is some(first) {
+      <p class="alert warning">
+        <span>"This log {wording.backward(@backward)}."</span>
+        <button class="link" aria-label="Go to line {first + 1} of {machine.name}" on.click={go_to(first)}>
+          "Go to line {first + 1}"
+        </button>
+      </p>
+    }
+    if not @is_folded {
+      <Lines machine={machine} shown={@shown} backward={@backward} cursor={edit @cursor}/>
+    }
   </section>
 }
 
 // The whole list is one stop for the Tab key, and the arrows move a cursor through it.
-view Lines(machine: Machine, shown: [Size]) {
-  var cursor: Size? = none
+view Lines(machine: Machine, shown: [Size], backward: [Size], edit cursor: Size?) {
   live marked = findings.evidence.filter(it => it.log == machine.id)
 
   fn pick(index: Size) {
@@ -100,6 +119,7 @@ view Lines(machine: Machine, shown: [Size]) {
       <div
         class="line"
         class.marked={not marks.is_empty()}
+        class.backward={backward.has(index)}
         class.cursor={index == @cursor}
         id={line_id(machine, index)}
         role="option"

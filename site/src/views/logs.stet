@@ -11,7 +11,7 @@ pub view Logs() {
   // The selected line stays in view, so that clearing a filter shows what was logged around it.
   fn filter_by(text: Str) {
     browsing.set_filter(text)
-    if selection.selected is some(exhibit) { browsing.scroll_to(exhibit) }
+    if selection.selected is some(exhibit) { browsing.scroll_to(exhibit.log, exhibit.line) }
   }
 
   <section class="logs" aria-label="Logs">

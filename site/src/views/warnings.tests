@@ -63,3 +63,18 @@ test "a quoted time that's its line's stamp is warned of" {
   expect tab.texts(css(".log .alert span")) == ["This log runs backward at 1 line, line 3."]
   expect opening(tab) == [backward_at(3)]
 }
+
+test "a warning leads to its first line, even in a long log that's folded and filtered" {
+  texts = List.filled_by(3000, i => "{if i is 1999 | 2499 { "09" } else { "10" }}:00:00 job {i}.")
+  tab = open_log("app", [texts.join("\n")])
+  tab.type("Filter the logs", "job 7.")
+  tab.click(css(".log .name"))
+  expect tab.texts(css(".log .alert span"))
+    == ["This log runs backward at 2 lines, starting with line 2000."]
+
+  tab.click("Go to line 2000 of app")
+  expect tab.bounding_box(line(1, 2000)).overlaps(tab.bounding_box(css("#log-1")))
+  expect tab.texts(css(".backward .gutter")) == ["2000"] and tab.count(css(".line .tag")) == 0
+  tab.press("enter")
+  expect tab.texts(css("#line-1-2000 .tag")) == ["E1"]
+}

@@ -1,0 +1,52 @@
+// Files that are given to the form for a log.
+import test_tabs { BrowserTab, css, open_tab }
+import ../steps { line, open_log }
+
+with test_tabs
+
+const web = ("web.log", "2027-01-07 02:14:07 a")
+const db = ("db.log", "2027-01-07 02:14:09 b")
+const notes = ("notes.txt", "hello")
+const no_stamps = "No timestamps were found. At least one line needs a time such as 02:14:07."
+
+fn drop(tab: BrowserTab, files: [(Str, Str)]) {
+  for (name, text) in files { tab.add_file(name, "text/plain", text.bytes) }
+  tab.drop_files(css("dialog textarea"), files.map(((name, _)) => name))
+}
+
+fn open_form() -> BrowserTab {
+  tab = open_tab("/")
+  tab.click("Paste your first log")
+  tab
+}
+
+test "files that are dropped together get a clock each, in one step to undo" {
+  tab = open_form()
+  drop(tab, [web, db])
+  expect tab.texts(css(".log .name")) == ["web", "db"]
+  for log in [1, 2] { tab.click(line(log, 1)) }
+  expect tab.texts(css(".summary"))[0].starts_with("2 events, in no known order.")
+
+  for _ in 0..2 { tab.click("Undo") }
+  expect tab.count(css(".log")) == 2
+  tab.click("Undo")
+  expect tab.count(css(".log")) == 0 and tab.is_disabled("Undo")
+}
+
+test "one file with no stamp keeps all of them out, and no incident is begun" {
+  tab = open_form()
+  drop(tab, [web, db, notes])
+  expect tab.texts(css("dialog [role=alert]")) == ["Nothing was added. notes.txt: {no_stamps}"]
+  tab.click("Cancel")
+  expect tab.is_visible("Paste your first log") and tab.count(css(".list .link")) == 0
+}
+
+test "files that are added to a log are joined to it" {
+  tab = open_log("app", ["2027-01-07 02:14:00 boot"])
+  tab.click("Options for app")
+  tab.click("Rename or add lines")
+  drop(tab, [web, db])
+  tab.click("Save")
+  expect tab.texts(css(".log .name")) == ["app"]
+  expect tab.texts(css(".text")) == ["2027-01-07 02:14:00 boot", web.1, db.1]
+}

@@ -50,3 +50,35 @@ test "files that are added to a log are joined to it" {
   expect tab.texts(css(".log .name")) == ["app"]
   expect tab.texts(css(".text")) == ["2027-01-07 02:14:00 boot", web.1, db.1]
 }
+
+test "each of several files becomes its own log, or none does, and a paste is never touched" {
+  set_time_limit(120s)
+  (files, names, refused): (List<(Str, Str)>, List<Text>, List<Text>) = each(
+    ([db, web], ["db", "web"], []),
+    ([web, ("web.log.1", db.1), ("queue .log", db.1)], ["web", "web.log.1", "queue"], []),
+    ([notes, web], [], ["notes.txt"]),
+    ([web, ("empty.log", ""), notes], [], ["empty.log", "notes.txt"]),
+    ([web, ("app.log", db.1)], [], ["app.log"]),
+    ([web, ("web", db.1)], [], ["web"]),
+    ([web, (".log", db.1)], [], [".log"]),
+  )
+  pasted = each("", "10:00:00 half done")
+  tab = open_log("app", ["2027-01-07 02:14:00 boot"])
+  tab.click("Add a log")
+  tab.type("Machine", "cache")
+  if not pasted.is_empty() { tab.paste("Log lines", pasted) }
+  drop(tab, files)
+
+  expect tab.texts(css(".log .name"))[1..] == names
+  for i, _ in names { expect tab.texts(css("#log-{i + 2} .text")) == [files[i].1] }
+  message = tab.texts(css("dialog [role=alert]")).join("")
+  for (name, _) in files {
+    expect message.contains(" {name}: ") == refused.any(it => it == name)
+  }
+
+  stays_open = not refused.is_empty() or not pasted.is_empty()
+  expect tab.count(css("dialog.log-dialog")) == if stays_open { 1 } else { 0 }
+  if stays_open {
+    expect tab.value("Log lines") == pasted and tab.value("Machine") == "cache"
+  }
+}

@@ -9,9 +9,6 @@ browser. It's written in Stet, whose pages are experimental, and has only been t
 In the first five, the page can state a wrong order as known, or call a true link a contradiction.
 The proofs don't prevent that, since they take each line's time and clock as given.
 
-3. **Should files that are dropped together be separate machines?** They're joined into one log,
-   which suits rotated files. But web.log and db.log then share a clock, and are ordered with no
-   links.
 5. **Do nanoseconds matter?** Digits past the sixth are dropped. So a chain of three lines within
    one microsecond is called a contradiction, and a backward link between two of them isn't.
    Counting in nanoseconds would take wider numbers throughout the rules.
@@ -32,6 +29,11 @@ Choose **Explore an example** to see a finished incident. For your own:
 4. Read the timeline. Select an event to see how long before or after it the others came, and drag
    a clock's slider to see which events can change places.
 5. **Export** it as Markdown. The **⋯** menu saves the whole incident as a file.
+
+Several files that are given at once for a new log become a log each, named after their files, in
+one step to undo. If one is unreadable, has no stamp or has a name that's taken, none is added. The
+form stays open if it holds pasted text. Taking each file for a machine is a guess that doesn't suit
+rotated files, so give those one at a time, or use **Rename or add lines**, which joins them.
 
 Work is saved as you go, and `?` lists the shortcuts. Changes to an open incident can be undone,
 until another tab changes that incident. The first screen says so if a saved incident can't be read.
@@ -213,6 +215,7 @@ With 3,000 lines and 20 highlights, a click or a key took under 60 ms when measu
 | rules/ | The proved reasoning about clocks. Start with clocks.stet |
 | logs/ | Finding timestamps, and timing each line |
 | incident.stet | What's saved |
+| log_files.stet | Making a log of each of several files |
 | machines, exhibits, report, markdown, wording, scale | Plain functions from an incident to what's shown |
 | conclusions.stet | Those steps in one call, with the claims from end to end |
 | state/, views/ | The page's vars and its markup |

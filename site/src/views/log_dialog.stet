@@ -4,6 +4,7 @@ import unicode
 import uploads
 import widgets/dialog
 import ../incident { Id, Incident }
+import ../log_files { LogFile }
 import ../logs/lines
 import ../machines
 import ../state/store
@@ -13,6 +14,7 @@ pub view LogDialog(editing: Id? = none, on.close) {
   var name = if editing is some(id) { store.current.logs.get(id)?.name else "" } else { "" }
   var pasted = ""
   var problem: Text? = none
+  var added = List<Text>()
 
   // If another tab removes the log, what's been pasted becomes a new one.
   live target: Id? = if editing is some(id) and store.current.logs.has(id) { id } else { none }
@@ -21,12 +23,12 @@ pub view LogDialog(editing: Id? = none, on.close) {
     (trimmed, texts) = (Text(unicode.trim(@name)), lines.split(@pasted))
     @problem = machines.name_problem(store.current.logs, trimmed, @target)
     if @problem is none and @target is none and not lines.has_stamp(texts) {
-      @problem = "No timestamps were found. At least one line needs a time such as 02:14:07."
+      @problem = log_files.no_stamps
     }
 
     if @problem is not none { return }
 
-    if not store.is_open { store.create(Incident(Clock.now())) }
+    begin_incident()
     match @target {
       some(id) => store.change(it => it.extend_log(id, trimmed, texts))
       none => store.change(it => { it.add_log(trimmed, texts) })
@@ -38,17 +40,43 @@ pub view LogDialog(editing: Id? = none, on.close) {
   action read_files(files: List<File>) {
     queue if running
 
+    var given = List<LogFile>()
     for file in files {
-      bytes = await Files.read_bytes(file) else {
-        @problem = "{Files.name(file)} couldn't be read."
-        continue
-      }
-
-      if not @pasted.is_empty() and not @pasted.ends_with("\n") { @pasted += "\n" }
-      @pasted += bytes.utf8_lossy()
-      file_name = Files.name(file)
-      if @name.is_blank() { @name = file_name.strip_suffix(".log") else file_name }
+      bytes = await Files.read_bytes(file)
+      given.push(LogFile { name: Files.name(file), text: bytes.map(it => it.utf8_lossy()) })
     }
+
+    if @target is not none or given.size < 2 {
+      for file in given { paste_file(file) }
+    } else if add_logs(given) and @pasted.is_blank() {
+      await on.close()
+    }
+  }
+
+  fn paste_file(file: LogFile) {
+    text = file.text else {
+      @problem = "{file.name} couldn't be read."
+      return
+    }
+
+    if not @pasted.is_empty() and not @pasted.ends_with("\n") { @pasted += "\n" }
+    @pasted += text
+    if @name.is_blank() { @name = file.machine_name() }
+  }
+
+  // Returns false if they're refused.
+  fn add_logs(files: [LogFile]) -> Bool {
+    logs = log_files.as_logs(files, store.current.logs) catch refused {
+      @problem = "Nothing was added. {refused.reasons.join(" ")}"
+      @added = []
+      return false
+    }
+
+    begin_incident()
+    store.change(it => for log in logs { it.add_log(log.name, log.lines.list()) })
+    @problem = none
+    @added = logs.map(it => it.name)
+    true
   }
 
   heading = if @target is none { "Add a machine's log" } else { "Edit this log" }
@@ -79,7 +107,11 @@ pub view LogDialog(editing: Id? = none, on.close) {
       <small class="muted">
         "Use one log for each clock. ISO 8601, nginx, Apache, syslog, Postgres, Redis, Kubernetes "
         "and Unix timestamps are all understood."
+        if @target is none { " Files that are given together become a log each." }
       </small>
+      if not @added.is_empty() {
+        <p class="alert success" role="status">"These logs were added: {@added.join(", ")}."</p>
+      }
       if @problem is some(problem) { <p class="alert danger" role="alert">{problem}</p> }
       <footer>
         <uploads.FileButton class="ghost choose" on.files={read_files(value)}>
@@ -92,4 +124,8 @@ pub view LogDialog(editing: Id? = none, on.close) {
       </footer>
     </form>
   </dialog.AlertDialog>
+}
+
+fn begin_incident() {
+  if not store.is_open { store.create(Incident(Clock.now())) }
 }

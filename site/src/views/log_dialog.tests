@@ -82,3 +82,13 @@ test "each of several files becomes its own log, or none does, and a paste is ne
     expect tab.value("Log lines") == pasted and tab.value("Machine") == "cache"
   }
 }
+
+test "a paste in the first form can still be added, once files have begun the incident" {
+  tab = open_form()
+  tab.type("Machine", "cache")
+  tab.paste("Log lines", "10:00:00 up")
+  drop(tab, [web, db])
+  expect tab.is_visible("These logs were added: web, db.")
+  tab.click("Add log")
+  expect tab.texts(css(".log .name")) == ["web", "db", "cache"]
+}

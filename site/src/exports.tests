@@ -14,7 +14,12 @@ pub fn exported(incident: Incident) -> Text {
     return markdown.contradictions(incident, found.all_machines, found.evidence, groups)
   }
 
-  markdown.timeline(incident, found.all_machines, found.evidence, found.compiled else panic("there's no report"))
+  markdown.timeline(
+    incident,
+    found.all_machines,
+    found.evidence,
+    found.compiled else panic("there's no report"),
+  )
 }
 
 test "the export says what the model does, whatever the links, zones and reference" (story: Story) {

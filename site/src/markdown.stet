@@ -50,7 +50,12 @@ fn step_sections(found: Report) -> List<Text> {
   sections
 }
 
-pub fn contradictions(outage: Incident, all: [Machine], evidence: [Exhibit], groups: [List<Link>]) -> Text {
+pub fn contradictions(
+  outage: Incident,
+  all: [Machine],
+  evidence: [Exhibit],
+  groups: [List<Link>],
+) -> Text {
   claim result
     == "# {plain(outage.heading())}\n\n{warnings(all)}{no_timeline}\n\n"
       + contradiction_sections(evidence, groups).join("\n\n")
@@ -88,7 +93,13 @@ fn link_passage(cause: Exhibit, effect: Exhibit) -> Text {
   "{heading}\n\n{plain(report.meaning(cause, effect))}\n\n{cited(cause)}\n\n{cited(effect)}"
 }
 
-fn document(outage: Incident, all: [Machine], evidence: [Exhibit], opening: Str, sections: [Text]) -> Text {
+fn document(
+  outage: Incident,
+  all: [Machine],
+  evidence: [Exhibit],
+  opening: Str,
+  sections: [Text],
+) -> Text {
   body = "{warnings(all)}{opening}\n\n{sections.join("\n\n")}"
   "# {plain(outage.heading())}\n\n{body}\n{withdrawals(outage, evidence)}"
 }

@@ -65,7 +65,11 @@ pub view LogPane(machine: Machine, filter: Str) {
     if @backward.first() is some(first) {
       <p class="alert warning">
         <span>"This log {wording.backward(@backward)}."</span>
-        <button class="link" aria-label="Go to line {first + 1} of {machine.name}" on.click={go_to(first)}>
+        <button
+          class="link"
+          aria-label="Go to line {first + 1} of {machine.name}"
+          on.click={go_to(first)}
+        >
           "Go to line {first + 1}"
         </button>
       </p>

@@ -62,6 +62,9 @@ The brief left these open:
   export lists it as withdrawn. Removing one contradiction may bring another to light.
 - **A link is there only once.** If a file repeats one, it's read as one link, which stands unless
   every copy is withdrawn. If a file puts two highlights on one line, both are kept.
+- **No two logs have one name.** If a file repeats a name, each later log gets the first free ending
+  of " (2)", " (3)" and so on. Names are compared exactly, so two that differ only in their spaces
+  can still look alike.
 - **A cause is strictly earlier than its effect,** by a microsecond or more. So a circle of links is
   a contradiction.
 - **A stamp covers the whole of its last digit.** 02:14:07 is any time in that second. So lines that
@@ -178,6 +181,8 @@ microseconds. They're about calls that return: that nothing panics or overflows 
 
 - Every highlight is on a line that exists, every link joins two different highlights, and no link
   is there twice. Merging a file's repeated links loses none, and one that stood still stands.
+- No two logs have one name. That's checked on every call that adds or renames a log, and proved of
+  a file once it's mended. Mending keeps each line, highlight, note and link, under its own id.
 - Linking two highlights leaves that link standing, withdrawing it keeps it as withdrawn, and
   deleting it removes it. Each leaves the other links, and the rest of the incident, as they were.
 - Removing a highlight takes only its links with it, and removing a log only its highlights and
@@ -214,7 +219,7 @@ With 3,000 lines and 20 highlights, a click or a key took under 60 ms when measu
 |-|-|
 | rules/ | The proved reasoning about clocks. Start with clocks.stet |
 | logs/ | Finding timestamps, and timing each line |
-| incident.stet | What's saved |
+| incident.stet, mending.stet | What's saved, and what's put right in a hand-edited file |
 | log_files.stet | Making a log of each of several files |
 | machines, exhibits, report, markdown, wording, scale | Plain functions from an incident to what's shown |
 | conclusions.stet | Those steps in one call, with the claims from end to end |

@@ -1,6 +1,7 @@
 // All that a person has entered about one outage. This is what's saved, and the rest is derived.
 import json { Json }
 import unicode
+import ./mending
 
 pub type Id = Int where it >= 1
 
@@ -63,6 +64,7 @@ pub type Incident {
 }
   claim every id, _ in @logs { id < @next_log }
   claim every id, _ in @marks { id < @next_mark }
+  claim have_own_names(@logs)
   // Every mark is on a line that's there, and every link joins two marks that are.
   claim every _, mark in @marks {
     @logs.get(mark.log) is some(log) and mark.line < log.lines.size
@@ -71,7 +73,63 @@ pub type Incident {
     link.cause != link.effect and @marks.has(link.cause) and @marks.has(link.effect)
   }
 
-pub Incident is Json
+pub spec fn have_own_names(logs: Map<Id, MachineLog>) -> Bool {
+  every id, log in logs {
+    every other_id, other in logs { id == other_id or log.name != other.name }
+  }
+}
+
+pub fn has_name(logs: Map<Id, MachineLog>, name: Str) -> Bool {
+  logs.any((_, log) => log.name == name)
+}
+
+// An incident as a file holds it, which a person may have edited. One that breaks these claims is
+// refused, and anything else is mended as it's read.
+pub type SavedIncident {
+  title: Text = "",
+  created: Moment,
+  logs: Map<Id, MachineLog> = Map(),
+  marks: Map<Id, Mark> = Map(),
+  links: MarkLinks = MarkLinks {},
+  reference: Id = 1,
+  next_log: Id = 1,
+  next_mark: Id = 1,
+}
+  claim every id, _ in @logs { id < @next_log }
+  claim every id, _ in @marks { id < @next_mark }
+  claim every _, mark in @marks {
+    @logs.get(mark.log) is some(log) and mark.line < log.lines.size
+  }
+  claim every link in @links.all {
+    link.cause != link.effect and @marks.has(link.cause) and @marks.has(link.effect)
+  }
+
+pub SavedIncident is Json
+
+pub Incident is StandIn {
+  fn stand_in(self) -> SavedIncident {
+    Incident { title, created, logs, marks, links, reference, next_log, next_mark } = copy self
+    SavedIncident { title, created, logs, marks, links, reference, next_log, next_mark }
+  }
+
+  fn from_stand_in(take saved: SavedIncident) -> Incident? {
+    // Every line, highlight, note and link is kept, under the id that it had.
+    claim result is some(found)
+      and (found.title, found.marks, found.links) == (saved.title, saved.marks, saved.links)
+      and every id: Id { found.logs.get(id)?.lines == saved.logs.get(id)?.lines }
+
+    Incident {
+      title: saved.title,
+      created: saved.created,
+      logs: mending.with_own_names(saved.logs),
+      marks: saved.marks,
+      links: saved.links,
+      reference: saved.reference,
+      next_log: saved.next_log,
+      next_mark: saved.next_mark,
+    }
+  }
+}
 
 pub fn Incident.new(created: Moment) -> Incident { Incident { created } }
 
@@ -90,6 +148,7 @@ pub fn Incident.file_stem(self) -> Text {
 }
 
 pub fn Incident.add_log(edit self, name: Str, take lines: List<Text>) -> ignorable Id {
+  require not has_name(@logs, name)
   claim result >= old @next_log
   claim @logs.get(result) is some(log) and log.name == name and log.lines[..] == old lines
   claim every other: Id {
@@ -106,7 +165,7 @@ pub fn Incident.add_log(edit self, name: Str, take lines: List<Text>) -> ignorab
 
 // Lines are only ever added at the end, so that marks stay on theirs.
 pub fn Incident.extend_log(edit self, id: Id, name: Str, more: [Text]) {
-  require @logs.has(id)
+  require @logs.has(id) and @logs.all((other, log) => other == id or log.name != name)
   claim @logs.get(id) is some(log)
     and log.name == name
     and log.lines[..] == (old @logs)[id].lines[..] + more

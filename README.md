@@ -65,6 +65,9 @@ The brief left these open:
 - **No two logs have one name.** If a file repeats a name, each later log gets the first free ending
   of " (2)", " (3)" and so on. Names are compared exactly, so two that differ only in their spaces
   can still look alike.
+- **A file's next id is set back** if it's over half of the largest number. It goes to just past the
+  ids that are in use or that a note or the title mentions, leaving aside any that are as high. A
+  removed id that nothing mentions may then be used again.
 - **A cause is strictly earlier than its effect,** by a microsecond or more. So a circle of links is
   a contradiction.
 - **A stamp covers the whole of its last digit.** 02:14:07 is any time in that second. So lines that

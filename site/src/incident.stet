@@ -5,6 +5,9 @@ import ./mending
 
 pub type Id = Int where it >= 1
 
+// Nobody gets this far by counting, so only a hand-edited file has a higher id or counter.
+pub const highest_counted = Int.max_value() / 2
+
 // One machine's log.
 pub data MachineLog { name: Text, lines: Frozen<List<Text>> }
 
@@ -62,8 +65,8 @@ pub type Incident {
   next_log: Id = 1,
   next_mark: Id = 1,
 }
-  claim every id, _ in @logs { id < @next_log }
-  claim every id, _ in @marks { id < @next_mark }
+  claim every id, _ in @logs { id < @next_log or id > highest_counted }
+  claim every id, _ in @marks { id < @next_mark or id > highest_counted }
   claim have_own_names(@logs)
   // Every mark is on a line that's there, and every link joins two marks that are.
   claim every _, mark in @marks {
@@ -95,8 +98,8 @@ pub type SavedIncident {
   next_log: Id = 1,
   next_mark: Id = 1,
 }
-  claim every id, _ in @logs { id < @next_log }
-  claim every id, _ in @marks { id < @next_mark }
+  claim every id, _ in @logs { id < @next_log or id > highest_counted }
+  claim every id, _ in @marks { id < @next_mark or id > highest_counted }
   claim every _, mark in @marks {
     @logs.get(mark.log) is some(log) and mark.line < log.lines.size
   }
@@ -105,6 +108,11 @@ pub type SavedIncident {
   }
 
 pub SavedIncident is Json
+
+// The ids that its title and its notes mention.
+fn SavedIncident.mentioned(self) -> List<Id> {
+  mending.ids_in(@title) + @marks.values().flat_map(mark => mending.ids_in(mark.note))
+}
 
 pub Incident is StandIn {
   fn stand_in(self) -> SavedIncident {
@@ -118,6 +126,9 @@ pub Incident is StandIn {
       and (found.title, found.marks, found.links) == (saved.title, saved.marks, saved.links)
       and every id: Id { found.logs.get(id)?.lines == saved.logs.get(id)?.lines }
 
+    // Half of all the ids are still to come.
+    claim result is some(found) and max(found.next_log, found.next_mark) <= highest_counted + 1
+
     Incident {
       title: saved.title,
       created: saved.created,
@@ -125,8 +136,8 @@ pub Incident is StandIn {
       marks: saved.marks,
       links: saved.links,
       reference: saved.reference,
-      next_log: saved.next_log,
-      next_mark: saved.next_mark,
+      next_log: mending.with_room(saved.next_log, saved.logs.keys() + [saved.reference]),
+      next_mark: mending.with_room(saved.next_mark, saved.marks.keys() + saved.mentioned()),
     }
   }
 }
@@ -147,9 +158,16 @@ pub fn Incident.file_stem(self) -> Text {
   if spaced.is_blank() { "incident" } else { spaced.words().list().join("-") }
 }
 
+// Only an id that was put in a file by hand can be in the way.
+fn first_free<T>(taken: Map<Id, T>, from: Id) -> Id {
+  var id = from
+  while taken.has(id) { id += 1 }
+  id
+}
+
 pub fn Incident.add_log(edit self, name: Str, take lines: List<Text>) -> ignorable Id {
   require not has_name(@logs, name)
-  claim result >= old @next_log
+  claim result >= old @next_log and not (old @logs).has(result)
   claim @logs.get(result) is some(log) and log.name == name and log.lines[..] == old lines
   claim every other: Id {
     other == result or @logs.get(other) == (old @logs).get(other)
@@ -157,8 +175,8 @@ pub fn Incident.add_log(edit self, name: Str, take lines: List<Text>) -> ignorab
 
   claim identical(self, Incident { ..old self, logs: @logs, next_log: @next_log })
 
-  id = @next_log
-  @next_log += 1
+  id = first_free(@logs, @next_log)
+  @next_log = id + 1
   @logs[id] = MachineLog { name, lines: Frozen.of(lines) }
   id
 }
@@ -220,8 +238,8 @@ pub fn Incident.highlight(edit self, log: Id, line: Size) -> Id? {
 
   if @mark_at(log, line) is some(existing) { return existing }
   if line >= (try @logs.get(log)).lines.size { return none }
-  id = @next_mark
-  @next_mark += 1
+  id = first_free(@marks, @next_mark)
+  @next_mark = id + 1
   @marks[id] = Mark { log, line }
   id
 }

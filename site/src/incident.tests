@@ -80,3 +80,12 @@ test "a link that a file repeats is read once, and stands if any copy does" (
     == is_withdrawn.map((ends, it) => (ends, it))
   expect json.try_decode<Incident>(json.encode(opened)) == opened
 }
+
+test "a file is written as it always was, and is refused if it would count to an id in use" {
+  saved =
+    `{"title":"","created":"1970-01-01T00:00:00.000Z","logs":[[1,{"name":"web","lines":["a"]}]],`
+      + `"marks":[[1,{"log":1,"line":0,"note":""}]],"links":[],"reference":1,"next_log":4,"next_mark":7}`
+  expect json.encode(json.decode<Incident>(saved)) == saved
+  expect json.try_decode<Incident>(saved.replace(`"next_log":4`, `"next_log":1`)) is none
+  expect json.try_decode<Incident>(saved.replace(`"next_mark":7`, `"next_mark":1`)) is none
+}

@@ -1,5 +1,6 @@
 // Puts right what a person can get wrong when they edit a saved incident by hand.
-import ./incident { Id, MachineLog }
+import unicode
+import ./incident { Id, MachineLog, highest_counted }
 
 // The first log with a name keeps it, and each later one gets the first ending that's free.
 pub fn with_own_names(logs: Map<Id, MachineLog>) -> Map<Id, MachineLog> {
@@ -18,4 +19,23 @@ pub fn with_own_names(logs: Map<Id, MachineLog>) -> Map<Id, MachineLog> {
   }
 
   named
+}
+
+// A counter that's too high to have been counted goes back to just past the ids that were.
+pub fn with_room(counter: Id, used: [Id]) -> Id {
+  claim result <= highest_counted + 1
+  claim if counter <= highest_counted {
+    result == counter
+  } else {
+    every id in used { id < result or id > highest_counted }
+  }
+
+  if counter <= highest_counted { return counter }
+  (used.filter(id => id <= highest_counted).max() else 0) + 1
+}
+
+// The ids in a text such as "see E3".
+pub fn ids_in(text: Str) -> List<Id> {
+  words = unicode.split_where(text, c => not unicode.is_word_char(c))
+  words.filter_map(word => Id.of(try word.strip_prefix("E")?.to_int()))
 }

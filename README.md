@@ -4,20 +4,6 @@ Highlight lines in logs from several machines, link causes to effects, and get a
 that allows for their disagreeing clocks. It's a web page with no server, and logs stay in your
 browser. It's written in Stet, whose pages are experimental, and has only been tried in Chromium.
 
-## Open questions for the owner
-
-In the first five, the page can state a wrong order as known, or call a true link a contradiction.
-The proofs don't prevent that, since they take each line's time and clock as given.
-
-5. **Do nanoseconds matter?** Digits past the sixth are dropped. So a chain of three lines within
-   one microsecond is called a contradiction, and a backward link between two of them isn't.
-   Counting in nanoseconds would take wider numbers throughout the rules.
-6. **Should the page ask before it discards?** Escape closes the log dialog with what was pasted.
-   Removing a log or a highlight can only be undone until the incident is closed or reloaded.
-7. **Should a hand-edited file be refused more often?** It can give two logs one name, which the
-   export doesn't tell apart until one is renamed. It can also set the next id to the largest
-   number, and then adding a log or a highlight fails. Refusing it would lock away its notes.
-
 ## Using it
 
 Choose **Explore an example** to see a finished incident. For your own:
@@ -36,7 +22,9 @@ form stays open if it holds pasted text. Taking each file for a machine is a gue
 rotated files, so give those one at a time, or use **Rename or add lines**, which joins them.
 
 Work is saved as you go, and `?` lists the shortcuts. Changes to an open incident can be undone,
-until another tab changes that incident. The first screen says so if a saved incident can't be read.
+until it's closed or reloaded, or another tab changes it. The page doesn't ask before it removes a
+log or a highlight, and Escape closes the log form with what was pasted. The first screen says so if
+a saved incident can't be read.
 
     stet run --watch    # serves the page, and needs Node 22.15 or later
     stet prove          # proves the claims
@@ -70,6 +58,8 @@ The brief left these open:
   removed id that nothing mentions may then be used again.
 - **A cause is strictly earlier than its effect,** by a microsecond or more. So a circle of links is
   a contradiction.
+- **Times count in microseconds,** and digits past the sixth are dropped. So a chain of three lines
+  within one microsecond is called a contradiction, and a backward link between two of them isn't.
 - **A stamp covers the whole of its last digit.** 02:14:07 is any time in that second. So lines that
   share a stamp aren't ordered, even in one log, unless links order them.
 - **A line with no stamp,** as in a stack trace, is somewhere between the stamps above and below it.

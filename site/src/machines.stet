@@ -1,6 +1,6 @@
 // An incident's machines, each with its log read.
 import ./incident { Id, MachineLog }
-import ./logs/lines { TimedLog }
+import ./logs/lines { ScannedLog, TimedLog }
 import ./rules/range { millisecond }
 
 // `clock` is its position among the machines, which is how the rules know it.
@@ -14,23 +14,28 @@ pub fn read_all(logs: Map<Id, MachineLog>, today: Moment) -> List<Machine> {
       and machine.clock == clock
       and machine.name == log.name
       and machine.log.lines.map(it => it.text) == log.lines[..]
-      and machine.log == Frozen.of(lines.read_times(log.lines, starting_time(logs, today)))
+      and machine.log == Frozen.of(lines.scan(log.lines).read_times(starting_time(scan_all(logs), today)))
   }
 
-  near = starting_time(logs, today)
+  scanned = scan_all(logs)
+  near = starting_time(scanned, today)
 
   var found = List<Machine>()
   for id, log in logs {
-    timed = Frozen.of(lines.read_times(log.lines, near))
+    timed = Frozen.of(scanned[found.size].read_times(near))
     found.push(Machine { id, clock: found.size, name: log.name, log: timed })
   }
 
   found
 }
 
+fn scan_all(logs: Map<Id, MachineLog>) -> List<ScannedLog> {
+  logs.map((_, log) => lines.scan(log.lines))
+}
+
 // A log that leaves out its year or its date borrows another log's, or else today's.
-fn starting_time(logs: Map<Id, MachineLog>, today: Moment) -> Int {
-  dated = logs.values().filter_map(log => lines.first_dated(log.lines))
+fn starting_time(logs: [ScannedLog], today: Moment) -> Int {
+  dated = logs.filter_map(log => log.first_dated())
   dated.first() else (today.ms() * millisecond)
 }
 

@@ -41,52 +41,50 @@ fn as_shown(line: Str) -> Text {
 
 pub fn has_stamp(texts: [Text]) -> Bool { texts.any(text => stamps.find(text) is not none) }
 
+// A log's lines, each with the stamp that it seems to have. Finding them is the slow part.
+pub type ScannedLog { pub readonly texts: [Text], found: List<Stamp?>, has_leader: Bool }
+  claim @found.size == @texts.size
+
+pub fn scan(texts: [Text]) -> ScannedLog {
+  found = texts.map(text => stamps.find(text))
+  ScannedLog { texts, has_leader: found.any(it => it?.leads == true), found }
+}
+
 // Whether other lines may go by a stamp's date and zone. If none in its log leads, any may be the
 // log's own.
-fn may_lend(stamp: Stamp, has_leader: Bool) -> Bool { stamp.leads or not has_leader }
+fn ScannedLog.may_lend(self, stamp: Stamp) -> Bool { stamp.leads or not @has_leader }
 
-fn lenders(found: [Stamp?], has_leader: Bool) -> List<Stamp> {
-  found.filter_map(it => it).filter(it => may_lend(it, has_leader))
+fn ScannedLog.lenders(self) -> List<Stamp> {
+  @found.filter_map(it => it).filter(it => @may_lend(it))
 }
 
 // The time of the first stamp that has a whole date to lend.
-pub fn first_dated(texts: [Text]) -> Int? {
-  has_leader = texts.any(text => stamps.find(text)?.leads == true)
-  for text in texts {
-    stamp = stamps.find(text) else continue
-    if may_lend(stamp, has_leader) and stamp.dating is :full(_) { return local_time(stamp, 0) }
-  }
-
-  none
+pub fn ScannedLog.first_dated(self) -> Int? {
+  local_time(try @lenders().first_where(it => it.dating is :full(_)), 0)
 }
 
 // A stamp that has no year or no date gets the one that puts it nearest to the last stamp that may
 // lend one. Until there's such a stamp, it goes by `near`.
-pub fn read_times(texts: [Text], near: Int) -> TimedLog {
-  claim result.lines.size == texts.size and every i, line in result.lines { line.text == texts[i] }
+pub fn ScannedLog.read_times(self, near: Int) -> TimedLog {
+  claim result.lines.size == @texts.size
+    and every i, line in result.lines { line.text == @texts[i] }
   claim every i in 0..result.lines.size { is_between_stamps(result.lines, i) }
 
-  var found = texts.map(text => stamps.find(text))
-  has_leader = found.any(it => it?.leads == true)
-  has_dates = lenders(found, has_leader).any(it => it.dating is not :undated)
-
-  // Among stamps that have dates, a bare time in mid-line is something else, such as a duration.
-  for edit candidate in found {
-    if has_dates and candidate?.is_doubtful == true { candidate = none }
-  }
-
-  first_zone = lenders(found, has_leader).filter_map(it => it.zone).first() else 0
+  lenders = @lenders()
+  has_dates = lenders.any(it => it.dating is not :undated)
+  first_zone = lenders.filter(it => counts(it, has_dates)).filter_map(it => it.zone).first() else 0
 
   var timed =
-    texts.map(text => Line { text, stamp: none, reading: Range { low: none, high: none } })
+    @texts.map(text => Line { text, stamp: none, reading: Range { low: none, high: none } })
   var previous = near - first_zone, named_zone = first_zone
-  for i, candidate in found {
+  for i, candidate in @found {
     stamp = candidate else continue
+    if not counts(stamp, has_dates) { continue }
     zone = if stamp.is_epoch { 0 } else { stamp.zone else named_zone }
     start = (local_time(stamp, previous + zone) else continue) - zone
     timed[i].stamp = (stamp.start, stamp.end)
     timed[i].reading = lasting(start, stamp.tick)
-    if may_lend(stamp, has_leader) {
+    if @may_lend(stamp) {
       previous = start
       named_zone = stamp.zone else named_zone
     }
@@ -95,6 +93,9 @@ pub fn read_times(texts: [Text], near: Int) -> TimedLog {
   fill_between_stamps(edit timed)
   TimedLog { lines: timed, zone: first_zone, has_dates }
 }
+
+// In a log that has dates, a bare time in mid-line is something else, such as a duration.
+fn counts(stamp: Stamp, has_dates: Bool) -> Bool { not (has_dates and stamp.is_doubtful) }
 
 // A stamp covers the whole of its last digit. The finest ones get a spare microsecond, so that a
 // cause and its effect can share one.

@@ -1,6 +1,8 @@
 import ../rules/range { hour, second }
 
-fn readings(text: Str) -> List<Range> { read_times(split(text), 0).lines.map(line => line.reading) }
+fn readings(text: Str) -> List<Range> {
+  scan(split(text)).read_times(0).lines.map(line => line.reading)
+}
 
 fn seconds_apart(text: Str) -> Int? {
   found = readings(text)
@@ -48,13 +50,13 @@ test "a line with no stamp is somewhere between its neighbors" {
 }
 
 test "a duration or a day that doesn't exist isn't taken for a stamp" {
-  log = read_times(["Jan 7 02:00:00 a", "took 00:00:30", "Feb 31 02:00:00 b"], 0)
+  log = scan(["Jan 7 02:00:00 a", "took 00:00:30", "Feb 31 02:00:00 b"]).read_times(0)
   expect log.lines.map(line => line.stamp is none) == [false, true, true]
 }
 
 test "a log with no dates borrows the nearest day" {
-  near = try first_dated(["10:00:00 no", "1970-01-03 23:00:00 yes"])
-  expect read_times(["01:00:00 a"], near).lines[0].reading.low == 3 * day + hour
+  near = try scan(["10:00:00 no", "1970-01-03 23:00:00 yes"]).first_dated()
+  expect scan(["01:00:00 a"]).read_times(near).lines[0].reading.low == 3 * day + hour
 }
 
 test "one o'clock comes after noon, however PM is written" {
@@ -73,15 +75,15 @@ test "a missing date is the nearest one, even if the zone has changed" {
 }
 
 test "a time that isn't taken for a stamp gives its log no zone and no dates" {
-  expect read_times(["window 01:00:00-02:00:00", "2027-01-07T02:14:07Z a"], 0).zone == 0
+  expect scan(["window 01:00:00-02:00:00", "2027-01-07T02:14:07Z a"]).read_times(0).zone == 0
   expect seconds_apart("INFO 02:14:07 a\nE1234 02:14:08 b\nINFO 02:14:09 c") == 2
 }
 
 test "a heading still lends its date, and a labeled time its zone" {
-  heading = read_times(["Opened 2027-01-05 02:00:00", "[02:14:07] a"], 0).lines[1]
+  heading = scan(["Opened 2027-01-05 02:00:00", "[02:14:07] a"]).read_times(0).lines[1]
   expect heading.reading.low == readings("2027-01-05 02:14:07")[0].low
 
   labeled = "level=info ts=2027-01-07T02:14:07+01:00 msg=a"
   expect seconds_apart("{labeled}\n2027/01/07 02:14:09 b") == 2
-  expect read_times([labeled, "took 00:00:30"], 0).lines[1].stamp is none
+  expect scan([labeled, "took 00:00:30"]).read_times(0).lines[1].stamp is none
 }

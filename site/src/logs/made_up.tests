@@ -25,7 +25,7 @@ fn written(notation: Notation, ms: Int) -> Text {
 
 // The milliseconds that a line's stamp gives, when the line above it has a whole date.
 fn stamped_time(text: Str) -> Int? {
-  line = lines.read_times([written(:iso, start), text], 0).lines[1]
+  line = lines.scan([written(:iso, start), text]).read_times(0).lines[1]
   if line.stamp is none { none } else { (try line.reading.low) / millisecond }
 }
 
@@ -154,15 +154,15 @@ fn line_of(parts: [Part]) -> Text {
 fn expect_same_behind(prefix: Str, texts: [Text]) {
   prefixed = texts.map(text => "{prefix}{text}")
   expect lines.has_stamp(prefixed) == lines.has_stamp(texts)
-  expect lines.first_dated(prefixed) == lines.first_dated(texts)
+  expect lines.scan(prefixed).first_dated() == lines.scan(texts).first_dated()
 
-  var expected = lines.read_times(texts, 0)
+  var expected = lines.scan(texts).read_times(0)
   for edit line in expected.lines {
     line.text = "{prefix}{line.text}"
     line.stamp = line.stamp.map(((from, to)) => (prefix.size + from, prefix.size + to))
   }
 
-  expect lines.read_times(prefixed, 0) == expected
+  expect lines.scan(prefixed).read_times(0) == expected
 }
 
 type Padding = Int where 1 <= it <= 4
@@ -196,7 +196,7 @@ test "a date that begins with its year is one stamp with its time" (days: u16, e
   before = sim.one_of(["", "[GIN] ", "web-1  |  INFO "])
   text = "{before}{stamp} - 500 | 00:00:30"
   expect stamped_time(text) == ms
-  expect lines.read_times([text], 0).lines[0].stamp == (before.size, before.size + stamp.size)
+  expect lines.scan([text]).read_times(0).lines[0].stamp == (before.size, before.size + stamp.size)
 }
 
 type DigitCount = Int where 1 <= it <= 20
@@ -291,7 +291,7 @@ test "a log that has named its zone gives every line's true time, in any mix of 
     truth.push(now)
   }
 
-  read = lines.read_times(texts, 0).lines.filter_map(it => it.reading.low)
+  read = lines.scan(texts).read_times(0).lines.filter_map(it => it.reading.low)
   expect read == truth.map(it => it * millisecond)
 }
 
@@ -305,9 +305,9 @@ test "lines that get no stamp change nothing about the rest of their log" (
       + style.write(start, if is_quoted { minutes } else { 60 })
   })
 
-  var whole = lines.read_times(texts, start * millisecond)
+  var whole = lines.scan(texts).read_times(start * millisecond)
   whole.lines.retain(it => it.stamp is not none)
-  expect lines.read_times(whole.lines.map(it => it.text), start * millisecond) == whole
+  expect lines.scan(whole.lines.map(it => it.text)).read_times(start * millisecond) == whole
 }
 
 test "a time that an indented line quotes is never its stamp, in any script" (notation: Notation) {

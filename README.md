@@ -136,7 +136,7 @@ dates. A warning changes no time and no order.
 That shows up a clock that was set back, as from CEST to CET, many quoted times, and a gap of 12 to
 24 hours in a log with no dates. It misses a jump forward, one back that's no more than a second
 beyond the pause between two lines, and any whole days of a gap in a log with no dates. A log with
-its newest line first is warned of, though its times are right.
+its newest line first is warned of, though its times may be right.
 
 ## What's proved
 
@@ -167,7 +167,8 @@ microseconds. They're about calls that return: that nothing panics or overflows 
 - A contradiction has all of its links under one heading, each with both of its lines. Each
   withdrawn link is named in a row at the end.
 - It begins with one warning for each log that runs backward, one for each that has no dates, and no
-  others. The lines that are found to run backward are exactly those that do, in order.
+  others. The lines that are found to run backward are exactly those that do, in order. Finding
+  whether a log has dates is only tested.
 - A quoted line never holds the fence that's around it.
 
 **Changes to an incident:**
@@ -201,6 +202,8 @@ microseconds. They're about calls that return: that nothing panics or overflows 
   twelve-hour clock, or in a mix of styles and zones.
 - **Which stamps lead and lend.** A quoted time is added anywhere among made-up logs, and every
   other stamp has to stay as it was.
+- **Which ending a repeated name gets,** and that a file with any ids can be added to without
+  reusing one that a note mentions. Made-up files have clashing names, and ids of every size.
 - **That an incident reads back from its file,** as it was saved by this version or an earlier one.
 
 With 3,000 lines and 20 highlights, a click or a key took under 60 ms when measured by hand. With

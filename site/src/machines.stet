@@ -14,7 +14,8 @@ pub fn read_all(logs: Map<Id, MachineLog>, today: Moment) -> List<Machine> {
       and machine.clock == clock
       and machine.name == log.name
       and machine.log.lines.map(it => it.text) == log.lines[..]
-      and machine.log == Frozen.of(lines.scan(log.lines).read_times(starting_time(scan_all(logs), today)))
+      and machine.log
+        == Frozen.of(lines.scan(log.lines).read_times(starting_time(scan_all(logs), today)))
   }
 
   scanned = scan_all(logs)

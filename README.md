@@ -34,8 +34,12 @@ a saved incident can't be read.
 ## The rules that it keeps
 
 - An effect never appears before its marked cause in the timeline, the chart or the export.
-- Two events are called ordered only if every clock offset allowed by the links agrees.
-- Links that no fixed offsets could satisfy are shown together as a contradiction.
+- An order is called known exactly when every offset that the links alone allow agrees. Any other
+  order that's given is marked as only by assumption, and holds for every offset that the links and
+  the assumptions allow.
+- Links and assumptions that no fixed offsets could satisfy are shown together as a contradiction.
+- With no standing assumption, the stamps and the links alone give every order, time, offset and
+  contradiction.
 - What a JSON line carries in its payload or its message never changes a time that its own time
   field gives.
 - Putting a container's name and a bar before each line of a log changes no line's time.
@@ -61,10 +65,11 @@ The brief left these open:
 - **Times count in microseconds,** and digits past the sixth are dropped. So a chain of three lines
   within one microsecond is called a contradiction, and a backward link between two of them isn't.
 - **A stamp covers the whole of its last digit.** 02:14:07 is any time in that second. So lines that
-  share a stamp aren't ordered, even in one log, unless links order them.
+  share a stamp aren't ordered, even in one log, unless links or assumptions order them.
 - **A line with no stamp,** as in a stack trace, is somewhere between the stamps above and below it.
   If the one below is earlier, it's any time from the one above.
-- **Nothing but links limits an offset.** Clocks that no links join could be any distance apart.
+- **Only links and assumptions limit an offset.** Clocks that neither joins could be any distance
+  apart.
 - **A missing year or date** is the one that puts a stamp nearest to the last one above it that may
   lend (see below). Until there's one, it goes by the first whole date that any log lends, or else
   by the day the incident was begun. A date such as 01/07/2027 is ambiguous, and is treated as
@@ -73,6 +78,39 @@ The brief left these open:
   time names none. The zones that are read are `Z`, `UTC` and numbers such as `+01:00`, `-0500` or
   `GMT+0100`. Any other counts as missing, so in a log that names none it shows up as part of that
   clock's offset.
+
+## Assumptions
+
+An assumption is something that you know, and the logs don't show. There are three kinds:
+
+- **Close clocks.** The clocks of two or more logs were all within some length of one another. Zero
+  means the same clock.
+- **A measured offset.** One log's clock was from so much to so much ahead of another's. A minus
+  sign means behind, and the ends may be equal.
+- **Lines in order.** In one log, each highlighted line came strictly before the highlighted lines
+  below it, including any that are highlighted later. That makes no line a cause.
+
+Each has a label and may have a reason, and can be edited, withdrawn, restored and deleted. It
+follows a renamed log, and doesn't cover one that's added later. Removing a log takes it out of each
+assumption, and deletes any that then says nothing.
+
+Those that stand hold together with the links, and the offsets, times, delays, steps, chart and
+sliders allow just what both allow. Each pair of events is in a **known** order, ordered **only by
+assumption**, or not to be put in order. If the links alone can't be satisfied, only that is shown.
+Otherwise a contradiction has links and assumptions, with none that's innocent, and quotes the lines
+whose order matters.
+
+The ticket left these open:
+
+- **A length** is one number and one unit, as in `1.5 s`, or just `0`. It has to come to whole
+  milliseconds, and to at most 1,000,000 h, which is enough for a clock that went back to 1970.
+- **A range runs from low to high,** so a clock that's 2 s to 3 s behind is from `-3 s` to `-2 s`.
+- **Clocks are compared as their stamps are read.** A zone that a log names is already allowed for,
+  and one that it doesn't name is part of its offset. So is a day that's wrongly guessed for a log
+  with no dates.
+- **Only Undo frees a label,** as it does a highlight's. Editing keeps the label, and leaves a
+  withdrawn assumption withdrawn.
+- **Two highlights that a file puts on one line** aren't ordered by their log's lines being in order.
 
 ## Which time is a line's stamp
 

@@ -28,10 +28,25 @@ pub fn Exhibit.source(self) -> Text { "{@machine}, line {@line + 1}" }
 pub fn Exhibit.caption(self) -> Text {
   if not @note.is_blank() { return @note }
   (start, end) = @stamp else return @quote.trim()
-  message = @quote[@quote.bytes.skip(end, after_stamp)..]
+  message = @quote[@quote.bytes.skip(past_brackets(@quote, end), after_stamp)..]
 
   // In JSON, the stamp may be the last field.
   if message.size > start / 2 { message } else { @quote }
+}
+
+// Just past the brackets that are open at a place in a line, or that place if they never close.
+fn past_brackets(line: [u8], place: Int) -> Int {
+  var awaited = List<u8>()
+  for at, byte in line {
+    if at >= place and awaited.is_empty() { return at }
+    match byte {
+      '[' => awaited.push(']')
+      '(' => awaited.push(')')
+      else => if awaited.last() == byte { _ = awaited.pop() }
+    }
+  }
+
+  if awaited.is_empty() { line.size } else { place }
 }
 
 // The evidence is in the order of the logs, which the timeline falls back on for a tie.

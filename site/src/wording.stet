@@ -45,6 +45,12 @@ fn signed_range(known: Range, minus: Str, plus: Str) -> Text {
   }
 }
 
+// One offset that's being tried, as in "as if db were 2 s behind web".
+pub fn supposing(machine: Str, ahead: Int, reference: Str) -> Text {
+  if ahead.abs() < millisecond { return "as if {machine} and {reference} had the same clock" }
+  "as if {machine} were {length(ahead)} {if ahead < 0 { "behind" } else { "ahead of" }} {reference}"
+}
+
 // Where a log runs backward, given the positions of those lines.
 pub fn backward(positions: [Size]) -> Text {
   require not positions.is_empty()

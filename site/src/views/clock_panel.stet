@@ -25,6 +25,7 @@ pub view ClockPanel(shown: Report, known: Clocks) {
           if known.events.any(it => it.clock == offset.clock) {
             <OffsetSlider
               offset={offset}
+              reference={shown.reference_name}
               likely={@likely.offsets[offset.clock]}
               tried={@tried.offsets[offset.clock]}
               on.guess={guess(offset.clock, value)}

@@ -31,6 +31,18 @@ fn centers(tab: BrowserTab, selector: Str) -> List<F64> {
   tab.bounding_boxes(css(selector)).map(box => box.x + box.width / 2.0)
 }
 
+fn tried(tab: BrowserTab) -> List<Text> {
+  tab.texts(css(".tried")).map(it => it.replace("The dots are drawn as if ", ""))
+}
+
+test "a slider says in a sentence what it's trying, even if that's no offset at all" {
+  tab = open_two_logs()
+  tab.click(line(2, 1))
+  expect tab.texts(css(".tried")) == ["The dots are drawn as if db and web had the same clock."]
+  tab.type("Try an offset for db", "0")
+  expect tab.texts(css(".tried")) == ["The dots are drawn as if db were 1 min ahead of web."]
+}
+
 fn is_near(a: F64, b: F64) -> Bool { (a - b).abs() < 1.5 }
 
 test "the chart draws bars between the events that limit them, and arrows between dots" {
@@ -56,10 +68,10 @@ test "the chart draws bars between the events that limit them, and arrows betwee
 test "a slider swaps unordered events, but never a cause and its effect" {
   tab = open_round_trip()
   tab.click(line(1, 2))
-  expect tab.texts(css(".tried")) == ["if 30.750 s behind"]
+  expect tried(tab) == ["db were 30.750 s behind web."]
 
   tab.type("Try an offset for db", "100")
-  expect tab.texts(css(".tried")) == ["if 31.500 s behind"]
+  expect tried(tab) == ["db were 31.500 s behind web."]
   late = centers(tab, ".dot")
   expect late[2] < late[1] < late[3] <= late[4]
 
@@ -69,18 +81,18 @@ test "a slider swaps unordered events, but never a cause and its effect" {
 
   // The guess was about the old reference, and means nothing for the new one.
   tab.type(css(".picker select"), "db")
-  expect tab.texts(css(".tried")) == ["if 30.750 s ahead"]
+  expect tried(tab) == ["web were 30.750 s ahead of db."]
 }
 
 test "one slider pushes another as far as the links between them demand" {
   tab = open_tab("/")
   tab.click("Explore an example")
   tab.type("Try an offset for queue", "100")
-  expect tab.texts(css(".tried"))[0] == "if 39.659 s ahead"
+  expect tried(tab)[0] == "queue were 39.659 s ahead of web."
 
   // The job now starts a microsecond after 02.118 by web's clock, and at 45.204 by its own.
   tab.type("Try an offset for database", "0")
-  expect tab.texts(css(".tried")) == ["if 43.085 s ahead", "if 20.710 s behind"]
+  expect tried(tab) == ["queue were 43.085 s ahead of web.", "database were 20.710 s behind web."]
   expect tab.value("Try an offset for queue") == "0"
 }
 
@@ -94,5 +106,5 @@ test "a slider still works if a stamp is thousands of years off" {
   link(tab, line(2, 1), line(1, 2))
   expect tab.value("Try an offset for db") == "50"
   tab.type("Try an offset for db", "100")
-  expect tab.texts(css(".tried")) == ["if 2912071 d 13 h 59 min 59.999 s behind"]
+  expect tried(tab) == ["db were 2912071 d 13 h 59 min 59.999 s behind web."]
 }

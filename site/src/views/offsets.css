@@ -14,6 +14,8 @@
 
 .machine { color: var(--clock); font-weight: 650; }
 strong { font-size: 1.05rem; }
-.slider { display: flex; align-items: center; gap: 0.5rem; margin-top: auto; }
-.slider input { flex: 1; min-width: 0; --ring: var(--clock); }
-.tried { flex: none; width: min(45%, 9.5rem); text-align: end; font-variant-numeric: tabular-nums; }
+.slider { display: grid; margin-top: auto; }
+.slider input { width: 100%; min-width: 0; --ring: var(--clock); }
+
+/* It has room to wrap, so that the chart doesn't move as the slider is dragged. */
+.tried { min-height: 2lh; font-variant-numeric: tabular-nums; }

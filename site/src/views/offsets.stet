@@ -43,7 +43,7 @@ fn advice(offset: Offset, reference: Str) -> Text? {
 
 // Tries the offsets that the links allow. Where they set no limit, it reaches a minute past
 // `likely`.
-pub view OffsetSlider(offset: Offset, likely: Int, tried: Int, on.guess: Int) {
+pub view OffsetSlider(offset: Offset, reference: Str, likely: Int, tried: Int, on.guess: Int) {
   // It runs from high to low, so that the machine's events move the way that it's dragged.
   live high = offset.range.high else (likely + minute)
 
@@ -51,7 +51,7 @@ pub view OffsetSlider(offset: Offset, likely: Int, tried: Int, on.guess: Int) {
   live width = i128(@high - (offset.range.low else (likely - minute)))
 
   notch = Int((i128(@high - tried) * notches + @width / 2) / max(@width, 1))
-  text = "{wording.length(tried)} {if tried < 0 { "behind" } else { "ahead" }}"
+  text = wording.supposing(offset.machine, tried, reference)
 
   <div class="slider">
     <input
@@ -63,6 +63,6 @@ pub view OffsetSlider(offset: Offset, likely: Int, tried: Int, on.guess: Int) {
       value={notch}
       on.input={on.guess(@high - Int(@width * value / notches))}
     />
-    <small class="muted tried">"if {text}"</small>
+    <small class="muted tried">"The dots are drawn {text}."</small>
   </div>
 }

@@ -106,7 +106,7 @@ fn check_entries(outage: Outage, timeline: Chapter) {
   for i, citation in cited {
     id = citation.id
     check_quote(outage, citation)
-    expect citation.when == span(times[i], outage.zone, start)
+    expect citation.when == span(times[i], outage.zone else 0, start)
     expect citation.causes
       == outage.standing().filter(it => it.effect == id).map(it => it.cause).sorted()
     expect citation.unordered == outage.facts.map(it => it.id).filter(other => {
@@ -120,6 +120,13 @@ fn check_entries(outage: Outage, timeline: Chapter) {
   expect summary.contains("in no known order") == (open == pairs and pairs > 0)
   expect summary.contains(". {open} of {pairs} pairs can't") == (0 < open < pairs)
   expect summary.contains("Times are by the clock of host {outage.reference}")
+  expect timeline.paragraphs.first_where(it => it.starts_with("Times are in"))
+    == outage.zone.map(it => "Times are in {zone_name(it)}.")
+}
+
+fn zone_name(zone: Int) -> Text {
+  if zone == 0 { return "UTC" }
+  "UTC{if zone < 0 { "-" } else { "+" }}{shown(zone.abs(), 0, 0)[..5]}"
 }
 
 // Times are in the reference's zone, and say so if they aren't on the day that the timeline starts.

@@ -23,6 +23,7 @@ fn introduction(found: Report) -> Text {
   var blocks = offset_blocks(found)
   blocks.push("## Timeline")
   blocks.push(plain("{found.summary()} {found.time_note()}"))
+  if found.zone is some(zone) { blocks.push("Times are in {zone}.") }
   blocks.push(
     "The steps happened in this order for every clock offset that the links allow. "
       + "Each clock is assumed to have been off by a fixed amount throughout."

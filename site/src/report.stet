@@ -26,6 +26,8 @@ pub type Report {
   pub readonly reference_name: Text,
   pub readonly dial: Dial,
   pub readonly date: Text?,
+  // It's none if the reference's log names no time zone.
+  pub readonly zone: Text?,
   pub readonly offsets: List<Offset>,
   pub readonly entries: List<Entry>,
 }
@@ -55,6 +57,7 @@ pub fn compile(known: Clocks, evidence: [Exhibit], all: [Machine], reference: Ma
     reference_name: reference.name,
     dial,
     date,
+    zone: if reference.log.names_zone { dial.zone_name() } else { none },
     offsets,
     entries,
   }

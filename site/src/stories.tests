@@ -60,7 +60,7 @@ pub data Outage {
   facts: List<Fact>,
   links: List<MarkLink>,
   reference: Host,
-  zone: Int,
+  zone: Int?,
 }
 
 // Two seconds before a new year, in milliseconds, so that stamps have to roll over.
@@ -133,7 +133,8 @@ pub fn Story.play(self) -> Outage {
   incident.reference = if @reference is some(host) { logs[host] } else { gone }
   reference = @reference else 0
   server = @servers[reference]
-  zone = if server.format.names_zone { server.zone_minutes(false) * minute } else { 0 }
+  is_named = server.format is :iso | :apache
+  zone: Int? = if is_named { server.zone_minutes(false) * minute } else { none }
   Outage { incident, facts, links, reference, zone }
 }
 

@@ -95,3 +95,10 @@ pub fn Dial.date(self) -> Text? {
   date = time.Date.from_day_number(try time.DayNumber.of(@usual_day))
   "{date.day} {time.month_names[date.month - 1]}"
 }
+
+// As in "UTC" or "UTC-03:30".
+pub fn Dial.zone_name(self) -> Text {
+  if @zone == 0 { return "UTC" }
+  (sign, size) = (if @zone < 0 { "-" } else { "+" }, @zone.abs())
+  "UTC{sign}{(size / hour).zero_pad(2)}:{(size % hour / minute).zero_pad(2)}"
+}

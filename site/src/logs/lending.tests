@@ -62,6 +62,7 @@ fn stamped(logs: [List<Text>]) -> List<TimedLog> {
   machines.read_all(outage.logs, outage.created).map(machine => TimedLog {
     lines: machine.log.lines.filter(it => it.stamp is not none),
     zone: machine.log.zone,
+    names_zone: machine.log.names_zone,
     has_dates: machine.log.has_dates,
   })
 }

@@ -17,7 +17,7 @@ pub data Line {
 }
 
 // `zone` is the first time zone that a stamp lends, or else UTC.
-pub data TimedLog { lines: List<Line>, zone: Int, has_dates: Bool }
+pub data TimedLog { lines: List<Line>, zone: Int, names_zone: Bool, has_dates: Bool }
 
 // Splits pasted text into lines. Blank ones are kept, except at the end, so that the line numbers
 // match the file's.
@@ -72,7 +72,8 @@ pub fn ScannedLog.read_times(self, near: Int) -> TimedLog {
 
   lenders = @lenders()
   has_dates = lenders.any(it => it.dating is not :undated)
-  first_zone = lenders.filter(it => counts(it, has_dates)).filter_map(it => it.zone).first() else 0
+  zones = lenders.filter(it => counts(it, has_dates)).filter_map(it => it.zone)
+  first_zone = zones.first() else 0
 
   var timed =
     @texts.map(text => Line { text, stamp: none, reading: Range { low: none, high: none } })
@@ -91,7 +92,7 @@ pub fn ScannedLog.read_times(self, near: Int) -> TimedLog {
   }
 
   fill_between_stamps(edit timed)
-  TimedLog { lines: timed, zone: first_zone, has_dates }
+  TimedLog { lines: timed, zone: first_zone, names_zone: not zones.is_empty(), has_dates }
 }
 
 // In a log that has dates, a bare time in mid-line is something else, such as a duration.

@@ -10,6 +10,11 @@
 
 h2 { font-size: 1.05rem; }
 
+/* What's scrolled to stays clear of the bar that a phone keeps at the top. */
+@media (width < 60rem) {
+  :root { scroll-padding-top: 2.5rem; }
+}
+
 /* Each machine keeps one color throughout the page. Red is left for contradictions. */
 .clock-0 { --clock: light-dark(#1d56c4, #8ab4ff); }
 .clock-1 { --clock: light-dark(#8a32b8, #d8a4f7); }

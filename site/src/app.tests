@@ -1,5 +1,5 @@
 import test_tabs { css, open_tab }
-import ./steps { line, link, open_round_trip }
+import ./steps { fill_log, line, link, open_round_trip }
 
 with test_tabs
 
@@ -29,6 +29,23 @@ test "turning to a phone's width keeps a half-pasted log, and everything fits" {
   expect not tab.overflows_horizontally(css("html"))
   link(tab, line(1, 3), line(1, 1))
   expect tab.count(css(".contradiction")) == 1 and not tab.overflows_horizontally(css("html"))
+}
+
+test "on a phone, the way to the timeline stays in view however long the logs are" {
+  tab = open_round_trip()
+  tab.resize(360, 640)
+  for name in ["queue", "cache", "proxy"] {
+    tab.click("Add a log")
+    fill_log(tab, name, "10:00:00 up\n".repeat(40))
+  }
+
+  tab.click(line(4, 1))
+  expect tab.bounding_box(css(".results")).y > 640.0
+  expect 0.0 <= tab.bounding_box("Go to the timeline").y < 100.0
+  tab.click("Go to the timeline")
+  expect 0.0 < tab.bounding_box(css(".results")).y < 100.0
+  tab.click("Go to the logs")
+  expect 0.0 < tab.bounding_box("Filter the logs").y < 100.0
 }
 
 test "clicking and typing at random never breaks the page" {

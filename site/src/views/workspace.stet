@@ -1,4 +1,5 @@
 // The screen for an open incident.
+import icons { Icon }
 import extra/panes { Pane, Panes }
 import ./logs { Logs }
 import ./results { Results }
@@ -21,8 +22,9 @@ pub view Workspace() {
     <Toolbar/>
     <main>
       if @is_narrow {
-        <Logs/>
-        <Results/>
+        <Signposts/>
+        <div id="logs-part"><Logs/></div>
+        <div id="findings-part"><Results/></div>
       } else {
         <Panes panes={sides}>
           view pane(index) {
@@ -32,4 +34,20 @@ pub view Workspace() {
       }
     </main>
   </div>
+}
+
+// These stay in view on a phone, where long logs push the timeline off the screen.
+view Signposts() {
+  <nav aria-label="Parts of the page">
+    <button class="ghost small" aria-label="Go to the logs" on.click={Window.scroll_to("logs-part")}>
+      <Icon name={icons.arrow_up}/>"Logs"
+    </button>
+    <button
+      class="ghost small"
+      aria-label="Go to the timeline"
+      on.click={Window.scroll_to("findings-part")}
+    >
+      <Icon name={icons.arrow_down}/>"Timeline"
+    </button>
+  </nav>
 }

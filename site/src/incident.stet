@@ -1,6 +1,7 @@
 // All that a person has entered about one outage. This is what's saved, and the rest is derived.
 import json { Json }
 import unicode
+import ./assumptions { Assumption, Statement }
 import ./mending
 
 pub type Id = Int where it >= 1
@@ -58,15 +59,18 @@ pub type Incident {
   pub readonly logs: Map<Id, MachineLog> = Map(),
   pub readonly marks: Map<Id, Mark> = Map(),
   pub readonly links: MarkLinks = MarkLinks {},
+  pub readonly assumptions: Map<Id, Assumption> = Map(),
   // The log whose clock the others are compared with. If it has gone, that's the first log.
   pub reference: Id = 1,
   // A removed id isn't used again, since a note may mention one, as in "see E3". Only Undo frees
   // one, and it takes back any such note first.
   next_log: Id = 1,
   next_mark: Id = 1,
+  next_assumption: Id = 1,
 }
   claim every id, _ in @logs { id < @next_log or id > highest_counted }
   claim every id, _ in @marks { id < @next_mark or id > highest_counted }
+  claim every id, _ in @assumptions { id < @next_assumption or id > highest_counted }
   claim have_own_names(@logs)
   // Every mark is on a line that's there, and every link joins two marks that are.
   claim every _, mark in @marks {
@@ -75,6 +79,7 @@ pub type Incident {
   claim every link in @links.all {
     link.cause != link.effect and @marks.has(link.cause) and @marks.has(link.effect)
   }
+  claim every _, assumption in @assumptions { assumption.statement.fits(@logs) }
 
 pub spec fn have_own_names(logs: Map<Id, MachineLog>) -> Bool {
   every id, log in logs {
@@ -94,40 +99,70 @@ pub type SavedIncident {
   logs: Map<Id, MachineLog> = Map(),
   marks: Map<Id, Mark> = Map(),
   links: MarkLinks = MarkLinks {},
+  assumptions: Map<Id, Assumption> = Map(),
   reference: Id = 1,
   next_log: Id = 1,
   next_mark: Id = 1,
+  next_assumption: Id = 1,
 }
   claim every id, _ in @logs { id < @next_log or id > highest_counted }
   claim every id, _ in @marks { id < @next_mark or id > highest_counted }
+  claim every id, _ in @assumptions { id < @next_assumption or id > highest_counted }
   claim every _, mark in @marks {
     @logs.get(mark.log) is some(log) and mark.line < log.lines.size
   }
   claim every link in @links.all {
     link.cause != link.effect and @marks.has(link.cause) and @marks.has(link.effect)
   }
+  claim every _, assumption in @assumptions { assumption.statement.fits(@logs) }
 
 pub SavedIncident is Json
 
-// The ids that its title and its notes mention.
-fn SavedIncident.mentioned(self) -> List<Id> {
-  mending.ids_in(@title) + @marks.values().flat_map(mark => mending.ids_in(mark.note))
+// The ids that its title, its notes and its reasons mention after a letter.
+fn SavedIncident.mentioned(self, letter: Str) -> List<Id> {
+  texts = @marks.map((_, it) => it.note) + @assumptions.map((_, it) => it.reason) + [@title]
+  texts.flat_map(text => mending.ids_in(text, letter))
 }
 
 pub Incident is StandIn {
   fn stand_in(self) -> SavedIncident {
-    Incident { title, created, logs, marks, links, reference, next_log, next_mark } = copy self
-    SavedIncident { title, created, logs, marks, links, reference, next_log, next_mark }
+    Incident {
+      title,
+      created,
+      logs,
+      marks,
+      links,
+      assumptions,
+      reference,
+      next_log,
+      next_mark,
+      next_assumption,
+    } = copy self
+
+    SavedIncident {
+      title,
+      created,
+      logs,
+      marks,
+      links,
+      assumptions,
+      reference,
+      next_log,
+      next_mark,
+      next_assumption,
+    }
   }
 
   fn from_stand_in(take saved: SavedIncident) -> Incident? {
-    // Every line, highlight, note and link is kept, under the id that it had.
+    // Every line, highlight, note, link and assumption is kept, under the id that it had.
     claim result is some(found)
       and (found.title, found.marks, found.links) == (saved.title, saved.marks, saved.links)
+      and found.assumptions == saved.assumptions
       and every id: Id { found.logs.get(id)?.lines == saved.logs.get(id)?.lines }
 
     // Half of all the ids are still to come.
-    claim result is some(found) and max(found.next_log, found.next_mark) <= highest_counted + 1
+    claim result is some(found)
+      and max(max(found.next_log, found.next_mark), found.next_assumption) <= highest_counted + 1
 
     Incident {
       title: saved.title,
@@ -135,9 +170,14 @@ pub Incident is StandIn {
       logs: mending.with_own_names(saved.logs),
       marks: saved.marks,
       links: saved.links,
+      assumptions: saved.assumptions,
       reference: saved.reference,
       next_log: mending.with_room(saved.next_log, saved.logs.keys() + [saved.reference]),
-      next_mark: mending.with_room(saved.next_mark, saved.marks.keys() + saved.mentioned()),
+      next_mark: mending.with_room(saved.next_mark, saved.marks.keys() + saved.mentioned("E")),
+      next_assumption: mending.with_room(
+        saved.next_assumption,
+        saved.assumptions.keys() + saved.mentioned("A"),
+      ),
     }
   }
 }
@@ -202,8 +242,24 @@ pub fn Incident.remove_log(edit self, id: Id) {
   claim every other, mark in old @marks { mark.log == id or @marks.get(other) == mark }
   claim every other, mark in @marks { (old @marks).get(other) == mark }
   claim @links.all == (old @links.all).filter(it => @marks.has(it.cause) and @marks.has(it.effect))
-  claim identical(self, Incident { ..old self, logs: @logs, marks: @marks, links: @links })
+  claim every other: Id {
+    @assumptions.get(other) == (old @assumptions).get(other)?.without_log(id)
+  }
 
+  claim identical(self, Incident {
+    ..old self,
+    logs: @logs,
+    marks: @marks,
+    links: @links,
+    assumptions: @assumptions,
+  })
+
+  var kept = Map<Id, Assumption>()
+  for other, assumption in @assumptions {
+    if assumption.without_log(id) is some(left) { kept[other] = left }
+  }
+
+  @assumptions = kept
   @logs.retain((other, _) => other != id)
   @marks.retain((_, mark) => mark.log != id)
   @links.all = @links.all.filter(link => @marks.has(link.cause) and @marks.has(link.effect))
@@ -313,4 +369,54 @@ pub fn Incident.unlink(edit self, cause: Id, effect: Id) {
   claim identical(self, Incident { ..old self, links: @links })
 
   @links.all.retain(link => not link.joins(cause, effect))
+}
+
+// An assumption that contradicts others is accepted, as a link is.
+pub fn Incident.assume(edit self, statement: Statement, reason: Str) -> ignorable Id {
+  require statement.fits(@logs)
+  claim old @next_assumption <= result < @next_assumption and not (old @assumptions).has(result)
+  claim @assumptions.get(result) == Assumption { statement, reason }
+  claim @keeps_others(old self, result)
+
+  id = first_free(@assumptions, @next_assumption)
+  @next_assumption = id + 1
+  @assumptions[id] = Assumption { statement, reason }
+  id
+}
+
+// One that's withdrawn stays so.
+pub fn Incident.restate(edit self, id: Id, statement: Statement, reason: Str) {
+  require statement.fits(@logs)
+  claim @assumptions.get(id)
+    == (old @assumptions).get(id).map(it => Assumption { ..it, statement, reason })
+  claim @keeps_others(old self, id)
+
+  if edit @assumptions.get(id) is some(it) { it = Assumption { ..it, statement, reason } }
+}
+
+pub fn Incident.set_withdrawn(edit self, id: Id, is_withdrawn: Bool) {
+  claim @assumptions.get(id)
+    == (old @assumptions).get(id).map(it => Assumption { ..it, is_withdrawn })
+  claim @keeps_others(old self, id)
+
+  if edit @assumptions.get(id) is some(it) { it.is_withdrawn = is_withdrawn }
+}
+
+pub fn Incident.remove_assumption(edit self, id: Id) {
+  claim not @assumptions.has(id) and @keeps_others(old self, id)
+
+  @assumptions.retain((other, _) => other != id)
+}
+
+// Nothing has changed but one assumption, and no label has been freed.
+spec fn Incident.keeps_others(self, before: Incident, id: Id) -> Bool {
+  identical(self, Incident {
+    ..before,
+    assumptions: @assumptions,
+    next_assumption: @next_assumption,
+  })
+    and @next_assumption >= before.next_assumption
+    and every other: Id {
+      other == id or @assumptions.get(other) == before.assumptions.get(other)
+    }
 }

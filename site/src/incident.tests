@@ -1,3 +1,5 @@
+import ./assumptions { Closeness, Measurement }
+
 // Marks 1 and 3 are in the first log, and mark 2 is in the second.
 fn linked() -> Incident {
   var incident = Incident(Moment.epoch())
@@ -81,11 +83,59 @@ test "a link that a file repeats is read once, and stands if any copy does" (
   expect json.try_decode<Incident>(json.encode(opened)) == opened
 }
 
-test "a file is written as it always was, and is refused if it would count to an id in use" {
+test "an older file gains only its lack of assumptions, and is refused if it would count to an id in use" {
   saved =
     `{"title":"","created":"1970-01-01T00:00:00.000Z","logs":[[1,{"name":"web","lines":["a"]}]],`
       + `"marks":[[1,{"log":1,"line":0,"note":""}]],"links":[],"reference":1,"next_log":4,"next_mark":7}`
-  expect json.encode(json.decode<Incident>(saved)) == saved
+  expect json.encode(json.decode<Incident>(saved))
+    == saved
+      .replace(`"reference"`, `"assumptions":[],"reference"`)
+      .replace("7}", `7,"next_assumption":1}`)
   expect json.try_decode<Incident>(saved.replace(`"next_log":4`, `"next_log":1`)) is none
   expect json.try_decode<Incident>(saved.replace(`"next_mark":7`, `"next_mark":1`)) is none
+}
+
+// Three logs, with an assumption of each kind.
+fn assuming() -> Incident {
+  var incident = linked()
+  incident.add_log("queue", ["d"])
+  incident.assume(:close(Closeness { logs: [1, 2, 3], within_ms: 1000 }), "NTP")
+  incident.assume(:ahead(Measurement { log: 2, other: 1, least_ms: -5, most_ms: 7 }), "")
+  incident.assume(:in_order(3), "")
+  incident.set_withdrawn(2, true)
+  incident
+}
+
+test "a log that goes is taken out of each assumption, and labels aren't used again" {
+  var incident = assuming()
+  incident.remove_log(1)
+  expect incident.assumptions.keys() == [1, 3]
+  expect incident.assumptions[1]
+    == Assumption { statement: :close(Closeness { logs: [2, 3], within_ms: 1000 }), reason: "NTP" }
+  incident.remove_log(3)
+  expect incident.assumptions.is_empty() and incident.assume(:in_order(2), "") == 4
+}
+
+test "assumptions read back from a file, unless the form would have refused one" {
+  saved = json.encode(assuming())
+  expect json.try_decode<Incident>(saved) == assuming()
+  (good, bad) = each(
+    ("[1,2,3]", "[1,2,4]"),
+    ("[1,2,3]", "[2,2]"),
+    (`"within_ms":1000`, `"within_ms":-1`),
+    (`"within_ms":1000`, `"within_ms":3600000000001`),
+    (`"other":1`, `"other":2`),
+    (`"least_ms":-5`, `"least_ms":8`),
+    (`"in_order":3`, `"in_order":4`),
+    (`"next_assumption":4`, `"next_assumption":3`),
+  )
+  expect json.try_decode<Incident>(saved.replace(good, bad)) is none
+}
+
+test "a file's next label is set back to just past those that it uses or mentions" {
+  saved =
+    json.encode(assuming()).replace(`"next_assumption":4`, `"next_assumption":9223372036854775807`)
+  (reason, next) = each(("NTP", 4), ("as A6 did, unlike E9", 7))
+  var incident = json.decode<Incident>(saved.replace("NTP", reason))
+  expect incident.assume(:in_order(1), "") == next
 }

@@ -34,8 +34,8 @@ pub fn with_room(counter: Id, used: [Id]) -> Id {
   (used.filter(id => id <= highest_counted).max() else 0) + 1
 }
 
-// The ids in a text such as "see E3".
-pub fn ids_in(text: Str) -> List<Id> {
+// The ids in a text such as "see E3", where the letter is "E".
+pub fn ids_in(text: Str, letter: Str) -> List<Id> {
   words = unicode.split_where(text, c => not unicode.is_word_char(c))
-  words.filter_map(word => Id.of(try word.strip_prefix("E")?.to_int()))
+  words.filter_map(word => Id.of(try word.strip_prefix(letter)?.to_int()))
 }

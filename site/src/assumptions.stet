@@ -53,7 +53,9 @@ pub fn Assumption.without_log(self, gone: Id) -> Assumption? {
   claim if result is some(left) {
     left == Assumption { ..self, statement: left.statement }
       and left.statement.says_something()
-      and every log: Id { left.statement.names(log) == (log != gone and @statement.names(log)) }
+      and every log: Id {
+        left.statement.names(log) == (log != gone and @statement.names(log))
+      }
   }
 
   // Close clocks stay as close, for as long as two of them are left.

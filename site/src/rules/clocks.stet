@@ -1,7 +1,8 @@
-// What links between events reveal about the clocks that stamped them.
+// What links between events, and any assumptions, reveal about the clocks that stamped them.
 //
 // A *scenario* is one way that things could have happened. It's a list of true times: first the
 // time at which each clock read zero, which fixes that clock's offset, and then each event's time.
+import ./beliefs { Belief, all_hold }
 import ./bounds { Bounds, Limit, Scenario, obeys_all }
 import ./range { Range, is_in }
 
@@ -26,11 +27,12 @@ pub spec fn keeps_links(scenario: Scenario, count: Int, links: [Link]) -> Bool {
   }
 }
 
-// Some clocks, the events that they stamped, and links that don't contradict each other.
+// Some clocks, the events that they stamped, and links and assumptions that can all hold.
 pub type Clocks {
   pub readonly count: Size,
   pub readonly events: List<Event>,
   pub readonly links: List<Link>,
+  pub readonly assumed: List<Belief> = [],
   bounds: Bounds,
 }
   claim @bounds.size == @count + @events.size
@@ -38,15 +40,19 @@ pub type Clocks {
   claim every scenario: Scenario {
     if scenario.times.size == @bounds.size {
       obeys_all(scenario.times, @bounds.limits)
-        == (fits_readings(scenario, @count, @events) and keeps_links(scenario, @count, @links))
+        == (fits_readings(scenario, @count, @events)
+          and keeps_links(scenario, @count, @links)
+          and all_hold(scenario, @count, @assumed))
     }
   }
 
-// Whether the logs and the links allow this scenario. The other claims rest on this definition.
+// Whether the logs, the links and the assumptions allow this scenario. The other claims rest on
+// this definition.
 pub spec fn Clocks.allows(self, scenario: Scenario) -> Bool {
   scenario.times.size == @count + @events.size
     and fits_readings(scenario, @count, @events)
     and keeps_links(scenario, @count, @links)
+    and all_hold(scenario, @count, @assumed)
 }
 
 // So a claim about every scenario that's allowed is never about nothing.
@@ -59,6 +65,7 @@ pub proof fn some_scenario_is_allowed(known: Clocks) {
 pub fn Clocks.new(count: Size, events: [Event]) -> Clocks {
   require events.all(event => event.clock < count)
   claim result.count == count and result.events == events and result.links.is_empty()
+  claim result.assumed.is_empty()
 
   var known = Bounds(count + events.size)
   for i, event in events { confine(edit known, event.clock, count + i, event.reading) }
@@ -90,7 +97,7 @@ fn confine(edit known: Bounds, from: Size, to: Size, gap: Range) {
 // Returns false, and changes nothing, if no scenario keeps this link along with the others.
 pub fn Clocks.add(edit self, link: Link) -> Bool {
   require link.cause < @events.size and link.effect < @events.size
-  claim @count == old @count and @events == old @events
+  claim @count == old @count and @events == old @events and @assumed == old @assumed
   claim if result { @links == old @links + [link] } else { identical(self, old self) }
   claim result or every scenario: Scenario {
     not (@allows(scenario) and keeps_links(scenario, @count, [link]))
@@ -100,6 +107,31 @@ pub fn Clocks.add(edit self, link: Link) -> Bool {
   if not @bounds.add(limit) { return false }
   @links.push(link)
   true
+}
+
+// The same with these assumptions too. It's none if no scenario keeps them along with the rest.
+pub fn Clocks.assuming(self, more: [Belief]) -> Clocks? {
+  claim (result is none)
+    == every scenario: Scenario { not (@allows(scenario) and all_hold(scenario, @count, more)) }
+  claim if result is some(found) {
+    (found.count, found.events, found.links) == (@count, @events, @links)
+      and found.assumed == @assumed + more
+  }
+
+  claim if more.is_empty() { result == self }
+
+  var narrowed = copy @bounds
+  for limit in beliefs.limits_of(@count, more) {
+    if not narrowed.add(limit) { return none }
+  }
+
+  Clocks {
+    count: @count,
+    events: @events,
+    links: @links,
+    assumed: @assumed + more,
+    bounds: narrowed,
+  }
 }
 
 fn gap_between(known: Bounds, from: Size, to: Size) -> Range {

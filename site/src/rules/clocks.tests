@@ -1,4 +1,4 @@
-import ./small_worlds { World, clock_count, event_count }
+import ./small_worlds { Hunch, World, as_beliefs, clock_count, event_count }
 
 fn at(clock: Size, tick: Int) -> Event { Event { clock, reading: Range { low: tick, high: tick } } }
 
@@ -45,6 +45,29 @@ test "every answer agrees with trying every scenario" (world: World) {
   }
 
   // Stamps here are so close that no limit on an offset allows five ticks or more.
+  offsets = ways.map(way => way.offsets[1])
+  (least, most) = (try offsets.min(), try offsets.max())
+  expect clocks.offset(1, 0).low == if least > -5 { some(least) } else { none }
+  expect clocks.offset(1, 0).high == if most < 5 { some(most) } else { none }
+}
+
+test "with assumptions, every answer agrees with trying every scenario" (
+  world: World,
+  hunches: List<Hunch>,
+) {
+  var known = Clocks(clock_count, world.events())
+  for link in world.links().first_items(2) { _ = known.add(link) }
+
+  ways = world.believed(known.links, as_beliefs(hunches))
+  narrowed = known.assuming(as_beliefs(hunches))
+  expect (narrowed is none) == ways.is_empty()
+  clocks = narrowed else return
+  for a in 0..event_count {
+    for b in 0..event_count {
+      expect clocks.is_before(a, b) == ways.all(way => way.times[a] < way.times[b])
+    }
+  }
+
   offsets = ways.map(way => way.offsets[1])
   (least, most) = (try offsets.min(), try offsets.max())
   expect clocks.offset(1, 0).low == if least > -5 { some(least) } else { none }

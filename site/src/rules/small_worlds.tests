@@ -1,5 +1,6 @@
 // Worlds so small that a test can try every scenario, and so knows the right answers without
 // any of the code that it checks.
+import ./beliefs { Belief, Placed }
 import ./clocks { Event, Link }
 import ./range { Range }
 
@@ -60,4 +61,43 @@ fn World.true_times(self, offsets: [Int]) -> List<List<Int>> {
   }
 
   ways
+}
+
+pub type Slack = Int where 0 <= it <= 1
+pub type Lead = Int where -1 <= it <= 1
+
+// `in_order` has each event's line, if it's in that log.
+pub type Hunch =
+  | close(clocks: [Bool; 3], within: Slack)
+  | ahead(clock: Clock, other: Clock, least: Lead, slack: Slack)
+  | in_order(lines: [Tick?; 4])
+
+pub fn as_beliefs(hunches: [Hunch]) -> List<Belief> {
+  List.filled_by(min(hunches.size, 3), id => Belief {
+    id,
+    rule: match hunches[id] {
+      :close(clocks, within) =>
+        :close([0, 1, 2].filter_map(it => if clocks[it] { Size.of(it) } else { none }), within)
+      :ahead(clock, other, least, slack) => :ahead(clock, other, least, least + slack)
+      :in_order(lines) =>
+        :in_order([0, 1, 2, 3].filter_map(event => Placed { event, line: try lines[event] }))
+    },
+  })
+}
+
+// The ways in which the assumptions are true too.
+pub fn World.believed(self, links: [Link], assumed: [Belief]) -> List<Happening> {
+  @happenings(links).filter(way => assumed.all(belief => way.bears_out(belief)))
+}
+
+pub fn Happening.bears_out(self, belief: Belief) -> Bool {
+  match belief.rule {
+    :close(clocks, within) => {
+      offsets = clocks.map(it => @offsets[it])
+      (offsets.max() else 0) - (offsets.min() else 0) <= within
+    }
+    :ahead(clock, other, least, most) => least <= @offsets[clock] - @offsets[other] <= most
+    :in_order(lines) =>
+      lines.all(a => lines.all(b => a.line >= b.line or @times[a.event] < @times[b.event]))
+  }
 }

@@ -39,7 +39,11 @@ pub view Workspace() {
 // These stay in view on a phone, where long logs push the timeline off the screen.
 view Signposts() {
   <nav aria-label="Parts of the page">
-    <button class="ghost small" aria-label="Go to the logs" on.click={Window.scroll_to("logs-part")}>
+    <button
+      class="ghost small"
+      aria-label="Go to the logs"
+      on.click={Window.scroll_to("logs-part")}
+    >
       <Icon name={icons.arrow_up}/>"Logs"
     </button>
     <button

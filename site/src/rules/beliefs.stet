@@ -79,3 +79,14 @@ fn order_limits(count: Size, lines: [Placed]) -> List<Limit> {
 
   found
 }
+
+// The same assumptions, but with only these events held in order.
+pub fn among(assumed: [Belief], events: [Size]) -> List<Belief> {
+  assumed.map(belief => match belief.rule {
+    :in_order(lines) => Belief {
+      ..belief,
+      rule: :in_order(lines.filter(it => events.has(it.event))),
+    }
+    else => copy belief
+  })
+}

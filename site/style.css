@@ -6,6 +6,7 @@
   --mono: ui-monospace, "SF Mono", Menlo, Consolas, "DejaVu Sans Mono", monospace;
   --marker: light-dark(#fff3b8, #3d3512);
   --marker-strong: light-dark(#ffe266, #574a10);
+  --belief: light-dark(#0b6a86, #74d0ec);
 }
 
 h2 { font-size: 1.05rem; }

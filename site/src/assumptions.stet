@@ -1,5 +1,7 @@
 // What a person knows about the clocks, though the logs don't show it.
 import ./incident { Id, MachineLog }
+import ./rules/range { Range, millisecond }
+import ./wording
 
 // A million hours. That's enough for a clock that went back to 1970, and far from overflowing.
 pub const longest_ms = 1_000_000 * 3_600_000
@@ -72,4 +74,22 @@ pub fn Assumption.without_log(self, gone: Id) -> Assumption? {
 
   if statement.names(gone) or not statement.says_something() { return none }
   Assumption { ..self, statement }
+}
+
+// A sentence, with the names that the logs have now.
+pub fn Statement.in_words(self, logs: Map<Id, MachineLog>) -> Text {
+  require @fits(logs)
+
+  named = wording.series(logs.keys().filter(id => @names(id)).map(id => logs[id].name))
+  match self {
+    :close(Closeness { within_ms: 0, .. }) | :ahead(Measurement { least_ms: 0, most_ms: 0, .. }) =>
+      "The logs of {named} had the same clock."
+    :close(it) => "The clocks of {named} were within {wording.length(it.within_ms * millisecond)} of one another."
+    :ahead(it) => {
+      offset =
+        wording.offset(Range { low: it.least_ms * millisecond, high: it.most_ms * millisecond })
+      "Compared with the clock of {logs[it.other].name}, that of {logs[it.log].name} was {offset}."
+    }
+    :in_order(_) => "In the log of {named}, each highlighted line came before those below it."
+  }
 }

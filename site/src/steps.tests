@@ -52,3 +52,59 @@ pub fn open_round_trip() -> BrowserTab {
   link(tab, line(2, 2), line(1, 3))
   tab
 }
+
+// Adds a log for each name, and highlights all of their lines in turn.
+pub fn open_marked(logs: [(Str, Str)]) -> BrowserTab {
+  tab = open_logs(logs)
+  for i, (_, text) in logs {
+    for number in 1..=text.lines().size { tab.click(line(i + 1, number)) }
+  }
+
+  tab
+}
+
+pub fn open_logs(logs: [(Str, Str)]) -> BrowserTab {
+  tab = open_log(logs[0].0, [logs[0].1])
+  for (name, text) in logs[1..] {
+    tab.click("Add a log")
+    fill_log(tab, name, text)
+  }
+
+  tab
+}
+
+pub fn show_assumptions(tab: BrowserTab) { tab.click(css("[role=tab]:nth-child(3)")) }
+pub fn show_timeline(tab: BrowserTab) { tab.click(css("[role=tab]:first-child")) }
+
+fn begin_assumption(tab: BrowserTab, kind: Str) {
+  show_assumptions(tab)
+  tab.click("State an assumption")
+  tab.type(css("dialog .kind"), kind)
+}
+
+pub fn assume_close(tab: BrowserTab, names: [Str], within: Str, reason: Str = "") {
+  begin_assumption(tab, "Close clocks")
+  for name in names {
+    tab.type(css("#close-logs"), name)
+    tab.click(css("dialog [role=option]", text: name))
+  }
+
+  tab.type("Within", within)
+  tab.type("Reason (optional)", reason)
+  tab.click("Save")
+}
+
+pub fn assume_ahead(tab: BrowserTab, name: Str, least: Str, most: Str, other: Str) {
+  begin_assumption(tab, "A measured offset")
+  tab.type(css("dialog .log-choice"), name)
+  tab.type(css("dialog .other-choice"), other)
+  tab.type("From", least)
+  tab.type("To", most)
+  tab.click("Save")
+}
+
+pub fn assume_in_order(tab: BrowserTab, name: Str) {
+  begin_assumption(tab, "Lines in order")
+  tab.type(css("dialog .log-choice"), name)
+  tab.click("Save")
+}

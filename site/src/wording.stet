@@ -23,7 +23,10 @@ pub fn length(amount: Int) -> Text {
 }
 
 // How a clock compares with the reference, as in "2 s to 3.250 s behind".
-pub fn offset(known: Range) -> Text { signed_range(known, "behind", "ahead") }
+pub fn offset(known: Range) -> Text {
+  if known.low == 0 and known.high == 0 { return "the same clock" }
+  signed_range(known, "behind", "ahead")
+}
 
 // How an event compares with another, as in "at least 2 s after".
 pub fn delay(known: Range) -> Text { signed_range(known, "before", "after") }
@@ -32,6 +35,8 @@ fn signed_range(known: Range, minus: Str, plus: Str) -> Text {
   least = known.low.map(it => it.floor_div(millisecond) * millisecond)
   most = known.high.map(it => -(-it).floor_div(millisecond) * millisecond)
   match (least, most) {
+    (some(low), some(high)) if low == high =>
+      "exactly {length(low)} {if low < 0 { minus } else { plus }}"
     (some(low), some(high)) if low >= 0 => "{length(low)} to {length(high)} {plus}"
     (some(low), some(high)) if high <= 0 => "{length(high)} to {length(low)} {minus}"
     (some(low), some(high)) => "from {length(low)} {minus} to {length(high)} {plus}"
@@ -49,6 +54,12 @@ fn signed_range(known: Range, minus: Str, plus: Str) -> Text {
 pub fn supposing(machine: Str, ahead: Int, reference: Str) -> Text {
   if ahead.abs() < millisecond { return "as if {machine} and {reference} had the same clock" }
   "as if {machine} were {length(ahead)} {if ahead < 0 { "behind" } else { "ahead of" }} {reference}"
+}
+
+// As in "web, queue and db".
+pub fn series(names: [Text]) -> Text {
+  if names.size < 2 { return names.join("") }
+  "{names[..names.size - 1].join(", ")} and {names[names.size - 1]}"
 }
 
 // Where a log runs backward, given the positions of those lines.

@@ -10,6 +10,10 @@ fn between(low: Int?, high: Int?) -> Text { offset(Range { low, high }) }
 test between {
   1, none        => "some way ahead"
   none, -1       => "some way behind"
+  0, 0           => "the same clock"
+  2_000, 2_000   => "exactly 2 ms ahead"
+  -2_000, -2_000 => "exactly 2 ms behind"
+  2_001, 2_001   => "2 ms to 3 ms ahead"
   0, none        => "at least 0 ms ahead"
   1_999, 2_001   => "1 ms to 3 ms ahead"
   -2_001, -1_999 => "1 ms to 3 ms behind"
@@ -61,6 +65,8 @@ fn read_signed(text: Str) -> Int {
 // The range that a reader would take from the words.
 fn read_offset(text: Str) -> (Int?, Int?) {
   if text == "any amount behind or ahead" { return (none, none) }
+  if text == "the same clock" { return (0, 0) }
+  if text.strip_prefix("exactly ") is some(rest) { return (read_signed(rest), read_signed(rest)) }
   if text == "some way ahead" { return (1, none) }
   if text == "some way behind" { return (none, -1) }
   if text.strip_prefix("at least ") is some(rest) {
@@ -95,5 +101,9 @@ test "the words for a range cover all of it, and under a millisecond more" (
   (least, most) = read_offset(words)
   expect (least is none) == (low is none) and (most is none) == (high is none)
   expect 0 <= (low else 0) - (least else 0) < 1000 and 0 <= (most else 0) - (high else 0) < 1000
-  expect delay(Range { low, high }) == words.replace("behind", "before").replace("ahead", "after")
+  expect delay(Range { low, high })
+    == words
+      .replace("the same clock", "exactly 0 ms ahead")
+      .replace("behind", "before")
+      .replace("ahead", "after")
 }

@@ -16,7 +16,13 @@ pub table Action | label: Str                          | keys: Keys {
   show_keys      | "Keyboard shortcuts"                | "?"
 }
 
-pub type Overlay = adding_log | editing_log(Id) | exporting | keys
+pub type Overlay =
+  | adding_log
+  | editing_log(Id)
+  | assuming
+  | editing_assumption(Id)
+  | exporting
+  | keys
 
 pub var overlay: Overlay? = none
 

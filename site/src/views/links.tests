@@ -4,7 +4,7 @@ import ../steps { line, link, open_round_trip, open_two_logs }
 with test_tabs
 
 fn link_ends(tab: BrowserTab) -> Text {
-  tab.click(css("[role=tab]:last-child"))
+  tab.click(css("[role=tab]:nth-child(2)"))
   tab.texts(css(".link-card .tag")).join(" ")
 }
 

@@ -2,6 +2,7 @@
 import widgets/dialog
 import widgets/shortcuts
 import ../state/commands
+import ./assumption_dialog { AssumptionDialog }
 import ./export_dialog { ExportDialog }
 import ./log_dialog { LogDialog }
 
@@ -11,6 +12,8 @@ pub view Overlays() {
   match open {
     :adding_log => <LogDialog on.close={commands.close_overlay()}/>
     :editing_log(id) => <LogDialog editing={id} on.close={commands.close_overlay()}/>
+    :assuming => <AssumptionDialog on.close={commands.close_overlay()}/>
+    :editing_assumption(id) => <AssumptionDialog editing={id} on.close={commands.close_overlay()}/>
     :exporting => <ExportDialog on.close={commands.close_overlay()}/>
     :keys => <KeysDialog/>
   }

@@ -4,11 +4,12 @@ import ../report { Report }
 import ../rules/clocks { Clocks }
 import ../state/findings
 import ../state/store
+import ./assumption_cards { Assumptions }
 import ./clock_panel { ClockPanel }
 import ./links { Contradictions, Links }
 import ./steps { Steps }
 
-type Tab = timeline | links
+type Tab = timeline | links | assumptions
 
 pub view Results() {
   var open = Tab.timeline
@@ -23,7 +24,11 @@ pub view Results() {
       on.select={@open = value}
     >
       view label(tab) {
-        if tab is :timeline { "Timeline" } else { "Links ({store.current.links.all.size})" }
+        match tab {
+          :timeline => "Timeline"
+          :links => "Links ({store.current.links.all.size})"
+          :assumptions => "Assumptions ({store.current.assumptions.size})"
+        }
         if tab is :timeline and findings.verdict is :contradictory(groups) {
           <span class="badge danger">
             {groups.size.with_noun("contradiction", "contradictions")}
@@ -34,6 +39,8 @@ pub view Results() {
     <tabs.Panel id="findings" class="panel" key={@open}>
       if @open is :links {
         <Links/>
+      } else if @open is :assumptions {
+        <Assumptions/>
       } else if findings.verdict is :contradictory(groups) {
         <Contradictions groups={groups}/>
       } else if findings.verdict is :consistent(known) and findings.compiled is some(shown) {

@@ -1,0 +1,87 @@
+import test_tabs { BrowserTab, css, open_tab }
+import ../steps { assume_ahead, assume_close, assume_in_order, open_two_logs, show_assumptions }
+
+with test_tabs
+
+fn listed(tab: BrowserTab) -> List<Text> {
+  (labels, words) = (tab.texts(css(".assumption .label")), tab.texts(css(".statement")))
+  List.filled_by(labels.size, i => "{labels[i]} {words[i]}")
+}
+
+test "each kind of assumption is put in words, follows a renamed log and outlasts a reload" {
+  tab = open_two_logs()
+  assume_close(tab, ["db", "web"], "90 s", reason: "both run chrony")
+  assume_close(tab, ["web", "db"], "0")
+  assume_ahead(tab, "db", "-250ms", "1.5 s", "web")
+  assume_in_order(tab, "db")
+  tab.click("Options for db")
+  tab.click("Rename or add lines")
+  tab.type("Machine", "pg")
+  tab.click("Save")
+  tab.reload()
+  show_assumptions(tab)
+  expect tab.texts(css(".reason")) == ["Reason: both run chrony"]
+  expect listed(tab) == [
+    "A1 The clocks of web and pg were within 1 min 30 s of one another.",
+    "A2 The logs of web and pg had the same clock.",
+    "A3 Compared with the clock of web, that of pg was from 250 ms behind to 1.500 s ahead.",
+    "A4 In the log of pg, each highlighted line came before those below it.",
+  ]
+}
+
+test "stating, withdrawing, editing, restoring and deleting are each one step to undo" {
+  tab = open_two_logs()
+  show_assumptions(tab)
+  var screens = [tab.texts(css(".assumption"))].list()
+  assume_close(tab, ["web", "db"], "1 s")
+  for button in ["Withdraw A1", "Edit A1", "Restore A1", "Delete A1"] {
+    screens.push(tab.texts(css(".assumption")))
+    tab.click(button)
+    if button == "Edit A1" {
+      expect tab.value("Within") == "1 s" and tab.count(css("dialog .chip")) == 2
+      tab.type("Within", "2 s")
+      tab.type("Reason (optional)", "NTP")
+      tab.click("Save")
+    }
+  }
+
+  expect Set.of(screens).size == 5 and listed(tab).is_empty()
+  for screen in reverse screens {
+    tab.click("Undo")
+    expect tab.texts(css(".assumption")) == screen
+  }
+}
+
+test "an assumption is refused with a reason, and what was typed stays" {
+  tab = open_two_logs()
+  assume_close(tab, ["web"], "soon")
+  expect tab.has_text(css("dialog [role=alert]"), "The length in “Within” can't be read.")
+  tab.type("Within", "1 s")
+  tab.click("Save")
+  expect tab.texts(css("dialog [role=alert]")) == ["Choose at least two different logs."]
+  expect tab.value("Within") == "1 s"
+  tab.click("Cancel")
+  expect tab.is_visible("Assumptions (0)")
+}
+
+test "an edit isn't lost or misapplied, whatever another tab does meanwhile" {
+  first = open_two_logs()
+  assume_in_order(first, "db")
+  second = open_tab("/")
+  second.click("Untitled incident")
+  show_assumptions(second)
+  first.click("Edit A1")
+  first.type("Reason (optional)", "one thread")
+  (meanwhile, labels, withdrawn): (List<Text>, List<Text>, Int) = each(
+    (["Withdraw A1"], ["A1"], 1),
+    (["Delete A1"], ["A2"], 0),
+    (["Options for db", "Remove this log"], [], 0),
+  )
+  for target in meanwhile { second.click(target) }
+
+  first.click("Save")
+  expect first.count(css("dialog [role=alert]")) == 1 - labels.size
+  expect second.texts(css(".assumption .label")) == labels
+  expect second.count(css(".reason")) == labels.size
+    and second.count(css(".withdrawn")) == withdrawn
+}

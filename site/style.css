@@ -35,3 +35,5 @@ h2 { font-size: 1.05rem; }
   font: 700 0.7rem/1.125rem var(--mono);
   text-align: center;
 }
+
+.basis { margin: 0; color: var(--belief); }

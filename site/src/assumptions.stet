@@ -21,7 +21,7 @@ pub type Statement = close(Closeness) | ahead(Measurement) | in_order(Id)
 // One that's withdrawn stays on record, and that's all.
 pub data Assumption { statement: Statement, reason: Text = "", is_withdrawn: Bool = false }
 
-pub fn label(id: Id) -> Text { "A{id}" }
+pub fn label(id: Int) -> Text { "A{id}" }
 
 pub fn Statement.names(self, log: Id) -> Bool {
   match self {

@@ -7,6 +7,7 @@ import ./machines { Machine }
 import ./report { Entry, Report }
 import ./rules/bounds { Scenario }
 import ./rules/clocks { Clocks, Link }
+import ./rules/conflicts { Outcome }
 import ./rules/contradictions { Verdict }
 import ./rules/range { is_in }
 
@@ -14,6 +15,7 @@ pub data Conclusions {
   all_machines: List<Machine>,
   evidence: List<Exhibit>,
   verdict: Verdict,
+  outcome: Outcome,
   compiled: Report?,
 }
 
@@ -89,15 +91,17 @@ pub fn draw(outage: Incident) -> Conclusions {
   gathered = exhibits.gather(all_machines, outage.marks)
   links = exhibits.links_of(gathered, outage.links.all)
   verdict = contradictions.reconcile(all_machines.size, exhibits.events_of(gathered), links)
+  assumed = exhibits.beliefs_of(all_machines, gathered, outage.assumptions)
+  outcome = conflicts.weigh(verdict, assumed)
   reference = machines.reference(all_machines, outage.reference)
-  compiled = report.of(verdict, gathered, all_machines, reference)
+  compiled = report.of(outcome, gathered, all_machines, reference)
   proof if verdict is :consistent(known) and compiled is some(found) {
     same_scenarios(outage, gathered, known)
     report_is_faithful(outage, gathered, known, found.entries)
     ranges_are_faithful(outage, gathered, known, found)
   }
 
-  Conclusions { all_machines, evidence: gathered, verdict, compiled }
+  Conclusions { all_machines, evidence: gathered, verdict, outcome, compiled }
 }
 
 // An effect never appears before its marked cause, and it names just the causes that it has.

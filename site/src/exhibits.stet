@@ -1,9 +1,11 @@
 // Highlighted lines as evidence. People and files know one by its id, and the rules know it by its
 // position, so this is also where one is turned into the other.
+import ./assumptions { Assumption, Statement }
 import ./incident { Id, Mark, MarkLink }
 import ./machines { Machine }
+import ./rules/beliefs { Belief, Placed, Rule }
 import ./rules/clocks { Event, Link }
-import ./rules/range { Range }
+import ./rules/range { Range, millisecond }
 
 const after_stamp = ascii_set("]: \t")
 
@@ -140,4 +142,39 @@ pub fn links_of(evidence: [Exhibit], marked: [MarkLink]) -> List<Link> {
 
 spec fn is_same(evidence: [Exhibit], link: Link, marked: MarkLink) -> Bool {
   evidence.get(link.cause)?.id == marked.cause and evidence.get(link.effect)?.id == marked.effect
+}
+
+// The rules get every assumption that stands, and no others.
+pub fn beliefs_of(
+  all: [Machine],
+  evidence: [Exhibit],
+  stated: Map<Id, Assumption>,
+) -> List<Belief> {
+  var found = List<Belief>()
+  for id, it in stated {
+    if not it.is_withdrawn {
+      found.push(Belief { id, rule: rule_of(all, evidence, it.statement) })
+    }
+  }
+
+  found
+}
+
+fn rule_of(all: [Machine], evidence: [Exhibit], statement: Statement) -> Rule {
+  match statement {
+    :close(it) => :close(it.logs.map(log => clock_of(all, log)), it.within_ms * millisecond)
+    :ahead(it) => :ahead(
+      clock_of(all, it.log),
+      clock_of(all, it.other),
+      it.least_ms * millisecond,
+      it.most_ms * millisecond,
+    )
+    :in_order(log) => :in_order(evidence
+      .filter(it => it.log == log)
+      .map(it => Placed { event: it.position, line: it.line }))
+  }
+}
+
+fn clock_of(all: [Machine], log: Id) -> Size {
+  all.find_where(it => it.id == log) else panic("an assumption has no log")
 }

@@ -5,6 +5,7 @@ import ./logs/lines
 import ./machines { Machine }
 import ./report { Entry, Report, labels }
 import ./rules/clocks { Link }
+import ./rules/conflicts { Conflict }
 import ./wording { Dial }
 
 const no_timeline = "There's no timeline, since any would break one of the links below."
@@ -70,7 +71,7 @@ pub fn contradictions(
 fn contradiction_sections(evidence: [Exhibit], groups: [List<Link>]) -> List<Text> {
   claim result.size == groups.size and every i, group in groups {
     result[i]
-      == "## Contradiction {i + 1}\n\n{report.diagnosis(group.size)}\n\n"
+      == "## Contradiction {i + 1}\n\n{report.diagnosis(Conflict { links: group })}\n\n"
         + group.reversed()
           .map(it => link_passage(evidence[it.cause], evidence[it.effect]))
           .join("\n\n")
@@ -79,7 +80,7 @@ fn contradiction_sections(evidence: [Exhibit], groups: [List<Link>]) -> List<Tex
   var sections = List<Text>()
   for i, group in groups {
     passages = group.reversed().map(it => link_passage(evidence[it.cause], evidence[it.effect]))
-    heading = "## Contradiction {i + 1}\n\n{report.diagnosis(group.size)}"
+    heading = "## Contradiction {i + 1}\n\n{report.diagnosis(Conflict { links: group })}"
     sections.push("{heading}\n\n{passages.join("\n\n")}")
   }
 

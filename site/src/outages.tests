@@ -67,7 +67,7 @@ test "true links never lead to a false conclusion" (story: List<Happening>, a: i
   links = exhibits.links_of(evidence, outage.links.all)
   verdict = contradictions.reconcile(3, exhibits.events_of(evidence), links)
   :consistent(known) = verdict else panic("true links were called a contradiction")
-  found = report.compile(known, evidence, all, all[0])
+  found = report.compile(known, known, evidence, all, all[0])
 
   for offset in found.offsets {
     expect includes(offset.range, skews[offset.clock] * millisecond)

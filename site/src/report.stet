@@ -1,9 +1,11 @@
-// What the page says about an incident whose links agree. The screen and the export both show this.
+// What the page says about an incident with no contradiction. The screen and the export both show
+// it.
+import ./assumptions
 import ./exhibits { Exhibit }
 import ./incident { Id }
 import ./machines { Machine }
 import ./rules/clocks { Clocks, Link }
-import ./rules/contradictions { Verdict }
+import ./rules/conflicts { Conflict, Outcome }
 import ./rules/range { Range }
 import ./rules/timeline { Place }
 import ./wording { Dial }
@@ -16,6 +18,8 @@ pub data Entry {
   causes: List<Id>,
   // The evidence that this can't be put in order with.
   unordered: List<Id>,
+  // The evidence that it's ordered with only by assumption.
+  assumed: List<Id>,
 }
 
 // How far a machine's clock was ahead of the reference.
@@ -30,25 +34,45 @@ pub type Report {
   pub readonly zone: Text?,
   pub readonly offsets: List<Offset>,
   pub readonly entries: List<Entry>,
+  // The ids of the assumptions that it rests on.
+  pub readonly rests_on: List<Int>,
 }
   claim counts_up_from(1, @entries)
 
-// There's none while links contradict each other, since any timeline would break one of them.
-pub fn of(verdict: Verdict, evidence: [Exhibit], all: [Machine], reference: Machine?) -> Report? {
-  :consistent(known) = verdict else return none
-  compile(known, evidence, all, try reference)
+// There's none while there's a contradiction, since any timeline would break some part of that.
+pub fn of(outcome: Outcome, evidence: [Exhibit], all: [Machine], reference: Machine?) -> Report? {
+  :agreed(known, believed) = outcome else return none
+  compile(known, believed, evidence, all, try reference)
 }
 
-pub fn compile(known: Clocks, evidence: [Exhibit], all: [Machine], reference: Machine) -> Report {
-  require known.count == all.size and known.events == exhibits.events_of(evidence)
+// All that it gives goes by `believed`. `known` only tells which orders need no assumption.
+pub fn compile(
+  known: Clocks,
+  believed: Clocks,
+  evidence: [Exhibit],
+  all: [Machine],
+  reference: Machine,
+) -> Report {
+  require believed.count == all.size and believed.events == exhibits.events_of(evidence)
+  require known.events == believed.events
+  claim result.rests_on == believed.assumed.map(it => it.id)
   claim result.reference == reference.clock and result.reference_name == reference.name
   claim lists_each(result.entries, evidence)
-  claim is_timeline(result.entries, known, evidence, reference.clock)
-  claim if exhibits.is_numbered(evidence) { agrees_with(result.entries, known, evidence) }
-  claim are_offsets(result.offsets, known, all.filter(it => it.id != reference.id), reference.clock)
+  claim is_timeline(result.entries, believed, evidence, reference.clock)
+  claim if exhibits.is_numbered(evidence) { agrees_with(result.entries, believed, evidence) }
+  claim if exhibits.is_numbered(evidence) {
+    every entry in result.entries { marks_assumed(entry, known, believed, evidence) }
+  }
 
-  entries = entries_of(known, evidence, reference.clock)
-  offsets = offsets_of(known, all.filter(it => it.id != reference.id), reference.clock)
+  claim are_offsets(
+    result.offsets,
+    believed,
+    all.filter(it => it.id != reference.id),
+    reference.clock,
+  )
+
+  entries = entries_of(known, believed, evidence, reference.clock)
+  offsets = offsets_of(believed, all.filter(it => it.id != reference.id), reference.clock)
   start = entries.filter_map(it => it.time.low else it.time.high).first()
   dial = Dial.around(start else 0, reference.log.zone)
   date = if reference.log.has_dates and start is not none { dial.date() } else { none }
@@ -60,35 +84,50 @@ pub fn compile(known: Clocks, evidence: [Exhibit], all: [Machine], reference: Ma
     zone: if reference.log.names_zone { dial.zone_name() } else { none },
     offsets,
     entries,
+    rests_on: believed.assumed.map(it => it.id),
   }
 }
 
-fn offsets_of(known: Clocks, others: [Machine], reference: Size) -> List<Offset> {
-  claim are_offsets(result, known, others, reference)
+fn offsets_of(believed: Clocks, others: [Machine], reference: Size) -> List<Offset> {
+  claim are_offsets(result, believed, others, reference)
 
   others.map(it => Offset {
     clock: it.clock,
     machine: it.name,
-    range: known.offset(it.clock, reference),
+    range: believed.offset(it.clock, reference),
   })
 }
 
-fn entries_of(known: Clocks, evidence: [Exhibit], reference: Size) -> List<Entry> {
-  proved require evidence.size == known.events.size
+fn entries_of(
+  known: Clocks,
+  believed: Clocks,
+  evidence: [Exhibit],
+  reference: Size,
+) -> List<Entry> {
+  proved require evidence.size == believed.events.size
   claim lists_each(result, evidence)
-  claim counts_up_from(1, result) and is_timeline(result, known, evidence, reference)
-  claim if exhibits.is_numbered(evidence) { agrees_with(result, known, evidence) }
+  claim counts_up_from(1, result) and is_timeline(result, believed, evidence, reference)
+  claim if exhibits.is_numbered(evidence) { agrees_with(result, believed, evidence) }
+  claim if exhibits.is_numbered(evidence) {
+    every entry in result { marks_assumed(entry, known, believed, evidence) }
+  }
 
-  timeline.arrange(known).map(place => entry_at(place, known, evidence, reference))
+  timeline.arrange(believed).map(place => entry_at(place, known, believed, evidence, reference))
 }
 
-fn entry_at(place: Place, known: Clocks, evidence: [Exhibit], reference: Size) -> Entry {
-  proved require place.event < evidence.size == known.events.size
-  claim result.step == place.step and describes(result, place.event, known, evidence, reference)
+fn entry_at(
+  place: Place,
+  known: Clocks,
+  believed: Clocks,
+  evidence: [Exhibit],
+  reference: Size,
+) -> Entry {
+  proved require place.event < evidence.size == believed.events.size
+  claim result.step == place.step and describes(result, place.event, believed, evidence, reference)
   claim if exhibits.is_numbered(evidence) {
     every other in 0..evidence.size {
       result.causes.has(evidence[other].id)
-        == known.links.has(Link { cause: other, effect: place.event })
+        == believed.links.has(Link { cause: other, effect: place.event })
     }
   }
 
@@ -96,18 +135,21 @@ fn entry_at(place: Place, known: Clocks, evidence: [Exhibit], reference: Size) -
     every other in 0..evidence.size {
       result.unordered.has(evidence[other].id)
         != (other == place.event
-          or known.is_before(place.event, other)
-          or known.is_before(other, place.event))
+          or believed.is_before(place.event, other)
+          or believed.is_before(other, place.event))
     }
   }
+
+  claim if exhibits.is_numbered(evidence) { marks_assumed(result, known, believed, evidence) }
 
   event = place.event
   Entry {
     exhibit: evidence[event],
     step: place.step,
-    time: known.time_of(event, reference),
-    causes: known.links.filter(it => it.effect == event).map(it => evidence[it.cause].id),
-    unordered: timeline.unordered_with(known, event).map(other => evidence[other].id),
+    time: believed.time_of(event, reference),
+    causes: believed.links.filter(it => it.effect == event).map(it => evidence[it.cause].id),
+    unordered: timeline.unordered_with(believed, event).map(other => evidence[other].id),
+    assumed: timeline.only_by_assumption(known, believed, event).map(other => evidence[other].id),
   }
 }
 
@@ -124,11 +166,33 @@ pub fn Report.steps(self) -> List<[Entry]> {
 pub fn Report.summary(self) -> Text {
   pairs = @entries.size * (@entries.size - 1) / 2
   open = @entries.sum(it => it.unordered.size) / 2
+  assumed = @entries.sum(it => it.assumed.size) / 2
   events = @entries.size.with_noun("event", "events")
   if pairs == 0 { return "{events}." }
   if open == pairs { return "{events}, in no known order." }
-  if open == 0 { return "{events}, all in a known order." }
-  "{events}. {open.with_commas()} of {pairs.with_noun("pair", "pairs")} can't be put in order."
+  if open == 0 and assumed == 0 { return "{events}, all in a known order." }
+
+  var text = "{events}."
+  of_all = "of {pairs.with_noun("pair", "pairs")}"
+  if open > 0 {
+    text.add(" {open.with_commas()} {of_all} can't be put in order.")
+  }
+
+  if assumed > 0 {
+    verb = if assumed == 1 { "is" } else { "are" }
+    text.add(" {assumed.with_commas()} {of_all} {verb} ordered only by assumption.")
+  }
+
+  text
+}
+
+// What it rests on besides the evidence, as in "assumptions A1 and A3".
+pub fn Report.basis(self) -> Text? {
+  claim (result is none) == @rests_on.is_empty()
+
+  if @rests_on.is_empty() { return none }
+  noun = if @rests_on.size == 1 { "assumption" } else { "assumptions" }
+  "{noun} {wording.series(@rests_on.map(id => assumptions.label(id)))}"
 }
 
 pub fn Report.time_note(self) -> Text {
@@ -156,12 +220,23 @@ pub fn meaning(cause: Exhibit, effect: Exhibit) -> Text {
   "Against {base.machine}, this puts {other.machine}'s clock {offset}."
 }
 
-pub fn diagnosis(link_count: Int) -> Text {
-  if link_count == 1 {
-    return "No fixed clock offsets satisfy this link. Either it's wrong, or the clock was set back."
+pub fn diagnosis(conflict: Conflict) -> Text {
+  (links, assumed) = (conflict.links.size, conflict.assumed.size)
+  if links + assumed == 1 {
+    return "No fixed clock offsets satisfy this {if links == 1 { "link" } else { "assumption" }}. "
+      + "Either it's wrong, or the clock was set back."
   }
 
-  "No fixed clock offsets satisfy these {link_count} links together. "
+  var parts = List<Text>()
+  if links > 0 {
+    parts.push(if links == 1 { "this link" } else { "these {links} links" })
+  }
+
+  if assumed > 0 {
+    parts.push(if assumed == 1 { "this assumption" } else { "these {assumed} assumptions" })
+  }
+
+  "No fixed clock offsets satisfy {parts.join(" and ")} together. "
     + "Either one of them is wrong, or a clock jumped or drifted."
 }
 
@@ -227,6 +302,24 @@ pub spec fn agrees_with(entries: [Entry], known: Clocks, evidence: [Exhibit]) ->
         }
     }
   }
+}
+
+// An entry lists just the events that the assumptions put in order with it, and the rest doesn't.
+pub spec fn marks_assumed(
+  entry: Entry,
+  known: Clocks,
+  believed: Clocks,
+  evidence: [Exhibit],
+) -> Bool {
+  own = entry.exhibit.position
+  own < evidence.size == known.events.size
+    and evidence.size == believed.events.size
+    and every other in 0..evidence.size {
+      entry.assumed.has(evidence[other].id)
+        == (other != own
+          and timeline.are_ordered(believed, own, other)
+          and not timeline.are_ordered(known, own, other))
+    }
 }
 
 pub spec fn names(ids: [Id], evidence: [Exhibit], events: [Int]) -> Bool {

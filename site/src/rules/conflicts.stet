@@ -64,3 +64,9 @@ fn clashes(count: Size, events: [Event], links: [Link], assumed: [Belief]) -> Bo
 
   not search.can_obey(count + events.size, limits)
 }
+
+// The events to quote under one of its assumptions.
+pub fn Conflict.lines_of(self, belief: Belief) -> List<Size> {
+  :in_order(lines) = belief.rule else return []
+  lines.map(it => it.event).filter(event => @lines.has(event))
+}

@@ -145,3 +145,23 @@ pub fn unordered_with(known: Clocks, event: Size) -> List<Size> {
 
   found
 }
+
+// The events that it takes the assumptions to put in order with this one.
+pub fn only_by_assumption(known: Clocks, believed: Clocks, event: Size) -> List<Size> {
+  require event < known.events.size == believed.events.size
+  claim every other in result { other < known.events.size }
+  claim every other in 0..known.events.size {
+    result.has(other)
+      == (other != event
+        and are_ordered(believed, event, other)
+        and not are_ordered(known, event, other))
+  }
+
+  unordered_with(known, event).filter(other => {
+    believed.is_before(event, other) or believed.is_before(other, event)
+  })
+}
+
+pub spec fn are_ordered(known: Clocks, a: Size, b: Size) -> Bool {
+  known.is_before(a, b) or known.is_before(b, a)
+}

@@ -4,6 +4,7 @@ import ../conclusions { Conclusions }
 import ../exhibits
 import ../machines { Machine }
 import ../report { Report }
+import ../rules/conflicts
 import ../rules/contradictions
 import ./store
 
@@ -15,14 +16,17 @@ pub live evidence = exhibits.gather(@all_machines, store.current.marks)
 live events = exhibits.events_of(@evidence)
 live links = exhibits.links_of(@evidence, store.current.links.all)
 pub live verdict = contradictions.reconcile(@all_machines.size, @events, @links)
+live assumed = exhibits.beliefs_of(@all_machines, @evidence, store.current.assumptions)
+pub live outcome = conflicts.weigh(@verdict, @assumed)
 
 pub live reference: Machine? = machines.reference(@all_machines, store.current.reference)
-pub live compiled: Report? = report.of(@verdict, @evidence, @all_machines, @reference)
+pub live compiled: Report? = report.of(@outcome, @evidence, @all_machines, @reference)
 
 // No proof can follow live values. So after each event, tests compare them with the proved ones.
 tested claim conclusions.draw(store.current) == Conclusions {
   all_machines: @all_machines,
   evidence: @evidence,
   verdict: @verdict,
+  outcome: @outcome,
   compiled: @compiled,
 }

@@ -1,9 +1,11 @@
 // The assumptions that have been stated.
 import icons { Icon }
 import ../assumptions { Assumption, label }
+import ../exhibits { Exhibit }
 import ../incident { Id }
 import ../state/commands
 import ../state/store
+import ./evidence { Quote }
 
 pub view Assumptions() {
   <div class="opening">
@@ -22,7 +24,8 @@ pub view Assumptions() {
   </ul>
 }
 
-pub view AssumptionCard(id: Id, assumption: Assumption) {
+// In a contradiction, `lines` are those whose order matters.
+pub view AssumptionCard(id: Id, assumption: Assumption, lines: [Exhibit] = []) {
   name = label(id)
 
   <li class="assumption" class.withdrawn={assumption.is_withdrawn}>
@@ -31,6 +34,7 @@ pub view AssumptionCard(id: Id, assumption: Assumption) {
       <strong class="statement">{assumption.statement.in_words(store.current.logs)}</strong>
     </p>
     if not assumption.reason.is_blank() { <p class="reason">"Reason: {assumption.reason}"</p> }
+    for exhibit in lines { <Quote exhibit={exhibit}/> }
     <div class="actions">
       if assumption.is_withdrawn { <span>"Withdrawn, and not counted."</span> }
       <button

@@ -1,5 +1,5 @@
-// A row for each event. Its bar covers every time that the links allow, and its dot is its time in
-// one scenario.
+// A row for each event. Its bar covers every time that the links and the assumptions allow, and its
+// dot is its time in one scenario.
 import ../exhibits { label }
 import ../report { Entry, Report }
 import ../rules/clocks { Link }

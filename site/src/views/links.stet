@@ -1,10 +1,12 @@
 // The links that have been made, each with both of its lines.
 import icons { Icon }
 import ../exhibits { Exhibit, label, position_of }
+import ../incident { Id }
 import ../report
-import ../rules/clocks { Link }
+import ../rules/conflicts { Conflict }
 import ../state/findings
 import ../state/store
+import ./assumption_cards { AssumptionCard }
 import ./evidence { Quote }
 
 pub view Links() {
@@ -68,25 +70,36 @@ view LinkCard(cause: Exhibit, effect: Exhibit, is_withdrawn: Bool = false) {
   </li>
 }
 
-pub view Contradictions(groups: [List<Link>]) {
-  for i, group in groups key i {
+pub view Contradictions(found: [Conflict]) {
+  for i, conflict in found key i {
     <section class="contradiction">
       <div role="alert">
         <h2>
           <Icon name={icons.triangle_alert}/>
-          if groups.size == 1 { "Contradiction" } else { "Contradiction {i + 1} of {groups.size}" }
+          if found.size == 1 { "Contradiction" } else { "Contradiction {i + 1} of {found.size}" }
         </h2>
-        <p>{report.diagnosis(group.size)}</p>
+        <p>{report.diagnosis(conflict)}</p>
       </div>
       <ul class="links">
-        for link in group.reversed() key (link.cause, link.effect) {
+        for link in conflict.links key (link.cause, link.effect) {
           <LinkCard cause={findings.evidence[link.cause]} effect={findings.evidence[link.effect]}/>
+        }
+        for belief in conflict.assumed {
+          <AssumptionCard
+            id={Id(belief.id)}
+            assumption={store.current.assumptions[Id(belief.id)]}
+            lines={conflict.lines_of(belief).map(event => findings.evidence[event])}
+          />
         }
       </ul>
     </section>
   }
   <p class="muted advice">
-    "Any timeline would break one of your links, so none is shown. Withdraw the link that you trust "
-    "least. The export will say that you did."
+    if found.all(it => it.assumed.is_empty()) {
+      "Any timeline would break one of your links, so none is shown. Withdraw the link "
+    } else {
+      "Any timeline would break one of these, so none is shown. Withdraw the one "
+    }
+    "that you trust least. The export will say that you did."
   </p>
 }

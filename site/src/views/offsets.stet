@@ -41,8 +41,8 @@ fn advice(offset: Offset, reference: Str) -> Text? {
   none
 }
 
-// Tries the offsets that the links allow. Where they set no limit, it reaches a minute past
-// `likely`.
+// Tries the offsets that the links and the assumptions allow. Where they set no limit, it reaches a
+// minute past `likely`.
 pub view OffsetSlider(offset: Offset, reference: Str, likely: Int, tried: Int, on.guess: Int) {
   // It runs from high to low, so that the machine's events move the way that it's dragged.
   live high = offset.range.high else (likely + minute)
@@ -60,6 +60,7 @@ pub view OffsetSlider(offset: Offset, reference: Str, likely: Int, tried: Int, o
       max={notches}
       aria-label="Try an offset for {offset.machine}"
       aria-valuetext={text}
+      disabled={@width == 0}
       value={notch}
       on.input={on.guess(@high - Int(@width * value / notches))}
     />

@@ -15,6 +15,7 @@
 
 h2 { margin: 0 0 0.2rem; }
 .summary { margin: 0 0 0.75rem; }
+.summary + .basis { margin: -0.5rem 0 0.75rem; }
 .guide { display: grid; gap: 0.6rem; margin: 0; padding: 1rem 1rem 1rem 2.2rem; border-radius: 0.6rem; background: var(--sidebar); }
 
 @media (width < 40rem) {

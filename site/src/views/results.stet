@@ -29,9 +29,9 @@ pub view Results() {
           :links => "Links ({store.current.links.all.size})"
           :assumptions => "Assumptions ({store.current.assumptions.size})"
         }
-        if tab is :timeline and findings.verdict is :contradictory(groups) {
+        if tab is :timeline and findings.outcome is :conflicting(found) {
           <span class="badge danger">
-            {groups.size.with_noun("contradiction", "contradictions")}
+            {found.size.with_noun("contradiction", "contradictions")}
           </span>
         }
       }
@@ -41,19 +41,19 @@ pub view Results() {
         <Links/>
       } else if @open is :assumptions {
         <Assumptions/>
-      } else if findings.verdict is :contradictory(groups) {
-        <Contradictions groups={groups}/>
-      } else if findings.verdict is :consistent(known) and findings.compiled is some(shown) {
-        <Timeline shown={shown} known={known}/>
+      } else if findings.outcome is :conflicting(found) {
+        <Contradictions found={found}/>
+      } else if findings.outcome is :agreed(known, believed) and findings.compiled is some(shown) {
+        <Timeline shown={shown} known={known} believed={believed}/>
       }
     </tabs.Panel>
   </section>
 }
 
-view Timeline(shown: Report, known: Clocks) {
+view Timeline(shown: Report, known: Clocks, believed: Clocks) {
   // The key resets the sliders whenever the ranges that they cover have changed.
   if not shown.offsets.is_empty() {
-    <ClockPanel key={shown.offsets} shown={shown} known={known}/>
+    <ClockPanel key={shown.offsets} shown={shown} believed={believed}/>
   }
   <section>
     <h2>"What happened"</h2>
@@ -62,7 +62,10 @@ view Timeline(shown: Report, known: Clocks) {
       <Guide/>
     } else {
       <p class="muted summary">"{shown.summary()} {shown.time_note()}"</p>
-      <Steps shown={shown} known={known}/>
+      if shown.basis() is some(basis) {
+        <p class="basis">"These steps, times and delays rest on {basis}."</p>
+      }
+      <Steps shown={shown} known={known} believed={believed}/>
     }
   </section>
 }

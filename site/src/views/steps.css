@@ -31,6 +31,7 @@
 p { margin: 0; padding-inline: 0.5rem; font-size: 0.8rem; }
 .doubt { display: flex; align-items: center; gap: 0.4rem; font-weight: 650; }
 .doubt, .unordered { color: var(--warning); }
+.assumed { color: var(--belief); }
 .facts { display: flex; flex-wrap: wrap; align-items: center; gap: 0 0.75rem; min-height: 1.6rem; }
 .when { font: 600 0.75rem var(--mono); }
 .causes, .relative { color: var(--muted-foreground); }

@@ -6,7 +6,7 @@ import ../state/selection
 import ../wording { Dial }
 import ./evidence { Quote, Tag }
 
-pub view Steps(shown: Report, known: Clocks) {
+pub view Steps(shown: Report, known: Clocks, believed: Clocks) {
   <ol class="steps">
     for i, step in shown.steps() key i {
       <li class="step" class.uncertain={step.size > 1}>
@@ -18,7 +18,7 @@ pub view Steps(shown: Report, known: Clocks) {
             </p>
           }
           for entry in step key entry.exhibit.id {
-            <EntryRow entry={entry} dial={shown.dial} known={known}/>
+            <EntryRow entry={entry} dial={shown.dial} known={known} believed={believed}/>
           }
         </div>
       </li>
@@ -26,7 +26,7 @@ pub view Steps(shown: Report, known: Clocks) {
   </ol>
 }
 
-view EntryRow(entry: Entry, dial: Dial, known: Clocks) {
+view EntryRow(entry: Entry, dial: Dial, known: Clocks, believed: Clocks) {
   <div class="entry">
     <p class="facts">
       <span class="when">{dial.span(entry.time)}</span>
@@ -34,15 +34,20 @@ view EntryRow(entry: Entry, dial: Dial, known: Clocks) {
         <span class="causes">"caused by {labels(entry.causes)}"</span>
       }
       if selection.selected is some(other) and other.id != entry.exhibit.id {
+        delay = believed.delay(other.position, entry.exhibit.position)
         <span class="relative">
-          "{wording.delay(known.delay(other.position, entry.exhibit.position))} "
+          "{wording.delay(delay)} "
           <Tag exhibit={other}/>
+          if delay != known.delay(other.position, entry.exhibit.position) { " by assumption" }
         </span>
       }
     </p>
     <Quote exhibit={entry.exhibit}/>
     if not entry.unordered.is_empty() {
       <p class="unordered">"Can't be put in order with {labels(entry.unordered)}"</p>
+    }
+    if not entry.assumed.is_empty() {
+      <p class="assumed">"Ordered only by assumption with {labels(entry.assumed)}"</p>
     }
   </div>
 }

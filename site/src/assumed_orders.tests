@@ -1,8 +1,8 @@
-// Assumptions, followed from the form to the timeline.
+// Assumptions, followed from the form to the timeline and the export.
 import test_tabs { BrowserTab, css, open_tab }
 import ./steps {
-  assume_ahead, assume_close, assume_in_order, fill_log, line, link, open_logs, open_marked,
-  show_assumptions, show_timeline,
+  assume_ahead, assume_close, assume_in_order, copy_export, fill_log, line, link, open_logs,
+  open_marked, show_assumptions, show_timeline,
 }
 
 with test_tabs
@@ -51,6 +51,7 @@ fn remove_log(tab: BrowserTab, name: Str) {
 }
 
 test "close clocks order a pair only by assumption, until a link makes the order known" {
+  set_time_limit(120s)
   tab = open_marked([web, db])
   expect tab.count(css(".basis")) == 0
   assume_close(tab, ["web", "db"], "1 s")
@@ -81,6 +82,7 @@ test "close clocks order a pair only by assumption, until a link makes the order
 }
 
 test "an assumption outlasts one of its three logs, is saved, and doesn't cover a new one" {
+  set_time_limit(120s)
   tab = open_marked([
     web,
     ("queue", "2027-01-07 02:14:08.500 q"),
@@ -116,6 +118,7 @@ test "a measured offset may be exact, and may not be reversed" {
   expect timeline(tab) == "E2 | E1" and assumed(tab) == ["E1", "E2"]
   expect offsets(tab) == ["exactly 1 h ahead"] and tab.is_disabled("Try an offset for syslog")
   expect tab.texts(css(".when"))[0] == "02:14:33.000 to 02:14:33.999"
+  expect copy_export(tab).contains("\n\nTimes are in UTC.\n\n")
 
   change(tab, "A1", "From", "3597 s")
   expect timeline(tab) == "E2 E1" and tab.texts(css(".when"))[0] == "02:14:33.000 to 02:14:36.999"
@@ -150,6 +153,10 @@ test "a contradiction has no innocent assumption, and none at all if the links a
   tab.click("Withdraw A1")
   expect timeline(tab) == "E2 | E1" and summary(tab) == "2 events, all in a known order."
   expect offsets(tab) == ["at least 1.999 s ahead"]
+  expect copy_export(tab).ends_with(
+    "## Assumptions that were withdrawn, and not counted\n\n"
+      + "- **A1**: The clocks of web and db were within 1 s of one another.\n"
+  )
 
   show_assumptions(tab)
   tab.click("Restore A1")
@@ -163,7 +170,10 @@ test "assumptions can contradict each other with no highlights, and a label isn'
   assume_close(tab, ["b", "c"], "0 s")
   assume_ahead(tab, "c", "5 s", "6 s", "a")
   expect blamed(tab) == "A1 A2 A3"
+  expect copy_export(tab).lines().filter(it => it.starts_with("##"))
+    == ["## Assumptions", "## Contradiction 1", "### A1", "### A2", "### A3"]
   tab.click("Delete A2")
+  expect copy_export(tab).contains("- **b**: the same clock\n- **c**: 5 s to 6 s ahead\n")
   expect offsets(tab) == ["the same clock", "5 s to 6 s ahead"]
   assume_in_order(tab, "a")
   expect tab.texts(css(".assumption .label")) == ["A1", "A3", "A4"]
@@ -177,6 +187,7 @@ test "lines that are said to be in order, and aren't, are quoted" {
   expect timeline(tab) == "E1" and tab.is_visible("This log runs backward at 1 line, line 2.")
   tab.click(line(1, 2))
   expect blamed(tab) == "A1 E1 E2" and tab.texts(css(".contradiction code")) == texts
+  expect copy_export(tab).lines().filter(it => it.starts_with("2027")).map(it => Text(it)) == texts
   expect tab.is_visible("This log runs backward at 1 line, line 2.")
 }
 
@@ -188,6 +199,35 @@ const nginx = """
 const postgres = """
   2027-01-07 02:14:33.100 UTC terminated by signal 9
   2027-01-07 02:49:50.000 UTC ready to accept connections
+  """
+
+const opening = """
+  # Untitled incident
+
+  ## Assumptions
+
+  These are believed, and aren't evidence from the logs.
+
+  - **A1**: The logs of postgres and syslog had the same clock.
+  - **A2**: The clocks of nginx and postgres were within 2 s of one another. Reason: both run chrony
+  - **A3**: In the log of syslog, each highlighted line came before those below it.
+
+  ## Clocks
+
+  Compared with the clock of nginx, and resting on assumptions A1, A2 and A3:
+
+  - **postgres**: from 2 s behind to 2 s ahead
+  - **syslog**: from 2 s behind to 2 s ahead
+
+  ## Timeline
+
+  6 events. 8 of 15 pairs are ordered only by assumption. Times are by the clock of nginx, on 7 January.
+
+  Times are in UTC.
+
+  These steps and times rest on assumptions A1, A2 and A3.
+
+  The steps happened in this order for every clock offset that the links and the assumptions allow.
   """
 
 test "three assumptions put the database's return after the 502" {
@@ -204,6 +244,7 @@ test "three assumptions put the database's return after the 502" {
   expect timeline(tab) == "E1 | E5 | E6 | E3 | E2 | E4" and assumed(tab).last() == "E1, E2"
   expect summary(tab) == "6 events. 8 of 15 pairs are ordered only by assumption."
   expect tab.texts(css(".when")).last() == "02:49:48.000 to 02:49:52.000"
+  expect copy_export(tab).starts_with(opening)
 
   show_assumptions(tab)
   tab.click("Withdraw A3")

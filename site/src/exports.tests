@@ -10,8 +10,8 @@ import ./wording
 
 pub fn exported(incident: Incident) -> Text {
   found = conclusions.draw(incident)
-  if found.verdict is :contradictory(groups) {
-    return markdown.contradictions(incident, found.all_machines, found.evidence, groups)
+  if found.outcome is :conflicting(conflicts) {
+    return markdown.contradictions(incident, found.all_machines, found.evidence, conflicts)
   }
 
   markdown.timeline(

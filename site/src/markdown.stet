@@ -1,23 +1,23 @@
 // Writes the findings as Markdown, to paste into a postmortem.
+import ./assumptions { Assumption }
 import ./exhibits { Exhibit, label, position_of }
 import ./incident { Id, Incident, MarkLink }
 import ./logs/lines
 import ./machines { Machine }
 import ./report { Entry, Report, labels }
-import ./rules/clocks { Link }
 import ./rules/conflicts { Conflict }
 import ./wording { Dial }
 
-const no_timeline = "There's no timeline, since any would break one of the links below."
-
 pub fn timeline(outage: Incident, all: [Machine], evidence: [Exhibit], found: Report) -> Text {
   claim result
-    == "# {plain(outage.heading())}\n\n{warnings(all)}{introduction(found)}\n\n"
+    == "# {plain(outage.heading())}\n\n{warnings(all)}{standing(outage)}{introduction(found)}\n\n"
       + step_sections(found).join("\n\n")
       + "\n"
       + withdrawals(outage, evidence)
+      + withdrawn_assumptions(outage)
 
-  document(outage, all, evidence, introduction(found), step_sections(found))
+  opening = "{standing(outage)}{introduction(found)}\n\n"
+  document(outage, all, evidence, opening, step_sections(found))
 }
 
 fn introduction(found: Report) -> Text {
@@ -25,8 +25,10 @@ fn introduction(found: Report) -> Text {
   blocks.push("## Timeline")
   blocks.push(plain("{found.summary()} {found.time_note()}"))
   if found.zone is some(zone) { blocks.push("Times are in {zone}.") }
+  if found.basis() is some(basis) { blocks.push("These steps and times rest on {basis}.") }
+  grounds = if found.rests_on.is_empty() { "the links" } else { "the links and the assumptions" }
   blocks.push(
-    "The steps happened in this order for every clock offset that the links allow. "
+    "The steps happened in this order for every clock offset that {grounds} allow. "
       + "Each clock is assumed to have been off by a fixed amount throughout."
   )
 
@@ -56,35 +58,56 @@ pub fn contradictions(
   outage: Incident,
   all: [Machine],
   evidence: [Exhibit],
-  groups: [List<Link>],
+  found: [Conflict],
 ) -> Text {
   claim result
-    == "# {plain(outage.heading())}\n\n{warnings(all)}{no_timeline}\n\n"
-      + contradiction_sections(evidence, groups).join("\n\n")
+    == "# {plain(outage.heading())}\n\n{warnings(all)}{no_timeline(found)}\n\n{standing(outage)}"
+      + contradiction_sections(outage, evidence, found).join("\n\n")
       + "\n"
       + withdrawals(outage, evidence)
+      + withdrawn_assumptions(outage)
 
-  document(outage, all, evidence, no_timeline, contradiction_sections(evidence, groups))
+  opening = "{no_timeline(found)}\n\n{standing(outage)}"
+  document(outage, all, evidence, opening, contradiction_sections(outage, evidence, found))
 }
 
-// Each contradiction has all of its links, and no others, together under one heading.
-fn contradiction_sections(evidence: [Exhibit], groups: [List<Link>]) -> List<Text> {
-  claim result.size == groups.size and every i, group in groups {
+fn no_timeline(found: [Conflict]) -> Text {
+  what = if found.all(it => it.assumed.is_empty()) { "links" } else { "links or assumptions" }
+  "There's no timeline, since any would break one of the {what} below."
+}
+
+// Each contradiction has all of its links and assumptions, and no others, under one heading.
+fn contradiction_sections(outage: Incident, evidence: [Exhibit], found: [Conflict]) -> List<Text> {
+  claim result.size == found.size and every i, conflict in found {
     result[i]
-      == "## Contradiction {i + 1}\n\n{report.diagnosis(Conflict { links: group })}\n\n"
-        + group.reversed()
-          .map(it => link_passage(evidence[it.cause], evidence[it.effect]))
-          .join("\n\n")
+      == "## Contradiction {i + 1}\n\n{report.diagnosis(conflict)}\n\n"
+        + passages_of(outage, evidence, conflict).join("\n\n")
   }
 
   var sections = List<Text>()
-  for i, group in groups {
-    passages = group.reversed().map(it => link_passage(evidence[it.cause], evidence[it.effect]))
-    heading = "## Contradiction {i + 1}\n\n{report.diagnosis(Conflict { links: group })}"
-    sections.push("{heading}\n\n{passages.join("\n\n")}")
+  for i, conflict in found {
+    heading = "## Contradiction {i + 1}\n\n{report.diagnosis(conflict)}"
+    sections.push("{heading}\n\n{passages_of(outage, evidence, conflict).join("\n\n")}")
   }
 
   sections
+}
+
+fn passages_of(outage: Incident, evidence: [Exhibit], conflict: Conflict) -> List<Text> {
+  claim result.size == conflict.links.size + conflict.assumed.size
+  claim every i, link in conflict.links {
+    result[i] == link_passage(evidence[link.cause], evidence[link.effect])
+  }
+
+  claim every i, belief in conflict.assumed {
+    result[conflict.links.size + i].starts_with("### A{belief.id}\n\n")
+  }
+
+  conflict.links.map(it => link_passage(evidence[it.cause], evidence[it.effect]))
+    + conflict.assumed.map(belief => {
+      quotes = conflict.lines_of(belief).map(event => "\n\n{cited(evidence[event])}")
+      "### A{belief.id}\n\n{stated(outage, outage.assumptions[Id(belief.id)])}{quotes.join("")}"
+    })
 }
 
 fn link_passage(cause: Exhibit, effect: Exhibit) -> Text {
@@ -102,8 +125,8 @@ fn document(
   opening: Str,
   sections: [Text],
 ) -> Text {
-  body = "{warnings(all)}{opening}\n\n{sections.join("\n\n")}"
-  "# {plain(outage.heading())}\n\n{body}\n{withdrawals(outage, evidence)}"
+  body = "{warnings(all)}{opening}{sections.join("\n\n")}"
+  "# {plain(outage.heading())}\n\n{body}\n{withdrawals(outage, evidence)}{withdrawn_assumptions(outage)}"
 }
 
 // A paragraph for each log that runs backward, then one for each that has no dates, and no others.
@@ -163,10 +186,51 @@ fn withdrawal(evidence: [Exhibit], link: MarkLink) -> Text {
   "- {name(cause)} → {name(effect)}\n"
 }
 
+fn standing(outage: Incident) -> Text {
+  claim result.is_empty() == outage.assumptions.all((_, it) => it.is_withdrawn)
+  claim result.is_empty() or result.ends_with(assumption_rows(outage, false).join("") + "\n")
+
+  rows = assumption_rows(outage, false)
+  if rows.is_empty() { return "" }
+  "## Assumptions\n\nThese are believed, and aren't evidence from the logs.\n\n{rows.join("")}\n"
+}
+
+fn withdrawn_assumptions(outage: Incident) -> Text {
+  claim result.is_empty() == outage.assumptions.all((_, it) => not it.is_withdrawn)
+  claim result.ends_with(assumption_rows(outage, true).join(""))
+
+  rows = assumption_rows(outage, true)
+  if rows.is_empty() { return "" }
+  "\n## Assumptions that were withdrawn, and not counted\n\n{rows.join("")}"
+}
+
+// A row for each assumption that's withdrawn, or for each that isn't.
+fn assumption_rows(outage: Incident, is_withdrawn: Bool) -> List<Text> {
+  spec chosen = outage.assumptions.entry_list().filter(it => it.value.is_withdrawn == is_withdrawn)
+  claim result.size == chosen.size
+    and every i, it in chosen { result[i] == "- **A{it.key}**: {stated(outage, it.value)}\n" }
+
+  var rows = List<Text>()
+  for id, it in outage.assumptions {
+    if it.is_withdrawn == is_withdrawn {
+      rows.push("- **{assumptions.label(id)}**: {stated(outage, it)}\n")
+    }
+  }
+
+  rows
+}
+
+fn stated(outage: Incident, assumption: Assumption) -> Text {
+  words = plain(assumption.statement.in_words(outage.logs))
+  if assumption.reason.is_blank() { words } else { "{words} Reason: {plain(assumption.reason)}" }
+}
+
 fn offset_blocks(found: Report) -> List<Text> {
   if found.offsets.is_empty() { return [] }
   rows = found.offsets.map(it => "- **{plain(it.machine)}**: {wording.offset(it.range)}")
-  ["## Clocks", "Compared with the clock of {plain(found.reference_name)}:", rows.join("\n")]
+  resting = if found.basis() is some(basis) { ", and resting on {basis}" } else { "" }
+  lead = "Compared with the clock of {plain(found.reference_name)}{resting}:"
+  ["## Clocks", lead, rows.join("\n")]
 }
 
 fn passage(entry: Entry, dial: Dial) -> Text {
@@ -174,11 +238,16 @@ fn passage(entry: Entry, dial: Dial) -> Text {
     == "{cited(entry.exhibit)}\n\n- When: {dial.span(entry.time)}"
       + listed("Caused by", entry.causes)
       + listed("Can't be put in order with", entry.unordered)
+      + listed("Ordered only by assumption with", entry.assumed)
 
   var facts = "- When: {dial.span(entry.time)}"
   if not entry.causes.is_empty() { facts.add("\n- Caused by {labels(entry.causes)}") }
   if not entry.unordered.is_empty() {
     facts.add("\n- Can't be put in order with {labels(entry.unordered)}")
+  }
+
+  if not entry.assumed.is_empty() {
+    facts.add("\n- Ordered only by assumption with {labels(entry.assumed)}")
   }
 
   "{cited(entry.exhibit)}\n\n{facts}"

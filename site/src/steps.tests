@@ -108,3 +108,10 @@ pub fn assume_in_order(tab: BrowserTab, name: Str) {
   tab.type(css("dialog .log-choice"), name)
   tab.click("Save")
 }
+
+pub fn copy_export(tab: BrowserTab) -> Text {
+  tab.click("Export")
+  tab.click("Copy Markdown")
+  tab.click("Close")
+  tab.copied() else panic("nothing was copied")
+}

@@ -41,7 +41,7 @@ pub fn can_run(action: Action) -> Bool {
     :filter | :show_keys => store.is_open
     :undo => store.can_undo
     :redo => store.can_redo
-    :show_export => not store.current.marks.is_empty()
+    :show_export => not store.current.marks.is_empty() or not store.current.assumptions.is_empty()
   }
 }
 

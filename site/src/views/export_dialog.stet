@@ -8,9 +8,9 @@ import ../markdown
 import ../state/findings
 import ../state/store
 
-live document: Text = match (findings.verdict, findings.compiled) {
-  (:contradictory(groups), _) =>
-    markdown.contradictions(store.current, findings.all_machines, findings.evidence, groups)
+live document: Text = match (findings.outcome, findings.compiled) {
+  (:conflicting(found), _) =>
+    markdown.contradictions(store.current, findings.all_machines, findings.evidence, found)
   (_, some(found)) =>
     markdown.timeline(store.current, findings.all_machines, findings.evidence, found)
   (_, none) => ""
@@ -31,7 +31,7 @@ action copy_document() {
 pub view ExportDialog(on.close) {
   <dialog.Dialog class="export" aria-label="Export the findings" on.close={on.close()}>
     <h2>
-      if findings.verdict is :contradictory(_) {
+      if findings.outcome is :conflicting(_) {
         "Export the contradiction"
       } else {
         "Export the timeline"

@@ -1,19 +1,12 @@
 // What the page and the export say of a log whose stamps can't be trusted.
 import test_tabs { BrowserTab, css }
-import ../steps { line, link, open_log }
+import ../steps { copy_export, line, link, open_log }
 
 with test_tabs
 
-fn exported(tab: BrowserTab) -> Text {
-  tab.click("Export")
-  tab.click("Copy Markdown")
-  tab.click("Close")
-  tab.copied() else panic("nothing was copied")
-}
-
 // The lines of the export between its title and its first heading.
 fn opening(tab: BrowserTab) -> List<Text> {
-  text = exported(tab)
+  text = copy_export(tab)
   text.cut_text("\n## ").0.lines()[1..].filter(it => not it.is_empty()).map(it => Text(it))
 }
 

@@ -5,7 +5,7 @@ import ./incident { Id, Incident, MarkLink }
 import ./markdown
 import ./read_back { Chapter, Citation, Section, link_in }
 import ./rules/range { Range, day, millisecond }
-import ./stories { Outage, Story }
+import ./stories { Outage, Stated, Story }
 import ./wording
 
 pub fn exported(incident: Incident) -> Text {
@@ -22,9 +22,23 @@ pub fn exported(incident: Incident) -> Text {
   )
 }
 
-test "the export says what the model does, whatever the links, zones and reference" (story: Story) {
-  outage = story.play()
+test "the export says what the model does, whatever the links, zones and assumptions" (
+  story: Story,
+) {
+  outage = each(story, Story { ..story, hunches: [none; 4] }).play()
   var chapters = read_back.chapters(exported(outage.incident))[1..].list()
+
+  if not outage.assumed().is_empty() {
+    first = chapters.remove(0)
+    expect first.heading == "Assumptions"
+    check_rows(first.paragraphs[1..], outage.assumed())
+  }
+
+  if outage.stated.any(it => it.is_withdrawn) {
+    last = try chapters.pop()
+    expect last.heading == "Assumptions that were withdrawn, and not counted"
+    check_rows(last.paragraphs, outage.stated.filter(it => it.is_withdrawn))
+  }
 
   withdrawn = outage.links.filter(it => it.is_withdrawn)
   if not withdrawn.is_empty() {
@@ -49,12 +63,16 @@ test "the export says what the model does, whatever the links, zones and referen
 }
 
 // This doesn't go by the model, but by what really happened.
-test "if no false link stands, the export reads forward in time, or admits a doubt" (story: Story) {
+test "if nothing false stands, the export reads forward in time, or admits a doubt" (story: Story) {
   var outage = story.play()
   for link in outage.standing() {
     if outage.fact(link.cause).truth > outage.fact(link.effect).truth {
       outage.incident.withdraw(link.cause, link.effect)
     }
+  }
+
+  for it in outage.stated {
+    if not it.is_true { outage.incident.set_withdrawn(it.id, true) }
   }
 
   timeline =
@@ -69,8 +87,23 @@ test "if no false link stands, the export reads forward in time, or admits a dou
   }
 }
 
+fn check_rows(rows: [Text], stated: [Stated]) {
+  expect rows.size == stated.size
+  for i, row in rows {
+    expect row.starts_with("- **A{stated[i].id}**: ")
+      and row.ends_with(`. Reason: see \#\# Timeline`)
+  }
+}
+
 fn check_clocks(outage: Outage, clocks: Chapter) {
-  var expected: List<Text> = ["Compared with the clock of host {outage.reference}:"]
+  labels = outage.assumed().map(it => "A{it.id}")
+  resting = match labels {
+    [] => ""
+    [only] => ", and resting on assumption {only}"
+    [.., last] => ", and resting on assumptions {labels[..labels.size - 1].join(", ")} and {last}"
+  }
+
+  var expected: List<Text> = ["Compared with the clock of host {outage.reference}{resting}:"]
   for host in 0..3 {
     ahead = outage.gap(:clock(host), :clock(outage.reference), outage.standing())
     if host != outage.reference { expected.push("- **host {host}**: {wording.offset(ahead)}") }
@@ -103,6 +136,7 @@ fn check_entries(outage: Outage, timeline: Chapter) {
   cited = timeline.sections.flat_map(it => it.citations)
   times = cited.map(it => outage.gap(:clock(outage.reference), :event(it.id), outage.standing()))
   start = times.filter_map(it => it.low else it.high).first() else 0
+  unassuming = outage.with_only([])
   for i, citation in cited {
     id = citation.id
     check_quote(outage, citation)
@@ -112,13 +146,24 @@ fn check_entries(outage: Outage, timeline: Chapter) {
     expect citation.unordered == outage.facts.map(it => it.id).filter(other => {
       other != id and not outage.is_before(id, other) and not outage.is_before(other, id)
     })
+
+    expect citation.assumed == outage.facts.map(it => it.id).filter(other => {
+      [(id, other), (other, id)].any(
+        ((a, b)) => outage.is_before(a, b) and not unassuming.is_before(a, b)
+      )
+    })
   }
 
   (open, pairs) = (cited.sum(it => it.unordered.size) / 2, cited.size * (cited.size - 1) / 2)
+  assumed = cited.sum(it => it.assumed.size) / 2
   summary = timeline.paragraphs[0]
-  expect summary.contains("all in a known order") == (open == 0 and pairs > 0)
+  expect summary.contains("all in a known order") == (open == 0 and assumed == 0 and pairs > 0)
   expect summary.contains("in no known order") == (open == pairs and pairs > 0)
   expect summary.contains(". {open} of {pairs} pairs can't") == (0 < open < pairs)
+  expect summary.contains("only by assumption") == (assumed > 0)
+  expect summary.split_text(". ")
+      .any(it => it.starts_with("{assumed} of {pairs} pair") and it.ends_with("by assumption"))
+    == (assumed > 0)
   expect summary.contains("Times are by the clock of host {outage.reference}")
   expect timeline.paragraphs.first_where(it => it.starts_with("Times are in"))
     == outage.zone.map(it => "Times are in {zone_name(it)}.")
@@ -154,14 +199,48 @@ fn check_quote(outage: Outage, citation: Citation) {
 }
 
 fn check_contradiction(outage: Outage, sections: [Section]) {
-  group = sections.map(it => link_in(it.heading))
-  expect group.all(it => outage.standing().has(it)) and not outage.is_possible(group)
+  links = sections.filter(it => it.heading.starts_with("E"))
+  group = links.map(it => link_in(it.heading))
+  blamed = sections[links.size..].map(section => {
+    outage.assumed().first_where(it => section.heading == "A{it.id}")
+      else panic("that doesn't stand")
+  })
+
+  expect blamed.is_empty() != outage.with_only([]).is_possible(outage.standing())
+  accused = outage.with_only(blamed)
+  expect group.all(it => outage.standing().has(it)) and not accused.is_possible(group)
   for i, link in group {
-    expect outage.is_possible(group[..i] + group[i + 1..])
-    expect sections[i].remark == meaning(outage, link)
-    expect sections[i].citations.map(it => it.id) == [link.cause, link.effect]
-    for citation in sections[i].citations { check_quote(outage, citation) }
+    expect accused.is_possible(group[..i] + group[i + 1..])
+    expect links[i].remark == meaning(outage.with_only([]), link)
+    expect links[i].citations.map(it => it.id) == [link.cause, link.effect]
   }
+
+  for i, it in blamed {
+    expect outage.with_only(blamed[..i] + blamed[i + 1..]).is_possible(group)
+    expect sections[links.size + i].citations.all(line => outage.fact(line.id).host == it.in_order)
+  }
+
+  for citation in sections.flat_map(it => it.citations) { check_quote(outage, citation) }
+
+  quoted = sections[links.size..].flat_map(it => it.citations).map(it => it.id)
+  expect not ordering_only(accused, quoted).is_possible(group)
+  for id in quoted {
+    expect ordering_only(accused, quoted.filter(it => it != id)).is_possible(group)
+  }
+}
+
+// Only these lines are held in order, where a log's are assumed to be.
+fn ordering_only(outage: Outage, ids: [Id]) -> Outage {
+  var narrowed = outage.stated.filter(it => it.in_order is none)
+  for above in ids.map(id => outage.fact(id)) {
+    for below in ids.map(id => outage.fact(id)) {
+      if above.host == below.host and above.line < below.line {
+        narrowed.push(Stated { id: 1, limits: [(:event(below.id), :event(above.id), -1)] })
+      }
+    }
+  }
+
+  outage.with_only(narrowed)
 }
 
 fn meaning(outage: Outage, link: MarkLink) -> Text {

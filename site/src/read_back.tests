@@ -9,9 +9,11 @@ pub data Citation {
   when: Text = "",
   causes: List<Id> = [],
   unordered: List<Id> = [],
+  assumed: List<Id> = [],
 }
 
-// A step, or one link of a contradiction. `remark` is the text before its first citation.
+// A step, or one link or assumption of a contradiction. `remark` is the text before its first
+// citation.
 pub data Section { heading: Text, remark: Text = "", citations: List<Citation> = [] }
 
 // `paragraphs` are the lines before its first section.
@@ -74,6 +76,8 @@ fn Section.read(edit self, line: Str, edit fence: Text?) {
     citation.causes.append(ids_in(ids))
   } else if line.strip_prefix("- Can't be put in order with ") is some(ids) {
     citation.unordered.append(ids_in(ids))
+  } else if line.strip_prefix("- Ordered only by assumption with ") is some(ids) {
+    citation.assumed.append(ids_in(ids))
   } else {
     panic("the export has a stray line")
   }

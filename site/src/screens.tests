@@ -21,8 +21,9 @@ test "the screen shows what the export says" (story: Story) {
   expect tab.count(css(".contradiction")) == contradictions.size
   for i, chapter in contradictions { check_contradiction(tab, chapter, i + 1) }
   if chapters.first_where(it => it.heading == "Timeline") is some(timeline) {
-    check_offsets(tab, chapters[1])
+    check_offsets(tab, try chapters.first_where(it => it.heading == "Clocks"))
     check_timeline(tab, timeline)
+    expect tab.count(css(".basis")) == if outage.assumed().is_empty() { 0 } else { 2 }
     check_delays(tab, outage, timeline)
   } else {
     expect tab.count(css(".step, .chart, .offset")) == 0
@@ -42,7 +43,9 @@ fn check_contradiction(tab: BrowserTab, chapter: Chapter, number: Int) {
   cited = chapter.sections.flat_map(it => it.citations)
   expect tags(tab, within) == cited.map(it => it.id)
   expect tab.texts(css("{within} code")) == cited.map(it => it.quote)
-  expect tab.texts(css("{within} .meaning")) == chapter.sections.map(it => it.remark)
+  links = chapter.sections.filter(it => it.heading.starts_with("E"))
+  expect tab.texts(css("{within} .meaning")) == links.map(it => it.remark)
+  expect tab.texts(css("{within} .label")) == chapter.sections[links.size..].map(it => it.heading)
 }
 
 fn check_offsets(tab: BrowserTab, clocks: Chapter) {
@@ -66,6 +69,8 @@ fn check_timeline(tab: BrowserTab, timeline: Chapter) {
     == cited.map(it => it.causes).filter(it => not it.is_empty())
   expect tab.texts(css(".unordered")).map(it => ids_in(it))
     == cited.map(it => it.unordered).filter(it => not it.is_empty())
+  expect tab.texts(css(".assumed")).map(it => ids_in(it))
+    == cited.map(it => it.assumed).filter(it => not it.is_empty())
 
   expect tags(tab, ".chart") == cited.map(it => it.id)
   expect tags(tab, ".band") == cited.filter(it => not it.unordered.is_empty()).map(it => it.id)
@@ -81,6 +86,8 @@ fn check_delays(tab: BrowserTab, outage: Outage, timeline: Chapter) {
   tab.click(css(".chart-row[aria-label^='E{chosen.id},']"))
   others = timeline.sections.flat_map(it => it.citations).filter(it => it.id != chosen.id)
   expect tab.texts(css(".relative")) == others.map(it => {
-    "{wording.delay(outage.gap(:event(chosen.id), :event(it.id), outage.standing()))} E{chosen.id}"
+    delay = outage.gap(:event(chosen.id), :event(it.id), outage.standing())
+    known = outage.with_only([]).gap(:event(chosen.id), :event(it.id), outage.standing())
+    "{wording.delay(delay)} E{chosen.id}{if delay == known { "" } else { " by assumption" }}"
   })
 }

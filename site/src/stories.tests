@@ -1,7 +1,8 @@
-// Made-up outages with all that a person might do to one: false links, withdrawn ones, any
-// reference, and logs in several formats and time zones. What each line's clock showed is worked
-// out here from the story, and never by reading the line.
+// Made-up outages with all that a person might do to one: false links, withdrawn ones,
+// assumptions, any reference, and logs in several formats and time zones. What each line's clock
+// showed is worked out here from the story, and never by reading the line.
 import time
+import ./assumptions { Closeness, Measurement }
 import ./incident { Id, Incident, MarkLink }
 import ./rules/range { Range, millisecond, minute }
 
@@ -48,8 +49,39 @@ pub data Happening {
   is_summer: Bool,
 }
 
-// A reference of none is a log that has been removed.
-pub data Story { servers: [Server; 3], first: Happening, more: List<Happening>, reference: Host? }
+// How much room an assumption leaves beyond the truth, in milliseconds. Less than none is false.
+pub table Margin | ms: Int {
+  exact          | 0
+  tight          | 1
+  loose          | 700
+  wide           | 5000
+  just_false     | -1
+  far_off        | -2500
+}
+
+// `close` leaves out one host, or none.
+pub type Hunch =
+  | close(but: Host?, margin: Margin)
+  | ahead(host: Host, of_next: Bool, below: Margin, above: Margin)
+  | in_order(Host)
+
+// A reference of none is a log that has been removed. A hunch comes with whether it's withdrawn.
+pub data Story {
+  servers: [Server; 3],
+  first: Happening,
+  more: List<Happening>,
+  reference: Host?,
+  hunches: [(Hunch, Bool)?; 4],
+}
+
+// An assumption, as the model has it. `in_order` has a host if it's about that host's lines.
+pub data Stated {
+  id: Id,
+  limits: List<(Point, Point, Int)> = [],
+  in_order: Host? = none,
+  is_true: Bool = true,
+  is_withdrawn: Bool = false,
+}
 
 // `truth` is when a highlighted line was really written.
 pub data Fact { id: Id, host: Host, line: Size, text: Text, truth: Int, reading: Range }
@@ -59,6 +91,7 @@ pub data Outage {
   incident: Incident,
   facts: List<Fact>,
   links: List<MarkLink>,
+  stated: List<Stated>,
   reference: Host,
   zone: Int?,
 }
@@ -87,7 +120,7 @@ fn Server.stamp(self, now: Int, is_summer: Bool) -> Text {
 
 // A zone that the log doesn't name shows up as part of its clock's offset.
 fn Server.reading(self, now: Int) -> Range {
-  shown = now + @skew + if @format.names_zone { 0 } else { @zone.minutes * 60_000 }
+  shown = now + @lead()
   low = (shown - shown % @format.tick) * millisecond
   Range { low, high: low + @format.tick * millisecond - 1 }
 }
@@ -101,6 +134,13 @@ pub fn Story.play(self) -> Outage {
   logs = List.filled_by(3, host => {
     incident.add_log("host {host}", ["{@servers[host].stamp(start, false)} boot"])
   })
+
+  var stated = List<Stated>()
+  for (hunch, is_withdrawn) in @hunches.filter_map(it => it) {
+    made = @assume(edit incident, logs, hunch)
+    incident.set_withdrawn(made.id, is_withdrawn)
+    stated.push(Stated { ..made, is_withdrawn })
+  }
 
   var facts = List<Fact>(), links = List<MarkLink>(), now = start
   var last_stamped = @servers.map(server => server.reading(start))
@@ -135,7 +175,50 @@ pub fn Story.play(self) -> Outage {
   server = @servers[reference]
   is_named = server.format is :iso | :apache
   zone: Int? = if is_named { server.zone_minutes(false) * minute } else { none }
-  Outage { incident, facts, links, reference, zone }
+  Outage { incident, facts, links, stated, reference, zone }
+}
+
+// How far ahead its clock is, in milliseconds.
+fn Server.lead(self) -> Int {
+  @skew + if @format.names_zone { 0 } else { @zone.minutes * 60_000 }
+}
+
+// A clock that's ahead of another read zero earlier.
+fn at_most_ahead(host: Int, other: Int, ms: Int) -> (Point, Point, Int) {
+  (:clock(host), :clock(other), ms * millisecond)
+}
+
+fn Story.assume(self, edit incident: Incident, logs: [Id], hunch: Hunch) -> Stated {
+  leads = @servers.map(it => it.lead())
+  reason = "see\n## Timeline"
+  match hunch {
+    :close(but, margin) => {
+      hosts: List<Int> = [0, 1, 2].filter(it => it != but)
+      spread = hosts.flat_map(a => hosts.map(b => leads[a] - leads[b])).max() else 0
+      within_ms = max(spread + margin.ms, 0)
+      Stated {
+        id: incident.assume(
+          :close(Closeness { logs: hosts.map(it => logs[it]), within_ms }),
+          reason,
+        ),
+        limits: hosts.flat_map(a => hosts.map(b => at_most_ahead(a, b, within_ms))),
+        is_true: spread <= within_ms,
+      }
+    }
+    :ahead(host, of_next, below, above) => {
+      other = (host + if of_next { 1 } else { 2 }) % 3
+      truth = leads[host] - leads[other]
+      least_ms = truth - below.ms
+      most_ms = max(truth + above.ms, least_ms)
+      measured = Measurement { log: logs[host], other: logs[other], least_ms, most_ms }
+      Stated {
+        id: incident.assume(:ahead(measured), reason),
+        limits: [at_most_ahead(host, other, most_ms), at_most_ahead(other, host, -least_ms)],
+        is_true: least_ms <= truth <= most_ms,
+      }
+    }
+    :in_order(host) => Stated { id: incident.assume(:in_order(logs[host]), reason), in_order: host }
+  }
 }
 
 // Does to the incident what a person would, and records in `links` what should come of it.
@@ -158,6 +241,13 @@ fn make_link(edit incident: Incident, edit links: List<MarkLink>, early: Id, lat
 
 pub fn Outage.standing(self) -> List<MarkLink> { @links.filter(it => not it.is_withdrawn) }
 
+pub fn Outage.assumed(self) -> List<Stated> { @stated.filter(it => not it.is_withdrawn) }
+
+// The same outage, with only these assumptions.
+pub fn Outage.with_only(self, stated: [Stated]) -> Outage {
+  Outage { ..self, stated: stated.list() }
+}
+
 pub fn Outage.fact(self, id: Id) -> Fact {
   @facts.first_where(it => it.id == id) else panic("there's no such event")
 }
@@ -165,14 +255,25 @@ pub fn Outage.fact(self, id: Id) -> Fact {
 // A slow model of the rules. A point is the moment at which a clock read zero, or an event.
 pub type Point = clock(Int) | event(Id)
 
-// The longest that each point can be after `from`, going by these links and by the stamps. A point
-// that's missing has no limit. It's none if limits that lead on from `from` contradict each other.
+// The longest that each point can be after `from`, going by these links, the stamps and the
+// assumptions. A point that's missing has no limit. It's none if limits that lead on from `from`
+// contradict each other.
 fn Outage.longest_after(self, from: Point, links: [MarkLink]) -> Map<Point, Int>? {
   var limits: List<(Point, Point, Int)> =
     links.map(it => (Point.event(it.effect), Point.event(it.cause), -1))
   for fact in @facts {
     if fact.reading.high is some(high) { limits.push((:clock(fact.host), :event(fact.id), high)) }
     if fact.reading.low is some(low) { limits.push((:event(fact.id), :clock(fact.host), -low)) }
+  }
+
+  for it in @assumed() {
+    limits.extend(it.limits)
+    lines = @facts.filter(fact => fact.host == it.in_order)
+    for below in lines {
+      for above in lines {
+        if above.line < below.line { limits.push((:event(below.id), :event(above.id), -1)) }
+      }
+    }
   }
 
   var longest = Map<Point, Int>()
@@ -194,6 +295,7 @@ fn Outage.longest_after(self, from: Point, links: [MarkLink]) -> Map<Point, Int>
 
 pub fn Outage.is_possible(self, links: [MarkLink]) -> Bool {
   @facts.all(it => @longest_after(:event(it.id), links) is not none)
+    and [0, 1, 2].all(host => @longest_after(:clock(host), links) is not none)
 }
 
 // How long after one point another can be.

@@ -1,5 +1,6 @@
 // Follows made-up outages to the export, reads that back, and compares it with a slow model.
 import time
+import ./assumptions { Closeness }
 import ./conclusions
 import ./incident { Id, Incident, MarkLink }
 import ./markdown
@@ -85,6 +86,29 @@ test "if nothing false stands, the export reads forward in time, or admits a dou
         or outage.fact(first.id).truth < outage.fact(then.id).truth
     }
   }
+}
+
+test "200 highlights and ten assumptions make a timeline, or one contradiction for each" {
+  set_time_limit(120s)
+  var outage = Incident(Moment.epoch())
+  for log in 1..=4 {
+    outage.add_log("host {log}", List.filled_by(50, i => "2027-01-07 02:0{log}:00 job {i}"))
+    for line in 0..50 { _ = outage.highlight(log, line) }
+    outage.assume(:in_order(log), "")
+  }
+
+  for i in 0..6 {
+    outage.assume(:close(Closeness { logs: [1, 2, 3, 4], within_ms: 900 - i }), "")
+  }
+
+  expect exported(outage)
+    .contains("200 events. 19,900 of 19,900 pairs are ordered only by assumption.")
+
+  for log in 0..4 { outage.link(log * 50 + 50, log * 50 + 1) }
+  outage.link(160, 10)
+  found = read_back.chapters(exported(outage)).filter(it => it.heading.starts_with("Contradiction"))
+  expect found.map(it => it.sections.map(section => section.citations.size))
+    == List.filled_by(10, i => [2, if i < 4 { 2 } else { 0 }].list())
 }
 
 fn check_rows(rows: [Text], stated: [Stated]) {

@@ -75,10 +75,19 @@ pub fn Bounds.add(edit self, limit: Limit) -> Bool {
 
   if @gaps[limit.to][limit.from] is some(back) and back + limit.most < 0 { return false }
   onward = copy @gaps[limit.to]
-  for edit row in @gaps { shorten_row(edit row, limit, onward) }
+  for edit row in @gaps {
+    if is_shortcut(row, limit) { shorten_row(edit row, limit, onward) }
+  }
 
   @limits.push(limit)
   true
+}
+
+// A limit that doesn't shorten the gap from a point to its own end shortens none from that point.
+fn is_shortcut(row: [Int?], limit: Limit) -> Bool {
+  before = row[limit.from] else return false
+  direct = row[limit.to] else return true
+  before + limit.most < direct
 }
 
 // Updates the gaps from one point, given the gaps that lead on from the end of a new limit.

@@ -9,9 +9,12 @@ pub fn can_obey(size: Size, limits: [Limit]) -> Bool {
   }
 
   var times = List.filled(size, 0), moved_by = List<Limit?>.filled(size, none)
+  var sweep = limits.list()
   loop {
+    // A chain of limits settles in one sweep if that runs its way, so they go each way in turn.
+    sweep.reverse()
     var is_settled = true
-    for limit in limits {
+    for limit in sweep {
       latest = times[limit.from] + limit.most
       if times[limit.to] <= latest { continue }
       if closes_loop(limit, moved_by) { return false }

@@ -5,6 +5,7 @@ import ./exhibits { Exhibit }
 import ./incident { Id, Incident, MarkLink }
 import ./machines { Machine }
 import ./report { Entry, Report }
+import ./rules/beliefs { Belief }
 import ./rules/bounds { Scenario }
 import ./rules/clocks { Clocks, Link }
 import ./rules/conflicts { Outcome }
@@ -34,15 +35,31 @@ pub fn draw(outage: Incident) -> Conclusions {
     }
   }
 
-  // There's a timeline exactly when some offsets satisfy all the links that stand.
+  // There's a timeline exactly when some offsets satisfy all the links and assumptions that stand.
   claim (result.verdict is :consistent(_))
     == any scenario: Scenario { allows(outage, evidence, scenario) }
-  claim (result.compiled is not none) == (result.verdict is :consistent(_) and count > 0)
+  claim (result.outcome is :agreed(_, _))
+    == any scenario: Scenario { believes(outage, evidence, scenario) }
+  claim (result.compiled is not none) == (result.outcome is :agreed(_, _) and count > 0)
 
   claim if result.compiled is some(found) { report.lists_each(found.entries, evidence) }
   claim if result.compiled is some(found) { keeps_causes(outage, found.entries) }
   claim if result.compiled is some(found) { admits_doubts(outage, evidence, found.entries) }
+  claim if result.compiled is some(found) { tells_belief_apart(outage, evidence, found.entries) }
   claim if result.compiled is some(found) { covers_all(outage, evidence, found) }
+
+  // It names just the assumptions that stand.
+  claim if result.compiled is some(found) {
+    every id: Id {
+      found.rests_on.has(id) == (outage.assumptions.get(id)?.is_withdrawn == false)
+    }
+  }
+
+  // If none stands, the links alone give every answer.
+  claim if outage.assumptions.all((_, it) => it.is_withdrawn)
+      and result.verdict is :consistent(known) {
+    result.outcome == :agreed(known, known)
+  }
 
   // Times are by the clock that was chosen, or else by the first.
   claim if result.compiled is some(found) {
@@ -53,7 +70,12 @@ pub fn draw(outage: Incident) -> Conclusions {
     }
   }
 
-  // A contradiction is made of links that stand.
+  // If the links alone can't be satisfied, that's all that's shown.
+  claim if result.verdict is :contradictory(groups) {
+    result.outcome is :conflicting(found) and conflicts.are_just_links(found, groups)
+  }
+
+  // Such a contradiction is made of links that stand.
   claim if result.verdict is :contradictory(groups) {
     every group in groups {
       every link in group {
@@ -70,18 +92,28 @@ pub fn draw(outage: Incident) -> Conclusions {
     }
   }
 
-  // Nor does the report say less than is known: its steps are the smallest, and its times exact.
-  claim if result.verdict is :consistent(known) and result.compiled is some(found) {
-    is_given(known, outage, evidence)
-      and report.is_timeline(found.entries, known, evidence, found.reference)
+  // Any other is made of links and assumptions that stand. None is innocent, and nor is any line.
+  claim if result.verdict is :consistent(_) and result.outcome is :conflicting(found) {
+    found.size > 0 and every it in found {
+      it.links.all(link => is_marked(outage, evidence[link.cause], evidence[link.effect]))
+        and it.assumed.all(belief => stands_for(belief, outage, evidence))
+        and conflicts.is_contradiction(count, exhibits.events_of(evidence), it)
+    }
+  }
+
+  // Nor does the report say less than follows: its steps are the smallest, and its times exact.
+  claim if result.outcome is :agreed(_, believed) and result.compiled is some(found) {
+    is_given(believed, outage, evidence)
+      and are_stated(believed.assumed, outage, evidence)
+      and report.is_timeline(found.entries, believed, evidence, found.reference)
   }
 
   // Every other machine has its offset, and that's exact too.
-  claim if result.verdict is :consistent(known) and result.compiled is some(found) {
+  claim if result.outcome is :agreed(_, believed) and result.compiled is some(found) {
     machines.reference(result.all_machines, outage.reference) is some(base)
       and report.are_offsets(
         found.offsets,
-        known,
+        believed,
         result.all_machines.filter(it => it.id != base.id),
         found.reference,
       )
@@ -91,14 +123,17 @@ pub fn draw(outage: Incident) -> Conclusions {
   gathered = exhibits.gather(all_machines, outage.marks)
   links = exhibits.links_of(gathered, outage.links.all)
   verdict = contradictions.reconcile(all_machines.size, exhibits.events_of(gathered), links)
-  assumed = exhibits.beliefs_of(all_machines, gathered, outage.assumptions)
+  assumed = exhibits.beliefs_of(outage.logs.keys(), gathered, outage.assumptions)
   outcome = conflicts.weigh(verdict, assumed)
   reference = machines.reference(all_machines, outage.reference)
   compiled = report.of(outcome, gathered, all_machines, reference)
-  proof if verdict is :consistent(known) and compiled is some(found) {
-    same_scenarios(outage, gathered, known)
-    report_is_faithful(outage, gathered, known, found.entries)
-    ranges_are_faithful(outage, gathered, known, found)
+  prove are_stated(assumed, outage, gathered)
+  proof same_beliefs(outage, gathered, assumed)
+  proof if verdict is :consistent(known) { same_scenarios(outage, gathered, known) }
+  proof if outcome is :agreed(known, believed) and compiled is some(found) {
+    report_is_faithful(outage, gathered, believed, found.entries)
+    marks_are_faithful(outage, gathered, known, believed, found.entries)
+    ranges_are_faithful(outage, gathered, believed, found)
   }
 
   Conclusions { all_machines, evidence: gathered, verdict, outcome, compiled }
@@ -114,11 +149,12 @@ pub spec fn keeps_causes(outage: Incident, entries: [Entry]) -> Bool {
   }
 }
 
-// Two events are said to be unordered, and share a step, unless every scenario has them as listed.
+// Two events are said to be unordered, and share a step, unless every scenario that the links and
+// the assumptions allow has them as listed.
 pub spec fn admits_doubts(outage: Incident, evidence: [Exhibit], entries: [Entry]) -> Bool {
   every i, first in entries {
     every j, then in entries {
-      is_certain = is_always_before(outage, evidence, first.exhibit, then.exhibit)
+      is_certain = is_believed_before(outage, evidence, first.exhibit, then.exhibit)
       if i < j {
         first.unordered.has(then.exhibit.id) != is_certain
           and then.unordered.has(first.exhibit.id) != is_certain
@@ -128,10 +164,27 @@ pub spec fn admits_doubts(outage: Incident, evidence: [Exhibit], entries: [Entry
   }
 }
 
-// Whichever scenario is the true one, its times and offsets are in the ranges that are given.
+// An order is known exactly when the links alone settle it, and any other that's given is marked.
+pub spec fn tells_belief_apart(outage: Incident, evidence: [Exhibit], entries: [Entry]) -> Bool {
+  every i, first in entries {
+    every j, then in entries {
+      is_known = is_always_before(outage, evidence, first.exhibit, then.exhibit)
+      is_assumed =
+        not is_known and is_believed_before(outage, evidence, first.exhibit, then.exhibit)
+      if i < j {
+        first.assumed.has(then.exhibit.id) == is_assumed
+          and then.assumed.has(first.exhibit.id) == is_assumed
+          and is_known
+            == not (first.assumed.has(then.exhibit.id) or first.unordered.has(then.exhibit.id))
+      }
+    }
+  }
+}
+
+// If the links and the assumptions are right, the true times and offsets are in the ranges given.
 pub spec fn covers_all(outage: Incident, evidence: [Exhibit], found: Report) -> Bool {
   every scenario: Scenario {
-    if allows(outage, evidence, scenario) {
+    if believes(outage, evidence, scenario) {
       scenario.times.get(found.reference) is some(zero)
         and found.entries.all(it => is_in(time(outage, scenario, it.exhibit) - zero, it.time))
         and found.offsets.all(
@@ -149,6 +202,19 @@ pub spec fn is_always_before(
 ) -> Bool {
   every scenario: Scenario {
     if allows(outage, evidence, scenario) {
+      time(outage, scenario, first) < time(outage, scenario, then)
+    }
+  }
+}
+
+pub spec fn is_believed_before(
+  outage: Incident,
+  evidence: [Exhibit],
+  first: Exhibit,
+  then: Exhibit,
+) -> Bool {
+  every scenario: Scenario {
+    if believes(outage, evidence, scenario) {
       time(outage, scenario, first) < time(outage, scenario, then)
     }
   }
@@ -177,6 +243,17 @@ pub spec fn allows(outage: Incident, evidence: [Exhibit], scenario: Scenario) ->
   }
 }
 
+// Whether things could have happened this way, and every assumption that stands be true too.
+pub spec fn believes(outage: Incident, evidence: [Exhibit], scenario: Scenario) -> Bool {
+  allows(outage, evidence, scenario) and bears_out(outage, evidence, scenario)
+}
+
+spec fn bears_out(outage: Incident, evidence: [Exhibit], scenario: Scenario) -> Bool {
+  every _, it in outage.assumptions {
+    it.is_withdrawn or exhibits.is_true(it.statement, outage.logs.keys(), evidence, scenario.times)
+  }
+}
+
 // The rest of this file carries the rules' claims over from positions to ids.
 
 // The rules were given this incident's clocks, evidence and links.
@@ -193,32 +270,96 @@ spec fn is_given(known: Clocks, outage: Incident, evidence: [Exhibit]) -> Bool {
     }
 }
 
+spec fn stands_for(belief: Belief, outage: Incident, evidence: [Exhibit]) -> Bool {
+  belief.id >= 1
+    and outage.assumptions.get(belief.id) is some(it)
+    and not it.is_withdrawn
+    and exhibits.means(belief.rule, it.statement, outage.logs.keys(), evidence)
+}
+
+// They were given its assumptions that stand, and no others.
+spec fn are_stated(assumed: [Belief], outage: Incident, evidence: [Exhibit]) -> Bool {
+  assumed.all(belief => stands_for(belief, outage, evidence))
+    and every id, it in outage.assumptions {
+      it.is_withdrawn or assumed.any(belief => belief.id == id)
+    }
+}
+
 proof fn same_scenarios(outage: Incident, evidence: [Exhibit], known: Clocks) {
   require is_given(known, outage, evidence)
-  claim every scenario: Scenario { allows(outage, evidence, scenario) == known.allows(scenario) }
+  claim every scenario: Scenario {
+    allows(outage, evidence, scenario)
+      == conflicts.is_allowed(scenario, known.count, known.events, known.links)
+  }
+}
+
+proof fn same_beliefs(outage: Incident, evidence: [Exhibit], assumed: [Belief]) {
+  require are_stated(assumed, outage, evidence)
+  claim every scenario: Scenario {
+    if scenario.times.size == outage.logs.size + evidence.size {
+      bears_out(outage, evidence, scenario) == beliefs.all_hold(scenario, outage.logs.size, assumed)
+    }
+  }
+}
+
+proof fn same_believed(outage: Incident, evidence: [Exhibit], believed: Clocks) {
+  require is_given(believed, outage, evidence) and are_stated(believed.assumed, outage, evidence)
+  claim every scenario: Scenario {
+    believes(outage, evidence, scenario) == believed.allows(scenario)
+  }
+
+  same_scenarios(outage, evidence, believed)
+  same_beliefs(outage, evidence, believed.assumed)
 }
 
 proof fn report_is_faithful(
   outage: Incident,
   evidence: [Exhibit],
-  known: Clocks,
+  believed: Clocks,
   entries: [Entry],
 ) {
-  require is_given(known, outage, evidence) and report.agrees_with(entries, known, evidence)
+  require is_given(believed, outage, evidence) and are_stated(believed.assumed, outage, evidence)
+  require report.agrees_with(entries, believed, evidence)
   claim keeps_causes(outage, entries)
   claim admits_doubts(outage, evidence, entries)
 
-  same_scenarios(outage, evidence, known)
+  same_believed(outage, evidence, believed)
 }
 
-proof fn ranges_are_faithful(outage: Incident, evidence: [Exhibit], known: Clocks, found: Report) {
-  require is_given(known, outage, evidence) and found.reference < known.count
-  require every entry in found.entries {
-    known.spans(entry.time, found.reference, known.count + entry.exhibit.position)
-  }
-
-  require every offset in found.offsets { known.spans(offset.range, offset.clock, found.reference) }
-  claim covers_all(outage, evidence, found)
+proof fn marks_are_faithful(
+  outage: Incident,
+  evidence: [Exhibit],
+  known: Clocks,
+  believed: Clocks,
+  entries: [Entry],
+) {
+  require is_given(known, outage, evidence) and known.assumed.is_empty()
+  require is_given(believed, outage, evidence) and are_stated(believed.assumed, outage, evidence)
+  require report.agrees_with(entries, believed, evidence)
+  require every entry in entries { report.marks_assumed(entry, known, believed, evidence) }
+  claim tells_belief_apart(outage, evidence, entries)
 
   same_scenarios(outage, evidence, known)
+  same_believed(outage, evidence, believed)
+}
+
+proof fn ranges_are_faithful(
+  outage: Incident,
+  evidence: [Exhibit],
+  believed: Clocks,
+  found: Report,
+) {
+  require is_given(believed, outage, evidence) and are_stated(believed.assumed, outage, evidence)
+  require found.reference < believed.count
+  require every entry in found.entries {
+    believed.spans(entry.time, found.reference, believed.count + entry.exhibit.position)
+  }
+
+  require every offset in found.offsets {
+    believed.spans(offset.range, offset.clock, found.reference)
+  }
+
+  claim covers_all(outage, evidence, found)
+
+  same_believed(outage, evidence, believed)
 }

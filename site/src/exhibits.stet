@@ -4,6 +4,7 @@ import ./assumptions { Assumption, Statement }
 import ./incident { Id, Mark, MarkLink }
 import ./machines { Machine }
 import ./rules/beliefs { Belief, Placed, Rule }
+import ./rules/bounds { Scenario }
 import ./rules/clocks { Event, Link }
 import ./rules/range { Range, millisecond }
 
@@ -144,28 +145,39 @@ spec fn is_same(evidence: [Exhibit], link: Link, marked: MarkLink) -> Bool {
   evidence.get(link.cause)?.id == marked.cause and evidence.get(link.effect)?.id == marked.effect
 }
 
-// The rules get every assumption that stands, and no others.
-pub fn beliefs_of(
-  all: [Machine],
-  evidence: [Exhibit],
-  stated: Map<Id, Assumption>,
-) -> List<Belief> {
+// The rules get every assumption that stands, with the same meaning, and no others.
+pub fn beliefs_of(logs: [Id], evidence: [Exhibit], stated: Map<Id, Assumption>) -> List<Belief> {
+  claim every id, it in stated {
+    it.is_withdrawn or any belief in result { belief.id == id }
+  }
+
+  claim every belief in result {
+    belief.id >= 1
+      and stated.get(belief.id) is some(it)
+      and not it.is_withdrawn
+      and if are_distinct(logs) and is_numbered(evidence) {
+        means(belief.rule, it.statement, logs, evidence)
+      }
+  }
+
   var found = List<Belief>()
   for id, it in stated {
     if not it.is_withdrawn {
-      found.push(Belief { id, rule: rule_of(all, evidence, it.statement) })
+      found.push(Belief { id, rule: rule_of(it.statement, logs, evidence) })
     }
   }
 
   found
 }
 
-fn rule_of(all: [Machine], evidence: [Exhibit], statement: Statement) -> Rule {
+fn rule_of(statement: Statement, logs: [Id], evidence: [Exhibit]) -> Rule {
+  claim if are_distinct(logs) and is_numbered(evidence) { means(result, statement, logs, evidence) }
+
   match statement {
-    :close(it) => :close(it.logs.map(log => clock_of(all, log)), it.within_ms * millisecond)
+    :close(it) => :close(it.logs.map(log => clock_of(logs, log)), it.within_ms * millisecond)
     :ahead(it) => :ahead(
-      clock_of(all, it.log),
-      clock_of(all, it.other),
+      clock_of(logs, it.log),
+      clock_of(logs, it.other),
       it.least_ms * millisecond,
       it.most_ms * millisecond,
     )
@@ -175,6 +187,45 @@ fn rule_of(all: [Machine], evidence: [Exhibit], statement: Statement) -> Rule {
   }
 }
 
-fn clock_of(all: [Machine], log: Id) -> Size {
-  all.find_where(it => it.id == log) else panic("an assumption has no log")
+fn clock_of(logs: [Id], log: Id) -> Size { logs.find(log) else panic("an assumption has no log") }
+
+pub spec fn are_distinct(logs: [Id]) -> Bool {
+  every later in 0..logs.size {
+    every earlier in 0..later { logs[earlier] != logs[later] }
+  }
+}
+
+// A rule holds in just the scenarios in which a statement is true.
+pub spec fn means(rule: Rule, statement: Statement, logs: [Id], evidence: [Exhibit]) -> Bool {
+  every scenario: Scenario {
+    if scenario.times.size == logs.size + evidence.size {
+      beliefs.holds(scenario, logs.size, rule) == is_true(statement, logs, evidence, scenario.times)
+    }
+  }
+}
+
+// What a statement says, in a person's terms. `logs` has their ids, in the order of their clocks.
+pub spec fn is_true(statement: Statement, logs: [Id], evidence: [Exhibit], times: [Int]) -> Bool {
+  times.size == logs.size + evidence.size and match statement {
+    :close(it) => every a, log in logs {
+      every b, other in logs {
+        if it.logs.has(log) and it.logs.has(other) { times[b] - times[a] <= it.within_ms * 1000 }
+      }
+    }
+    // A clock that's ahead read zero earlier.
+    :ahead(it) => every a, log in logs {
+      every b, other in logs {
+        if (log, other) == (it.log, it.other) {
+          it.least_ms * 1000 <= times[b] - times[a] <= it.most_ms * 1000
+        }
+      }
+    }
+    :in_order(log) => every a, above in evidence {
+      every b, below in evidence {
+        if above.log == log and below.log == log and above.line < below.line {
+          times[logs.size + a] < times[logs.size + b]
+        }
+      }
+    }
+  }
 }

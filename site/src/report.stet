@@ -296,7 +296,9 @@ pub spec fn agrees_with(entries: [Entry], known: Clocks, evidence: [Exhibit]) ->
         and then.causes.has(first.exhibit.id) == is_linked
         and (i < j or not is_linked)
         and if i < j {
-          first.unordered.has(then.exhibit.id) != known.is_before(a, b)
+          a != b
+            and not known.is_before(b, a)
+            and first.unordered.has(then.exhibit.id) != known.is_before(a, b)
             and then.unordered.has(first.exhibit.id) != known.is_before(a, b)
             and (first.step == then.step or known.is_before(a, b))
         }

@@ -67,9 +67,27 @@ fn Rule.limits(self, count: Size) -> List<Limit> {
 
 // Only neighbors need a limit, since each passes the order on. A line may have several events.
 fn order_limits(count: Size, lines: [Placed]) -> List<Limit> {
+  proved require every j in 0..lines.size {
+    every i in 0..j { lines[i].line <= lines[j].line }
+  }
+
+  claim every scenario: Scenario {
+    obeys_all(scenario.times, result) == is_in_order(scenario, count, lines, lines.size)
+  }
+
   var found = List<Limit>()
   for at, below in lines {
+    invariant every scenario: Scenario {
+      obeys_all(scenario.times, found) == is_in_order(scenario, count, lines, at)
+    }
+
     for i in reverse 0..at {
+      invariant every scenario: Scenario {
+        obeys_all(scenario.times, found)
+          == (is_in_order(scenario, count, lines, at)
+            and every k in i..at { keeps_order(scenario, count, lines[k], below) })
+      }
+
       above = lines[i]
       if above.line < lines[i + 1].line < below.line { break }
       if above.line == below.line { continue }
@@ -80,8 +98,34 @@ fn order_limits(count: Size, lines: [Placed]) -> List<Limit> {
   found
 }
 
+// Whether the first so many of some sorted lines are in order.
+spec fn is_in_order(scenario: Scenario, count: Int, lines: [Placed], end: Int) -> Bool {
+  end <= lines.size and every j in 0..end {
+    every i in 0..j { keeps_order(scenario, count, lines[i], lines[j]) }
+  }
+}
+
+// Whether a rule holds, if the order of any event but these doesn't count.
+pub spec fn holds_among(scenario: Scenario, count: Int, rule: Rule, events: [Size]) -> Bool {
+  :in_order(lines) = rule else return holds(scenario, count, rule)
+  every above in lines {
+    every below in lines {
+      if events.has(above.event) and events.has(below.event) {
+        keeps_order(scenario, count, above, below)
+      }
+    }
+  }
+}
+
 // The same assumptions, but with only these events held in order.
 pub fn among(assumed: [Belief], events: [Size]) -> List<Belief> {
+  claim every scenario: Scenario {
+    every count: Size {
+      all_hold(scenario, count, result)
+        == every belief in assumed { holds_among(scenario, count, belief.rule, events) }
+    }
+  }
+
   assumed.map(belief => match belief.rule {
     :in_order(lines) => Belief {
       ..belief,
@@ -89,4 +133,10 @@ pub fn among(assumed: [Belief], events: [Size]) -> List<Belief> {
     }
     else => copy belief
   })
+}
+
+// The events that it holds in order.
+pub fn Belief.events(self) -> List<Size> {
+  :in_order(lines) = @rule else return []
+  lines.map(it => it.event)
 }

@@ -121,10 +121,15 @@ pub fn Clocks.assuming(self, more: [Belief]) -> Clocks? {
   claim if more.is_empty() { result == self }
 
   var narrowed = copy @bounds
-  for limit in beliefs.limits_of(@count, more) {
+  limits = beliefs.limits_of(@count, more)
+  for at, limit in limits {
+    invariant narrowed.size == @bounds.size and narrowed.limits == @bounds.limits + limits[..at]
+    invariant at > 0 or narrowed == @bounds
+
     if not narrowed.add(limit) { return none }
   }
 
+  proof if narrowed.size > 0 { bounds.gap_is_reached(narrowed, 0, 0, 0) }
   Clocks {
     count: @count,
     events: @events,

@@ -24,7 +24,7 @@ pub fn reconcile(count: Size, events: [Event], links: [Link]) -> Verdict {
   require links.all(link => link.cause < events.size and link.effect < events.size)
   claim (result is :contradictory(_)) == is_impossible(count, events, links)
   claim if result is :consistent(all) {
-    all.count == count and all.events == events and all.links == links
+    all.count == count and all.events == events and all.links == links and all.assumed.is_empty()
   }
 
   claim if result is :contradictory(groups) {
@@ -51,6 +51,7 @@ pub fn reconcile(count: Size, events: [Event], links: [Link]) -> Verdict {
 // tips the balance, and clears those after it, so none of those gathered could be left out.
 fn explain(unlinked: Clocks, refused: Link, accepted: Clocks) -> List<Link> {
   require unlinked.links.is_empty()
+  proved require unlinked.assumed.is_empty() and accepted.assumed.is_empty()
   proved require accepted.count == unlinked.count and accepted.events == unlinked.events
   proved require is_impossible(accepted.count, accepted.events, accepted.links + [refused])
   spec count = unlinked.count
@@ -92,6 +93,7 @@ proof fn fewer_are_possible(count: Int, events: [Event], links: [Link], fewer: [
 }
 
 fn first_refused(take known: Clocks, links: [Link]) -> Size? {
+  proved require known.assumed.is_empty()
   spec start = old known
   claim if result is some(at) {
     at < links.size

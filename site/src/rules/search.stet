@@ -11,10 +11,15 @@ pub fn can_obey(size: Size, limits: [Limit]) -> Bool {
   var times = List.filled(size, 0), moved_by = List<Limit?>.filled(size, none)
   var sweep = limits.list()
   loop {
+    invariant times.size == size and is_permutation(sweep, limits) and are_from(moved_by, limits)
+
     // A chain of limits settles in one sweep if that runs its way, so they go each way in turn.
     sweep.reverse()
     var is_settled = true
-    for limit in sweep {
+    for at, limit in sweep {
+      invariant times.size == size and are_from(moved_by, limits)
+      invariant if is_settled { obeys_all(times, sweep[..at]) }
+
       latest = times[limit.from] + limit.most
       if times[limit.to] <= latest { continue }
       if closes_loop(limit, moved_by) { return false }
@@ -23,14 +28,34 @@ pub fn can_obey(size: Size, limits: [Limit]) -> Bool {
       is_settled = false
     }
 
-    if is_settled { return true }
+    if is_settled {
+      prove obeys_all(Scenario { times }.times, limits)
+      return true
+    }
+  }
+}
+
+// Each point was moved by one of the limits on it.
+spec fn are_from(moved_by: [Limit?], limits: [Limit]) -> Bool {
+  every point, it in moved_by {
+    if it is some(limit) { limit.to == point and limits.has(limit) }
   }
 }
 
 // Whether this limit, with those that last moved each point, puts a point before itself.
 fn closes_loop(limit: Limit, moved_by: [Limit?]) -> Bool {
+  claim every scenario: Scenario {
+    not (result and obeys(scenario.times, limit) and obeys_moves(scenario.times, moved_by))
+  }
+
   var point = limit.from, total = limit.most
   while point != limit.to {
+    invariant every scenario: Scenario {
+      if obeys(scenario.times, limit) and obeys_moves(scenario.times, moved_by) {
+        obeys(scenario.times, Limit { from: point, to: limit.to, most: total })
+      }
+    }
+
     earlier = moved_by[point] else return false
     total += earlier.most
     point = earlier.from
@@ -39,28 +64,8 @@ fn closes_loop(limit: Limit, moved_by: [Limit?]) -> Bool {
   total < 0
 }
 
-// Pares down items that are enough, until none can be spared. It tries long runs first, since most
-// of them are usually spare.
-pub fn fewest<T: Copy + Equal>(items: [T], is_enough: fn([T]) -> Bool) -> List<T> {
-  proved require is_enough(items)
-  claim is_enough(result) and every item in result { items.has(item) }
-  claim every i in 0..result.size { not is_enough(result.without(i)) }
-
-  var kept = items.list(), run = items.size
-  loop {
-    run = max(run / 2, 1)
-    size = kept.size
-    var at = 0
-    while at < kept.size {
-      invariant kept.size <= size and is_enough(kept)
-      invariant if run == 1 and kept.size == size {
-        every i in 0..at { not is_enough(kept.without(i)) }
-      }
-
-      fewer = kept[..at] + kept[min(at + run, kept.size)..]
-      if is_enough(fewer) { kept = fewer } else { at += run }
-    }
-
-    if run == 1 and kept.size == size { return kept }
+spec fn obeys_moves(times: [Int], moved_by: [Limit?]) -> Bool {
+  every point, it in moved_by {
+    if it is some(limit) { limit.to == point and obeys(times, limit) }
   }
 }

@@ -16,7 +16,7 @@ pub live evidence = exhibits.gather(@all_machines, store.current.marks)
 live events = exhibits.events_of(@evidence)
 live links = exhibits.links_of(@evidence, store.current.links.all)
 pub live verdict = contradictions.reconcile(@all_machines.size, @events, @links)
-live assumed = exhibits.beliefs_of(@all_machines, @evidence, store.current.assumptions)
+live assumed = exhibits.beliefs_of(@logs.keys(), @evidence, store.current.assumptions)
 pub live outcome = conflicts.weigh(@verdict, @assumed)
 
 pub live reference: Machine? = machines.reference(@all_machines, store.current.reference)

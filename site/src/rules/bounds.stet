@@ -75,24 +75,16 @@ pub fn Bounds.add(edit self, limit: Limit) -> Bool {
 
   if @gaps[limit.to][limit.from] is some(back) and back + limit.most < 0 { return false }
   onward = copy @gaps[limit.to]
-  for edit row in @gaps {
-    if is_shortcut(row, limit) { shorten_row(edit row, limit, onward) }
-  }
+  for edit row in @gaps { shorten_row(edit row, limit, onward) }
 
   @limits.push(limit)
   true
 }
 
-// A limit that doesn't shorten the gap from a point to its own end shortens none from that point.
-fn is_shortcut(row: [Int?], limit: Limit) -> Bool {
-  before = row[limit.from] else return false
-  direct = row[limit.to] else return true
-  before + limit.most < direct
-}
-
 // Updates the gaps from one point, given the gaps that lead on from the end of a new limit.
 fn shorten_row(edit row: List<Int?>, limit: Limit, onward: [Int?]) {
-  require row.size == onward.size and limit.from < row.size
+  require row.size == onward.size and limit.from < row.size and limit.to < row.size
+  proved require every b in 0..row.size { is_no_detour(row[b], row[limit.to], onward[b]) }
   claim row.size == onward.size and every b in 0..row.size {
     if (old row)[limit.from] is some(before) and onward[b] is some(after) {
       through = before + limit.most + after
@@ -103,6 +95,9 @@ fn shorten_row(edit row: List<Int?>, limit: Limit, onward: [Int?]) {
   }
 
   before = row[limit.from] else return
+
+  // If the limit is no shortcut to its own end, it's none to any point beyond.
+  if row[limit.to] is some(direct) and direct <= before + limit.most { return }
   for b, after in onward {
     through = before + limit.most + (after else continue)
     row[b] = min(row[b] else through, through)

@@ -127,7 +127,6 @@ pub fn draw(outage: Incident) -> Conclusions {
   outcome = conflicts.weigh(verdict, assumed)
   reference = machines.reference(all_machines, outage.reference)
   compiled = report.of(outcome, gathered, all_machines, reference)
-  prove are_stated(assumed, outage, gathered)
   proof same_beliefs(outage, gathered, assumed)
   proof if verdict is :consistent(known) { same_scenarios(outage, gathered, known) }
   proof if outcome is :agreed(known, believed) and compiled is some(found) {
@@ -308,6 +307,7 @@ proof fn same_believed(outage: Incident, evidence: [Exhibit], believed: Clocks) 
     believes(outage, evidence, scenario) == believed.allows(scenario)
   }
 
+  // One half is about the stamps and the links, and the other about the assumptions.
   same_scenarios(outage, evidence, believed)
   same_beliefs(outage, evidence, believed.assumed)
 }

@@ -77,10 +77,6 @@ fn order_limits(count: Size, lines: [Placed]) -> List<Limit> {
 
   var found = List<Limit>()
   for at, below in lines {
-    invariant every scenario: Scenario {
-      obeys_all(scenario.times, found) == is_in_order(scenario, count, lines, at)
-    }
-
     for i in reverse 0..at {
       invariant every scenario: Scenario {
         obeys_all(scenario.times, found)

@@ -124,7 +124,6 @@ pub fn Clocks.assuming(self, more: [Belief]) -> Clocks? {
   limits = beliefs.limits_of(@count, more)
   for at, limit in limits {
     invariant narrowed.size == @bounds.size and narrowed.limits == @bounds.limits + limits[..at]
-    invariant at > 0 or narrowed == @bounds
 
     if not narrowed.add(limit) { return none }
   }

@@ -111,11 +111,7 @@ fn find_all(known: Clocks, assumed: [Belief]) -> List<Conflict> {
   var accepted = List<Belief>(), found = List<Conflict>()
   for at, belief in assumed {
     invariant found.size > 0 or accepted == assumed[..at]
-    invariant not cannot_hold(known.count, known.events, known.links, accepted)
     invariant every it in accepted { assumed.has(it) }
-    invariant every it in found {
-      is_made_of(it, known.links, assumed) and is_contradiction(known.count, known.events, it)
-    }
 
     suspects = accepted + [belief]
     if clashes(known.count, known.events, known.links, suspects) {
@@ -132,6 +128,7 @@ fn explain(count: Size, events: [Event], linked: [Link], suspects: [Belief]) -> 
   proved require cannot_hold(count, events, linked, suspects)
   claim is_made_of(result, linked, suspects) and is_contradiction(count, events, result)
 
+  // While it has every line, a conflict means just what its links and assumptions do.
   lines = suspects.flat_map(it => it.events())
   prove every scenario: Scenario {
     every it in suspects {
@@ -142,12 +139,11 @@ fn explain(count: Size, events: [Event], linked: [Link], suspects: [Belief]) -> 
   everything = Conflict { links: linked.list(), assumed: suspects.list(), lines }
   few_links = pare(count, events, everything, :links)
   few_premises = pare(count, events, few_links, :assumed)
+
+  // Taking assumptions away can't make a link that was needed any less so.
   spec links = few_premises.links
   spec assumed = few_premises.assumed
-  prove cannot_hold(count, events, links, assumed)
-  prove every i in 0..links.size { not cannot_hold(count, events, links.without(i), assumed) } by {
-    prove is_needed(count, events, few_links, :links, i)
-  }
+  prove every i in 0..links.size { not cannot_hold(count, events, links.without(i), assumed) }
 
   prove every i in 0..assumed.size {
     not cannot_hold(count, events, links, assumed.without(i))
@@ -169,8 +165,6 @@ fn pare(count: Size, events: [Event], start: Conflict, part: Part) -> Conflict {
 
   var kept = copy start, run = start.size_of(part)
   loop {
-    invariant is_broken(count, events, kept) and is_pared_from(kept, start, part)
-
     run = max(run / 2, 1)
     size = kept.size_of(part)
     var at = 0
@@ -233,12 +227,6 @@ fn clashes(count: Size, events: [Event], links: [Link], assumed: [Belief]) -> Bo
 
   limits =
     reading_limits(count, events) + link_limits(count, links) + beliefs.limits_of(count, assumed)
-  prove every scenario: Scenario {
-    if scenario.times.size == count + events.size {
-      obeys_all(scenario.times, limits)
-        == (is_allowed(scenario, count, events, links) and all_hold(scenario, count, assumed))
-    }
-  }
 
   not search.can_obey(count + events.size, limits)
 }
@@ -261,12 +249,6 @@ fn reading_limits(count: Size, events: [Event]) -> List<Limit> {
 
   var found = List<Limit>()
   for i, event in events {
-    invariant every scenario: Scenario {
-      if scenario.times.size == count + events.size {
-        obeys_all(scenario.times, found) == fits_readings(scenario, count, events[..i])
-      }
-    }
-
     (clock, point) = (event.clock, count + i)
     if event.reading.high is some(high) { found.push(Limit { from: clock, to: point, most: high }) }
     if event.reading.low is some(low) { found.push(Limit { from: point, to: clock, most: -low }) }

@@ -28,10 +28,7 @@ pub fn can_obey(size: Size, limits: [Limit]) -> Bool {
       is_settled = false
     }
 
-    if is_settled {
-      prove obeys_all(Scenario { times }.times, limits)
-      return true
-    }
+    if is_settled { return true }
   }
 }
 

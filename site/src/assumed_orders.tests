@@ -59,7 +59,7 @@ test "close clocks order a pair only by assumption, until a link makes the order
   expect offsets(tab) == ["from 1 s behind to 1 s ahead"]
   expect tab.texts(css(".when"))[1] == "02:14:08.000 to 02:14:10.000"
   expect summary(tab) == "2 events. 1 of 1 pair is ordered only by assumption."
-  expect tab.texts(css(".relative")) == ["999 ms to 3.001 s before E2 by assumption"]
+  expect tab.texts(css(".relative")) == ["999 ms to 3.001 s before E2 only by assumption"]
   expect tab.texts(css(".basis")) == [
     "These offsets, and any sliders and chart, rest on assumption A1.",
     "These steps, times and delays rest on assumption A1.",

@@ -87,7 +87,6 @@ fn check_delays(tab: BrowserTab, outage: Outage, timeline: Chapter) {
   others = timeline.sections.flat_map(it => it.citations).filter(it => it.id != chosen.id)
   expect tab.texts(css(".relative")) == others.map(it => {
     delay = outage.gap(:event(chosen.id), :event(it.id), outage.standing())
-    known = outage.with_only([]).gap(:event(chosen.id), :event(it.id), outage.standing())
-    "{wording.delay(delay)} E{chosen.id}{if delay == known { "" } else { " by assumption" }}"
+    "{wording.delay(delay)} E{chosen.id}{if it.assumed.has(chosen.id) { " only by assumption" } else { "" }}"
   })
 }

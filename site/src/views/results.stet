@@ -43,14 +43,14 @@ pub view Results() {
         <Assumptions/>
       } else if findings.outcome is :conflicting(found) {
         <Contradictions found={found}/>
-      } else if findings.outcome is :agreed(known, believed) and findings.compiled is some(shown) {
-        <Timeline shown={shown} known={known} believed={believed}/>
+      } else if findings.outcome is :agreed(_, believed) and findings.compiled is some(shown) {
+        <Timeline shown={shown} believed={believed}/>
       }
     </tabs.Panel>
   </section>
 }
 
-view Timeline(shown: Report, known: Clocks, believed: Clocks) {
+view Timeline(shown: Report, believed: Clocks) {
   // The key resets the sliders whenever the ranges that they cover have changed.
   if not shown.offsets.is_empty() {
     <ClockPanel key={shown.offsets} shown={shown} believed={believed}/>
@@ -65,7 +65,7 @@ view Timeline(shown: Report, known: Clocks, believed: Clocks) {
       if shown.basis() is some(basis) {
         <p class="basis">"These steps, times and delays rest on {basis}."</p>
       }
-      <Steps shown={shown} known={known} believed={believed}/>
+      <Steps shown={shown} believed={believed}/>
     }
   </section>
 }

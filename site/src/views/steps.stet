@@ -6,7 +6,7 @@ import ../state/selection
 import ../wording { Dial }
 import ./evidence { Quote, Tag }
 
-pub view Steps(shown: Report, known: Clocks, believed: Clocks) {
+pub view Steps(shown: Report, believed: Clocks) {
   <ol class="steps">
     for i, step in shown.steps() key i {
       <li class="step" class.uncertain={step.size > 1}>
@@ -18,7 +18,7 @@ pub view Steps(shown: Report, known: Clocks, believed: Clocks) {
             </p>
           }
           for entry in step key entry.exhibit.id {
-            <EntryRow entry={entry} dial={shown.dial} known={known} believed={believed}/>
+            <EntryRow entry={entry} dial={shown.dial} believed={believed}/>
           }
         </div>
       </li>
@@ -26,7 +26,7 @@ pub view Steps(shown: Report, known: Clocks, believed: Clocks) {
   </ol>
 }
 
-view EntryRow(entry: Entry, dial: Dial, known: Clocks, believed: Clocks) {
+view EntryRow(entry: Entry, dial: Dial, believed: Clocks) {
   <div class="entry">
     <p class="facts">
       <span class="when">{dial.span(entry.time)}</span>
@@ -34,11 +34,10 @@ view EntryRow(entry: Entry, dial: Dial, known: Clocks, believed: Clocks) {
         <span class="causes">"caused by {labels(entry.causes)}"</span>
       }
       if selection.selected is some(other) and other.id != entry.exhibit.id {
-        delay = believed.delay(other.position, entry.exhibit.position)
         <span class="relative">
-          "{wording.delay(delay)} "
+          "{wording.delay(believed.delay(other.position, entry.exhibit.position))} "
           <Tag exhibit={other}/>
-          if delay != known.delay(other.position, entry.exhibit.position) { " by assumption" }
+          if entry.assumed.has(other.id) { " only by assumption" }
         </span>
       }
     </p>

@@ -97,7 +97,9 @@ view CloseFields(edit form: Form) {
       on.change={@form.logs = value.filter_map(it => Id.of(try it.value.to_int()))}
     />
   </div>
-  <label>"Within" <input autocomplete="off" placeholder="1 s" value={edit @form.within}/></label>
+  <label>
+    "Within" <input autocomplete="off" placeholder="such as 1 s" value={edit @form.within}/>
+  </label>
   <Hint>"They were all this close to one another. Zero means the same clock."</Hint>
 }
 
@@ -105,8 +107,12 @@ view AheadFields(edit form: Form) {
   <div class="pair">
     <label>"The clock of" <LogChoice class="log-choice" log={edit @form.log}/></label>
     <label>"Was ahead of" <LogChoice class="other-choice" log={edit @form.other}/></label>
-    <label>"From" <input autocomplete="off" placeholder="-250 ms" value={edit @form.least}/></label>
-    <label>"To" <input autocomplete="off" placeholder="1.5 s" value={edit @form.most}/></label>
+    <label>
+      "From" <input autocomplete="off" placeholder="such as -2 s" value={edit @form.least}/>
+    </label>
+    <label>
+      "To" <input autocomplete="off" placeholder="such as 1.5 s" value={edit @form.most}/>
+    </label>
   </div>
   <Hint>"Use a minus sign for behind. The two may be equal, as for a time zone."</Hint>
 }

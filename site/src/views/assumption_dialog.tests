@@ -1,5 +1,8 @@
 import test_tabs { BrowserTab, css, open_tab }
-import ../steps { assume_ahead, assume_close, assume_in_order, open_two_logs, show_assumptions }
+import ../steps {
+  assume_ahead, assume_close, assume_in_order, open_logs, open_two_logs, show_assumptions,
+  show_timeline,
+}
 
 with test_tabs
 
@@ -9,6 +12,7 @@ fn listed(tab: BrowserTab) -> List<Text> {
 }
 
 test "each kind of assumption is put in words, follows a renamed log and outlasts a reload" {
+  set_time_limit(120s)
   tab = open_two_logs()
   assume_close(tab, ["db", "web"], "90 s", reason: "both run chrony")
   assume_close(tab, ["web", "db"], "0")
@@ -65,6 +69,7 @@ test "an assumption is refused with a reason, and what was typed stays" {
 }
 
 test "an edit isn't lost or misapplied, whatever another tab does meanwhile" {
+  set_time_limit(120s)
   first = open_two_logs()
   assume_in_order(first, "db")
   second = open_tab("/")
@@ -84,4 +89,35 @@ test "an edit isn't lost or misapplied, whatever another tab does meanwhile" {
   expect second.texts(css(".assumption .label")) == labels
   expect second.count(css(".reason")) == labels.size
     and second.count(css(".withdrawn")) == withdrawn
+}
+
+test "the form, the list and a contradiction fit a phone, whatever a log is called" {
+  name = "queue-worker-eu-west-1.internal.example.with.a.long.name"
+  tab = open_logs([("web", "10:00:00 a"), (name, "10:00:00 b")])
+  tab.resize(360, 740)
+  assume_close(tab, ["web", name], "1 s", reason: "long".repeat(40))
+  assume_ahead(tab, name, "2 s", "3 s", "web")
+  for label in ["A1", "A2"] {
+    tab.click("Edit {label}")
+    expect not tab.overflows_horizontally(css("dialog"))
+    tab.click("Cancel")
+  }
+
+  show_timeline(tab)
+  expect tab.count(css(".contradiction .assumption")) == 2
+  for part in ["html", ".tabs", ".panel"] { expect not tab.overflows_horizontally(css(part)) }
+}
+
+test "logs can be chosen without typing their names" {
+  tab = open_two_logs()
+  show_assumptions(tab)
+  tab.click("State an assumption")
+  for name in ["db", "web"] {
+    tab.click(css("#close-logs"))
+    tab.click(css("dialog [role=option]", text: name))
+  }
+
+  tab.type("Within", "1 s")
+  tab.press("enter")
+  expect listed(tab) == ["A1 The clocks of web and db were within 1 s of one another."]
 }

@@ -19,5 +19,6 @@ h2 { margin: 0 0 0.2rem; }
 .guide { display: grid; gap: 0.6rem; margin: 0; padding: 1rem 1rem 1rem 2.2rem; border-radius: 0.6rem; background: var(--sidebar); }
 
 @media (width < 40rem) {
-  .panel { padding-inline: 0.75rem; }
+  .tabs { flex-wrap: wrap; row-gap: 0; }
+  .tabs, .panel { padding-inline: 0.75rem; }
 }

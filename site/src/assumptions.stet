@@ -60,6 +60,8 @@ pub fn Assumption.without_log(self, gone: Id) -> Assumption? {
       }
   }
 
+  claim if @statement is not :close(_) and @statement.names(gone) { result is none }
+
   // Close clocks stay as close, for as long as two of them are left.
   claim if @statement is :close(was) {
     if was.logs.any(a => was.logs.any(b => a != b and a != gone and b != gone)) {

@@ -259,5 +259,10 @@ fn reading_limits(count: Size, events: [Event]) -> List<Limit> {
 
 // The events to quote under one of its assumptions.
 pub fn Conflict.lines_of(self, belief: Belief) -> List<Size> {
+  claim every event: Size {
+    result.has(event)
+      == (@lines.has(event) and belief.rule is :in_order(all) and all.any(it => it.event == event))
+  }
+
   belief.events().filter(event => @lines.has(event))
 }

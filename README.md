@@ -12,9 +12,10 @@ Choose **Explore an example** to see a finished incident. For your own:
 2. Click a line to highlight it, and write a note. The filter searches all the logs at once.
 3. Choose **Led to…** or **Caused by…**, and click the other line. A link in each direction between
    two machines limits their offset from both sides.
-4. Read the timeline. Select an event to see how long before or after it the others came, and drag
+4. Under **Assumptions**, state what else you know, such as that the machines ran NTP.
+5. Read the timeline. Select an event to see how long before or after it the others came, and drag
    a clock's slider to see which events can change places.
-5. **Export** it as Markdown. The **⋯** menu saves the whole incident as a file.
+6. **Export** it as Markdown. The **⋯** menu saves the whole incident as a file.
 
 Several files that are given at once for a new log become a log each, named after their files, in
 one step to undo. If one is unreadable, has no stamp or has a name that's taken, none is added. The
@@ -24,7 +25,7 @@ rotated files, so give those one at a time, or use **Rename or add lines**, whic
 Work is saved as you go, and `?` lists the shortcuts. Changes to an open incident can be undone,
 until it's closed or reloaded, or another tab changes it. The page doesn't ask before it removes a
 log or a highlight, and Escape closes the log form with what was pasted. The first screen says so if
-a saved incident can't be read.
+a saved incident can't be read. On a phone, a bar at the top leads to the logs and to the timeline.
 
     stet run --watch    # serves the page, and needs Node 22.15 or later
     stet prove          # proves the claims
@@ -49,8 +50,8 @@ a saved incident can't be read.
 
 The brief left these open:
 
-- **While there's a contradiction, there's no timeline,** since any would break a link. The export
-  then describes the contradiction. A link that's *withdrawn* no longer marks a cause, and the
+- **While there's a contradiction, there's no timeline,** since any would break some part of it. The
+  export then describes it. A link that's *withdrawn* no longer marks a cause, and the
   export lists it as withdrawn. Removing one contradiction may bring another to light.
 - **A link is there only once.** If a file repeats one, it's read as one link, which stands unless
   every copy is withdrawn. If a file puts two highlights on one line, both are kept.
@@ -58,8 +59,8 @@ The brief left these open:
   of " (2)", " (3)" and so on. Names are compared exactly, so two that differ only in their spaces
   can still look alike.
 - **A file's next id is set back** if it's over half of the largest number. It goes to just past the
-  ids that are in use or that a note or the title mentions, leaving aside any that are as high. A
-  removed id that nothing mentions may then be used again.
+  ids that are in use or that a note, a reason or the title mentions, leaving aside any that are as
+  high. A removed id that nothing mentions may then be used again.
 - **A cause is strictly earlier than its effect,** by a microsecond or more. So a circle of links is
   a contradiction.
 - **Times count in microseconds,** and digits past the sixth are dropped. So a chain of three lines
@@ -77,7 +78,10 @@ The brief left these open:
 - **A missing time zone** is the last one that its log lent, or else the first, or else UTC. A Unix
   time names none. The zones that are read are `Z`, `UTC` and numbers such as `+01:00`, `-0500` or
   `GMT+0100`. Any other counts as missing, so in a log that names none it shows up as part of that
-  clock's offset.
+  clock's offset. The export's times are in the first zone that the chosen clock's log lends, and it
+  names that zone if there is one.
+- **A caption in the chart** is the line's note, or else what follows its stamp and any `[…]` or
+  `(…)` that the stamp is in. If little follows, it's the whole line.
 
 ## Assumptions
 
@@ -98,7 +102,8 @@ Those that stand hold together with the links, and the offsets, times, delays, s
 sliders allow just what both allow. Each pair of events is in a **known** order, ordered **only by
 assumption**, or not to be put in order. If the links alone can't be satisfied, only that is shown.
 Otherwise a contradiction has links and assumptions, with none that's innocent, and quotes the lines
-whose order matters.
+whose order matters. The export gives the assumptions that stand above the clocks or the
+contradiction, and those that were withdrawn at the end.
 
 The ticket left these open:
 
@@ -108,9 +113,12 @@ The ticket left these open:
 - **Clocks are compared as their stamps are read.** A zone that a log names is already allowed for,
   and one that it doesn't name is part of its offset. So is a day that's wrongly guessed for a log
   with no dates.
+- **The figures name every assumption that stands** as what they rest on, even one that narrows
+  nothing. The mark on a pair is exact.
+- **An incident can be exported** once it has a highlight or an assumption.
 - **Only Undo frees a label,** as it does a highlight's. Editing keeps the label, and leaves a
   withdrawn assumption withdrawn.
-- **Two highlights that a file puts on one line** aren't ordered by their log's lines being in order.
+- **Two highlights that a file puts on one line** aren't ordered by "lines in order".
 
 ## Which time is a line's stamp
 
@@ -184,26 +192,38 @@ microseconds. They're about calls that return: that nothing panics or overflows 
 **From a saved incident to its report** (start with conclusions.stet):
 
 - Each highlight reaches the rules once, with its own line's text and reading, and its own log's
-  clock. So does every link that isn't withdrawn, the right way round, and no other.
+  clock. So does every link that isn't withdrawn, the right way round, and no other. So does
+  every assumption that isn't withdrawn, with the meaning that's given above.
 - A line with no stamp is timed by the nearest stamps above and below it.
-- There's a timeline exactly when there's a log, and some offsets satisfy all the links that stand.
-- If no offsets do, there's at least one contradiction. Each is made of links that stand, and no
-  offsets satisfy it. None of its links is innocent: without any one, the rest could be satisfied.
+- There's a timeline exactly when there's a log, and some offsets satisfy all the links and
+  assumptions that stand.
+- If no offsets do, there's at least one contradiction. Each is made of links and assumptions that
+  stand, and no offsets satisfy it. None of them is innocent: without any one, the rest could be
+  satisfied. If the links alone can't be, no contradiction has an assumption.
+- Where lines are assumed to be in order, those that a contradiction picks out are enough to show
+  it, and wouldn't be without any one.
 - The timeline has each highlight once. No effect comes before its cause, and each lists its causes.
-- Two events are called ordered exactly when every way that the stamps and links allow agrees.
-  Otherwise each is in the other's "can't be put in order" list. Each numbered step is wholly before
-  the later ones, and no step could be split.
+- Two events are called ordered exactly when every way that the stamps, links and assumptions allow
+  agrees. Otherwise each is in the other's "can't be put in order" list. Each numbered step is
+  wholly before the later ones, and no step could be split.
+- An order is known exactly when every way that the stamps and links alone allow agrees. For any
+  other that's given, each event is in the other's "only by assumption" list.
+- The report names just the assumptions that stand. If none does, the stamps and links alone give
+  every answer.
 - A range for an offset, a time or a delay has every value that's allowed, and no other. Times and
   offsets are by the clock that you chose, or by the first if its log has gone.
-- The offsets and times that are worked out for any setting of the sliders are ones that the stamps
-  and links allow, so no effect's time is at or before its cause's.
+- The offsets and times that are worked out for any setting of the sliders are ones that the stamps,
+  links and assumptions allow, so no effect's time is at or before its cause's.
 
 **From the report to the Markdown:**
 
 - It has the report's steps and events in order, each with its step's number, its whole line, its
-  causes and its "can't be put in order" list. A step of several events says so.
-- A contradiction has all of its links under one heading, each with both of its lines. Each
-  withdrawn link is named in a row at the end.
+  causes, and its "can't be put in order" and "only by assumption" lists. A step of several events
+  says so.
+- A contradiction has all of its links and assumptions under one heading, and each link has both of
+  its lines. That an assumption's lines are quoted there is only tested.
+- Each assumption that stands has a row above the clocks or the contradiction. Each withdrawn link
+  or assumption has one at the end. An assumption's words and reason are only tested.
 - It begins with one warning for each log that runs backward, one for each that has no dates, and no
   others. The lines that are found to run backward are exactly those that do, in order. Finding
   whether a log has dates is only tested.
@@ -214,11 +234,17 @@ microseconds. They're about calls that return: that nothing panics or overflows 
 - Every highlight is on a line that exists, every link joins two different highlights, and no link
   is there twice. Merging a file's repeated links loses none, and one that stood still stands.
 - No two logs have one name. That's checked on every call that adds or renames a log, and proved of
-  a file once it's mended. Mending keeps each line, highlight, note and link, under its own id.
+  a file once it's mended. Mending keeps each line, highlight, note, link and assumption, under its
+  own id.
 - Linking two highlights leaves that link standing, withdrawing it keeps it as withdrawn, and
   deleting it removes it. Each leaves the other links, and the rest of the incident, as they were.
 - Removing a highlight takes only its links with it, and removing a log only its highlights and
-  theirs. Adding a log, lines, a highlight or a note changes nothing else.
+  theirs, and its part in each assumption. Adding a log, lines, a highlight or a note changes
+  nothing else.
+- Every assumption is about logs that are there, and two different ones where two are needed. That's
+  checked on every call that states or edits one, and proved of the other changes.
+- Stating, editing, withdrawing, restoring or deleting an assumption changes no other, and nothing
+  else that was entered. A new one gets a label that's not in use, and deleting one frees none.
 
 ## What's only tested
 
@@ -231,9 +257,11 @@ microseconds. They're about calls that return: that nothing panics or overflows 
   Chromium, and their steps, lists, times, chart and contradictions are compared with the export.
 - **The words,** in both places: times, dates, ranges and their rounding outward, the list of
   offsets, the count of pairs, a warning's count and line number, what one link says about the
-  clocks, and escaping notes and names. Made-up outages have false and withdrawn links, five
-  formats, five time zones and any reference. Their export is read back, and compared with a slow
-  model and with their true times. Other made-up logs have clocks that jump either way.
+  clocks, and escaping notes and names. Made-up outages have false and withdrawn links and
+  assumptions, five formats, five time zones and any reference. Their export is read back, and
+  compared with a slow model and with their true times. Other made-up logs have clocks that jump
+  either way.
+- **Reading the form for an assumption,** including its lengths and why one is refused.
 - **Reading timestamps,** and which time is a line's stamp, including the rules for JSON and for
   containers. Made-up JSON lines have known times among payloads, and made-up logs are read with and
   without a name, padding or a terminal's codes. Others have known times among ids and amounts, on a
@@ -245,22 +273,24 @@ microseconds. They're about calls that return: that nothing panics or overflows 
 - **That an incident reads back from its file,** as it was saved by this version or an earlier one.
 
 With 3,000 lines and 20 highlights, a click or a key took under 60 ms when measured by hand. With
-90,000 lines it took about 150 ms, and with 200 highlights a new one took about a third of a second.
+90,000 lines it took about 150 ms. With 200 highlights, up to 199 links and ten assumptions, a
+change took under 0.4 s, even with ten contradictions. It took 0.7 s when all ten covered 50 logs.
 
 ## The code
 
 | In site/src | |
 |-|-|
-| rules/ | The proved reasoning about clocks. Start with clocks.stet |
+| rules/ | The proved reasoning about clocks. Start with clocks.stet, and then beliefs.stet and conflicts.stet for assumptions |
 | logs/ | Finding timestamps, and timing each line |
 | incident.stet, mending.stet | What's saved, and what's put right in a hand-edited file |
+| assumptions.stet, assumption_form.stet, lengths.stet | What an assumption states, and reading one from its form |
 | log_files.stet | Making a log of each of several files |
 | machines, exhibits, report, markdown, wording, scale | Plain functions from an incident to what's shown |
 | conclusions.stet | Those steps in one call, with the claims from end to end |
 | state/, views/ | The page's vars and its markup |
 
 The page uses Stet's look, panes, code_view (for the export), undo, uploads, icons, dialog, toasts,
-tabs, menus, tooltips, shortcuts, list_keys and relative_time. It leaves out these parts:
+tabs, menus, tooltips, shortcuts, combobox, list_keys and relative_time. It leaves out these parts:
 
 - **code_view, for the logs.** It marks only one range, and has no way to pick or annotate a line.
 - **data_table.** Nothing here is a table. A log and a timeline each have one order, which is their

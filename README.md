@@ -47,6 +47,9 @@ a saved incident can't be read. On a phone, a bar at the top leads to the logs a
 - In a log that has a leading stamp, adding a line whose stamp doesn't lead changes no other line's
   stamp.
 - Every log that runs backward is named in the export, and no other is said to.
+- Arranging changes no event's step, time or lists, and no offset, count of pairs or contradiction.
+- The timeline, the chart and the export list the events in the same order.
+- A step that hasn't been arranged is in the page's own order.
 
 The brief left these open:
 
@@ -119,6 +122,30 @@ The ticket left these open:
 - **Only Undo frees a label,** as it does a highlight's. Editing keeps the label, and leaves a
   withdrawn assumption withdrawn.
 - **Two highlights that a file puts on one line** aren't ordered by "lines in order".
+
+## Arranging a step
+
+In a step of several events, **Move up** and **Move down** swap an event with its neighbor. The step
+then says "Arranged by hand", and **Reset order** gives it the page's own order again. Each is one
+step to undo, and arrangements are saved with the incident.
+
+**Two events can only be swapped if they can't be put in order.** A step may hold a cause and its
+effect, or another pair whose order is known or assumed. A move that would reverse such a pair is
+disabled, since the timeline would then say something false.
+
+The ticket left these open:
+
+- **A newcomer** goes above the arranged events if the page's own order has it before all of them,
+  and otherwise below them. It only goes among them if its order with one of them requires that.
+- **A later link or assumption outranks an arrangement.** The rest of the arrangement is kept, and
+  the part that gave way comes back if they're withdrawn, unless the step has been arranged since.
+- **When a step is split,** each part keeps its share of the arrangement, and says "Arranged by
+  hand" if that's two events or more. A move in a part outranks the older arrangement when they're
+  joined again. Resetting a part makes newcomers of its events.
+- **When arranged steps are joined,** each keeps its order, and its events together where they can be.
+- **A move arranges the whole step,** which stays so until it's reset, even if the event is moved back.
+- **A removed highlight loses its place,** unless the removal is undone. If a file's arrangement
+  repeats an event, or names one that isn't there, that's left out.
 
 ## Which time is a line's stamp
 

@@ -1,6 +1,7 @@
 // All that a person has entered about one outage. This is what's saved, and the rest is derived.
 import json { Json }
 import unicode
+import ./arrangements { Arrangement }
 import ./assumptions { Assumption, Statement }
 import ./mending
 
@@ -60,6 +61,8 @@ pub type Incident {
   pub readonly marks: Map<Id, Mark> = Map(),
   pub readonly links: MarkLinks = MarkLinks {},
   pub readonly assumptions: Map<Id, Assumption> = Map(),
+  // The newest is first, and outranks the others.
+  pub readonly arrangements: List<Arrangement> = [],
   // The log whose clock the others are compared with. If it has gone, that's the first log.
   pub reference: Id = 1,
   // A removed id isn't used again, since a note may mention one, as in "see E3". Only Undo frees
@@ -80,6 +83,8 @@ pub type Incident {
     link.cause != link.effect and @marks.has(link.cause) and @marks.has(link.effect)
   }
   claim every _, assumption in @assumptions { assumption.statement.fits(@logs) }
+  // So a new highlight never inherits a place, even if it gets an id that was once used.
+  claim every arrangement in @arrangements { arrangement.all(id => @marks.has(id)) }
 
 pub spec fn have_own_names(logs: Map<Id, MachineLog>) -> Bool {
   every id, log in logs {
@@ -100,6 +105,7 @@ pub type SavedIncident {
   marks: Map<Id, Mark> = Map(),
   links: MarkLinks = MarkLinks {},
   assumptions: Map<Id, Assumption> = Map(),
+  arrangements: List<Arrangement> = [],
   reference: Id = 1,
   next_log: Id = 1,
   next_mark: Id = 1,
@@ -133,6 +139,7 @@ pub Incident is StandIn {
       marks,
       links,
       assumptions,
+      arrangements: arranged,
       reference,
       next_log,
       next_mark,
@@ -146,6 +153,7 @@ pub Incident is StandIn {
       marks,
       links,
       assumptions,
+      arrangements: arranged,
       reference,
       next_log,
       next_mark,
@@ -171,6 +179,7 @@ pub Incident is StandIn {
       marks: saved.marks,
       links: saved.links,
       assumptions: saved.assumptions,
+      arrangements: arrangements.among(saved.arrangements, saved.marks.keys()),
       reference: saved.reference,
       next_log: mending.with_room(saved.next_log, saved.logs.keys() + [saved.reference]),
       next_mark: mending.with_room(saved.next_mark, saved.marks.keys() + saved.mentioned("E")),
@@ -246,12 +255,14 @@ pub fn Incident.remove_log(edit self, id: Id) {
     @assumptions.get(other) == (old @assumptions).get(other)?.without_log(id)
   }
 
+  claim @arrangements == arrangements.among(old @arrangements, @marks.keys())
   claim identical(self, Incident {
     ..old self,
     logs: @logs,
     marks: @marks,
     links: @links,
     assumptions: @assumptions,
+    arrangements: @arrangements,
   })
 
   var kept = Map<Id, Assumption>()
@@ -263,6 +274,7 @@ pub fn Incident.remove_log(edit self, id: Id) {
   @logs.retain((other, _) => other != id)
   @marks.retain((_, mark) => mark.log != id)
   @links.all = @links.all.filter(link => @marks.has(link.cause) and @marks.has(link.effect))
+  @arrangements = arrangements.among(@arrangements, @marks.keys())
 }
 
 fn Incident.mark_at(self, log: Id, line: Int) -> Id? {
@@ -321,10 +333,17 @@ pub fn Incident.remove_mark(edit self, id: Id) {
     @marks.get(other) == if other == id { none } else { (old @marks).get(other) }
   }
 
-  claim identical(self, Incident { ..old self, marks: @marks, links: @links })
+  claim @arrangements == arrangements.among(old @arrangements, @marks.keys())
+  claim identical(self, Incident {
+    ..old self,
+    marks: @marks,
+    links: @links,
+    arrangements: @arrangements,
+  })
 
   @links.all.retain(link => link.cause != id and link.effect != id)
   @marks.retain((other, _) => other != id)
+  @arrangements = arrangements.among(@arrangements, @marks.keys())
 }
 
 fn MarkLink.joins(self, cause: Id, effect: Id) -> Bool { @cause == cause and @effect == effect }
@@ -406,6 +425,22 @@ pub fn Incident.remove_assumption(edit self, id: Id) {
   claim not @assumptions.has(id) and @keeps_others(old self, id)
 
   @assumptions.retain((other, _) => other != id)
+}
+
+// `step` has all the events of one step, in the order that's wanted.
+pub fn Incident.arrange(edit self, step: [Id]) {
+  require step.all(id => @marks.has(id))
+  claim @arrangements.first() is some(newest) and newest[..] == step
+  claim identical(self, Incident { ..old self, arrangements: @arrangements })
+
+  @arrangements = arrangements.adding(@arrangements, step)
+}
+
+pub fn Incident.reset_order(edit self, step: [Id]) {
+  claim every it in @arrangements { not arrangements.bears_on(it, step) }
+  claim identical(self, Incident { ..old self, arrangements: @arrangements })
+
+  @arrangements = arrangements.resetting(@arrangements, step)
 }
 
 // Nothing has changed but one assumption, and no label has been freed.

@@ -83,13 +83,13 @@ test "a link that a file repeats is read once, and stands if any copy does" (
   expect json.try_decode<Incident>(json.encode(opened)) == opened
 }
 
-test "an older file gains only its lack of assumptions, and is refused if it would count to an id in use" {
+test "an older file gains only its lack of assumptions and arrangements, and is refused if it would count to an id in use" {
   saved =
     `{"title":"","created":"1970-01-01T00:00:00.000Z","logs":[[1,{"name":"web","lines":["a"]}]],`
       + `"marks":[[1,{"log":1,"line":0,"note":""}]],"links":[],"reference":1,"next_log":4,"next_mark":7}`
   expect json.encode(json.decode<Incident>(saved))
     == saved
-      .replace(`"reference"`, `"assumptions":[],"reference"`)
+      .replace(`"reference"`, `"assumptions":[],"arrangements":[],"reference"`)
       .replace("7}", `7,"next_assumption":1}`)
   expect json.try_decode<Incident>(saved.replace(`"next_log":4`, `"next_log":1`)) is none
   expect json.try_decode<Incident>(saved.replace(`"next_mark":7`, `"next_mark":1`)) is none
@@ -138,4 +138,34 @@ test "a file's next label is set back to just past those that it uses or mention
   (reason, next) = each(("NTP", 4), ("as A6 did, unlike E9", 7))
   var incident = json.decode<Incident>(saved.replace("NTP", reason))
   expect incident.assume(:in_order(1), "") == next
+}
+
+test "an arrangement replaces those that it covers, and a reset leaves other steps' alone" {
+  var incident = linked()
+  incident.arrange([2, 1])
+  incident.arrange([3, 1, 2])
+  incident.arrange([2, 3])
+  expect incident.arrangements == [[2, 3], [3, 1, 2]]
+  incident.reset_order([1, 2])
+  expect incident.arrangements == [[2, 3]]
+  incident.reset_order([2, 3])
+  expect incident == linked()
+}
+
+test "a highlight that goes is taken out of each arrangement, and the rest keep their order" {
+  var incident = linked()
+  incident.arrange([3, 2, 1])
+  if each(false, true) { incident.remove_mark(2) } else { incident.remove_log(2) }
+  expect incident.arrangements == [[3, 1]]
+  incident.remove_mark(1)
+  expect incident.arrangements.is_empty()
+}
+
+test "an arrangement reads back from a file, without an event that's repeated or isn't there" {
+  var incident = linked()
+  incident.arrange([3, 1, 2])
+  saved = json.encode(incident)
+  expect saved.contains(`"arrangements":[[3,1,2]]`)
+  edited = each("[3,1,2]", "[3,4,1,3,2,1]", "[],[3,1,2],[2,2],[9,1]")
+  expect json.try_decode<Incident>(saved.replace("[3,1,2]", edited)) == incident
 }

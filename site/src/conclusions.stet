@@ -17,6 +17,8 @@ pub data Conclusions {
   evidence: List<Exhibit>,
   verdict: Verdict,
   outcome: Outcome,
+  // This is in the page's own order, and `compiled` is what's shown.
+  unarranged: Report?,
   compiled: Report?,
 }
 
@@ -102,7 +104,7 @@ pub fn draw(outage: Incident) -> Conclusions {
   }
 
   // Nor does the report say less than follows: its steps are the smallest, and its times exact.
-  claim if result.outcome is :agreed(_, believed) and result.compiled is some(found) {
+  claim if result.outcome is :agreed(_, believed) and result.unarranged is some(found) {
     is_given(believed, outage, evidence)
       and are_stated(believed.assumed, outage, evidence)
       and report.is_timeline(found.entries, believed, evidence, found.reference)
@@ -126,7 +128,8 @@ pub fn draw(outage: Incident) -> Conclusions {
   assumed = exhibits.beliefs_of(outage.logs.keys(), gathered, outage.assumptions)
   outcome = conflicts.weigh(verdict, assumed)
   reference = machines.reference(all_machines, outage.reference)
-  compiled = report.of(outcome, gathered, all_machines, reference)
+  unarranged = report.of(outcome, gathered, all_machines, reference)
+  compiled = report.arranged(unarranged, outcome, outage.arrangements)
   proof same_beliefs(outage, gathered, assumed)
   proof if verdict is :consistent(known) { same_scenarios(outage, gathered, known) }
   proof if outcome is :agreed(known, believed) and compiled is some(found) {
@@ -135,7 +138,7 @@ pub fn draw(outage: Incident) -> Conclusions {
     ranges_are_faithful(outage, gathered, believed, found)
   }
 
-  Conclusions { all_machines, evidence: gathered, verdict, outcome, compiled }
+  Conclusions { all_machines, evidence: gathered, verdict, outcome, unarranged, compiled }
 }
 
 // An effect never appears before its marked cause, and it names just the causes that it has.

@@ -35,20 +35,23 @@ fn introduction(found: Report) -> Text {
   blocks.join("\n\n")
 }
 
-// Each step has its own number and its own entries, in order, and admits it if there are several.
+// Each step has its own number and its own entries, in order, and admits it if there are several,
+// or if they're arranged by hand.
 fn step_sections(found: Report) -> List<Text> {
   spec steps = found.steps()
   claim result.size == steps.size and every i, step in steps {
     doubt = if step.size == 1 { "" } else { ": these {step.size} events can't all be put in order" }
+    by_hand = if found.by_hand.has(step[0].step) { "Arranged by hand.\n\n" } else { "" }
     result[i]
-      == "### Step {step[0].step}{doubt}\n\n" + step.map(it => passage(it, found.dial)).join("\n\n")
+      == "### Step {step[0].step}{doubt}\n\n{by_hand}" + step.map(it => passage(it, found.dial)).join("\n\n")
   }
 
   var sections = List<Text>()
   for i, step in found.steps() {
     doubt = if step.size > 1 { ": these {step.size} events can't all be put in order" } else { "" }
+    by_hand = if found.by_hand.has(i + 1) { "Arranged by hand.\n\n" } else { "" }
     passages = step.map(it => passage(it, found.dial))
-    sections.push("### Step {i + 1}{doubt}\n\n{passages.join("\n\n")}")
+    sections.push("### Step {i + 1}{doubt}\n\n{by_hand}{passages.join("\n\n")}")
   }
 
   sections

@@ -82,3 +82,12 @@ fn Section.read(edit self, line: Str, edit fence: Text?) {
     panic("the export has a stray line")
   }
 }
+
+// The timeline, as in "E1 | *E3 E2". A bar begins a step, and a star means "Arranged by hand".
+pub fn outline(markdown: Str) -> Text {
+  timeline = chapters(markdown).first_where(it => it.heading == "Timeline") else return ""
+  timeline.sections.map(step => {
+    star = if step.remark == "Arranged by hand." { "*" } else { step.remark }
+    star + step.citations.map(it => "E{it.id}").join(" ")
+  }).join(" | ")
+}

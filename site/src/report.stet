@@ -1,8 +1,10 @@
 // What the page says about an incident with no contradiction. The screen and the export both show
 // it.
+import ./arrangements { Arrangement }
 import ./assumptions
 import ./exhibits { Exhibit }
 import ./incident { Id }
+import ./listing
 import ./machines { Machine }
 import ./rules/clocks { Clocks, Link }
 import ./rules/conflicts { Conflict, Outcome }
@@ -36,6 +38,8 @@ pub type Report {
   pub readonly entries: List<Entry>,
   // The ids of the assumptions that it rests on.
   pub readonly rests_on: List<Int>,
+  // The numbers of the steps that are arranged by hand.
+  pub readonly by_hand: List<Int> = [],
 }
   claim counts_up_from(1, @entries)
 
@@ -43,6 +47,23 @@ pub type Report {
 pub fn of(outcome: Outcome, evidence: [Exhibit], all: [Machine], reference: Machine?) -> Report? {
   :agreed(known, believed) = outcome else return none
   compile(known, believed, evidence, all, try reference)
+}
+
+// Arranging comes last, so that nothing else can depend on it. The day that times are given by, for
+// one, is that of the first event in the page's own order.
+pub fn arranged(own: Report?, outcome: Outcome, all: [Arrangement]) -> Report? {
+  :agreed(_, believed) = outcome else return none
+  (try own).rearranged(believed, all)
+}
+
+fn Report.rearranged(self, believed: Clocks, all: [Arrangement]) -> Report {
+  var entries = List<Entry>(), by_hand = List<Int>()
+  for i, step in @steps() {
+    entries.append(listing.arranged(step, believed, all))
+    if listing.is_arranged(step, all) { by_hand.push(i + 1) }
+  }
+
+  Report { ..self, entries, by_hand }
 }
 
 // All that it gives goes by `believed`. `known` only tells which orders need no assumption.

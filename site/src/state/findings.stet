@@ -20,7 +20,8 @@ live assumed = exhibits.beliefs_of(@logs.keys(), @evidence, store.current.assump
 pub live outcome = conflicts.weigh(@verdict, @assumed)
 
 pub live reference: Machine? = machines.reference(@all_machines, store.current.reference)
-pub live compiled: Report? = report.of(@outcome, @evidence, @all_machines, @reference)
+live unarranged: Report? = report.of(@outcome, @evidence, @all_machines, @reference)
+pub live compiled: Report? = report.arranged(@unarranged, @outcome, store.current.arrangements)
 
 // No proof can follow live values. So after each event, tests compare them with the proved ones.
 tested claim conclusions.draw(store.current) == Conclusions {
@@ -28,5 +29,6 @@ tested claim conclusions.draw(store.current) == Conclusions {
   evidence: @evidence,
   verdict: @verdict,
   outcome: @outcome,
+  unarranged: @unarranged,
   compiled: @compiled,
 }

@@ -5,6 +5,11 @@ import ./report { Entry }
 import ./rules/clocks { Clocks }
 import ./rules/precedence { Precedence }
 
+pub table Direction | offset: Int {
+  up   | -1
+  down | 1
+}
+
 pub fn ids_of(step: [Entry]) -> List<Id> { step.map(it => it.exhibit.id) }
 
 pub fn is_arranged(step: [Entry], all: [Arrangement]) -> Bool {
@@ -29,6 +34,22 @@ pub fn arranged(step: [Entry], believed: Clocks, all: [Arrangement]) -> List<Ent
   for wish in wishes { order.follow(wish) }
   order.follow(gathered(step.size, wishes))
   order.listed().map(at => step[at])
+}
+
+// An event never leaves its step, or passes one that it's in order with.
+pub fn can_move(step: [Entry], believed: Clocks, at: Size, direction: Direction) -> Bool {
+  require at < step.size
+
+  to = at + direction.offset
+  0 <= to < step.size and not must_precede(believed, step[min(at, to)], step[max(at, to)])
+}
+
+pub fn moved(step: [Entry], believed: Clocks, at: Size, direction: Direction) -> List<Entry> {
+  require at < step.size and can_move(step, believed, at, direction)
+
+  var swapped = step.list()
+  swapped.swap(at, at + direction.offset)
+  swapped
 }
 
 // Events that share a step can still be in order with each other, as a cause and its effect are.

@@ -36,3 +36,8 @@ p { margin: 0; padding-inline: 0.5rem; font-size: 0.8rem; }
 .when { font: 600 0.75rem var(--mono); }
 .causes, .relative { color: var(--muted-foreground); }
 .relative { margin-inline-start: auto; }
+.arranged, .by-hand, .moves { display: flex; flex-wrap: wrap; align-items: center; gap: 0.4rem; }
+.arranged { justify-content: space-between; }
+.by-hand { font-weight: 650; }
+.moves { justify-content: end; gap: 0 0.25rem; padding-inline: 0.5rem; border-radius: 0.4rem; }
+.held { margin-inline-end: auto; color: var(--muted-foreground); font-size: 0.8rem; }

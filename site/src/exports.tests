@@ -143,8 +143,13 @@ fn check_steps(outage: Outage, steps: [Section]) {
     expect (try row.find(link.cause)) < (try row.find(link.effect))
   }
 
+  for i, first in row {
+    expect row[i + 1..].all(then => not outage.is_before(then, first))
+  }
+
   var at = 0
   for i, step in steps {
+    check_arrangement(outage, step)
     size = step.citations.size
     doubt = if size > 1 { ": these {size} events can't all be put in order" } else { "" }
     expect step.heading == "Step {i + 1}{doubt}"
@@ -156,10 +161,30 @@ fn check_steps(outage: Outage, steps: [Section]) {
   }
 }
 
+// Whatever is listed against the newest arrangement, nothing more of that could have been kept.
+fn check_arrangement(outage: Outage, step: Section) {
+  row: List<Id> = step.citations.map(it => it.id)
+  shares = outage.arranged.map(it => it.filter(id => row.has(id))).filter(it => it.size > 1)
+  expect step.remark == if shares.is_empty() { "" } else { "Arranged by hand." }
+  wish = shares.first() else return
+  kept = row.filter(id => wish.has(id))
+  for i in 1..kept.size {
+    is_wished = wish.first_where(id => kept[i - 1..=i].has(id)) == kept[i - 1]
+    expect is_wished or outage.is_before(kept[i - 1], kept[i])
+  }
+}
+
 fn check_entries(outage: Outage, timeline: Chapter) {
   cited = timeline.sections.flat_map(it => it.citations)
   times = cited.map(it => outage.gap(:clock(outage.reference), :event(it.id), outage.standing()))
-  start = times.filter_map(it => it.low else it.high).first() else 0
+
+  // The first day is that of the page's own order.
+  own = read_back.steps(exported(outage.unarranged())).flat_map(it => it)
+  start = own
+      .map(id => outage.gap(:clock(outage.reference), :event(id), outage.standing()))
+      .filter_map(it => it.low else it.high)
+      .first()
+    else 0
   unassuming = outage.with_only([])
   for i, citation in cited {
     id = citation.id

@@ -6,8 +6,8 @@ import ./rules/clocks { Clocks }
 import ./rules/precedence { Precedence }
 
 pub table Direction | offset: Int {
-  up   | -1
-  down | 1
+  up                | -1
+  down              | 1
 }
 
 pub fn ids_of(step: [Entry]) -> List<Id> { step.map(it => it.exhibit.id) }

@@ -1,8 +1,10 @@
 // What becomes of an arrangement as the evidence changes, read from the export.
 import ./assumptions { Closeness }
+import ./conclusions
 import ./exports { exported }
 import ./incident { Incident }
 import ./read_back
+import ./stories { Story }
 
 // A log for each of these seconds, with one line, which is highlighted.
 fn apart(seconds: [Int]) -> Incident {
@@ -90,4 +92,40 @@ test "putting the next day's event first changes neither the date nor any time" 
   expect outline(outage) == "*E2 E1"
   after = exported(outage).replace("Arranged by hand.\n\n", "")
   expect after.lines().sorted() == before.lines().sorted()
+}
+
+// A move of none is a reset.
+test "a move swaps just two neighbors, a reset restores just its step, and nothing else changes" (
+  story: Story,
+  presses: [(u8, Direction?); 8],
+) {
+  outage = story.play()
+  plain = exported(outage.unarranged())
+  var incident = copy outage.incident
+  for (pick, move) in presses {
+    text = exported(incident)
+    expect text.replace("Arranged by hand.\n\n", "").lines().sorted() == plain.lines().sorted()
+
+    found = conclusions.draw(incident)
+    :agreed(_, believed) = found.outcome else return
+    shown = try found.compiled
+    entry = shown.entries[Int(pick) % shown.entries.size]
+    step = shown.steps()[entry.step - 1]
+    at = Size(try step.find(entry))
+
+    var expected = read_back.steps(text)
+    if move is some(direction) {
+      if not can_move(step, believed, at, direction) { continue }
+      incident.arrange(ids_of(moved(step, believed, at, direction)))
+      expected[entry.step - 1].swap(at, if direction is :up { at - 1 } else { at + 1 })
+    } else {
+      incident.reset_order(ids_of(step))
+      expected[entry.step - 1] = read_back.steps(plain)[entry.step - 1]
+    }
+
+    expect read_back.steps(exported(incident)) == expected
+    by_hand = (try conclusions.draw(incident).compiled).by_hand
+    expect by_hand.has(entry.step) == (move is not none)
+    expect by_hand.filter(it => it != entry.step) == shown.by_hand.filter(it => it != entry.step)
+  }
 }

@@ -83,6 +83,12 @@ fn Section.read(edit self, line: Str, edit fence: Text?) {
   }
 }
 
+// The events of each step of the timeline.
+pub fn steps(markdown: Str) -> List<List<Id>> {
+  timeline = chapters(markdown).first_where(it => it.heading == "Timeline") else return []
+  timeline.sections.map(step => step.citations.map(it => it.id))
+}
+
 // The timeline, as in "E1 | *E3 E2". A bar begins a step, and a star means "Arranged by hand".
 pub fn outline(markdown: Str) -> Text {
   timeline = chapters(markdown).first_where(it => it.heading == "Timeline") else return ""

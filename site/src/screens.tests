@@ -25,6 +25,7 @@ test "the screen shows what the export says" (story: Story) {
     check_timeline(tab, timeline)
     expect tab.count(css(".basis")) == if outage.assumed().is_empty() { 0 } else { 2 }
     check_delays(tab, outage, timeline)
+    check_moves(tab, outage, timeline)
   } else {
     expect tab.count(css(".step, .chart, .offset")) == 0
   }
@@ -60,6 +61,7 @@ fn check_timeline(tab: BrowserTab, timeline: Chapter) {
     within = ".step:nth-child({i + 1})"
     expect tags(tab, "{within} .quote") == step.citations.map(it => it.id)
     expect tab.count(css("{within} .doubt")) == if step.citations.size > 1 { 1 } else { 0 }
+    expect tab.texts(css("{within} .by-hand")).map(it => "{it}.").join("") == step.remark
   }
 
   cited = timeline.sections.flat_map(it => it.citations)
@@ -89,4 +91,22 @@ fn check_delays(tab: BrowserTab, outage: Outage, timeline: Chapter) {
     delay = outage.gap(:event(chosen.id), :event(it.id), outage.standing())
     "{wording.delay(delay)} E{chosen.id}{if it.assumed.has(chosen.id) { " only by assumption" } else { "" }}"
   })
+}
+
+// A move is offered just where the model can't put two neighbors of one step in order.
+fn check_moves(tab: BrowserTab, outage: Outage, timeline: Chapter) {
+  var expected = List<Text>()
+  for step in timeline.sections {
+    row = step.citations.map(it => it.id)
+    for i in 1..row.size {
+      if outage.is_before(row[i - 1], row[i]) { continue }
+      expected.push("move-{row[i - 1]}-down")
+      expected.push("move-{row[i]}-up")
+    }
+  }
+
+  expect tab.count(css(".moves button:enabled")) == expected.size
+  if not expected.is_empty() {
+    expect tab.count(css(expected.map(id => "#{id}:enabled").join(", "))) == expected.size
+  }
 }

@@ -1,6 +1,6 @@
 // Made-up outages with all that a person might do to one: false links, withdrawn ones,
-// assumptions, any reference, and logs in several formats and time zones. What each line's clock
-// showed is worked out here from the story, and never by reading the line.
+// assumptions, arrangements, any reference, and logs in several formats and time zones. What each
+// line's clock showed is worked out here from the story, and never by reading the line.
 import time
 import ./assumptions { Closeness, Measurement }
 import ./incident { Id, Incident, MarkLink }
@@ -66,12 +66,15 @@ pub type Hunch =
   | in_order(Host)
 
 // A reference of none is a log that has been removed. A hunch comes with whether it's withdrawn.
+// A shuffle gives some events a rank. It takes no notice of the evidence, as if that had changed
+// since they were arranged.
 pub data Story {
   servers: [Server; 3],
   first: Happening,
   more: List<Happening>,
   reference: Host?,
   hunches: [(Hunch, Bool)?; 4],
+  shuffles: [[u8?; 9]; 2],
 }
 
 // An assumption, as the model has it. `in_order` has a host if it's about that host's lines.
@@ -86,12 +89,13 @@ pub data Stated {
 // `truth` is when a highlighted line was really written.
 pub data Fact { id: Id, host: Host, line: Size, text: Text, truth: Int, reading: Range }
 
-// `zone` is the one that the reference's first line names, if any.
+// `zone` is the one that the reference's first line names, if any. `arranged` has the newest first.
 pub data Outage {
   incident: Incident,
   facts: List<Fact>,
   links: List<MarkLink>,
   stated: List<Stated>,
+  arranged: List<List<Id>>,
   reference: Host,
   zone: Int?,
 }
@@ -170,12 +174,21 @@ pub fn Story.play(self) -> Outage {
     facts.push(Fact { id, host: event.host, line, text, truth: now * millisecond, reading })
   }
 
+  var arranged = List<List<Id>>()
+  for ranks in @shuffles {
+    ranked = List.filled_by(facts.size, i => (ranks[i], facts[i].id)).filter(it => it.0 is not none)
+    order: List<Id> = ranked.sorted_by(it => it.0 else 0).map(it => it.1)
+    if order.size < 2 { continue }
+    incident.arrange(order)
+    arranged.insert(0, order)
+  }
+
   incident.reference = if @reference is some(host) { logs[host] } else { gone }
   reference = @reference else 0
   server = @servers[reference]
   is_named = server.format is :iso | :apache
   zone: Int? = if is_named { server.zone_minutes(false) * minute } else { none }
-  Outage { incident, facts, links, stated, reference, zone }
+  Outage { incident, facts, links, stated, arranged, reference, zone }
 }
 
 // How far ahead its clock is, in milliseconds.
@@ -307,4 +320,12 @@ pub fn Outage.gap(self, from: Point, to: Point, links: [MarkLink]) -> Range {
 
 pub fn Outage.is_before(self, first: Id, then: Id) -> Bool {
   @gap(:event(first), :event(then), @standing()).low is some(least) and least > 0
+}
+
+// The same incident, had nothing been arranged.
+pub fn Outage.unarranged(self) -> Incident {
+  var incident = copy @incident
+  incident.reset_order(incident.marks.keys())
+  expect incident.arrangements.is_empty()
+  incident
 }

@@ -6,7 +6,9 @@ import ./incident { Id }
 pub type Arrangement = List<Id>
 
 // It takes two events to have an order.
-pub fn bears_on(arrangement: [Id], step: [Id]) -> Bool { step.count(id => arrangement.has(id)) >= 2 }
+pub fn bears_on(arrangement: [Id], step: [Id]) -> Bool {
+  step.count(id => arrangement.has(id)) >= 2
+}
 
 // The newest goes first. An older one is kept if it has other events, whose step may join this one.
 pub fn adding(all: [Arrangement], newest: [Id]) -> List<Arrangement> {
@@ -24,5 +26,7 @@ pub fn resetting(all: [Arrangement], step: [Id]) -> List<Arrangement> {
 
 // Leaves out every event but these, and any that a file repeats.
 pub fn among(all: [Arrangement], ids: [Id]) -> List<Arrangement> {
+  claim every it in result { it.all(id => ids.has(id)) }
+
   all.map(it => Set.of(it).keys().filter(id => ids.has(id))).filter(it => it.size >= 2)
 }

@@ -46,9 +46,17 @@ pub fn draw(outage: Incident) -> Conclusions {
 
   claim if result.compiled is some(found) { report.lists_each(found.entries, evidence) }
   claim if result.compiled is some(found) { keeps_causes(outage, found.entries) }
+  claim if result.compiled is some(found) { reads_forward(outage, evidence, found.entries) }
   claim if result.compiled is some(found) { admits_doubts(outage, evidence, found.entries) }
   claim if result.compiled is some(found) { tells_belief_apart(outage, evidence, found.entries) }
   claim if result.compiled is some(found) { covers_all(outage, evidence, found) }
+
+  // Arranging only changes the order within the steps that say so. With no arrangement, none does.
+  claim if result.compiled is some(found) {
+    result.unarranged is some(own)
+      and found.only_reorders(own)
+      and (found.by_hand.is_empty() or not outage.arrangements.is_empty())
+  }
 
   // It names just the assumptions that stand.
   claim if result.compiled is some(found) {
@@ -132,7 +140,10 @@ pub fn draw(outage: Incident) -> Conclusions {
   compiled = report.arranged(unarranged, outcome, outage.arrangements)
   proof same_beliefs(outage, gathered, assumed)
   proof if verdict is :consistent(known) { same_scenarios(outage, gathered, known) }
-  proof if outcome is :agreed(known, believed) and compiled is some(found) {
+  proof if outcome is :agreed(known, believed)
+      and compiled is some(found)
+      and unarranged is some(own) {
+    report.still_agrees(found.entries, own.entries, believed, gathered)
     report_is_faithful(outage, gathered, believed, found.entries)
     marks_are_faithful(outage, gathered, known, believed, found.entries)
     ranges_are_faithful(outage, gathered, believed, found)
@@ -147,6 +158,15 @@ pub spec fn keeps_causes(outage: Incident, entries: [Entry]) -> Bool {
     every j, then in entries {
       is_cause = is_marked(outage, first.exhibit, then.exhibit)
       then.causes.has(first.exhibit.id) == is_cause and (i < j or not is_cause)
+    }
+  }
+}
+
+// However the steps are arranged, no event is below one that it has to have come before.
+pub spec fn reads_forward(outage: Incident, evidence: [Exhibit], entries: [Entry]) -> Bool {
+  every i, first in entries {
+    every j, then in entries {
+      i >= j or not is_believed_before(outage, evidence, then.exhibit, first.exhibit)
     }
   }
 }
@@ -324,6 +344,7 @@ proof fn report_is_faithful(
   require is_given(believed, outage, evidence) and are_stated(believed.assumed, outage, evidence)
   require report.agrees_with(entries, believed, evidence)
   claim keeps_causes(outage, entries)
+  claim reads_forward(outage, evidence, entries)
   claim admits_doubts(outage, evidence, entries)
 
   same_believed(outage, evidence, believed)

@@ -267,11 +267,14 @@ pub fn Incident.remove_log(edit self, id: Id) {
 
   var kept = Map<Id, Assumption>()
   for other, assumption in @assumptions {
+    invariant every _, it in kept { it.statement.fits(@logs) and not it.statement.names(id) }
+
     if assumption.without_log(id) is some(left) { kept[other] = left }
   }
 
   @assumptions = kept
   @logs.retain((other, _) => other != id)
+  prove every _, it in @assumptions { it.statement.fits(@logs) }
   @marks.retain((_, mark) => mark.log != id)
   @links.all = @links.all.filter(link => @marks.has(link.cause) and @marks.has(link.effect))
   @arrangements = arrangements.among(@arrangements, @marks.keys())

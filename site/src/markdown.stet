@@ -43,7 +43,8 @@ fn step_sections(found: Report) -> List<Text> {
     doubt = if step.size == 1 { "" } else { ": these {step.size} events can't all be put in order" }
     by_hand = if found.by_hand.has(step[0].step) { "Arranged by hand.\n\n" } else { "" }
     result[i]
-      == "### Step {step[0].step}{doubt}\n\n{by_hand}" + step.map(it => passage(it, found.dial)).join("\n\n")
+      == "### Step {step[0].step}{doubt}\n\n{by_hand}"
+        + step.map(it => passage(it, found.dial)).join("\n\n")
   }
 
   var sections = List<Text>()

@@ -92,8 +92,10 @@ pub fn steps(markdown: Str) -> List<List<Id>> {
 // The timeline, as in "E1 | *E3 E2". A bar begins a step, and a star means "Arranged by hand".
 pub fn outline(markdown: Str) -> Text {
   timeline = chapters(markdown).first_where(it => it.heading == "Timeline") else return ""
-  timeline.sections.map(step => {
-    star = if step.remark == "Arranged by hand." { "*" } else { step.remark }
-    star + step.citations.map(it => "E{it.id}").join(" ")
-  }).join(" | ")
+  timeline.sections
+    .map(step => {
+      star = if step.remark == "Arranged by hand." { "*" } else { step.remark }
+      star + step.citations.map(it => "E{it.id}").join(" ")
+    })
+    .join(" | ")
 }

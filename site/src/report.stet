@@ -57,9 +57,30 @@ pub fn arranged(own: Report?, outcome: Outcome, all: [Arrangement]) -> Report? {
 }
 
 fn Report.rearranged(self, believed: Clocks, all: [Arrangement]) -> Report {
+  claim result.entries == @steps().flat_map(step => listing.arranged(step, believed, all))
+  claim result.only_reorders(self)
+  claim if listing.is_truthful(@entries, believed) { listing.is_truthful(result.entries, believed) }
+  claim every i, step in @steps() { result.by_hand.has(i + 1) == listing.is_arranged(step, all) }
+  claim if all.is_empty() { result.entries == @entries and result.by_hand.is_empty() }
+
   var entries = List<Entry>(), by_hand = List<Int>()
-  for i, step in @steps() {
-    entries.append(listing.arranged(step, believed, all))
+  steps = @steps()
+  for i, step in steps {
+    invariant entries.size <= @entries.size
+      and @entries[..entries.size] == steps[..i].flat_map(it => it)
+    invariant entries == steps[..i].flat_map(it => listing.arranged(it, believed, all))
+    invariant reorders(entries, @entries[..entries.size], by_hand)
+    invariant if listing.is_truthful(@entries, believed) { listing.is_truthful(entries, believed) }
+    invariant by_hand.all(number => 1 <= number <= i)
+    invariant every done in 0..i {
+      by_hand.has(done + 1) == listing.is_arranged(steps[done], all)
+    }
+
+    listed = listing.arranged(step, believed, all)
+    prove steps == steps[..i] + [step] + steps[i + 1..]
+    prove @entries == @entries[..entries.size] + step + steps[i + 1..].flat_map(it => it)
+    proof goes_on(entries, listed, @entries, believed)
+    entries.append(listed)
     if listing.is_arranged(step, all) { by_hand.push(i + 1) }
   }
 
@@ -268,6 +289,51 @@ pub spec fn counts_up_from(first: Int, entries: [Entry]) -> Bool {
   every i, entry in entries {
     if i == 0 { entry.step == first } else { 0 <= entry.step - entries[i - 1].step <= 1 }
   }
+}
+
+// Whole entries have changed places, each within its own step, and only in the steps that say so.
+pub spec fn Report.only_reorders(self, own: Report) -> Bool {
+  (@reference, @reference_name, @dial, @date, @zone, @offsets, @rests_on)
+      == (
+        own.reference,
+        own.reference_name,
+        own.dial,
+        own.date,
+        own.zone,
+        own.offsets,
+        own.rests_on,
+      )
+    and reorders(@entries, own.entries, @by_hand)
+}
+
+pub spec fn reorders(shown: [Entry], own: [Entry], by_hand: [Int]) -> Bool {
+  is_permutation(shown, own) and every i, entry in shown {
+    entry.step == own[i].step and (by_hand.has(entry.step) or entry == own[i])
+  }
+}
+
+// What's true of each step by itself is true of the steps in a row.
+proof fn goes_on(done: [Entry], next: [Entry], own: [Entry], believed: Clocks) {
+  end = done.size + next.size
+
+  require end <= own.size and is_permutation(done, own[..done.size])
+  require is_permutation(next, own[done.size..end])
+
+  claim is_permutation(done + next, own[..end])
+  claim if listing.is_truthful(own, believed) { listing.is_truthful(own[done.size..end], believed) }
+  claim if listing.is_truthful(own, believed)
+      and listing.is_truthful(done, believed)
+      and listing.is_truthful(next, believed) {
+    listing.is_truthful(done + next, believed)
+  }
+}
+
+// Any order will do, so long as it has no event below one that it came before.
+pub proof fn still_agrees(shown: [Entry], own: [Entry], known: Clocks, evidence: [Exhibit]) {
+  require agrees_with(own, known, evidence) and is_permutation(shown, own)
+  require listing.is_truthful(shown, known)
+  require every i, entry in shown { entry.step == own[i].step }
+  claim agrees_with(shown, known, evidence)
 }
 
 pub spec fn lists_each(entries: [Entry], evidence: [Exhibit]) -> Bool {

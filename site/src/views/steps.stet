@@ -71,8 +71,8 @@ view EntryRow(entry: Entry, dial: Dial, believed: Clocks, children: view()) {
 }
 
 view Moves(step: [Entry], at: Size, believed: Clocks) {
-  // A disabled button can't keep the focus. The other would undo the move if Enter were pressed once
-  // too often, so the group takes it.
+  // A disabled button can't keep the focus. The other would undo the move if Enter were pressed
+  // once too often, so the group takes it.
   fn move(direction: Direction) {
     group = "move-{step[at].exhibit.id}"
     order = listing.moved(step, believed, at, direction)
@@ -95,7 +95,8 @@ view Moves(step: [Entry], at: Size, believed: Clocks) {
         disabled={not listing.can_move(step, believed, at, direction)}
         on.click={move(direction)}
       >
-        <Icon name={if direction is :up { icons.arrow_up } else { icons.arrow_down }}/>"Move {direction.name}"
+        <Icon name={if direction is :up { icons.arrow_up } else { icons.arrow_down }}/>
+        "Move {direction.name}"
       </button>
     }
   </div>

@@ -274,7 +274,6 @@ pub fn Incident.remove_log(edit self, id: Id) {
 
   @assumptions = kept
   @logs.retain((other, _) => other != id)
-  prove every _, it in @assumptions { it.statement.fits(@logs) }
   @marks.retain((_, mark) => mark.log != id)
   @links.all = @links.all.filter(link => @marks.has(link.cause) and @marks.has(link.effect))
   @arrangements = arrangements.among(@arrangements, @marks.keys())

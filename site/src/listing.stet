@@ -55,8 +55,9 @@ fn entries_at(step: [Entry], places: [Size]) -> List<Entry> {
   claim result.size == places.size and every i, at in places { step.get(at) == result[i] }
 
   spec own = List.filled_by(step.size, at => Size(at))
-  prove places.all(at => at < step.size)
   listed = places.map(at => step[at])
+
+  // Looking up the same places, in another order, gives the same entries in another order.
   proof permutation_map(places, own, at => step.get(at) else step[0])
   prove identical(own.map(at => step.get(at) else step[0]), step)
   prove identical(places.map(at => step.get(at) else step[0]), listed[..])

@@ -179,3 +179,18 @@ test "on a phone, the moves fit and can be tapped" {
   tab.tap("Reset order of step 1")
   expect timeline(tab) == "E1 E2"
 }
+
+test "an event stays in view as it's moved through a step that's longer than the screen" {
+  set_time_limit(120s)
+  tab = open_marked([("app", "10:00:00 a\n".repeat(9))])
+  tab.press("escape")
+  tab.resize(each(360, 1280), 500)
+  for button in ["Move down E1", "Move up E1"] {
+    tab.focus(button)
+    for _ in 0..7 {
+      tab.press("enter")
+      if tab.is_disabled(button) { break }
+      expect tab.is_focused(button) and 0.0 < tab.bounding_box(button).y < 490.0
+    }
+  }
+}

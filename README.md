@@ -15,7 +15,8 @@ Choose **Explore an example** to see a finished incident. For your own:
 4. Under **Assumptions**, state what else you know, such as that the machines ran NTP.
 5. Read the timeline. Select an event to see how long before or after it the others came, and drag
    a clock's slider to see which events can change places.
-6. **Export** it as Markdown. The **⋯** menu saves the whole incident as a file.
+6. Where events share a step, use **Move up** and **Move down** to list them as you want them read.
+7. **Export** it as Markdown. The **⋯** menu saves the whole incident as a file.
 
 Several files that are given at once for a new log become a log each, named after their files, in
 one step to undo. If one is unreadable, has no stamp or has a name that's taken, none is added. The
@@ -131,7 +132,8 @@ step to undo, and arrangements are saved with the incident.
 
 **Two events can only be swapped if they can't be put in order.** A step may hold a cause and its
 effect, or another pair whose order is known or assumed. A move that would reverse such a pair is
-disabled, since the timeline would then say something false.
+disabled, since the timeline would then say something false, and the lower event says which one it
+must stay below.
 
 The ticket left these open:
 
@@ -142,8 +144,10 @@ The ticket left these open:
 - **When a step is split,** each part keeps its share of the arrangement, and says "Arranged by
   hand" if that's two events or more. A move in a part outranks the older arrangement when they're
   joined again. Resetting a part makes newcomers of its events.
-- **When arranged steps are joined,** each keeps its order, and its events together where they can be.
+- **When arranged steps are joined,** each keeps its order, and its events stay together if they can.
 - **A move arranges the whole step,** which stays so until it's reset, even if the event is moved back.
+- **The focus** stays on the button that was pressed. If that's now disabled, it goes to that event's
+  pair of buttons, so that one Enter too many doesn't move it back.
 - **A removed highlight loses its place,** unless the removal is undone. If a file's arrangement
   repeats an event, or names one that isn't there, that's left out.
 
@@ -235,6 +239,13 @@ microseconds. They're about calls that return: that nothing panics or overflows 
   wholly before the later ones, and no step could be split.
 - An order is known exactly when every way that the stamps and links alone allow agrees. For any
   other that's given, each event is in the other's "only by assumption" list.
+- However the steps are arranged, no event is below one that it has to have come before.
+- Arranging only changes the order of events within the steps that are marked as arranged by hand.
+  Each keeps its step, time and lists, and the offsets and the date are the same. With no
+  arrangement, no step is marked, and the order is the page's own.
+- A step that has just been given an order that the evidence allows is listed in exactly that order,
+  and an enabled move gives such an order. That's proved of one step, in listing.stet. Which moves
+  are enabled, and what's kept once the evidence has changed, are only tested.
 - The report names just the assumptions that stand. If none does, the stamps and links alone give
   every answer.
 - A range for an offset, a time or a delay has every value that's allowed, and no other. Times and
@@ -246,7 +257,7 @@ microseconds. They're about calls that return: that nothing panics or overflows 
 
 - It has the report's steps and events in order, each with its step's number, its whole line, its
   causes, and its "can't be put in order" and "only by assumption" lists. A step of several events
-  says so.
+  says so, and so does one that's marked as arranged by hand.
 - A contradiction has all of its links and assumptions under one heading, and each link has both of
   its lines. That an assumption's lines are quoted there is only tested.
 - Each assumption that stands has a row above the clocks or the contradiction. Each withdrawn link
@@ -265,9 +276,12 @@ microseconds. They're about calls that return: that nothing panics or overflows 
   own id.
 - Linking two highlights leaves that link standing, withdrawing it keeps it as withdrawn, and
   deleting it removes it. Each leaves the other links, and the rest of the incident, as they were.
-- Removing a highlight takes only its links with it, and removing a log only its highlights and
-  theirs, and its part in each assumption. Adding a log, lines, a highlight or a note changes
-  nothing else.
+- Besides its part in the arrangements, removing a highlight takes only its links with it, and
+  removing a log only its highlights and theirs, and its part in each assumption. Adding a log,
+  lines, a highlight or a note changes nothing else.
+- Arranging or resetting a step changes nothing but the arrangements, and a reset leaves none with
+  two of that step's events. An arrangement only names highlights that are there. That's checked on
+  every call that arranges a step, and proved of the other changes.
 - Every assumption is about logs that are there, and two different ones where two are needed. That's
   checked on every call that states or edits one, and proved of the other changes.
 - Stating, editing, withdrawing, restoring or deleting an assumption changes no other, and nothing
@@ -288,6 +302,9 @@ microseconds. They're about calls that return: that nothing panics or overflows 
   assumptions, five formats, five time zones and any reference. Their export is read back, and
   compared with a slow model and with their true times. Other made-up logs have clocks that jump
   either way.
+- **What's kept of an arrangement** when steps split or join, a link overrules it, or a highlight
+  comes or goes, and that a move or a reset leaves the other steps alone. Made-up outages have
+  arrangements that clash with their evidence, and are given moves and resets at random.
 - **Reading the form for an assumption,** including its lengths and why one is refused.
 - **Reading timestamps,** and which time is a line's stamp, including the rules for JSON and for
   containers. Made-up JSON lines have known times among payloads, and made-up logs are read with and
@@ -302,6 +319,8 @@ microseconds. They're about calls that return: that nothing panics or overflows 
 With 3,000 lines and 20 highlights, a click or a key took under 60 ms when measured by hand. With
 90,000 lines it took about 150 ms. With 200 highlights, up to 199 links and ten assumptions, a
 change took under 0.4 s, even with ten contradictions. It took 0.7 s when all ten covered 50 logs.
+A move in a step of 200 events took about 0.2 s at most, even with 199 links and ten older
+arrangements.
 
 ## The code
 
@@ -311,6 +330,7 @@ change took under 0.4 s, even with ten contradictions. It took 0.7 s when all te
 | logs/ | Finding timestamps, and timing each line |
 | incident.stet, mending.stet | What's saved, and what's put right in a hand-edited file |
 | assumptions.stet, assumption_form.stet, lengths.stet | What an assumption states, and reading one from its form |
+| arrangements.stet, listing.stet | The orders that were given to steps, and listing a step by them, with rules/precedence.stet |
 | log_files.stet | Making a log of each of several files |
 | machines, exhibits, report, markdown, wording, scale | Plain functions from an incident to what's shown |
 | conclusions.stet | Those steps in one call, with the claims from end to end |
@@ -322,5 +342,7 @@ tabs, menus, tooltips, shortcuts, combobox, list_keys and relative_time. It leav
 - **code_view, for the logs.** It marks only one range, and has no way to pick or annotate a line.
 - **data_table.** Nothing here is a table. A log and a timeline each have one order, which is their
   meaning, and one filter has to cover several logs.
+- **sortable, for a step.** It lets a row be dropped anywhere, and has no way to forbid a place, such
+  as above its cause. The ticket also asks for buttons.
 - **zoomable, for the chart.** It would enlarge the captions too. The chart squeezes long gaps
   instead.

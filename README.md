@@ -144,7 +144,8 @@ The ticket left these open:
 - **When a step is split,** each part keeps its share of the arrangement, and says "Arranged by
   hand" if that's two events or more. A move in a part outranks the older arrangement when they're
   joined again. Resetting a part makes newcomers of its events.
-- **When arranged steps are joined,** each keeps its order, and its events stay together if they can.
+- **When arranged steps are joined,** each keeps its order, and its events stay together if they
+  can.
 - **A move arranges the whole step,** which stays so until it's reset, even if the event is moved back.
 - **The focus** stays on the button that was pressed. If that's now disabled, it goes to that event's
   pair of buttons, so that one Enter too many doesn't move it back.

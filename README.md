@@ -218,47 +218,62 @@ its newest line first is warned of, though its times may be right.
 
 ## What's proved
 
-These hold for any incident, given the range of times that's read from each stamp, in whole
-microseconds. They're about calls that return: that nothing panics or overflows is only tested.
+These hold for any incident, with times in whole microseconds. They all share three gaps:
+
+- **They take each stamp as it was read.** Reading it is only tested, and a missing year, date or
+  zone is a guess. If a stamp is misread, a wrong order can still be called known.
+- **They're about the answers, and not the screen.** That the page shows them is only tested.
+- **They don't rule out a crash.** That nothing panics or overflows is only tested.
 
 **From a saved incident to its report** (start with conclusions.stet):
 
-- Each highlight reaches the rules once, with its own line's text and reading, and its own log's
-  clock. So does every link that isn't withdrawn, the right way round, and no other. So does
-  every assumption that isn't withdrawn, with the meaning that's given above.
-- A line with no stamp is timed by the nearest stamps above and below it.
+- Each highlight counts once, with its own line's text and time, and its own log's clock.
+- Every link and assumption that stands is counted, and none that's withdrawn. A link goes from its
+  cause to its effect, and an assumption has the meaning that's given above.
+- A line with no stamp is between the nearest stamps above and below it. If the one below is
+  earlier, it's any time from the one above.
 - There's a timeline exactly when there's a log, and some offsets satisfy all the links and
   assumptions that stand.
 - If no offsets do, there's at least one contradiction. Each is made of links and assumptions that
   stand, and no offsets satisfy it. None of them is innocent: without any one, the rest could be
   satisfied. If the links alone can't be, no contradiction has an assumption.
-- Where lines are assumed to be in order, those that a contradiction picks out are enough to show
-  it, and wouldn't be without any one.
+- Where lines are assumed to be in order, a contradiction picks out enough of them to show it, and
+  none that it could do without.
 - The timeline has each highlight once. No effect comes before its cause, and each lists its causes.
 - Two events are called ordered exactly when every way that the stamps, links and assumptions allow
   agrees. Otherwise each is in the other's "can't be put in order" list. Each numbered step is
   wholly before the later ones, and no step could be split.
 - An order is known exactly when every way that the stamps and links alone allow agrees. For any
   other that's given, each event is in the other's "only by assumption" list.
-- However the steps are arranged, no event is below one that it has to have come before.
-- Arranging only changes the order of events within the steps that are marked as arranged by hand.
-  Each keeps its step, time and lists, and the offsets and the date are the same. With no
-  arrangement, no step is marked, and the order is the page's own.
-- A step that has just been given an order that the evidence allows is listed in exactly that order,
-  and an enabled move gives such an order. That's proved of one step, in listing.stet. Which moves
-  are enabled, and what's kept once the evidence has changed, are only tested.
 - The report names just the assumptions that stand. If none does, the stamps and links alone give
   every answer.
 - A range for an offset, a time or a delay has every value that's allowed, and no other. Times and
   offsets are by the clock that you chose, or by the first if its log has gone.
-- The offsets and times that are worked out for any setting of the sliders are ones that the stamps,
-  links and assumptions allow, so no effect's time is at or before its cause's.
+- Wherever the sliders are set, the offsets and times that are tried are ones that the stamps, links
+  and assumptions allow. So each effect's time is after its cause's.
+
+**Arranging a step:**
+
+- However the steps are arranged, no event is below one that it has to have come before.
+- Arranging only reorders events within the steps that are marked as arranged by hand. Each event
+  keeps its step, time and lists, and the offsets and the date stay the same.
+- In an incident with no arrangement, no step is marked, and the order is the page's own.
+- After a move, a step is listed in just the order that you gave it. That's proved of the code that
+  lists one step (listing.stet). That the timeline hands it your arrangements is only tested.
+- A move or a reset changes nothing that you entered, apart from the arrangements.
+- An arrangement only names highlights that are there. That's checked on every call that arranges a
+  step, and proved of the other changes.
+
+**It's only tested that your order is kept** when the evidence changes, when another step is arranged
+or reset, and when the incident is opened again. It's also only tested which moves are enabled, which
+steps are marked as arranged, and that a reset brings back the page's own order.
 
 **From the report to the Markdown:**
 
 - It has the report's steps and events in order, each with its step's number, its whole line, its
   causes, and its "can't be put in order" and "only by assumption" lists. A step of several events
-  says so, and so does one that's marked as arranged by hand.
+  says so, and so does one that's marked as arranged by hand. An event's note, and the log and line
+  number that it cites, are only tested.
 - A contradiction has all of its links and assumptions under one heading, and each link has both of
   its lines. That an assumption's lines are quoted there is only tested.
 - Each assumption that stands has a row above the clocks or the contradiction. Each withdrawn link
@@ -273,16 +288,15 @@ microseconds. They're about calls that return: that nothing panics or overflows 
 - Every highlight is on a line that exists, every link joins two different highlights, and no link
   is there twice. Merging a file's repeated links loses none, and one that stood still stands.
 - No two logs have one name. That's checked on every call that adds or renames a log, and proved of
-  a file once it's mended. Mending keeps each line, highlight, note, link and assumption, under its
-  own id.
+  a file that's opened.
+- Putting right a hand-edited file's names and counters keeps each line, highlight, note, link and
+  assumption, under its own id.
 - Linking two highlights leaves that link standing, withdrawing it keeps it as withdrawn, and
   deleting it removes it. Each leaves the other links, and the rest of the incident, as they were.
-- Besides its part in the arrangements, removing a highlight takes only its links with it, and
-  removing a log only its highlights and theirs, and its part in each assumption. Adding a log,
-  lines, a highlight or a note changes nothing else.
-- Arranging or resetting a step changes nothing but the arrangements, and a reset leaves none with
-  two of that step's events. An arrangement only names highlights that are there. That's checked on
-  every call that arranges a step, and proved of the other changes.
+- Arrangements aside, removing a highlight takes only its links with it. Removing a log takes only
+  its highlights, their links, and its part in each assumption.
+- Adding a log, lines, a highlight or a note changes nothing else that you entered. New lines can
+  still change the times of other lines, as when they lend a date or a zone.
 - Every assumption is about logs that are there, and two different ones where two are needed. That's
   checked on every call that states or edits one, and proved of the other changes.
 - Stating, editing, withdrawing, restoring or deleting an assumption changes no other, and nothing

@@ -92,3 +92,108 @@ README.md names each of these, and I saw each one happen with no warning.
   moves, for E3, E1, E2. Add a log with a line at 02:14:07.500 (E4), and link E4 to E2. That gives
   E3, E1, E4, E2, where E4, E3, E1, E2 would do. A test expects this, but README.md says that it
   only goes among them if that's required.
+
+## 8 January 2027, a second look, at 242bd0e
+
+I drove the released page in headless Chromium, and looked where the review above didn't. There are
+six more bugs, of which the last two are small. I saw no panic. I didn't try the five above again.
+
+### What I tried
+
+- 150 made-up incidents, with 1,394 offsets, delays and sentences about one link, and 600 settings of
+  the sliders. The words all agreed with a model of my own. No dot left its bar or passed its effect.
+- About 8,600 random clicks and keys in two tabs on one incident, at a desktop's and a phone's width.
+- Reloading in mid-save, which asks first, and killing the browser, which lost nothing. A form left
+  open while another tab undoes. Two tabs that save within moments of each other keep the later save.
+- Saved files that are cut short, doubled or reformatted. Logs that are cut at either end, in UTF-16,
+  or hold NULs, carriage returns or a terminal's other codes. Escapes in JSON, and summer time.
+- The export as rendered Markdown and on the clipboard. An input method, Ctrl+Z in a note, and going
+  to far lines among 20,000 that wrap.
+- 300 highlights with 149 contradictions, where a change took 0.3 s. A file of 400,000 lines (77 MB)
+  took 26 s to add alone, and 2 s when given with a second file.
+
+### Bugs, worst first
+
+**1. An escape in a JSON time field loses its zone, or the whole field, with no warning.** .NET writes
+`+` as `\u002B`, and PHP writes `/` as `\/`.
+
+- Input: "web" has `2027-01-07T02:14:09.000Z 502 Bad Gateway` (E1), and "api" has
+  `{"timestamp":"2027-01-07T03:14:05.123\u002B01:00","message":"oom"}` (E2). Their clocks are within
+  1 s.
+- Right: E2 is about 4 s before E1, as it is with a plain `+`. The field has the same value either
+  way, and README.md says that `+01:00` is read.
+- Seen: E1 and then E2, at "03:14:04.123 to 03:14:06.123", an hour late. The true link from E2 to E1
+  is then called a contradiction.
+- Also, `{"time":"07\/Jan\/2027:02:14:07 +0000","message":"retry at 2027-01-07 05:00:00"}` is at
+  05:00:00, and at 02:14:07 with plain slashes. README.md says that a message never changes the time
+  that the line's own field gives.
+
+**2. A form that's open in a second tab can be saved over a different log or assumption.**
+
+- Input: in tab A, add "web" and then "db". In tab B, choose **Rename or add lines** for db, and paste
+  `2027-01-07 02:14:30 db second`. In A, press Undo, and add "queue", with
+  `2027-01-07 02:14:10 queue first`. In B, press Save.
+- Right: queue is untouched, and the pasted line becomes a new log. After the Undo, the form itself
+  says "Another tab removed this log, so this will be a new one."
+- Seen: that notice goes when queue is added. After Save there's no queue, and "db" has queue's line
+  and then its own, so two machines share a clock. Nothing says so, and only tab B can undo it.
+- Likewise, open **Edit A1** in B, and in A undo A1 and state another assumption. Save in B replaces
+  the new assumption with the undone one.
+
+**3. After a change from summer time, the page gives a time that the machine's clock never showed.**
+
+- Input: one log has `2026-10-20T09:00:00+02:00 started` and `2027-01-07T23:14:07+01:00 crash`.
+  Highlight the second.
+- Right: 23:14:07 on 7 January, as the line says, or else a time whose zone is named. README.md gives
+  the log's first zone only for the export, which does say "Times are in UTC+02:00."
+- Seen: the selected line is at "00:14:07.000 to 00:14:07.999 by its own clock". The timeline has the
+  same, under "Times are by the clock of api, on 8 January", and names no zone.
+
+**4. The export breaks a web address in a note.**
+
+- Input: the note `See https://grafana.example.com/d/db_load?from=1799288000&to=1799289000#panel-2`.
+- Right: the address still leads to that dashboard, as it does if it's typed into the postmortem.
+- Seen: the export has `…/d/db\_load?from=1799288000\&to=1799289000\#panel-2`. Rendered by
+  rsc.io/markdown with GitHub-style links on, it shows the whole address, but links to
+  `https://grafana.example.com/d/db`. Unescaped, it links to the right one. I couldn't try GitHub.
+
+**5. A terminal's codes for a link or a window's title are kept, and go into the export.**
+
+- Input: `Jan 07 02:14:07 db systemd[1]: \e]8;;file://db/x.service\ax.service\e]8;;\a: Failed`, where
+  `\e` is an escape and `\a` a bell. That's how systemd's tools write a link to a terminal.
+- Right: `… systemd[1]: x.service: Failed`. README.md says that a terminal's codes are left out.
+- Seen: the log and the export have all of it, with the raw control bytes. The log also keeps a title
+  (`\e]0;…\a`), and the `\e(B` of `\e[m\e(B`. No time was changed.
+
+**6. Stamps that are one microsecond apart aren't put in order.**
+
+- Input: one log has `2027-01-07T02:14:07.000001Z a` (E1) and `2027-01-07T02:14:07.000002Z b` (E2).
+- Right: E1 is known to be first. They don't share a stamp, and README.md says that an order is
+  called known exactly when every offset agrees.
+- Seen: "2 events, in no known order", though a link from E2 to E1 is called a contradiction.
+
+### Gaps for the owner to decide
+
+I saw each of these happen with no warning.
+
+- **A busy log with its newest line first isn't warned of,** though README.md says that such a log is.
+  Take lines at 02:14:09, 02:14:08 and 02:14:07. No one step back is over a second, so however long
+  the log is, it never runs backward. A line with no stamp between the last two is "02:14:08.000 or
+  later". Should the steps back be added up?
+- **A number after a stamp can be taken for part of it.** Below `2027-01-07T02:14:00Z start`, the line
+  `2027-01-07 02:14:07 -1000 credits` is at 12:14:07, and it lends that zone to the lines below it.
+  In CSV, `2027-01-07 02:14:07,503` and then `2027-01-07 02:14:07,200` are "in a known order", the
+  wrong way round, since the status is read as milliseconds. Should either be warned of?
+- **A lone carriage return ends a line that's pasted, but not one in a file.** Progress meters write
+  them. A file with `2027-01-07 02:14:08 upload 10%\r2027-01-07 02:20:00 ERROR disk full` is two lines
+  in the form, but one once it's added, and the error is at 02:14:08. Should it be split, at the cost
+  of line numbers that differ from the file's?
+- **A prefix from `kubectl logs --prefix` turns off the rule for JSON.**
+  `[pod/web/app] {"msg":"until 2027-01-07T03:00:00Z","time":"2027-01-07T02:14:10Z"}` is at 03:00:00.
+  Should it be passed over, as `web-1  | ` is?
+- **A log with no years jumps a year at 29 February,** if the year that's guessed has none. In an
+  incident begun in January 2027, `Feb 28 23:59:59` and `Feb 29 00:00:01` are 366 days apart.
+- **Dragging over a line to copy a request's id also picks it.** That highlights it, and after **Led
+  to…** it makes a link. Should a drag that selects text count as a click?
+- **With a title of 240 letters, Save the incident as a file saves nothing.** With 230 it does. A
+  browser with a window may ask for another name. Should the file's name be cut short?

@@ -1,6 +1,9 @@
 // Forms that are left open while another tab changes the incident.
+import json
 import test_tabs { BrowserTab, css, open_tab }
-import ./steps { assume_close, assume_in_order, fill_log, line, open_two_logs, show_assumptions }
+import ./steps {
+  assume_close, assume_in_order, db_log, fill_log, line, open_two_logs, show_assumptions,
+}
 
 with test_tabs
 
@@ -59,4 +62,136 @@ test "an edit of an assumption that was undone doesn't replace the next to have 
   expect first.texts(css(".assumption .label")) == ["A1", "A2"]
   expect first.texts(css(".statement"))
     == ["The clocks of web and db were within 1 s of one another.", db_in_order]
+}
+
+// `add` makes something new, and `add_twin` something that's just like the one being edited.
+type Move = undo | redo | remove | add | add_twin
+
+// What another tab may do, and whether the very thing that's being edited is there at the end.
+const histories: List<(List<Move>, Bool)> = [
+  ([:undo, :redo], true),
+  ([:remove, :add, :undo, :undo], true),
+  ([:remove, :add_twin], false),
+  ([:undo, :add_twin], false),
+  ([:undo, :add, :undo, :redo], false),
+  ([:add, :undo, :undo, :add, :add_twin], false),
+]
+
+// Makes the moves, and gives the incident as it was stored before them and after each one.
+fn versions(tab: BrowserTab, moves: [Move], make: fn(Move)) -> List<List<u8>> {
+  var stored = [stored_incident(tab)].list()
+  for move in moves {
+    make(move)
+    stored.push(stored_incident(tab))
+  }
+
+  stored
+}
+
+fn incident_key(tab: BrowserTab) -> Text {
+  key = json.unquote(tab.stored(:session, "open-incident") else "") else panic("none is open")
+  "incidents/{key}"
+}
+
+fn stored_incident(tab: BrowserTab) -> List<u8> {
+  tab.stored_file(incident_key(tab))?.body else panic("it wasn't stored")
+}
+
+// Opens a form on the first version, and has the others arrive as if from another tab. A tab that's
+// asleep in the background only hears of the last.
+fn replay(tab: BrowserTab, stored: [List<u8>], is_asleep: Bool, open_form: fn()) {
+  tab.store_file(incident_key(tab), stored[0])
+  open_form()
+  for version in stored[if is_asleep { stored.size - 1 } else { 1 }..] {
+    tab.store_file(incident_key(tab), version)
+  }
+}
+
+test "saving the form for a log changes that very log, or else adds one and changes none" {
+  set_time_limit(120s)
+  (moves, survives) = each(histories)
+  tab = open_two_logs()
+  stored = versions(tab, moves, move => match move {
+    :undo => tab.click("Undo")
+    :redo => tab.click("Redo")
+    :remove => for target in ["Options for db", "Remove this log"] { tab.click(target) }
+    :add => add_log(tab, "queue", queued)
+    :add_twin => add_log(tab, "db", db_log)
+  })
+
+  var expected = logs(tab)
+  if survives {
+    expected[1] = ("replica", expected[1].1 + [pasted])
+  } else {
+    expected.push(("replica", [pasted]))
+  }
+
+  for is_asleep in [false, true] {
+    replay(tab, stored, is_asleep, () => begin_editing_db(tab))
+    tab.type("Machine", "replica")
+    save(tab)
+    expect logs(tab) == expected
+  }
+}
+
+// Each assumption's words, and its reason.
+fn assumptions(tab: BrowserTab) -> List<(Text, Text)> {
+  (words, reasons) = (tab.texts(css(".statement")), tab.texts(css(".reason")))
+  List.filled_by(words.size, i => (words[i], reasons[i]))
+}
+
+test "saving the form for an assumption changes that very one, or else adds one and changes none" {
+  set_time_limit(120s)
+  (moves, survives) = each(histories)
+  tab = open_two_logs()
+  assume_close(tab, ["web", "db"], "0", reason: "one host")
+  stored = versions(tab, moves, move => match move {
+    :undo => tab.click("Undo")
+    :redo => tab.click("Redo")
+    :remove => tab.click("Delete A1")
+    :add => assume_close(tab, ["web", "db"], "1 s", reason: "NTP")
+    :add_twin => assume_close(tab, ["web", "db"], "0", reason: "one host")
+  })
+
+  var expected = assumptions(tab)
+  edited: (Text, Text) = ("The logs of web and db had the same clock.", "Reason: one rack")
+  if survives { expected[0] = edited } else { expected.push(edited) }
+
+  for is_asleep in [false, true] {
+    replay(tab, stored, is_asleep, () => begin_editing_a1(tab))
+    tab.type("Reason (optional)", "one rack")
+    save(tab)
+    expect assumptions(tab) == expected
+  }
+}
+
+test "a log that's chosen in the form for an assumption is never swapped for a later one" {
+  (first, second) = (open_two_logs(), open_second())
+  assume_in_order(first, "db")
+  begin_editing_a1(second)
+  for _ in 0..2 { first.click("Undo") }
+  add_log(first, "queue", queued)
+  save(second)
+  expect second.is_visible("That log has been removed. Choose another.")
+  expect first.is_visible("Assumptions (0)")
+}
+
+test "lines for a log of a deleted incident don't go to a log of the next incident" {
+  (first, second) = (open_two_logs(), open_second())
+  begin_editing_db(second)
+  for target in ["All incidents", "Delete Untitled incident", "Delete"] { first.click(target) }
+  for name in ["edge", "queue"] { second.add_file(name, "text/plain", queued.bytes) }
+  second.drop_files(css("dialog textarea"), ["edge", "queue"])
+  save(second)
+  expect second.texts(css(".log .name")) == ["edge", "queue", "db"]
+  expect logs(second).map(it => it.1) == [[queued], [queued], [pasted]]
+}
+
+test "a link that's begun from a highlight isn't finished from the next to have its label" {
+  (first, second) = (open_two_logs(), open_second())
+  first.click(line(1, 1))
+  for target in [line(1, 1), "Led to…"] { second.click(target) }
+  for target in ["Undo", line(1, 4)] { first.click(target) }
+  second.click(line(2, 1))
+  expect second.texts(css(".line .tag")) == ["E1", "E2"] and second.is_visible("Links (0)")
 }

@@ -28,6 +28,9 @@ until it's closed or reloaded, or another tab changes it. The page doesn't ask b
 log or a highlight, and Escape closes the log form with what was pasted. The first screen says so if
 a saved incident can't be read. On a phone, a bar at the top leads to the logs and to the timeline.
 
+If another tab removes or undoes what a form is editing, the form says so, and saving it makes a new
+one, whatever was added since. If Undo or Redo brings back that very one, the form edits it again.
+
     stet run --watch    # serves the page, and needs Node 22.15 or later
     stet prove          # proves the claims
     stet test           # runs the tests, many of which need Chromium
@@ -51,6 +54,7 @@ a saved incident can't be read. On a phone, a bar at the top leads to the logs a
 - Arranging changes no event's step, time or lists, and no offset, count of pairs or contradiction.
 - The timeline, the chart and the export list the events in the same order.
 - A step that hasn't been arranged is in the page's own order.
+- Saving a form never changes a log or an assumption that it wasn't opened for.
 
 The brief left these open:
 
@@ -301,6 +305,8 @@ steps are marked as arranged, and that a reset brings back the page's own order.
   checked on every call that states or edits one, and proved of the other changes.
 - Stating, editing, withdrawing, restoring or deleting an assumption changes no other, and nothing
   else that was entered. A new one gets a label that's not in use, and deleting one frees none.
+- Going back to a version, as Undo does, frees no log's id and no assumption's serial number, and a
+  new one gets a number that's not been given out. That the forms go by those is only tested.
 
 ## What's only tested
 

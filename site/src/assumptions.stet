@@ -19,7 +19,13 @@ pub data Measurement { log: Id, other: Id, least_ms: Milliseconds, most_ms: Mill
 pub type Statement = close(Closeness) | ahead(Measurement) | in_order(Id)
 
 // One that's withdrawn stays on record, and that's all.
-pub data Assumption { statement: Statement, reason: Text = "", is_withdrawn: Bool = false }
+pub data Assumption {
+  statement: Statement,
+  reason: Text = "",
+  is_withdrawn: Bool = false,
+  // Undo frees a label, so this tells apart the assumptions that have had the same one.
+  serial: Id = 1,
+}
 
 pub fn label(id: Int) -> Text { "A{id}" }
 

@@ -67,9 +67,11 @@ pub type Incident {
   pub reference: Id = 1,
   // A removed id isn't used again, since a note may mention one, as in "see E3". Only Undo frees
   // one, and it takes back any such note first.
-  next_log: Id = 1,
   next_mark: Id = 1,
   next_assumption: Id = 1,
+  // Not even Undo frees these, since a form in another tab may still hold one.
+  next_log: Id = 1,
+  next_serial: Id = 1,
 }
   claim every id, _ in @logs { id < @next_log or id > highest_counted }
   claim every id, _ in @marks { id < @next_mark or id > highest_counted }
@@ -110,6 +112,7 @@ pub type SavedIncident {
   next_log: Id = 1,
   next_mark: Id = 1,
   next_assumption: Id = 1,
+  next_serial: Id = 1,
 }
   claim every id, _ in @logs { id < @next_log or id > highest_counted }
   claim every id, _ in @marks { id < @next_mark or id > highest_counted }
@@ -144,6 +147,7 @@ pub Incident is StandIn {
       next_log,
       next_mark,
       next_assumption,
+      next_serial,
     } = copy self
 
     SavedIncident {
@@ -158,6 +162,7 @@ pub Incident is StandIn {
       next_log,
       next_mark,
       next_assumption,
+      next_serial,
     }
   }
 
@@ -171,6 +176,7 @@ pub Incident is StandIn {
     // Half of all the ids are still to come.
     claim result is some(found)
       and max(max(found.next_log, found.next_mark), found.next_assumption) <= highest_counted + 1
+      and found.next_serial <= highest_counted + 1
 
     Incident {
       title: saved.title,
@@ -187,11 +193,28 @@ pub Incident is StandIn {
         saved.next_assumption,
         saved.assumptions.keys() + saved.mentioned("A"),
       ),
+      next_serial: mending.with_room(
+        saved.next_serial,
+        saved.assumptions.map((_, it) => it.serial),
+      ),
     }
   }
 }
 
 pub fn Incident.new(created: Moment) -> Incident { Incident { created } }
+
+// For Undo and Redo. All that was entered is as it was in that version, but no log's id and no
+// assumption's serial is freed.
+pub fn Incident.return_to(edit self, version: Incident) {
+  claim identical(self, Incident { ..version, next_log: @next_log, next_serial: @next_serial })
+  claim @next_log >= old @next_log and @next_serial >= old @next_serial
+
+  self = Incident {
+    ..version,
+    next_log: max(@next_log, version.next_log),
+    next_serial: max(@next_serial, version.next_serial),
+  }
+}
 
 pub fn Incident.heading(self) -> Text {
   if @title.is_blank() { "Untitled incident" } else { @title.trim() }
@@ -216,7 +239,7 @@ fn first_free<T>(taken: Map<Id, T>, from: Id) -> Id {
 
 pub fn Incident.add_log(edit self, name: Str, take lines: List<Text>) -> ignorable Id {
   require not has_name(@logs, name)
-  claim result >= old @next_log and not (old @logs).has(result)
+  claim old @next_log <= result < @next_log and not (old @logs).has(result)
   claim @logs.get(result) is some(log) and log.name == name and log.lines[..] == old lines
   claim every other: Id {
     other == result or @logs.get(other) == (old @logs).get(other)
@@ -396,12 +419,14 @@ pub fn Incident.unlink(edit self, cause: Id, effect: Id) {
 pub fn Incident.assume(edit self, statement: Statement, reason: Str) -> ignorable Id {
   require statement.fits(@logs)
   claim old @next_assumption <= result < @next_assumption and not (old @assumptions).has(result)
-  claim @assumptions.get(result) == Assumption { statement, reason }
+  claim @assumptions.get(result) == Assumption { statement, reason, serial: old @next_serial }
+  claim @next_serial > old @next_serial
   claim @keeps_others(old self, result)
 
   id = first_free(@assumptions, @next_assumption)
   @next_assumption = id + 1
-  @assumptions[id] = Assumption { statement, reason }
+  @assumptions[id] = Assumption { statement, reason, serial: @next_serial }
+  @next_serial += 1
   id
 }
 
@@ -445,14 +470,16 @@ pub fn Incident.reset_order(edit self, step: [Id]) {
   @arrangements = arrangements.resetting(@arrangements, step)
 }
 
-// Nothing has changed but one assumption, and no label has been freed.
+// Nothing has changed but one assumption, and no label or serial has been freed.
 spec fn Incident.keeps_others(self, before: Incident, id: Id) -> Bool {
   identical(self, Incident {
     ..before,
     assumptions: @assumptions,
     next_assumption: @next_assumption,
+    next_serial: @next_serial,
   })
     and @next_assumption >= before.next_assumption
+    and @next_serial >= before.next_serial
     and every other: Id {
       other == id or @assumptions.get(other) == before.assumptions.get(other)
     }

@@ -90,7 +90,7 @@ test "an older file gains only its lack of assumptions and arrangements, and is 
   expect json.encode(json.decode<Incident>(saved))
     == saved
       .replace(`"reference"`, `"assumptions":[],"arrangements":[],"reference"`)
-      .replace("7}", `7,"next_assumption":1}`)
+      .replace("7}", `7,"next_assumption":1,"next_serial":1}`)
   expect json.try_decode<Incident>(saved.replace(`"next_log":4`, `"next_log":1`)) is none
   expect json.try_decode<Incident>(saved.replace(`"next_mark":7`, `"next_mark":1`)) is none
 }
@@ -138,6 +138,19 @@ test "a file's next label is set back to just past those that it uses or mention
   (reason, next) = each(("NTP", 4), ("as A6 did, unlike E9", 7))
   var incident = json.decode<Incident>(saved.replace("NTP", reason))
   expect incident.assume(:in_order(1), "") == next
+}
+
+test "a file's assumptions need no serials, and its next serial may be the largest" {
+  var incident = json.decode<Incident>(
+    `{"created":"2027-01-08T09:00:00Z","logs":[[1,{"name":"web","lines":["a"]}]],"next_log":2,`
+      + `"assumptions":[[1,{"statement":{"in_order":1}}]],"next_assumption":2`
+      + each("}", `,"next_serial":9223372036854775807}`)
+  )
+  opened = copy incident
+  undone = copy incident.assumptions[incident.assume(:in_order(1), "")]
+  incident.return_to(opened)
+  expect incident.assumptions == opened.assumptions and incident.assume(:in_order(1), "") == 2
+  expect incident.assumptions[2].serial != undone.serial
 }
 
 test "an arrangement replaces those that it covers, and a reset leaves other steps' alone" {

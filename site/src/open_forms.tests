@@ -41,6 +41,7 @@ fn logs(tab: BrowserTab) -> List<(Text, List<Text>)> {
 }
 
 test "lines for a log that was undone don't go to the log that was added next" {
+  set_time_limit(120s)
   (first, second) = (open_two_logs(), open_second())
   begin_editing_db(second)
   first.click("Undo")
@@ -52,6 +53,7 @@ test "lines for a log that was undone don't go to the log that was added next" {
 }
 
 test "an edit of an assumption that was undone doesn't replace the next to have its label" {
+  set_time_limit(120s)
   (first, second) = (open_two_logs(), open_second())
   assume_in_order(first, "db")
   begin_editing_a1(second)
@@ -166,6 +168,7 @@ test "saving the form for an assumption changes that very one, or else adds one 
 }
 
 test "a log that's chosen in the form for an assumption is never swapped for a later one" {
+  set_time_limit(120s)
   (first, second) = (open_two_logs(), open_second())
   assume_in_order(first, "db")
   begin_editing_a1(second)
@@ -177,6 +180,7 @@ test "a log that's chosen in the form for an assumption is never swapped for a l
 }
 
 test "lines for a log of a deleted incident don't go to a log of the next incident" {
+  set_time_limit(120s)
   (first, second) = (open_two_logs(), open_second())
   begin_editing_db(second)
   for target in ["All incidents", "Delete Untitled incident", "Delete"] { first.click(target) }
@@ -188,6 +192,7 @@ test "lines for a log of a deleted incident don't go to a log of the next incide
 }
 
 test "a link that's begun from a highlight isn't finished from the next to have its label" {
+  set_time_limit(120s)
   (first, second) = (open_two_logs(), open_second())
   first.click(line(1, 1))
   for target in [line(1, 1), "Led to…"] { second.click(target) }

@@ -7,11 +7,13 @@ import ./store
 
 pub type LinkEnd = cause | effect
 
-var chosen: Id? = none
+// A mark's id, its log and its line. After an Undo, another tab may give that id to another line.
+var chosen: (Id, Id, Size)? = none
 var asked_for: LinkEnd? = none
 
 // It's none once the mark has gone, however that happened.
-pub live selected: Exhibit? = findings.evidence.first_where(it => it.id == @chosen)
+pub live selected: Exhibit? =
+  findings.evidence.first_where(it => (it.id, it.log, it.line) == @chosen)
 
 // The end of a link that the next pick gives. The selected evidence is the other end.
 pub live sought: LinkEnd? = if @selected is none { none } else { @asked_for }
@@ -25,8 +27,13 @@ task clear_for_another_incident {
 pub fn clear() { select(none) }
 
 fn select(id: Id?) {
-  @chosen = id
+  @chosen = with_place(id)
   @asked_for = none
+}
+
+fn with_place(given: Id?) -> (Id, Id, Size)? {
+  id = try given
+  store.current.marks.get(id).map(mark => (id, mark.log, mark.line))
 }
 
 pub fn seek(end: LinkEnd?) { @asked_for = end }

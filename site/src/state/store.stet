@@ -64,9 +64,11 @@ pub fn step_forward() {
   if @history.redo(edit version) { return_to(version) }
 }
 
-fn return_to(take version: Incident) {
+fn return_to(version: Incident) {
+  var next = copy @current
+  next.return_to(version)
   @typing_in = none
-  save(version)
+  save(next)
 }
 
 fn save(take version: Incident) {

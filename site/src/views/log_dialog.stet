@@ -16,8 +16,15 @@ pub view LogDialog(editing: Id? = none, on.close) {
   var problem: Text? = none
   var added = List<Text>()
 
-  // If another tab removes the log, what's been pasted becomes a new one.
-  live target: Id? = if editing is some(id) and store.current.logs.has(id) { id } else { none }
+  // If another tab removes the log or deletes its incident, what's been pasted becomes a new log.
+  var opened_in = Text(store.open_key)
+  live target: Id? = if editing is some(id)
+      and store.open_key == @opened_in
+      and store.current.logs.has(id) {
+    id
+  } else {
+    none
+  }
 
   fn save() {
     (trimmed, texts) = (Text(unicode.trim(@name)), lines.split(@pasted))

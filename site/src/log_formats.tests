@@ -1,6 +1,6 @@
 // Everyday kinds of log, followed from the paste to the timeline.
 import test_tabs { BrowserTab, css, open_tab }
-import ./steps { line, link, open_log }
+import ./steps { assume_close, line, link, open_log, open_marked, show_timeline }
 
 with test_tabs
 
@@ -119,4 +119,28 @@ test "a log has dates even if a dash follows each one" {
   expect not tab.is_visible("No dates")
   expect tab.texts(css(".line .stamp")) == ["2027/01/07 - 02:14:07", "2027/01/07 - 02:20:00"]
   expect tab.texts(css(".summary")) == [all_ordered(2)]
+}
+
+// The line is at 02:14:05.123 in UTC, four seconds before the web server's.
+fn expect_before_bad_gateway(text: Str) -> BrowserTab {
+  tab = open_marked([("web", "2027-01-07T02:14:09.000Z 502 Bad Gateway"), ("db", text)])
+  assume_close(tab, ["web", "db"], "1 s")
+  show_timeline(tab)
+  expect tab.texts(css(".step .quote .tag")) == ["E2", "E1"] and tab.count(css(".step")) == 2
+  expect tab.texts(css(".when")) == ["02:14:04.123 to 02:14:06.123", "02:14:09.000"]
+  link(tab, line(2, 1), line(1, 1))
+  expect tab.count(css(".contradiction")) == 0 and tab.texts(css(".causes")) == ["caused by E2"]
+  tab
+}
+
+test "a stamp with a comma keeps its zone" {
+  set_time_limit(120s)
+  stamp = "2027-01-07T03:14:05,{each("123456", "123456789")}+01:00"
+  tab = expect_before_bad_gateway("{stamp} Out of memory")
+  expect tab.texts(css("#line-2-1 .stamp")) == [stamp]
+}
+
+test "with no zone, a comma only comes before milliseconds" {
+  tab = open_highlighted(["2027-01-07 02:14:07,123 INFO x", "2027-01-07 02:14:07,123456,paid"])
+  expect tab.texts(css(".when")) == ["02:14:07.123", "02:14:07.000 to 02:14:07.999"]
 }

@@ -3,7 +3,7 @@
 import json
 import sim
 import time
-import ../rules/range { millisecond }
+import ../rules/range { Range, millisecond }
 import ./lines
 
 // In milliseconds. `start` is 02:14:00 on 7 January 2027, and `quoted` is some hours earlier.
@@ -261,6 +261,46 @@ test "a numeric zone gives the same moment, however it's written" (quarters: Qua
   minutes = zone_minutes(quarters)
   zone = "{each("", " ", " UTC", " GMT")}{zone_text(minutes, each("", ":"))}"
   expect stamped_time("{local(start, minutes)}{zone} up") == start
+}
+
+// What a line's stamp covers, in microseconds, and its text.
+fn stamp_of(text: Str) -> (Range, Text)? {
+  line = lines.scan([written(:iso, start), text]).read_times(0).lines[1]
+  line.stamp.map(((from, to)) => (line.reading, Text(text[from..to])))
+}
+
+type Places = Int where 1 <= it <= 9
+
+// Some digits of a fraction, and what they cover after `start`.
+fn fraction(digits: u32, places: Places) -> (Text, Range) {
+  text = (Int(digits) % 10.pow(places)).zero_pad(places)
+  low = start * millisecond + ("{text}00000"[..6].to_int() else panic("those are digits"))
+  (text, Range { low, high: low + if places < 6 { 10.pow(6 - places) - 1 } else { 1 } })
+}
+
+test "a fraction before a zone gives the true time, after a dot or a comma" (
+  digits: u32,
+  places: Places,
+  quarters: Quarters,
+) {
+  minutes = zone_minutes(quarters)
+  offset = "{sim.one_of(["", " ", " UTC", " GMT"])}{zone_text(minutes, sim.one_of(["", ":"]))}"
+  (zone, ahead): (Text, Int) = each((offset, minutes), ("Z", 0), (" UTC", 0), ("-03", -180))
+  (part, truth) = fraction(digits, places)
+  stamp = "{local(start, ahead)[..19]}{each(".", ",")}{part}{zone}"
+  expect stamp_of("{stamp}{sim.one_of(["", " up", ",up", "] up"])}") == (truth, stamp)
+}
+
+test "any other comma ends a stamp, unless three digits follow that aren't a field of CSV" (
+  digits: u32,
+  places: Places,
+) {
+  (whole, (part, truth)) = (Text(local(start, 0)[..19]), fraction(digits, places))
+  rest = each("", " up", ",Z", ",+01:00", " CET", "Zed", " -12 left", "+1000ms", "0123456789Z")
+  is_fraction = places == 3 and not rest.starts_with(",") and not rest.starts_with("0")
+  second = Range { low: start * millisecond, high: (start + 1000) * millisecond - 1 }
+  expect stamp_of("{whole},{part}{rest}")
+    == if is_fraction { (truth, "{whole},{part}") } else { (second, whole) }
 }
 
 type Style = zoned | utc_time_only | zoned_time_only | unix | zoneless | time_only

@@ -48,6 +48,7 @@ one, whatever was added since. If Undo or Redo brings back that very one, the fo
 - What a JSON line carries in its payload or its message never changes a time that its own time
   field gives.
 - Putting a container's name and a bar before each line of a log changes no line's time.
+- A stamp has the same time whether its fraction has a dot or a comma before a zone.
 - In a log that has a leading stamp, adding a line whose stamp doesn't lead changes no other line's
   stamp.
 - Every log that runs backward is named in the export, and no other is said to.
@@ -182,6 +183,9 @@ These kinds of line have rules of their own:
   follow it, as in `INFO:`, but `ERROR_AT` is another word.
 - **A dash may join a date to its time.** A date that begins with its year, then " - ", then a time,
   is one stamp, as in `2027/01/07 - 02:14:07`.
+- **A comma may stand for the dot** before one to nine digits and then a zone that's read, as in
+  `03:14:05,123456+01:00` or `03:14:05,5 UTC`. With no such zone, it takes exactly three digits with
+  no comma after them, since in CSV a comma begins the next field.
 - **AM and PM** may be written as `PM`, `pm` or `p.m.`, after a space, a no-break one or none.
 - **Part of a word is no time.** A Unix time is a whole number that begins its line or follows a
   label such as `ts=` or `event_time=`. `4815162342f00d` and `packets=1234567890` hold none, and

@@ -262,11 +262,17 @@ fn is_in_host_name(after: Reader) -> Bool {
   after.rest() is ['-' | '.' | '_', next, ..] and is_word_byte(next)
 }
 
-// Python and Java put a comma before their milliseconds, but in CSV a comma begins the next field.
+// Python and Java put a comma before their milliseconds, and ISO 8601 may before any fraction. But
+// in CSV a comma begins the next field, so it takes three digits or a zone to mark a fraction.
 fn skip_decimal_mark(edit here: Reader) -> Bool {
   if here.rest().is_empty() { return false }
   count = Reader { text: here.text, at: here.at + 1 }.digits_ahead()
-  (count > 0 and here.skip(".")) or (count == 3 and here.rest().get(4) != ',' and here.skip(","))
+  if count > 0 and here.skip(".") { return true }
+  if not (here.rest().starts_with(",") and 1 <= count <= 9) { return false }
+
+  var after = Reader { text: here.text, at: here.at + 1 + count }
+  is_milliseconds = count == 3 and not after.rest().starts_with(",")
+  (is_milliseconds or read_zone(edit after) is not none) and here.skip(",")
 }
 
 // Returns a fraction of a second, and what its last digit is worth. Digits past six are dropped.

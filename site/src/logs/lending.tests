@@ -31,7 +31,7 @@ table Opening     | text: Str                      | leads: Bool {
   earlier_label   | "a time=31 "                   | false
 }
 
-type Notation = full | zoned | unix | yearless | bare | bare_zoned | ambiguous
+type Notation = full | zoned | unix | yearless | bare | bare_zoned | ambiguous | year_last
 
 // `hours` is from 02:00 on 7 January 2027, and so reaches a few years each way.
 data Entry { opening: Opening, notation: Notation, hours: i16 }
@@ -47,6 +47,7 @@ fn Entry.write(self) -> Text {
     :zoned => "{iso[..19]}+05:00"
     :unix => "{ms}"
     :yearless => "{month[..3]} {iso[8..10]} {iso[11..19]}"
+    :year_last => "Thu {month[..3]} {iso[8..10]} {iso[11..19]} {iso[..4]}"
     :bare => iso[11..19]
     :bare_zoned => "{iso[11..19]}-03:00"
     :ambiguous => "{iso[5..7]}/{iso[8..10]}/{iso[..4]} {iso[11..19]}"

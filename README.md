@@ -82,8 +82,13 @@ The brief left these open:
   apart.
 - **A missing year or date** is the one that puts a stamp nearest to the last one above it that may
   lend (see below). Until there's one, it goes by the first whole date that any log lends, or else
-  by the day the incident was begun. A date such as 01/07/2027 is ambiguous, and is treated as
-  missing.
+  by the day the incident was begun. A date whose year is written last doesn't count as that first
+  one. A date such as 01/07/2027 is ambiguous, and is treated as missing.
+- **Beside a log that writes its years last,** as `dmesg -T` does, a log with no years goes by all
+  the whole dates that are lent, since such a log may begin long before the outage. It begins in the
+  year that brings it within a month of a date in the most logs. A tie goes to the year that brings
+  it within half a year of the most, and then to the one nearest to when the incident was begun. A
+  log with no dates at all isn't affected.
 - **A missing time zone** is the last one that its log lent, or else the first, or else UTC. A Unix
   time names none. The zones that are read are `Z`, `UTC` and numbers such as `+01:00`, `-0500` or
   `GMT+0100`. Any other counts as missing, so in a log that names none it shows up as part of that
@@ -186,6 +191,11 @@ These kinds of line have rules of their own:
 - **A comma may stand for the dot** before one to nine digits and then a zone that's read, as in
   `03:14:05,123456+01:00` or `03:14:05,5 UTC`. With no such zone, it takes exactly three digits with
   no comma after them, since in CSV a comma begins the next field.
+- **A year may be written last,** in a stamp that follows a weekday and begins with a month, as in
+  `Thu Jan  7 02:14:10 CET 2027`. It's the four digits one space after the time, or after a zone
+  there, even one that isn't read. A zone's name is three to five capitals that end in T, or MSK,
+  WIB, WITA or ChST, so `PORT 8080` there is misread as one and a year. A zone after the year isn't
+  read.
 - **AM and PM** may be written as `PM`, `pm` or `p.m.`, after a space, a no-break one or none.
 - **Part of a word is no time.** A Unix time is a whole number that begins its line or follows a
   label such as `ts=` or `event_time=`. `4815162342f00d` and `packets=1234567890` hold none, and
@@ -335,6 +345,8 @@ steps are marked as arranged, and that a reset brings back the page's own order.
   containers. Made-up JSON lines have known times among payloads, and made-up logs are read with and
   without a name, padding or a terminal's codes. Others have known times among ids and amounts, on a
   twelve-hour clock, or in a mix of styles and zones.
+- **Which year a log gets.** Made-up logs write their years first, last or not at all, and begin at
+  any time before an outage that's up to eleven years old.
 - **Which stamps lead and lend.** A quoted time is added anywhere among made-up logs, and every
   other stamp has to stay as it was.
 - **Which ending a repeated name gets,** and that a file with any ids can be added to without
@@ -352,7 +364,7 @@ arrangements.
 | In site/src | |
 |-|-|
 | rules/ | The proved reasoning about clocks. Start with clocks.stet, and then beliefs.stet and conflicts.stet for assumptions |
-| logs/ | Finding timestamps, and timing each line |
+| logs/ | Finding timestamps, choosing a missing year, and timing each line |
 | incident.stet, mending.stet | What's saved, and what's put right in a hand-edited file |
 | assumptions.stet, assumption_form.stet, lengths.stet | What an assumption states, and reading one from its form |
 | arrangements.stet, listing.stet | The orders that were given to steps, and listing a step by them, with rules/precedence.stet |

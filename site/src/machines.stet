@@ -1,6 +1,7 @@
 // An incident's machines, each with its log read.
 import ./incident { Id, MachineLog }
 import ./logs/lines { ScannedLog, TimedLog }
+import ./logs/years
 import ./rules/range { millisecond }
 
 // `clock` is its position among the machines, which is how the rules know it.
@@ -15,15 +16,15 @@ pub fn read_all(logs: Map<Id, MachineLog>, today: Moment) -> List<Machine> {
       and machine.name == log.name
       and machine.log.lines.map(it => it.text) == log.lines[..]
       and machine.log
-        == Frozen.of(lines.scan(log.lines).read_times(starting_time(scan_all(logs), today)))
+        == Frozen.of(lines.scan(log.lines).read_times(starting_times(scan_all(logs), today)[clock]))
   }
 
   scanned = scan_all(logs)
-  near = starting_time(scanned, today)
+  near = starting_times(scanned, today)
 
   var found = List<Machine>()
   for id, log in logs {
-    timed = Frozen.of(scanned[found.size].read_times(near))
+    timed = Frozen.of(scanned[found.size].read_times(near[found.size]))
     found.push(Machine { id, clock: found.size, name: log.name, log: timed })
   }
 
@@ -34,10 +35,13 @@ fn scan_all(logs: Map<Id, MachineLog>) -> List<ScannedLog> {
   logs.map((_, log) => lines.scan(log.lines))
 }
 
-// A log that leaves out its year or its date borrows another log's, or else today's.
-fn starting_time(logs: [ScannedLog], today: Moment) -> Int {
-  dated = logs.filter_map(log => log.first_dated())
-  dated.first() else (today.ms() * millisecond)
+// A log that leaves out its year or its date borrows another log's first, or else today's. Beside a
+// log that writes its years last, one with no years goes by all of their dates instead.
+fn starting_times(logs: [ScannedLog], today: Moment) -> List<Int> {
+  now = today.ms() * millisecond
+  usual = logs.filter_map(log => log.first_dated()).first() else now
+  if not logs.any(log => log.lenders().any(it => it.has_year_last)) { return logs.map(_ => usual) }
+  years.first_times(logs, now).map(start => start else usual)
 }
 
 // The machine that was chosen as the reference, or else the first.

@@ -54,13 +54,13 @@ pub fn scan(texts: [Text]) -> ScannedLog {
 // log's own.
 fn ScannedLog.may_lend(self, stamp: Stamp) -> Bool { stamp.leads or not @has_leader }
 
-fn ScannedLog.lenders(self) -> List<Stamp> {
+pub fn ScannedLog.lenders(self) -> List<Stamp> {
   @found.filter_map(it => it).filter(it => @may_lend(it))
 }
 
-// The time of the first stamp that has a whole date to lend.
+// The time of the first stamp that has a whole date to lend, ahead of its time.
 pub fn ScannedLog.first_dated(self) -> Int? {
-  local_time(try @lenders().first_where(it => it.dating is :full(_)), 0)
+  local_time(try @lenders().first_where(it => it.dating is :full(_) and not it.has_year_last), 0)
 }
 
 // A stamp that has no year or no date gets the one that puts it nearest to the last stamp that may
@@ -102,7 +102,8 @@ fn counts(stamp: Stamp, has_dates: Bool) -> Bool { not (has_dates and stamp.is_d
 // cause and its effect can share one.
 fn lasting(start: Int, tick: Int) -> Range { Range { low: start, high: start + max(tick - 1, 1) } }
 
-fn local_time(stamp: Stamp, near: Int) -> Int? {
+// The time nearest to `near` that a stamp could stand for.
+pub fn local_time(stamp: Stamp, near: Int) -> Int? {
   near_day = near.floor_div(day)
   days: List<Int> = match stamp.dating {
     :full(date) => [date.day_number()]

@@ -22,12 +22,15 @@ pub data Stamp {
   is_doubtful: Bool = false,
   // It counts from 1970 in UTC, and so says nothing about its machine's zone.
   is_epoch: Bool = false,
+  // Its year comes after its time, as in "Thu Jan  7 02:14:10 2027".
+  has_year_last: Bool = false,
   // Its place in the line marks it as the line's own time, and not one that a message quotes.
   leads: Bool = false,
 }
 
 const epoch_labels = ["ts=", "time=", "timestamp=", "audit("]
 const levels = ["TRACE", "DEBUG", "INFO", "NOTICE", "WARN", "WARNING", "ERROR", "FATAL"]
+const weekdays = ["Monday", "Tuesday", "Wednesday", "Thursday", "Friday", "Saturday", "Sunday"]
 const name_bytes = ascii_set_where(byte => is_word_byte(byte) or byte == '_')
 const spaces = ascii_set(" ")
 const blank = ascii_set(" \t")
@@ -166,10 +169,41 @@ fn read_written(take here: Reader) -> Stamp? {
     since_midnight = since_midnight % (12 * hour) + 12 * hour
   }
 
-  before_zone = here.at
   zone = read_zone(edit here)
-  end = if zone is none { before_zone } else { here.at }
-  Stamp { dating, since_midnight: since_midnight + part, zone, tick, start, end }
+  stamp = Stamp { dating, since_midnight: since_midnight + part, zone, tick, start, end: here.at }
+  with_year_last(stamp, here) else stamp
+}
+
+// Reads the rest of a stamp such as "Thu Jan  7 02:14:10 CET 2027". With no weekday it's syslog's,
+// and a number there begins the message.
+fn with_year_last(stamp: Stamp, take here: Reader) -> Stamp? {
+  :yearless(month, day_of_month) = stamp.dating else return none
+  if not here.skip(" ") { return none }
+  if stamp.zone is none and skip_zone_name(edit here) and not here.skip(" ") { return none }
+  year = try here.number(4, 4)
+  if here.has_word_ahead() or not begins_with_weekday(here.text, stamp.start) { return none }
+  date = try time.Date.of(year, month, day_of_month)
+  Stamp { ..stamp, dating: :full(date), end: here.at, has_year_last: true }
+}
+
+// Whether there's a month's name at that place, with a weekday's before it.
+fn begins_with_weekday(text: [u8], at: Int) -> Bool {
+  var here = Reader { text, at }
+  before = text[..at].trim_end()
+  named = before.strip_suffix(",") else before
+  here.month() is not none
+    and weekdays.any(name => ends_with_word(named, name[..3]) or ends_with_word(named, name))
+}
+
+// Passes over a zone that isn't read, such as "CET" or "-03". Nearly every name ends in T, which
+// tells it from a word such as "INFO".
+fn skip_zone_name(edit here: Reader) -> Bool {
+  word = here.rest().cut(' ').0
+  is_name = word is "MSK" | "WIB" | "WITA" | "ChST"
+    or (3 <= word.size <= 5 and word.ends_with("T") and word.all(it => it is 'A'..='Z'))
+    or (word is ['+' | '-', '0' | '1', '0'..='9'])
+  if is_name { here.at += word.size }
+  is_name
 }
 
 // Parts of a MAC or an IPv6 address look like a time of day.

@@ -171,6 +171,23 @@ test "a log with no years that shares no day with the others is put within half 
   expect starts([[Style.year_last.write(dated)], [Style.yearless.write(near)]]) == [[dated], [near]]
 }
 
+test "a log with no years that passes 29 February is put in a year that has one" {
+  read = starts([
+    ["[Fri Mar  1 00:00:05 2024] up"],
+    ["Feb 28 00:00:00 a", "Feb 29 00:00:00 b", "Mar  1 00:00:00 c"],
+  ])
+  expect read[1].map(it => read[0][0] - it) == [2 * day_ms + 5000, day_ms + 5000, 5000]
+}
+
+test "a log with no years stays beside the log that it shares a day with" {
+  read = starts([
+    ["[Mon Jun  1 09:00:00 2026] boot"],
+    ["2027-01-08 09:00:00 crash"],
+    ["Jan  8 09:00:05 web nginx: 502"],
+  ])
+  expect read[2] == [begun + 5000]
+}
+
 test "lines with no years go by a year that's written last below them" (days_ago: u16) {
   ms = begun - Int(days_ago) % 4000 * day_ms
   expect starts([[Style.yearless.write(ms), Style.year_last.write(ms + 5000)]]) == [[ms, ms + 5000]]

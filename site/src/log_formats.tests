@@ -1,6 +1,6 @@
 // Everyday kinds of log, followed from the paste to the timeline.
 import test_tabs { BrowserTab, css, open_tab }
-import ./steps { assume_close, line, link, open_log, open_marked, show_timeline }
+import ./steps { assume_close, copy_export, line, link, open_log, open_marked, show_timeline }
 
 with test_tabs
 
@@ -143,4 +143,21 @@ test "a stamp with a comma keeps its zone" {
 test "with no zone, a comma only comes before milliseconds" {
   tab = open_highlighted(["2027-01-07 02:14:07,123 INFO x", "2027-01-07 02:14:07,123456,paid"])
   expect tab.texts(css(".when")) == ["02:14:07.123", "02:14:07.000 to 02:14:07.999"]
+}
+
+test "an escape in a JSON time field keeps its zone, and is shown and quoted as it was written" {
+  set_time_limit(120s)
+  text = `{"timestamp":"2027-01-07T03:14:05.123\u002B01:00","message":"oom"}`
+  tab = expect_before_bad_gateway(text)
+  expect tab.texts(css("#line-2-1 .text")) == [text]
+  expect tab.texts(css("#line-2-1 .stamp")) == [`2027-01-07T03:14:05.123\u002B01:00`]
+  expect copy_export(tab).contains("```\n{text}\n```")
+}
+
+test "a JSON time field with escaped slashes isn't passed over for the message's time" {
+  tab = open_highlighted([
+    `{"time":"07\/Jan\/2027:02:14:07 +0000","message":"retry at 2027-01-07 05:00:00"}`,
+  ])
+  expect tab.texts(css(".when")) == ["02:14:07.000 to 02:14:07.999"]
+  expect tab.texts(css(".line .stamp")) == [`07\/Jan\/2027:02:14:07 +0000`]
 }

@@ -303,6 +303,60 @@ test "any other comma ends a stamp, unless three digits follow that aren't a fie
     == if is_fraction { (truth, "{whole},{part}") } else { (second, whole) }
 }
 
+// The inside of a JSON string, with each character written in any of the ways that JSON allows.
+fn escaped_anyhow(text: Str) -> Text {
+  var spelled = ""
+  for c in text.chars {
+    quoted_char = json.quote("{c}")
+    units = "{c}".to_utf16().map(it => it.hex(4))
+    spelled.add(match Sim.below(5) {
+      1 if c == '/' => `\/`
+      2 => units.map(it => `\u` + it).join("")
+      3 => units.map(it => `\u` + it.upper_ascii()).join("")
+      else => quoted_char[1..quoted_char.size - 1]
+    })
+  }
+
+  spelled
+}
+
+test "a JSON line has its true time, and its stamp as written, however it's escaped" (
+  scraps: List<Scrap>,
+  name: TimeName,
+  is_cut_short: Bool,
+) {
+  stamp = escaped_anyhow(
+    each(
+      "2027-01-07T03:14:00.000+01:00",
+      "07/Jan/2027:01:14:00 -0100",
+      "2027/01/07\t02:14:00",
+      "Jan 7, 2027 2:14:00\u{202f}PM +1200",
+      "{start}",
+    )
+  )
+  is_epoch = json.unquote("\"{stamp}\"") == "{start}"
+  around = escaped_anyhow(if is_epoch { "" } else { sim.one_of(["", "🕑", "é\n", `"`, `\`]) })
+  own = "\"{escaped_anyhow(name.text[1..name.text.size - 1])}\":\"{around}{stamp}"
+  message = "\"msg\":\"{escaped_anyhow(scraps.map(it => it.text).join(""))}\""
+
+  // With no time field of its own, a line gets its first time.
+  (opening, closing): (Text, Text) = each(("\{{message},", "}"), (`{"é":{`, "},{message}}"))
+  rest: Text = if is_cut_short { sim.one_of(["", `\`, `\u00`]) } else { "{around}\"{closing}" }
+  text = "{sim.one_of(["", "web-1  | "])}{opening}{own}{rest}"
+  expect stamped_time(text) == start and stamp_of(text)?.1 == stamp
+}
+
+test "what only looks like an escape in a JSON line isn't read as one" {
+  text = each(
+    `{"time":"2027-01-07T02:14:00\\u002B01:00"}`,
+    `{"time":"2027-01-07T02:14:00\u002","zone":"B01:00"}`,
+    `{"msg":"\u0022,\u0022time\u0022:1799276400000","ts":1799288040000}`,
+    `{"msg":"\u0022ts\u0022:1799276400000 2027-01-07T02:14:00"}`,
+    `2027-01-07T02:14:00\u002B01:00 isn't JSON`,
+  )
+  expect stamped_time(text) == start
+}
+
 type Style = zoned | utc_time_only | zoned_time_only | unix | zoneless | time_only
 
 // Several programs write to one log, on a machine whose zone is that many minutes ahead of UTC.

@@ -48,7 +48,8 @@ one, whatever was added since. If Undo or Redo brings back that very one, the fo
 - What a JSON line carries in its payload or its message never changes a time that its own time
   field gives.
 - Putting a container's name and a bar before each line of a log changes no line's time.
-- A stamp has the same time whether its fraction has a dot or a comma before a zone.
+- A stamp has the same time whether its fraction has a dot or a comma before a zone, and whether
+  or not its JSON field is escaped.
 - In a log that has a leading stamp, adding a line whose stamp doesn't lead changes no other line's
   stamp.
 - Every log that runs backward is named in the export, and no other is said to.
@@ -178,7 +179,8 @@ These kinds of line have rules of their own:
 - **A JSON line's stamp is its own time field,** at the outer level, wherever in the line that
   stands. The fields are `@timestamp`, `timestamp`, `time` and `ts`, and the first in the line that
   holds a readable time wins, even a bare one. If no outer field holds a time, the stamp is the
-  first time in the line, nested or not.
+  first time in the line, nested or not. Either way, names and values are read with escapes such as
+  `\u002B` and `\/` undone, and the line is shown and quoted as it was written.
 - **A container's name is passed over.** A line that begins with one word, one or more spaces, a bar
   and one space, as in `web-1  | `, gets the stamp that it would get without them, or none if it
   would get none. It's still shown and quoted whole. If that word holds a time, that time is the
@@ -342,9 +344,9 @@ steps are marked as arranged, and that a reset brings back the page's own order.
   arrangements that clash with their evidence, and are given moves and resets at random.
 - **Reading the form for an assumption,** including its lengths and why one is refused.
 - **Reading timestamps,** and which time is a line's stamp, including the rules for JSON and for
-  containers. Made-up JSON lines have known times among payloads, and made-up logs are read with and
-  without a name, padding or a terminal's codes. Others have known times among ids and amounts, on a
-  twelve-hour clock, or in a mix of styles and zones.
+  containers. Made-up JSON lines have known times among payloads and escapes, and made-up logs are
+  read with and without a name, padding or a terminal's codes. Others have known times among ids and
+  amounts, on a twelve-hour clock, with a dot or a comma, or in a mix of styles and zones.
 - **Which year a log gets.** Made-up logs write their years first, last or not at all, and begin at
   any time before an outage that's up to eleven years old.
 - **Which stamps lead and lend.** A quoted time is added anywhere among made-up logs, and every

@@ -1,12 +1,13 @@
 // Locates the time fields in a JSON line. A parser wouldn't say where they are, and would refuse a
 // line that was cut short.
+import ./json_escapes
 
 const time_names = [`"@timestamp"`, `"timestamp"`, `"time"`, `"ts"`]
 const blank = ascii_set(" \t")
 const punctuation = ascii_set(`{}[]",`)
 
 // Gives `read_value` the start and the end of each outer time field's value, until it can read one.
-pub fn read_outer_time<T>(line: [u8], read_value: fn(Int, Int) -> T?) -> T? {
+pub fn read_outer_time<T>(line: Str, read_value: fn(Int, Int) -> T?) -> T? {
   var depth = 0, at = 0
   while at < line.size {
     match line[at] {
@@ -31,7 +32,9 @@ pub fn read_outer_time<T>(line: [u8], read_value: fn(Int, Int) -> T?) -> T? {
   none
 }
 
-fn is_time_name(quoted: [u8]) -> Bool { time_names.any(name => name.bytes == quoted) }
+fn is_time_name(quoted: Str) -> Bool {
+  time_names.has(quoted) or (quoted.has('\\') and time_names.has(json_escapes.undo(quoted).text))
+}
 
 // A string's quotes are left out, and so is all of an object or a list.
 fn value_after(line: [u8], name_end: Int) -> (Int, Int)? {

@@ -2,6 +2,7 @@
 import time
 import unicode
 import ../rules/range { day, hour, minute, second }
+import ./json_escapes
 import ./json_fields
 import ./reader { Reader, is_word_byte }
 
@@ -39,7 +40,12 @@ pub fn find(line: Str) -> Stamp? {
   // Several rules go by how a line begins, so what only leads up to it comes off first.
   var body = line
   while (after_container_name(body) else after_level_padding(body)) is some(rest) { body = rest }
-  stamp = if is_json(body) { own_time(body) else plain_time(body) } else { plain_time(body) }
+  stamp = if is_json(body) {
+    own_time(body) else by_value(body, plain_time)
+  } else {
+    plain_time(body)
+  }
+
   stamp?.moved(line.size - body.size)
 }
 
@@ -64,8 +70,19 @@ fn is_json(line: [u8]) -> Bool { line.starts_with("\{") }
 
 // The first time in a JSON line's own time fields. Their names leave no doubt, even of a bare one.
 fn own_time(line: Str) -> Stamp? {
-  found = json_fields.read_outer_time(line, (from, to) => first_time(line[from..to])?.moved(from))
+  found = json_fields.read_outer_time(
+    line,
+    (from, to) => by_value(line[from..to], first_time)?.moved(from),
+  )
   found.map(stamp => Stamp { ..stamp, is_doubtful: false, leads: true })
+}
+
+// Looks for a stamp in what some JSON stands for, and places it in the JSON as it's written.
+fn by_value(written: Str, find_in: fn(Str) -> Stamp?) -> Stamp? {
+  if not written.has('\\') { return find_in(written) }
+  value = json_escapes.undo(written)
+  stamp = try find_in(value.text)
+  Stamp { ..stamp, start: value.as_written(stamp.start), end: value.as_written(stamp.end) }
 }
 
 // The first time in a line that has no time field of its own.

@@ -66,6 +66,7 @@ test "a stamp that's cut short and followed by anything is never a panic" (cut: 
     "Jan  7 01:00:07,123",
     `{"ts":1799283607.12`,
     `é  | {"a":["\""],"ts" : "`,
+    `{"\ud83d\udd51\/1:00:07\u002B01`,
   )
   line = "{whole.first_bytes(Int(cut) % 32)}{tail}"
   if find(line) is some(stamp) { expect not line[stamp.start..stamp.end].is_empty() }

@@ -56,6 +56,8 @@ one, whatever was added since. If Undo or Redo brings back that very one, the fo
 - Arranging changes no event's step, time or lists, and no offset, count of pairs or contradiction.
 - The timeline, the chart and the export list the events in the same order.
 - A step that hasn't been arranged is in the page's own order.
+- Nothing in a note, a reason or the title becomes markup in the export, other than a link to an
+  address that's written there.
 - Saving a form never changes a log or an assumption that it wasn't opened for.
 
 The brief left these open:
@@ -95,6 +97,12 @@ The brief left these open:
   `GMT+0100`. Any other counts as missing, so in a log that names none it shows up as part of that
   clock's offset. The export's times are in the first zone that the chosen clock's log lends, and it
   names that zone if there is one.
+- **A web address** in a note, a reason or the title is exported as it's written, between `<` and
+  `>`, which makes it a link. It begins with `http://` or `https://`, and runs to the next space,
+  `<`, `>` or control character, less any full stops or commas at its end. So a closing bracket is
+  part of it, and `https://` alone is none. Other text is escaped, including `www.example.com`. But
+  GitHub may still pick out an e-mail address, `@name`, `#12` or `:smile:`, which no escape prevents,
+  and read `&amp;` in an address as `&`. GitHub itself hasn't been tried.
 - **A caption in the chart** is the line's note, or else what follows its stamp and any `[…]` or
   `(…)` that the stamp is in. If little follows, it's the whole line.
 
@@ -339,6 +347,10 @@ steps are marked as arranged, and that a reset brings back the page's own order.
   assumptions, five formats, five time zones and any reference. Their export is read back, and
   compared with a slow model and with their true times. Other made-up logs have clocks that jump
   either way.
+- **Finding web addresses, and keeping other text from being markup.** Made-up notes, reasons and
+  titles are read back from the export by a small reader of Markdown.
+- **That a form saves only to what it was opened for,** whatever another tab undoes, redoes, removes
+  or adds meanwhile, and even if this tab only hears the end of that.
 - **What's kept of an arrangement** when steps split or join, a link overrules it, or a highlight
   comes or goes, and that a move or a reset leaves the other steps alone. Made-up outages have
   arrangements that clash with their evidence, and are given moves and resets at random.

@@ -1,4 +1,5 @@
 // Writes the findings as Markdown, to paste into a postmortem.
+import unicode
 import ./assumptions { Assumption }
 import ./exhibits { Exhibit, label, position_of }
 import ./incident { Id, Incident, MarkLink }
@@ -8,9 +9,11 @@ import ./report { Entry, Report, labels }
 import ./rules/conflicts { Conflict }
 import ./wording { Dial }
 
+const sentence_marks = ascii_set(".,")
+
 pub fn timeline(outage: Incident, all: [Machine], evidence: [Exhibit], found: Report) -> Text {
   claim result
-    == "# {plain(outage.heading())}\n\n{warnings(all)}{standing(outage)}{introduction(found)}\n\n"
+    == "# {prose(outage.heading())}\n\n{warnings(all)}{standing(outage)}{introduction(found)}\n\n"
       + step_sections(found).join("\n\n")
       + "\n"
       + withdrawals(outage, evidence)
@@ -65,7 +68,7 @@ pub fn contradictions(
   found: [Conflict],
 ) -> Text {
   claim result
-    == "# {plain(outage.heading())}\n\n{warnings(all)}{no_timeline(found)}\n\n{standing(outage)}"
+    == "# {prose(outage.heading())}\n\n{warnings(all)}{no_timeline(found)}\n\n{standing(outage)}"
       + contradiction_sections(outage, evidence, found).join("\n\n")
       + "\n"
       + withdrawals(outage, evidence)
@@ -130,7 +133,7 @@ fn document(
   sections: [Text],
 ) -> Text {
   body = "{warnings(all)}{opening}{sections.join("\n\n")}"
-  "# {plain(outage.heading())}\n\n{body}\n{withdrawals(outage, evidence)}{withdrawn_assumptions(outage)}"
+  "# {prose(outage.heading())}\n\n{body}\n{withdrawals(outage, evidence)}{withdrawn_assumptions(outage)}"
 }
 
 // A paragraph for each log that runs backward, then one for each that has no dates, and no others.
@@ -226,7 +229,7 @@ fn assumption_rows(outage: Incident, is_withdrawn: Bool) -> List<Text> {
 
 fn stated(outage: Incident, assumption: Assumption) -> Text {
   words = plain(assumption.statement.in_words(outage.logs))
-  if assumption.reason.is_blank() { words } else { "{words} Reason: {plain(assumption.reason)}" }
+  if assumption.reason.is_blank() { words } else { "{words} Reason: {prose(assumption.reason)}" }
 }
 
 fn offset_blocks(found: Report) -> List<Text> {
@@ -276,7 +279,7 @@ fn name(exhibit: Exhibit) -> Text {
 }
 
 fn title(exhibit: Exhibit) -> Text {
-  if exhibit.note.is_blank() { name(exhibit) } else { "{name(exhibit)}: {plain(exhibit.note)}" }
+  if exhibit.note.is_blank() { name(exhibit) } else { "{name(exhibit)}: {prose(exhibit.note)}" }
 }
 
 // Strangers can put text in a log, so the fence is longer than any that's in the line.
@@ -309,12 +312,51 @@ fn plain(text: Str) -> Text {
       invariant not escaped.has('\n') and not escaped.has('\r')
       invariant not _rest.has('\n') and not _rest.has('\r')
 
-      if c is '\\' | '`' | '*' | '_' | '[' | ']' | '<' | '&' | '~' | '#' { escaped.add("\\") }
+      if is_markup(c) { escaped.add("\\") }
       escaped.push_char(c)
     }
   }
 
   escaped
+}
+
+fn is_markup(c: Char) -> Bool { c is '\\' | '`' | '*' | '_' | '[' | ']' | '<' | '&' | '~' | '#' }
+
+// Puts a note, a reason or the title on one line. Each web address in it is a link, and nothing
+// else is markup.
+fn prose(text: Str) -> Text {
+  claim not result.has('\n') and not result.has('\r')
+
+  var written = ""
+  for word in text.words() {
+    if not written.is_empty() { written.add(" ") }
+    var rest = word
+    loop {
+      if leading_address(rest) is some(address) {
+        written.add("<{address}>")
+        rest = rest[address.size..]
+      }
+
+      c = rest.next_char() else break
+      if is_markup(c) or is_github_markup(written, c, rest) { written.add("\\") }
+      written.push_char(c)
+    }
+  }
+
+  written
+}
+
+// It stops at a control character too, since a link can't hold one.
+fn leading_address(text: Str) -> Str? {
+  rest = try (text.strip_prefix("http://") else text.strip_prefix("https://"))
+  (run, _) = unicode.split_prefix_where(rest, c => not (c.is_space() or c is '\0'..=' ' | '\u{7f}' | '<' | '>'))
+  place = run.trim_end_chars(sentence_marks)
+  if place.is_empty() { none } else { text[..text.size - rest.size + place.size] }
+}
+
+// GitHub makes links of text such as "www.a.com", "ftp://a" and "a@b.com", and math of "$a$".
+fn is_github_markup(before: Str, c: Char, after: Str) -> Bool {
+  c is '@' | '$' or (c == ':' and after.starts_with("//")) or (c == '.' and before.ends_with("www"))
 }
 
 expect quoted("```") == "``````\n```\n``````"

@@ -8,7 +8,8 @@ browser. It's written in Stet, whose pages are experimental, and has only been t
 
 Choose **Explore an example** to see a finished incident. For your own:
 
-1. Paste or drop a log for each machine. A terminal's codes, such as colors, are left out.
+1. Paste or drop a log for each machine. A terminal's codes for colors and the cursor are left
+   out, but not those for a link or a title. In a file, a lone carriage return ends no line.
 2. Click a line to highlight it, and write a note. The filter searches all the logs at once.
 3. Choose **Led to…** or **Caused by…**, and click the other line. A link in each direction between
    two machines limits their offset from both sides.
@@ -16,7 +17,8 @@ Choose **Explore an example** to see a finished incident. For your own:
 5. Read the timeline. Select an event to see how long before or after it the others came, and drag
    a clock's slider to see which events can change places.
 6. Where events share a step, use **Move up** and **Move down** to list them as you want them read.
-7. **Export** it as Markdown. The **⋯** menu saves the whole incident as a file.
+7. **Export** it as Markdown. The **⋯** menu saves the whole incident as a file, which may fail if
+   its title has over 230 letters.
 
 Several files that are given at once for a new log become a log each, named after their files, in
 one step to undo. If one is unreadable, has no stamp or has a name that's taken, none is added. The
@@ -77,6 +79,7 @@ The brief left these open:
   a contradiction.
 - **Times count in microseconds,** and digits past the sixth are dropped. So a chain of three lines
   within one microsecond is called a contradiction, and a backward link between two of them isn't.
+  Stamps that are just one microsecond apart aren't put in order.
 - **A stamp covers the whole of its last digit.** 02:14:07 is any time in that second. So lines that
   share a stamp aren't ordered, even in one log, unless links or assumptions order them.
 - **A line with no stamp,** as in a stack trace, is somewhere between the stamps above and below it.
@@ -86,7 +89,9 @@ The brief left these open:
 - **A missing year or date** is the one that puts a stamp nearest to the last one above it that may
   lend (see below). Until there's one, it goes by the first whole date that any log lends, or else
   by the day the incident was begun. A date whose year is written last doesn't count as that first
-  one. A date such as 01/07/2027 is ambiguous, and is treated as missing.
+  one. A date such as 01/07/2027 is ambiguous, and is treated as missing. Nothing warns of a wrong
+  year, as when that first date is over six months away. If the year that's guessed has no
+  29 February, a log jumps a year there.
 - **Beside a log that writes its years last,** as `dmesg -T` does, a log with no years goes by all
   the whole dates that are lent, since such a log may begin long before the outage. It begins in the
   year that brings it within a month of a date in the most logs. A tie goes to the year that brings
@@ -94,9 +99,10 @@ The brief left these open:
   log with no dates at all isn't affected.
 - **A missing time zone** is the last one that its log lent, or else the first, or else UTC. A Unix
   time names none. The zones that are read are `Z`, `UTC` and numbers such as `+01:00`, `-0500` or
-  `GMT+0100`. Any other counts as missing, so in a log that names none it shows up as part of that
-  clock's offset. The export's times are in the first zone that the chosen clock's log lends, and it
-  names that zone if there is one.
+  `GMT+0100`. Any other, such as `CET` or `+01` after a space, counts as missing, so in a log that
+  names none it shows up as part of that clock's offset. `UTC+8` is misread as UTC.
+- **A clock's times are shown in the first zone that its log lends,** even after a change from summer
+  time. The export names that zone if there is one, and the page doesn't.
 - **A web address** in a note, a reason or the title is exported as it's written, between `<` and
   `>`, which makes it a link. It begins with `http://` or `https://`, and runs to the next space,
   `<`, `>` or control character, less any full stops or commas at its end. So a closing bracket is
@@ -133,9 +139,9 @@ The ticket left these open:
 - **A length** is one number and one unit, as in `1.5 s`, or just `0`. It has to come to whole
   milliseconds, and to at most 1,000,000 h, which is enough for a clock that went back to 1970.
 - **A range runs from low to high,** so a clock that's 2 s to 3 s behind is from `-3 s` to `-2 s`.
-- **Clocks are compared as their stamps are read.** A zone that a log names is already allowed for,
-  and one that it doesn't name is part of its offset. So is a day that's wrongly guessed for a log
-  with no dates.
+- **Clocks are compared as their stamps are read.** A zone that's read is already allowed for,
+  and any other, such as `CET`, is part of its log's offset. So is a day or a year that's wrongly
+  guessed.
 - **The figures name every assumption that stands** as what they rest on, even one that narrows
   nothing. The mark on a pair is exact.
 - **An incident can be exported** once it has a highlight or an assumption.
@@ -157,14 +163,15 @@ must stay below.
 The ticket left these open:
 
 - **A newcomer** goes above the arranged events if the page's own order has it before all of them,
-  and otherwise below them. It only goes among them if its order with one of them requires that.
+  and otherwise below them. It only goes among them if it's in order with one of them, and may then
+  do so even where it could have gone above them all.
 - **A later link or assumption outranks an arrangement.** The rest of the arrangement is kept, and
   the part that gave way comes back if they're withdrawn, unless the step has been arranged since.
 - **When a step is split,** each part keeps its share of the arrangement, and says "Arranged by
   hand" if that's two events or more. A move in a part outranks the older arrangement when they're
   joined again. Resetting a part makes newcomers of its events.
-- **When arranged steps are joined,** each keeps its order, and its events stay together if they
-  can.
+- **When arranged steps are joined,** each keeps its order. A link or an assumption between them
+  may interleave their events, even where they could have stayed together.
 - **A move arranges the whole step,** which stays so until it's reset, even if the event is moved back.
 - **The focus** stays on the button that was pressed. If that's now disabled, it goes to that event's
   pair of buttons, so that one Enter too many doesn't move it back.
@@ -192,7 +199,8 @@ These kinds of line have rules of their own:
 - **A container's name is passed over.** A line that begins with one word, one or more spaces, a bar
   and one space, as in `web-1  | `, gets the stamp that it would get without them, or none if it
   would get none. It's still shown and quoted whole. If that word holds a time, that time is the
-  stamp. A word that begins with `{"` is the start of a JSON line, and not a name.
+  stamp. A word that begins with `{"` is the start of a JSON line, and not a name. No other prefix
+  is passed over, so behind `[pod/web/app] ` a JSON line is read as a plain one.
 - **A padded level isn't an indent.** A line whose first word is TRACE, DEBUG, INFO, NOTICE, WARN,
   WARNING, ERROR or FATAL is read the same with or without spaces before that word. Punctuation may
   follow it, as in `INFO:`, but `ERROR_AT` is another word.
@@ -206,10 +214,12 @@ These kinds of line have rules of their own:
   there, even one that isn't read. A zone's name is three to five capitals that end in T, or MSK,
   WIB, WITA or ChST, so `PORT 8080` there is misread as one and a year. A zone after the year isn't
   read.
-- **AM and PM** may be written as `PM`, `pm` or `p.m.`, after a space, a no-break one or none.
+- **AM and PM** may be written as `PM`, `pm` or `p.m.`, after a space, a no-break one or none. A
+  host's name that begins with `AM-` or `PM-` in capitals is misread as one.
 - **Part of a word is no time.** A Unix time is a whole number that begins its line or follows a
   label such as `ts=` or `event_time=`. `4815162342f00d` and `packets=1234567890` hold none, and
-  `+1000ms` is no zone.
+  `+1000ms` is no zone. But a whole number after a stamp can be taken for its zone or its
+  milliseconds, as in `02:14:07 -1000 credits`, or `02:14:07,503` at the end of a row of CSV.
 
 Times aren't saved, but read from the lines whenever an incident is opened. So a saved incident
 follows these rules too, and keeps its highlights, notes and links.
@@ -242,7 +252,8 @@ dates. A warning changes no time and no order.
 That shows up a clock that was set back, as from CEST to CET, many quoted times, and a gap of 12 to
 24 hours in a log with no dates. It misses a jump forward, one back that's no more than a second
 beyond the pause between two lines, and any whole days of a gap in a log with no dates. A log with
-its newest line first is warned of, though its times may be right.
+its newest line first is warned of, though its times may be right, but only where two of its lines
+in a row are over a second apart.
 
 ## What's proved
 

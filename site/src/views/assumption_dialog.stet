@@ -138,7 +138,7 @@ view LogChoice(edit log: Id, ...select) {
 view Hint(children: view()) {
   <small class="muted">
     children()
-    " Write lengths in ms, s, min or h. A time zone that a log's stamps name is already allowed for, "
-    "and any other is part of its clock's offset."
+    " Write lengths in ms, s, min or h. A time zone that a log's stamps give as Z, UTC or +01:00 is "
+    "already allowed for. Any other, such as CET or UTC+8, is part of its clock's offset."
   </small>
 }

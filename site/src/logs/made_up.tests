@@ -346,6 +346,11 @@ test "a JSON line has its true time, and its stamp as written, however it's esca
   expect stamped_time(text) == start and stamp_of(text)?.1 == stamp
 }
 
+test "an escape in a later field never changes a JSON line's first time" (notation: Notation) {
+  opening = "\{\"é\":\{{time_field(:ts, notation, start, :tight)}},\"msg\":"
+  expect stamp_of(opening + `"\u00e9 07\/Jan\/2027:05:00:00"}`) == stamp_of(opening + `""}`)
+}
+
 test "what only looks like an escape in a JSON line isn't read as one" {
   text = each(
     `{"time":"2027-01-07T02:14:00\\u002B01:00"}`,

@@ -79,7 +79,13 @@ fn own_time(line: Str) -> Stamp? {
 
 // Looks for a stamp in what some JSON stands for, and places it in the JSON as it's written.
 fn by_value(written: Str, find_in: fn(Str) -> Stamp?) -> Stamp? {
-  if not written.has('\\') { return find_in(written) }
+  first_escape = written.find('\\') else return find_in(written)
+
+  // The time is usually ahead of the first string that has an escape, and undoing those is slow.
+  if find_in(written[..written[..first_escape].find_last('"') else 0]) is some(stamp) {
+    return stamp
+  }
+
   value = json_escapes.undo(written)
   stamp = try find_in(value.text)
   Stamp { ..stamp, start: value.as_written(stamp.start), end: value.as_written(stamp.end) }

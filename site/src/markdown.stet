@@ -320,7 +320,9 @@ fn plain(text: Str) -> Text {
   escaped
 }
 
-fn is_markup(c: Char) -> Bool { c is '\\' | '`' | '*' | '_' | '[' | ']' | '<' | '&' | '~' | '#' }
+fn is_markup(c: Char) -> Bool {
+  c is '\\' | '`' | '*' | '_' | '[' | ']' | '<' | '&' | '~' | '#'
+}
 
 // Puts a note, a reason or the title on one line. Each web address in it is a link, and nothing
 // else is markup.
@@ -349,7 +351,10 @@ fn prose(text: Str) -> Text {
 // It stops at a control character too, since a link can't hold one.
 fn leading_address(text: Str) -> Str? {
   rest = try (text.strip_prefix("http://") else text.strip_prefix("https://"))
-  (run, _) = unicode.split_prefix_where(rest, c => not (c.is_space() or c is '\0'..=' ' | '\u{7f}' | '<' | '>'))
+  (run, _) = unicode.split_prefix_where(
+    rest,
+    c => not (c.is_space() or c is '\0'..=' ' | '\u{7f}' | '<' | '>'),
+  )
   place = run.trim_end_chars(sentence_marks)
   if place.is_empty() { none } else { text[..text.size - rest.size + place.size] }
 }

@@ -26,7 +26,8 @@ pub fn Unescaped.as_written(self, at: Int) -> Int {
 
 // The character that an escape stands for, and the escape's size.
 fn read_escape(text: Str) -> (Text, Int)? {
-  is_pair = code_unit(text) is some(0xd800..=0xdbff) and code_unit(text[6..]) is some(0xdc00..=0xdfff)
+  is_pair =
+    code_unit(text) is some(0xd800..=0xdbff) and code_unit(text[6..]) is some(0xdc00..=0xdfff)
   size = if is_pair { 12 } else if text.starts_with(`\u`) { 6 } else { 2 }
   (try json.unquote("\"{try text.slice(0, size)}\""), size)
 }

@@ -16,10 +16,10 @@ pub fn read_outer_time<T>(line: Str, read_value: fn(Int, Int) -> T?) -> T? {
       '"' => {
         opening = at
         at = closing_quote(line, opening) else break
-        if depth == 1 and is_time_name(line[opening..at + 1]) {
-          if value_after(line, at + 1) is some((start, end)) {
-            if read_value(start, end) is some(found) { return found }
-          }
+        colon = line.bytes.skip(at + 1, blank)
+        if depth == 1 and line.get(colon) == ':' and is_time_name(line[opening..at + 1]) {
+          (start, end) = value_after(line, colon)
+          if read_value(start, end) is some(found) { return found }
         }
       }
       else => {}
@@ -37,9 +37,7 @@ fn is_time_name(quoted: Str) -> Bool {
 }
 
 // A string's quotes are left out, and so is all of an object or a list.
-fn value_after(line: [u8], name_end: Int) -> (Int, Int)? {
-  colon = line.skip(name_end, blank)
-  if line.get(colon) != ':' { return none }
+fn value_after(line: [u8], colon: Int) -> (Int, Int) {
   start = line.skip(colon + 1, blank)
   if line.get(start) == '"' {
     return (start + 1, closing_quote(line, start) else line.size)

@@ -340,8 +340,9 @@ steps are marked as arranged, and that a reset brings back the page's own order.
   checked on every call that states or edits one, and proved of the other changes.
 - Stating, editing, withdrawing, restoring or deleting an assumption changes no other, and nothing
   else that was entered. A new one gets a label that's not in use, and deleting one frees none.
-- Going back to a version, as Undo does, frees no log's id and no assumption's serial number, and a
-  new one gets a number that's not been given out. That the forms go by those is only tested.
+- A new log or assumption is numbered by a counter that then moves on, and going back to a version
+  never sets those counters back. That Undo does it that way, and that the forms go by those
+  numbers, is only tested.
 
 ## What's only tested
 

@@ -9,6 +9,20 @@ import ./rules/range { Range, day, millisecond }
 import ./stories { Outage, Stated, Story }
 import ./wording
 
+// 09:00 on 8 January 2027, in milliseconds.
+pub const begun = 1_799_398_800_000
+
+// An incident with a log for each name, and all of their lines highlighted in turn.
+pub fn marked_incident(logs: [(Str, Str)]) -> Incident {
+  var incident = Incident(Moment.from_ms(begun))
+  for (name, text) in logs {
+    log = incident.add_log(name, text.lines().map(it => Text(it)))
+    for line in 0..text.lines().size { _ = incident.highlight(log, line) }
+  }
+
+  incident
+}
+
 pub fn exported(incident: Incident) -> Text {
   found = conclusions.draw(incident)
   if found.outcome is :conflicting(conflicts) {
@@ -109,6 +123,39 @@ test "200 highlights and ten assumptions make a timeline, or one contradiction f
   found = read_back.chapters(exported(outage)).filter(it => it.heading.starts_with("Contradiction"))
   expect found.map(it => it.sections.map(section => section.citations.size))
     == List.filled_by(10, i => [2, if i < 4 { 2 } else { 0 }].list())
+}
+
+const three_logs: [(Str, Str)] = [
+  ("web", "2027-01-07 02:14:07.000 a"),
+  ("queue", "2027-01-07 02:14:08.000 b"),
+  ("db", "2027-01-07 02:14:09.000 c"),
+]
+
+// The links and the assumptions of each contradiction.
+fn blamed_in(incident: Incident) -> List<Text> {
+  read_back.chapters(exported(incident))
+    .filter(it => it.heading.starts_with("Contradiction"))
+    .map(it => it.sections.map(section => section.heading).join(", "))
+}
+
+test "of two circles that a link closes, the one that's shown is the one that was linked first" {
+  (links, expected): (List<(Id, Id)>, Text) = each(
+    ([(1, 2), (2, 3), (1, 3), (3, 1)], "E1 → E2, E2 → E3, E3 → E1"),
+    ([(1, 3), (1, 2), (2, 3), (3, 1)], "E1 → E3, E3 → E1"),
+  )
+  var incident = marked_incident(three_logs)
+  for (cause, effect) in links { incident.link(cause, effect) }
+  expect blamed_in(incident) == [expected]
+}
+
+test "each assumption that a link breaks has its own contradiction, in the order of their labels" {
+  var incident = marked_incident(three_logs)
+  incident.link(3, 1)
+  for within_ms in [1000, 0] {
+    incident.assume(:close(Closeness { logs: [1, 3], within_ms }), "")
+  }
+
+  expect blamed_in(incident) == ["E3 → E1, A1", "E3 → E1, A2"]
 }
 
 fn check_rows(rows: [Text], stated: [Stated]) {

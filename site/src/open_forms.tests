@@ -2,7 +2,8 @@
 import json
 import test_tabs { BrowserTab, css, open_tab }
 import ./steps {
-  assume_close, assume_in_order, db_log, fill_log, line, open_two_logs, show_assumptions,
+  assume_close, assume_in_order, db_log, fill_log, line, open_marked, open_two_logs,
+  show_assumptions,
 }
 
 with test_tabs
@@ -199,4 +200,29 @@ test "a link that's begun from a highlight isn't finished from the next to have 
   for target in ["Undo", line(1, 4)] { first.click(target) }
   second.click(line(2, 1))
   expect second.texts(css(".line .tag")) == ["E1", "E2"] and second.is_visible("Links (0)")
+}
+
+test "a link that's begun from a highlight goes on if another tab undoes and redoes that one" {
+  set_time_limit(120s)
+  first = open_marked([("web", queued), ("db", pasted)])
+  second = open_second()
+  for target in [line(2, 1), "Led to…"] { second.click(target) }
+  first.click("Undo")
+  expect second.count(css(".prompt")) == 0
+  first.click("Redo")
+  expect second.texts(css(".prompt p")) == ["Click a line that must have come after E2"]
+}
+
+test "the form for an assumption of a deleted incident stays open, and says what has gone" {
+  set_time_limit(120s)
+  (first, second) = (open_two_logs(), open_second())
+  assume_in_order(first, "db")
+  begin_editing_a1(second)
+  for target in ["All incidents", "Delete Untitled incident", "Delete"] { first.click(target) }
+  save(second)
+  expect second.texts(css("dialog h2")) == ["New assumption"]
+  expect second.texts(css("dialog .alert")) == [
+    "Another tab deleted this assumption, so this will be a new one.",
+    "That log has been removed. Choose another.",
+  ]
 }

@@ -1,6 +1,6 @@
 // What a note, a reason or the title becomes in the export.
 import sim
-import ./exports { exported }
+import ./exports { exported, marked_incident }
 import ./incident { Incident }
 
 // The export of an incident that has this text as its title, as a reason and as a note.
@@ -30,6 +30,16 @@ test "a dashboard's address is exported whole, as a link" {
 test "the words around an address stay plain text, and so does its full stop" {
   expect written("*not* <b>bold</b>, see https://example.com/a_b_c.")
     == `\*not\* \<b>bold\</b>, see <https://example.com/a_b_c>.`
+}
+
+test "a log's name has less escaped than a note, and no address in it is made a link" {
+  (text, expected) = each(
+    ("ops@www.db_1", `**E1** (ops@www.db\_1, line 1): ops\@www\.db\_1`),
+    ("https://db_1", `**E1** (https://db\_1, line 1): <https://db_1>`),
+  )
+  var outage = marked_incident([(text, "2027-01-07 02:14:07 up")])
+  outage.set_note(1, text)
+  expect exported(outage).contains("\n{expected}\n")
 }
 
 // What GitHub's Markdown shows of a line, and where its links lead. Any other markup fails the

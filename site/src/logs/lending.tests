@@ -1,6 +1,7 @@
 // Which stamps may lend a date, a year or a zone to other lines.
 import sim
 import time
+import ../exports { exported, marked_incident }
 import ../incident { Incident }
 import ../machines
 import ../rules/range { hour, millisecond }
@@ -112,4 +113,12 @@ test "a stamp gives its log dates exactly when it leads, or none in its log does
   log = stamped([["{opening.text}2020-01-05T02:00:00 a", next]])[0]
   expect log.has_dates == (opening.leads or not does_next_lead)
   expect log.lines.size == if log.has_dates { 1 } else { 2 }
+}
+
+test "a Unix time after a longer label is its line's stamp, but lends its log no date" {
+  (label, lends) = each(("ts", true), ("event_ts", false))
+  text = exported(marked_incident([("db", "02:14:05 up\nlevel=info {label}=1799288047 denied")]))
+  expect text.contains("- When: 02:14:07.000 to 02:14:07.999\n")
+  expect text.contains("on 7 January") == lends and text.contains("**Warning:**") != lends
+  expect text.contains("The log of **db** has no dates") != lends
 }

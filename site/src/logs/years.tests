@@ -2,15 +2,12 @@
 import sim
 import time
 import ../assumptions { Closeness }
-import ../exports { exported }
+import ../exports { begun, exported }
 import ../incident { Incident }
 import ../machines
 import ../read_back
 import ../rules/range { millisecond }
 import ./stamps
-
-// 09:00 on 8 January 2027, in milliseconds.
-const begun = 1_799_398_800_000
 
 // The export of logs that have the same clock, with every line highlighted.
 fn export_of(logs: [List<Text>]) -> Text {
@@ -58,6 +55,19 @@ test "a log with no years stays beside one that began over six months before" {
     "02:14:07.000 (+220 d) to 02:14:07.999 (+220 d)",
     "02:14:12.000 (+220 d) to 02:14:12.999 (+220 d)",
   ]
+}
+
+test "a log with no years goes by the first whole date, unless some log writes its years last" {
+  (dated, outline, when) = each(
+    (
+      "[Thu Jan  7 02:14:07 2027] oom",
+      "E1 | E2 | E3",
+      "02:14:12.000 (+365 d) to 02:14:12.999 (+365 d)",
+    ),
+    ("2027-01-07 02:14:07 oom", "E1 | E3 | E2", "02:14:12.000 to 02:14:12.999"),
+  )
+  markdown = export_of([["2026-01-07 02:14:07 x"], [dated], ["Jan  7 02:14:12 web 502"]])
+  expect read_back.outline(markdown) == outline and times_in(markdown).has(when)
 }
 
 const day_ms = 86_400_000

@@ -1,5 +1,5 @@
 import test_tabs { css }
-import ../steps { line, link, open_round_trip, open_two_logs }
+import ../steps { line, link, open_marked, open_round_trip, open_two_logs }
 
 with test_tabs
 
@@ -79,4 +79,11 @@ test "a contradiction is exported in place of a timeline, and a withdrawn link i
   expect tab.has_text(css("dialog.export"), "## Timeline")
   tab.click("Copy Markdown")
   expect (try tab.copied()).ends_with("counted\n\n- **E5** (db, line 3) → **E6** (web, line 2)\n")
+}
+
+test "an export whose title has no word in it still gets a name" {
+  tab = open_marked([("db", "2027-01-07 02:14:07 up")])
+  tab.type("Incident title", "?!")
+  for target in ["Export", "Download"] { tab.click(target) }
+  expect tab.downloads().map(file => file.name) == ["incident.md"]
 }

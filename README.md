@@ -389,7 +389,7 @@ arrangements.
 
 | In site/src | |
 |-|-|
-| rules/ | The proved reasoning about clocks. Start with clocks.stet, and then beliefs.stet and conflicts.stet for assumptions |
+| rules/ | The proved reasoning about clocks. Start with clocks.stet, and then beliefs.stet and contradictions.stet |
 | logs/ | Finding timestamps, choosing a missing year, and timing each line |
 | incident.stet, mending.stet | What's saved, and what's put right in a hand-edited file |
 | assumptions.stet, assumption_form.stet, lengths.stet | What an assumption states, and reading one from its form |

@@ -8,14 +8,12 @@ import ./report { Entry, Report }
 import ./rules/beliefs { Belief }
 import ./rules/bounds { Scenario }
 import ./rules/clocks { Clocks, Link }
-import ./rules/conflicts { Outcome }
-import ./rules/contradictions { Verdict }
+import ./rules/contradictions { Outcome }
 import ./rules/range { is_in }
 
 pub data Conclusions {
   all_machines: List<Machine>,
   evidence: List<Exhibit>,
-  verdict: Verdict,
   outcome: Outcome,
   // This is in the page's own order, and `compiled` is what's shown.
   unarranged: Report?,
@@ -38,11 +36,9 @@ pub fn draw(outage: Incident) -> Conclusions {
   }
 
   // There's a timeline exactly when some offsets satisfy all the links and assumptions that stand.
-  claim (result.verdict is :consistent(_))
-    == any scenario: Scenario { allows(outage, evidence, scenario) }
-  claim (result.outcome is :agreed(_, _))
+  claim (result.outcome is :consistent(_, _))
     == any scenario: Scenario { believes(outage, evidence, scenario) }
-  claim (result.compiled is not none) == (result.outcome is :agreed(_, _) and count > 0)
+  claim (result.compiled is not none) == (result.outcome is :consistent(_, _) and count > 0)
 
   claim if result.compiled is some(found) { report.lists_each(found.entries, evidence) }
   claim if result.compiled is some(found) { keeps_causes(outage, found.entries) }
@@ -67,8 +63,8 @@ pub fn draw(outage: Incident) -> Conclusions {
 
   // If none stands, the links alone give every answer.
   claim if outage.assumptions.all((_, it) => it.is_withdrawn)
-      and result.verdict is :consistent(known) {
-    result.outcome == :agreed(known, known)
+      and result.outcome is :consistent(known, believed) {
+    believed == known
   }
 
   // Times are by the clock that was chosen, or else by the first.
@@ -80,46 +76,31 @@ pub fn draw(outage: Incident) -> Conclusions {
     }
   }
 
-  // If the links alone can't be satisfied, that's all that's shown.
-  claim if result.verdict is :contradictory(groups) {
-    result.outcome is :conflicting(found) and conflicts.are_just_links(found, groups)
-  }
-
-  // Such a contradiction is made of links that stand.
-  claim if result.verdict is :contradictory(groups) {
-    every group in groups {
-      every link in group {
-        is_marked(outage, evidence[link.cause], evidence[link.effect])
-      }
-    }
-  }
-
-  // There's at least one. No offsets satisfy it, and some would without any one of its links.
-  claim if result.verdict is :contradictory(groups) {
-    groups.size > 0 and every group in groups {
-      contradictions.is_impossible(count, exhibits.events_of(evidence), group)
-        and contradictions.needs_each_link(count, exhibits.events_of(evidence), group)
-    }
-  }
-
-  // Any other is made of links and assumptions that stand. None is innocent, and nor is any line.
-  claim if result.verdict is :consistent(_) and result.outcome is :conflicting(found) {
+  // If no offsets satisfy them, there's at least one contradiction. Each is made of links and
+  // assumptions that stand and can't all hold. None of them is innocent, and nor is any line.
+  claim if result.outcome is :contradictory(found) {
     found.size > 0 and every it in found {
       it.links.all(link => is_marked(outage, evidence[link.cause], evidence[link.effect]))
         and it.assumed.all(belief => stands_for(belief, outage, evidence))
-        and conflicts.is_contradiction(count, exhibits.events_of(evidence), it)
+        and contradictions.is_contradiction(count, exhibits.events_of(evidence), it)
     }
   }
 
+  // If the links alone can't be satisfied, that's all that's shown.
+  claim if not any scenario: Scenario { allows(outage, evidence, scenario) } {
+    result.outcome is :contradictory(found)
+      and every it in found { it.assumed.is_empty() and it.lines.is_empty() }
+  }
+
   // Nor does the report say less than follows: its steps are the smallest, and its times exact.
-  claim if result.outcome is :agreed(_, believed) and result.unarranged is some(found) {
+  claim if result.outcome is :consistent(_, believed) and result.unarranged is some(found) {
     is_given(believed, outage, evidence)
       and are_stated(believed.assumed, outage, evidence)
       and report.is_timeline(found.entries, believed, evidence, found.reference)
   }
 
   // Every other machine has its offset, and that's exact too.
-  claim if result.outcome is :agreed(_, believed) and result.compiled is some(found) {
+  claim if result.outcome is :consistent(_, believed) and result.compiled is some(found) {
     machines.reference(result.all_machines, outage.reference) is some(base)
       and report.are_offsets(
         found.offsets,
@@ -132,15 +113,15 @@ pub fn draw(outage: Incident) -> Conclusions {
   all_machines = machines.read_all(outage.logs, outage.created)
   gathered = exhibits.gather(all_machines, outage.marks)
   links = exhibits.links_of(gathered, outage.links.all)
-  verdict = contradictions.reconcile(all_machines.size, exhibits.events_of(gathered), links)
+  by_links = contradictions.weigh_links(all_machines.size, exhibits.events_of(gathered), links)
   assumed = exhibits.beliefs_of(outage.logs.keys(), gathered, outage.assumptions)
-  outcome = conflicts.weigh(verdict, assumed)
+  outcome = contradictions.weigh_assumptions(by_links, assumed)
   reference = machines.reference(all_machines, outage.reference)
   unarranged = report.of(outcome, gathered, all_machines, reference)
   compiled = report.arranged(unarranged, outcome, outage.arrangements)
   proof same_beliefs(outage, gathered, assumed)
-  proof if verdict is :consistent(known) { same_scenarios(outage, gathered, known) }
-  proof if outcome is :agreed(known, believed)
+  proof if by_links is :consistent(known, _) { same_scenarios(outage, gathered, known) }
+  proof if outcome is :consistent(known, believed)
       and compiled is some(found)
       and unarranged is some(own) {
     report.still_agrees(found.entries, own.entries, believed, gathered)
@@ -149,7 +130,7 @@ pub fn draw(outage: Incident) -> Conclusions {
     ranges_are_faithful(outage, gathered, believed, found)
   }
 
-  Conclusions { all_machines, evidence: gathered, verdict, outcome, unarranged, compiled }
+  Conclusions { all_machines, evidence: gathered, outcome, unarranged, compiled }
 }
 
 // An effect never appears before its marked cause, and it names just the causes that it has.
@@ -311,7 +292,7 @@ proof fn same_scenarios(outage: Incident, evidence: [Exhibit], known: Clocks) {
   require is_given(known, outage, evidence)
   claim every scenario: Scenario {
     allows(outage, evidence, scenario)
-      == conflicts.is_allowed(scenario, known.count, known.events, known.links)
+      == contradictions.is_allowed(scenario, known.count, known.events, known.links)
   }
 }
 

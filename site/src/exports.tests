@@ -25,11 +25,13 @@ pub fn marked_incident(logs: [(Str, Str)]) -> Incident {
 
 pub fn exported(incident: Incident) -> Text {
   found = conclusions.draw(incident)
-  if found.outcome is :conflicting(conflicts) {
-    return markdown.contradictions(incident, found.all_machines, found.evidence, conflicts)
+  if found.outcome is :contradictory(contradictions) {
+    return markdown.with_contradictions(
+      incident, found.all_machines, found.evidence, contradictions,
+    )
   }
 
-  markdown.timeline(
+  markdown.with_timeline(
     incident,
     found.all_machines,
     found.evidence,

@@ -107,7 +107,7 @@ test "a move swaps just two neighbors, a reset restores just its step, and nothi
     expect text.replace("Arranged by hand.\n\n", "").lines().sorted() == plain.lines().sorted()
 
     found = conclusions.draw(incident)
-    :agreed(_, believed) = found.outcome else return
+    :consistent(_, believed) = found.outcome else return
     shown = try found.compiled
     entry = shown.entries[Int(pick) % shown.entries.size]
     step = shown.steps()[entry.step - 1]

@@ -6,12 +6,12 @@ import ./incident { Id, Incident, MarkLink }
 import ./logs/lines
 import ./machines { Machine }
 import ./report { Entry, Report, labels }
-import ./rules/conflicts { Conflict }
+import ./rules/contradictions { Contradiction }
 import ./wording { Dial }
 
 const sentence_marks = ascii_set(".,")
 
-pub fn timeline(outage: Incident, all: [Machine], evidence: [Exhibit], found: Report) -> Text {
+pub fn with_timeline(outage: Incident, all: [Machine], evidence: [Exhibit], found: Report) -> Text {
   claim result
     == "# {prose(outage.heading())}\n\n{warnings(all)}{standing(outage)}{introduction(found)}\n\n"
       + step_sections(found).join("\n\n")
@@ -61,11 +61,11 @@ fn step_sections(found: Report) -> List<Text> {
   sections
 }
 
-pub fn contradictions(
+pub fn with_contradictions(
   outage: Incident,
   all: [Machine],
   evidence: [Exhibit],
-  found: [Conflict],
+  found: [Contradiction],
 ) -> Text {
   claim result
     == "# {prose(outage.heading())}\n\n{warnings(all)}{no_timeline(found)}\n\n{standing(outage)}"
@@ -78,41 +78,45 @@ pub fn contradictions(
   document(outage, all, evidence, opening, contradiction_sections(outage, evidence, found))
 }
 
-fn no_timeline(found: [Conflict]) -> Text {
+fn no_timeline(found: [Contradiction]) -> Text {
   what = if found.all(it => it.assumed.is_empty()) { "links" } else { "links or assumptions" }
   "There's no timeline, since any would break one of the {what} below."
 }
 
 // Each contradiction has all of its links and assumptions, and no others, under one heading.
-fn contradiction_sections(outage: Incident, evidence: [Exhibit], found: [Conflict]) -> List<Text> {
-  claim result.size == found.size and every i, conflict in found {
+fn contradiction_sections(
+  outage: Incident,
+  evidence: [Exhibit],
+  found: [Contradiction],
+) -> List<Text> {
+  claim result.size == found.size and every i, contradiction in found {
     result[i]
-      == "## Contradiction {i + 1}\n\n{report.diagnosis(conflict)}\n\n"
-        + passages_of(outage, evidence, conflict).join("\n\n")
+      == "## Contradiction {i + 1}\n\n{report.diagnosis(contradiction)}\n\n"
+        + passages_of(outage, evidence, contradiction).join("\n\n")
   }
 
   var sections = List<Text>()
-  for i, conflict in found {
-    heading = "## Contradiction {i + 1}\n\n{report.diagnosis(conflict)}"
-    sections.push("{heading}\n\n{passages_of(outage, evidence, conflict).join("\n\n")}")
+  for i, contradiction in found {
+    heading = "## Contradiction {i + 1}\n\n{report.diagnosis(contradiction)}"
+    sections.push("{heading}\n\n{passages_of(outage, evidence, contradiction).join("\n\n")}")
   }
 
   sections
 }
 
-fn passages_of(outage: Incident, evidence: [Exhibit], conflict: Conflict) -> List<Text> {
-  claim result.size == conflict.links.size + conflict.assumed.size
-  claim every i, link in conflict.links {
+fn passages_of(outage: Incident, evidence: [Exhibit], contradiction: Contradiction) -> List<Text> {
+  claim result.size == contradiction.links.size + contradiction.assumed.size
+  claim every i, link in contradiction.links {
     result[i] == link_passage(evidence[link.cause], evidence[link.effect])
   }
 
-  claim every i, belief in conflict.assumed {
-    result[conflict.links.size + i].starts_with("### A{belief.id}\n\n")
+  claim every i, belief in contradiction.assumed {
+    result[contradiction.links.size + i].starts_with("### A{belief.id}\n\n")
   }
 
-  conflict.links.map(it => link_passage(evidence[it.cause], evidence[it.effect]))
-    + conflict.assumed.map(belief => {
-      quotes = conflict.lines_of(belief).map(event => "\n\n{cited(evidence[event])}")
+  contradiction.links.map(it => link_passage(evidence[it.cause], evidence[it.effect]))
+    + contradiction.assumed.map(belief => {
+      quotes = contradiction.lines_of(belief).map(event => "\n\n{cited(evidence[event])}")
       "### A{belief.id}\n\n{stated(outage, outage.assumptions[Id(belief.id)])}{quotes.join("")}"
     })
 }

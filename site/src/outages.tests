@@ -65,8 +65,8 @@ test "true links never lead to a false conclusion" (story: List<Happening>, a: i
   all = machines.read_all(outage.logs, outage.created)
   evidence = exhibits.gather(all, outage.marks)
   links = exhibits.links_of(evidence, outage.links.all)
-  verdict = contradictions.reconcile(3, exhibits.events_of(evidence), links)
-  :consistent(known) = verdict else panic("true links were called a contradiction")
+  outcome = contradictions.weigh_links(3, exhibits.events_of(evidence), links)
+  :consistent(known, _) = outcome else panic("true links were called a contradiction")
   found = report.compile(known, known, evidence, all, all[0])
 
   for offset in found.offsets {
@@ -79,7 +79,7 @@ test "true links never lead to a false conclusion" (story: List<Happening>, a: i
   }
 
   // Reading down the export is reading forward in time, except where it admits a doubt.
-  exported = markdown.timeline(outage, all, evidence, found)
+  exported = markdown.with_timeline(outage, all, evidence, found)
   for entry in found.entries {
     place = try exported.find_bytes("**E{entry.exhibit.id}**")
     for later in outage.marks.keys().filter(id => id > entry.exhibit.id) {

@@ -7,7 +7,7 @@ import ./incident { Id }
 import ./listing
 import ./machines { Machine }
 import ./rules/clocks { Clocks, Link }
-import ./rules/conflicts { Conflict, Outcome }
+import ./rules/contradictions { Contradiction, Outcome }
 import ./rules/range { Range }
 import ./rules/timeline { Place }
 import ./wording { Dial }
@@ -45,14 +45,14 @@ pub type Report {
 
 // There's none while there's a contradiction, since any timeline would break some part of that.
 pub fn of(outcome: Outcome, evidence: [Exhibit], all: [Machine], reference: Machine?) -> Report? {
-  :agreed(known, believed) = outcome else return none
+  :consistent(known, believed) = outcome else return none
   compile(known, believed, evidence, all, try reference)
 }
 
 // Arranging comes last, so that nothing else can depend on it. The day that times are given by, for
 // one, is that of the first event in the page's own order.
 pub fn arranged(own: Report?, outcome: Outcome, all: [Arrangement]) -> Report? {
-  :agreed(_, believed) = outcome else return none
+  :consistent(_, believed) = outcome else return none
   (try own).rearranged(believed, all)
 }
 
@@ -262,8 +262,8 @@ pub fn meaning(cause: Exhibit, effect: Exhibit) -> Text {
   "Against {base.machine}, this puts {other.machine}'s clock {offset}."
 }
 
-pub fn diagnosis(conflict: Conflict) -> Text {
-  (links, assumed) = (conflict.links.size, conflict.assumed.size)
+pub fn diagnosis(contradiction: Contradiction) -> Text {
+  (links, assumed) = (contradiction.links.size, contradiction.assumed.size)
   if links + assumed == 1 {
     return "No fixed clock offsets satisfy this {if links == 1 { "link" } else { "assumption" }}. "
       + "Either it's wrong, or the clock was set back."

@@ -1,115 +1,175 @@
-// Finds the links that no fixed offsets could satisfy together.
+// Whether some fixed offsets satisfy the links and the assumptions, and if none do, which of those
+// contradict each other.
+//
+// Two searches find a contradiction: gathering.stet among the links alone, and paring.stet once
+// there are assumptions too. Neither can stand in for the other. Where several sets of links would
+// do, gathering blames the oldest and paring the newest, so they'd show different ones. And
+// gathering fills in a table of every gap afresh for each suspect, which is too slow for the many
+// limits that an assumption sets.
+import ./beliefs { Belief, all_hold, holds_among }
 import ./bounds { Scenario }
 import ./clocks { Clocks, Event, Link, fits_readings, keeps_links }
+import ./gathering
+import ./paring
 
-pub type Verdict = consistent(Clocks) | contradictory(List<List<Link>>)
+// Links and assumptions that can't all hold, each in the order in which they were made. Where lines
+// are assumed to be in order, `lines` has the events whose order matters.
+pub data Contradiction { links: List<Link>, assumed: List<Belief> = [], lines: List<Size> = [] }
 
-pub spec fn is_impossible(count: Int, events: [Event], links: [Link]) -> Bool {
-  every scenario: Scenario {
-    not (scenario.times.size == count + events.size
-      and fits_readings(scenario, count, events)
-      and keeps_links(scenario, count, links))
-  }
-}
+// `known` goes by the stamps and the links alone, and `believed` by the assumptions too.
+pub type Outcome = consistent(known: Clocks, believed: Clocks) | contradictory(List<Contradiction>)
 
-// None of the links is innocent, since without any one of them the rest could be satisfied.
-pub spec fn needs_each_link(count: Int, events: [Event], links: [Link]) -> Bool {
-  every i in 0..links.size { not is_impossible(count, events, links.without(i)) }
-}
-
-// Each link that can't join the earlier ones gives one contradiction, which it begins. That link is
-// then left out, so that one mistake isn't reported again for each link that follows it.
-pub fn reconcile(count: Size, events: [Event], links: [Link]) -> Verdict {
+// What the links say, with nothing assumed.
+pub fn weigh_links(count: Size, events: [Event], links: [Link]) -> Outcome {
   require events.all(event => event.clock < count)
   require links.all(link => link.cause < events.size and link.effect < events.size)
-  claim (result is :contradictory(_)) == is_impossible(count, events, links)
-  claim if result is :consistent(all) {
-    all.count == count and all.events == events and all.links == links and all.assumed.is_empty()
+  claim (result is :contradictory(_)) == cannot_hold(count, events, links, [])
+  claim if result is :consistent(known, believed) {
+    known.count == count
+      and known.events == events
+      and known.links == links
+      and known.assumed.is_empty()
+      and believed == known
   }
 
-  claim if result is :contradictory(groups) {
-    groups.size > 0 and every group in groups {
-      is_impossible(count, events, group) and every link in group { links.has(link) }
-    }
+  claim if result is :contradictory(found) {
+    are_contradictions(found, count, events, links, [])
+      and every it in found { it.assumed.is_empty() and it.lines.is_empty() }
   }
 
-  claim if result is :contradictory(groups) {
-    every group in groups { needs_each_link(count, events, group) }
-  }
-
+  // Each link that can't join the earlier ones gives one contradiction. That link is then left out,
+  // so that one mistake isn't reported again for each link that follows it.
   unlinked = Clocks(count, events)
-  var linked = copy unlinked, found = List<List<Link>>()
+  var linked = copy unlinked, found = List<Contradiction>()
   for link in links {
-    if not linked.add(link) { found.push(explain(unlinked, link, linked)) }
+    if not linked.add(link) { found.push(gathering.gather(unlinked, link, linked)) }
   }
 
   proof clocks.some_scenario_is_allowed(linked)
-  if found.is_empty() { :consistent(linked) } else { :contradictory(found) }
+  if found.is_empty() { :consistent(linked, linked) } else { :contradictory(found) }
 }
 
-// Gathers just the suspects that a refused link conflicts with. Each round adds the first one that
-// tips the balance, and clears those after it, so none of those gathered could be left out.
-fn explain(unlinked: Clocks, refused: Link, accepted: Clocks) -> List<Link> {
-  require unlinked.links.is_empty()
-  proved require unlinked.assumed.is_empty() and accepted.assumed.is_empty()
-  proved require accepted.count == unlinked.count and accepted.events == unlinked.events
-  proved require is_impossible(accepted.count, accepted.events, accepted.links + [refused])
-  spec count = unlinked.count
-  spec events = unlinked.events
-  claim is_impossible(count, events, result) and needs_each_link(count, events, result)
-  claim every link in result { link == refused or accepted.links.has(link) }
-
-  proof clocks.some_scenario_is_allowed(accepted)
-  var guilty = copy unlinked, next = refused, suspects = accepted.links[..]
-  while guilty.add(next) {
-    invariant every link in suspects { accepted.links.has(link) }
-
-    // The links that are still in play conflict, but not without any one that's been gathered.
-    invariant is_impossible(count, events, guilty.links + [next] + suspects)
-    invariant not is_impossible(count, events, guilty.links + suspects)
-    invariant every i in 0..guilty.links.size {
-      not is_impossible(count, events, guilty.links.without(i) + [next] + suspects)
-    }
-
-    found = first_refused(copy guilty, suspects)
-    prove found is not none  // So the search never gives up.
-    at = found else never
-    next = suspects[at]
-    suspects = suspects[..at]
+// Goes on from what the links say. If they contradict each other, only that is shown. This is a
+// step of its own, so that changing an assumption doesn't weigh the links again.
+pub fn weigh_assumptions(by_links: Outcome, assumed: [Belief]) -> Outcome {
+  require if by_links is :consistent(known, _) { known.assumed.is_empty() } else { true }
+  claim if by_links is :contradictory(_) { result == by_links }
+  claim if by_links is :consistent(known, _) {
+    (result is :contradictory(_)) == cannot_hold(known.count, known.events, known.links, assumed)
   }
 
-  spec group = guilty.links + [next]
-  prove every i in 0..group.size { not is_impossible(count, events, group.without(i)) } by {
-    more = if i < guilty.links.size { guilty.links.without(i) + [next] } else { guilty.links }
-    fewer_are_possible(count, events, more + suspects, group.without(i))
+  claim if result is :consistent(known, believed) {
+    by_links is :consistent(linked, _)
+      and known == linked
+      and (believed.count, believed.events, believed.links)
+        == (known.count, known.events, known.links)
+      and believed.assumed == assumed
+      and (believed == known or not assumed.is_empty())
   }
 
-  guilty.links + [next]
+  claim if by_links is :consistent(known, _) and result is :contradictory(found) {
+    are_contradictions(found, known.count, known.events, known.links, assumed)
+  }
+
+  :consistent(known, _) = by_links else return by_links
+  match known.assuming(assumed) {
+    some(believed) => :consistent(known, believed)
+    none => :contradictory(blame_assumptions(known, assumed))
+  }
 }
 
-proof fn fewer_are_possible(count: Int, events: [Event], links: [Link], fewer: [Link]) {
-  require not is_impossible(count, events, links) and every link in fewer { links.has(link) }
-  claim not is_impossible(count, events, fewer)
-}
-
-fn first_refused(take known: Clocks, links: [Link]) -> Size? {
-  proved require known.assumed.is_empty()
-  spec start = old known
-  claim if result is some(at) {
-    at < links.size
-      and not is_impossible(start.count, start.events, start.links + links[..at])
-      and is_impossible(start.count, start.events, start.links + links[..at + 1])
-  } else {
-    not is_impossible(start.count, start.events, start.links + links)
-  }
-
-  for at, link in links {
-    invariant known.links == start.links + links[..at]
-
-    proof clocks.some_scenario_is_allowed(known)
-    if not known.add(link) { return at }
+// As with links, each assumption that can't join the earlier ones gives one contradiction, and is
+// then left out.
+fn blame_assumptions(known: Clocks, assumed: [Belief]) -> List<Contradiction> {
+  claim result.size > 0 or not cannot_hold(known.count, known.events, known.links, assumed)
+  claim every it in result {
+    is_made_of(it, known.links, assumed) and is_contradiction(known.count, known.events, it)
   }
 
   proof clocks.some_scenario_is_allowed(known)
-  none
+  var accepted = List<Belief>(), found = List<Contradiction>()
+  for at, belief in assumed {
+    invariant found.size > 0 or accepted == assumed[..at]
+    invariant every it in accepted { assumed.has(it) }
+
+    suspects = accepted + [belief]
+    if paring.clashes(known.count, known.events, known.links, suspects) {
+      found.push(paring.pare(known.count, known.events, known.links, suspects))
+    } else {
+      accepted = suspects
+    }
+  }
+
+  found
+}
+
+// The events to quote under one of its assumptions.
+pub fn Contradiction.lines_of(self, belief: Belief) -> List<Size> {
+  claim every event: Size {
+    result.has(event)
+      == (@lines.has(event) and belief.rule is :in_order(all) and all.any(it => it.event == event))
+  }
+
+  belief.events().filter(event => @lines.has(event))
+}
+
+// The rest of this file is only for the claims.
+
+pub spec fn is_allowed(scenario: Scenario, count: Int, events: [Event], links: [Link]) -> Bool {
+  scenario.times.size == count + events.size
+    and fits_readings(scenario, count, events)
+    and keeps_links(scenario, count, links)
+}
+
+pub spec fn cannot_hold(count: Int, events: [Event], links: [Link], assumed: [Belief]) -> Bool {
+  every scenario: Scenario {
+    not (is_allowed(scenario, count, events, links) and all_hold(scenario, count, assumed))
+  }
+}
+
+// The same, if the order of any lines but these doesn't count.
+pub spec fn cannot_hold_among(
+  count: Int,
+  events: [Event],
+  links: [Link],
+  assumed: [Belief],
+  lines: [Size],
+) -> Bool {
+  every scenario: Scenario {
+    not (is_allowed(scenario, count, events, links)
+      and every belief in assumed { holds_among(scenario, count, belief.rule, lines) })
+  }
+}
+
+// It can't hold, and none of its links or assumptions is innocent. Its lines are enough to show
+// that, and wouldn't be without any one of them.
+pub spec fn is_contradiction(count: Int, events: [Event], it: Contradiction) -> Bool {
+  cannot_hold(count, events, it.links, it.assumed)
+    and (every i in 0..it.links.size {
+      not cannot_hold(count, events, it.links.without(i), it.assumed)
+    })
+    and (every i in 0..it.assumed.size {
+      not cannot_hold(count, events, it.links, it.assumed.without(i))
+    })
+    and cannot_hold_among(count, events, it.links, it.assumed, it.lines)
+    and every i in 0..it.lines.size {
+      not cannot_hold_among(count, events, it.links, it.assumed, it.lines.without(i))
+    }
+}
+
+pub spec fn is_made_of(contradiction: Contradiction, links: [Link], assumed: [Belief]) -> Bool {
+  contradiction.links.all(it => links.has(it)) and contradiction.assumed.all(it => assumed.has(it))
+}
+
+// There's at least one, and each is a contradiction among these links and assumptions.
+pub spec fn are_contradictions(
+  found: [Contradiction],
+  count: Int,
+  events: [Event],
+  links: [Link],
+  assumed: [Belief],
+) -> Bool {
+  found.size > 0 and every it in found {
+    is_made_of(it, links, assumed) and is_contradiction(count, events, it)
+  }
 }

@@ -4,7 +4,6 @@ import ../conclusions { Conclusions }
 import ../exhibits
 import ../machines { Machine }
 import ../report { Report }
-import ../rules/conflicts
 import ../rules/contradictions
 import ./store
 
@@ -15,9 +14,9 @@ pub live evidence = exhibits.gather(@all_machines, store.current.marks)
 
 live events = exhibits.events_of(@evidence)
 live links = exhibits.links_of(@evidence, store.current.links.all)
-pub live verdict = contradictions.reconcile(@all_machines.size, @events, @links)
+live by_links = contradictions.weigh_links(@all_machines.size, @events, @links)
 live assumed = exhibits.beliefs_of(@logs.keys(), @evidence, store.current.assumptions)
-pub live outcome = conflicts.weigh(@verdict, @assumed)
+pub live outcome = contradictions.weigh_assumptions(@by_links, @assumed)
 
 pub live reference: Machine? = machines.reference(@all_machines, store.current.reference)
 live unarranged: Report? = report.of(@outcome, @evidence, @all_machines, @reference)
@@ -27,7 +26,6 @@ pub live compiled: Report? = report.arranged(@unarranged, @outcome, store.curren
 tested claim conclusions.draw(store.current) == Conclusions {
   all_machines: @all_machines,
   evidence: @evidence,
-  verdict: @verdict,
   outcome: @outcome,
   unarranged: @unarranged,
   compiled: @compiled,

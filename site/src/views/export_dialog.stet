@@ -9,10 +9,10 @@ import ../state/findings
 import ../state/store
 
 live document: Text = match (findings.outcome, findings.compiled) {
-  (:conflicting(found), _) =>
-    markdown.contradictions(store.current, findings.all_machines, findings.evidence, found)
+  (:contradictory(found), _) =>
+    markdown.with_contradictions(store.current, findings.all_machines, findings.evidence, found)
   (_, some(found)) =>
-    markdown.timeline(store.current, findings.all_machines, findings.evidence, found)
+    markdown.with_timeline(store.current, findings.all_machines, findings.evidence, found)
   (_, none) => ""
 }
 
@@ -31,7 +31,7 @@ action copy_document() {
 pub view ExportDialog(on.close) {
   <dialog.Dialog class="export" aria-label="Export the findings" on.close={on.close()}>
     <h2>
-      if findings.outcome is :conflicting(_) {
+      if findings.outcome is :contradictory(_) {
         "Export the contradiction"
       } else {
         "Export the timeline"

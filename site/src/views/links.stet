@@ -3,7 +3,7 @@ import icons { Icon }
 import ../exhibits { Exhibit, label, position_of }
 import ../incident { Id }
 import ../report
-import ../rules/conflicts { Conflict }
+import ../rules/contradictions { Contradiction }
 import ../state/findings
 import ../state/store
 import ./assumption_cards { AssumptionCard }
@@ -70,25 +70,25 @@ view LinkCard(cause: Exhibit, effect: Exhibit, is_withdrawn: Bool = false) {
   </li>
 }
 
-pub view Contradictions(found: [Conflict]) {
-  for i, conflict in found key i {
+pub view Contradictions(found: [Contradiction]) {
+  for i, contradiction in found key i {
     <section class="contradiction">
       <div role="alert">
         <h2>
           <Icon name={icons.triangle_alert}/>
           if found.size == 1 { "Contradiction" } else { "Contradiction {i + 1} of {found.size}" }
         </h2>
-        <p>{report.diagnosis(conflict)}</p>
+        <p>{report.diagnosis(contradiction)}</p>
       </div>
       <ul class="links">
-        for link in conflict.links key (link.cause, link.effect) {
+        for link in contradiction.links key (link.cause, link.effect) {
           <LinkCard cause={findings.evidence[link.cause]} effect={findings.evidence[link.effect]}/>
         }
-        for belief in conflict.assumed {
+        for belief in contradiction.assumed {
           <AssumptionCard
             id={Id(belief.id)}
             assumption={store.current.assumptions[Id(belief.id)]}
-            lines={conflict.lines_of(belief).map(event => findings.evidence[event])}
+            lines={contradiction.lines_of(belief).map(event => findings.evidence[event])}
           />
         }
       </ul>

@@ -29,7 +29,7 @@ pub view Results() {
           :links => "Links ({store.current.links.all.size})"
           :assumptions => "Assumptions ({store.current.assumptions.size})"
         }
-        if tab is :timeline and findings.outcome is :conflicting(found) {
+        if tab is :timeline and findings.outcome is :contradictory(found) {
           <span class="badge danger">
             {found.size.with_noun("contradiction", "contradictions")}
           </span>
@@ -41,9 +41,9 @@ pub view Results() {
         <Links/>
       } else if @open is :assumptions {
         <Assumptions/>
-      } else if findings.outcome is :conflicting(found) {
+      } else if findings.outcome is :contradictory(found) {
         <Contradictions found={found}/>
-      } else if findings.outcome is :agreed(_, believed) and findings.compiled is some(shown) {
+      } else if findings.outcome is :consistent(_, believed) and findings.compiled is some(shown) {
         <Timeline shown={shown} believed={believed}/>
       }
     </tabs.Panel>

@@ -23,7 +23,7 @@ pub data Assumption {
   statement: Statement,
   reason: Text = "",
   is_withdrawn: Bool = false,
-  // Undo frees a label, so this tells apart the assumptions that have had the same one.
+  // This tells apart the assumptions that have had the same label. See handles.stet.
   serial: Id = 1,
 }
 

@@ -66,10 +66,9 @@ pub type Incident {
   // The log whose clock the others are compared with. If it has gone, that's the first log.
   pub reference: Id = 1,
   // A removed id isn't used again, since a note may mention one, as in "see E3". Only Undo frees
-  // one, and it takes back any such note first.
+  // one, and it takes back any such note first. handles.stet says which it frees, and why.
   next_mark: Id = 1,
   next_assumption: Id = 1,
-  // Not even Undo frees these, since a form in another tab may still hold one.
   next_log: Id = 1,
   next_serial: Id = 1,
 }

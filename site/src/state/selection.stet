@@ -1,5 +1,6 @@
 // The evidence that the person is working on, and the link that they're in the middle of making.
 import ../exhibits { Exhibit }
+import ../handles { Handle }
 import ../incident { Id, Incident }
 import ./browsing
 import ./findings
@@ -7,13 +8,11 @@ import ./store
 
 pub type LinkEnd = cause | effect
 
-// A mark's id, its log and its line. After an Undo, another tab may give that id to another line.
-var chosen: (Id, Id, Size)? = none
+var chosen: Handle? = none
 var asked_for: LinkEnd? = none
 
-// It's none once the mark has gone, however that happened.
-pub live selected: Exhibit? =
-  findings.evidence.first_where(it => (it.id, it.log, it.line) == @chosen)
+live chosen_id = store.id_of(@chosen)
+pub live selected: Exhibit? = findings.evidence.first_where(it => it.id == @chosen_id)
 
 // The end of a link that the next pick gives. The selected evidence is the other end.
 pub live sought: LinkEnd? = if @selected is none { none } else { @asked_for }
@@ -27,13 +26,8 @@ task clear_for_another_incident {
 pub fn clear() { select(none) }
 
 fn select(id: Id?) {
-  @chosen = with_place(id)
+  @chosen = store.handle_to(:mark, id)
   @asked_for = none
-}
-
-fn with_place(given: Id?) -> (Id, Id, Size)? {
-  id = try given
-  store.current.marks.get(id).map(mark => (id, mark.log, mark.line))
 }
 
 pub fn seek(end: LinkEnd?) { @asked_for = end }

@@ -2,6 +2,7 @@
 import page
 import storage
 import extra/undo { History }
+import ../handles { Handle, Kind }
 import ../incident { Id, Incident }
 
 pub type Field = title | note(Id)
@@ -40,6 +41,12 @@ pub fn create(take first: Incident) {
   @saved.set(key, first)
   open(key)
 }
+
+// A handle to something in the open incident, to keep while another tab may change that.
+pub fn handle_to(kind: Kind, id: Id?) -> Handle? { Handle.to(kind, try id, @open_key, @current) }
+
+// It's none once that very thing has gone, however that happened.
+pub fn id_of(handle: Handle?) -> Id? { handle?.id_in(@open_key, @current) }
 
 // Each change is a step to undo, except that a run of typing in one field is a single step.
 pub fn change(make_change: fn(edit Incident), typed_in: Field? = none) {

@@ -18,14 +18,9 @@ pub view AssumptionDialog(editing: Id? = none, on.close) {
 
   var problem: Text? = none
 
-  // If another tab deletes the assumption, what's been typed becomes a new one, even if its label
-  // is in use again.
-  var serial = serial_of(editing)
-  live target: Id? = if @serial is not none and serial_of(editing) == @serial {
-    editing
-  } else {
-    none
-  }
+  // If another tab deletes the assumption, what's been typed becomes a new one.
+  var handle = store.handle_to(:assumption, editing)
+  live target = store.id_of(@handle)
 
   fn save() {
     statement = @form.read(store.current.logs) catch refused {
@@ -75,8 +70,6 @@ pub view AssumptionDialog(editing: Id? = none, on.close) {
     </form>
   </dialog.AlertDialog>
 }
-
-fn serial_of(editing: Id?) -> Id? { store.current.assumptions.get(try editing)?.serial }
 
 fn first_form(editing: Id?) -> Form {
   ids = store.current.logs.keys()

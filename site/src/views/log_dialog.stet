@@ -17,14 +17,8 @@ pub view LogDialog(editing: Id? = none, on.close) {
   var added = List<Text>()
 
   // If another tab removes the log or deletes its incident, what's been pasted becomes a new log.
-  var opened_in = Text(store.open_key)
-  live target: Id? = if editing is some(id)
-      and store.open_key == @opened_in
-      and store.current.logs.has(id) {
-    id
-  } else {
-    none
-  }
+  var handle = store.handle_to(:log, editing)
+  live target = store.id_of(@handle)
 
   fn save() {
     (trimmed, texts) = (Text(unicode.trim(@name)), lines.split(@pasted))

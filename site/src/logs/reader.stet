@@ -5,6 +5,12 @@ pub data Reader { text: [u8], at: Int }
 
 pub fn is_word_byte(byte: u8) -> Bool { byte is 'a'..='z' | 'A'..='Z' | '0'..='9' }
 
+// So "event_ts" ends with "ts", and "packets" doesn't.
+pub fn ends_with_word(text: [u8], word: Str) -> Bool {
+  rest = text.strip_suffix(word) else return false
+  not (rest.last() is some(last) and is_word_byte(last))
+}
+
 pub fn Reader.rest(self) -> [u8] { @text[@at..] }
 
 pub fn Reader.has_word_ahead(self) -> Bool { @rest().first() is some(next) and is_word_byte(next) }

@@ -1,3 +1,5 @@
+import ../rules/range { second }
+
 // The text of the stamp, and then its date, its seconds since midnight in UTC, and its tick.
 fn reading(line: Str) -> Text {
   stamp = find(line) else return "none"

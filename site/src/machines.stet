@@ -2,13 +2,14 @@
 import ./incident { Id, MachineLog }
 import ./logs/lines { ScannedLog, TimedLog }
 import ./logs/years
-import ./rules/range { millisecond }
 
 // `clock` is its position among the machines, which is how the rules know it.
 pub data Machine { key id: Id, clock: Size, name: Text, log: Frozen<TimedLog> }
 
-pub fn read_all(logs: Map<Id, MachineLog>, today: Moment) -> List<Machine> {
-  // Each log has a machine and a clock of its own, and is timed by its own lines.
+pub fn read_all(logs: Map<Id, MachineLog>, begun: Moment) -> List<Machine> {
+  // Each log has a machine and a clock of its own. It's timed by its own stamps, from a starting
+  // time that all the logs have a say in, since it may leave out its year or its date.
+  spec starts = years.starting_times(scan_all(logs), begun)
   claim result.size == logs.size and every clock, machine in result {
     MapEntry { key: id, value: log } = logs.entry_list()[clock]
     machine.id == id
@@ -16,11 +17,11 @@ pub fn read_all(logs: Map<Id, MachineLog>, today: Moment) -> List<Machine> {
       and machine.name == log.name
       and machine.log.lines.map(it => it.text) == log.lines[..]
       and machine.log
-        == Frozen.of(lines.scan(log.lines).read_times(starting_times(scan_all(logs), today)[clock]))
+        == Frozen.of(lines.scan(log.lines).read_times(starts[clock]))
   }
 
   scanned = scan_all(logs)
-  near = starting_times(scanned, today)
+  near = years.starting_times(scanned, begun)
 
   var found = List<Machine>()
   for id, log in logs {
@@ -33,15 +34,6 @@ pub fn read_all(logs: Map<Id, MachineLog>, today: Moment) -> List<Machine> {
 
 fn scan_all(logs: Map<Id, MachineLog>) -> List<ScannedLog> {
   logs.map((_, log) => lines.scan(log.lines))
-}
-
-// A log that leaves out its year or its date borrows another log's first, or else today's. Beside a
-// log that writes its years last, one with no years goes by all of their dates instead.
-fn starting_times(logs: [ScannedLog], today: Moment) -> List<Int> {
-  now = today.ms() * millisecond
-  usual = logs.filter_map(log => log.first_dated()).first() else now
-  if not logs.any(log => log.lenders().any(it => it.has_year_last)) { return logs.map(_ => usual) }
-  years.first_times(logs, now).map(start => start else usual)
 }
 
 // The machine that was chosen as the reference, or else the first.

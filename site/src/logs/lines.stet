@@ -58,13 +58,8 @@ pub fn ScannedLog.lenders(self) -> List<Stamp> {
   @found.filter_map(it => it).filter(it => @may_lend(it))
 }
 
-// The time of the first stamp that has a whole date to lend, ahead of its time.
-pub fn ScannedLog.first_dated(self) -> Int? {
-  local_time(try @lenders().first_where(it => it.dating is :full(_) and not it.has_year_last), 0)
-}
-
 // A stamp that has no year or no date gets the one that puts it nearest to the last stamp that may
-// lend one. Until there's such a stamp, it goes by `near`.
+// lend one. Until there's such a stamp, it goes by `near`, which years.stet chooses.
 pub fn ScannedLog.read_times(self, near: Int) -> TimedLog {
   claim result.lines.size == @texts.size
     and every i, line in result.lines { line.text == @texts[i] }

@@ -1,4 +1,5 @@
 import ../rules/range { hour, second }
+import ./years
 
 fn readings(text: Str) -> List<Range> {
   scan(split(text)).read_times(0).lines.map(line => line.reading)
@@ -55,7 +56,8 @@ test "a duration or a day that doesn't exist isn't taken for a stamp" {
 }
 
 test "a log with no dates borrows the nearest day" {
-  near = try scan(["10:00:00 no", "1970-01-03 23:00:00 yes"]).first_dated()
+  dated: List<Text> = ["10:00:00 no", "1970-01-03 23:00:00 yes"]
+  near = years.starting_times([scan(dated)], Moment.epoch())[0]
   expect scan(["01:00:00 a"]).read_times(near).lines[0].reading.low == 3 * day + hour
 }
 

@@ -5,6 +5,7 @@ import sim
 import time
 import ../rules/range { Range, millisecond }
 import ./lines
+import ./years
 
 // In milliseconds. `start` is 02:14:00 on 7 January 2027, and `quoted` is some hours earlier.
 const start = 1_799_288_040_000
@@ -150,11 +151,14 @@ fn line_of(parts: [Part]) -> Text {
   text
 }
 
+// The time that this log gives one with no dates to start from.
+fn lent_start(texts: [Text]) -> Int { years.starting_times([lines.scan(texts)], Moment.epoch())[0] }
+
 // The stamps have to move along by the prefix, and all else has to stay as it was.
 fn expect_same_behind(prefix: Str, texts: [Text]) {
   prefixed = texts.map(text => "{prefix}{text}")
   expect lines.has_stamp(prefixed) == lines.has_stamp(texts)
-  expect lines.scan(prefixed).first_dated() == lines.scan(texts).first_dated()
+  expect lent_start(prefixed) == lent_start(texts)
 
   var expected = lines.scan(texts).read_times(0)
   for edit line in expected.lines {

@@ -2,6 +2,7 @@
 import unicode
 import ./incident { Id, MachineLog }
 import ./logs/lines
+import ./logs/pastes
 import ./machines
 
 pub const no_stamps = "No timestamps were found. At least one line needs a time such as 02:14:07."
@@ -18,7 +19,7 @@ pub fn LogFile.machine_name(self) -> Str { @name.strip_suffix(".log") else @name
 pub fn as_logs(files: [LogFile], existing: Map<Id, MachineLog>) -> List<MachineLog> {
   claim if succeeds {
     result.size == files.size and every i, log in result {
-      files[i].text is some(text) and log.lines[..] == lines.split(text)
+      files[i].text is some(text) and log.lines[..] == pastes.split(text)
     }
   }
 
@@ -31,7 +32,7 @@ pub fn as_logs(files: [LogFile], existing: Map<Id, MachineLog>) -> List<MachineL
 
     log = MachineLog {
       name: unicode.trim(file.machine_name()),
-      lines: Frozen.of(lines.split(text)),
+      lines: Frozen.of(pastes.split(text)),
     }
 
     match problem(log, existing, logs) {

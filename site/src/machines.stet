@@ -16,8 +16,7 @@ pub fn read_all(logs: Map<Id, MachineLog>, begun: Moment) -> List<Machine> {
       and machine.clock == clock
       and machine.name == log.name
       and machine.log.lines.map(it => it.text) == log.lines[..]
-      and machine.log
-        == Frozen.of(lines.scan(log.lines).read_times(starts[clock]))
+      and machine.log == Frozen.of(lines.scan(log.lines).read_times(starts[clock]))
   }
 
   scanned = scan_all(logs)

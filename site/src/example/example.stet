@@ -1,7 +1,7 @@
 // A made-up incident to explore. The queue's clock is about 41 seconds fast, and the database's is
 // about 24 slow, so by their stamps the database blocks a job that hasn't been queued yet.
 import ../incident { Id, Incident }
-import ../logs/lines
+import ../logs/pastes
 
 const web_log: Str = embed "web.log"
 const queue_log: Str = embed "queue.log"
@@ -10,9 +10,9 @@ const database_log: Str = embed "database.log"
 pub fn build(now: Moment) -> Incident {
   var outage = Incident(now)
   outage.title = "Example: checkout down at 02:14"
-  web = outage.add_log("web", lines.split(web_log))
-  queue = outage.add_log("queue", lines.split(queue_log))
-  database = outage.add_log("database", lines.split(database_log))
+  web = outage.add_log("web", pastes.split(web_log))
+  queue = outage.add_log("queue", pastes.split(queue_log))
+  database = outage.add_log("database", pastes.split(database_log))
 
   queued = mark(edit outage, web, 1, "The first doomed charge is queued")
   started = mark(edit outage, queue, 1, "A worker picks it up")

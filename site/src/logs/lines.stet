@@ -1,12 +1,7 @@
 // Works out what a machine's clock showed as each line of its log was written.
 import time
-import unicode
 import ../rules/range { Range, day, second }
 import ./stamps { Stamp }
-
-// After its escape and its bracket, a terminal's code has parameters, modifiers and one last byte.
-const code_parameters = ascii_set_where(byte => byte is '0'..='?')
-const code_modifiers = ascii_set_where(byte => byte is ' '..='/')
 
 pub data Line {
   text: Text,
@@ -18,26 +13,6 @@ pub data Line {
 
 // `zone` is the first time zone that a stamp lends, or else UTC.
 pub data TimedLog { lines: List<Line>, zone: Int, names_zone: Bool, has_dates: Bool }
-
-// Splits pasted text into lines. Blank ones are kept, except at the end, so that the line numbers
-// match the file's.
-pub fn split(pasted: Str) -> List<Text> {
-  var found: List<Text> = pasted.lines().map(line => as_shown(line))
-  while found.last() is some(last) and last.is_blank() { _ = found.pop() }
-  found
-}
-
-// Leaves out a terminal's codes, such as colors, and the byte order mark that may begin each file.
-fn as_shown(line: Str) -> Text {
-  var plain = "", rest = line.strip_prefix("\u{feff}") else line
-  while rest.cut_text("\u{1b}[") is (before, some(code)) {
-    plain.add(before.strip_suffix("\u{1b}(B") else before)  // That's part of tput's reset.
-    last = code.bytes.skip(code.bytes.skip(0, code_parameters), code_modifiers)
-    rest = if code.bytes.get(last) is some('@'..='~') { code[last + 1..] } else { code }
-  }
-
-  plain + rest
-}
 
 pub fn has_stamp(texts: [Text]) -> Bool { texts.any(text => stamps.find(text) is not none) }
 
@@ -218,18 +193,6 @@ pub fn TimedLog.backward_lines(self) -> List<Size> {
     }
 
     above = line.reading.low
-  }
-
-  found
-}
-
-// The positions of the lines that have every word of the filter, in either case.
-pub fn TimedLog.matching(self, filter: Str) -> List<Size> {
-  wanted = unicode.lower(filter)
-  words = wanted.words().list()
-  var found = List<Size>()
-  for i, line in @lines {
-    if words.all(word => unicode.lower(line.text).contains(word)) { found.push(i) }
   }
 
   found

@@ -1,20 +1,14 @@
 import ../rules/range { hour, second }
+import ./pastes
 import ./years
 
 fn readings(text: Str) -> List<Range> {
-  scan(split(text)).read_times(0).lines.map(line => line.reading)
+  scan(pastes.split(text)).read_times(0).lines.map(line => line.reading)
 }
 
 fn seconds_apart(text: Str) -> Int? {
   found = readings(text)
   ((try found.last()?.low) - (try found[0].low)) / second
-}
-
-expect split("a\r\n\r\n\u{1b}[1;31mb\u{1b}[0m c\n \n") == ["a", "", "b c"]
-
-test "a terminal's other codes leave nothing behind in a line" {
-  expect split("\u{1b}[2K\u{1b}[1G02:14:07 a") == ["02:14:07 a"]
-  expect split("\u{1b}(B\u{1b}[m2027-01-07 02:14:09 b") == ["2027-01-07 02:14:09 b"]
 }
 
 test "a second file's byte order mark doesn't let a JSON line's payload give its time" {

@@ -5,6 +5,7 @@ import sim
 import time
 import ../rules/range { Range, millisecond }
 import ./lines
+import ./pastes
 import ./years
 
 // In milliseconds. `start` is 02:14:00 on 7 January 2027, and `quoted` is some hours earlier.
@@ -446,5 +447,5 @@ test "a pasted log is what a terminal would show, whatever codes and marks it ho
     shown.push("{line_of(pieces.map(((_, part)) => copy part))}.")
   }
 
-  expect lines.split(pasted) == shown
+  expect pastes.split(pasted) == shown
 }

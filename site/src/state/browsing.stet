@@ -1,5 +1,6 @@
 // Which lines of the logs are on show.
 import ../incident { Id }
+import ../logs/filtering
 import ../machines { Machine }
 import ./store
 
@@ -24,6 +25,6 @@ pub fn scroll_to(log: Id, line: Size) { Window.reveal_row("log-{log}", "{line}")
 // Scrolls to a line, even if it's folded or filtered away.
 pub fn uncover(machine: Machine, line: Size) {
   @folded.swap_remove(machine.id)
-  if not machine.log.matching(@filter).has(line) { @filter = "" }
+  if not filtering.matching(machine.log, @filter).has(line) { @filter = "" }
   scroll_to(machine.id, line)
 }

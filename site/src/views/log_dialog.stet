@@ -6,6 +6,7 @@ import widgets/dialog
 import ../incident { Id, Incident }
 import ../log_files { LogFile }
 import ../logs/lines
+import ../logs/pastes
 import ../machines
 import ../state/store
 
@@ -21,7 +22,7 @@ pub view LogDialog(editing: Id? = none, on.close) {
   live target = store.id_of(@handle)
 
   fn save() {
-    (trimmed, texts) = (Text(unicode.trim(@name)), lines.split(@pasted))
+    (trimmed, texts) = (Text(unicode.trim(@name)), pastes.split(@pasted))
     @problem = machines.name_problem(store.current.logs, trimmed, @target)
     if @problem is none and @target is none and not lines.has_stamp(texts) {
       @problem = log_files.no_stamps

@@ -2,6 +2,7 @@
 import icons { Icon }
 import widgets/list_keys
 import widgets/menus
+import ../logs/filtering
 import ../logs/lines { Line }
 import ../machines { Machine }
 import ../state/findings
@@ -15,7 +16,7 @@ import ../state/browsing
 pub view LogPane(machine: Machine, filter: Str) {
   var cursor: Size? = none
   live is_folded = browsing.folded.has(machine.id)
-  live shown = machine.log.matching(filter)
+  live shown = filtering.matching(machine.log, filter)
   live backward = machine.log.backward_lines()
 
   // This doesn't highlight the line, since it's seldom evidence.

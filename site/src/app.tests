@@ -1,5 +1,5 @@
 import test_tabs { css, open_tab }
-import ./steps { fill_log, line, link, open_round_trip }
+import ./page_helpers { fill_log, line, link, open_round_trip }
 
 with test_tabs
 

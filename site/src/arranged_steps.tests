@@ -1,8 +1,8 @@
 // Arranging a step, followed from its buttons to the timeline, the chart and the export.
 import test_tabs { BrowserTab, css, open_blank_tab, open_tab }
 import ./read_back
-import ./steps {
-  assume_close, copy_export, fill_log, line, link, open_marked, show_assumptions, show_timeline,
+import ./page_helpers {
+  assume_close, copy_export, fill_log, line, link, open_marked, show_assumptions, summary, timeline,
 }
 
 with test_tabs
@@ -11,18 +11,9 @@ const web = ("web", "2027-01-07 02:14:07.000 a")
 const queue = ("queue", "2027-01-07 02:14:08.000 b")
 const db = ("db", "2027-01-07 02:14:09.000 c")
 
-// As in "E1 | *E3 E2", where a bar begins a step, and a star means "Arranged by hand". The export
-// has to agree, and so does the chart, which takes two logs.
-fn timeline(tab: BrowserTab) -> Text {
-  show_timeline(tab)
-  shown = List
-    .filled_by(tab.count(css(".step")), i => {
-      step = ".step:nth-child({i + 1})"
-      star = if tab.has_text(css(step), "Arranged by hand") { "*" } else { "" }
-      star + tab.texts(css("{step} .quote .tag")).join(" ")
-    })
-    .join(" | ")
-
+// The timeline, which the export has to agree with. So does the chart, which takes two logs.
+fn agreed_order(tab: BrowserTab) -> Text {
+  shown = timeline(tab)
   expect read_back.outline(copy_export(tab)) == shown
   if tab.count(css(".log")) > 1 {
     expect tab.texts(css(".chart .tag")) == tab.texts(css(".step .quote .tag"))
@@ -30,8 +21,6 @@ fn timeline(tab: BrowserTab) -> Text {
 
   shown
 }
-
-fn summary(tab: BrowserTab) -> Text { tab.texts(css(".summary"))[0].cut_text(" Times are").0 }
 
 fn open_arranged() -> BrowserTab {
   tab = open_marked([web, queue, db])
@@ -42,7 +31,7 @@ fn open_arranged() -> BrowserTab {
 test "Enter moves an event up twice, and each move is one step to undo" {
   set_time_limit(120s)
   tab = open_marked([web, queue, db])
-  expect timeline(tab) == "E1 E2 E3"
+  expect agreed_order(tab) == "E1 E2 E3"
   tab.focus("Move up E3")
   tab.press("enter")
   expect tab.is_focused("Move up E3")
@@ -52,15 +41,15 @@ test "Enter moves an event up twice, and each move is one step to undo" {
   tab.press("tab")
   expect tab.is_focused("Move down E3")
 
-  expect timeline(tab) == "*E3 E1 E2" and summary(tab) == "3 events, in no known order."
+  expect agreed_order(tab) == "*E3 E1 E2" and summary(tab) == "3 events, in no known order."
   expect tab.texts(css(".doubt")) == ["These 3 events can't all be put in order"]
   expect copy_export(tab)
     .contains("### Step 1: these 3 events can't all be put in order\n\nArranged by hand.\n\n**E3**")
   expect tab.is_disabled("Move up E3") and tab.is_disabled("Move down E2")
   tab.click("Undo")
-  expect timeline(tab) == "*E1 E3 E2"
+  expect agreed_order(tab) == "*E1 E3 E2"
   tab.click("Undo")
-  expect timeline(tab) == "E1 E2 E3"
+  expect agreed_order(tab) == "E1 E2 E3"
 }
 
 test "the focus follows an event down, and stays in a step that's reset" {
@@ -69,9 +58,9 @@ test "the focus follows an event down, and stays in a step that's reset" {
   tab.press_in("Move down E1", "space")
   expect tab.is_focused("Move down E1")
   tab.press("space")
-  expect tab.is_focused(css("#move-1")) and timeline(tab) == "*E2 E3 E1"
+  expect tab.is_focused(css("#move-1")) and agreed_order(tab) == "*E2 E3 E1"
   tab.press_in("Reset order of step 1", "enter")
-  expect tab.is_focused(css(".entries")) and timeline(tab) == "E1 E2 E3"
+  expect tab.is_focused(css(".entries")) and agreed_order(tab) == "E1 E2 E3"
 }
 
 test "an arrangement outlasts a note, a new name, another clock, a reload and a file" {
@@ -85,18 +74,18 @@ test "an arrangement outlasts a note, a new name, another clock, a reload and a 
   tab.click("Save")
   tab.type(css(".results select"), "queue")
   expect tab.texts(css(".offset .machine")) == ["web", "postgres"]
-  expect timeline(tab) == "*E3 E1 E2"
+  expect agreed_order(tab) == "*E3 E1 E2"
   tab.reload()
-  expect timeline(tab) == "*E3 E1 E2"
+  expect agreed_order(tab) == "*E3 E1 E2"
 
   for target in ["More", "Save the incident as a file"] { tab.click(target) }
   other = open_tab("/", browser: "colleague")
   other.add_file("saved.json", "application/json", tab.downloads()[0].body)
   other.type(css("input[type=file]"), "saved.json")
-  expect timeline(other) == "*E3 E1 E2"
+  expect agreed_order(other) == "*E3 E1 E2"
   other.click(line(1, 1))
   other.click("Remove highlight")
-  expect timeline(other) == "*E3 E2"
+  expect agreed_order(other) == "*E3 E2"
 }
 
 test "a new log's event joins an arranged step, and leaves its order alone" {
@@ -105,7 +94,7 @@ test "a new log's event joins an arranged step, and leaves its order alone" {
   tab.click("Add a log")
   fill_log(tab, "cache", "2027-01-07 02:14:08.500 d")
   tab.click(line(4, 1))
-  expect timeline(tab) == "*E3 E1 E2 E4"
+  expect agreed_order(tab) == "*E3 E1 E2 E4"
 }
 
 test "each step is arranged and reset by itself, and no event leaves its own" {
@@ -113,26 +102,26 @@ test "each step is arranged and reset by itself, and no event leaves its own" {
   tab = open_marked([
     ("app", ["07", "07", "20", "30", "30"].map(it => "2027-01-07 02:14:{it} a").join("\n")),
   ])
-  expect timeline(tab) == "E1 E2 | E3 | E4 E5"
+  expect agreed_order(tab) == "E1 E2 | E3 | E4 E5"
   expect tab.count(css(".step:nth-child(2) .moves")) == 0 and tab.is_disabled("Move up E4")
   tab.click("Move down E1")
   expect tab.is_disabled("Move down E1")
   tab.click("Move up E5")
-  expect timeline(tab) == "*E2 E1 | E3 | *E5 E4"
+  expect agreed_order(tab) == "*E2 E1 | E3 | *E5 E4"
   tab.click("Reset order of step 1")
-  expect timeline(tab) == "E1 E2 | E3 | *E5 E4"
+  expect agreed_order(tab) == "E1 E2 | E3 | *E5 E4"
   tab.click("Undo")
-  expect timeline(tab) == "*E2 E1 | E3 | *E5 E4"
+  expect agreed_order(tab) == "*E2 E1 | E3 | *E5 E4"
 }
 
 test "an arrangement comes back when the assumption that split its step is withdrawn" {
   set_time_limit(120s)
   tab = open_arranged()
   assume_close(tab, ["web", "queue", "db"], "100 ms")
-  expect timeline(tab) == "E1 | E2 | E3"
+  expect agreed_order(tab) == "E1 | E2 | E3"
   show_assumptions(tab)
   tab.click("Withdraw A1")
-  expect timeline(tab) == "*E3 E1 E2"
+  expect agreed_order(tab) == "*E3 E1 E2"
 }
 
 test "moves change no figure, and an effect can't be moved above its cause" {
@@ -144,7 +133,7 @@ test "moves change no figure, and an effect can't be moved above its cause" {
       for _ in 0..2 { tab.click("Move up E3") }
     }
 
-    expect timeline(tab) == expected
+    expect agreed_order(tab) == expected
     effect = ".entry:has(#move-2)"
     expect tab.texts(css("{effect} :is(.when, .causes)"))
       == ["02:14:07.000 or later", "caused by E1"]
@@ -159,7 +148,7 @@ test "nor can an event pass one that only its stamp or an assumption puts it in 
   set_time_limit(120s)
   tab = open_marked([("web", "{web.1}\n2027-01-07 02:14:07.500 b"), queue, db])
   assume_close(tab, ["web", "queue"], "100 ms")
-  expect timeline(tab) == "E1 E2 E3 E4"
+  expect agreed_order(tab) == "E1 E2 E3 E4"
   expect ["E1", "E2", "E3", "E4"].filter(it => not tab.is_disabled("Move up {it}")) == ["E4"]
   expect ["E1", "E2", "E3", "E4"].filter(it => not tab.is_disabled("Move down {it}")) == ["E3"]
 }
@@ -175,9 +164,9 @@ test "on a phone, the moves fit and can be tapped" {
   for number in 1..=2 { tab.click(line(1, number)) }
   tab.press("escape")
   tab.tap("Move up E2")
-  expect timeline(tab) == "*E2 E1" and not tab.overflows_horizontally(css("html"))
+  expect agreed_order(tab) == "*E2 E1" and not tab.overflows_horizontally(css("html"))
   tab.tap("Reset order of step 1")
-  expect timeline(tab) == "E1 E2"
+  expect agreed_order(tab) == "E1 E2"
 }
 
 test "an event stays in view as it's moved through a step that's longer than the screen" {

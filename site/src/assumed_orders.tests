@@ -1,8 +1,8 @@
 // Assumptions, followed from the form to the timeline and the export.
 import test_tabs { BrowserTab, css, open_tab }
-import ./steps {
+import ./page_helpers {
   assume_ahead, assume_close, assume_in_order, copy_export, fill_log, line, link, open_logs,
-  open_marked, show_assumptions, show_timeline,
+  open_marked, show_assumptions, summary, timeline,
 }
 
 with test_tabs
@@ -15,17 +15,6 @@ const syslog = (
   "Jan  7 02:14:33 db kernel: invoked oom-killer\nJan  7 02:14:33 db kernel: Killed process 77",
 )
 
-// As in "E1 | E2 E3", where a bar begins a step.
-fn timeline(tab: BrowserTab) -> Text {
-  show_timeline(tab)
-  List
-    .filled_by(tab.count(css(".step")), i => {
-      tab.texts(css(".step:nth-child({i + 1}) .quote .tag")).join(" ")
-    })
-    .join(" | ")
-}
-
-fn summary(tab: BrowserTab) -> Text { tab.texts(css(".summary"))[0].cut_text(" Times are").0 }
 fn offsets(tab: BrowserTab) -> List<Text> { tab.texts(css(".offset strong")) }
 
 fn assumed(tab: BrowserTab) -> List<Text> {

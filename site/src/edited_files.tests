@@ -2,7 +2,7 @@
 import json
 import test_tabs { BrowserTab, css, open_tab }
 import ./incident { Id, Incident, MarkLink }
-import ./steps { fill_log, line }
+import ./page_helpers { fill_log, line }
 
 const edited =
   `{"created":"2027-03-01T09:00:00Z","logs":[[1,{"name":"web","lines":["10:00:00 a"]}],`

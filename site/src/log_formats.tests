@@ -1,21 +1,17 @@
 // Everyday kinds of log, followed from the paste to the timeline.
 import test_tabs { BrowserTab, css, open_tab }
-import ./steps { assume_close, copy_export, line, link, open_log, open_marked, show_timeline }
+import ./page_helpers {
+  assume_close, copy_export, line, link, open_app_log, open_marked, show_timeline,
+}
 
 with test_tabs
-
-fn open_highlighted(texts: [Str]) -> BrowserTab {
-  tab = open_log("app", texts)
-  for number in 1..=texts.size { tab.click(line(1, number)) }
-  tab
-}
 
 fn all_ordered(count: Int) -> Text {
   "{count} events, all in a known order. Times are by the clock of app, on 7 January."
 }
 
 test "a failed job is timed by its line's own field, and not by the job's" {
-  tab = open_highlighted([
+  tab = open_app_log([
     `{"level":30,"time":1799288045000,"msg":"job 8843 started"}`,
     `{"level":50,"time":1799288047123,"job":{"id":"8843","timestamp":1799287000000},"msg":"job failed"}`,
   ])
@@ -27,7 +23,7 @@ test "a failed job is timed by its line's own field, and not by the job's" {
 }
 
 test "the first outer field that holds a time wins, wherever it stands" {
-  tab = open_highlighted([
+  tab = open_app_log([
     `{"jobs":[{"time":1799287000000}],"msg":"odd \" and }","time":1799288047123}`,
     `{"time":1799288048500,"timestamp":"2026-12-01T00:00:00Z"}`,
     `{"time":31,"timestamp":"2027-01-07T02:14:09.250Z"}`,
@@ -37,7 +33,7 @@ test "the first outer field that holds a time wins, wherever it stands" {
 }
 
 test "a JSON line with no time field of its own gets the first time in it" {
-  tab = open_highlighted([
+  tab = open_app_log([
     `{"t":{"$date":"2027-01-07T02:14:07.123+00:00"},"msg":"Slow query","attr":{"filter":{"timestamp":"2026-12-01T00:00:00Z"}}}`,
     `{"meta":{"time":1799288048500},"msg":"done"}`,
   ])
@@ -69,7 +65,7 @@ test "a container's JSON lines keep their times, and are shown and quoted whole"
     `web-1  | {"level":30,"time":1799288045000,"msg":"started"}`,
     `web-1  | {"level":50,"time":1799288047123,"msg":"token expired at 2027-01-06T23:00:00Z"}`,
   ]
-  tab = open_highlighted(texts)
+  tab = open_app_log(texts)
   expect tab.texts(css(".when")) == ["02:14:05.000", "02:14:07.123"]
   expect tab.texts(css(".summary")) == [all_ordered(2)]
   expect tab.texts(css(".line .stamp")) == ["1799288045000", "1799288047123"]
@@ -80,7 +76,7 @@ test "a container's JSON lines keep their times, and are shown and quoted whole"
 }
 
 test "a container's indented line has no stamp, and a time before the bar is one" {
-  tab = open_highlighted([
+  tab = open_app_log([
     "db-1  | 2027-01-07 02:14:07.123 UTC [77] LOG:  statement: SELECT *",
     "db-1  |     WHERE made > '2026-01-01 00:00:00'",
     "2027-01-07T02:14:09.000Z | retry at 2027-01-07 03:00:00",
@@ -90,7 +86,7 @@ test "a container's indented line has no stamp, and a time before the bar is one
 }
 
 test "a log that pads its levels is accepted" {
-  tab = open_highlighted([
+  tab = open_app_log([
     " INFO 2027-01-07 02:14:07.123 pool is full",
     " WARN 2027-01-07 02:14:09.500 retrying",
   ])
@@ -105,7 +101,7 @@ const gin_log: [Str] = [
 ]
 
 test "requests with a dash between the date and the time are put in order" {
-  tab = open_highlighted(gin_log)
+  tab = open_app_log(gin_log)
   expect tab.texts(css(".when")) == [
     "02:10:00.000 to 02:10:00.999",
     "02:14:07.000 to 02:14:07.999",
@@ -115,7 +111,7 @@ test "requests with a dash between the date and the time are put in order" {
 }
 
 test "a log has dates even if a dash follows each one" {
-  tab = open_highlighted(gin_log[1..])
+  tab = open_app_log(gin_log[1..])
   expect not tab.is_visible("No dates")
   expect tab.texts(css(".line .stamp")) == ["2027/01/07 - 02:14:07", "2027/01/07 - 02:20:00"]
   expect tab.texts(css(".summary")) == [all_ordered(2)]
@@ -141,7 +137,7 @@ test "a stamp with a comma keeps its zone" {
 }
 
 test "with no zone, a comma only comes before milliseconds" {
-  tab = open_highlighted(["2027-01-07 02:14:07,123 INFO x", "2027-01-07 02:14:07,123456,paid"])
+  tab = open_app_log(["2027-01-07 02:14:07,123 INFO x", "2027-01-07 02:14:07,123456,paid"])
   expect tab.texts(css(".when")) == ["02:14:07.123", "02:14:07.000 to 02:14:07.999"]
 }
 
@@ -155,7 +151,7 @@ test "an escape in a JSON time field keeps its zone, and is shown and quoted as 
 }
 
 test "a JSON time field with escaped slashes isn't passed over for the message's time" {
-  tab = open_highlighted([
+  tab = open_app_log([
     `{"time":"07\/Jan\/2027:02:14:07 +0000","message":"retry at 2027-01-07 05:00:00"}`,
   ])
   expect tab.texts(css(".when")) == ["02:14:07.000 to 02:14:07.999"]

@@ -1,7 +1,7 @@
 // Forms that are left open while another tab changes the incident.
 import json
 import test_tabs { BrowserTab, css, open_tab }
-import ./steps {
+import ./page_helpers {
   assume_close, assume_in_order, db_log, fill_log, line, open_marked, open_two_logs,
   show_assumptions,
 }

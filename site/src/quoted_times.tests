@@ -1,16 +1,10 @@
 // Logs in which a message quotes a time, followed from the paste to the timeline.
 import test_tabs { BrowserTab, css }
-import ./steps { fill_log, line, link, open_log }
+import ./page_helpers { fill_log, line, link, open_app_log, open_log }
 
 with test_tabs
 
 const expired = "Error: expired at 2026-12-01T00:00:00Z"
-
-fn open_marked(texts: [Str], numbers: [Int]) -> BrowserTab {
-  tab = open_log("app", texts)
-  for number in numbers { tab.click(line(1, number)) }
-  tab
-}
 
 fn expect_in_order(tab: BrowserTab, first: Str, then: Str, on_date: Str) {
   expect tab.texts(css(".step .quote .tag")) == ["E1", "E2"]
@@ -21,19 +15,23 @@ fn expect_in_order(tab: BrowserTab, first: Str, then: Str, on_date: Str) {
 
 test "a quoted date doesn't put a crash before the start" {
   texts = ["2027-01-07 02:14:06 boot", "[02:14:07] start", expired, "[02:14:08] crash"]
-  tab = open_marked(texts, [2, 4])
+  tab = open_app_log(texts, only: [2, 4])
   expect_in_order(tab, "02:14:07", "02:14:08", ", on 7 January")
 }
 
 test "a quoted date doesn't take the stamps from a log that has no dates" {
-  tab = open_marked(["01/07/2027 02:14:07 start", expired, "01/07/2027 02:14:08 crash"], [1, 3])
+  tab = open_app_log(["01/07/2027 02:14:07 start", expired, "01/07/2027 02:14:08 crash"], only: [
+    1, 3,
+  ])
   expect_in_order(tab, "02:14:07", "02:14:08", "")
   expect tab.is_visible("No dates")
 }
 
 test "a quoted zone isn't the next line's" {
   quote = "Error: expired at 2027-01-07T02:14:07+05:00"
-  tab = open_marked(["2027-01-07 02:14:07 UTC start", quote, "2027-01-07 02:14:09 crash"], [1, 3])
+  tab = open_app_log(["2027-01-07 02:14:07 UTC start", quote, "2027-01-07 02:14:09 crash"], only: [
+    1, 3,
+  ])
   expect_in_order(tab, "02:14:07", "02:14:09", ", on 7 January")
 }
 

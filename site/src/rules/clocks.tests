@@ -1,6 +1,4 @@
-import ./small_worlds { Hunch, World, as_beliefs, clock_count, event_count }
-
-fn at(clock: Size, tick: Int) -> Event { Event { clock, reading: Range { low: tick, high: tick } } }
+import ./small_worlds { Hunch, World, as_beliefs, at, clock_count, event_count }
 
 // Clock 0 sends at 100 and hears back at 120. Clock 1 hears at 150 and answers at 155.
 fn round_trip() -> Clocks {

@@ -1,8 +1,7 @@
 import ./beliefs { Placed }
 import ./range { Range }
-import ./small_worlds { Hunch, World, as_beliefs, clock_count }
+import ./small_worlds { Hunch, World, as_beliefs, at, clock_count }
 
-fn at(clock: Size, tick: Int) -> Event { Event { clock, reading: Range { low: tick, high: tick } } }
 fn link(cause: Size, effect: Size) -> Link { Link { cause, effect } }
 
 fn in_order(id: Int, events: [Size]) -> Belief {

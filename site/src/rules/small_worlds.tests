@@ -17,6 +17,11 @@ pub data Happening { offsets: List<Int>, times: List<Int> }
 // No offset that's limited in such a world is as large as this.
 pub const far = 9
 
+// An event whose clock showed just this tick.
+pub fn at(clock: Size, tick: Int) -> Event {
+  Event { clock, reading: Range { low: tick, high: tick } }
+}
+
 fn Stamp.last_tick(self) -> Int {
   if @is_coarse { @tick + 1 } else { @tick }
 }

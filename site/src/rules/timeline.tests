@@ -1,8 +1,4 @@
-import ./clocks { Event }
-import ./range { Range }
-import ./small_worlds { World, clock_count }
-
-fn at(clock: Size, tick: Int) -> Event { Event { clock, reading: Range { low: tick, high: tick } } }
+import ./small_worlds { World, at, clock_count }
 
 test "an effect follows its cause even if its stamp is earlier" {
   var known = Clocks(2, [at(1, 5), at(0, 100)])

@@ -1,5 +1,5 @@
 import test_tabs { BrowserTab, css, open_tab }
-import ../steps {
+import ../page_helpers {
   assume_ahead, assume_close, assume_in_order, open_logs, open_two_logs, show_assumptions,
   show_timeline,
 }

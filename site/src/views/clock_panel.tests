@@ -1,5 +1,5 @@
 import test_tabs { BrowserTab, css, open_tab }
-import ../steps { fill_log, line, link, open_round_trip, open_two_logs }
+import ../page_helpers { fill_log, line, link, open_round_trip, open_two_logs }
 
 with test_tabs
 

@@ -1,5 +1,5 @@
 import test_tabs { css }
-import ../steps { line, link, open_marked, open_round_trip, open_two_logs }
+import ../page_helpers { line, link, open_marked, open_round_trip, open_two_logs }
 
 with test_tabs
 

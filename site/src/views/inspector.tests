@@ -1,5 +1,5 @@
 import test_tabs { css }
-import ../steps { line, open_two_logs }
+import ../page_helpers { line, open_two_logs }
 
 with test_tabs
 

@@ -1,6 +1,6 @@
 // Files that are given to the form for a log.
 import test_tabs { BrowserTab, css, open_tab }
-import ../steps { line, open_log }
+import ../page_helpers { line, open_log }
 
 with test_tabs
 

@@ -1,5 +1,5 @@
-import test_tabs { css, open_tab, role }
-import ../steps { fill_log, line, open_two_logs, web_log }
+import test_tabs { css, open_tab }
+import ../page_helpers { fill_log, line, open_two_logs, web_log }
 
 with test_tabs
 

@@ -1,6 +1,6 @@
 // What the page and the export say of a log whose stamps can't be trusted.
 import test_tabs { BrowserTab, css }
-import ../steps { copy_export, line, link, open_log }
+import ../page_helpers { copy_export, line, link, open_app_log, open_log }
 
 with test_tabs
 
@@ -18,8 +18,7 @@ fn backward_at(number: Int) -> Text {
 const no_dates = "**Warning:** The log of **app** has no dates, so the day of each line is a guess."
 
 test "a clock that's set back is warned of, above the timeline or the contradiction" {
-  tab = open_log("app", ["2026-10-25 02:59:58 CEST a", "2026-10-25 02:00:01 CET b"])
-  for number in [1, 2] { tab.click(line(1, number)) }
+  tab = open_app_log(["2026-10-25 02:59:58 CEST a", "2026-10-25 02:00:01 CET b"])
   expect tab.texts(css(".when")) == ["02:00:01.000 to 02:00:01.999", "02:59:58.000 to 02:59:58.999"]
   expect tab.texts(css(".log .alert span")) == ["This log runs backward at 1 line, line 2."]
   expect opening(tab) == [backward_at(2)]
@@ -30,8 +29,7 @@ test "a clock that's set back is warned of, above the timeline or the contradict
 }
 
 test "a long gap in a log with no dates is warned of, and so is the lack of dates" {
-  tab = open_log("app", ["08:00:00 boot", "22:00:00 crash"])
-  for number in [1, 2] { tab.click(line(1, number)) }
+  tab = open_app_log(["08:00:00 boot", "22:00:00 crash"])
   expect tab.texts(css(".step .quote .tag")) == ["E2", "E1"]
   expect tab.texts(css(".log .alert span")) == ["This log runs backward at 1 line, line 2."]
   expect opening(tab) == [backward_at(2), no_dates]
@@ -39,20 +37,19 @@ test "a long gap in a log with no dates is warned of, and so is the lack of date
 
 test "a log runs backward only by more than a second" {
   (stamp, is_backward) = each(("02:14:06.900", false), ("02:14:06.899", true))
-  tab = open_log("app", ["02:14:07.900 a", "{stamp} b"])
-  tab.click(line(1, 1))
+  tab = open_app_log(["02:14:07.900 a", "{stamp} b"], only: [1])
   expect tab.count(css(".log .alert")) == if is_backward { 1 } else { 0 }
   expect opening(tab).has(backward_at(2)) == is_backward
 }
 
 test "a quoted time that's its line's stamp is warned of" {
-  tab = open_log("app", [
+  texts = [
     "2027-01-07 02:14:06 boot",
     "[02:14:07] start",
     "Error: expired at 2026-12-01T00:00:00Z",
     "[02:14:08] crash",
-  ])
-  for number in [2, 4] { tab.click(line(1, number)) }
+  ]
+  tab = open_app_log(texts, only: [2, 4])
   expect tab.texts(css(".log .alert span")) == ["This log runs backward at 1 line, line 3."]
   expect opening(tab) == [backward_at(3)]
 }

@@ -1,6 +1,6 @@
 import json
 import test_tabs { css, open_tab }
-import ../steps { open_two_logs }
+import ../page_helpers { open_two_logs }
 
 with test_tabs
 

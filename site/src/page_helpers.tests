@@ -1,4 +1,4 @@
-// The steps that page tests share.
+// What the page tests share: ways to open the page, to work it and to read it back.
 import test_tabs { BrowserTab, css, open_tab }
 
 pub const web_log = """
@@ -63,6 +63,14 @@ pub fn open_marked(logs: [(Str, Str)]) -> BrowserTab {
   tab
 }
 
+// Adds one log, "app", and highlights these lines of it, or else all of them.
+pub fn open_app_log(texts: [Str], only: [Int]? = none) -> BrowserTab {
+  numbers = only else return open_marked([("app", texts.join("\n"))])
+  tab = open_log("app", texts)
+  for number in numbers { tab.click(line(1, number)) }
+  tab
+}
+
 pub fn open_logs(logs: [(Str, Str)]) -> BrowserTab {
   tab = open_log(logs[0].0, [logs[0].1])
   for (name, text) in logs[1..] {
@@ -115,3 +123,18 @@ pub fn copy_export(tab: BrowserTab) -> Text {
   tab.click("Close")
   tab.copied() else panic("nothing was copied")
 }
+
+// As in "E1 | *E3 E2", where a bar begins a step, and a star means "Arranged by hand".
+pub fn timeline(tab: BrowserTab) -> Text {
+  show_timeline(tab)
+  List
+    .filled_by(tab.count(css(".step")), i => {
+      step = ".step:nth-child({i + 1})"
+      star = if tab.has_text(css(step), "Arranged by hand") { "*" } else { "" }
+      star + tab.texts(css("{step} .quote .tag")).join(" ")
+    })
+    .join(" | ")
+}
+
+// How much of the order is known.
+pub fn summary(tab: BrowserTab) -> Text { tab.texts(css(".summary"))[0].cut_text(" Times are").0 }

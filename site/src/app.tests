@@ -1,20 +1,16 @@
 import test_tabs { css, open_tab }
-import ./page_helpers { fill_log, line, link, open_round_trip }
+import ./page_helpers { add_log, give_saved, line, link, open_round_trip, open_saved, save_as_file }
 
 with test_tabs
 
 test "an incident goes to another browser as a file, and a damaged file is refused" {
   tab = open_round_trip()
-  tab.click("More")
-  tab.click("Save the incident as a file")
-  saved = tab.downloads()[0]
+  saved = save_as_file(tab)
+  expect saved.name == "untitled-incident.incident.json"
 
-  other = open_tab("/", browser: "colleague")
-  other.add_file("cut.json", "application/json", saved.body[..100])
-  other.type(css("input[type=file]"), "cut.json")
-  expect other.is_visible("cut.json isn't an incident that this page saved.")
-  other.add_file(saved.name, "application/json", saved.body)
-  other.type(css("input[type=file]"), "untitled-incident.incident.json")
+  other = open_saved(saved.body[..100], browser: "colleague")
+  expect other.is_visible("saved.json isn't an incident that this page saved.")
+  give_saved(other, saved.body, name: saved.name)
   expect other.texts(css(".offset strong")) == ["29.999 s to 31.501 s behind"]
 }
 
@@ -34,10 +30,7 @@ test "turning to a phone's width keeps a half-pasted log, and everything fits" {
 test "on a phone, the way to the timeline stays in view however long the logs are" {
   tab = open_round_trip()
   tab.resize(360, 640)
-  for name in ["queue", "cache", "proxy"] {
-    tab.click("Add a log")
-    fill_log(tab, name, "10:00:00 up\n".repeat(40))
-  }
+  for name in ["queue", "cache", "proxy"] { add_log(tab, name, "10:00:00 up\n".repeat(40)) }
 
   tab.click(line(4, 1))
   expect tab.bounding_box(css(".results")).y > 640.0

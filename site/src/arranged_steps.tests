@@ -1,8 +1,9 @@
 // Arranging a step, followed from its buttons to the timeline, the chart and the export.
-import test_tabs { BrowserTab, css, open_blank_tab, open_tab }
+import test_tabs { BrowserTab, css, open_blank_tab }
 import ./read_back
 import ./page_helpers {
-  assume_close, copy_export, fill_log, line, link, open_marked, show_assumptions, summary, timeline,
+  add_log, assume_close, begin_editing_log, copy_export, fill_log, line, link, open_marked,
+  open_saved, save_as_file, show_assumptions, summary, timeline,
 }
 
 with test_tabs
@@ -68,8 +69,7 @@ test "an arrangement outlasts a note, a new name, another clock, a reload and a 
   tab = open_arranged()
   tab.click(line(1, 1))
   tab.type(css("#note"), "It began here")
-  tab.click("Options for db")
-  tab.click("Rename or add lines")
+  begin_editing_log(tab, "db")
   tab.type("Machine", "postgres")
   tab.click("Save")
   tab.type(css(".results select"), "queue")
@@ -78,10 +78,7 @@ test "an arrangement outlasts a note, a new name, another clock, a reload and a 
   tab.reload()
   expect agreed_order(tab) == "*E3 E1 E2"
 
-  for target in ["More", "Save the incident as a file"] { tab.click(target) }
-  other = open_tab("/", browser: "colleague")
-  other.add_file("saved.json", "application/json", tab.downloads()[0].body)
-  other.type(css("input[type=file]"), "saved.json")
+  other = open_saved(save_as_file(tab).body, browser: "colleague")
   expect agreed_order(other) == "*E3 E1 E2"
   other.click(line(1, 1))
   other.click("Remove highlight")
@@ -91,8 +88,7 @@ test "an arrangement outlasts a note, a new name, another clock, a reload and a 
 test "a new log's event joins an arranged step, and leaves its order alone" {
   set_time_limit(120s)
   tab = open_arranged()
-  tab.click("Add a log")
-  fill_log(tab, "cache", "2027-01-07 02:14:08.500 d")
+  add_log(tab, "cache", "2027-01-07 02:14:08.500 d")
   tab.click(line(4, 1))
   expect agreed_order(tab) == "*E3 E1 E2 E4"
 }

@@ -1,8 +1,8 @@
 // Assumptions, followed from the form to the timeline and the export.
-import test_tabs { BrowserTab, css, open_tab }
+import test_tabs { BrowserTab, css }
 import ./page_helpers {
-  assume_ahead, assume_close, assume_in_order, copy_export, fill_log, line, link, open_logs,
-  open_marked, show_assumptions, summary, timeline,
+  add_log, assume_ahead, assume_close, assume_in_order, copy_export, line, link, open_logs,
+  open_marked, open_saved, remove_log, save_as_file, show_assumptions, summary, timeline,
 }
 
 with test_tabs
@@ -32,11 +32,6 @@ fn change(tab: BrowserTab, label: Str, field: Str, text: Str) {
   tab.click("Edit {label}")
   tab.type(field, text)
   tab.click("Save")
-}
-
-fn remove_log(tab: BrowserTab, name: Str) {
-  tab.click("Options for {name}")
-  tab.click("Remove this log")
 }
 
 test "close clocks order a pair only by assumption, until a link makes the order known" {
@@ -83,18 +78,15 @@ test "an assumption outlasts one of its three logs, is saved, and doesn't cover 
   expect timeline(tab) == "E2 | E3"
   remove_log(tab, "queue")
   expect tab.is_visible("Assumptions (0)")
-  for target in ["Undo", "Undo", "More", "Save the incident as a file"] { tab.click(target) }
+  for _ in 0..2 { tab.click("Undo") }
 
-  other = open_tab("/", browser: "colleague")
-  other.add_file("saved.json", "application/json", tab.downloads()[0].body)
-  other.type(css("input[type=file]"), "saved.json")
+  other = open_saved(save_as_file(tab).body, browser: "colleague")
   for it in [tab, other] {
     expect timeline(it) == "E1 | E2 | E3"
     expect summary(it) == "3 events. 3 of 3 pairs are ordered only by assumption."
   }
 
-  other.click("Add a log")
-  fill_log(other, "cache", "2027-01-07 02:14:11.000 c")
+  add_log(other, "cache", "2027-01-07 02:14:11.000 c")
   expect offsets(other)[1..] == ["from 1 s behind to 1 s ahead", "any amount behind or ahead"]
 }
 

@@ -2,7 +2,7 @@
 import json
 import test_tabs { BrowserTab, css, open_tab }
 import ./incident { Id, Incident, MarkLink }
-import ./page_helpers { fill_log, line }
+import ./page_helpers { add_log, copy_export, give_saved, line }
 
 const edited =
   `{"created":"2027-03-01T09:00:00Z","logs":[[1,{"name":"web","lines":["10:00:00 a"]}],`
@@ -18,8 +18,7 @@ fn open_edited(was_kept: Bool) -> BrowserTab {
     tab.reload()
     tab.click("Untitled incident")
   } else {
-    tab.add_file("edited.json", "application/json", edited.bytes)
-    tab.type(css("input[type=file]"), "edited.json")
+    give_saved(tab, edited.bytes)
   }
 
   tab
@@ -29,17 +28,14 @@ test "a repeated name gets the first free ending" with test_tabs {
   tab = open_edited(each(false, true))
   expect tab.texts(css(".log .name")) == ["web", "web (3)", "web (2)"]
   expect tab.texts(css("#line-2-1 .note")) == ["It began here"]
-  tab.click("Export")
-  tab.click("Copy Markdown")
-  expect (try tab.copied()).contains("Compared with the clock of web:\n\n- **web (3)**: ")
+  expect copy_export(tab).contains("Compared with the clock of web:\n\n- **web (3)**: ")
 }
 
 test "a line can be highlighted and a log added, though the next ids were the largest"
     with test_tabs {
   tab = open_edited(each(false, true))
   tab.click(line(1, 1))
-  tab.click("Add a log")
-  fill_log(tab, "db", "10:00:00 d")
+  add_log(tab, "db", "10:00:00 d")
   tab.reload()
   expect tab.texts(css(".line .tag")) == ["E2", "E1"] and tab.count(css(".log")) == 4
   expect tab.texts(css("#line-2-1 .note")) == ["It began here"]

@@ -1,7 +1,7 @@
 // Everyday kinds of log, followed from the paste to the timeline.
-import test_tabs { BrowserTab, css, open_tab }
+import test_tabs { BrowserTab, css }
 import ./page_helpers {
-  assume_close, copy_export, line, link, open_app_log, open_marked, show_timeline,
+  assume_close, copy_export, line, link, open_app_log, open_marked, open_saved, show_timeline,
 }
 
 with test_tabs
@@ -51,9 +51,7 @@ const saved_incident =
     + `"reference":1,"next_log":2,"next_mark":3}`
 
 test "a saved incident keeps its highlights, notes and links, and its lines are timed afresh" {
-  tab = open_tab("/")
-  tab.add_file("saved.json", "application/json", saved_incident.bytes)
-  tab.type(css("input[type=file]"), "saved.json")
+  tab = open_saved(saved_incident)
   tab.reload()
   expect tab.texts(css(".when")) == ["02:14:05.000", "02:14:07.123"]
   expect tab.texts(css("#line-1-2 .note")) == ["It failed"]
@@ -70,9 +68,8 @@ test "a container's JSON lines keep their times, and are shown and quoted whole"
   expect tab.texts(css(".summary")) == [all_ordered(2)]
   expect tab.texts(css(".line .stamp")) == ["1799288045000", "1799288047123"]
   expect tab.texts(css(".line .text")).map(it => it.starts_with("web-1 ")) == [true, true]
-  tab.click("Export")
-  tab.click("Copy Markdown")
-  for text in texts { expect (try tab.copied()).contains("```\n{text}\n```") }
+  copied = copy_export(tab)
+  for text in texts { expect copied.contains("```\n{text}\n```") }
 }
 
 test "a container's indented line has no stamp, and a time before the bar is one" {

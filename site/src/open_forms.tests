@@ -1,9 +1,9 @@
 // Forms that are left open while another tab changes the incident.
 import json
-import test_tabs { BrowserTab, css, open_tab }
+import test_tabs { BrowserTab, css }
 import ./page_helpers {
-  assume_close, assume_in_order, db_log, fill_log, line, open_marked, open_two_logs,
-  show_assumptions,
+  add_log, assume_close, assume_in_order, begin_editing_log, db_log, line, open_marked, open_second,
+  open_two_logs, show_assumptions,
 }
 
 with test_tabs
@@ -12,20 +12,8 @@ const pasted = "2027-01-07 02:14:30 db second"
 const queued = "2027-01-07 02:14:10 queue first"
 const db_in_order = "In the log of db, each highlighted line came before those below it."
 
-fn open_second() -> BrowserTab {
-  tab = open_tab("/")
-  tab.click("Untitled incident")
-  tab
-}
-
-fn add_log(tab: BrowserTab, name: Str, text: Str) {
-  tab.click("Add a log")
-  fill_log(tab, name, text)
-}
-
 fn begin_editing_db(tab: BrowserTab) {
-  tab.click("Options for db")
-  tab.click("Rename or add lines")
+  begin_editing_log(tab, "db")
   tab.paste("Lines to add at the end", pasted)
 }
 

@@ -22,6 +22,21 @@ pub fn fill_log(tab: BrowserTab, name: Str, text: Str) {
   tab.click("Add log")
 }
 
+pub fn add_log(tab: BrowserTab, name: Str, text: Str) {
+  tab.click("Add a log")
+  fill_log(tab, name, text)
+}
+
+pub fn begin_editing_log(tab: BrowserTab, name: Str) {
+  tab.click("Options for {name}")
+  tab.click("Rename or add lines")
+}
+
+pub fn remove_log(tab: BrowserTab, name: Str) {
+  tab.click("Options for {name}")
+  tab.click("Remove this log")
+}
+
 pub fn open_log(name: Str, texts: [Str]) -> BrowserTab {
   tab = open_tab("/")
   tab.click("Paste your first log")
@@ -31,8 +46,7 @@ pub fn open_log(name: Str, texts: [Str]) -> BrowserTab {
 
 pub fn open_two_logs() -> BrowserTab {
   tab = open_log("web", [web_log])
-  tab.click("Add a log")
-  fill_log(tab, "db", db_log)
+  add_log(tab, "db", db_log)
   tab
 }
 
@@ -73,11 +87,33 @@ pub fn open_app_log(texts: [Str], only: [Int]? = none) -> BrowserTab {
 
 pub fn open_logs(logs: [(Str, Str)]) -> BrowserTab {
   tab = open_log(logs[0].0, [logs[0].1])
-  for (name, text) in logs[1..] {
-    tab.click("Add a log")
-    fill_log(tab, name, text)
-  }
+  for (name, text) in logs[1..] { add_log(tab, name, text) }
 
+  tab
+}
+
+// Another tab on the incident that the first has open.
+pub fn open_second() -> BrowserTab {
+  tab = open_tab("/")
+  tab.click("Untitled incident")
+  tab
+}
+
+pub fn save_as_file(tab: BrowserTab) -> test_tabs.TestFile {
+  tab.click("More")
+  tab.click("Save the incident as a file")
+  tab.downloads()[0]
+}
+
+// Chooses a saved incident's file on the first screen.
+pub fn give_saved(tab: BrowserTab, body: [u8], name: Str = "saved.json") {
+  tab.add_file(name, "application/json", body)
+  tab.type(css("input[type=file]"), name)
+}
+
+pub fn open_saved(body: [u8], browser: Str = "tab") -> BrowserTab {
+  tab = open_tab("/", browser: browser)
+  give_saved(tab, body)
   tab
 }
 

@@ -1,6 +1,6 @@
 // Logs in which a message quotes a time, followed from the paste to the timeline.
 import test_tabs { BrowserTab, css }
-import ./page_helpers { fill_log, line, link, open_app_log, open_log }
+import ./page_helpers { add_log, line, link, open_app_log, open_log }
 
 with test_tabs
 
@@ -40,8 +40,7 @@ test "the year in a journal's heading isn't its lines'" {
     "-- Logs begin at Mon 2026-03-02 10:00:00 UTC, end at Thu 2027-01-07 09:00:00 UTC. --",
     "Jan 07 02:14:07 db x",
   ])
-  tab.click("Add a log")
-  fill_log(tab, "web", "2027-01-07 02:14:08 x")
+  add_log(tab, "web", "2027-01-07 02:14:08 x")
   link(tab, line(1, 2), line(2, 1))
   expect tab.texts(css(".offset strong")) == ["at most 2 s ahead, or any amount behind"]
 }

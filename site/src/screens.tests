@@ -1,8 +1,9 @@
 // No claim can say what a view draws. So this opens made-up outages in the page, and compares the
 // screen with the export, which exports.tests compares with a model.
 import json
-import test_tabs { BrowserTab, css, open_tab }
+import test_tabs { BrowserTab, css }
 import ./exports { exported }
+import ./page_helpers { copy_export, open_saved }
 import ./read_back { Chapter, ids_in }
 import ./stories { Outage, Story }
 import ./wording
@@ -12,9 +13,7 @@ with test_tabs
 test "the screen shows what the export says" (story: Story) {
   set_time_limit(120s)
   outage = story.play()
-  tab = open_tab("/")
-  tab.add_file("outage.json", "application/json", json.encode(outage.incident).bytes)
-  tab.type(css("input[type=file]"), "outage.json")
+  tab = open_saved(json.encode(outage.incident))
 
   chapters = read_back.chapters(exported(outage.incident))
   contradictions = chapters.filter(it => it.heading.starts_with("Contradiction"))
@@ -30,9 +29,7 @@ test "the screen shows what the export says" (story: Story) {
     expect tab.count(css(".step, .chart, .offset")) == 0
   }
 
-  tab.click("Export")
-  tab.click("Copy Markdown")
-  expect tab.copied() == exported(outage.incident)
+  expect copy_export(tab) == exported(outage.incident)
 }
 
 fn tags(tab: BrowserTab, within: Str) -> List<Int> {

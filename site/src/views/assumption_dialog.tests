@@ -1,7 +1,7 @@
-import test_tabs { BrowserTab, css, open_tab }
+import test_tabs { BrowserTab, css }
 import ../page_helpers {
-  assume_ahead, assume_close, assume_in_order, open_logs, open_two_logs, show_assumptions,
-  show_timeline,
+  assume_ahead, assume_close, assume_in_order, begin_editing_log, open_logs, open_second,
+  open_two_logs, show_assumptions, show_timeline,
 }
 
 with test_tabs
@@ -18,8 +18,7 @@ test "each kind of assumption is put in words, follows a renamed log and outlast
   assume_close(tab, ["web", "db"], "0")
   assume_ahead(tab, "db", "-250ms", "1.5 s", "web")
   assume_in_order(tab, "db")
-  tab.click("Options for db")
-  tab.click("Rename or add lines")
+  begin_editing_log(tab, "db")
   tab.type("Machine", "pg")
   tab.click("Save")
   tab.reload()
@@ -72,8 +71,7 @@ test "an edit isn't lost or misapplied, whatever another tab does meanwhile" {
   set_time_limit(120s)
   first = open_two_logs()
   assume_in_order(first, "db")
-  second = open_tab("/")
-  second.click("Untitled incident")
+  second = open_second()
   show_assumptions(second)
   first.click("Edit A1")
   first.type("Reason (optional)", "one thread")

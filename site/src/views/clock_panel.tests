@@ -1,5 +1,5 @@
 import test_tabs { BrowserTab, css, open_tab }
-import ../page_helpers { fill_log, line, link, open_round_trip, open_two_logs }
+import ../page_helpers { add_log, line, link, open_log, open_round_trip, open_two_logs, remove_log }
 
 with test_tabs
 
@@ -22,8 +22,7 @@ test "another machine can be the reference, until its log is removed" {
   expect tab.texts(css(".offset strong")) == ["29.999 s to 31.501 s ahead"]
   expect tab.texts(css(".when"))[..2] == ["09:59:28.499 to 09:59:30.000", "09:59:30.000"]
 
-  tab.click("Options for db")
-  tab.click("Remove this log")
+  remove_log(tab, "db")
   expect tab.texts(css(".when")) == ["10:00:00.000", "10:00:02.000"]
 }
 
@@ -97,11 +96,8 @@ test "one slider pushes another as far as the links between them demand" {
 }
 
 test "a slider still works if a stamp is thousands of years off" {
-  tab = open_tab("/")
-  tab.click("Paste your first log")
-  fill_log(tab, "web", "2027-01-07 10:00:00 ask\nlease runs until 9999-12-31 23:59:59")
-  tab.click("Add a log")
-  fill_log(tab, "db", "2027-01-07 10:00:00 answer")
+  tab = open_log("web", ["2027-01-07 10:00:00 ask\nlease runs until 9999-12-31 23:59:59"])
+  add_log(tab, "db", "2027-01-07 10:00:00 answer")
   link(tab, line(1, 1), line(2, 1))
   link(tab, line(2, 1), line(1, 2))
   expect tab.value("Try an offset for db") == "50"

@@ -1,5 +1,5 @@
 import test_tabs { css }
-import ../page_helpers { line, link, open_marked, open_round_trip, open_two_logs }
+import ../page_helpers { copy_export, line, link, open_marked, open_round_trip, open_two_logs }
 
 with test_tabs
 
@@ -58,27 +58,21 @@ test "the timeline that's copied and downloaded quotes the evidence and admits i
   link(tab, line(1, 1), line(2, 1))
   tab.type("Note on E2", "It arrived")
   tab.click(line(1, 2))
-  tab.click("Export")
-  tab.click("Copy Markdown")
-  expect tab.copied() == expected
-  tab.click("Download")
+  expect copy_export(tab) == expected
+  for target in ["Export", "Download"] { tab.click(target) }
   expect tab.downloads().map(file => (file.name, file.text())) == [("db-down-7-1.md", expected)]
 }
 
 test "a contradiction is exported in place of a timeline, and a withdrawn link is owned up to" {
   tab = open_round_trip()
   link(tab, line(2, 3), line(1, 2))
-  tab.click("Export")
-  tab.click("Copy Markdown")
-  expect (try tab.copied()).lines().filter(it => it.starts_with("##"))
+  expect copy_export(tab).lines().filter(it => it.starts_with("##"))
     == ["## Contradiction 1", "### E1 → E2", "### E5 → E6"]
 
-  tab.click("Close")
   tab.click("Withdraw E5 → E6")
+  expect copy_export(tab).ends_with("counted\n\n- **E5** (db, line 3) → **E6** (web, line 2)\n")
   tab.click("Export")
   expect tab.has_text(css("dialog.export"), "## Timeline")
-  tab.click("Copy Markdown")
-  expect (try tab.copied()).ends_with("counted\n\n- **E5** (db, line 3) → **E6** (web, line 2)\n")
 }
 
 test "an export whose title has no word in it still gets a name" {

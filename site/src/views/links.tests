@@ -1,5 +1,5 @@
-import test_tabs { BrowserTab, css, open_tab }
-import ../page_helpers { line, link, open_round_trip, open_two_logs }
+import test_tabs { BrowserTab, css }
+import ../page_helpers { line, link, open_round_trip, open_saved, open_two_logs, remove_log }
 
 with test_tabs
 
@@ -24,8 +24,7 @@ test "a link that's abandoned is never completed" {
   tab.click("Cancel link")
   tab.click(line(2, 1))
   tab.click("Led to…")
-  tab.click("Options for db")
-  tab.click("Remove this log")
+  remove_log(tab, "db")
   tab.click(line(1, 2))
   expect link_ends(tab) == "" and tab.texts(css(".line .tag")) == ["E1", "E3"]
 }
@@ -69,15 +68,8 @@ const link_twice = `{"created":"2027-03-01T09:00:00Z","logs":[[1,{"name":"app","
   + `"marks":[[1,{"log":1,"line":0}],[2,{"log":1,"line":1}]],`
   + `"links":[{"cause":1,"effect":2},{"cause":1,"effect":2}],"next_log":2,"next_mark":3}`
 
-fn open_file(text: Str) -> BrowserTab {
-  tab = open_tab("/")
-  tab.add_file("twice.json", "application/json", text.bytes)
-  tab.type(css("input[type=file]"), "twice.json")
-  tab
-}
-
 test "a link that a file holds twice is shown once, and withdrawn at one click" {
-  tab = open_file(link_twice)
+  tab = open_saved(link_twice)
   expect tab.texts(css(".causes")) == ["caused by E1"]
   expect link_ends(tab) == "E1 E2"
   tab.click("Withdraw E1 → E2")
@@ -90,7 +82,7 @@ const line_marked_twice = `{"created":"2027-03-01T09:00:00Z","logs":[[1,{"name":
   + `[2,{"log":1,"line":0,"note":"two"}],[3,{"log":1,"line":1}]],"next_log":3,"next_mark":4}`
 
 test "a link goes to the highlight that was picked, though a file put another on its line" {
-  tab = open_file(line_marked_twice)
+  tab = open_saved(line_marked_twice)
   tab.click(line(1, 2))
   tab.click("Caused by…")
   tab.click(css(".entry .quote", showing: "two"))
@@ -98,7 +90,7 @@ test "a link goes to the highlight that was picked, though a file put another on
 }
 
 test "wherever a highlight is shown, picking it selects that one, and its line shows it" {
-  tab = open_file(line_marked_twice)
+  tab = open_saved(line_marked_twice)
   for place in [".chart-row", ".entry .quote"] {
     for id in [2, 1, 3, 2] {
       tab.click(css("{place} .tag", text: "E{id}"))

@@ -1,6 +1,6 @@
 // Files that are given to the form for a log.
 import test_tabs { BrowserTab, css, open_tab }
-import ../page_helpers { line, open_log }
+import ../page_helpers { begin_editing_log, line, open_log }
 
 with test_tabs
 
@@ -43,8 +43,7 @@ test "one file with no stamp keeps all of them out, and no incident is begun" {
 
 test "files that are added to a log are joined to it" {
   tab = open_log("app", ["2027-01-07 02:14:00 boot"])
-  tab.click("Options for app")
-  tab.click("Rename or add lines")
+  begin_editing_log(tab, "app")
   drop(tab, [web, db])
   tab.click("Save")
   expect tab.texts(css(".log .name")) == ["app"]

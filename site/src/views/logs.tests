@@ -1,5 +1,7 @@
 import test_tabs { css, open_tab }
-import ../page_helpers { fill_log, line, open_two_logs, web_log }
+import ../page_helpers {
+  add_log, begin_editing_log, line, open_log, open_second, open_two_logs, remove_log, web_log,
+}
 
 with test_tabs
 
@@ -29,8 +31,7 @@ test "a log is refused with a reason, and what was pasted stays" {
     ("queue", "hello", "No timestamps were found."),
   )
   tab = open_two_logs()
-  tab.click("Add a log")
-  fill_log(tab, name, text)
+  add_log(tab, name, text)
   expect tab.has_text(css("dialog .alert"), reason) and tab.value("Log lines") == text
   tab.click("Cancel")
   expect tab.count(css(".log")) == 2
@@ -48,23 +49,19 @@ test "a dropped file gives its name and its lines" {
 
 test "a log can be renamed, extended, folded and removed" {
   tab = open_two_logs()
-  tab.click("Options for web")
-  tab.click("Rename or add lines")
+  begin_editing_log(tab, "web")
   tab.type("Machine", "edge")
   tab.type("Lines to add at the end", "2027-01-07 10:01:00.000 restart")
   tab.click("Save")
   expect tab.count(css("#log-1 .line")) == 5
   tab.click(css(".log .name", text: "edge"))
   expect tab.count(css("#log-1 .line")) == 0
-  tab.click("Options for edge")
-  tab.click("Remove this log")
+  remove_log(tab, "edge")
   expect tab.texts(css(".log .name")) == ["db"]
 }
 
 test "clearing the filter shows a found line among its neighbors in a long log" {
-  tab = open_tab("/")
-  tab.click("Paste your first log")
-  fill_log(tab, "web", List.filled_by(5000, i => "10:00:00 request {i + 1}.").join("\n"))
+  tab = open_log("web", [List.filled_by(5000, i => "10:00:00 request {i + 1}.").join("\n")])
   tab.type("Filter the logs", "4321.")
   tab.click(line(1, 4321))
   tab.type("Filter the logs", "")
@@ -82,13 +79,10 @@ test "picking evidence in the timeline uncovers its line" {
 
 test "lines aren't lost if another tab removes the log that they're being added to" {
   first = open_two_logs()
-  second = open_tab("/")
-  second.click("Untitled incident")
-  first.click("Options for db")
-  first.click("Rename or add lines")
+  second = open_second()
+  begin_editing_log(first, "db")
   first.paste("Lines to add at the end", "2027-01-07 10:01:00.000 restart")
-  second.click("Options for db")
-  second.click("Remove this log")
+  remove_log(second, "db")
   expect first.is_visible("Another tab removed this log, so this will be a new one.")
   first.click(css("dialog button.primary"))
   expect first.texts(css(".log .name")) == ["web", "db"]
@@ -98,8 +92,7 @@ test "lines aren't lost if another tab removes the log that they're being added 
 test "pasted lines are saved, whatever another tab does while the dialog is open" {
   set_time_limit(120s)
   first = open_two_logs()
-  second = open_tab("/")
-  second.click("Untitled incident")
+  second = open_second()
   for target in each(["Add a log"].list(), ["Options for db", "Rename or add lines"].list()) {
     first.click(target)
   }

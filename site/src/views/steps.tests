@@ -1,5 +1,5 @@
-import test_tabs { css, open_tab }
-import ../page_helpers { fill_log, line, link, open_round_trip, open_two_logs }
+import test_tabs { css }
+import ../page_helpers { line, link, open_log, open_round_trip, open_two_logs }
 
 with test_tabs
 
@@ -45,9 +45,7 @@ test "an event during a round trip can't be ordered against the far end" {
 }
 
 test "lines that share a whole-second stamp aren't ordered, and keep their log's time zone" {
-  tab = open_tab("/")
-  tab.click("Paste your first log")
-  fill_log(tab, "nginx", "[08/Jan/2027:00:30:07 +0100] a\n[08/Jan/2027:00:30:07 +0100] b")
+  tab = open_log("nginx", ["[08/Jan/2027:00:30:07 +0100] a\n[08/Jan/2027:00:30:07 +0100] b"])
   tab.click(line(1, 2))
   tab.click(line(1, 1))
   expect tab.texts(css(".when"))[0] == "00:30:07.000 to 00:30:07.999"

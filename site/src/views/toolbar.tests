@@ -1,5 +1,5 @@
 import test_tabs { css, open_tab }
-import ../page_helpers { line, link, open_round_trip, open_two_logs }
+import ../page_helpers { line, link, open_round_trip, open_second, open_two_logs, remove_log }
 
 with test_tabs
 
@@ -19,8 +19,7 @@ test "undo takes back a whole note, and then a link with the highlight that it m
 
 test "undo brings back a log with its evidence, but doesn't reach into another incident" {
   tab = open_round_trip()
-  tab.click("Options for db")
-  tab.click("Remove this log")
+  remove_log(tab, "db")
   tab.press("ctrl+z")
   expect tab.texts(css(".offset strong")) == ["29.999 s to 31.501 s behind"]
   tab.click("All incidents")
@@ -40,8 +39,7 @@ test "a note and a link can be made from the keyboard" {
 
 test "two tabs share an incident, and neither can undo the other's work" {
   first = open_two_logs()
-  second = open_tab("/")
-  second.click("Untitled incident")
+  second = open_second()
   first.click(line(1, 1))
   first.click("Led to…")
   second.click(line(2, 3))
@@ -88,8 +86,7 @@ test "undo and redo pass through each text that a field was left with" {
 test "a log that's removed by mistake can be brought back after work on another incident" {
   first = open_round_trip()
   second = open_tab("/")
-  first.click("Options for db")
-  first.click("Remove this log")
+  remove_log(first, "db")
   second.click("Explore an example")
   expect first.is_enabled("Undo")
   first.click("Undo")

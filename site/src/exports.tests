@@ -79,9 +79,17 @@ test "the export says what the model does, whatever the links, zones and assumpt
   }
 }
 
-// This doesn't go by the model, but by what really happened.
-test "if nothing false stands, the export reads forward in time, or admits a doubt" (story: Story) {
-  var outage = story.play()
+// Plays a story, and withdraws all that's false in it. If a log has whole dates to lend, it mustn't
+// matter that the incident was begun decades from the outage.
+fn play_truthfully(story: Story, is_begun_far_off: Bool) -> Outage {
+  most_events = each(0, 12)
+  has_whole_dates = story.servers.any(it => it.format is :iso | :apache | :json)
+  var outage = if is_begun_far_off and has_whole_dates {
+    story.play(most_events: most_events, begun: 0)
+  } else {
+    story.play(most_events: most_events)
+  }
+
   for link in outage.standing() {
     if outage.fact(link.cause).truth > outage.fact(link.effect).truth {
       outage.incident.withdraw(link.cause, link.effect)
@@ -92,6 +100,38 @@ test "if nothing false stands, the export reads forward in time, or admits a dou
     if not it.is_true { outage.incident.set_withdrawn(it.id, true) }
   }
 
+  outage
+}
+
+fn includes(range: Range, value: Int) -> Bool {
+  (range.low else value) <= value <= (range.high else value)
+}
+
+// These two don't go by the model, but by what really happened.
+test "if nothing false stands, each range holds the true offset or time" (
+  story: Story,
+  is_begun_far_off: Bool,
+) {
+  outage = play_truthfully(story, is_begun_far_off)
+  found =
+    conclusions.draw(outage.incident).compiled else panic("the truth was called a contradiction")
+  base = outage.leads[outage.reference]
+  expect found.offsets.size == 2 and found.entries.size == outage.facts.size
+  for offset in found.offsets {
+    expect includes(offset.range, outage.leads[offset.clock] - base)
+  }
+
+  for entry in found.entries {
+    expect includes(entry.time, outage.fact(entry.exhibit.id).truth + base)
+    expect entry.causes.all(cause => not entry.unordered.has(cause))
+  }
+}
+
+test "if nothing false stands, the export reads forward in time, or admits a doubt" (
+  story: Story,
+  is_begun_far_off: Bool,
+) {
+  outage = play_truthfully(story, is_begun_far_off)
   timeline =
     try read_back.chapters(exported(outage.incident)).first_where(it => it.heading == "Timeline")
   cited = timeline.sections.flat_map(it => it.citations)

@@ -90,6 +90,7 @@ pub data Stated {
 pub data Fact { id: Id, host: Host, line: Size, text: Text, truth: Int, reading: Range }
 
 // `zone` is the one that the reference's first line names, if any. `arranged` has the newest first.
+// `leads` has how far ahead each clock really was.
 pub data Outage {
   incident: Incident,
   facts: List<Fact>,
@@ -98,6 +99,7 @@ pub data Outage {
   arranged: List<List<Id>>,
   reference: Host,
   zone: Int?,
+  leads: List<Int>,
 }
 
 // Two seconds before a new year, in milliseconds, so that stamps have to roll over.
@@ -129,9 +131,10 @@ fn Server.reading(self, now: Int) -> Range {
   Range { low, high: low + @format.tick * millisecond - 1 }
 }
 
-pub fn Story.play(self) -> Outage {
+// `begun` is when the incident was, in milliseconds.
+pub fn Story.play(self, most_events: Size = 9, begun: Int = start) -> Outage {
   // A log and a mark that have gone keep ids from matching positions.
-  var incident = Incident(Moment.from_ms(start))
+  var incident = Incident(Moment.from_ms(begun))
   gone = incident.add_log("gone", ["10:00:00 gone"])
   _ = incident.highlight(gone, 0)
   incident.remove_log(gone)
@@ -148,7 +151,7 @@ pub fn Story.play(self) -> Outage {
 
   var facts = List<Fact>(), links = List<MarkLink>(), now = start
   var last_stamped = @servers.map(server => server.reading(start))
-  for event in [@first] + @more.first_items(8) {
+  for event in ([@first] + @more).first_items(most_events) {
     now += event.pause
     server = @servers[event.host]
     if event.has_stamp { last_stamped[event.host] = server.reading(now) }
@@ -176,7 +179,8 @@ pub fn Story.play(self) -> Outage {
 
   var arranged = List<List<Id>>()
   for ranks in @shuffles {
-    ranked = List.filled_by(facts.size, i => (ranks[i], facts[i].id)).filter(it => it.0 is not none)
+    count = min(facts.size, ranks.size)
+    ranked = List.filled_by(count, i => (ranks[i], facts[i].id)).filter(it => it.0 is not none)
     order: List<Id> = ranked.sorted_by(it => it.0 else 0).map(it => it.1)
     if order.size < 2 { continue }
     incident.arrange(order)
@@ -188,7 +192,8 @@ pub fn Story.play(self) -> Outage {
   server = @servers[reference]
   is_named = server.format is :iso | :apache
   zone: Int? = if is_named { server.zone_minutes(false) * minute } else { none }
-  Outage { incident, facts, links, stated, arranged, reference, zone }
+  leads = @servers.map(it => it.lead() * millisecond)
+  Outage { incident, facts, links, stated, arranged, reference, zone, leads }
 }
 
 // How far ahead its clock is, in milliseconds.

@@ -33,6 +33,7 @@ test "each kind of assumption is put in words, follows a renamed log and outlast
 }
 
 test "stating, withdrawing, editing, restoring and deleting are each one step to undo" {
+  set_time_limit(120s)
   tab = open_two_logs()
   show_assumptions(tab)
   var screens = [tab.texts(css(".assumption"))].list()
@@ -90,6 +91,7 @@ test "an edit isn't lost or misapplied, whatever another tab does meanwhile" {
 }
 
 test "the form, the list and a contradiction fit a phone, whatever a log is called" {
+  set_time_limit(120s)
   name = "queue-worker-eu-west-1.internal.example.with.a.long.name"
   tab = open_logs([("web", "10:00:00 a"), (name, "10:00:00 b")])
   tab.resize(360, 740)

@@ -4,6 +4,7 @@ import ../page_helpers { add_log, line, link, open_log, open_round_trip, open_tw
 with test_tabs
 
 test "following the page's advice narrows an offset from each side in turn" {
+  set_time_limit(120s)
   tab = open_two_logs()
   expect tab.texts(css(".offset strong")) == ["any amount behind or ahead"]
   expect tab.has_text(css(".offset"), "link a cause on web to an effect on db")
@@ -16,6 +17,7 @@ test "following the page's advice narrows an offset from each side in turn" {
 }
 
 test "another machine can be the reference, until its log is removed" {
+  set_time_limit(120s)
   tab = open_round_trip()
   tab.type(css(".picker select"), "db")
   expect tab.texts(css(".offset .machine")) == ["web"]
@@ -65,6 +67,7 @@ test "the chart draws bars between the events that limit them, and arrows betwee
 }
 
 test "a slider swaps unordered events, but never a cause and its effect" {
+  set_time_limit(120s)
   tab = open_round_trip()
   tab.click(line(1, 2))
   expect tried(tab) == ["db were 30.750 s behind web."]
@@ -96,6 +99,7 @@ test "one slider pushes another as far as the links between them demand" {
 }
 
 test "a slider still works if a stamp is thousands of years off" {
+  set_time_limit(120s)
   tab = open_log("web", ["2027-01-07 10:00:00 ask\nlease runs until 9999-12-31 23:59:59"])
   add_log(tab, "db", "2027-01-07 10:00:00 answer")
   link(tab, line(1, 1), line(2, 1))

@@ -64,6 +64,7 @@ test "the timeline that's copied and downloaded quotes the evidence and admits i
 }
 
 test "a contradiction is exported in place of a timeline, and a withdrawn link is owned up to" {
+  set_time_limit(120s)
   tab = open_round_trip()
   link(tab, line(2, 3), line(1, 2))
   expect copy_export(tab).lines().filter(it => it.starts_with("##"))

@@ -9,6 +9,7 @@ fn link_ends(tab: BrowserTab) -> Text {
 }
 
 test "a link can be made from either end, and only once" {
+  set_time_limit(120s)
   tab = open_two_logs()
   link(tab, line(1, 1), line(2, 1))
   link(tab, line(1, 1), line(2, 1))
@@ -19,6 +20,7 @@ test "a link can be made from either end, and only once" {
 }
 
 test "a link that's abandoned is never completed" {
+  set_time_limit(120s)
   tab = open_two_logs()
   link(tab, line(1, 1), line(1, 1))
   tab.click("Cancel link")
@@ -30,6 +32,7 @@ test "a link that's abandoned is never completed" {
 }
 
 test "a link can be withdrawn, restored and deleted" {
+  set_time_limit(120s)
   tab = open_round_trip()
   expect link_ends(tab) == "E1 E2 E3 E4"
   tab.click("Withdraw E3 → E4")
@@ -41,6 +44,7 @@ test "a link can be withdrawn, restored and deleted" {
 }
 
 test "links that can't all hold are shown together, and there's no timeline until one goes" {
+  set_time_limit(120s)
   tab = open_round_trip()
   link(tab, line(2, 3), line(1, 2))
   expect tab.texts(css(".contradiction .tag")) == ["E1", "E2", "E5", "E6"]

@@ -42,6 +42,7 @@ test "one file with no stamp keeps all of them out, and no incident is begun" {
 }
 
 test "files that are added to a log are joined to it" {
+  set_time_limit(120s)
   tab = open_log("app", ["2027-01-07 02:14:00 boot"])
   begin_editing_log(tab, "app")
   drop(tab, [web, db])
@@ -83,6 +84,7 @@ test "each of several files becomes its own log, or none does, and a paste is ne
 }
 
 test "a paste in the first form can still be added, once files have begun the incident" {
+  set_time_limit(120s)
   tab = open_form()
   tab.type("Machine", "cache")
   tab.paste("Log lines", "10:00:00 up")

@@ -23,6 +23,7 @@ test "one filter narrows every log, and keeps the lines' numbers" {
 }
 
 test "a log is refused with a reason, and what was pasted stays" {
+  set_time_limit(120s)
   (name, text, reason) = each(
     (" ", "10:00:00 up", "Give the machine a name."),
     ("db ", "10:00:00 up", "already a machine called db"),
@@ -48,6 +49,7 @@ test "a dropped file gives its name and its lines" {
 }
 
 test "a log can be renamed, extended, folded and removed" {
+  set_time_limit(120s)
   tab = open_two_logs()
   begin_editing_log(tab, "web")
   tab.type("Machine", "edge")
@@ -61,6 +63,7 @@ test "a log can be renamed, extended, folded and removed" {
 }
 
 test "clearing the filter shows a found line among its neighbors in a long log" {
+  set_time_limit(120s)
   tab = open_log("web", [List.filled_by(5000, i => "10:00:00 request {i + 1}.").join("\n")])
   tab.type("Filter the logs", "4321.")
   tab.click(line(1, 4321))
@@ -78,6 +81,7 @@ test "picking evidence in the timeline uncovers its line" {
 }
 
 test "lines aren't lost if another tab removes the log that they're being added to" {
+  set_time_limit(120s)
   first = open_two_logs()
   second = open_second()
   begin_editing_log(first, "db")

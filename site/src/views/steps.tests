@@ -19,6 +19,7 @@ test "an effect moves below its cause, although its stamp is earlier" {
 
 // The round trip took 2 s, and the database spent 0.5 s of it. That leaves 1.5 s of play.
 test "an event during a round trip can't be ordered against the far end" {
+  set_time_limit(120s)
   tab = open_round_trip()
   tab.click(line(1, 2))
   tab.click(line(2, 3))

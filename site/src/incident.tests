@@ -83,7 +83,7 @@ test "a link that a file repeats is read once, and stands if any copy does" (
   expect json.try_decode<Incident>(json.encode(opened)) == opened
 }
 
-test "an older file gains only its lack of assumptions and arrangements, and is refused if it would count to an id in use" {
+test "an older file gets defaults for the fields it lacks, and is refused if it would count to an id in use" {
   saved =
     `{"title":"","created":"1970-01-01T00:00:00.000Z","logs":[[1,{"name":"web","lines":["a"]}]],`
       + `"marks":[[1,{"log":1,"line":0,"note":""}]],"links":[],"reference":1,"next_log":4,"next_mark":7}`

@@ -1,9 +1,9 @@
-// Forms that are left open while another tab changes the incident.
+// Forms and half-made links that are left open while another tab changes the incident.
 import json
 import test_tabs { BrowserTab, css }
 import ./page_helpers {
   add_log, assume_close, assume_in_order, begin_editing_log, db_log, line, open_marked, open_second,
-  open_two_logs, show_assumptions,
+  open_two_logs, remove_log, show_assumptions,
 }
 
 with test_tabs
@@ -29,6 +29,41 @@ fn logs(tab: BrowserTab) -> List<(Text, List<Text>)> {
   tab.texts(css(".log .name")).map(name => (name, tab.texts(css("[aria-label={name}] .text"))))
 }
 
+test "lines aren't lost if another tab removes the log that they're being added to" {
+  set_time_limit(120s)
+  first = open_two_logs()
+  second = open_second()
+  begin_editing_log(first, "db")
+  first.paste("Lines to add at the end", pasted)
+  remove_log(second, "db")
+  expect first.is_visible("Another tab removed this log, so this will be a new one.")
+  save(first)
+  expect first.texts(css(".log .name")) == ["web", "db"]
+  expect first.texts(css("#log-3 .text")) == [pasted]
+}
+
+test "pasted lines are saved, whatever another tab does while the dialog is open" {
+  set_time_limit(120s)
+  first = open_two_logs()
+  second = open_second()
+  for target in each(["Add a log"].list(), ["Options for db", "Rename or add lines"].list()) {
+    first.click(target)
+  }
+
+  first.type("Machine", "replica")
+  first.paste(css("dialog textarea"), pasted)
+  meanwhile: List<Text> = each(
+    [line(2, 1)],
+    ["Options for db", "Remove this log"],
+    ["All incidents", "Delete Untitled incident", "Delete"],
+  )
+  for target in meanwhile { second.click(target) }
+
+  save(first)
+  first.reload()
+  expect first.texts(css("[aria-label=replica] .text")).last() == pasted
+}
+
 test "lines for a log that was undone don't go to the log that was added next" {
   set_time_limit(120s)
   (first, second) = (open_two_logs(), open_second())
@@ -39,6 +74,28 @@ test "lines for a log that was undone don't go to the log that was added next" {
   save(second)
   expect first.texts(css(".log .name")) == ["web", "queue", "db"]
   expect logs(first)[1].1 == [queued] and logs(first)[2].1 == [pasted]
+}
+
+test "an edit isn't lost or misapplied, whatever another tab does meanwhile" {
+  set_time_limit(120s)
+  first = open_two_logs()
+  assume_in_order(first, "db")
+  second = open_second()
+  show_assumptions(second)
+  first.click("Edit A1")
+  first.type("Reason (optional)", "one thread")
+  (meanwhile, labels, withdrawn): (List<Text>, List<Text>, Int) = each(
+    (["Withdraw A1"], ["A1"], 1),
+    (["Delete A1"], ["A2"], 0),
+    (["Options for db", "Remove this log"], [], 0),
+  )
+  for target in meanwhile { second.click(target) }
+
+  first.click("Save")
+  expect first.count(css("dialog [role=alert]")) == 1 - labels.size
+  expect second.texts(css(".assumption .label")) == labels
+  expect second.count(css(".reason")) == labels.size
+    and second.count(css(".withdrawn")) == withdrawn
 }
 
 test "an edit of an assumption that was undone doesn't replace the next to have its label" {
@@ -105,7 +162,7 @@ test "saving the form for a log changes that very log, or else adds one and chan
   stored = versions(tab, moves, move => match move {
     :undo => tab.click("Undo")
     :redo => tab.click("Redo")
-    :remove => for target in ["Options for db", "Remove this log"] { tab.click(target) }
+    :remove => remove_log(tab, "db")
     :add => add_log(tab, "queue", queued)
     :add_twin => add_log(tab, "db", db_log)
   })

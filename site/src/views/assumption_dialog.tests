@@ -1,7 +1,7 @@
 import test_tabs { BrowserTab, css }
 import ../page_helpers {
-  assume_ahead, assume_close, assume_in_order, begin_editing_log, open_logs, open_second,
-  open_two_logs, show_assumptions, show_timeline,
+  assume_ahead, assume_close, assume_in_order, begin_editing_log, open_logs, open_two_logs,
+  show_assumptions, show_timeline,
 }
 
 with test_tabs
@@ -66,28 +66,6 @@ test "an assumption is refused with a reason, and what was typed stays" {
   expect tab.value("Within") == "1 s"
   tab.click("Cancel")
   expect tab.is_visible("Assumptions (0)")
-}
-
-test "an edit isn't lost or misapplied, whatever another tab does meanwhile" {
-  set_time_limit(120s)
-  first = open_two_logs()
-  assume_in_order(first, "db")
-  second = open_second()
-  show_assumptions(second)
-  first.click("Edit A1")
-  first.type("Reason (optional)", "one thread")
-  (meanwhile, labels, withdrawn): (List<Text>, List<Text>, Int) = each(
-    (["Withdraw A1"], ["A1"], 1),
-    (["Delete A1"], ["A2"], 0),
-    (["Options for db", "Remove this log"], [], 0),
-  )
-  for target in meanwhile { second.click(target) }
-
-  first.click("Save")
-  expect first.count(css("dialog [role=alert]")) == 1 - labels.size
-  expect second.texts(css(".assumption .label")) == labels
-  expect second.count(css(".reason")) == labels.size
-    and second.count(css(".withdrawn")) == withdrawn
 }
 
 test "the form, the list and a contradiction fit a phone, whatever a log is called" {

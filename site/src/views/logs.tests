@@ -1,6 +1,6 @@
 import test_tabs { css, open_tab }
 import ../page_helpers {
-  add_log, begin_editing_log, line, open_log, open_second, open_two_logs, remove_log, web_log,
+  add_log, begin_editing_log, line, open_log, open_two_logs, remove_log, web_log,
 }
 
 with test_tabs
@@ -78,39 +78,4 @@ test "picking evidence in the timeline uncovers its line" {
   tab.type("Filter the logs", "reply")
   tab.click(css(".entry .quote"))
   expect tab.is_visible(line(2, 3)) and tab.value("Filter the logs") == ""
-}
-
-test "lines aren't lost if another tab removes the log that they're being added to" {
-  set_time_limit(120s)
-  first = open_two_logs()
-  second = open_second()
-  begin_editing_log(first, "db")
-  first.paste("Lines to add at the end", "2027-01-07 10:01:00.000 restart")
-  remove_log(second, "db")
-  expect first.is_visible("Another tab removed this log, so this will be a new one.")
-  first.click(css("dialog button.primary"))
-  expect first.texts(css(".log .name")) == ["web", "db"]
-  expect first.texts(css("#log-3 .text")) == ["2027-01-07 10:01:00.000 restart"]
-}
-
-test "pasted lines are saved, whatever another tab does while the dialog is open" {
-  set_time_limit(120s)
-  first = open_two_logs()
-  second = open_second()
-  for target in each(["Add a log"].list(), ["Options for db", "Rename or add lines"].list()) {
-    first.click(target)
-  }
-
-  first.type("Machine", "replica")
-  first.paste(css("dialog textarea"), "2027-01-07 10:01:00.000 restart")
-  meanwhile: List<Text> = each(
-    [line(2, 1)],
-    ["Options for db", "Remove this log"],
-    ["All incidents", "Delete Untitled incident", "Delete"],
-  )
-  for target in meanwhile { second.click(target) }
-
-  first.click(css("dialog button.primary"))
-  first.reload()
-  expect first.texts(css("[aria-label=replica] .text")).last() == "2027-01-07 10:01:00.000 restart"
 }

@@ -15,9 +15,9 @@ pub data Conclusions {
   all_machines: List<Machine>,
   evidence: List<Exhibit>,
   outcome: Outcome,
-  // This is in the page's own order, and `compiled` is what's shown.
-  unarranged: Report?,
-  compiled: Report?,
+  // The report in the page's own order, and as it's shown, with any steps arranged by hand.
+  in_own_order: Report?,
+  shown: Report?,
 }
 
 pub fn draw(outage: Incident) -> Conclusions {
@@ -38,24 +38,24 @@ pub fn draw(outage: Incident) -> Conclusions {
   // There's a timeline exactly when some offsets satisfy all the links and assumptions that stand.
   claim (result.outcome is :consistent(_, _))
     == any scenario: Scenario { believes(outage, evidence, scenario) }
-  claim (result.compiled is not none) == (result.outcome is :consistent(_, _) and count > 0)
+  claim (result.shown is not none) == (result.outcome is :consistent(_, _) and count > 0)
 
-  claim if result.compiled is some(found) { report.lists_each(found.entries, evidence) }
-  claim if result.compiled is some(found) { keeps_causes(outage, found.entries) }
-  claim if result.compiled is some(found) { reads_forward(outage, evidence, found.entries) }
-  claim if result.compiled is some(found) { admits_doubts(outage, evidence, found.entries) }
-  claim if result.compiled is some(found) { tells_belief_apart(outage, evidence, found.entries) }
-  claim if result.compiled is some(found) { covers_all(outage, evidence, found) }
+  claim if result.shown is some(found) { report.lists_each(found.entries, evidence) }
+  claim if result.shown is some(found) { keeps_causes(outage, found.entries) }
+  claim if result.shown is some(found) { reads_forward(outage, evidence, found.entries) }
+  claim if result.shown is some(found) { admits_doubts(outage, evidence, found.entries) }
+  claim if result.shown is some(found) { tells_belief_apart(outage, evidence, found.entries) }
+  claim if result.shown is some(found) { covers_all(outage, evidence, found) }
 
   // Arranging only changes the order within the steps that say so. With no arrangement, none does.
-  claim if result.compiled is some(found) {
-    result.unarranged is some(own)
+  claim if result.shown is some(found) {
+    result.in_own_order is some(own)
       and found.only_reorders(own)
       and (found.by_hand.is_empty() or not outage.arrangements.is_empty())
   }
 
   // It names just the assumptions that stand.
-  claim if result.compiled is some(found) {
+  claim if result.shown is some(found) {
     every id: Id {
       found.rests_on.has(id) == (outage.assumptions.get(id)?.is_withdrawn == false)
     }
@@ -68,7 +68,7 @@ pub fn draw(outage: Incident) -> Conclusions {
   }
 
   // Times are by the clock that was chosen, or else by the first.
-  claim if result.compiled is some(found) {
+  claim if result.shown is some(found) {
     if outage.logs.has(outage.reference) {
       outage.logs.keys().get(found.reference) == outage.reference
     } else {
@@ -93,14 +93,14 @@ pub fn draw(outage: Incident) -> Conclusions {
   }
 
   // Nor does the report say less than follows: its steps are the smallest, and its times exact.
-  claim if result.outcome is :consistent(_, believed) and result.unarranged is some(found) {
+  claim if result.outcome is :consistent(_, believed) and result.in_own_order is some(found) {
     is_given(believed, outage, evidence)
       and are_stated(believed.assumed, outage, evidence)
       and report.is_timeline(found.entries, believed, evidence, found.reference)
   }
 
   // Every other machine has its offset, and that's exact too.
-  claim if result.outcome is :consistent(_, believed) and result.compiled is some(found) {
+  claim if result.outcome is :consistent(_, believed) and result.shown is some(found) {
     machines.reference(result.all_machines, outage.reference) is some(base)
       and report.are_offsets(
         found.offsets,
@@ -117,20 +117,20 @@ pub fn draw(outage: Incident) -> Conclusions {
   assumed = exhibits.beliefs_of(outage.logs.keys(), gathered, outage.assumptions)
   outcome = contradictions.weigh_assumptions(by_links, assumed)
   reference = machines.reference(all_machines, outage.reference)
-  unarranged = report.of(outcome, gathered, all_machines, reference)
-  compiled = report.arranged(unarranged, outcome, outage.arrangements)
+  in_own_order = report.in_own_order(outcome, gathered, all_machines, reference)
+  shown = report.arranged(in_own_order, outcome, outage.arrangements)
   proof same_beliefs(outage, gathered, assumed)
   proof if by_links is :consistent(known, _) { same_scenarios(outage, gathered, known) }
   proof if outcome is :consistent(known, believed)
-      and compiled is some(found)
-      and unarranged is some(own) {
+      and shown is some(found)
+      and in_own_order is some(own) {
     report.still_agrees(found.entries, own.entries, believed, gathered)
     report_is_faithful(outage, gathered, believed, found.entries)
     marks_are_faithful(outage, gathered, known, believed, found.entries)
     ranges_are_faithful(outage, gathered, believed, found)
   }
 
-  Conclusions { all_machines, evidence: gathered, outcome, unarranged, compiled }
+  Conclusions { all_machines, evidence: gathered, outcome, in_own_order, shown }
 }
 
 // An effect never appears before its marked cause, and it names just the causes that it has.

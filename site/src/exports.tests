@@ -35,7 +35,7 @@ pub fn exported(incident: Incident) -> Text {
     incident,
     found.all_machines,
     found.evidence,
-    found.compiled else panic("there's no report"),
+    found.shown else panic("there's no report"),
   )
 }
 
@@ -113,8 +113,7 @@ test "if nothing false stands, each range holds the true offset or time" (
   is_begun_far_off: Bool,
 ) {
   outage = play_truthfully(story, is_begun_far_off)
-  found =
-    conclusions.draw(outage.incident).compiled else panic("the truth was called a contradiction")
+  found = conclusions.draw(outage.incident).shown else panic("the truth was called a contradiction")
   base = outage.leads[outage.reference]
   expect found.offsets.size == 2 and found.entries.size == outage.facts.size
   for offset in found.offsets {

@@ -108,7 +108,7 @@ test "a move swaps just two neighbors, a reset restores just its step, and nothi
 
     found = conclusions.draw(incident)
     :consistent(_, believed) = found.outcome else return
-    shown = try found.compiled
+    shown = try found.shown
     entry = shown.entries[Int(pick) % shown.entries.size]
     step = shown.steps()[entry.step - 1]
     at = Size(try step.find(entry))
@@ -124,7 +124,7 @@ test "a move swaps just two neighbors, a reset restores just its step, and nothi
     }
 
     expect read_back.steps(exported(incident)) == expected
-    by_hand = (try conclusions.draw(incident).compiled).by_hand
+    by_hand = (try conclusions.draw(incident).shown).by_hand
     expect by_hand.has(entry.step) == (move is not none)
     expect by_hand.filter(it => it != entry.step) == shown.by_hand.filter(it => it != entry.step)
   }

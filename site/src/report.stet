@@ -43,14 +43,20 @@ pub type Report {
 }
   claim counts_up_from(1, @entries)
 
-// There's none while there's a contradiction, since any timeline would break some part of that.
-pub fn of(outcome: Outcome, evidence: [Exhibit], all: [Machine], reference: Machine?) -> Report? {
+// The report in the page's own order. There's none while there's a contradiction, since any
+// timeline would break some part of that.
+pub fn in_own_order(
+  outcome: Outcome,
+  evidence: [Exhibit],
+  all: [Machine],
+  reference: Machine?,
+) -> Report? {
   :consistent(known, believed) = outcome else return none
   compile(known, believed, evidence, all, try reference)
 }
 
-// Arranging comes last, so that nothing else can depend on it. The day that times are given by, for
-// one, is that of the first event in the page's own order.
+// The report that's shown. Arranging comes last, so that nothing else can depend on it. The day
+// that times are given by, for one, is that of the first event in the page's own order.
 pub fn arranged(own: Report?, outcome: Outcome, all: [Arrangement]) -> Report? {
   :consistent(_, believed) = outcome else return none
   (try own).rearranged(believed, all)
@@ -88,7 +94,7 @@ fn Report.rearranged(self, believed: Clocks, all: [Arrangement]) -> Report {
 }
 
 // All that it gives goes by `believed`. `known` only tells which orders need no assumption.
-pub fn compile(
+fn compile(
   known: Clocks,
   believed: Clocks,
   evidence: [Exhibit],
@@ -154,7 +160,7 @@ fn entries_of(
     every entry in result { marks_assumed(entry, known, believed, evidence) }
   }
 
-  timeline.arrange(believed).map(place => entry_at(place, known, believed, evidence, reference))
+  timeline.own_order(believed).map(place => entry_at(place, known, believed, evidence, reference))
 }
 
 fn entry_at(
@@ -329,11 +335,11 @@ proof fn goes_on(done: [Entry], next: [Entry], own: [Entry], believed: Clocks) {
 }
 
 // Any order will do, so long as it has no event below one that it came before.
-pub proof fn still_agrees(shown: [Entry], own: [Entry], known: Clocks, evidence: [Exhibit]) {
-  require agrees_with(own, known, evidence) and is_permutation(shown, own)
-  require listing.is_truthful(shown, known)
+pub proof fn still_agrees(shown: [Entry], own: [Entry], believed: Clocks, evidence: [Exhibit]) {
+  require agrees_with(own, believed, evidence) and is_permutation(shown, own)
+  require listing.is_truthful(shown, believed)
   require every i, entry in shown { entry.step == own[i].step }
-  claim agrees_with(shown, known, evidence)
+  claim agrees_with(shown, believed, evidence)
 }
 
 pub spec fn lists_each(entries: [Entry], evidence: [Exhibit]) -> Bool {
@@ -344,50 +350,50 @@ pub spec fn lists_each(entries: [Entry], evidence: [Exhibit]) -> Bool {
 // The order and the steps are the rules', and each entry has its own event's facts.
 pub spec fn is_timeline(
   entries: [Entry],
-  known: Clocks,
+  believed: Clocks,
   evidence: [Exhibit],
   reference: Size,
 ) -> Bool {
-  row = timeline.arrange(known)
+  row = timeline.own_order(believed)
   entries.size == row.size and every i, entry in entries {
-    entry.step == row[i].step and describes(entry, row[i].event, known, evidence, reference)
+    entry.step == row[i].step and describes(entry, row[i].event, believed, evidence, reference)
   }
 }
 
 pub spec fn describes(
   entry: Entry,
   event: Size,
-  known: Clocks,
+  believed: Clocks,
   evidence: [Exhibit],
   reference: Size,
 ) -> Bool {
-  event < evidence.size == known.events.size
+  event < evidence.size == believed.events.size
     and entry.exhibit == evidence[event]
-    and known.spans(entry.time, reference, known.count + event)
+    and believed.spans(entry.time, reference, believed.count + event)
     and names(
       entry.causes,
       evidence,
-      known.links.filter(it => it.effect == event).map(it => it.cause),
+      believed.links.filter(it => it.effect == event).map(it => it.cause),
     )
-    and names(entry.unordered, evidence, timeline.unordered_with(known, event))
+    and names(entry.unordered, evidence, timeline.unordered_with(believed, event))
 }
 
 // What the rules claim of events and positions, for a reader who has entries and ids.
-pub spec fn agrees_with(entries: [Entry], known: Clocks, evidence: [Exhibit]) -> Bool {
-  evidence.size == known.events.size and every i, first in entries {
+pub spec fn agrees_with(entries: [Entry], believed: Clocks, evidence: [Exhibit]) -> Bool {
+  evidence.size == believed.events.size and every i, first in entries {
     a = first.exhibit.position
     evidence.get(a) == first.exhibit and every j, then in entries {
       b = then.exhibit.position
-      is_linked = known.links.has(Link { cause: a, effect: b })
+      is_linked = believed.links.has(Link { cause: a, effect: b })
       b < evidence.size
         and then.causes.has(first.exhibit.id) == is_linked
         and (i < j or not is_linked)
         and if i < j {
           a != b
-            and not known.is_before(b, a)
-            and first.unordered.has(then.exhibit.id) != known.is_before(a, b)
-            and then.unordered.has(first.exhibit.id) != known.is_before(a, b)
-            and (first.step == then.step or known.is_before(a, b))
+            and not believed.is_before(b, a)
+            and first.unordered.has(then.exhibit.id) != believed.is_before(a, b)
+            and then.unordered.has(first.exhibit.id) != believed.is_before(a, b)
+            and (first.step == then.step or believed.is_before(a, b))
         }
     }
   }

@@ -23,25 +23,25 @@ pub fn length(amount: Int) -> Text {
 }
 
 // How a clock compares with the reference, as in "2 s to 3.250 s behind".
-pub fn offset(known: Range) -> Text {
-  if known.low == 0 and known.high == 0 { return "the same clock" }
-  signed_range(known, "behind", "ahead")
+pub fn offset(range: Range) -> Text {
+  if range.low == 0 and range.high == 0 { return "the same clock" }
+  signed_range(range, "behind", "ahead")
 }
 
 // How an event compares with another, as in "at least 2 s after".
-pub fn delay(known: Range) -> Text { signed_range(known, "before", "after") }
+pub fn delay(range: Range) -> Text { signed_range(range, "before", "after") }
 
-fn signed_range(known: Range, minus: Str, plus: Str) -> Text {
-  least = known.low.map(it => it.floor_div(millisecond) * millisecond)
-  most = known.high.map(it => -(-it).floor_div(millisecond) * millisecond)
+fn signed_range(range: Range, minus: Str, plus: Str) -> Text {
+  least = range.low.map(it => it.floor_div(millisecond) * millisecond)
+  most = range.high.map(it => -(-it).floor_div(millisecond) * millisecond)
   match (least, most) {
     (some(low), some(high)) if low == high =>
       "exactly {length(low)} {if low < 0 { minus } else { plus }}"
     (some(low), some(high)) if low >= 0 => "{length(low)} to {length(high)} {plus}"
     (some(low), some(high)) if high <= 0 => "{length(high)} to {length(low)} {minus}"
     (some(low), some(high)) => "from {length(low)} {minus} to {length(high)} {plus}"
-    (some(0), none) if known.low != 0 => "some way {plus}"
-    (none, some(0)) if known.high != 0 => "some way {minus}"
+    (some(0), none) if range.low != 0 => "some way {plus}"
+    (none, some(0)) if range.high != 0 => "some way {minus}"
     (some(low), none) if low >= 0 => "at least {length(low)} {plus}"
     (some(low), none) => "at most {length(low)} {minus}, or any amount {plus}"
     (none, some(high)) if high <= 0 => "at least {length(high)} {minus}"
@@ -92,8 +92,8 @@ pub fn Dial.time(self, moment: Int) -> Text {
   if days == 0 { text } else if days > 0 { "{text} (+{days} d)" } else { "{text} ({days} d)" }
 }
 
-pub fn Dial.span(self, known: Range) -> Text {
-  match (known.low.map(it => @time(it)), known.high.map(it => @time(it))) {
+pub fn Dial.span(self, range: Range) -> Text {
+  match (range.low.map(it => @time(it)), range.high.map(it => @time(it))) {
     (some(low), some(high)) => if low == high { low } else { "{low} to {high}" }
     (some(low), none) => "{low} or later"
     (none, some(high)) => "{high} or earlier"

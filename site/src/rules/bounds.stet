@@ -22,7 +22,7 @@ pub spec fn is_within(gap: Int, most: Int?) -> Bool {
   if most is some(limit) { gap <= limit } else { true }
 }
 
-pub spec fn is_at_most(gap: Int?, most: Int) -> Bool { gap is some(known) and known <= most }
+pub spec fn is_at_most(gap: Int?, most: Int) -> Bool { gap is some(longest) and longest <= most }
 
 spec fn is_no_detour(direct: Int?, first: Int?, second: Int?) -> Bool {
   if first is some(a) and second is some(b) { is_at_most(direct, a + b) } else { true }
@@ -126,33 +126,44 @@ fn Bounds.latest(self, point: Size, wishes: [Int]) -> Int {
 }
 
 // No gap could be narrower, since each value within it is the true one in some scenario.
-pub proof fn gap_is_reached(known: Bounds, from: Size, to: Size, gap: Int) {
-  require from < known.size and to < known.size
-  require is_within(gap, known.gaps[from][to]) and is_within(-gap, known.gaps[to][from])
+pub proof fn gap_is_reached(limited: Bounds, from: Size, to: Size, gap: Int) {
+  require from < limited.size and to < limited.size
+  require is_within(gap, limited.gaps[from][to]) and is_within(-gap, limited.gaps[to][from])
   claim any scenario: Scenario {
     times = scenario.times
-    times.size == known.size and obeys_all(times, known.limits) and times[to] - times[from] == gap
+    times.size == limited.size
+      and obeys_all(times, limited.limits)
+      and times[to] - times[from] == gap
   }
 
   // The other points wish to be so late that no gap from them can hold these two back.
   far = max(gap, 0) + (1 << 64)
-  wishes = range_list(0, known.size).map(point => {
+  wishes = range_list(0, limited.size).map(point => {
     if point == from { 0 } else if point == to { gap } else { far }
   })
 
-  times = range_list(0, known.size).map(point => held_back(known, point, wishes, known.size))
+  times = range_list(0, limited.size).map(point => held_back(limited, point, wishes, limited.size))
   scenario = Scenario { times }
   prove times[from] == 0 and times[to] == gap
-  prove obeys_all(scenario.times, known.limits)
+  prove obeys_all(scenario.times, limited.limits)
 }
 
 // What `latest` would give if no number could overflow, going by the first `count` points.
-spec fn held_back(known: Bounds, point: Int, wishes: [Int], count: Int) -> Int {
-  require 0 <= point < known.size and wishes.size == known.size and 0 <= count <= known.size
-  claim every other in 0..count { is_within(result - wishes[other], known.gaps[other][point]) }
-  claim any other in 0..known.size { is_at_most(known.gaps[other][point], result - wishes[other]) }
+spec fn held_back(limited: Bounds, point: Int, wishes: [Int], count: Int) -> Int {
+  require 0 <= point < limited.size and wishes.size == limited.size and 0 <= count <= limited.size
+  claim every other in 0..count {
+    is_within(result - wishes[other], limited.gaps[other][point])
+  }
+
+  claim any other in 0..limited.size {
+    is_at_most(limited.gaps[other][point], result - wishes[other])
+  }
 
   if count == 0 { return wishes[point] }
-  time = held_back(known, point, wishes, count - 1)
-  if known.gaps[count - 1][point] is some(gap) { min(time, wishes[count - 1] + gap) } else { time }
+  time = held_back(limited, point, wishes, count - 1)
+  if limited.gaps[count - 1][point] is some(gap) {
+    min(time, wishes[count - 1] + gap)
+  } else {
+    time
+  }
 }

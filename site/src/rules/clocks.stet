@@ -56,10 +56,10 @@ pub spec fn Clocks.allows(self, scenario: Scenario) -> Bool {
 }
 
 // So a claim about every scenario that's allowed is never about nothing.
-pub proof fn some_scenario_is_allowed(known: Clocks) {
-  claim any scenario: Scenario { known.allows(scenario) }
+pub proof fn some_scenario_is_allowed(timing: Clocks) {
+  claim any scenario: Scenario { timing.allows(scenario) }
 
-  if known.bounds.size > 0 { bounds.gap_is_reached(known.bounds, 0, 0, 0) }
+  if timing.bounds.size > 0 { bounds.gap_is_reached(timing.bounds, 0, 0, 0) }
 }
 
 pub fn Clocks.new(count: Size, events: [Event]) -> Clocks {
@@ -67,29 +67,29 @@ pub fn Clocks.new(count: Size, events: [Event]) -> Clocks {
   claim result.count == count and result.events == events and result.links.is_empty()
   claim result.assumed.is_empty()
 
-  var known = Bounds(count + events.size)
-  for i, event in events { confine(edit known, event.clock, count + i, event.reading) }
+  var limited = Bounds(count + events.size)
+  for i, event in events { confine(edit limited, event.clock, count + i, event.reading) }
 
-  Clocks { count, events: events.list(), links: [], bounds: known }
+  Clocks { count, events: events.list(), links: [], bounds: limited }
 }
 
 // Keeps the time from one point to another within a range, which has to be possible.
-fn confine(edit known: Bounds, from: Size, to: Size, gap: Range) {
-  require from < known.size and to < known.size
-  claim known.size == old known.size
+fn confine(edit limited: Bounds, from: Size, to: Size, gap: Range) {
+  require from < limited.size and to < limited.size
+  claim limited.size == old limited.size
   claim every scenario: Scenario {
     times = scenario.times
-    if times.size == known.size {
-      obeys_all(times, known.limits)
-        == (obeys_all(times, old known.limits) and is_in(times[to] - times[from], gap))
+    if times.size == limited.size {
+      obeys_all(times, limited.limits)
+        == (obeys_all(times, old limited.limits) and is_in(times[to] - times[from], gap))
     }
   }
 
-  if gap.high is some(high) and not known.add(Limit { from, to, most: high }) {
+  if gap.high is some(high) and not limited.add(Limit { from, to, most: high }) {
     panic("the gap can't be that short")
   }
 
-  if gap.low is some(low) and not known.add(Limit { from: to, to: from, most: -low }) {
+  if gap.low is some(low) and not limited.add(Limit { from: to, to: from, most: -low }) {
     panic("the gap can't be that long")
   }
 }
@@ -138,18 +138,20 @@ pub fn Clocks.assuming(self, more: [Belief]) -> Clocks? {
   }
 }
 
-fn gap_between(known: Bounds, from: Size, to: Size) -> Range {
-  require from < known.size and to < known.size
+fn gap_between(limited: Bounds, from: Size, to: Size) -> Range {
+  require from < limited.size and to < limited.size
   claim every gap: Int {
     not is_in(gap, result) or any scenario: Scenario {
       times = scenario.times
-      times.size == known.size and obeys_all(times, known.limits) and times[to] - times[from] == gap
+      times.size == limited.size
+        and obeys_all(times, limited.limits)
+        and times[to] - times[from] == gap
     }
   } by {
-    if is_in(gap, result) { bounds.gap_is_reached(known, from, to, gap) }
+    if is_in(gap, result) { bounds.gap_is_reached(limited, from, to, gap) }
   }
 
-  Range { low: known.gaps[to][from].map(back => -back), high: known.gaps[from][to] }
+  Range { low: limited.gaps[to][from].map(back => -back), high: limited.gaps[from][to] }
 }
 
 // The range has every value that the gap between two of a scenario's times can take, and no other.
@@ -255,9 +257,9 @@ pub fn Clocks.suppose(self, reference: Size, guesses: [Guess]) -> Possibility {
 }
 
 // Fixes the time from one point to another, as near to the wish as it can be.
-fn pin(edit known: Bounds, from: Size, to: Size, wish: Int) {
-  require from < known.size and to < known.size
+fn pin(edit limited: Bounds, from: Size, to: Size, wish: Int) {
+  require from < limited.size and to < limited.size
 
-  gap = gap_between(known, from, to).nearest(wish)
-  confine(edit known, from, to, Range { low: gap, high: gap })
+  gap = gap_between(limited, from, to).nearest(wish)
+  confine(edit limited, from, to, Range { low: gap, high: gap })
 }

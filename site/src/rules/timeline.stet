@@ -5,11 +5,12 @@ import ./clocks { Clocks, Link }
 // Steps count from 1. The events of one step can't all be put in order.
 pub data Place { event: Size, step: Int }
 
-pub fn arrange(known: Clocks) -> List<Place> {
+// The page's own order, before any step is arranged by hand.
+pub fn own_order(believed: Clocks) -> List<Place> {
   // Every event appears once.
-  claim result.size == known.events.size
-  claim every place in result { place.event < known.events.size }
-  claim every event in 0..known.events.size {
+  claim result.size == believed.events.size
+  claim every place in result { place.event < believed.events.size }
+  claim every event in 0..believed.events.size {
     any place in result { place.event == event }
   }
 
@@ -20,14 +21,14 @@ pub fn arrange(known: Clocks) -> List<Place> {
   // An effect never appears before its cause.
   claim every later in 0..result.size {
     every earlier in 0..=later {
-      not known.links.has(Link { cause: result[later].event, effect: result[earlier].event })
+      not believed.links.has(Link { cause: result[later].event, effect: result[earlier].event })
     }
   }
 
-  // Nor does any event appear before one that's known to have come first.
+  // Nor does any event appear before one that has to have come first.
   claim every later in 0..result.size {
     every earlier in 0..later {
-      not known.is_before(result[later].event, result[earlier].event)
+      not believed.is_before(result[later].event, result[earlier].event)
     }
   }
 
@@ -35,15 +36,15 @@ pub fn arrange(known: Clocks) -> List<Place> {
   claim every scenario: Scenario {
     every a in result {
       every b in result {
-        if known.allows(scenario) and a.step < b.step {
-          scenario.times[known.count + a.event] < scenario.times[known.count + b.event]
+        if believed.allows(scenario) and a.step < b.step {
+          scenario.times[believed.count + a.event] < scenario.times[believed.count + b.event]
         }
       }
     }
   }
 
   claim every a in result {
-    every b in result { a.step >= b.step or known.is_before(a.event, b.event) }
+    every b in result { a.step >= b.step or believed.is_before(a.event, b.event) }
   }
 
   claim every later in 0..result.size {
@@ -53,7 +54,7 @@ pub fn arrange(known: Clocks) -> List<Place> {
   // Steps are as small as they can be, since a new one begins wherever the order is certain.
   claim every cut in 0..result.size {
     is_certain = every a in 0..cut {
-      every b in cut..result.size { known.is_before(result[a].event, result[b].event) }
+      every b in cut..result.size { believed.is_before(result[a].event, result[b].event) }
     }
 
     result[cut].step
@@ -64,17 +65,17 @@ pub fn arrange(known: Clocks) -> List<Place> {
       }
   }
 
-  if known.events.is_empty() { return [] }
-  likely = known.scenario(0, [])
-  var row: List<Size> = List.filled_by(known.events.size, event => event)
-  row.sort_by(event => likely[known.count + event])
-  steps = number_steps(known, row)
+  if believed.events.is_empty() { return [] }
+  likely = believed.scenario(0, [])
+  var row: List<Size> = List.filled_by(believed.events.size, event => event)
+  row.sort_by(event => likely[believed.count + event])
+  steps = number_steps(believed, row)
   List.filled_by(row.size, i => Place { event: row[i], step: steps[i] })
 }
 
 // A step begins wherever all the events so far are certainly before all the rest.
-fn number_steps(known: Clocks, row: [Size]) -> List<Int> {
-  require row.all(event => event < known.events.size)
+fn number_steps(believed: Clocks, row: [Size]) -> List<Int> {
+  require row.all(event => event < believed.events.size)
   claim result.size == row.size
   claim every later in 0..row.size {
     every earlier in 0..later { result[earlier] <= result[later] }
@@ -82,17 +83,17 @@ fn number_steps(known: Clocks, row: [Size]) -> List<Int> {
 
   claim every i in 0..row.size {
     every j in 0..row.size {
-      if result[i] < result[j] { known.is_before(row[i], row[j]) }
+      if result[i] < result[j] { believed.is_before(row[i], row[j]) }
     }
   }
 
-  claim every cut in 0..row.size { is_numbered(known, row, result, cut) }
+  claim every cut in 0..row.size { is_numbered(believed, row, result, cut) }
 
   var steps = List<Int>(), step = 0, last_in_doubt = -1
   for at, event in row {
     invariant steps.size == at and every i in 0..at {
       steps[i] <= step and every j in 0..row.size {
-        known.is_before(row[i], row[j])
+        believed.is_before(row[i], row[j])
           or if j < at { steps[j] <= steps[i] } else { steps[i] == step and j <= last_in_doubt }
       }
     }
@@ -100,21 +101,21 @@ fn number_steps(known: Clocks, row: [Size]) -> List<Int> {
     invariant step == if at == 0 { 0 } else { steps[at - 1] }
     invariant last_in_doubt < row.size
     invariant last_in_doubt < at
-      or any i in 0..at { not known.is_before(row[i], row[last_in_doubt]) }
+      or any i in 0..at { not believed.is_before(row[i], row[last_in_doubt]) }
 
     if last_in_doubt < at { step += 1 }
     steps.push(step)
     for later in at + 1..row.size {
-      if not known.is_before(event, row[later]) { last_in_doubt = max(last_in_doubt, later) }
+      if not believed.is_before(event, row[later]) { last_in_doubt = max(last_in_doubt, later) }
     }
   }
 
   steps
 }
 
-spec fn is_numbered(known: Clocks, row: [Size], steps: [Int], cut: Int) -> Bool {
+spec fn is_numbered(believed: Clocks, row: [Size], steps: [Int], cut: Int) -> Bool {
   is_certain = every a in 0..cut {
-    every b in cut..row.size { known.is_before(row[a], row[b]) }
+    every b in cut..row.size { believed.is_before(row[a], row[b]) }
   }
 
   steps[cut]
@@ -126,20 +127,20 @@ spec fn is_numbered(known: Clocks, row: [Size], steps: [Int], cut: Int) -> Bool 
 }
 
 // The events that can't be put in order with this one.
-pub fn unordered_with(known: Clocks, event: Size) -> List<Size> {
-  require event < known.events.size
-  claim every other in 0..known.events.size {
+pub fn unordered_with(believed: Clocks, event: Size) -> List<Size> {
+  require event < believed.events.size
+  claim every other in 0..believed.events.size {
     result.has(other)
-      != (other == event or known.is_before(event, other) or known.is_before(other, event))
+      != (other == event or believed.is_before(event, other) or believed.is_before(other, event))
   }
 
   claim every i, other in result {
-    other < known.events.size and (i == 0 or result[i - 1] < other)
+    other < believed.events.size and (i == 0 or result[i - 1] < other)
   }
 
   var found = List<Size>()
-  for other in 0..known.events.size {
-    is_ordered = known.is_before(event, other) or known.is_before(other, event)
+  for other in 0..believed.events.size {
+    is_ordered = believed.is_before(event, other) or believed.is_before(other, event)
     if other != event and not is_ordered { found.push(other) }
   }
 
@@ -162,6 +163,7 @@ pub fn only_by_assumption(known: Clocks, believed: Clocks, event: Size) -> List<
   })
 }
 
-pub spec fn are_ordered(known: Clocks, a: Size, b: Size) -> Bool {
-  known.is_before(a, b) or known.is_before(b, a)
+// This is asked both of what's known and of what's believed.
+pub spec fn are_ordered(timing: Clocks, a: Size, b: Size) -> Bool {
+  timing.is_before(a, b) or timing.is_before(b, a)
 }

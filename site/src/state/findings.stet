@@ -19,14 +19,14 @@ live assumed = exhibits.beliefs_of(@logs.keys(), @evidence, store.current.assump
 pub live outcome = contradictions.weigh_assumptions(@by_links, @assumed)
 
 pub live reference: Machine? = machines.reference(@all_machines, store.current.reference)
-live unarranged: Report? = report.of(@outcome, @evidence, @all_machines, @reference)
-pub live compiled: Report? = report.arranged(@unarranged, @outcome, store.current.arrangements)
+live in_own_order: Report? = report.in_own_order(@outcome, @evidence, @all_machines, @reference)
+pub live shown: Report? = report.arranged(@in_own_order, @outcome, store.current.arrangements)
 
 // No proof can follow live values. So after each event, tests compare them with the proved ones.
 tested claim conclusions.draw(store.current) == Conclusions {
   all_machines: @all_machines,
   evidence: @evidence,
   outcome: @outcome,
-  unarranged: @unarranged,
-  compiled: @compiled,
+  in_own_order: @in_own_order,
+  shown: @shown,
 }

@@ -8,7 +8,7 @@ import ../markdown
 import ../state/findings
 import ../state/store
 
-live document: Text = match (findings.outcome, findings.compiled) {
+live document: Text = match (findings.outcome, findings.shown) {
   (:contradictory(found), _) =>
     markdown.with_contradictions(store.current, findings.all_machines, findings.evidence, found)
   (_, some(found)) =>

@@ -43,7 +43,7 @@ pub view Results() {
         <Assumptions/>
       } else if findings.outcome is :contradictory(found) {
         <Contradictions found={found}/>
-      } else if findings.outcome is :consistent(_, believed) and findings.compiled is some(shown) {
+      } else if findings.outcome is :consistent(_, believed) and findings.shown is some(shown) {
         <Timeline shown={shown} believed={believed}/>
       }
     </tabs.Panel>

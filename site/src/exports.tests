@@ -25,18 +25,8 @@ pub fn marked_incident(logs: [(Str, Str)]) -> Incident {
 
 pub fn exported(incident: Incident) -> Text {
   found = conclusions.draw(incident)
-  if found.outcome is :contradictory(contradictions) {
-    return markdown.with_contradictions(
-      incident, found.all_machines, found.evidence, contradictions,
-    )
-  }
-
-  markdown.with_timeline(
-    incident,
-    found.all_machines,
-    found.evidence,
-    found.shown else panic("there's no report"),
-  )
+  markdown.export(incident, found.all_machines, found.evidence, found.outcome, found.shown)
+    else panic("there's no report")
 }
 
 test "the export says what the model does, whatever the links, zones and assumptions" (

@@ -1,32 +1,43 @@
-// Writes the findings as Markdown, to paste into a postmortem.
-import unicode
+// Lays out the findings as Markdown, to paste into a postmortem.
 import ./assumptions { Assumption }
+import ./escape
 import ./exhibits { Exhibit, label, position_of }
 import ./incident { Id, Incident, MarkLink }
 import ./logs/lines
 import ./machines { Machine }
 import ./report { Entry, Report, labels }
-import ./rules/contradictions { Contradiction }
+import ./rules/contradictions { Contradiction, Outcome }
 import ./wording { Dial }
 
-const sentence_marks = ascii_set(".,")
+// The whole export. It's none if there's neither a contradiction nor a report, as with no logs.
+pub fn export(
+  outage: Incident,
+  all: [Machine],
+  evidence: [Exhibit],
+  outcome: Outcome,
+  shown: Report?,
+) -> Text? {
+  if outcome is :contradictory(found) { return with_contradictions(outage, all, evidence, found) }
+  with_timeline(outage, all, evidence, try shown)
+}
 
-pub fn with_timeline(outage: Incident, all: [Machine], evidence: [Exhibit], found: Report) -> Text {
+fn with_timeline(outage: Incident, all: [Machine], evidence: [Exhibit], found: Report) -> Text {
   claim result
-    == "# {prose(outage.heading())}\n\n{warnings(all)}{standing(outage)}{introduction(found)}\n\n"
+    == "# {escape.free_text(outage.heading())}\n\n{warnings(all)}"
+      + "{standing_assumptions(outage)}{introduction(found)}\n\n"
       + step_sections(found).join("\n\n")
       + "\n"
-      + withdrawals(outage, evidence)
+      + withdrawn_links(outage, evidence)
       + withdrawn_assumptions(outage)
 
-  opening = "{standing(outage)}{introduction(found)}\n\n"
+  opening = "{standing_assumptions(outage)}{introduction(found)}\n\n"
   document(outage, all, evidence, opening, step_sections(found))
 }
 
 fn introduction(found: Report) -> Text {
   var blocks = offset_blocks(found)
   blocks.push("## Timeline")
-  blocks.push(plain("{found.summary()} {found.time_note()}"))
+  blocks.push(escape.log_names("{found.summary()} {found.time_note()}"))
   if found.zone is some(zone) { blocks.push("Times are in {zone}.") }
   if found.basis() is some(basis) { blocks.push("These steps and times rest on {basis}.") }
   grounds = if found.rests_on.is_empty() { "the links" } else { "the links and the assumptions" }
@@ -61,20 +72,21 @@ fn step_sections(found: Report) -> List<Text> {
   sections
 }
 
-pub fn with_contradictions(
+fn with_contradictions(
   outage: Incident,
   all: [Machine],
   evidence: [Exhibit],
   found: [Contradiction],
 ) -> Text {
   claim result
-    == "# {prose(outage.heading())}\n\n{warnings(all)}{no_timeline(found)}\n\n{standing(outage)}"
+    == "# {escape.free_text(outage.heading())}\n\n{warnings(all)}"
+      + "{no_timeline(found)}\n\n{standing_assumptions(outage)}"
       + contradiction_sections(outage, evidence, found).join("\n\n")
       + "\n"
-      + withdrawals(outage, evidence)
+      + withdrawn_links(outage, evidence)
       + withdrawn_assumptions(outage)
 
-  opening = "{no_timeline(found)}\n\n{standing(outage)}"
+  opening = "{no_timeline(found)}\n\n{standing_assumptions(outage)}"
   document(outage, all, evidence, opening, contradiction_sections(outage, evidence, found))
 }
 
@@ -126,7 +138,7 @@ fn link_passage(cause: Exhibit, effect: Exhibit) -> Text {
   claim result.ends_with("{cited(cause)}\n\n{cited(effect)}")
 
   heading = "### {label(cause.id)} → {label(effect.id)}"
-  "{heading}\n\n{plain(report.meaning(cause, effect))}\n\n{cited(cause)}\n\n{cited(effect)}"
+  "{heading}\n\n{escape.log_names(report.meaning(cause, effect))}\n\n{cited(cause)}\n\n{cited(effect)}"
 }
 
 fn document(
@@ -137,7 +149,8 @@ fn document(
   sections: [Text],
 ) -> Text {
   body = "{warnings(all)}{opening}{sections.join("\n\n")}"
-  "# {prose(outage.heading())}\n\n{body}\n{withdrawals(outage, evidence)}{withdrawn_assumptions(outage)}"
+  withdrawn = withdrawn_links(outage, evidence) + withdrawn_assumptions(outage)
+  "# {escape.free_text(outage.heading())}\n\n{body}\n{withdrawn}"
 }
 
 // A paragraph for each log that runs backward, then one for each that has no dates, and no others.
@@ -157,34 +170,38 @@ spec fn ever_runs_backward(machine: Machine) -> Bool {
 }
 
 fn backward_warning(machine: Machine) -> Text {
-  claim result.starts_with("**Warning:** The log of **{plain(machine.name)}** runs backward at ")
+  claim result.starts_with(
+    "**Warning:** The log of **{escape.log_names(machine.name)}** runs backward at "
+  )
 
   finding = wording.backward(machine.log.backward_lines())
   warning(machine, "{finding}. This log's order and times may be wrong.")
 }
 
 fn dates_warning(machine: Machine) -> Text {
-  claim result.starts_with("**Warning:** The log of **{plain(machine.name)}** has no dates")
+  claim result.starts_with(
+    "**Warning:** The log of **{escape.log_names(machine.name)}** has no dates"
+  )
 
   warning(machine, "has no dates, so the day of each line is a guess.")
 }
 
 fn warning(machine: Machine, finding: Str) -> Text {
-  "**Warning:** The log of **{plain(machine.name)}** {finding}\n\n"
+  "**Warning:** The log of **{escape.log_names(machine.name)}** {finding}\n\n"
 }
 
-fn withdrawals(outage: Incident, evidence: [Exhibit]) -> Text {
+fn withdrawn_links(outage: Incident, evidence: [Exhibit]) -> Text {
   claim result.is_empty() == outage.links.all.all(link => not link.is_withdrawn)
   claim result.ends_with(
-    outage.links.all.filter(it => it.is_withdrawn).map(it => withdrawal(evidence, it)).join("")
+    outage.links.all.filter(it => it.is_withdrawn).map(it => link_row(evidence, it)).join("")
   )
 
-  rows = outage.links.all.filter(it => it.is_withdrawn).map(it => withdrawal(evidence, it))
+  rows = outage.links.all.filter(it => it.is_withdrawn).map(it => link_row(evidence, it))
   if rows.is_empty() { return "" }
   "\n## Links that were withdrawn, and not counted\n\n{rows.join("")}"
 }
 
-fn withdrawal(evidence: [Exhibit], link: MarkLink) -> Text {
+fn link_row(evidence: [Exhibit], link: MarkLink) -> Text {
   claim any cause in evidence {
     any effect in evidence {
       (cause.id, effect.id) == (link.cause, link.effect)
@@ -197,7 +214,7 @@ fn withdrawal(evidence: [Exhibit], link: MarkLink) -> Text {
   "- {name(cause)} → {name(effect)}\n"
 }
 
-fn standing(outage: Incident) -> Text {
+fn standing_assumptions(outage: Incident) -> Text {
   claim result.is_empty() == outage.assumptions.all((_, it) => it.is_withdrawn)
   claim result.is_empty() or result.ends_with(assumption_rows(outage, false).join("") + "\n")
 
@@ -232,15 +249,19 @@ fn assumption_rows(outage: Incident, is_withdrawn: Bool) -> List<Text> {
 }
 
 fn stated(outage: Incident, assumption: Assumption) -> Text {
-  words = plain(assumption.statement.in_words(outage.logs))
-  if assumption.reason.is_blank() { words } else { "{words} Reason: {prose(assumption.reason)}" }
+  words = escape.log_names(assumption.statement.in_words(outage.logs))
+  if assumption.reason.is_blank() {
+    words
+  } else {
+    "{words} Reason: {escape.free_text(assumption.reason)}"
+  }
 }
 
 fn offset_blocks(found: Report) -> List<Text> {
   if found.offsets.is_empty() { return [] }
-  rows = found.offsets.map(it => "- **{plain(it.machine)}**: {wording.offset(it.range)}")
+  rows = found.offsets.map(it => "- **{escape.log_names(it.machine)}**: {wording.offset(it.range)}")
   resting = if found.basis() is some(basis) { ", and resting on {basis}" } else { "" }
-  lead = "Compared with the clock of {plain(found.reference_name)}{resting}:"
+  lead = "Compared with the clock of {escape.log_names(found.reference_name)}{resting}:"
   ["## Clocks", lead, rows.join("\n")]
 }
 
@@ -271,102 +292,21 @@ spec fn listed(lead: [u8], ids: [Id]) -> [u8] {
 // Its own label, and then its whole line.
 fn cited(exhibit: Exhibit) -> Text {
   claim result.starts_with("**E{exhibit.id}** (")
-    and result.ends_with("\n\n" + quoted(exhibit.quote))
+    and result.ends_with("\n\n" + escape.log_line(exhibit.quote))
 
-  "{title(exhibit)}\n\n{quoted(exhibit.quote)}"
+  "{title(exhibit)}\n\n{escape.log_line(exhibit.quote)}"
 }
 
 fn name(exhibit: Exhibit) -> Text {
   claim result.starts_with("**E{exhibit.id}** (")
 
-  "**{label(exhibit.id)}** ({plain(exhibit.source())})"
+  "**{label(exhibit.id)}** ({escape.log_names(exhibit.source())})"
 }
 
 fn title(exhibit: Exhibit) -> Text {
-  if exhibit.note.is_blank() { name(exhibit) } else { "{name(exhibit)}: {prose(exhibit.note)}" }
-}
-
-// Strangers can put text in a log, so the fence is longer than any that's in the line.
-fn quoted(line: Str) -> Text {
-  claim any fence: Text {
-    result == "{fence}\n{line}\n{fence}"
-      and fence.size >= 3
-      and fence.bytes.all(it => it == '`')
-      and not line.contains(fence)
+  if exhibit.note.is_blank() {
+    name(exhibit)
+  } else {
+    "{name(exhibit)}: {escape.free_text(exhibit.note)}"
   }
-
-  var fence = "```"
-  while line.contains(fence) {
-    invariant fence.size >= 3 and fence.bytes.all(it => it == '`')
-
-    fence = fence + fence
-  }
-
-  "{fence}\n{line}\n{fence}"
 }
-
-// Puts text on one line, and keeps it from being read as markup.
-fn plain(text: Str) -> Text {
-  claim not result.has('\n') and not result.has('\r')
-
-  var escaped = ""
-  for word in text.words() {
-    if not escaped.is_empty() { escaped.add(" ") }
-    for c in word.chars {
-      invariant not escaped.has('\n') and not escaped.has('\r')
-      invariant not _rest.has('\n') and not _rest.has('\r')
-
-      if is_markup(c) { escaped.add("\\") }
-      escaped.push_char(c)
-    }
-  }
-
-  escaped
-}
-
-fn is_markup(c: Char) -> Bool {
-  c is '\\' | '`' | '*' | '_' | '[' | ']' | '<' | '&' | '~' | '#'
-}
-
-// Puts a note, a reason or the title on one line. Each web address in it is a link, and nothing
-// else is markup.
-fn prose(text: Str) -> Text {
-  claim not result.has('\n') and not result.has('\r')
-
-  var written = ""
-  for word in text.words() {
-    if not written.is_empty() { written.add(" ") }
-    var rest = word
-    loop {
-      if leading_address(rest) is some(address) {
-        written.add("<{address}>")
-        rest = rest[address.size..]
-      }
-
-      c = rest.next_char() else break
-      if is_markup(c) or is_github_markup(written, c, rest) { written.add("\\") }
-      written.push_char(c)
-    }
-  }
-
-  written
-}
-
-// It stops at a control character too, since a link can't hold one.
-fn leading_address(text: Str) -> Str? {
-  rest = try (text.strip_prefix("http://") else text.strip_prefix("https://"))
-  (run, _) = unicode.split_prefix_where(
-    rest,
-    c => not (c.is_space() or c is '\0'..=' ' | '\u{7f}' | '<' | '>'),
-  )
-  place = run.trim_end_chars(sentence_marks)
-  if place.is_empty() { none } else { text[..text.size - rest.size + place.size] }
-}
-
-// GitHub makes links of text such as "www.a.com", "ftp://a" and "a@b.com", and math of "$a$".
-fn is_github_markup(before: Str, c: Char, after: Str) -> Bool {
-  c is '@' | '$' or (c == ':' and after.starts_with("//")) or (c == '.' and before.ends_with("www"))
-}
-
-expect quoted("```") == "``````\n```\n``````"
-expect plain("SELECT *\n\n# <b>") == `SELECT \* \# \<b>`

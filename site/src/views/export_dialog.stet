@@ -8,13 +8,9 @@ import ../markdown
 import ../state/findings
 import ../state/store
 
-live document: Text = match (findings.outcome, findings.shown) {
-  (:contradictory(found), _) =>
-    markdown.with_contradictions(store.current, findings.all_machines, findings.evidence, found)
-  (_, some(found)) =>
-    markdown.with_timeline(store.current, findings.all_machines, findings.evidence, found)
-  (_, none) => ""
-}
+live document: Text = markdown.export(
+  store.current, findings.all_machines, findings.evidence, findings.outcome, findings.shown,
+) else ""
 
 live file_name = "{store.current.file_stem()}.md"
 

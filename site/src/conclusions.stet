@@ -127,7 +127,7 @@ pub fn draw(outage: Incident) -> Conclusions {
     report.still_agrees(found.entries, own.entries, believed, gathered)
     report_is_faithful(outage, gathered, believed, found.entries)
     marks_are_faithful(outage, gathered, known, believed, found.entries)
-    ranges_are_faithful(outage, gathered, believed, found)
+    ranges_are_faithful(outage, gathered, believed, found, own.entries)
   }
 
   Conclusions { all_machines, evidence: gathered, outcome, in_own_order, shown }
@@ -353,10 +353,11 @@ proof fn ranges_are_faithful(
   evidence: [Exhibit],
   believed: Clocks,
   found: Report,
+  own: [Entry],
 ) {
   require is_given(believed, outage, evidence) and are_stated(believed.assumed, outage, evidence)
   require found.reference < believed.count
-  require every entry in found.entries {
+  require is_permutation(found.entries, own) and every entry in own {
     believed.spans(entry.time, found.reference, believed.count + entry.exhibit.position)
   }
 

@@ -138,7 +138,8 @@ fn link_passage(cause: Exhibit, effect: Exhibit) -> Text {
   claim result.ends_with("{cited(cause)}\n\n{cited(effect)}")
 
   heading = "### {label(cause.id)} → {label(effect.id)}"
-  "{heading}\n\n{escape.log_names(report.meaning(cause, effect))}\n\n{cited(cause)}\n\n{cited(effect)}"
+  meaning = escape.log_names(report.meaning(cause, effect))
+  "{heading}\n\n{meaning}\n\n{cited(cause)}\n\n{cited(effect)}"
 }
 
 fn document(

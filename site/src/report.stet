@@ -112,6 +112,12 @@ fn compile(
     every entry in result.entries { marks_assumed(entry, known, believed, evidence) }
   }
 
+  claim if exhibits.is_numbered(evidence) {
+    every entry in result.entries {
+      believed.spans(entry.time, reference.clock, believed.count + entry.exhibit.position)
+    }
+  }
+
   claim are_offsets(
     result.offsets,
     believed,

@@ -311,8 +311,10 @@ proof fn same_believed(outage: Incident, evidence: [Exhibit], believed: Clocks) 
     believes(outage, evidence, scenario) == believed.allows(scenario)
   }
 
-  // One half is about the stamps and the links, and the other about the assumptions.
+  // One half is about the stamps and the links.
   same_scenarios(outage, evidence, believed)
+
+  // The other is about the assumptions.
   same_beliefs(outage, evidence, believed.assumed)
 }
 

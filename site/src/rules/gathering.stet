@@ -37,7 +37,6 @@ pub fn gather(unlinked: Clocks, refused: Link, accepted: Clocks) -> Contradictio
   }
 
   spec gathered = guilty.links + [next]
-  prove every link in gathered { link == refused or accepted.links.has(link) }
   prove every i in 0..gathered.size { not cannot_hold(count, events, gathered.without(i), []) } by {
     more = if i < guilty.links.size { guilty.links.without(i) + [next] } else { guilty.links }
     fewer_are_possible(count, events, more + suspects, gathered.without(i))

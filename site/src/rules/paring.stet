@@ -24,9 +24,10 @@ pub fn pare(count: Size, events: [Event], linked: [Link], suspects: [Belief]) ->
   few_links = pare_part(count, events, everything, :links)
   few_premises = pare_part(count, events, few_links, :assumed)
 
-  // Taking assumptions away can't make a link that was needed any less so.
   spec links = few_premises.links
   spec assumed = few_premises.assumed
+
+  // Taking assumptions away can't make a link that was needed any less so.
   prove every i in 0..links.size { not cannot_hold(count, events, links.without(i), assumed) }
 
   prove every i in 0..assumed.size {
@@ -53,6 +54,7 @@ fn pare_part(count: Size, events: [Event], start: Contradiction, part: Part) -> 
     size = size_of(kept, part)
     var at = 0
     while at < size_of(kept, part) {
+      // What's left of the start still can't hold.
       invariant is_broken(count, events, kept) and is_pared_from(kept, start, part)
       invariant at >= 0 and size_of(kept, part) <= size
       invariant if run == 1 and size_of(kept, part) == size {

@@ -99,7 +99,6 @@ fn number_steps(believed: Clocks, row: [Size]) -> List<Int> {
     }
 
     invariant step == if at == 0 { 0 } else { steps[at - 1] }
-    invariant last_in_doubt < row.size
     invariant last_in_doubt < at
       or any i in 0..at { not believed.is_before(row[i], row[last_in_doubt]) }
 

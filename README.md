@@ -11,8 +11,7 @@ experimental, and it has only been tried in Chromium.
 
 Run `stet run --watch`, which needs Node 22.15 or later, and open http://127.0.0.1:8080.
 
-1. Choose **Paste your first log**, call the machine `web`, paste these lines, and choose **Add
-   log**.
+1. Choose **Paste your first log**, name it `web`, paste these lines, and choose **Add log**.
 
        2027-01-07 02:14:00.000 sent query 88
        2027-01-07 02:14:01.000 health check failed
@@ -82,10 +81,11 @@ about the answers and not the screen, and they don't rule out a crash.
   different highlights, and no link is there twice. Putting right a hand-edited file keeps each
   line, highlight, note, link and assumption, under its own id, and a repeated link that stood still
   stands.
-- **A change touches nothing else that you entered.** A link stands once it's made, stays on record
-  when it's withdrawn, and goes when it's deleted. Arrangements aside, a removed highlight takes
-  only its links with it, and a removed log only its highlights, their links and its part in each
-  assumption. New lines can still change other lines' times, as when they lend a date or a zone.
+- **Changing a log, a highlight, a link, an assumption or an arrangement** touches nothing else that
+  you entered, except that a removed highlight takes its links and its arranged place with it, and a
+  removed log its highlights and its part in each assumption. A link stands once it's made, stays on
+  record when it's withdrawn, and goes when it's deleted. New lines can still change other lines'
+  times, as when they lend a date or a zone.
 - **A new assumption gets a label that's not in use,** and deleting one frees none. A new log or
   assumption is also numbered by a counter that going back to a version never sets back. That Undo
   does it that way, and that the forms go by those numbers, is only tested.

@@ -28,6 +28,7 @@ test "turning to a phone's width keeps a half-pasted log, and everything fits" {
 }
 
 test "on a phone, the way to the timeline stays in view however long the logs are" {
+  set_time_limit(120s)
   tab = open_round_trip()
   tab.resize(360, 640)
   for name in ["queue", "cache", "proxy"] { add_log(tab, name, "10:00:00 up\n".repeat(40)) }

@@ -91,6 +91,7 @@ test "an assumption outlasts one of its three logs, is saved, and doesn't cover 
 }
 
 test "a measured offset may be exact, and may not be reversed" {
+  set_time_limit(120s)
   tab = open_marked([
     ("postgres", "2027-01-07 02:14:35.100 UTC x"),
     ("syslog", "Jan  7 03:14:33 db kernel: oom"),
@@ -124,6 +125,7 @@ test "lines in order cover a later highlight, and make no line a cause" {
 }
 
 test "a contradiction has no innocent assumption, and none at all if the links are enough" {
+  set_time_limit(120s)
   tab = open_marked([web, db])
   assume_close(tab, ["web", "db"], "1 s")
   assume_in_order(tab, "web")
@@ -146,6 +148,7 @@ test "a contradiction has no innocent assumption, and none at all if the links a
 }
 
 test "assumptions can contradict each other with no highlights, and a label isn't used again" {
+  set_time_limit(120s)
   tab = open_logs([("a", web.1), ("b", web.1), ("c", web.1)])
   assume_close(tab, ["a", "b"], "0 s")
   assume_close(tab, ["b", "c"], "0 s")

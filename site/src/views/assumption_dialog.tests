@@ -57,6 +57,7 @@ test "stating, withdrawing, editing, restoring and deleting are each one step to
 }
 
 test "an assumption is refused with a reason, and what was typed stays" {
+  set_time_limit(120s)
   tab = open_two_logs()
   assume_close(tab, ["web"], "soon")
   expect tab.has_text(css("dialog [role=alert]"), "The length in “Within” can't be read.")

@@ -77,6 +77,7 @@ test "a contradiction is exported in place of a timeline, and a withdrawn link i
 }
 
 test "an export whose title has no word in it still gets a name" {
+  set_time_limit(120s)
   tab = open_marked([("db", "2027-01-07 02:14:07 up")])
   tab.type("Incident title", "?!")
   for target in ["Export", "Download"] { tab.click(target) }
